@@ -1,0 +1,171 @@
+// Works out which file and line each line of an emailed patch stands for.
+import ./file_names
+
+// A file's names before and after the patch. A deleted file has its old name for both.
+pub data File { old_name: Text, new_name: Text }
+
+// `file` is a position in `Patch.files`.
+pub type Place =
+  | message  // the commit message and the summary of changes
+  | header(file: Size)
+  | unnumbered(file: Size)  // in a hunk that doesn't have the lines that it says it has
+  | unchanged(file: Size, old_line: Int, new_line: Int)
+  | removed(file: Size, old_line: Int)
+  | added(file: Size, new_line: Int)
+  | footer  // after a file's hunks, such as git's version
+
+// There's a place for each line of the mail.
+pub data Patch { files: List<File> = [], places: List<Place> = [] }
+
+type Change = unchanged | removed | added | remark
+
+// One side of a hunk's header, such as the 10,7 of "@@ -10,7 +10,8 @@".
+data Span { start: u32, count: u32 }
+
+fn parse_number(digits: Str) -> u32? { u32.of(try digits.parse_digits(10)) }
+
+fn parse_span(text: Str) -> Span? {
+  (start, count) = text.cut(',')
+  Span { start: try parse_number(start), count: try parse_number(count else "1") }
+}
+
+fn parse_hunk_header(line: Str) -> (Span, Span)? {
+  ["@@", before, after, "@@", ..] = line.words_n(5) else return none
+  (try parse_span(try before.strip_prefix("-")), try parse_span(try after.strip_prefix("+")))
+}
+
+// Mail programs strip the space from an unchanged blank line. A remark is "\ No newline at end…".
+fn change_of(line: Str) -> Change? {
+  match line.get(0) else ' ' {
+    ' ' => :unchanged
+    '-' => :removed
+    '+' => :added
+    '\\' => :remark
+    else => none
+  }
+}
+
+// Returns how many of the lines are the hunk's, or none if they don't add up to its header's
+// counts. Only the counts can tell a removed "-- x" from the "--- x" that begins another file.
+fn hunk_size(lines: [Text], before: Span, after: Span) -> Size? {
+  var old_left = Int(before.count), new_left = Int(after.count), size: Size = 0
+  while old_left > 0 or new_left > 0 {
+    change = try change_of(try lines.get(size))
+    if change is :unchanged | :removed { old_left -= 1 }
+    if change is :unchanged | :added { new_left -= 1 }
+    if old_left < 0 or new_left < 0 { return none }
+    size += 1
+  }
+
+  if lines.get(size) is some(next) and change_of(next) == :remark { size + 1 } else { size }
+}
+
+spec fn is_in_old_file(line: Str) -> Bool { line.size == 0 or line[0] == ' ' or line[0] == '-' }
+spec fn is_in_new_file(line: Str) -> Bool { line.size == 0 or line[0] == ' ' or line[0] == '+' }
+
+// Whether `place` is right for a line that has these numbers in the old file and the new one.
+spec fn is_numbered(place: Place, line: Str, file: Int, old_line: Int, new_line: Int) -> Bool {
+  if is_in_old_file(line) and is_in_new_file(line) {
+    place is :unchanged(f, o, n) and f == file and o == old_line and n == new_line
+  } else if is_in_old_file(line) {
+    place is :removed(f, o) and f == file and o == old_line
+  } else if is_in_new_file(line) {
+    place is :added(f, n) and f == file and n == new_line
+  } else {
+    place is :header(f) and f == file
+  }
+}
+
+fn number_hunk(lines: [Text], file: Size, old_start: u32, new_start: u32) -> List<Place> {
+  // A removed line's number counts the old file's lines above it, and an added line's the new
+  // one's.
+  claim result.size == lines.size
+  claim every at in 0..lines.size {
+    is_numbered(
+      result[at],
+      lines[at],
+      file,
+      old_start + lines[..at].count(line => is_in_old_file(line)),
+      new_start + lines[..at].count(line => is_in_new_file(line)),
+    )
+  }
+
+  var places = List<Place>(), old_line = Int(old_start), new_line = Int(new_start)
+  for line in lines {
+    change = change_of(line)
+    places.push(match change {
+      some(:unchanged) => :unchanged(file, old_line, new_line)
+      some(:removed) => :removed(file, old_line)
+      some(:added) => :added(file, new_line)
+      some(:remark) | none => :header(file)
+    })
+
+    if change is some(:unchanged | :removed) { old_line += 1 }
+    if change is some(:unchanged | :added) { new_line += 1 }
+  }
+
+  places
+}
+
+// Returns the places of a hunk's header and its lines, or none if it's damaged.
+fn read_hunk(lines: [Text], file: Size) -> List<Place>? {
+  (before, after) = try parse_hunk_header(lines[0])
+  size = try hunk_size(lines[1..], before, after)
+  var places: List<Place> = [:header(file)]
+  places.append(number_hunk(lines[1..=size], file, before.start, after.start))
+  places
+}
+
+// Reads the "---" and "+++" lines, if `lines` begins with them.
+fn read_names(lines: [Text]) -> File? {
+  [minus, plus, hunk, ..] = lines else return none
+  if not hunk.starts_with("@@") { return none }
+  file_names.from_markers(try minus.strip_prefix("--- "), try plus.strip_prefix("+++ "))
+}
+
+pub fn parse(lines: [Text]) -> Patch {
+  var files = List<File>(), places = List<Place>()
+  var ordinary = Place.message  // the place of a line that begins nothing
+  var awaits_names = false      // between a "diff --git" line and its "---" line
+  while places.size < lines.size {
+    rest = lines[places.size..]
+    if rest[0].strip_prefix("diff --git ") is some(names) {
+      ordinary = :header(files.size)
+      files.push(file_names.from_git_header(names))
+      places.push(ordinary)
+      awaits_names = true
+    } else if read_names(rest) is some(file) {
+      if awaits_names { _ = files.pop() }
+      ordinary = :header(files.size)
+      files.push(file)
+      places.grow_by(2, ordinary)
+      awaits_names = false
+    } else if rest[0].starts_with("@@") and Size.of(files.size - 1) is some(file) {
+      hunk = read_hunk(rest, file)
+      ordinary = if hunk is none { :unnumbered(file) } else { :footer }
+      places.append(hunk else [ordinary])
+    } else {
+      is_signature = rest[0].trim_end() == "--" and ordinary is :header(_)
+      if is_signature { ordinary = :footer }
+      places.push(ordinary)
+    }
+  }
+
+  Patch { files, places }
+}
+
+pub fn Patch.is_damaged(self) -> Bool { @places.any(place => place is :unnumbered(_)) }
+
+// Says where a line of the mail is, as in "fs/inode.c, old line 12 (removed)".
+pub fn Patch.describe(self, line: Size) -> Text {
+  match @places[line] {
+    :message => "the message, line {line + 1}"
+    :header(file) => "{@files[file].new_name}, a header"
+    :unnumbered(file) => "{@files[file].new_name}, a damaged hunk"
+    :unchanged(file, old_line, new_line) =>
+      "{@files[file].new_name}, new line {new_line} (unchanged, old line {old_line})"
+    :removed(file, old_line) => "{@files[file].old_name}, old line {old_line} (removed)"
+    :added(file, new_line) => "{@files[file].new_name}, new line {new_line} (added)"
+    :footer => "the text after the changes"
+  }
+}
