@@ -1,0 +1,118 @@
+// Reads mail from an mbox file or a single message, and keeps what a review needs of it.
+import zone
+import extra/mbox
+import extra/mime
+
+pub data Person { name: Text = "", address: Text = "" }
+
+pub data Mail {
+  id: Text? = none,
+  references: List<Text> = [],  // the mails that this one answers, nearest first
+  author: Person = Person {},
+  sent: Moment? = none,
+  subject: Text = "",
+  lines: List<Text> = [],
+  flaw: Flaw? = none,
+}
+
+pub table Flaw | message: Str {
+  html_only    | "its text is only in HTML, which isn't read"
+  incomplete   | "it's malformed or cut short, so some of its text may be missing"
+}
+
+pub fn Person.label(self) -> Text {
+  if @address.is_empty() {
+    return if @name.is_empty() { "an unknown sender" } else { @name }
+  }
+
+  if @name.is_empty() { @address } else { "{@name} <{@address}>" }
+}
+
+pub fn Person.short_label(self) -> Text {
+  if @name.is_empty() { @label() } else { @name }
+}
+
+// Lists put their own tags first, as in "[f2fs-dev] Re: [PATCH] …".
+fn skip_tags(subject: Str) -> Str {
+  var rest = subject.trim()
+  while rest.starts_with("[") and rest.cut(']').1 is some(after) { rest = after.trim() }
+  rest
+}
+
+const reply_prefixes: List<Text> = ["re:", "aw:", "sv:", "fw:", "fwd:", "回复:", "回复：", "答复:"]
+
+// Returns what follows the subject's "Re:", or none if it hasn't one.
+fn after_reply_prefix(subject: Str) -> Str? {
+  rest = skip_tags(subject)
+  prefix = try reply_prefixes.first_where(each => rest.lower_ascii().starts_with(each))
+  rest[prefix.size..]
+}
+
+pub fn Mail.has_reply_subject(self) -> Bool { after_reply_prefix(@subject) is not none }
+
+// The subject without any "Re:". It keeps the tags after that, which tell versions apart.
+pub fn Mail.topic(self) -> Text {
+  var rest = @subject[..]
+  while after_reply_prefix(rest) is some(after) { rest = after }
+  rest.words().list().join(" ")
+}
+
+// A cover letter is number 0 of a series, as in "[PATCH v2 00/12] …".
+pub fn Mail.is_cover_letter(self) -> Bool {
+  tags = @subject.trim().trim_suffix(skip_tags(@subject))
+  not @has_reply_subject() and tags.split_in(ascii_set("[] ")).any(word => {
+    word.cut('/') is (number, some(_)) and number.parse_digits(10) == 0
+  })
+}
+
+fn is_attached_patch(part: mime.Part) -> Bool {
+  name = part.headers.file_name() else ""
+  kind = part.headers.content_type()
+  kind == "text/x-patch"
+    or kind == "text/x-diff"
+    or name.ends_with(".patch")
+    or name.ends_with(".diff")
+}
+
+fn message_ids(headers: mime.Headers, field: Str) -> List<Text> {
+  mime.parse_message_ids(headers.get(field) else [])
+}
+
+fn parse_message(bytes: [u8]) -> Mail {
+  (message, problems) = mime.parse(bytes, mime.Limits {})
+  headers = message.headers
+  var mail = Mail {
+    id: message_ids(headers, "message-id").first(),
+    references: message_ids(headers, "in-reply-to") + message_ids(headers, "references").reversed(),
+    sent: zone.parse_email_date(headers.get_text("date") else "")?.moment(),
+    subject: headers.get_text("subject") else "",
+  }
+
+  if mime.parse_mailboxes_lossy(headers.get("from") else []).first() is some(sender) {
+    mail.author = Person { name: sender.name, address: sender.address }
+  }
+
+  body = message.body_parts("text/plain")
+  var parts = body.filter(part => part.headers.content_type() == "text/plain")
+  if parts.is_empty() and not body.is_empty() { mail.flaw = :html_only }
+  if problems.any(problem => problem != :stray_line) { mail.flaw = :incomplete }
+
+  // A reply's attachments aren't its author's comments, and may hold old approvals.
+  if not mail.has_reply_subject() {
+    for part in message.attachments() {
+      is_new = body.all(shown => shown.start != part.start)
+      if is_new and is_attached_patch(part) { parts.push(part) }
+    }
+  }
+
+  for part in parts {
+    for line in part.text_lossy().lines() { mail.lines.push(line) }
+  }
+
+  mail
+}
+
+pub fn parse_file(bytes: [u8]) -> List<Mail> {
+  messages = mbox.parse(bytes) catch mbox.FormatError {} { return [parse_message(bytes)] }
+  messages.filter(each => not each.is_folder_data()).map(each => parse_message(each.bytes))
+}

@@ -1,0 +1,70 @@
+test "an mbox file has several mails, and each knows what it answers" {
+  mails = parse_file("""
+    From mboxrd@z Thu Jan  1 00:00:00 1970
+    From: Ann Lee <ann@example.org>
+    Message-ID: <1@example.org>
+    Date: Tue, 5 Jan 2027 10:00:00 +0100
+
+    >From here on
+
+    From mboxrd@z Thu Jan  1 00:00:00 1970
+    From: bo@example.org
+    In-Reply-To: <3@example.org>
+    References: <1@example.org>
+     <2@example.org>
+
+    Hello
+    """)
+  expect mails.map(mail => mail.author.label()) == ["Ann Lee <ann@example.org>", "bo@example.org"]
+  expect mails[0].id == "1@example.org" and mails[0].lines == ["From here on"]
+  expect mails[0].sent is some(sent) and "{sent}".starts_with("2027-01-05T09:00:00")
+  expect mails[1].references == ["3@example.org", "2@example.org", "1@example.org"]
+}
+
+test "encodings are decoded" {
+  [mail] = parse_file(
+    "From: =?utf-8?q?Zo=C3=AB?= <z@example.org>\r\nContent-Type: text/plain; charset=latin1\r\n"
+      + "Content-Transfer-Encoding: quoted-printable\r\n\r\n> +a =3D=\r\n 1;\r\ncaf=E9\r\n"
+  ) else panic("one mail")
+  expect mail.author.name == "Zoë" and mail.lines == ["> +a = 1;", "café"]
+}
+
+fn with_attachment(subject: Str) -> Text {
+  """
+    Subject: {subject}
+    Content-Type: multipart/mixed; boundary=b
+
+    --b
+
+    See the file.
+    --b
+    Content-Type: application/octet-stream
+    Content-Disposition: attachment; filename=fix.patch
+
+    --- a/x
+    --b--
+    """
+}
+
+test "an attached patch is read, unless it's attached to a reply" {
+  expect parse_file(with_attachment("[PATCH] x"))[0].lines == ["See the file.", "--- a/x"]
+  expect parse_file(with_attachment("Re: [PATCH] x"))[0].lines == ["See the file."]
+}
+
+test "a mail that can't be read in full says why" {
+  html = parse_file("Content-Type: text/html\n\n<blockquote>\nAcked-by: A\n</blockquote>")[0]
+  expect html.flaw == :html_only and html.lines.is_empty()
+  expect parse_file(with_attachment("x").trim_suffix("--b--"))[0].flaw == :incomplete
+}
+
+test "a bare diff is a mail with no header, and an empty file has no mail" {
+  expect parse_file("--- a/x\n+++ b/x\n")[0].lines == ["--- a/x", "+++ b/x"]
+  expect parse_file("").is_empty()
+}
+
+test "subjects" {
+  reply = Mail { subject: "[list] RE: Re: [PATCH  v2 0/3] xfs: re: x" }
+  expect reply.has_reply_subject() and reply.topic() == "[PATCH v2 0/3] xfs: re: x"
+  expect not reply.is_cover_letter() and Mail { subject: "[PATCH 00/12] x" }.is_cover_letter()
+  expect not Mail { subject: "[PATCH 10/12] handle 0/0" }.is_cover_letter()
+}
