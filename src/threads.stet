@@ -1,0 +1,133 @@
+// Sorts mail into a thread for each patch.
+import ./mail { Mail }
+import ./patch
+
+pub data Post {
+  mail: Mail,
+  parent: Size? = none,   // the nearest earlier post that it answers. The patch has none.
+  has_gap: Bool = false,  // the mail that it answers directly isn't in the input
+}
+
+// The first post is the patch or the cover letter.
+pub data Thread { posts: List<Post> }
+
+pub table Reason | message: Str {
+  no_patch       | "it doesn't answer any patch in the input"
+  same_id        | "a different mail has the same Message-ID"
+}
+
+pub data LeftOut { mail: Mail, reason: Reason }
+pub data Sorted { threads: List<Thread> = [], left_out: List<LeftOut> = [] }
+
+// Returns the posts that one answers, from its parent to the patch.
+pub fn Thread.ancestors(self, post: Size) -> List<Size> {
+  var found = List<Size>(), at = post
+  while @posts[at].parent is some(parent) {
+    found.push(parent)
+    at = parent
+  }
+
+  found
+}
+
+pub fn has_diff(mail: Mail) -> Bool { not patch.parse(mail.lines).files.is_empty() }
+
+// A list may add a footer to its copy.
+fn is_copy(a: Mail, b: Mail) -> Bool {
+  (first, second) = (a.lines.join("\n"), b.lines.join("\n"))
+  first.starts_with(second.trim_end()) or second.starts_with(first.trim_end())
+}
+
+fn without_copies(take mails: List<Mail>, edit left_out: List<LeftOut>) -> List<Mail> {
+  var kept = List<Mail>(), by_id = Map<Text, Size>()
+  for mail in take mails {
+    if mail.id is some(id) {
+      if by_id.get(id) is some(first) {
+        if not is_copy(kept[first], mail) { left_out.push(LeftOut { mail, reason: :same_id }) }
+        continue
+      }
+
+      by_id[id] = kept.size
+    }
+
+    kept.push(mail)
+  }
+
+  kept
+}
+
+// If both have their ids and those don't match, the reply is to another posting of the patch.
+fn may_answer_by_subject(reply: Mail, patch_mail: Mail) -> Bool {
+  (patch_mail.id is none or reply.references.is_empty())
+    and reply.has_reply_subject()
+    and (patch_mail.subject.is_empty() or patch_mail.topic() == reply.topic())
+}
+
+// Returns the direct answers to each mail. A patch isn't an answer, even if it's sent as one.
+fn find_answers(mails: [Mail], patches: Set<Size>) -> List<List<Size>> {
+  var by_id = Map<Text, Size>(), answers = List.filled(mails.size, List<Size>())
+  for at, mail in mails {
+    if mail.id is some(id) { by_id[id] = at }
+  }
+
+  for at, mail in mails {
+    if patches.has(at) { continue }
+    if mail.references.filter_map(id => by_id.get(id)).first() is some(parent) {
+      answers[parent].push(at)
+    } else if patches.filter(each => may_answer_by_subject(mail, mails[each])).keys() is [only] {
+      answers[only].push(at)
+    }
+  }
+
+  answers
+}
+
+fn gather(root: Size, mails: [Mail], answers: [List<Size>], edit used: Set<Size>) -> Thread {
+  var posts: List<Post> = [Post { mail: mails[root] }], members: List<Size> = [root], next: Size = 0
+  used.add(root)
+  while members.get(next) is some(parent) {
+    for answer in answers[parent] {
+      if used.has(answer) { continue }
+      used.add(answer)
+      has_gap = mails[answer].references.first() != mails[parent].id
+      posts.push(Post { mail: mails[answer], parent: next, has_gap })
+      members.push(answer)
+    }
+
+    next += 1
+  }
+
+  Thread { posts }
+}
+
+// Undated mail comes last. Sorts are stable, so ties stay in the order of the input.
+pub fn sending_order(mail: Mail) -> (Bool, Moment) {
+  (mail.sent is none, mail.sent else Moment.epoch())
+}
+
+pub fn sort(take input: List<Mail>) -> Sorted {
+  var sorted = Sorted {}, patches = Set<Size>(), used = Set<Size>()
+  var mails = without_copies(input, edit sorted.left_out)
+  mails.sort_by(mail => sending_order(mail))
+  for at, mail in mails {
+    if mail.is_cover_letter() or (not mail.has_reply_subject() and has_diff(mail)) {
+      patches.add(at)
+    }
+  }
+
+  answers = find_answers(mails, patches)
+  for root in patches { sorted.threads.push(gather(root, mails, answers, edit used)) }
+
+  // Under a patch, a reply's diff is a suggestion. Elsewhere, as under a bug report, it's a patch.
+  for at, mail in mails {
+    if not used.has(at) and has_diff(mail) {
+      sorted.threads.push(gather(at, mails, answers, edit used))
+    }
+  }
+
+  for at, mail in mails {
+    if not used.has(at) { sorted.left_out.push(LeftOut { mail, reason: :no_patch }) }
+  }
+
+  sorted
+}

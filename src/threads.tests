@@ -1,0 +1,74 @@
+const diff: List<Text> = ["--- a/x", "+++ b/x", "@@ -1 +1 @@", "-a", "+b"]
+
+fn patch_mail(id: Str) -> Mail { Mail { id, subject: "[PATCH] x", lines: diff } }
+
+fn reply(id: Str, take references: List<Text>) -> Mail {
+  Mail { id, references, subject: "Re: [PATCH] x", lines: [id] }
+}
+
+// Writes each thread as its posts, each with its parent after "<", or after "~" if there's a gap.
+fn outline(take mails: List<Mail>) -> Text {
+  sorted = sort(mails)
+  threads = sorted.threads.map(
+    thread => thread.posts
+      .map(post => {
+        parent = post.parent else return post.mail.id else "?"
+        link = if post.has_gap { "~" } else { "<" }
+        "{post.mail.id else "?"}{link}{thread.posts[parent].mail.id else "?"}"
+      })
+      .join(" ")
+  )
+  (threads + sorted.left_out.map(each => "{each.reason.name} {each.mail.id else "?"}")).join("; ")
+}
+
+test "replies follow their parents, in whatever order they're given" {
+  expect outline([reply("b", ["a", "p"]), reply("a", ["p"]), patch_mail("p")]) == "p a<p b<a"
+}
+
+test "a reply to a missing mail goes under the nearest one that's there" {
+  expect outline([patch_mail("p"), reply("b", ["lost", "p"])]) == "p b~p"
+}
+
+test "a new version is its own thread, and a suggested diff isn't" {
+  second = Mail { ..patch_mail("v2"), references: ["p"], subject: "[PATCH v2] x" }
+  suggestion = Mail { ..reply("a", ["p"]), lines: diff }
+  expect outline([patch_mail("p"), second, suggestion, reply("b", ["v2", "p"])]) == "p a<p; v2 b<v2"
+}
+
+test "a fix that answers a bug report is a patch" {
+  fix = Mail { ..reply("fix", ["bug"]), lines: diff }
+  expect outline([Mail { id: "bug" }, fix, reply("a", ["fix"])]) == "fix a<fix; no_patch bug"
+}
+
+test "the subject is used only where ids are missing, and only if one patch has it" {
+  expect outline([Mail { ..patch_mail("p"), id: none }, reply("a", ["p"])]) == "? a~?"
+  expect outline([Mail { lines: diff }, reply("a", ["p"])]) == "? a~?"
+  expect outline([patch_mail("p"), reply("a", [])]) == "p a~p"
+  expect outline([patch_mail("p"), reply("a", ["resent"])]) == "p; no_patch a"
+  expect outline([patch_mail("p"), patch_mail("q"), reply("a", [])]) == "p; q; no_patch a"
+}
+
+test "a second copy is dropped, and another mail with the same id is reported" {
+  first = reply("a", ["p"])
+  expect outline([patch_mail("p"), first, Mail { ..first, lines: ["a", "footer"] }]) == "p a<p"
+  expect outline([patch_mail("p"), first, Mail { ..first, lines: ["z"] }]) == "p a<p; same_id a"
+}
+
+type Id = Int where 0 <= it <= 5
+
+test "each mail is in one thread or is reported, even if references go in circles" (
+  shapes: List<(List<Id>, Bool, Bool)>,
+) {
+  var mails = List<Mail>()
+  for at, (references, is_reply, with_diff) in shapes {
+    var mail = reply("{at}", references.map(id => "{id}"))
+    if not is_reply { mail.subject = "[PATCH] x" }
+    if with_diff { mail.lines = diff }
+    mails.push(mail)
+  }
+
+  sorted = sort(mails)
+  ids = sorted.threads.flat_map(thread => thread.posts.map(post => post.mail.id))
+    + sorted.left_out.map(each => each.mail.id)
+  expect ids.size == mails.size and mails.all(mail => ids.has(mail.id))
+}
