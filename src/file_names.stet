@@ -15,7 +15,12 @@ fn unquote(name: Str) -> Text {
       bytes.push(u8(code))
       at += 4
     } else {
-      bytes.push(match inner[at + 1] { 't' => '\t'; 'n' => '\n'; else => inner[at + 1] })
+      bytes.push(match inner[at + 1] {
+        't' => '\t'
+        'n' => '\n'
+        else => inner[at + 1]
+      })
+
       at += 2
     }
   }
@@ -27,7 +32,10 @@ fn unquote(name: Str) -> Text {
 pub fn from_markers(minus: Str, plus: Str) -> File {
   before = unquote(minus.cut('\t').0.trim_end())
   after = unquote(plus.cut('\t').0.trim_end())
-  if before == no_file { return File { old_name: no_file, new_name: after.trim_prefix("b/") } }
+  if before == no_file {
+    return File { old_name: no_file, new_name: after.trim_prefix("b/") }
+  }
+
   if after == no_file {
     return File { old_name: before.trim_prefix("a/"), new_name: before.trim_prefix("a/") }
   }
