@@ -1,0 +1,133 @@
+// Traces each quoted line of a thread back to the lines where it may first have been written.
+// Mails are named by the order in which they're added, so the patch is 0.
+import ./order { Piece }
+import ./quoting { Line }
+import ./source { Source }
+
+// A line that its mail's author wrote, or a quotation of something that isn't in the thread.
+pub type Origin = written(mail: Size, line: Size) | unknown
+
+// The mails that a reply answers, nearest first. With a gap, the first isn't its direct parent.
+pub data Ancestry { mails: List<Size>, has_gap: Bool = false }
+
+// The lines of one depth in one mail.
+data View { mail: Size, depth: Size }
+
+// A quoted line is `offset` lines into one of its mail's pieces.
+type Link = own | lost | quotes(mail: Size, piece: Size, offset: Size)
+
+data Traced { source: Source, links: List<Link>, pieces: List<Piece> = [] }
+
+pub type Tracer { mails: List<Traced> }
+
+// Every line of the patch is its own, even a quotation in the commit message.
+pub fn Tracer.new(patch: [Text]) -> Tracer {
+  lines = patch.map(raw => Line {
+    depth: 0,
+    text: if raw.starts_with(">") { quoting.parse(raw).text } else { raw.trim_end() },
+  })
+
+  Tracer { mails: [Traced { source: Source.new(lines), links: List.filled(lines.size, Link.own) }] }
+}
+
+// Where a quotation may come from, likeliest first. Replying adds one mark to the parent's lines,
+// but people also paste from further up.
+fn Ancestry.views(self, depth: Size) -> List<View> {
+  var views = @mails.map(mail => View { mail, depth: 0 })
+  if depth > 1 and not @has_gap { views.insert(0, View { mail: @mails[0], depth: depth - 1 }) }
+  views
+}
+
+fn Tracer.has(self, view: View, line: Line) -> Bool {
+  @mails[view.mail].source.has(view.depth, line.text)
+}
+
+// A view that has less than half of a run is no source: other code has braces and returns too.
+fn Tracer.best_view(self, lines: [Line], run: [Size], ancestry: Ancestry) -> View? {
+  var best: View? = none, best_count = (run.size - 1) / 2
+  for view in ancestry.views(lines[run[0]].depth) {
+    count = run.count(at => @has(view, lines[at]))
+    if count == run.size { return view }
+    if count > best_count {
+      best = view
+      best_count = count
+    }
+  }
+
+  best
+}
+
+// Returns the view that each line comes from. What a run's best view lacks is looked for again.
+fn Tracer.choose_views(self, lines: [Line], runs: [List<Size>], ancestry: Ancestry) -> List<View?> {
+  var views = List<View?>.filled(lines.size, none), pending = copy runs
+  while pending.pop() is some(run) {
+    view = @best_view(lines, run, ancestry) else continue
+    for at in run {
+      if @has(view, lines[at]) { views[at] = view }
+    }
+
+    for stretch in run.chunks_by(at => views[at]) {
+      if views[stretch[0]] is none { pending.push(copy stretch) }
+    }
+  }
+
+  views
+}
+
+// Links runs to the one mail that they all come from, whose order they share.
+fn Traced.link(edit self, runs: [List<Size>], mail: Size, take pieces: List<Piece>) {
+  var quoted = runs.flat_map(run => run), next = 0
+  for piece in take pieces {
+    for offset in 0..piece.size {
+      @links[quoted[next + offset]] = :quotes(mail, @pieces.size, offset)
+    }
+
+    next += piece.size
+    @pieces.push(piece)
+  }
+}
+
+pub fn Tracer.add_reply(edit self, lines: [Line], runs: [List<Size>], ancestry: Ancestry) {
+  views = @choose_views(lines, runs, ancestry)
+  var by_mail = Map<Size, (List<List<Size>>, List<List<Line>>)>()
+  for run in runs {
+    for stretch in run.chunks_by(at => views[at]) {
+      view = views[stretch[0]] else continue
+      edit found = by_mail.get_or_insert(view.mail, ([], []))
+      found.0.push(copy stretch)
+      found.1.push(stretch.map(at => Line { depth: view.depth, text: lines[at].text }))
+    }
+  }
+
+  var traced = Traced {
+    source: Source.new(lines),
+    links: lines.map(line => if line.depth == 0 { Link.own } else { Link.lost }),
+  }
+
+  for mail, (positions, as_in_source) in by_mail {
+    traced.link(positions, mail, @mails[mail].source.locate(as_in_source))
+  }
+
+  @mails.push(traced)
+}
+
+// Returns everything that a line may stand for, which is never nothing.
+pub fn Tracer.origins(self, mail: Size, line: Size) -> List<Origin> {
+  var origins = Set<Origin>(), seen = Set<(Size, Size)>()
+  var pending: List<(Size, Size)> = [(mail, line)]
+  while pending.pop() is some((in_mail, at)) {
+    match @mails[in_mail].links[at] {
+      :own => origins.add(:written(in_mail, at))
+      :lost => origins.add(:unknown)
+      :quotes(quoted, piece, offset) => for start in @mails[in_mail].pieces[piece].starts {
+        next = (quoted, @mails[quoted].source.line_at[start + offset])
+        if not seen.has(next) {
+          seen.add(next)
+          pending.push(next)
+        }
+      }
+    }
+  }
+
+  origins.keys()
+}
