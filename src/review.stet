@@ -1,0 +1,129 @@
+// Turns a thread into discussions of its patch.
+import ./patch { Patch }
+import ./quoting { Line }
+import ./reply { Passage, Reply }
+import ./threads { Thread }
+import ./tracing { Ancestry, Origin, Tracer }
+import ./verdict { Site, Verdict }
+
+pub data Comment {
+  post: Size,
+  text: List<Text>,
+  quote: List<Text>,       // the end of the quotation above it
+  sites: List<Site> = [],  // an answer has none, and is wherever its discussion is
+  answers: Size? = none,   // a position in `Review.comments`, before its own
+}
+
+// `depth` is 0 for the comment that begins a discussion, 1 for an answer to it, and so on.
+pub data Turn { comment: Size, depth: Size }
+pub data Discussion { verdict: Verdict, turns: List<Turn> }
+
+pub data Review { patch: Patch, comments: List<Comment>, discussions: List<Discussion> }
+
+const quote_lines = 3
+
+type Builder {
+  thread: read Thread,
+  patch: Patch,
+  tracer: Tracer,
+  comments: List<Comment> = [],
+  comment_at: Map<Origin, Size> = Map(),
+  sole_comment: Map<Size, Size> = Map(),  // for each post that has just one
+}
+
+fn Builder.sites_of(self, origin: Origin) -> List<Site> {
+  if @comment_at.get(origin) is some(comment) {
+    var first = comment
+    while @comments[first].answers is some(earlier) { first = earlier }
+    return @comments[first].sites
+  }
+
+  match origin {
+    :written(0, line) if @patch.places[line] != :footer => [:line(line)]
+    :written(_, _) => [:whole_patch]
+    :unknown => [:unknown]
+  }
+}
+
+// A comment answers another only if everything that its quotation may stand for is in that one.
+fn Builder.inline_comment(self, take comment: Comment, anchor: Size) -> Comment {
+  origins = @tracer.origins(comment.post, anchor)
+  answers = @comment_at.get(origins[0])
+  if answers is not none and origins.all(origin => @comment_at.get(origin) == answers) {
+    return Comment { ..comment, answers }
+  }
+
+  Comment { ..comment, sites: origins.flat_map(origin => @sites_of(origin)) }
+}
+
+// With no quotation to go by, a mail that says one thing answers a mail that said one thing.
+fn Builder.opening_comment(self, take comment: Comment, is_alone: Bool) -> Comment {
+  post = @thread.posts[comment.post]
+  if is_alone and not post.has_gap and post.parent is some(parent) and @sole_comment.has(parent) {
+    return Comment { ..comment, answers: @sole_comment[parent] }
+  }
+
+  Comment { ..comment, sites: [:whole_patch] }
+}
+
+fn quote_above(passage: Passage, parsed: Reply, lines: [Line]) -> List<Text> {
+  anchor = passage.anchor else return []
+  run = parsed.runs[parsed.runs.partition_point(each => each[0] <= anchor) - 1]
+  run.last_items(quote_lines).map(at => lines[at].text)
+}
+
+fn Builder.add_reply(edit self, post: Size) {
+  lines = @thread.posts[post].mail.lines.map(raw => quoting.parse(raw))
+  parsed = reply.parse(lines)
+  ancestry = Ancestry { mails: @thread.ancestors(post), has_gap: @thread.posts[post].has_gap }
+  @tracer.add_reply(lines, parsed.runs, ancestry)
+
+  is_alone = parsed.passages.size == 1
+  if is_alone { @sole_comment[post] = @comments.size }
+  for passage in parsed.passages {
+    comment = Comment {
+      post,
+      text: passage.lines.map(at => lines[at].text),
+      quote: quote_above(passage, parsed, lines),
+    }
+
+    for at in passage.lines { @comment_at[:written(post, at)] = @comments.size }
+    @comments.push(match passage.anchor {
+      some(anchor) => @inline_comment(comment, anchor)
+      none => @opening_comment(comment, is_alone)
+    })
+  }
+}
+
+// Each comment is followed by its answers, and otherwise the oldest comes first.
+fn discussions(thread: Thread, comments: [Comment]) -> List<Discussion> {
+  var by_date = List.filled_by(comments.size, at => Size(at))
+  by_date.sort_by(at => threads.sending_order(thread.posts[comments[at].post].mail))
+  var openers = List<Size>(), answers = List.filled(comments.size, List<Size>())
+  for at in by_date {
+    if comments[at].answers is some(earlier) { answers[earlier].push(at) } else { openers.push(at) }
+  }
+
+  openers.map(opener => {
+    var turns = List<Turn>(), pending: List<Turn> = [Turn { comment: opener, depth: 0 }]
+    while pending.pop() is some(turn) {
+      turns.push(turn)
+      for comment in reverse answers[turn.comment] {
+        pending.push(Turn { comment, depth: turn.depth + 1 })
+      }
+    }
+
+    Discussion { verdict: verdict.judge(comments[opener].sites), turns }
+  })
+}
+
+pub fn Review.of(thread: Thread) -> Review {
+  lines = thread.posts[0].mail.lines
+  var builder = Builder { thread, patch: patch.parse(lines), tracer: Tracer.new(lines) }
+  for post in 1..thread.posts.size { builder.add_reply(post) }
+  Review {
+    discussions: discussions(thread, builder.comments),
+    patch: builder.patch,
+    comments: builder.comments,
+  }
+}

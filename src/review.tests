@@ -1,0 +1,130 @@
+import ./samples { mail_from, thread_of }
+import ./threads { Post }
+
+// Writes each discussion on a line, with a ">" for each level of answer.
+fn outline(replies: [(Str, Size, Str)]) -> List<Text> {
+  thread = thread_of(replies)
+  review = Review.of(thread)
+  review.discussions.map(discussion => {
+    place = match discussion.verdict {
+      :certain(line) => review.patch.describe(line)
+      :uncertain(lines, _) => lines.map(line => review.patch.describe(line)).join(" or ")
+      :general => "general"
+      :not_found => "not found"
+    }
+
+    turns = discussion.turns.map(turn => {
+      comment = review.comments[turn.comment]
+      "{">".repeat(turn.depth)}{thread.posts[comment.post].mail.author.name}: {comment.text.join("/")}"
+    })
+
+    "{place} = {turns.join(" ")}"
+  })
+}
+
+test "comments get their lines with no file name or header quoted" {
+  expect outline([("Bo", 0, "Hi\n> -\tput(page);\nGone?\n>  \terr = sync();\n> +\tif (err)\nNo")])
+    == [
+      "general = Bo: Hi",
+      "fs/a.c, old line 11 (removed) = Bo: Gone?",
+      "fs/b.c, new line 51 (added) = Bo: No",
+    ]
+}
+
+test "order settles a repeat, and without it the comment is uncertain" {
+  expect outline([("Bo", 0, "> +\t\treturn err;\nLeak\n> diff --git a/fs/b.c b/fs/b.c")])
+    == ["fs/a.c, new line 23 (added) = Bo: Leak"]
+  expect outline([("Bo", 0, "> +\t\treturn err;\nLeak")])
+    == ["fs/a.c, new line 23 (added) or fs/b.c, new line 52 (added) = Bo: Leak"]
+}
+
+test "answers are beneath what they answer, even with the patch cut away" {
+  expect outline([
+    ("Bo", 0, "> -\tput(page);\nWhy?\n>  \terr = sync();\nSlow."),
+    ("Ann", 1, "> Why?\nIt leaks.\n> Slow.\nTrue."),
+    ("Bo", 2, "> > Why?\n> It leaks.\nI see."),
+    ("Cy", 2, "> > Why?\nSame question.\n"),
+  ])
+    == [
+      "fs/a.c, old line 11 (removed) = Bo: Why? >Ann: It leaks. >>Bo: I see. >Cy: Same question.",
+      "fs/b.c, new line 50 (unchanged, old line 50) = Bo: Slow. >Ann: True.",
+    ]
+}
+
+test "a comment on a line that's quoted twice over begins its own discussion" {
+  expect outline([
+    ("Bo", 0, "> +\tif (err)\n> +\t\treturn err;\n>  }\n> --\nFine."),
+    ("Cy", 1, "> > +\tif (err)\nNot here."),
+  ]) == ["general = Bo: Fine.", "fs/b.c, new line 51 (added) = Cy: Not here."]
+}
+
+test "an answer to one of two equal comments is uncertain" {
+  expect outline([
+    ("Bo", 0, "> -\tput(page);\nDitto.\n>  \terr = sync();\nDitto."),
+    ("Ann", 1, "> Ditto.\nDone."),
+  ])[2]
+    == "fs/a.c, old line 11 (removed) or fs/b.c, new line 50 (unchanged, old line 50) = Ann: Done."
+}
+
+test "an answer with no quotation goes under its parent's comment, if there's only one" {
+  expect outline([("Bo", 0, "> -\tput(page);\nWhy?"), ("Ann", 1, "It leaks.")])
+    == ["fs/a.c, old line 11 (removed) = Bo: Why? >Ann: It leaks."]
+  expect outline([("Bo", 0, "Hm.\n> -\tput(page);\nWhy?"), ("Ann", 1, "It leaks.")])[2]
+    == "general = Ann: It leaks."
+}
+
+test "a comment on something else isn't given to the line before that" {
+  expect outline([("Bo", 0, "> -\tput(page);\n> +\tmystery();\nWhat?")])
+    == ["not found = Bo: What?"]
+}
+
+// Few texts, so that most lines are repeats.
+table Code  | text: Str {
+  added     | "+\tx;"
+  deeper    | "+\t\tx;"
+  removed   | "-\tx;"
+  unchanged | " \tx;"
+  brace     | "+}"
+  other     | "+\ty;"
+}
+
+type Fate = cut | quoted | commented
+
+// Quotes a mail as a reviewer would. A comment's text names the line that it's under.
+fn answer(lines: [Text], fates: [Fate], tag: Str) -> Text {
+  var text = ""
+  for at, line in lines {
+    fate = fates.get(at) else :quoted
+    text.add(if fate == :cut { "[...]\n" } else { "> {line}\n" })
+    if fate == :commented { text.add("{tag} {at}\n") }
+  }
+
+  text
+}
+
+fn may_be_at(verdict: Verdict, line: Size) -> Bool {
+  verdict == :certain(line) or (verdict is :uncertain(lines, _) and lines.has(line))
+}
+
+test "each comment is shown once, and its true line is always among its places" (
+  rows: List<(Code, Fate)>,
+  loses_tabs: Bool,
+) {
+  patch_lines = rows.map(((code, _)) => "{code.text}")
+  var text = answer(patch_lines, rows.map(((_, fate)) => fate), "on")
+  if loses_tabs { text = text.replace("\t", " ") }
+  review = Review.of(Thread {
+    posts: [
+      Post { mail: mail_from("Ann", patch_lines.join("\n")) },
+      Post { mail: mail_from("Bo", text), parent: 0 },
+    ],
+  })
+
+  commented = List.filled_by(rows.size, at => at).filter(at => rows[at].1 == :commented)
+  expect review.discussions.size == commented.size
+  for at, discussion in review.discussions {
+    expect review.comments[discussion.turns[0].comment].text == ["on {commented[at]}"]
+    expect may_be_at(discussion.verdict, Size(commented[at]))
+    if rows.all(((_, fate)) => fate != :cut) { expect discussion.verdict is :certain(_) }
+  }
+}
