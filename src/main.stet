@@ -2,8 +2,8 @@
 import cli
 import io
 import ./mail { Mail }
-import ./patch
 import ./report
+import ./review { Review }
 import ./threads
 
 const program = "review-comments"
@@ -45,14 +45,15 @@ fn print_reviews(sorted: threads.Sorted, edit warnings: List<Text>) {
         if post.mail.flaw is some(flaw) { warnings.push(warning(post.mail, flaw.message)) }
       }
 
-      posted = thread.posts[0].mail
-      changes = patch.parse(posted.lines)
-      if changes.is_damaged() {
-        warnings.push(warning(posted, "a hunk is damaged, so its lines have no numbers"))
+      reviewed = Review.of(thread)
+      if reviewed.patch.is_damaged() {
+        warnings.push(
+          warning(thread.posts[0].mail, "a hunk is damaged, so its lines have no numbers")
+        )
       }
 
       if at > 0 { print("\n{"=".repeat(72)}\n\n") }
-      print(report.write(posted, changes))
+      print(report.write(thread, reviewed))
     }
   })
 }

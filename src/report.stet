@@ -1,10 +1,15 @@
-// Writes a patch for a person to read.
+// Writes a review for a person to read.
 import time
 import unicode
 import ./mail { Mail }
 import ./patch { Patch, Place }
+import ./review { Discussion, Review, Turn }
+import ./threads { Thread }
 
 const tab_width = 8
+
+// Deeper answers stay at this level. Each says whom it answers, so nothing is lost.
+const max_indent = 8
 
 // Expands tabs, which the margin would push out of line. Mail comes from strangers, so anything
 // else that could control a terminal is replaced.
@@ -25,7 +30,7 @@ pub fn printable(text: Str) -> Text {
   shown
 }
 
-type Page { text: Text = "" }
+type Page { thread: read Thread, review: read Review, text: Text = "" }
 
 fn Page.line(edit self, margin: Str, content: Str) {
   @text.add("{margin}{printable(content)}".trim_end())
@@ -52,17 +57,90 @@ fn number_width(patch: Patch) -> Int {
   patch.places.map(place => numbers(place)).map(((a, b)) => max(a.size, b.size)).max() else 0
 }
 
-pub fn write(mail: Mail, patch: Patch) -> Text {
-  var page = Page {}
-  page.line("", "Subject: {mail.subject}")
-  page.line("", "From: {byline(mail)}")
-  page.line("", "")
-  width = number_width(patch)
-  for at, line in mail.lines {
-    (old_number, new_number) = numbers(patch.places[at])
-    page.line("{old_number.pad_start(width)} {new_number.pad_start(width)}  ", line)
+fn Page.turn(edit self, margin: Str, turn: Turn, shows_quote: Bool) {
+  comment = @review.comments[turn.comment]
+  post = @thread.posts[comment.post]
+  var heading = byline(post.mail), quote = if shows_quote { comment.quote } else { [] }
+  if comment.answers is some(answered) {
+    earlier = @review.comments[answered]
+    heading.add(", answering {@thread.posts[earlier.post].mail.author.short_label()}")
+
+    // An answer to the middle of a comment needs its quotation to make sense.
+    if comment.quote.last() != earlier.text.last() { quote = comment.quote }
+  } else if post.parent is some(parent) and parent > 0 and not post.has_gap {
+    heading.add(", in a reply to {@thread.posts[parent].mail.author.short_label()}")
   }
 
+  indented = margin + "  ".repeat(min(turn.depth, max_indent))
+  @line(indented, heading)
+  for line in quote { @line("{indented}│ > ", line) }
+  for line in comment.text { @line("{indented}│ ", line) }
+}
+
+fn Page.discussion(edit self, margin: Str, discussion: Discussion) {
+  inside = "{margin}┃ "
+  match discussion.verdict {
+    :certain(line) => @line("{margin}┏ ", @review.patch.describe(line))
+    :uncertain(lines, or_elsewhere) => {
+      @line("{margin}┏ ", "UNCERTAIN: this could be on any of these")
+      for line in lines { @line("{inside}  - ", @review.patch.describe(line)) }
+      if or_elsewhere {
+        @line("{inside}  - ", "something other than a line of the patch")
+      }
+    }
+    :general => @line("{margin}┏ ", "the patch as a whole")
+    :not_found =>
+      @line("{margin}┏ ", "NOT FOUND: what this quotes isn't in the patch or its thread")
+  }
+
+  for turn in discussion.turns {
+    @turn(inside, turn, shows_quote: turn.depth == 0 and discussion.verdict is :not_found)
+  }
+
+  @line("{margin}┗", "")
+}
+
+// An uncertain discussion is written under the first of its lines, and the others point to it.
+fn Page.under_line(edit self, margin: Str, line: Size, discussion: Discussion) {
+  if discussion.verdict is :uncertain([first, ..], _) and first != line {
+    opener = @thread.posts[@review.comments[discussion.turns[0].comment].post].mail.author
+    place = @review.patch.describe(first)
+    @line("{margin}? ", "UNCERTAIN: {opener.short_label()}'s comment under {place} could be here")
+  } else {
+    @discussion(margin, discussion)
+  }
+}
+
+fn Page.annotated_patch(edit self) {
+  lines = @thread.posts[0].mail.lines
+  var beneath = List.filled(lines.size, List<Size>())
+  for at, discussion in @review.discussions {
+    for line in discussion.verdict.lines() { beneath[line].push(at) }
+  }
+
+  width = number_width(@review.patch)
+  margin = " ".repeat(2 * width + 3)
+  for line, text in lines {
+    (old_number, new_number) = numbers(@review.patch.places[line])
+    @line("{old_number.pad_start(width)} {new_number.pad_start(width)}  ", text)
+    for at in beneath[line] { @under_line(margin, line, @review.discussions[at]) }
+  }
+}
+
+fn Page.other_comments(edit self) {
+  others = @review.discussions.filter(discussion => discussion.verdict.lines().is_empty())
+  if others.is_empty() { return }
+  @text.add("\nOther comments:\n")
+  for discussion in others { @discussion("  ", discussion) }
+}
+
+pub fn write(thread: Thread, review: Review) -> Text {
+  var page = Page { thread, review }
+  page.line("Subject: ", thread.posts[0].mail.subject)
+  page.line("From: ", byline(thread.posts[0].mail))
+  page.line("", "")
+  page.annotated_patch()
+  page.other_comments()
   page.text
 }
 

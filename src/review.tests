@@ -102,10 +102,6 @@ fn answer(lines: [Text], fates: [Fate], tag: Str) -> Text {
   text
 }
 
-fn may_be_at(verdict: Verdict, line: Size) -> Bool {
-  verdict == :certain(line) or (verdict is :uncertain(lines, _) and lines.has(line))
-}
-
 test "each comment is shown once, and its true line is always among its places" (
   rows: List<(Code, Fate)>,
   loses_tabs: Bool,
@@ -124,7 +120,7 @@ test "each comment is shown once, and its true line is always among its places" 
   expect review.discussions.size == commented.size
   for at, discussion in review.discussions {
     expect review.comments[discussion.turns[0].comment].text == ["on {commented[at]}"]
-    expect may_be_at(discussion.verdict, Size(commented[at]))
+    expect discussion.verdict.lines().has(Size(commented[at]))
     if rows.all(((_, fate)) => fate != :cut) { expect discussion.verdict is :certain(_) }
   }
 }

@@ -1,4 +1,5 @@
-// A mail as something to be quoted from. Blank lines are left out, since quoting adds and drops them.
+// A mail as something to be quoted from. Blank lines are left out, since quoting adds and drops
+// them.
 import ./order { Piece }
 import ./quoting { Line }
 import ./sequence { Sequence, Token }

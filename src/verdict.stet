@@ -9,6 +9,15 @@ pub type Verdict =
   | general
   | not_found
 
+// The lines of the patch that the discussion may be on.
+pub fn Verdict.lines(self) -> List<Size> {
+  match self {
+    :certain(line) => [line]
+    :uncertain(lines, _) => lines
+    :general | :not_found => []
+  }
+}
+
 pub fn judge(sites: [Site]) -> Verdict {
   // A comment is pinned to a line just when nothing else is possible.
   claim every line: Size {
@@ -16,10 +25,7 @@ pub fn judge(sites: [Site]) -> Verdict {
   }
 
   // Otherwise, if any line is possible, it's uncertain among exactly those that are.
-  claim every line: Size {
-    sites.has(:line(line))
-      == (result == :certain(line) or (result is :uncertain(lines, _) and lines.has(line)))
-  }
+  claim every line: Size { sites.has(:line(line)) == result.lines().has(line) }
 
   lines = sites.filter_map(site => if site is :line(line) { line } else { none })
   first = lines.first() else return if sites.has(:unknown) { :not_found } else { :general }

@@ -1,0 +1,52 @@
+import ./samples { thread_of }
+
+fn shows(replies: [(Str, Size, Str)], excerpt: Str) -> Bool {
+  thread = thread_of(replies)
+  write(thread, Review.of(thread)).contains(excerpt)
+}
+
+test "a discussion is beneath its line, and an answer to part of a comment quotes that part" {
+  expect shows([("Bo", 0, "> -\tput(page);\nWhy?\nAnd how?"), ("Ann", 1, "> Why?\nIt leaks.")], """
+    11     -       put(page);
+           ┏ fs/a.c, old line 11 (removed)
+           ┃ Bo <bo@example.org>
+           ┃ │ Why?
+           ┃ │ And how?
+           ┃   Ann <ann@example.org>, answering Bo
+           ┃   │ > Why?
+           ┃   │ It leaks.
+           ┗
+       21  +       err =
+    """)
+}
+
+test "an uncertain discussion is written once, and each of its lines says so" {
+  replies: List<(Str, Size, Str)> = [("Bo", 0, "> +\tif (err)\nHm.")]
+  expect shows(replies, """
+       22  +       if (err)
+           ┏ UNCERTAIN: this could be on any of these
+           ┃   - fs/a.c, new line 22 (added)
+           ┃   - fs/b.c, new line 51 (added)
+           ┃ Bo <bo@example.org>
+           ┃ │ Hm.
+    """)
+  expect shows(replies, """
+       51  +       if (err)
+           ? UNCERTAIN: Bo's comment under fs/a.c, new line 22 (added) could be here
+    """)
+}
+
+test "comments with no line come after the patch" {
+  expect shows([("Bo", 0, "Hello.\n> +mystery\nWhat\u{1b}?")], """
+    Other comments:
+      ┏ the patch as a whole
+      ┃ Bo <bo@example.org>
+      ┃ │ Hello.
+      ┗
+      ┏ NOT FOUND: what this quotes isn't in the patch or its thread
+      ┃ Bo <bo@example.org>
+      ┃ │ > +mystery
+      ┃ │ What�?
+      ┗
+    """)
+}
