@@ -26,6 +26,8 @@ const bare_patch = """
   10     -before
      20  +after
 
+  Approvals: none
+
   """
 
 fn with_tool(scene: fn()) {

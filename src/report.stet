@@ -3,7 +3,7 @@ import time
 import unicode
 import ./mail { Mail }
 import ./patch { Patch, Place }
-import ./review { Discussion, Review, Turn }
+import ./review { Discussion, Given, Review, Turn }
 import ./threads { Thread }
 
 const tab_width = 8
@@ -134,6 +134,20 @@ fn Page.other_comments(edit self) {
   for discussion in others { @discussion("  ", discussion) }
 }
 
+fn Page.approval(edit self, given: Given) {
+  @line("  ", "{given.approval.kind.tag}: {given.approval.approver}")
+  if given.approval.doubt is some(doubt) {
+    @line("    ", "from {byline(@thread.posts[given.post].mail)}: {doubt.message}")
+  }
+}
+
+fn Page.approvals(edit self) {
+  @text.add(if @review.approvals.is_empty() { "\nApprovals: none\n" } else { "\nApprovals:\n" })
+  for given in @review.approvals { @approval(given) }
+  if not @review.doubted.is_empty() { @text.add("\nNot counted as approvals:\n") }
+  for given in @review.doubted { @approval(given) }
+}
+
 pub fn write(thread: Thread, review: Review) -> Text {
   var page = Page { thread, review }
   page.line("Subject: ", thread.posts[0].mail.subject)
@@ -141,6 +155,7 @@ pub fn write(thread: Thread, review: Review) -> Text {
   page.line("", "")
   page.annotated_patch()
   page.other_comments()
+  page.approvals()
   page.text
 }
 

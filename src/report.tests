@@ -50,3 +50,14 @@ test "comments with no line come after the patch" {
       ┗
     """)
 }
+
+test "approvals come last, apart from those that don't count" {
+  expect shows([("Bo", 0, "acked-by: Bo <bo@example.org>\nTested-by: Cy <cy@example.org>")], """
+    Approvals:
+      Acked-by: Bo <bo@example.org>
+
+    Not counted as approvals:
+      Tested-by: Cy <cy@example.org>
+        from Bo <bo@example.org>: it doesn't name its sender
+    """)
+}

@@ -1,4 +1,5 @@
 // Turns a thread into discussions of its patch.
+import ./approvals { Approval, Context }
 import ./patch { Patch }
 import ./quoting { Line }
 import ./reply { Passage, Reply }
@@ -12,13 +13,22 @@ pub data Comment {
   quote: List<Text>,       // the end of the quotation above it
   sites: List<Site> = [],  // an answer has none, and is wherever its discussion is
   answers: Size? = none,   // a position in `Review.comments`, before its own
+  is_only_approval: Bool = false,
 }
 
 // `depth` is 0 for the comment that begins a discussion, 1 for an answer to it, and so on.
 pub data Turn { comment: Size, depth: Size }
 pub data Discussion { verdict: Verdict, turns: List<Turn> }
 
-pub data Review { patch: Patch, comments: List<Comment>, discussions: List<Discussion> }
+pub data Given { post: Size, approval: Approval }
+
+pub data Review {
+  patch: Patch,
+  comments: List<Comment>,
+  discussions: List<Discussion>,
+  approvals: List<Given>,
+  doubted: List<Given>,
+}
 
 const quote_lines = 3
 
@@ -27,6 +37,7 @@ type Builder {
   patch: Patch,
   tracer: Tracer,
   comments: List<Comment> = [],
+  given: List<Given> = [],
   comment_at: Map<Origin, Size> = Map(),
   sole_comment: Map<Size, Size> = Map(),  // for each post that has just one
 }
@@ -72,11 +83,24 @@ fn quote_above(passage: Passage, parsed: Reply, lines: [Line]) -> List<Text> {
   run.last_items(quote_lines).map(at => lines[at].text)
 }
 
+// Returns the lines that have approvals on them.
+fn Builder.add_approvals(edit self, post: Size, ancestry: Ancestry) -> Set<Size> {
+  parent = ancestry.mails[0]
+  context = Context {
+    answers_other_diff: parent > 0 and threads.has_diff(@thread.posts[parent].mail),
+  }
+
+  found = approvals.find(@thread.posts[post].mail, context)
+  for approval in found { @given.push(Given { post, approval }) }
+  Set.of(found.map(approval => approval.line))
+}
+
 fn Builder.add_reply(edit self, post: Size) {
   lines = @thread.posts[post].mail.lines.map(raw => quoting.parse(raw))
   parsed = reply.parse(lines)
   ancestry = Ancestry { mails: @thread.ancestors(post), has_gap: @thread.posts[post].has_gap }
   @tracer.add_reply(lines, parsed.runs, ancestry)
+  approving = @add_approvals(post, ancestry)
 
   is_alone = parsed.passages.size == 1
   if is_alone { @sole_comment[post] = @comments.size }
@@ -85,10 +109,12 @@ fn Builder.add_reply(edit self, post: Size) {
       post,
       text: passage.lines.map(at => lines[at].text),
       quote: quote_above(passage, parsed, lines),
+      is_only_approval: passage.lines.all(at => approving.has(at) or lines[at].is_blank()),
     }
 
     for at in passage.lines { @comment_at[:written(post, at)] = @comments.size }
     @comments.push(match passage.anchor {
+      _ if comment.is_only_approval => Comment { ..comment, sites: [:whole_patch] }
       some(anchor) => @inline_comment(comment, anchor)
       none => @opening_comment(comment, is_alone)
     })
@@ -104,6 +130,8 @@ fn discussions(thread: Thread, comments: [Comment]) -> List<Discussion> {
     if comments[at].answers is some(earlier) { answers[earlier].push(at) } else { openers.push(at) }
   }
 
+  // A bare approval is listed with the approvals, and isn't a discussion until it's answered.
+  openers.retain(at => not comments[at].is_only_approval or not answers[at].is_empty())
   openers.map(opener => {
     var turns = List<Turn>(), pending: List<Turn> = [Turn { comment: opener, depth: 0 }]
     while pending.pop() is some(turn) {
@@ -117,11 +145,34 @@ fn discussions(thread: Thread, comments: [Comment]) -> List<Discussion> {
   })
 }
 
+// Returns those that count and those that don't, oldest first, each listed once.
+fn tally(thread: Thread, take all: List<Given>) -> (List<Given>, List<Given>) {
+  claim every given in result.0 { given.approval.doubt is none }
+
+  all.sort_by(given => threads.sending_order(thread.posts[given.post].mail))
+  var seen = Set<(approvals.Kind, Text)>()
+  counted = first_of_each(all.filter(given => given.approval.doubt is none), edit seen)
+  (counted, first_of_each(all, edit seen))
+}
+
+fn first_of_each(all: [Given], edit seen: Set<(approvals.Kind, Text)>) -> List<Given> {
+  var firsts = List<Given>()
+  for given in all {
+    if not seen.has(given.approval.key()) { firsts.push(given) }
+    seen.add(given.approval.key())
+  }
+
+  firsts
+}
+
 pub fn Review.of(thread: Thread) -> Review {
   lines = thread.posts[0].mail.lines
   var builder = Builder { thread, patch: patch.parse(lines), tracer: Tracer.new(lines) }
   for post in 1..thread.posts.size { builder.add_reply(post) }
+  (counted, doubted) = tally(thread, builder.given)
   Review {
+    approvals: counted,
+    doubted,
     discussions: discussions(thread, builder.comments),
     patch: builder.patch,
     comments: builder.comments,

@@ -124,3 +124,31 @@ test "each comment is shown once, and its true line is always among its places" 
     if rows.all(((_, fate)) => fate != :cut) { expect discussion.verdict is :certain(_) }
   }
 }
+
+// Returns the approvals that count, and then the reasons for those that don't.
+fn approvers(replies: [(Str, Size, Str)]) -> List<Text> {
+  review = Review.of(thread_of(replies))
+  (review.approvals + review.doubted).map(given => {
+    "{given.approval.doubt?.name else given.approval.kind.name} {given.approval.approver}"
+  })
+}
+
+test "an approval counts once, and neither the patch's tags nor quoted ones count" {
+  expect approvers([
+    ("Bo", 0, "> Reviewed-by: Old Hand <old@example.org>\nReviewed-by: Bo\nTested-by: Bo"),
+    ("Ann", 1, "> Reviewed-by: Bo\nThanks, I've added\nReviewed-by: Bo\nAcked-by: Cy"),
+    ("Bo", 2, "Reviewed-by: Bo"),
+  ]) == ["reviewed Bo", "tested Bo", "someone_else Cy"]
+}
+
+test "an approval that may be for a suggested diff doesn't count for the patch" {
+  suggestion = "Or this:\n--- a/x\n+++ b/x\n@@ -1 +1 @@\n-a\n+b"
+  expect approvers([("Bo", 0, suggestion), ("Cy", 1, "Tested-by: Cy")]) == ["other_diff Cy"]
+}
+
+test "a bare approval isn't a comment on the line above it" {
+  approval: (Str, Size, Str) = ("Bo", 0, "> -\tput(page);\n\nAcked-by: Bo")
+  expect outline([approval]).is_empty()
+  expect outline([approval, ("Ann", 1, "> Acked-by: Bo\nThanks.")])
+    == ["general = Bo: Acked-by: Bo >Ann: Thanks."]
+}

@@ -1,0 +1,88 @@
+// Finds the approvals in a reply, and decides which of them count.
+import unicode
+import ./mail { Mail, Person }
+import ./quoting
+
+pub table Kind        | tag: Str {
+  reviewed            | "Reviewed-by"
+  acked               | "Acked-by"
+  tested              | "Tested-by"
+  reviewed_and_tested | "Reviewed-and-tested-by"
+}
+
+// Why a tag that has no ">" before it still doesn't count.
+pub table Doubt | message: Str {
+  indented      | "it's indented, so it may be a quotation"
+  someone_else  | "it doesn't name its sender"
+  other_diff    | "it answers a mail with a diff of its own"
+}
+
+// `approver` is all that follows the colon, with any note such as "# for xfs".
+pub data Approval { line: Size, kind: Kind, approver: Text, doubt: Doubt? }
+
+// What the rest of the thread says about a reply.
+pub data Context { answers_other_diff: Bool = false }
+
+// Only a letter can begin a tag, so no quotation mark of any style gets through.
+fn parse_tag(text: Str) -> (Kind, Text)? {
+  claim if result is not none { text.size > 0 and text[0].is_letter() }
+
+  if not (try text.get(0)).is_letter() { return none }
+  (tag, some(approver)) = text.cut(':') else return none
+  if approver.is_blank() { return none }
+  (try Kind.all.first_where(kind => kind.tag.equals_no_case_ascii(tag)), quoting.loosen(approver))
+}
+
+// Drops an employer in parentheses, and the " via some-list" that a list adds to a sender's name.
+fn name_key(name: Str) -> Text {
+  unicode.name_key(name.cut('(').0.cut_text(" via ").0.replace("\"", "").trim())
+}
+
+// Either the name or the address will do, since many people sign with another address.
+fn names(approver: Str, sender: Person) -> Bool {
+  (name, bracketed) = approver.cut('#').0.cut('<')
+  address = (bracketed else name).cut('>').0.trim()
+  (not address.is_empty() and address.equals_no_case_ascii(sender.address))
+    or (not name_key(name).is_empty() and name_key(name) == name_key(sender.name))
+}
+
+fn read_line(mail: Mail, line: Size, context: Context) -> Approval? {
+  text = mail.lines[line]
+  unindented = text.trim_start()
+  if unindented.size < text.size {
+    (kind, approver) = try parse_tag(unindented)
+    return Approval { line, kind, approver, doubt: :indented }
+  }
+
+  (kind, approver) = try parse_tag(text)
+  doubt: Doubt? = if not names(approver, mail.author) {
+    :someone_else
+  } else if context.answers_other_diff {
+    :other_diff
+  } else {
+    none
+  }
+
+  Approval { line, kind, approver, doubt }
+}
+
+pub fn find(mail: Mail, context: Context) -> List<Approval> {
+  // An approval that counts has nothing before it on its line: no ">", "|" or indentation.
+  claim every approval in result {
+    if approval.doubt is none {
+      approval.line < mail.lines.size
+        and mail.lines[approval.line].size > 0
+        and mail.lines[approval.line][0].is_letter()
+    }
+  }
+
+  var found = List<Approval>()
+  for line in 0..mail.lines.size {
+    if read_line(mail, line, context) is some(approval) { found.push(approval) }
+  }
+
+  found
+}
+
+// Equal for approvals that say the same thing.
+pub fn Approval.key(self) -> (Kind, Text) { (@kind, @approver.lower_ascii()) }
