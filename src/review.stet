@@ -2,6 +2,7 @@
 import ./approvals { Approval, Context }
 import ./patch { Patch }
 import ./quoting { Line }
+import ./repair
 import ./reply { Passage, Reply }
 import ./threads { Thread }
 import ./tracing { Ancestry, Origin, Tracer }
@@ -96,9 +97,10 @@ fn Builder.add_approvals(edit self, post: Size, ancestry: Ancestry) -> Set<Size>
 }
 
 fn Builder.add_reply(edit self, post: Size) {
-  lines = @thread.posts[post].mail.lines.map(raw => quoting.parse(raw))
-  parsed = reply.parse(lines)
   ancestry = Ancestry { mails: @thread.ancestors(post), has_gap: @thread.posts[post].has_gap }
+  var lines = @thread.posts[post].mail.lines.map(raw => quoting.parse(raw))
+  repair.unwrap(edit lines, line => @tracer.knows(line, ancestry))
+  parsed = reply.parse(lines)
   @tracer.add_reply(lines, parsed.runs, ancestry)
   approving = @add_approvals(post, ancestry)
 

@@ -152,3 +152,28 @@ test "a bare approval isn't a comment on the line above it" {
   expect outline([approval, ("Ann", 1, "> Acked-by: Bo\nThanks.")])
     == ["general = Bo: Acked-by: Bo >Ann: Thanks."]
 }
+
+test "a wrapped or shortened line is still found" {
+  quote = each(
+    "> +  err = release_and_wait(page,\n> mapping, flags);",
+    "> +  err = release_and_wait(page,\nmapping,\nflags);",
+    "> +\n> err = release_and_wait(page, mapping, flags);",
+    "> +\terr = release_and_wait(page, ...",
+    "> mapping, flags);",
+  )
+  expect outline([("Bo", 0, "{quote}\nLong.")]) == ["fs/a.c, new line 21 (added) = Bo: Long."]
+}
+
+test "a wrapped line is found when it's quoted again" {
+  expect outline([
+    ("Bo", 0, "> +  err = release_and_wait(page,\nmapping, flags);\n\nLong."),
+    ("Cy", 1, ">> +  err = release_and_wait(page,\n> mapping, flags);\nSlow."),
+  ])[1] == "fs/a.c, new line 21 (added) = Cy: Slow."
+}
+
+test "a refilled comment is still what's answered" {
+  expect outline([
+    ("Bo", 0, "> -\tput(page);\nWho frees the page\nwhen this is gone?"),
+    ("Ann", 1, "> Who frees the\n> page when this is\n> gone?\nWe do."),
+  ]) == ["fs/a.c, old line 11 (removed) = Bo: Who frees the page/when this is gone? >Ann: We do."]
+}

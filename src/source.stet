@@ -23,10 +23,15 @@ fn Index.locate(self, runs: [List<Line>]) -> List<Piece>? {
   @sequence.locate(token_runs)
 }
 
+// A line's depth, and the offset in `Source.words` of the space after it.
+data Extent { depth: Size, end: Size }
+
 pub type Source {
   pub readonly line_at: List<Size> = [],  // the mail's line for each position that a piece can have
   exact: Index = Index {},
   loose: Index = Index {},
+  words: Text = " ",  // all the lines, with one space around each word
+  extents: List<Extent> = [],
 }
 
 pub fn Source.new(lines: [Line]) -> Source {
@@ -35,7 +40,10 @@ pub fn Source.new(lines: [Line]) -> Source {
     if line.is_blank() { continue }
     source.line_at.push(at)
     source.exact.push(line.depth, line.text)
-    source.loose.push(line.depth, quoting.loosen(line.text))
+    loosened = quoting.loosen(line.text)
+    source.words.add("{loosened} ")
+    source.extents.push(Extent { depth: line.depth, end: source.words.size - 1 })
+    source.loose.push(line.depth, loosened)
   }
 
   source
@@ -53,6 +61,30 @@ pub fn Source.locate(self, runs: [List<Line>]) -> List<Piece> {
   @loose.locate(loosened) else panic("only lines that the source has are looked for")
 }
 
+// Anything shorter is too likely to be found by chance.
+const min_fragment_bytes = 8
+
+fn without_ellipses(text: Str) -> Str {
+  var rest = text
+  for mark in ["[...]", "...", "…"] { rest = rest.trim_prefix(mark).trim_suffix(mark).trim() }
+  rest
+}
+
+// Returns the position of each line in which these whole words end, wherever they begin.
+pub fn Source.fragment_ends(self, depth: Size, text: Str) -> List<Size> {
+  loosened = quoting.loosen(text)
+  fragment = without_ellipses(loosened)
+  if fragment.size < min_fragment_bytes { return [] }
+  var wanted = " {fragment} ", ends = List<Size>(), from = 0
+  while @words.bytes[from..].find_bytes(wanted) is some(offset) {
+    from += offset + 1
+    position = @extents.partition_point(extent => extent.end < from + fragment.size)
+    if @extents[position].depth == depth and ends.last() != position { ends.push(position) }
+  }
+
+  ends
+}
+
 fn own_lines(text: Str) -> List<Line> { text.lines().map(line => Line { depth: 0, text: line }) }
 
 test "indentation settles a repeat only if all of it survived" {
@@ -60,4 +92,12 @@ test "indentation settles a repeat only if all of it survived" {
   expect source.locate([own_lines("+\ta"), own_lines("+\tx")])[1].starts == [2]
   expect source.locate([own_lines("+  a"), own_lines("+\tx")])[1].starts == [1, 2]
   expect source.line_at == [0, 2, 3] and not source.has(0, "-\ta")
+}
+
+test "a fragment is whole words, and enough of them" {
+  source = Source.new(own_lines("take the lock\nand drop the\nlock again"))
+  expect source.fragment_ends(0, "the  lock") == [0, 2]
+    and source.fragment_ends(1, "the lock") == []
+  expect source.fragment_ends(0, "... lock and drop the [...]") == [1]
+  expect source.fragment_ends(0, "ake the lock") == [] and source.fragment_ends(0, "drop") == []
 }

@@ -42,6 +42,11 @@ fn Tracer.has(self, view: View, line: Line) -> Bool {
   @mails[view.mail].source.has(view.depth, line.text)
 }
 
+// Whether a quoted line is one that the reply could be quoting.
+pub fn Tracer.knows(self, line: Line, ancestry: Ancestry) -> Bool {
+  ancestry.views(line.depth).any(view => @has(view, line))
+}
+
 // A view that has less than half of a run is no source: other code has braces and returns too.
 fn Tracer.best_view(self, lines: [Line], run: [Size], ancestry: Ancestry) -> View? {
   var best: View? = none, best_count = (run.size - 1) / 2
@@ -87,6 +92,21 @@ fn Traced.link(edit self, runs: [List<Size>], mail: Size, take pieces: List<Piec
   }
 }
 
+// People quote half a line, and editors refill a quoted paragraph. So if a run ends in lines that
+// weren't found, their words are looked for. That gives the last one a place, for its comment.
+fn Tracer.link_fragment(self, edit traced: Traced, lines: [Line], run: [Size], ancestry: Ancestry) {
+  found = run.find_last_where(at => traced.links[at] != :lost)
+  lost = if found is some(last) { run[last + 1..] } else { run }
+  anchor = lost.last() else return
+  words = lost.map(at => lines[at].text).join(" ")
+  for view in ancestry.views(lines[anchor].depth) {
+    starts = @mails[view.mail].source.fragment_ends(view.depth, words)
+    if not starts.is_empty() {
+      return traced.link([[anchor]], view.mail, [Piece { size: 1, starts }])
+    }
+  }
+}
+
 pub fn Tracer.add_reply(edit self, lines: [Line], runs: [List<Size>], ancestry: Ancestry) {
   views = @choose_views(lines, runs, ancestry)
   var by_mail = Map<Size, (List<List<Size>>, List<List<Line>>)>()
@@ -108,6 +128,7 @@ pub fn Tracer.add_reply(edit self, lines: [Line], runs: [List<Size>], ancestry: 
     traced.link(positions, mail, @mails[mail].source.locate(as_in_source))
   }
 
+  for run in runs { @link_fragment(edit traced, lines, run, ancestry) }
   @mails.push(traced)
 }
 
