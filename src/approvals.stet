@@ -2,6 +2,7 @@
 import unicode
 import ./mail { Mail, Person }
 import ./quoting
+import ./unmarked
 
 pub table Kind        | tag: Str {
   reviewed            | "Reviewed-by"
@@ -13,6 +14,8 @@ pub table Kind        | tag: Str {
 // Why a tag that has no ">" before it still doesn't count.
 pub table Doubt | message: Str {
   indented      | "it's indented, so it may be a quotation"
+  other_mail    | "it's below another mail's header, so it may be a quotation"
+  copied        | "it and the text beside it are in an earlier mail, so it may be a quotation"
   someone_else  | "it doesn't name its sender"
   other_diff    | "it answers a mail with a diff of its own"
 }
@@ -21,7 +24,10 @@ pub table Doubt | message: Str {
 pub data Approval { line: Size, kind: Kind, approver: Text, doubt: Doubt? }
 
 // What the rest of the thread says about a reply.
-pub data Context { answers_other_diff: Bool = false }
+pub data Context {
+  answers_other_diff: Bool = false,
+  repeats: Set<Size> = Set(),  // the lines with no ">" whose text is in a mail that it answers
+}
 
 // Only a letter can begin a tag, so no quotation mark of any style gets through.
 fn parse_tag(text: Str) -> (Kind, Text)? {
@@ -46,7 +52,20 @@ fn names(approver: Str, sender: Person) -> Bool {
     or (not name_key(name).is_empty() and name_key(name) == name_key(sender.name))
 }
 
-fn read_line(mail: Mail, line: Size, context: Context) -> Approval? {
+// A reviewer may give a tag again that the patch already has. But if the nearest other text is
+// repeated too, the tag came along with it.
+fn is_copied(mail: Mail, line: Size, repeats: Set<Size>) -> Bool {
+  if not repeats.has(line) { return false }
+  above = mail.lines[..line].find_last_where(text => is_other_text(text))
+  below = mail.lines[line..].find_where(text => is_other_text(text))
+  (above is some(at) and repeats.has(at)) or (below is some(offset) and repeats.has(line + offset))
+}
+
+fn is_other_text(text: Str) -> Bool {
+  not text.is_blank() and text.trim_end() != "--" and parse_tag(text) is none
+}
+
+fn read_line(mail: Mail, line: Size, other_mail: Size?, context: Context) -> Approval? {
   text = mail.lines[line]
   unindented = text.trim_start()
   if unindented.size < text.size {
@@ -55,7 +74,11 @@ fn read_line(mail: Mail, line: Size, context: Context) -> Approval? {
   }
 
   (kind, approver) = try parse_tag(text)
-  doubt: Doubt? = if not names(approver, mail.author) {
+  doubt: Doubt? = if other_mail is some(start) and start < line {
+    :other_mail
+  } else if is_copied(mail, line, context.repeats) {
+    :copied
+  } else if not names(approver, mail.author) {
     :someone_else
   } else if context.answers_other_diff {
     :other_diff
@@ -76,9 +99,10 @@ pub fn find(mail: Mail, context: Context) -> List<Approval> {
     }
   }
 
+  other_mail = unmarked.find_other_mail(mail.lines.map(raw => quoting.parse(raw)))
   var found = List<Approval>()
   for line in 0..mail.lines.size {
-    if read_line(mail, line, context) is some(approval) { found.push(approval) }
+    if read_line(mail, line, other_mail, context) is some(approval) { found.push(approval) }
   }
 
   found

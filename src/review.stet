@@ -6,6 +6,7 @@ import ./repair
 import ./reply { Passage, Reply }
 import ./threads { Thread }
 import ./tracing { Ancestry, Origin, Tracer }
+import ./unmarked
 import ./verdict { Site, Verdict }
 
 pub data Comment {
@@ -39,6 +40,7 @@ type Builder {
   tracer: Tracer,
   comments: List<Comment> = [],
   given: List<Given> = [],
+  posts_with_diffs: Set<Size> = Set(),  // replies only
   comment_at: Map<Origin, Size> = Map(),
   sole_comment: Map<Size, Size> = Map(),  // for each post that has just one
 }
@@ -84,25 +86,28 @@ fn quote_above(passage: Passage, parsed: Reply, lines: [Line]) -> List<Text> {
   run.last_items(quote_lines).map(at => lines[at].text)
 }
 
-// Returns the lines that have approvals on them.
-fn Builder.add_approvals(edit self, post: Size, ancestry: Ancestry) -> Set<Size> {
-  parent = ancestry.mails[0]
-  context = Context {
-    answers_other_diff: parent > 0 and threads.has_diff(@thread.posts[parent].mail),
+// Returns the lines that have approvals on them. `lines` has any missing quotation marks put back.
+fn Builder.add_approvals(edit self, post: Size, lines: [Line], ancestry: Ancestry) -> Set<Size> {
+  var context = Context { answers_other_diff: @posts_with_diffs.has(ancestry.mails[0]) }
+  for at, line in lines {
+    if line.depth == 0 and @tracer.knows(line, ancestry) { context.repeats.add(at) }
   }
 
   found = approvals.find(@thread.posts[post].mail, context)
+    .filter(approval => lines[approval.line].depth == 0)
   for approval in found { @given.push(Given { post, approval }) }
+  if threads.has_diff(@thread.posts[post].mail) { @posts_with_diffs.add(post) }
   Set.of(found.map(approval => approval.line))
 }
 
 fn Builder.add_reply(edit self, post: Size) {
   ancestry = Ancestry { mails: @thread.ancestors(post), has_gap: @thread.posts[post].has_gap }
   var lines = @thread.posts[post].mail.lines.map(raw => quoting.parse(raw))
+  unmarked.mark_original(edit lines, line => @tracer.mail_has(ancestry.mails[0], line))
   repair.unwrap(edit lines, line => @tracer.knows(line, ancestry))
   parsed = reply.parse(lines)
   @tracer.add_reply(lines, parsed.runs, ancestry)
-  approving = @add_approvals(post, ancestry)
+  approving = @add_approvals(post, lines, ancestry)
 
   is_alone = parsed.passages.size == 1
   if is_alone { @sole_comment[post] = @comments.size }

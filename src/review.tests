@@ -1,4 +1,4 @@
-import ./samples { mail_from, thread_of }
+import ./samples { mail_from, patch_text, thread_of }
 import ./threads { Post }
 
 // Writes each discussion on a line, with a ">" for each level of answer.
@@ -176,4 +176,24 @@ test "a refilled comment is still what's answered" {
     ("Bo", 0, "> -\tput(page);\nWho frees the page\nwhen this is gone?"),
     ("Ann", 1, "> Who frees the\n> page when this is\n> gone?\nWe do."),
   ]) == ["fs/a.c, old line 11 (removed) = Bo: Who frees the page/when this is gone? >Ann: We do."]
+}
+
+test "a patch that's copied with no marks is a quotation, with comments in it" {
+  header = each("-----Original Message-----\nFrom: Ann\n", "From: Ann\nSent: Tuesday\nTo: Bo\n")
+  text = "See below.\n{header}\n{patch_text.replace("put(page);", "put(page);\nWhy?")}"
+  expect outline([("Bo", 0, text)])
+    == ["general = Bo: See below.", "fs/a.c, old line 11 (removed) = Bo: Why?"]
+}
+
+test "a reviewer's old approval doesn't count when it's copied with no marks" {
+  expect approvers([("Old Hand", 0, "Wait.\n-----Original Message-----\n\n{patch_text}")]) == []
+  expect approvers([("Old Hand", 0, "On Tuesday 5, Ann wrote:\n{patch_text}")])
+    == ["copied Old Hand <old@example.org>"]
+  pasted = each("---------- Forwarded message ---------", "From: Bo\nDate: Monday")
+  expect approvers([("Bo", 0, "{pasted}\n\nAcked-by: Bo")]) == ["other_mail Bo"]
+}
+
+test "a reviewer can give a tag again that the patch already has" {
+  expect approvers([("Old Hand", 0, "Still fine.\nReviewed-by: Old Hand <old@example.org>\n-- \n")])
+    == ["reviewed Old Hand <old@example.org>"]
 }

@@ -47,6 +47,10 @@ pub fn Tracer.knows(self, line: Line, ancestry: Ancestry) -> Bool {
   ancestry.views(line.depth).any(view => @has(view, line))
 }
 
+pub fn Tracer.mail_has(self, mail: Size, line: Line) -> Bool {
+  @has(View { mail, depth: line.depth }, line)
+}
+
 // A view that has less than half of a run is no source: other code has braces and returns too.
 fn Tracer.best_view(self, lines: [Line], run: [Size], ancestry: Ancestry) -> View? {
   var best: View? = none, best_count = (run.size - 1) / 2

@@ -1,0 +1,53 @@
+// Some mail programs, such as Outlook, copy the earlier mail under its header with no ">" marks.
+import ./quoting { Line }
+
+const sent_fields: List<Text> = ["Sent:", "Gesendet:", "Envoyé", "发送时间"]
+const from_fields: List<Text> = ["From:", "Von:", "De :", "发件人"]
+
+fn is_field(line: Line, names: [Text]) -> Bool {
+  line.depth == 0 and names.any(name => line.text.trim_prefix("*").starts_with(name))
+}
+
+// Such as "-----Original Message-----".
+fn is_banner(line: Line, words: Str) -> Bool {
+  line.depth == 0 and line.text.starts_with("---") and line.text.lower_ascii().contains(words)
+}
+
+// Whether `lines` begins with a "From:" line, and one of these fields follows closely.
+fn begins_header(lines: [Line], fields: [Text]) -> Bool {
+  is_field(lines[0], from_fields) and lines[1..].first_items(2).any(line => is_field(line, fields))
+}
+
+fn begins_original(lines: [Line]) -> Bool {
+  is_banner(lines[0], "original message") or begins_header(lines, sent_fields)
+}
+
+// Returns where another mail begins in this one, whether it's answered, forwarded or pasted.
+pub fn find_other_mail(lines: [Line]) -> Size? {
+  for at, line in lines {
+    is_other = begins_original(lines[at..])
+      or is_banner(line, "forwarded message")
+      or begins_header(lines[at..], ["Date:", "Subject:"])
+    if is_other { return at }
+  }
+
+  none
+}
+
+// Blanks the copied header, and adds the missing mark to each line below it that the parent has.
+// The other lines were typed between those, and stay as comments.
+pub fn mark_original(edit lines: List<Line>, parent_has: fn(Line) -> Bool) {
+  var at = 0
+  while at < lines.size and not begins_original(lines[at..]) { at += 1 }
+
+  // The header ends at a blank line, or where the parent's text begins.
+  while at < lines.size and lines[at].depth == 0 and not lines[at].is_blank() {
+    if parent_has(lines[at]) and not begins_original(lines[at..]) { break }
+    lines[at].text = ""
+    at += 1
+  }
+
+  for edit line in lines[at..] {
+    if parent_has(line) { line.depth += 1 }
+  }
+}
