@@ -17,13 +17,44 @@ fn Sequence.positions_of(self, token: Token) -> [Size] {
   @positions.get(token) else panic("only lines that the source has are looked for")
 }
 
-// Finds each place where the tokens are next to each other.
-fn Sequence.find(self, tokens: [Token]) -> Piece {
-  starts = @positions_of(tokens[0]).filter(start => {
-    tokens.size <= @tokens.size - start and @tokens[start..start + tokens.size] == tokens
-  })
+fn Sequence.has_at(self, start: Size, tokens: [Token]) -> Bool {
+  tokens.size <= @tokens.size - start and @tokens[start..start + tokens.size] == tokens
+}
 
-  Piece { size: tokens.size, starts }
+// Finds each place where the tokens are next to each other, starting from `low` to `high`.
+fn Sequence.find(self, tokens: [Token], low: Size, high: Size) -> Piece {
+  all = @positions_of(tokens[0])
+  between = all[all.partition_point(at => at < low)..all.partition_point(at => at <= high)]
+  Piece { size: tokens.size, starts: between.filter(start => @has_at(start, tokens)) }
+}
+
+// Returns the first and the last position that each token can have if they're all in order.
+fn Sequence.bounds(self, tokens: [Token]) -> (List<Size>, List<Size>)? {
+  var lows = List<Size>(), highs = List<Size>()
+  for token in tokens {
+    all = @positions_of(token)
+    lows.push(try all.get(all.partition_point(at => at <= (lows.last() else -1))))
+  }
+
+  for token in reverse tokens {
+    all = @positions_of(token)
+    highs.push(all[all.partition_point(at => at < (highs.last() else @tokens.size)) - 1])
+  }
+
+  (lows, highs.reversed())
+}
+
+// Places parts that are each unbroken, or returns none if they can't be in order. The bounds don't
+// change the answer. Without them, each quoted brace of a long patch would list all its braces.
+fn Sequence.in_order(self, parts: [List<Token>]) -> List<Piece>? {
+  (lows, highs) = try @bounds(parts.flat_map(part => part))
+  var pieces = List<Piece>(), at = 0
+  for part in parts {
+    pieces.push(@find(part, lows[at], highs[at]))
+    at += part.size
+  }
+
+  order.narrow(pieces)
 }
 
 // Cuts a run greedily into stretches that the source has, and returns each token's stretch. To go
@@ -44,38 +75,39 @@ fn Sequence.stretch_numbers(self, run: [Token], step: Int) -> List<Int> {
   numbers
 }
 
-// Reviewers cut lines without saying so, so a run may be in several pieces. There may be many ways
+// Reviewers cut lines without saying so, so a run may be in several parts. There may be many ways
 // to explain it with the fewest cuts, and two lines stay together only if they do in all of them.
 // Those ways lie between cutting as late as possible and as early as possible.
-fn Sequence.split(self, run: [Token]) -> List<Piece> {
-  whole = @find(run)
-  if not whole.starts.is_empty() { return [whole] }
+fn Sequence.split(self, run: [Token]) -> List<List<Token>> {
+  if @positions_of(run[0]).any(start => @has_at(start, run)) { return [copy run] }
 
   late = @stretch_numbers(run, 1)
   from_end = @stretch_numbers(run.reversed(), -1).reversed()
   early = from_end.map(number => from_end[0] - number)
-  var pieces = List<Piece>(), start = 0
+  var parts = List<List<Token>>(), start = 0
   for end in 1..=run.size {
     if end == run.size or late[end - 1] != early[end] {
-      pieces.push(@find(run[start..end]))
+      parts.push(copy run[start..end])
       start = end
     }
   }
 
-  pieces
+  parts
 }
 
 // Returns pieces that cover the runs' tokens, one after another.
 pub fn Sequence.locate(self, runs: [List<Token>]) -> List<Piece> {
   by_run = runs.map(run => @split(run))
-  if order.narrow(by_run.flat_map(pieces => pieces)) is some(in_order) { return in_order }
+  if @in_order(by_run.flat_map(parts => parts)) is some(pieces) { return pieces }
 
   // The reviewer may have jumped around, so order counts only within a run.
-  jumping = by_run.flat_map(pieces => order.narrow(pieces) else pieces)
+  jumping = by_run.flat_map(parts => {
+    @in_order(parts) else parts.map(part => @find(part, 0, @tokens.size))
+  })
 
   // Or lines may be together in the source by chance. If that fits too, neither story is preferred.
-  lines = runs.flat_map(run => run.map(token => @find([token])))
-  var either = order.narrow(lines) else return jumping, at = 0
+  lines = runs.flat_map(run => run.map(token => List.filled(1, token)))
+  var either = @in_order(lines) else return jumping, at = 0
   for piece in jumping {
     for offset in 0..piece.size {
       edit starts = either[at].starts
