@@ -57,12 +57,17 @@ pub fn Mail.topic(self) -> Text {
   rest.words().list().join(" ")
 }
 
+// The words in brackets at the start of the subject. A reply has none of its own.
+fn Mail.tags(self) -> List<Str> {
+  if @has_reply_subject() { return [] }
+  @subject.trim().trim_suffix(skip_tags(@subject)).split_in(ascii_set("[] "))
+}
+
+pub fn Mail.has_patch_subject(self) -> Bool { @tags().any(word => word.starts_with("PATCH")) }
+
 // A cover letter is number 0 of a series, as in "[PATCH v2 00/12] …".
 pub fn Mail.is_cover_letter(self) -> Bool {
-  tags = @subject.trim().trim_suffix(skip_tags(@subject))
-  not @has_reply_subject() and tags.split_in(ascii_set("[] ")).any(word => {
-    word.cut('/') is (number, some(_)) and number.parse_digits(10) == 0
-  })
+  @tags().any(word => word.cut('/') is (number, some(_)) and number.parse_digits(10) == 0)
 }
 
 fn is_attached_patch(part: mime.Part) -> Bool {

@@ -63,6 +63,13 @@ fn may_answer_by_subject(reply: Mail, patch_mail: Mail) -> Bool {
     and (patch_mail.subject.is_empty() or patch_mail.topic() == reply.topic())
 }
 
+// The patches of a series refer to its first mail. If one of them is missing or has no diff that
+// can be read, its reviews and approvals mustn't pass to that mail.
+fn continues(mail: Mail, ancestor: Mail) -> Bool {
+  mail.topic() == ancestor.topic()
+    or (mail.references.first() == ancestor.id and not mail.has_patch_subject())
+}
+
 // Returns the direct answers to each mail. A patch isn't an answer, even if it's sent as one.
 fn find_answers(mails: [Mail], patches: Set<Size>) -> List<List<Size>> {
   var by_id = Map<Text, Size>(), answers = List.filled(mails.size, List<Size>())
@@ -73,7 +80,7 @@ fn find_answers(mails: [Mail], patches: Set<Size>) -> List<List<Size>> {
   for at, mail in mails {
     if patches.has(at) { continue }
     if mail.references.filter_map(id => by_id.get(id)).first() is some(parent) {
-      answers[parent].push(at)
+      if continues(mail, mails[parent]) { answers[parent].push(at) }
     } else if patches.filter(each => may_answer_by_subject(mail, mails[each])).keys() is [only] {
       answers[only].push(at)
     }

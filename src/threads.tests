@@ -29,6 +29,23 @@ test "a reply to a missing mail goes under the nearest one that's there" {
   expect outline([patch_mail("p"), reply("b", ["lost", "p"])]) == "p b~p"
 }
 
+test "the reviews of a missing or unreadable patch don't pass to another of its series" {
+  review = Mail { ..reply("a", ["p2", "p"]), subject: "Re: [PATCH 2/2] y" }
+  expect outline([patch_mail("p"), review]) == "p; no_patch a"
+  no_diff = Mail { id: "p2", references: ["p"], subject: "[PATCH 2/2] y" }
+  expect outline([patch_mail("p"), no_diff, review]) == "p; no_patch p2; no_patch a"
+}
+
+test "a direct reply may change the subject" {
+  expect outline([patch_mail("p"), Mail { ..reply("a", ["p"]), subject: "A leak" }]) == "p a<p"
+}
+
+test "a cover letter has its own thread" {
+  cover = Mail { id: "c", subject: "[PATCH 0/1] x" }
+  first = Mail { ..patch_mail("p"), references: ["c"] }
+  expect outline([cover, first, reply("a", ["c"]), reply("b", ["p", "c"])]) == "c a<c; p b<p"
+}
+
 test "a new version is its own thread, and a suggested diff isn't" {
   second = Mail { ..patch_mail("v2"), references: ["p"], subject: "[PATCH v2] x" }
   suggestion = Mail { ..reply("a", ["p"]), lines: diff }
