@@ -1,6 +1,9 @@
 // These tests run the real main on a simulated machine.
 import server/scenarios { CommandResult, run_command, start_command }
 
+const example: [u8] = embed "../examples/thread.mbox"
+const example_output: [u8] = embed "../examples/thread.txt"
+
 const patch_mail = """
   From: Ann <ann@example.org>
   Subject: [PATCH] x
@@ -74,4 +77,59 @@ test "a reader that goes away ends the tool with 141" with scenarios {
     process.close_output()
     expect process.wait_for_exit(1m) == 141
   })
+}
+
+test "the example" with scenarios {
+  with_tool(() => {
+    expect run_command("", input: example) == CommandResult { stdout: example_output.utf8_lossy() }
+  })
+}
+
+// Returns the reports, having checked that they're safe to send to a terminal.
+fn review_all(input: [u8]) -> Text {
+  reports = threads.sort(mail.parse_file(input)).threads
+    .map(thread => { report.write(thread, Review.of(thread)) })
+  text = reports.join("")
+  expect text.chars.all(c => c == '\n' or not c.is_unsafe_to_print())
+  text
+}
+
+test "damaged mail doesn't stop the program" (changes: List<(u16, u8)>, size: u16?) {
+  var input = copy example
+  for (position, byte) in changes { input[Int(position) * 31 % input.size] = byte }
+  if size is some(bytes) { input.truncate(Int(bytes)) }
+  _ = review_all(input)
+}
+
+table Oddity  | text: Str {
+  blank       | ""
+  bare_mark   | ">"
+  hard_space  | "> \u{a0}"
+  own_copy    | "+after"
+  quote       | "> +after"
+  deep_quote  | ">> -before"
+  fragment    | "> same -before"
+  foreign     | "> elsewhere"
+  cut         | "[...]"
+  dashes      | "-- "
+  attribution | "On 5 Jan, Ann wrote:"
+  banner      | "-----Original Message-----"
+  quoted_tag  | "> Acked-by: Bo <bo@example.org>"
+  escape      | "\u{1b}[2J é"
+}
+
+test "odd replies never make an approval, or lose the comment that opens them" (
+  replies: List<(u8, List<Oddity>)>,
+) {
+  separator = "From mboxrd@z Thu Jan  1 00:00:00 1970"
+  var input = "{separator}\n{patch_mail.replace("p@example.org", "0")}\n"
+  for at, (parent, lines) in replies {
+    input.add("\n{separator}\nFrom: Bo <bo@example.org>\nSubject: Re: [PATCH] x\n")
+    input.add("Message-ID: <{at + 1}>\nIn-Reply-To: <{Int(parent) % (at + 1)}>\n\nNote {at}.\n")
+    for line in lines { input.add("{line.text}\n") }
+  }
+
+  text = review_all(input.bytes)
+  expect text.ends_with("\nApprovals: none\n")
+  for at in 0..replies.size { expect text.count("│ Note {at}.\n") == 1 }
 }
