@@ -2,7 +2,8 @@
 // only be where there's room for the earlier ones above it and for the later ones below it.
 
 // Lines that were quoted together, and each line of the source at which they might start.
-pub data Piece { size: Size, starts: List<Size> }
+// Equal pieces can share their starts.
+pub data Piece { size: Size, starts: Frozen<List<Size>> }
 
 // A reading chooses a start for each piece, so that the pieces are in order and don't overlap.
 pub spec fn is_reading(pieces: [Piece], reading: [Int]) -> Bool {
@@ -118,17 +119,17 @@ pub fn narrow(pieces: [Piece]) -> List<Piece>? {
 
   List.filled_by(pieces.size, at => Piece {
     size: pieces[at].size,
-    starts: pieces[at].starts.filter(start => first[at] <= start <= last[at]),
+    starts: Frozen.of(pieces[at].starts.filter(start => first[at] <= start <= last[at])),
   })
 }
 
-fn line_at(take starts: List<Size>) -> Piece { Piece { size: 1, starts } }
+fn line_at(take starts: List<Size>) -> Piece { Piece { size: 1, starts: Frozen.of(starts) } }
 
 test "neighbors settle a repeat, or leave it open" {
   expect narrow([line_at([4]), line_at([1, 5, 9]), line_at([7])])
     == [line_at([4]), line_at([5]), line_at([7])]
   expect narrow([line_at([4]), line_at([1, 5, 9])]) == [line_at([4]), line_at([5, 9])]
   expect narrow([line_at([1, 5]), line_at([1, 5])]) == [line_at([1]), line_at([5])]
-  expect narrow([Piece { size: 3, starts: [4] }, line_at([6, 7])])?.last() == line_at([7])
+  expect narrow([Piece { ..line_at([4]), size: 3 }, line_at([6, 7])])?.last() == line_at([7])
   expect narrow([line_at([4]), line_at([1])]) is none
 }

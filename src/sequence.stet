@@ -25,7 +25,7 @@ fn Sequence.has_at(self, start: Size, tokens: [Token]) -> Bool {
 fn Sequence.find(self, tokens: [Token], low: Size, high: Size) -> Piece {
   all = @positions_of(tokens[0])
   between = all[all.partition_point(at => at < low)..all.partition_point(at => at <= high)]
-  Piece { size: tokens.size, starts: between.filter(start => @has_at(start, tokens)) }
+  Piece { size: tokens.size, starts: Frozen.of(between.filter(start => @has_at(start, tokens))) }
 }
 
 // Returns the first and the last position that each token can have if they're all in order.
@@ -57,19 +57,33 @@ fn Sequence.in_order(self, parts: [List<Token>]) -> List<Piece>? {
   order.narrow(pieces)
 }
 
+// Returns where `second` is one step on from `first`, going by whichever of them is rarer.
+fn Sequence.pair_ends(self, first: Token, second: Token, step: Int) -> List<Int> {
+  (firsts, seconds) = (@positions_of(first), @positions_of(second))
+  var ends = if firsts.size < seconds.size {
+    firsts.map(at => at + step)
+  } else {
+    seconds.map(at => Int(at))
+  }
+
+  ends.retain(end => @tokens.get(end - step) == first and @tokens.get(end) == second)
+  ends
+}
+
 // Cuts a run greedily into stretches that the source has, and returns each token's stretch. To go
 // from the end, pass the run reversed and a step of -1.
 fn Sequence.stretch_numbers(self, run: [Token], step: Int) -> List<Int> {
-  var numbers = List<Int>(), number = -1, ends = List<Int>()
-  for token in run {
-    for edit end in ends { end += step }
-    ends.retain(end => @tokens.get(end) == token)
-    if ends.is_empty() {
-      number += 1
-      ends = @positions_of(token).map(position => Int(position))
+  var numbers: List<Int> = [0], start = 0, ends = List<Int>()
+  for at in 1..run.size {
+    if at == start + 1 {
+      ends = @pair_ends(run[start], run[at], step)
+    } else {
+      for edit end in ends { end += step }
+      ends.retain(end => @tokens.get(end) == run[at])
     }
 
-    numbers.push(number)
+    if ends.is_empty() { start = at }
+    numbers.push(numbers[at - 1] + if ends.is_empty() { 1 } else { 0 })
   }
 
   numbers
@@ -101,19 +115,24 @@ pub fn Sequence.locate(self, runs: [List<Token>]) -> List<Piece> {
   if @in_order(by_run.flat_map(parts => parts)) is some(pieces) { return pieces }
 
   // The reviewer may have jumped around, so order counts only within a run.
-  jumping = by_run.flat_map(parts => {
-    @in_order(parts) else parts.map(part => @find(part, 0, @tokens.size))
-  })
+  var jumping = List<Piece>(), anywhere = Map<List<Token>, Piece>()
+  for parts in by_run {
+    jumping.append(@in_order(parts) else parts.map(part => {
+      anywhere.get_or_insert_by(part, () => @find(part, 0, @tokens.size))
+    }))
+  }
 
   // Or lines may be together in the source by chance. If that fits too, neither story is preferred.
   lines = runs.flat_map(run => run.map(token => List.filled(1, token)))
   var either = @in_order(lines) else return jumping, at = 0
   for piece in jumping {
     for offset in 0..piece.size {
-      edit starts = either[at].starts
-      for start in piece.starts { starts.push(start + offset) }
-      starts.sort()
-      starts.dedup()
+      either[at].starts.edit_value(starts => {
+        for start in piece.starts { starts.push(start + offset) }
+        starts.sort()
+        starts.dedup()
+      })
+
       at += 1
     }
   }

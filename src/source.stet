@@ -89,8 +89,8 @@ fn own_lines(text: Str) -> List<Line> { text.lines().map(line => Line { depth: 0
 
 test "indentation settles a repeat only if all of it survived" {
   source = Source.new(own_lines("+\ta\n\n+\t\tx\n+\tx"))
-  expect source.locate([own_lines("+\ta"), own_lines("+\tx")])[1].starts == [2]
-  expect source.locate([own_lines("+  a"), own_lines("+\tx")])[1].starts == [1, 2]
+  expect source.locate([own_lines("+\ta"), own_lines("+\tx")])[1].starts[..] == [2]
+  expect source.locate([own_lines("+  a"), own_lines("+\tx")])[1].starts[..] == [1, 2]
   expect source.line_at == [0, 2, 3] and not source.has(0, "-\ta")
 }
 

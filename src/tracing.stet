@@ -106,7 +106,7 @@ fn Tracer.link_fragment(self, edit traced: Traced, lines: [Line], run: [Size], a
   for view in ancestry.views(lines[anchor].depth) {
     starts = @mails[view.mail].source.fragment_ends(view.depth, words)
     if not starts.is_empty() {
-      return traced.link([[anchor]], view.mail, [Piece { size: 1, starts }])
+      return traced.link([[anchor]], view.mail, [Piece { size: 1, starts: Frozen.of(starts) }])
     }
   }
 }
