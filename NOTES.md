@@ -21,3 +21,38 @@
 5. An answer is shown beneath the comment that it answers, under its own author's name.
 6. No comment is lost: each is printed once, even if its quotation can't be found, and a mail that
    is left out is reported.
+
+## Other rules
+Placing comments:
+- A comment is on the last quoted line above it that isn't blank, even if a "[...]" comes between.
+- A comment on an unchanged line gets both numbers. One on the commit message or a header stays
+  beneath that. One above all quotations, or below the diff's end, is on the patch as a whole.
+- An uncertain discussion is printed under its first possible line, and the others point to it.
+- If a reply's quotations can't be in the patch's order, order counts only among lines that it
+  quotes together. So rule 3 doesn't settle repeats between that reply's comments.
+- Indentation tells lines apart only if the reply kept it on every line that it quotes.
+- Quoted lines of which the patch has less than half are taken to be other code, and aren't found.
+- A wrapped line is rejoined. Part of a line is found if it's whole words, and at least 8 bytes.
+- A hunk whose lines don't add up to its header gets no numbers, and is reported.
+- Git's a/ and b/ are taken off file names. Other prefixes stay.
+
+Replies:
+- A reply with no quotation answers its parent's comment, if each of the two has only one.
+- "On …, Ann wrote:", lone cut marks, and a closing signature of up to 6 lines aren't comments.
+- Under an Outlook header, unmarked lines that the parent has are quotations.
+- HTML isn't read, nor are a reply's attachments. A patch's attached .patch or .diff file is.
+
+Threads:
+- A patch is a mail with a diff and no "Re:". A reply's diff is part of a comment, unless there's no
+  patch above it.
+- A reply whose parent is missing joins the nearest mail in its References, if the subjects match.
+- Where ids are missing, a reply joins the one patch that has its subject, or a lone bare diff.
+- A second copy of a mail is ignored. Patches, comments and approvals are shown oldest first.
+
+Approvals:
+- They are Reviewed-by, Acked-by, Tested-by and Reviewed-and-tested-by, in replies. Tags that the
+  patch came with are only shown in its message. A repeated tag is listed once.
+- A tag names its sender if either the name or the address matches.
+- A tag is listed as not counted if it's indented, is below a forwarded or pasted mail's header, was
+  copied along with the text beside it, or directly answers a reply that has a diff.
+- Conditions, withdrawals and Nacked-by are shown as comments, and don't cancel an approval.
