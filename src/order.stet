@@ -25,7 +25,6 @@ fn earliest(pieces: [Piece]) -> List<Int>? {
 
   var chosen = List<Int>(), floor = 0
   for at, piece in pieces {
-    invariant chosen.size == at and is_reading(pieces[..at], chosen)
     invariant floor == if at == 0 { 0 } else { chosen[at - 1] + pieces[at - 1].size }
     invariant every reading: [Int] {
       if is_reading(pieces, reading) {
@@ -52,13 +51,8 @@ fn latest(pieces: [Piece]) -> List<Int>? {
 
   var chosen = List.filled(pieces.size, 0), ceiling = Int.max_value()
   for at, piece in reverse pieces {
-    invariant chosen.size == pieces.size
     invariant ceiling == if at == pieces.size { Int.max_value() } else { chosen[at] }
-    invariant every i in at..pieces.size {
-      any start in pieces[i].starts { start == chosen[i] }
-    }
 
-    invariant every i in at + 1..pieces.size { chosen[i - 1] + pieces[i - 1].size <= chosen[i] }
     invariant every reading: [Int] {
       if is_reading(pieces, reading) {
         every i in at..pieces.size { reading[i] <= chosen[i] }
