@@ -136,5 +136,6 @@ pub fn sort(take input: List<Mail>) -> Sorted {
     if not used.has(at) { sorted.left_out.push(LeftOut { mail, reason: :no_patch }) }
   }
 
+  sorted.threads.sort_by(thread => sending_order(thread.posts[0].mail))
   sorted
 }

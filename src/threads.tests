@@ -57,6 +57,11 @@ test "a fix that answers a bug report is a patch" {
   expect outline([Mail { id: "bug" }, fix, reply("a", ["fix"])]) == "fix a<fix; no_patch bug"
 }
 
+test "patches are oldest first, even one that was sent as a reply" {
+  fix = Mail { ..reply("fix", ["bug"]), lines: diff, sent: Moment.from_seconds(1) }
+  expect outline([Mail { ..patch_mail("p"), sent: Moment.from_seconds(2) }, fix]) == "fix; p"
+}
+
 test "the subject is used only where ids are missing, and only if one patch has it" {
   expect outline([Mail { ..patch_mail("p"), id: none }, reply("a", ["p"])]) == "? a~?"
   expect outline([Mail { lines: diff }, reply("a", ["p"])]) == "? a~?"
