@@ -38,7 +38,9 @@ Placing comments:
 
 Replies:
 - A reply with no quotation answers its parent's comment, if each of the two has only one.
-- "On …, Ann wrote:", lone cut marks, and a closing signature of up to 6 lines aren't comments.
+- "On …, Ann wrote:" and lone cut marks aren't comments.
+- A closing signature of up to 6 lines isn't printed, if it names the sender and has only names,
+  addresses, numbers and capitalized words. Nor is a Mailman footer. Any other is, as a comment.
 - Under an Outlook header, unmarked lines that the parent has are quotations.
 - HTML isn't read, nor are a reply's attachments. A patch's attached .patch or .diff file is.
 

@@ -1,5 +1,6 @@
 // Divides a reply into the runs of lines that it quotes, and the comments between them. Lines are
 // named by their positions in the mail.
+import ./framing { Framing }
 import ./quoting { Line }
 
 // The author's words between two quotations. `anchor` is the last quoted line above them.
@@ -43,50 +44,33 @@ fn remove_attribution(lines: [Line], edit own: List<Size>) {
   own.remove_range(if is_wrapped { last - 1 } else { last }, last + 1)
 }
 
-// Anything longer is more likely to be a comment that has a rule or a pasted patch in it.
-const max_signature_lines = 6
-
-// A list's footer begins with a row of underscores.
-fn begins_signature(text: Str) -> Bool {
-  text == "--" or (text.size >= 40 and text.bytes.all(byte => byte == '_'))
-}
-
-// There may be two, the author's and the list's.
-fn remove_signatures(lines: [Line], edit own: List<Size>) {
-  while own.find_last_where(at => begins_signature(lines[at].text)) is some(start) {
-    if own[start + 1..].count(at => not lines[at].is_blank()) > max_signature_lines { return }
-    own.truncate(start)
-  }
-}
-
 // Keeps the author's lines as a passage, unless they say nothing.
-fn Reply.add_passage(edit self, lines: [Line], take own: List<Size>, is_last: Bool) {
+fn Reply.add_passage(edit self, lines: [Line], take own: List<Size>) {
   anchor = @runs.last()?.last()
   if anchor is none { remove_attribution(lines, edit own) }
-  if is_last { remove_signatures(lines, edit own) }
   first = own.find_where(at => not lines[at].is_blank()) else return
   last =
     own.find_last_where(at => not lines[at].is_blank() and not is_cut_mark(lines[at])) else return
   @passages.push(Passage { lines: own[first..=last], anchor })
 }
 
-pub fn parse(lines: [Line]) -> Reply {
+pub fn parse(lines: [Line], frame: Framing) -> Reply {
   var reply = Reply {}, own = List<Size>()
   var run_depth: Size? = none  // none if the next quoted line begins a run
   for at, line in lines {
     if line.depth == 0 {
-      own.push(at)
+      if not frame.has(at) { own.push(at) }
       run_depth = none
     } else if is_cut_mark(line) {
       run_depth = none
     } else if not line.is_blank() {
-      reply.add_passage(lines, replace(edit own, []), is_last: false)
+      reply.add_passage(lines, replace(edit own, []))
       if run_depth != line.depth { reply.runs.push([]) }
       reply.runs[reply.runs.size - 1].push(at)
       run_depth = line.depth
     }
   }
 
-  reply.add_passage(lines, own, is_last: true)
+  reply.add_passage(lines, own)
   reply
 }

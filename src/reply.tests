@@ -1,6 +1,10 @@
+import ./mail { Person }
 import ./quoting
 
-fn read(text: Str) -> Reply { parse(text.lines().map(raw => quoting.parse(raw))) }
+fn read(text: Str) -> Reply {
+  lines = text.lines().map(raw => quoting.parse(raw))
+  parse(lines, framing.find(lines, Person { name: "Bo" }))
+}
 
 test "a comment belongs to the last quoted line above it that isn't blank" {
   expect read("Hi,\n> +a\n> +b\n>\n\nWhy?\n\nReally.\n\n> +c\n") == Reply {
@@ -33,6 +37,7 @@ test "the line that introduces the quotation isn't a comment" {
 }
 
 test "signatures aren't comments, but a long text after dashes is" {
-  expect read("> +a\nNo.\n-- \nBo\n\n{"_".repeat(47)}\nA list").passages[0].lines == [1]
+  footer = "{"_".repeat(47)}\nA mailing list\nlist@example.org"
+  expect read("> +a\nNo.\n-- \nBo\n\n{footer}").passages[0].lines == [1]
   expect read("> +a\nNo.\n--\n{"more\n".repeat(7)}").passages[0].lines.size == 9
 }

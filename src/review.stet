@@ -1,5 +1,6 @@
 // Turns a thread into discussions of its patch.
 import ./approvals { Approval, Context }
+import ./framing
 import ./patch { Patch }
 import ./quoting { Line }
 import ./repair
@@ -105,7 +106,7 @@ fn Builder.add_reply(edit self, post: Size) {
   var lines = @thread.posts[post].mail.lines.map(raw => quoting.parse(raw))
   unmarked.mark_original(edit lines, line => @tracer.mail_has(ancestry.mails[0], line))
   repair.unwrap(edit lines, line => @tracer.knows(line, ancestry))
-  parsed = reply.parse(lines)
+  parsed = reply.parse(lines, framing.find(lines, @thread.posts[post].mail.author))
   @tracer.add_reply(lines, parsed.runs, ancestry)
   approving = @add_approvals(post, lines, ancestry)
 

@@ -1,3 +1,4 @@
+import ./framing { Framing }
 import ./reply
 
 const patch: List<Text> = ["+a", "+}", "+b", "+}", "+c"]
@@ -7,7 +8,7 @@ fn origins_in(replies: [Str], has_gap: Bool = false) -> List<Text> {
   var tracer = Tracer.new(patch), ancestors: List<Size> = [0], last: Size = 0
   for text in replies {
     lines = text.lines().map(raw => quoting.parse(raw))
-    runs = reply.parse(lines).runs
+    runs = reply.parse(lines, Framing { signature_start: lines.size }).runs
     tracer.add_reply(lines, runs, Ancestry { mails: ancestors, has_gap })
     ancestors.insert(0, ancestors.size)
     last = runs.last()?.last() else 0
