@@ -38,7 +38,9 @@ Placing comments:
 
 Replies:
 - A reply with no quotation answers its parent's comment, if each of the two has only one.
-- "On …, Ann wrote:" and lone cut marks aren't comments.
+- Lone cut marks aren't comments.
+- "On …, Ann wrote:" isn't printed if a quotation comes below it, it has a time of day or the answered
+  author's name, and it has nothing but a date and names.
 - A closing signature of up to 6 lines isn't printed, if it names the sender and has only names,
   addresses, numbers and capitalized words. Nor is a Mailman footer. Any other is, as a comment.
 - Under an Outlook header, unmarked lines that the parent has are quotations.

@@ -4,9 +4,9 @@ import unicode
 import ./mail { Person }
 import ./quoting { Line }
 
-pub data Framing { signature_start: Size }
+pub data Framing { attribution: List<Size> = [], signature_start: Size }
 
-pub fn Framing.has(self, line: Size) -> Bool { line >= @signature_start }
+pub fn Framing.has(self, line: Size) -> Bool { line >= @signature_start or @attribution.has(line) }
 
 const punctuation = ascii_set(",:<>()[]\"'|-")
 
@@ -23,12 +23,67 @@ fn is_address(text: Str) -> Bool { text.has('@') or text.contains("://") }
 
 fn is_capitalized(word: Str) -> Bool { word[0] is 'A'..='Z' }
 
+fn has_digit(text: Str) -> Bool { text.bytes.any(byte => byte.is_digit()) }
+
+fn has_name(text: Str, names: [Text]) -> Bool {
+  words(text).any(word => names.has(unicode.lower(word)))
+}
+
+const writing_verbs: List<Text> = [
+  "wrote", "writes", "schrieb", "écrit", "escribió", "scritto", "napisał", "пишет", "写道",
+]
+
+const linking_words: List<Text> = [
+  "at", "am", "pm", "via", "um", "à", "a", "las", "de", "van", "von", "giorno", "alle", "ore", "ha",
+  "在",
+]
+
+fn begins_with_date(text: Str) -> Bool {
+  ["On ", "Am ", "Le ", "El ", "Il "].any(word => text.starts_with(word)) and has_digit(text)
+}
+
+// Such as 9:30.
+fn is_time(word: Str) -> Bool {
+  word.cut(':') is (hour, some(rest)) and hour.parse_digits(10) is some(0..=23) and has_digit(rest)
+}
+
+// Such as "On Tue, Jan 5, 2027, Ann wrote:". It says who wrote or when, and nothing else.
+fn is_attribution(text: Str, names: [Text]) -> Bool {
+  if not (text.ends_with(":") or text.ends_with("：")) { return false }
+  has_time = words(text).any(word => is_time(word))
+  is_dated = has_time or begins_with_date(text)
+  writing_verbs.any(verb => text.contains(verb))
+    and (has_time or has_name(text, names))
+    and words(text).all(word => {
+      has_name(word, names)
+        or is_address(word)
+        or writing_verbs.any(verb => word.starts_with(verb))
+        or linking_words.has(word)
+        or (is_dated and (has_digit(word) or is_capitalized(word) or word.ends_with(".")))
+    })
+}
+
+// It's above the first quotation, and may be wrapped into two lines.
+fn find_attribution(lines: [Line], answered: Person) -> List<Size> {
+  first_quoted = lines.find_where(line => line.depth > 0) else return []
+  names = name_words(answered)
+  for at in 0..first_quoted {
+    if is_attribution(lines[at].text, names) { return [at] }
+    is_wrapped = at + 1 < first_quoted
+      and begins_with_date(lines[at].text)
+      and is_attribution("{lines[at].text} {lines[at + 1].text}", names)
+    if is_wrapped and not begins_with_date(lines[at + 1].text) { return [at, at + 1] }
+  }
+
+  []
+}
+
 // Such as "Best regards," or "Acme Labs, +1 555 0100".
 fn is_signature_line(text: Str, names: [Text]) -> Bool {
   text.bytes.last() is not some('.' | '?' | '!' | ';')
     and not text.contains("-by:")
     and words(text).all(word => {
-      names.has(unicode.lower(word))
+      has_name(word, names)
         or is_capitalized(word)
         or is_address(word)
         or word[0] is '0'..='9' | '+'
@@ -39,7 +94,7 @@ fn is_signature_line(text: Str, names: [Text]) -> Bool {
 fn is_signature(lines: [Line], author: Person) -> Bool {
   names = name_words(author)
   lines.all(line => is_signature_line(line.text, names))
-    and lines.any(line => words(line.text).any(word => names.has(unicode.lower(word))))
+    and lines.any(line => has_name(line.text, names))
 }
 
 // Mailman writes the list's name, and then its addresses.
@@ -68,6 +123,10 @@ fn find_signatures(lines: [Line], author: Person) -> Size {
   end
 }
 
-pub fn find(lines: [Line], author: Person) -> Framing {
-  Framing { signature_start: find_signatures(lines, author) }
+// `answered` wrote the mail that this one answers.
+pub fn find(lines: [Line], author: Person, answered: Person) -> Framing {
+  Framing {
+    attribution: find_attribution(lines, answered),
+    signature_start: find_signatures(lines, author),
+  }
 }

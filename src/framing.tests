@@ -1,10 +1,11 @@
+const ann = Person { name: "Ann Lee", address: "ann@example.org" }
 const bo = Person { name: "Bo Chen", address: "bo@example.org" }
 const underscores: Text = "_".repeat(47)
 
-// Returns what's left of a reply from Bo.
+// Returns what's left of Bo's reply to Ann.
 fn unframed(text: Str) -> Text {
   lines = text.lines()
-  framing = find(lines.map(raw => quoting.parse(raw)), bo)
+  framing = find(lines.map(raw => quoting.parse(raw)), bo, ann)
   List
     .filled_by(lines.size, at => Size(at))
     .filter(at => not framing.has(at))
@@ -50,4 +51,35 @@ test "other words below a divider are kept" {
 test "a signature has up to 6 lines" {
   expect unframed("No.\n-- \nBo{"\nAcme".repeat(5)}") == "No."
   expect unframed("No.\n-- \nBo{"\nAcme".repeat(6)}").ends_with("Acme")
+}
+
+test "a line that only says who wrote the quotation, and when, is left out" {
+  attribution = each(
+    "Ann Lee wrote:",
+    "\"Lee, Ann\" <ann@acme.example> writes:",
+    "On 5 Jan, Ann wrote:",
+    "On Tue 05-01-27 10:00:00, Cy van Dijk wrote:",
+    "On Tue, Jan 5, 2027 at 10:00\u{202f}AM Ann Lee <ann@example.org>\nwrote:",
+    "Am 05.01.27 um 10:00 schrieb Ann Lee:",
+    "Le mar. 5 janv. 2027 à 10:00, Ann Lee a écrit :",
+    "Ann Lee <ann@example.org> 于2027年1月5日周二 10:00写道：",
+  )
+  expect unframed("Hi,\n{attribution}\nThanks.\n> +a") == "Hi,\nThanks.\n> +a"
+  expect unframed("{attribution}\nNothing is quoted.").starts_with(attribution)
+}
+
+test "a sentence that ends like an attribution is kept" {
+  sentence = each(
+    "Here is the test for 4k blocks that I wrote:",
+    "As Dave wrote:",
+    "As Ann wrote:",
+    "Direct writes:",
+    "On 4k writes:",
+    "Ann, 4k writes:",
+    "On 5 Jan at 10:00 I hit a crash in what Ann wrote:",
+    "On 32-bit machines this breaks\nwhat Ann wrote:",
+  )
+  expect unframed("{sentence}\nNo.") == "{sentence}\nNo."
+  expect unframed("{sentence}\n> +a") == "{sentence}\n> +a"
+  expect unframed("{sentence}\nOn 5 Jan, Ann wrote:\n> +a") == "{sentence}\n> +a"
 }

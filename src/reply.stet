@@ -19,35 +19,9 @@ fn is_cut_mark(line: Line) -> Bool {
   not is_from_patch and cut_marks.has(line.text.trim().trim_chars(brackets).lower_ascii())
 }
 
-const writing_verbs: List<Text> = [
-  "wrote", "writes", "schrieb", "écrit", "escribió", "scritto", "napisał", "пишет", "写道",
-]
-
-fn has_digit(text: Str) -> Bool { text.bytes.any(byte => byte.is_digit()) }
-
-// Such as "On Tue, Jan 5, 2027, Ann wrote:".
-fn is_attribution(text: Str) -> Bool {
-  (text.ends_with(":") or text.ends_with("："))
-    and writing_verbs.any(verb => text.contains(verb))
-    and (has_digit(text) or text.has('@') or text.words().count() <= 3)
-}
-
-fn begins_attribution(text: Str) -> Bool {
-  ["On ", "Am ", "Le "].any(word => text.starts_with(word)) and has_digit(text)
-}
-
-fn remove_attribution(lines: [Line], edit own: List<Size>) {
-  last = own.find_where(at => is_attribution(lines[at].text)) else return
-  is_wrapped = last > 0
-    and begins_attribution(lines[own[last - 1]].text)
-    and not begins_attribution(lines[own[last]].text)
-  own.remove_range(if is_wrapped { last - 1 } else { last }, last + 1)
-}
-
 // Keeps the author's lines as a passage, unless they say nothing.
-fn Reply.add_passage(edit self, lines: [Line], take own: List<Size>) {
+fn Reply.add_passage(edit self, lines: [Line], own: [Size]) {
   anchor = @runs.last()?.last()
-  if anchor is none { remove_attribution(lines, edit own) }
   first = own.find_where(at => not lines[at].is_blank()) else return
   last =
     own.find_last_where(at => not lines[at].is_blank() and not is_cut_mark(lines[at])) else return

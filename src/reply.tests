@@ -3,7 +3,7 @@ import ./quoting
 
 fn read(text: Str) -> Reply {
   lines = text.lines().map(raw => quoting.parse(raw))
-  parse(lines, framing.find(lines, Person { name: "Bo" }))
+  parse(lines, framing.find(lines, Person { name: "Bo" }, Person { name: "Ann" }))
 }
 
 test "a comment belongs to the last quoted line above it that isn't blank" {

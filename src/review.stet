@@ -106,7 +106,8 @@ fn Builder.add_reply(edit self, post: Size) {
   var lines = @thread.posts[post].mail.lines.map(raw => quoting.parse(raw))
   unmarked.mark_original(edit lines, line => @tracer.mail_has(ancestry.mails[0], line))
   repair.unwrap(edit lines, line => @tracer.knows(line, ancestry))
-  parsed = reply.parse(lines, framing.find(lines, @thread.posts[post].mail.author))
+  answered = @thread.posts[ancestry.mails[0]].mail.author
+  parsed = reply.parse(lines, framing.find(lines, @thread.posts[post].mail.author, answered))
   @tracer.add_reply(lines, parsed.runs, ancestry)
   approving = @add_approvals(post, lines, ancestry)
 
