@@ -38,7 +38,7 @@ Placing comments:
 
 Replies:
 - A reply with no quotation answers its parent's comment, if each of the two has only one.
-- Lone cut marks aren't comments.
+- Lone cut marks, such as "[...]", "snip" or "<cut>", aren't comments.
 - "On …, Ann wrote:" isn't printed if a quotation comes below it, it has a time of day or the answered
   author's name, and it has nothing but a date and names.
 - A closing signature of up to 6 lines isn't printed, if it names the sender and has only names,

@@ -9,14 +9,18 @@ pub data Passage { lines: List<Size>, anchor: Size? }
 // A run is quoted lines of one depth, with no comment or marked cut between them. It has no blanks.
 pub data Reply { runs: List<List<Size>> = [], passages: List<Passage> = [] }
 
-const cut_marks: List<Text> = ["...", "....", "..", "…", "snip", "snipped", "cut", "trimmed"]
+const cut_marks: List<Text> = ["...", "....", "..", "…", "snip"]
+const cut_words: List<Text> = ["snipped", "cut", "trimmed"]
 const brackets = ascii_set("[]<>()-* ")
 
-// Such as "[...]" or "<snip>".
+// Such as "[...]" or "<snip>". With nothing after it, a word such as "Trimmed" is a short answer.
 fn is_cut_mark(line: Line) -> Bool {
   is_from_patch =
     line.depth > 0 and line.text.get(0) is some(' ' | '-') and not line.text.ends_with("-")
-  not is_from_patch and cut_marks.has(line.text.trim().trim_chars(brackets).lower_ascii())
+  text = line.text.trim().lower_ascii()
+  inside = text.trim_chars(brackets)
+  not is_from_patch
+    and (cut_marks.has(inside) or (cut_words.has(inside) and not text.ends_with(inside)))
 }
 
 // Keeps the author's lines as a passage, unless they say nothing.

@@ -14,7 +14,7 @@ test "a comment belongs to the last quoted line above it that isn't blank" {
 }
 
 test "a marked cut ends a run, and isn't a comment" {
-  mark = each("[...]", "...", "<snip>", "-- snip --", "> [...]", "> ...", "")
+  mark = each("[...]", "...", "<snip>", "-- snip --", "[trimmed]", "> [...]", "> ...", "")
   expect read("> +a\n{mark}\n> +b") == Reply { runs: [[0], [2]] }
 }
 

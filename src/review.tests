@@ -197,3 +197,9 @@ test "a reviewer can give a tag again that the patch already has" {
   expect approvers([("Old Hand", 0, "Still fine.\nReviewed-by: Old Hand <old@example.org>\n-- \n")])
     == ["reviewed Old Hand <old@example.org>"]
 }
+
+test "a comment of one word isn't taken for a marked cut" {
+  word = each("Trimmed", "cut", "- snipped")
+  expect outline([("Bo", 0, "> -\tput(page);\n{word}"), ("Ann", 1, "> {word}\nThanks.")])
+    == ["fs/a.c, old line 11 (removed) = Bo: {word} >Ann: Thanks."]
+}
