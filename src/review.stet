@@ -103,11 +103,16 @@ fn Builder.add_approvals(edit self, post: Size, lines: [Line], ancestry: Ancestr
 
 fn Builder.add_reply(edit self, post: Size) {
   ancestry = Ancestry { mails: @thread.ancestors(post), has_gap: @thread.posts[post].has_gap }
-  var lines = @thread.posts[post].mail.lines.map(raw => quoting.parse(raw))
-  unmarked.mark_original(edit lines, line => @tracer.mail_has(ancestry.mails[0], line))
+  mail = @thread.posts[post].mail
+  parent = @thread.posts[ancestry.mails[0]].mail
+  var lines = mail.lines.map(raw => quoting.parse(raw))
+  unmarked.mark_original(
+    edit lines,
+    parent.subject,
+    line => @tracer.mail_has(ancestry.mails[0], line),
+  )
   repair.unwrap(edit lines, line => @tracer.knows(line, ancestry))
-  answered = @thread.posts[ancestry.mails[0]].mail.author
-  parsed = reply.parse(lines, framing.find(lines, @thread.posts[post].mail.author, answered))
+  parsed = reply.parse(lines, framing.find(lines, mail.author, parent.author))
   @tracer.add_reply(lines, parsed.runs, ancestry)
   approving = @add_approvals(post, lines, ancestry)
 

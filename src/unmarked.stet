@@ -3,6 +3,8 @@ import ./quoting { Line }
 
 const sent_fields: List<Text> = ["Sent:", "Gesendet:", "Envoyé", "发送时间"]
 const from_fields: List<Text> = ["From:", "Von:", "De :", "发件人"]
+const recipient_fields: List<Text> = ["To:", "Cc:", "CC:", "An:", "À :", "Cc :", "收件人", "抄送"]
+const subject_fields: List<Text> = ["Subject:", "Betreff:", "Objet", "主题"]
 
 fn is_field(line: Line, names: [Text]) -> Bool {
   line.depth == 0 and names.any(name => line.text.trim_prefix("*").starts_with(name))
@@ -34,14 +36,36 @@ pub fn find_other_mail(lines: [Line]) -> Size? {
   none
 }
 
+// A comment may come straight below a copied header, with no blank line between them. The list of
+// recipients and the subject may be wrapped.
+fn header_size(lines: [Line], subject: Str) -> Size {
+  var is_past_subject = false
+  for at, line in lines {
+    if line.depth > 0 or line.is_blank() { return at }
+    is_header = line.text.trim_chars(ascii_set("- ")).equals_no_case_ascii("original message")
+      or is_field(line, from_fields + sent_fields + ["Date:"])
+      or if is_past_subject {
+        quoting.loosen(subject).contains(quoting.loosen(line.text))
+      } else {
+        is_field(line, recipient_fields + subject_fields) or line.text.has('@')
+      }
+
+    if not is_header { return at }
+    if is_field(line, subject_fields) { is_past_subject = true }
+  }
+
+  lines.size
+}
+
 // Blanks the copied header, and adds the missing mark to each line below it that the parent has.
-// The other lines were typed between those, and stay as comments.
-pub fn mark_original(edit lines: List<Line>, parent_has: fn(Line) -> Bool) {
+// The other lines were typed between those, and stay as comments. `subject` is the parent's.
+pub fn mark_original(edit lines: List<Line>, subject: Str, parent_has: fn(Line) -> Bool) {
   var at = 0
   while at < lines.size and not begins_original(lines[at..]) { at += 1 }
 
-  // The header ends at a blank line, or where the parent's text begins.
-  while at < lines.size and lines[at].depth == 0 and not lines[at].is_blank() {
+  // The parent's text may begin with a field of its own.
+  end = at + header_size(lines[at..], subject)
+  while at < end {
     if parent_has(lines[at]) and not begins_original(lines[at..]) { break }
     lines[at].text = ""
     at += 1
