@@ -33,6 +33,8 @@ Placing comments:
 - Indentation tells lines apart only if the reply kept it on every line that it quotes.
 - Quoted lines of which the patch has less than half are taken to be other code, and aren't found.
 - A wrapped line is rejoined. Part of a line is found if it's whole words, and at least 8 bytes.
+- Unmarked words are joined to a quoted line that's whole without them only if the line that they
+  make had at least 60 columns.
 - A hunk whose lines don't add up to its header gets no numbers, and is reported.
 - Git's a/ and b/ are taken off file names. Other prefixes stay.
 

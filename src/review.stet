@@ -111,7 +111,11 @@ fn Builder.add_reply(edit self, post: Size) {
     parent.subject,
     line => @tracer.mail_has(ancestry.mails[0], line),
   )
-  repair.unwrap(edit lines, line => @tracer.knows(line, ancestry))
+  repair.unwrap(
+    edit lines,
+    line => @tracer.knows(line, ancestry),
+    line => @tracer.knows_long(line, ancestry),
+  )
   parsed = reply.parse(lines, framing.find(lines, mail.author, parent.author))
   @tracer.add_reply(lines, parsed.runs, ancestry)
   approving = @add_approvals(post, lines, ancestry)

@@ -203,3 +203,19 @@ test "a comment of one word isn't taken for a marked cut" {
   expect outline([("Bo", 0, "> -\tput(page);\n{word}"), ("Ann", 1, "> {word}\nThanks.")])
     == ["fs/a.c, old line 11 (removed) = Bo: {word} >Ann: Thanks."]
 }
+
+// Returns the first comment of a reply to an added blank line and one other line.
+fn first_comment(other_line: Str, text: Str) -> Comment {
+  posts: List<Post> = [
+    Post { mail: mail_from("Ann", "+\n{other_line}") },
+    Post { mail: mail_from("Bo", text), parent: 0 },
+  ]
+  Review.of(Thread { posts }).comments[0]
+}
+
+test "code below a lone plus is a comment, unless it's the rest of a long line" {
+  suggested = first_comment("+\tkfree(p);", "> +\nkfree(p);\nHere.")
+  expect suggested.text == ["kfree(p);", "Here."] and suggested.sites == [:line(0)]
+  wrapped = first_comment("+{"\t".repeat(8)}kfree(p);", "> +\nkfree(p);\nHere.")
+  expect wrapped.text == ["Here."] and wrapped.sites == [:line(1)]
+}

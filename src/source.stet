@@ -30,8 +30,14 @@ pub type Source {
   pub readonly line_at: List<Size> = [],  // the mail's line for each position that a piece can have
   exact: Index = Index {},
   loose: Index = Index {},
-  words: Text = " ",  // all the lines, with one space around each word
+  long_lines: Set<(Size, Text)> = Set(),  // loosened, with their depths
+  words: Text = " ",                      // all the lines, with one space around each word
   extents: List<Extent> = [],
+}
+
+// Mail programs wrap at about 72 columns, which include the marks. A tab may become 8 spaces.
+fn could_be_wrapped(line: Line) -> Bool {
+  2 * line.depth + line.text.size + 7 * line.text.count("\t") >= 60
 }
 
 pub fn Source.new(lines: [Line]) -> Source {
@@ -43,6 +49,7 @@ pub fn Source.new(lines: [Line]) -> Source {
     loosened = quoting.loosen(line.text)
     source.words.add("{loosened} ")
     source.extents.push(Extent { depth: line.depth, end: source.words.size - 1 })
+    if could_be_wrapped(line) { source.long_lines.add((line.depth, loosened)) }
     source.loose.push(line.depth, loosened)
   }
 
@@ -51,6 +58,10 @@ pub fn Source.new(lines: [Line]) -> Source {
 
 pub fn Source.has(self, depth: Size, text: Str) -> Bool {
   @loose.tokens.has((depth, quoting.loosen(text)))
+}
+
+pub fn Source.has_long(self, depth: Size, text: Str) -> Bool {
+  @long_lines.has((depth, quoting.loosen(text)))
 }
 
 // Takes lines that the source has, with the depths that they have in it. Indentation can tell two

@@ -47,6 +47,11 @@ pub fn Tracer.knows(self, line: Line, ancestry: Ancestry) -> Bool {
   ancestry.views(line.depth).any(view => @has(view, line))
 }
 
+// The same, for a line that's long enough to be wrapped.
+pub fn Tracer.knows_long(self, line: Line, ancestry: Ancestry) -> Bool {
+  ancestry.views(line.depth).any(view => @mails[view.mail].source.has_long(view.depth, line.text))
+}
+
 pub fn Tracer.mail_has(self, mail: Size, line: Line) -> Bool {
   @has(View { mail, depth: line.depth }, line)
 }
