@@ -46,7 +46,8 @@ Replies:
 - A closing signature of up to 6 lines isn't printed, if it names the sender and has only names,
   addresses, numbers and capitalized words. Nor is a Mailman footer. Any other is, as a comment.
 - Under an Outlook header, unmarked lines that the parent has are quotations.
-- HTML isn't read, nor are a reply's attachments. A patch's attached .patch or .diff file is.
+- HTML isn't read, nor are a reply's attachments. A patch's attached .patch or .diff file is. A
+  mail is reported if it has HTML with no plain version, only attachments, or a damaged encoding.
 
 Threads:
 - A patch is a mail with a diff and no "Re:". A reply's diff is part of a comment, unless there's no

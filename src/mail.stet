@@ -16,7 +16,8 @@ pub data Mail {
 }
 
 pub table Flaw | message: Str {
-  html_only    | "its text is only in HTML, which isn't read"
+  html_only    | "it has text that's only in HTML, which isn't read"
+  no_text      | "it has only attachments, which aren't read"
   incomplete   | "it's malformed or cut short, so some of its text may be missing"
 }
 
@@ -83,6 +84,15 @@ fn message_ids(headers: mime.Headers, field: Str) -> List<Text> {
   mime.parse_message_ids(headers.get(field) else [])
 }
 
+// Returns none if a mail with no plain text really has nothing in it.
+fn why_blank(message: mime.Part) -> Flaw? {
+  if message.body_parts("text/html").any(part => not part.text_lossy().is_blank()) {
+    return :html_only
+  }
+
+  if message.attachments().is_empty() { none } else { :no_text }
+}
+
 fn parse_message(bytes: [u8]) -> Mail {
   (message, problems) = mime.parse(bytes, mime.Limits {})
   headers = message.headers
@@ -99,7 +109,9 @@ fn parse_message(bytes: [u8]) -> Mail {
 
   body = message.body_parts("text/plain")
   var parts = body.filter(part => part.headers.content_type() == "text/plain")
-  if parts.is_empty() and not body.is_empty() { mail.flaw = :html_only }
+
+  // A list may add a plain footer to HTML mail.
+  if parts.size < body.size { mail.flaw = :html_only }
   if problems.any(problem => problem != :stray_line) { mail.flaw = :incomplete }
 
   // A reply's attachments aren't its author's comments, and may hold old approvals.
@@ -111,7 +123,12 @@ fn parse_message(bytes: [u8]) -> Mail {
   }
 
   for part in parts {
+    _ = part.decoded_body_strict() catch _ { mail.flaw = :incomplete }
     for line in part.text_lossy().lines() { mail.lines.push(line) }
+  }
+
+  if mail.flaw is none and mail.lines.all(line => line.is_blank()) {
+    mail.flaw = why_blank(message)
   }
 
   mail

@@ -68,3 +68,20 @@ test "subjects" {
   expect not reply.is_cover_letter() and Mail { subject: "[PATCH 00/12] x" }.is_cover_letter()
   expect not Mail { subject: "[PATCH 10/12] handle 0/0" }.is_cover_letter()
 }
+
+fn plain_and_html(kind: Str, plain: Str) -> Mail {
+  parse_file(
+    "Content-Type: multipart/{kind}; boundary=b\n\n--b\nContent-Type: text/plain\n\n{plain}\n"
+      + "--b\nContent-Type: text/html\n\n<p>It leaks.\n--b--\n"
+  )[0]
+}
+
+test "words that aren't read are reported, even if the mail has a plain part" {
+  expect plain_and_html("mixed", "A list's footer").flaw == :html_only
+  expect plain_and_html("alternative", "").flaw == :html_only
+  expect plain_and_html("alternative", "It leaks.").flaw is none
+  expect parse_file("Content-Type: application/pkcs7-mime\n\nIt leaks.")[0].flaw == :no_text
+  expect parse_file("Content-Transfer-Encoding: base64\n\nSGku\nIt leaks!")[0].flaw == :incomplete
+  expect parse_file("Content-Transfer-Encoding: base64\n\nSGku\n")[0].flaw is none
+  expect parse_file("Subject: ping\n\n")[0].flaw is none
+}
