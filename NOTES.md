@@ -54,7 +54,7 @@ Threads:
   patch above it.
 - A reply whose parent is missing joins the nearest mail in its References, if the subjects match.
 - Where ids are missing, a reply joins the one patch that has its subject, or a lone bare diff.
-- A second copy of a mail is ignored. Patches, comments and approvals are shown oldest first.
+- Of two copies of a mail, the longer is used. Patches, comments and approvals are shown oldest first.
 
 Approvals:
 - They are Reviewed-by, Acked-by, Tested-by and Reviewed-and-tested-by, in replies. Tags that the

@@ -32,18 +32,24 @@ pub fn Thread.ancestors(self, post: Size) -> List<Size> {
 
 pub fn has_diff(mail: Mail) -> Bool { not patch.parse(mail.lines).files.is_empty() }
 
-// A list may add a footer to its copy.
-fn is_copy(a: Mail, b: Mail) -> Bool {
-  (first, second) = (a.lines.join("\n"), b.lines.join("\n"))
-  first.starts_with(second.trim_end()) or second.starts_with(first.trim_end())
+// A list may add a footer to its copy, and a copy may be cut short.
+fn has_all_of(mail: Mail, other: Mail) -> Bool {
+  mail.lines.join("\n").starts_with(other.lines.join("\n").trim_end())
 }
 
+// Keeps the fullest copy of each mail.
 fn without_copies(take mails: List<Mail>, edit left_out: List<LeftOut>) -> List<Mail> {
   var kept = List<Mail>(), by_id = Map<Text, Size>()
   for mail in take mails {
     if mail.id is some(id) {
       if by_id.get(id) is some(first) {
-        if not is_copy(kept[first], mail) { left_out.push(LeftOut { mail, reason: :same_id }) }
+        if has_all_of(kept[first], mail) { continue }
+        if has_all_of(mail, kept[first]) {
+          kept[first] = mail
+        } else {
+          left_out.push(LeftOut { mail, reason: :same_id })
+        }
+
         continue
       }
 

@@ -76,6 +76,13 @@ test "a second copy is dropped, and another mail with the same id is reported" {
   expect outline([patch_mail("p"), first, Mail { ..first, lines: ["z"] }]) == "p a<p; same_id a"
 }
 
+test "the fuller copy of a mail is kept, whichever comes first" {
+  full = Mail { ..reply("a", ["p"]), lines: ["Fine.", "But it leaks."] }
+  short = Mail { ..full, lines: full.lines.first_items(each(0, 1)) }
+  expect sort([patch_mail("p"), short, full]) == sort([patch_mail("p"), full])
+  expect sort([patch_mail("p"), full, short]) == sort([patch_mail("p"), full])
+}
+
 type Id = Int where 0 <= it <= 5
 
 test "each mail is in one thread or is reported, even if references go in circles" (
