@@ -43,11 +43,13 @@ fn header_size(lines: [Line], subject: Str) -> Size {
   for at, line in lines {
     if line.depth > 0 or line.is_blank() { return at }
     is_header = line.text.trim_chars(ascii_set("- ")).equals_no_case_ascii("original message")
-      or is_field(line, from_fields + sent_fields + ["Date:"])
+      or is_field(line, from_fields)
+      or is_field(line, sent_fields)
+      or is_field(line, ["Date:"])
       or if is_past_subject {
         quoting.loosen(subject).contains(quoting.loosen(line.text))
       } else {
-        is_field(line, recipient_fields + subject_fields) or line.text.has('@')
+        is_field(line, recipient_fields) or is_field(line, subject_fields) or line.text.has('@')
       }
 
     if not is_header { return at }
