@@ -9,6 +9,10 @@ pub data Passage { lines: List<Size>, anchor: Size? }
 // A run is quoted lines of one depth, with no comment or marked cut between them. It has no blanks.
 pub data Reply { runs: List<List<Size>> = [], passages: List<Passage> = [] }
 
+pub fn Reply.run_below(self, passage: Passage) -> [Size] {
+  @runs.get(@runs.partition_point(run => run[0] < passage.lines[0])) else []
+}
+
 const cut_marks: List<Text> = ["...", "....", "..", "…", "snip"]
 const cut_words: List<Text> = ["snipped", "cut", "trimmed"]
 const brackets = ascii_set("[]<>()-* ")

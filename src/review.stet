@@ -101,6 +101,14 @@ fn Builder.add_approvals(edit self, post: Size, lines: [Line], ancestry: Ancestr
   Set.of(found.map(approval => approval.line))
 }
 
+// People put ">" before a log that they paste, and a wrapped sentence may begin with one. Returns
+// the quotation below a passage, if the thread has none of it.
+fn Builder.pasted_below(self, post: Size, passage: Passage, parsed: Reply) -> List<Size> {
+  run = parsed.run_below(passage)
+  is_pasted = not @thread.posts[post].has_gap and run.all(at => @tracer.is_lost(post, at))
+  if is_pasted { copy run } else { [] }
+}
+
 fn Builder.add_reply(edit self, post: Size) {
   ancestry = Ancestry { mails: @thread.ancestors(post), has_gap: @thread.posts[post].has_gap }
   mail = @thread.posts[post].mail
@@ -122,12 +130,23 @@ fn Builder.add_reply(edit self, post: Size) {
 
   is_alone = parsed.passages.size == 1
   if is_alone { @sole_comment[post] = @comments.size }
-  for passage in parsed.passages {
+  is_bare = parsed.passages.map(
+    passage => passage.lines.all(at => approving.has(at) or lines[at].is_blank())
+  )
+  for number, passage in parsed.passages {
+    // A quotation that has a comment below it is shown with that one.
+    var pasted = @pasted_below(post, passage, parsed)
+    if parsed.passages.get(number + 1) is some(next)
+        and next.anchor == pasted.last()
+        and not is_bare[number + 1] {
+      pasted.clear()
+    }
+
     comment = Comment {
       post,
-      text: passage.lines.map(at => lines[at].text),
+      text: passage.lines.map(at => lines[at].text) + pasted.map(at => mail.lines[at]),
       quote: quote_above(passage, parsed, lines),
-      is_only_approval: passage.lines.all(at => approving.has(at) or lines[at].is_blank()),
+      is_only_approval: is_bare[number] and pasted.is_empty(),
     }
 
     for at in passage.lines { @comment_at[:written(post, at)] = @comments.size }

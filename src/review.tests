@@ -219,3 +219,10 @@ test "code below a lone plus is a comment, unless it's the rest of a long line" 
   wrapped = first_comment("+{"\t".repeat(8)}kfree(p);", "> +\nkfree(p);\nHere.")
   expect wrapped.text == ["Here."] and wrapped.sites == [:line(1)]
 }
+
+test "marked lines that aren't from the thread stay with the comment above them" {
+  below = each("", "\n\nAcked-by: Bo", "\n\n> +\tif (err)")
+  pasted = each(">= 0, or it leaks.", "> BUG: oops")
+  expect outline([("Bo", 0, "> -\tput(page);\nIt's\n{pasted}{below}")])
+    == ["fs/a.c, old line 11 (removed) = Bo: It's/{pasted}"]
+}

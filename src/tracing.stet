@@ -141,6 +141,8 @@ pub fn Tracer.add_reply(edit self, lines: [Line], runs: [List<Size>], ancestry: 
   @mails.push(traced)
 }
 
+pub fn Tracer.is_lost(self, mail: Size, line: Size) -> Bool { @mails[mail].links[line] == :lost }
+
 // Returns everything that a line may stand for, which is never nothing.
 pub fn Tracer.origins(self, mail: Size, line: Size) -> List<Origin> {
   var origins = Set<Origin>(), seen = Set<(Size, Size)>()
