@@ -40,6 +40,7 @@ Placing comments:
 
 Replies:
 - A reply with no quotation answers its parent's comment, if each of the two has only one.
+- An answer below a quoted signature answers the comment just above that signature.
 - Lone cut marks, such as "[...]", "snip" or "<cut>", aren't comments.
 - "On …, Ann wrote:" isn't printed if a quotation comes below it, it has a time of day or the answered
   author's name, and it has nothing but a date and names.

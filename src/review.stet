@@ -150,6 +150,12 @@ fn Builder.add_reply(edit self, post: Size) {
     }
 
     for at in passage.lines { @comment_at[:written(post, at)] = @comments.size }
+
+    // An answer below a quoted signature is to the comment that was signed.
+    if parsed.run_below(passage).is_empty() {
+      for at in passage.lines[0]..lines.size { @comment_at[:written(post, at)] = @comments.size }
+    }
+
     @comments.push(match passage.anchor {
       _ if comment.is_only_approval => Comment { ..comment, sites: [:whole_patch] }
       some(anchor) => @inline_comment(comment, anchor)

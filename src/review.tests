@@ -226,3 +226,10 @@ test "marked lines that aren't from the thread stay with the comment above them"
   expect outline([("Bo", 0, "> -\tput(page);\nIt's\n{pasted}{below}")])
     == ["fs/a.c, old line 11 (removed) = Bo: It's/{pasted}"]
 }
+
+test "an answer below a quoted signature is beneath the comment that was signed" {
+  expect outline([
+    ("Bo", 0, "Hi.\n> -\tput(page);\nWhy?\n-- \nBo"),
+    ("Ann", 1, "> Why?\n> -- \n> Bo\nIt leaks."),
+  ]) == ["general = Bo: Hi.", "fs/a.c, old line 11 (removed) = Bo: Why? >Ann: It leaks."]
+}
