@@ -35,7 +35,8 @@ Placing comments:
 - A wrapped line is rejoined. Part of a line is found if it's whole words, and at least 8 bytes.
 - Unmarked words are joined to a quoted line that's whole without them only if the line that they
   make had at least 60 columns.
-- A hunk whose lines don't add up to its header gets no numbers, and is reported.
+- A hunk whose lines don't add up to its header, or whose file's names can't be read, gets no
+  numbers, and is reported.
 - Git's a/ and b/ are taken off file names. Other prefixes stay.
 
 Replies:

@@ -107,10 +107,19 @@ fn number_hunk(lines: [Text], file: Size, old_start: u32, new_start: u32) -> Lis
   places
 }
 
+// Whether the line after a hunk shows that it has more lines than its header says. Two dashes may
+// begin a signature or another file.
+fn overruns(next: Str) -> Bool {
+  change_of(next) is some(:unchanged | :removed | :added)
+    and not next.trim().is_empty()
+    and not next.starts_with("--")
+}
+
 // Returns the places of a hunk's header and its lines, or none if it's damaged.
 fn read_hunk(lines: [Text], file: Size) -> List<Place>? {
   (before, after) = try parse_hunk_header(lines[0])
   size = try hunk_size(lines[1..], before, after)
+  if lines.get(size + 1) is some(next) and overruns(next) { return none }
   var places: List<Place> = [:header(file)]
   places.append(number_hunk(lines[1..=size], file, before.start, after.start))
   places
@@ -127,6 +136,7 @@ pub fn parse(lines: [Text]) -> Patch {
   var files = List<File>(), places = List<Place>()
   var ordinary = Place.message  // the place of a line that begins nothing
   var awaits_names = false      // between a "diff --git" line and its "---" line
+  var lost_names = false        // below a "+++" line whose file couldn't be read
   while places.size < lines.size {
     rest = lines[places.size..]
     if rest[0].strip_prefix("diff --git ") is some(names) {
@@ -134,18 +144,22 @@ pub fn parse(lines: [Text]) -> Patch {
       files.push(file_names.from_git_header(names))
       places.push(ordinary)
       awaits_names = true
+      lost_names = false
     } else if read_names(rest) is some(file) {
       if awaits_names { _ = files.pop() }
       ordinary = :header(files.size)
       files.push(file)
       places.grow_by(2, ordinary)
       awaits_names = false
+      lost_names = false
     } else if rest[0].starts_with("@@") and Size.of(files.size - 1) is some(file) {
-      hunk = read_hunk(rest, file)
+      hunk = if lost_names { none } else { read_hunk(rest, file) }
       ordinary = if hunk is none { :unnumbered(file) } else { :footer }
       places.append(hunk else [ordinary])
+      awaits_names = false
     } else {
       is_signature = rest[0].trim_end() == "--" and ordinary is :header(_)
+      if rest[0].starts_with("+++") and not awaits_names { lost_names = true }
       if is_signature { ordinary = :footer }
       places.push(ordinary)
     }

@@ -48,6 +48,9 @@ test "a damaged hunk gets no numbers, and the next one does" {
     "@@ -1,2 +1,2 @@\n wrapped\nline\n b",
     "@@ -1,9 +1,9 @@\n a\n b\n c",
     "@@ -1,1 +1,3 @@\n a\n b\n c",
+    "@@ -1,2 +1,2 @@\n a\n b\n c",
+    "@@ -1 +1,2 @@\n a\n+b\n+c",
+    "@@ -1,2 +1 @@\n a\n-b\n-c",
     "@@ -99999999999999999999,3 +1,3 @@\n a\n b\n c",
   )
   places = describe_all("--- a/x\n+++ b/x\n{hunk}\n@@ -7,0 +8 @@\n+c")
@@ -57,6 +60,14 @@ test "a damaged hunk gets no numbers, and the next one does" {
 test "a file with no hunks is named by git's header" {
   places = describe_all("diff --git a/x b/x\nold mode 100644\ndiff --git a/y b/y\nBinary files")
   expect places == ["x, a header", "x, a header", "y, a header", "y, a header"]
+}
+
+test "a hunk isn't given another file's name" {
+  hunk = "@@ -1 +1 @@\n-a\n+b\n\\ No newline at end of file"
+  wrapped = describe_all("--- a/x\n+++ b/x\n{hunk}\n--- a/y\n10:00\n+++ b/y\n10:00\n{hunk}")
+  expect wrapped[4] == "x, new line 1 (added)" and wrapped[12] == "x, a damaged hunk"
+  expect describe_all("diff --git a/x b/x\n{hunk}\n--- a/y\n+++ b/y\n{hunk}")[3]
+    == "x, new line 1 (added)"
 }
 
 type Edit = keep | remove | add
