@@ -48,6 +48,8 @@ fn change_of(line: Str) -> Change? {
 // Returns how many of the lines are the hunk's, or none if they don't add up to its header's
 // counts. Only the counts can tell a removed "-- x" from the "--- x" that begins another file.
 fn hunk_size(lines: [Text], before: Span, after: Span) -> Size? {
+  claim if result is some(size) { size <= lines.size and adds_up(lines[..size], before, after) }
+
   var old_left = Int(before.count), new_left = Int(after.count), size: Size = 0
   while old_left > 0 or new_left > 0 {
     change = try change_of(try lines.get(size))
@@ -62,6 +64,16 @@ fn hunk_size(lines: [Text], before: Span, after: Span) -> Size? {
 
 spec fn is_in_old_file(line: Str) -> Bool { line.size == 0 or line[0] == ' ' or line[0] == '-' }
 spec fn is_in_new_file(line: Str) -> Bool { line.size == 0 or line[0] == ' ' or line[0] == '+' }
+
+spec fn is_hunk_line(line: Str) -> Bool {
+  is_in_old_file(line) or is_in_new_file(line) or line[0] == '\\'
+}
+
+spec fn adds_up(body: [Text], before: Span, after: Span) -> Bool {
+  every line in body { is_hunk_line(line) }
+    and body.count(line => is_in_old_file(line)) == before.count
+    and body.count(line => is_in_new_file(line)) == after.count
+}
 
 // Whether `place` is right for a line that has these numbers in the old file and the new one.
 spec fn is_numbered(place: Place, line: Str, file: Int, old_line: Int, new_line: Int) -> Bool {
@@ -115,13 +127,36 @@ fn overruns(next: Str) -> Bool {
     and not next.starts_with("--")
 }
 
+// Whether line `at` is in the hunk that `header` begins, and `place` has the numbers that it gives.
+spec fn is_numbered_from(lines: [Text], header: Int, at: Int, place: Place, file: Int) -> Bool {
+  0 <= header < at < lines.size
+    and every between in header + 1..at { is_hunk_line(lines[between]) }
+    and parse_hunk_header(lines[header]) is some((before, after))
+    and is_numbered(
+      place,
+      lines[at],
+      file,
+      before.start + lines[header + 1..at].count(line => is_in_old_file(line)),
+      after.start + lines[header + 1..at].count(line => is_in_new_file(line)),
+    )
+}
+
 // Returns the places of a hunk's header and its lines, or none if it's damaged.
-fn read_hunk(lines: [Text], file: Size) -> List<Place>? {
-  (before, after) = try parse_hunk_header(lines[0])
-  size = try hunk_size(lines[1..], before, after)
-  if lines.get(size + 1) is some(next) and overruns(next) { return none }
+fn read_hunk(lines: [Text], header: Size, file: Size) -> List<Place>? {
+  require header < lines.size
+  claim if result is some(hunk) {
+    1 <= hunk.size <= lines.size - header
+      and hunk[0] == :header(file)
+      and every at in header + 1..header + hunk.size {
+        is_hunk_line(lines[at]) and is_numbered_from(lines, header, at, hunk[at - header], file)
+      }
+  }
+
+  (before, after) = try parse_hunk_header(lines[header])
+  end = header + 1 + try hunk_size(lines[header + 1..], before, after)
+  if lines.get(end) is some(next) and overruns(next) { return none }
   var places: List<Place> = [:header(file)]
-  places.append(number_hunk(lines[1..=size], file, before.start, after.start))
+  places.append(number_hunk(lines[header + 1..end], file, before.start, after.start))
   places
 }
 
@@ -132,20 +167,83 @@ fn read_names(lines: [Text]) -> File? {
   file_names.from_markers(try minus.strip_prefix("--- "), try plus.strip_prefix("+++ "))
 }
 
+// The file of a line that has a number.
+spec fn numbered_file(place: Place) -> Size? {
+  match place {
+    :unchanged(file, _, _) | :removed(file, _) | :added(file, _) => file
+    :message | :header(_) | :unnumbered(_) | :footer => none
+  }
+}
+
+fn names_at(lines: [Text], at: Size) -> File? {
+  names = lines[at].strip_prefix("diff --git ") else return read_names(lines[at..])
+  file_names.from_git_header(names)
+}
+
+// Whether `header` names this file, and nothing names another before line `at`. A removed "-- x"
+// only looks as if it does.
+spec fn is_named_from(lines: [Text], places: [Place], header: Int, at: Int, file: File) -> Bool {
+  0 <= header < at <= places.size <= lines.size
+    and names_at(lines, header) == file
+    and every between in header + 1..at {
+      names_at(lines, between) is none or places[between] is :removed(_, _)
+    }
+}
+
 pub fn parse(lines: [Text]) -> Patch {
+  claim result.places.size == lines.size
+
+  // Every number is counted from the header of its own hunk.
+  claim every at, place in result.places {
+    if numbered_file(place) is some(file) {
+      any header in 0..at { is_numbered_from(lines, header, at, place, file) }
+    }
+  }
+
+  // And its file is the nearest one that's named above it.
+  claim every at, place in result.places {
+    if numbered_file(place) is some(file) {
+      file < result.files.size and any header in 0..at {
+        is_named_from(lines, result.places, header, at, result.files[file])
+      }
+    }
+  }
+
   var files = List<File>(), places = List<Place>()
   var ordinary = Place.message  // the place of a line that begins nothing
   var awaits_names = false      // between a "diff --git" line and its "---" line
   var lost_names = false        // below a "+++" line whose file couldn't be read
+  spec var named_at = 0
   while places.size < lines.size {
+    invariant places.size <= lines.size and numbered_file(ordinary) is none
+    invariant every at, place in places {
+      if numbered_file(place) is some(file) {
+        any header in 0..at { is_numbered_from(lines, header, at, place, file) }
+      }
+    }
+
+    // The last file's names can be replaced only while it has no numbered line.
+    invariant if files.last() is some(last) {
+      is_named_from(lines, places, named_at, places.size, last)
+    }
+
+    invariant every at, place in places {
+      if numbered_file(place) is some(file) {
+        file < files.size - (if awaits_names { 1 } else { 0 })
+          and any header in 0..at { is_named_from(lines, places, header, at, files[file]) }
+      }
+    }
+
     rest = lines[places.size..]
     if rest[0].strip_prefix("diff --git ") is some(names) {
+      spec named_at = places.size
       ordinary = :header(files.size)
       files.push(file_names.from_git_header(names))
       places.push(ordinary)
       awaits_names = true
       lost_names = false
     } else if read_names(rest) is some(file) {
+      spec named_at = places.size
       if awaits_names { _ = files.pop() }
       ordinary = :header(files.size)
       files.push(file)
@@ -153,7 +251,7 @@ pub fn parse(lines: [Text]) -> Patch {
       awaits_names = false
       lost_names = false
     } else if rest[0].starts_with("@@") and Size.of(files.size - 1) is some(file) {
-      hunk = if lost_names { none } else { read_hunk(rest, file) }
+      hunk = if lost_names { none } else { read_hunk(lines, places.size, file) }
       ordinary = if hunk is none { :unnumbered(file) } else { :footer }
       places.append(hunk else [ordinary])
       awaits_names = false
@@ -172,6 +270,14 @@ pub fn Patch.is_damaged(self) -> Bool { @places.any(place => place is :unnumbere
 
 // Says where a line of the mail is, as in "fs/inode.c, old line 12 (removed)".
 pub fn Patch.describe(self, line: Size) -> Text {
+  claim if @places[line] is :removed(file, number) {
+    result == "{@files[file].old_name}, old line {number} (removed)"
+  }
+
+  claim if @places[line] is :added(file, number) {
+    result == "{@files[file].new_name}, new line {number} (added)"
+  }
+
   match @places[line] {
     :message => "the message, line {line + 1}"
     :header(file) => "{@files[file].new_name}, a header"
