@@ -147,6 +147,8 @@ fn read_hunk(lines: [Text], header: Size, file: Size) -> List<Place>? {
   claim if result is some(hunk) {
     1 <= hunk.size <= lines.size - header
       and hunk[0] == :header(file)
+      and parse_hunk_header(lines[header]) is some((old_span, new_span))
+      and adds_up(lines[header + 1..header + hunk.size], old_span, new_span)
       and every at in header + 1..header + hunk.size {
         is_hunk_line(lines[at]) and is_numbered_from(lines, header, at, hunk[at - header], file)
       }
@@ -190,6 +192,15 @@ spec fn is_named_from(lines: [Text], places: [Place], header: Int, at: Int, file
     }
 }
 
+// Whether all of the hunk that begins at `header` has its places.
+spec fn has_whole_hunk(lines: [Text], places: [Place], header: Int) -> Bool {
+  0 <= header < places.size <= lines.size
+    and places[header] is :header(file)
+    and read_hunk(lines, header, file) is some(hunk)
+    and header + hunk.size <= places.size
+    and places[header..header + hunk.size] == hunk
+}
+
 pub fn parse(lines: [Text]) -> Patch {
   claim result.places.size == lines.size
 
@@ -209,6 +220,19 @@ pub fn parse(lines: [Text]) -> Patch {
     }
   }
 
+  // No hunk below a file's name is passed over: it's numbered in full, or marked as damaged.
+  claim every at, place in result.places {
+    if place == :message {
+      every above in 0..=at { names_at(lines, above) is none }
+    }
+  }
+
+  claim every header, place in result.places {
+    if lines[header].starts_with("@@") and place is not :message | :unnumbered(_) {
+      has_whole_hunk(lines, result.places, header)
+    }
+  }
+
   var files = List<File>(), places = List<Place>()
   var ordinary = Place.message  // the place of a line that begins nothing
   var awaits_names = false      // between a "diff --git" line and its "---" line
@@ -219,6 +243,17 @@ pub fn parse(lines: [Text]) -> Patch {
     invariant every at, place in places {
       if numbered_file(place) is some(file) {
         any header in 0..at { is_numbered_from(lines, header, at, place, file) }
+      }
+    }
+
+    invariant (ordinary == :message) == files.is_empty()
+    invariant if files.is_empty() {
+      every above in 0..places.size { names_at(lines, above) is none }
+    }
+
+    invariant every header, place in places {
+      if lines[header].starts_with("@@") and place is not :message | :unnumbered(_) {
+        has_whole_hunk(lines, places, header)
       }
     }
 
