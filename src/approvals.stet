@@ -29,14 +29,32 @@ pub data Context {
   repeats: Set<Size> = Set(),  // the lines with no ">" whose text is in a mail that it answers
 }
 
-// Only a letter can begin a tag, so no quotation mark of any style gets through.
+// Whether a line is this tag and nothing else, so that no quotation mark of any style is before it.
+pub spec fn spells(text: Str, kind: Kind, approver: Str) -> Bool {
+  colon = kind.tag.size
+  colon < text.size
+    and text.bytes[..colon].equals_no_case_ascii(kind.tag)
+    and text[colon] == ':'
+    and approver_in(text[colon + 1..]) == approver
+}
+
+fn approver_in(text: Str) -> Text? {
+  if text.is_blank() { none } else { quoting.loosen(text) }
+}
+
 fn parse_tag(text: Str) -> (Kind, Text)? {
+  claim if result is some((kind, approver)) { spells(text, kind, approver) }
+  claim every kind: Kind {
+    every approver: Text {
+      if spells(text, kind, approver) { result == (kind, approver) }
+    }
+  }
+
   claim if result is not none { text.size > 0 and text[0].is_letter() }
 
   if not (try text.get(0)).is_letter() { return none }
-  (tag, some(approver)) = text.cut(':') else return none
-  if approver.is_blank() { return none }
-  (try Kind.all.first_where(kind => kind.tag.equals_no_case_ascii(tag)), quoting.loosen(approver))
+  (tag, some(rest)) = text.cut(':') else return none
+  (try Kind.all.first_where(kind => tag.equals_no_case_ascii(kind.tag)), try approver_in(rest))
 }
 
 // Drops an employer in parentheses, and the " via some-list" that a list adds to a sender's name.
@@ -89,7 +107,30 @@ fn read_line(mail: Mail, line: Size, other_mail: Size?, context: Context) -> App
   Approval { line, kind, approver, doubt }
 }
 
+fn other_mail_in(mail: Mail) -> Size? {
+  unmarked.find_other_mail(mail.lines.map(raw => quoting.parse(raw)))
+}
+
+// Whether the approval is a whole line of this mail, names its sender, and is above any other mail.
+pub spec fn is_fresh(mail: Mail, approval: Approval) -> Bool {
+  approval.line < mail.lines.size
+    and spells(mail.lines[approval.line], approval.kind, approval.approver)
+    and names(approval.approver, mail.author)
+    and not (other_mail_in(mail) is some(start) and start < approval.line)
+}
+
 pub fn find(mail: Mail, context: Context) -> List<Approval> {
+  claim every approval in result {
+    if approval.doubt is none { is_fresh(mail, approval) }
+  }
+
+  // A fresh approval counts, unless the rest of the thread casts doubt on it.
+  claim every approval: Approval {
+    if approval.doubt is none and is_fresh(mail, approval) {
+      result.has(approval) or context.answers_other_diff or context.repeats.has(approval.line)
+    }
+  }
+
   // An approval that counts has nothing before it on its line: no ">", "|" or indentation.
   claim every approval in result {
     if approval.doubt is none {
@@ -99,9 +140,15 @@ pub fn find(mail: Mail, context: Context) -> List<Approval> {
     }
   }
 
-  other_mail = unmarked.find_other_mail(mail.lines.map(raw => quoting.parse(raw)))
+  other_mail = other_mail_in(mail)
   var found = List<Approval>()
   for line in 0..mail.lines.size {
+    invariant every approval: Approval {
+      if approval.line < line and approval.doubt is none and is_fresh(mail, approval) {
+        found.has(approval) or context.answers_other_diff or context.repeats.has(approval.line)
+      }
+    }
+
     if read_line(mail, line, other_mail, context) is some(approval) { found.push(approval) }
   }
 

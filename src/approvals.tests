@@ -32,3 +32,15 @@ test "a tag that may be copied doesn't count" {
 test "a list's rewriting of the sender doesn't hide an approval" {
   expect names("Bo Chen <bo@example.org>", Person { name: "Bo Chen via fs", address: "fs@a.org" })
 }
+
+test "each tag is listed as the kind that it spells" {
+  tags = "Reviewed-by: Bo\nAcked-by: Bo\nTested-by: Bo\nReviewed-and-tested-by: Bo"
+  expect find(mail_from("Bo", tags), Context {}).map(approval => approval.kind)
+    == [:reviewed, :acked, :tested, :reviewed_and_tested]
+}
+
+test "a repeated tag is copied if the text on either side of it is repeated too" {
+  mail = mail_from("Bo", "Above\nAcked-by: Bo\nBelow")
+  expect find(mail, Context { repeats: Set.of([Size(1), each(0, 2)]) })[0].doubt == :copied
+  expect find(mail, Context { repeats: Set.of([Size(1)]) })[0].doubt is none
+}

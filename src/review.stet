@@ -33,6 +33,12 @@ pub data Review {
   doubted: List<Given>,
 }
 
+// Post 0 is the patch, whose own tags never count.
+pub spec fn is_fresh_in(thread: Thread, given: Given) -> Bool {
+  0 < given.post < thread.posts.size
+    and approvals.is_fresh(thread.posts[given.post].mail, given.approval)
+}
+
 const quote_lines = 3
 
 type Builder {
@@ -45,6 +51,9 @@ type Builder {
   comment_at: Map<Origin, Size> = Map(),
   sole_comment: Map<Size, Size> = Map(),  // for each post that has just one
 }
+  claim every given in @given {
+    if given.approval.doubt is none { is_fresh_in(@thread, given) }
+  }
 
 fn Builder.sites_of(self, origin: Origin) -> List<Site> {
   if @comment_at.get(origin) is some(comment) {
@@ -89,6 +98,8 @@ fn quote_above(passage: Passage, parsed: Reply, lines: [Line]) -> List<Text> {
 
 // Returns the lines that have approvals on them. `lines` has any missing quotation marks put back.
 fn Builder.add_approvals(edit self, post: Size, lines: [Line], ancestry: Ancestry) -> Set<Size> {
+  require post > 0
+
   var context = Context { answers_other_diff: @posts_with_diffs.has(ancestry.mails[0]) }
   for at, line in lines {
     if line.depth == 0 and @tracer.knows(line, ancestry) { context.repeats.add(at) }
@@ -110,6 +121,8 @@ fn Builder.pasted_below(self, post: Size, passage: Passage, parsed: Reply) -> Li
 }
 
 fn Builder.add_reply(edit self, post: Size) {
+  require post > 0
+
   ancestry = Ancestry { mails: @thread.ancestors(post), has_gap: @thread.posts[post].has_gap }
   mail = @thread.posts[post].mail
   parent = @thread.posts[ancestry.mails[0]].mail
@@ -190,7 +203,15 @@ fn discussions(thread: Thread, comments: [Comment]) -> List<Discussion> {
 
 // Returns those that count and those that don't, oldest first, each listed once.
 fn tally(thread: Thread, take all: List<Given>) -> (List<Given>, List<Given>) {
-  claim every given in result.0 { given.approval.doubt is none }
+  claim every given in result.0 { given.approval.doubt is none and (old all).has(given) }
+  claim every given in old all {
+    if given.approval.doubt is none {
+      any listed in result.0 {
+        listed.approval.kind == given.approval.kind
+          and listed.approval.approver.lower_ascii() == given.approval.approver.lower_ascii()
+      }
+    }
+  }
 
   all.sort_by(given => threads.sending_order(thread.posts[given.post].mail))
   var seen = Set<(approvals.Kind, Text)>()
@@ -199,8 +220,18 @@ fn tally(thread: Thread, take all: List<Given>) -> (List<Given>, List<Given>) {
 }
 
 fn first_of_each(all: [Given], edit seen: Set<(approvals.Kind, Text)>) -> List<Given> {
+  claim every given in result { all.has(given) }
+  claim every given in all {
+    (old seen).has(given.approval.key())
+      or any first in result { first.approval.key() == given.approval.key() }
+  }
+
   var firsts = List<Given>()
   for given in all {
+    invariant every key in seen {
+      (old seen).has(key) or any first in firsts { first.approval.key() == key }
+    }
+
     if not seen.has(given.approval.key()) { firsts.push(given) }
     seen.add(given.approval.key())
   }
@@ -209,6 +240,9 @@ fn first_of_each(all: [Given], edit seen: Set<(approvals.Kind, Text)>) -> List<G
 }
 
 pub fn Review.of(thread: Thread) -> Review {
+  claim result.patch == patch.parse(thread.posts[0].mail.lines)
+  claim every given in result.approvals { is_fresh_in(thread, given) }
+
   lines = thread.posts[0].mail.lines
   var builder = Builder { thread, patch: patch.parse(lines), tracer: Tracer.new(lines) }
   for post in 1..thread.posts.size { builder.add_reply(post) }
