@@ -36,10 +36,54 @@ fn Reply.add_passage(edit self, lines: [Line], own: [Size]) {
   @passages.push(Passage { lines: own[first..=last], anchor })
 }
 
+spec fn says_something(line: Line) -> Bool { not line.is_blank() and not is_cut_mark(line) }
+
+// Whether `anchor` is the last quoted line above line `at`, or none if there isn't one.
+spec fn is_anchor(lines: [Line], anchor: Size?, at: Int) -> Bool {
+  0 <= at <= lines.size
+    and (if anchor is some(quoted) {
+      quoted < at and lines[quoted].depth > 0 and says_something(lines[quoted])
+    })
+    and every between in (anchor else -1) + 1..at {
+      lines[between].depth == 0 or not says_something(lines[between])
+    }
+}
+
 pub fn parse(lines: [Line], frame: Framing) -> Reply {
+  // Each line of the author's words is in a passage.
+  claim every at, line in lines {
+    if line.depth == 0 and says_something(line) and not frame.has(at) {
+      any passage in result.passages { passage.lines.has(at) }
+    }
+  }
+
+  // A passage has no quoted words, and is on the last quoted line above it.
+  claim every passage in result.passages {
+    every at in passage.lines {
+      at < lines.size and lines[at].depth == 0 and is_anchor(lines, passage.anchor, at)
+    }
+  }
+
   var reply = Reply {}, own = List<Size>()
   var run_depth: Size? = none  // none if the next quoted line begins a run
   for at, line in lines {
+    invariant every above in 0..at {
+      if lines[above].depth == 0 and says_something(lines[above]) and not frame.has(above) {
+        own.has(above) or any passage in reply.passages { passage.lines.has(above) }
+      }
+    }
+
+    invariant is_anchor(lines, reply.runs.last()?.last(), at)
+    invariant every above in own {
+      above < at and lines[above].depth == 0 and is_anchor(lines, reply.runs.last()?.last(), above)
+    }
+
+    invariant every passage in reply.passages {
+      every above in passage.lines {
+        above < lines.size and lines[above].depth == 0 and is_anchor(lines, passage.anchor, above)
+      }
+    }
+
     if line.depth == 0 {
       if not frame.has(at) { own.push(at) }
       run_depth = none

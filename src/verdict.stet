@@ -26,6 +26,9 @@ pub fn judge(sites: [Site]) -> Verdict {
 
   // Otherwise, if any line is possible, it's uncertain among exactly those that are.
   claim every line: Size { sites.has(:line(line)) == result.lines().has(line) }
+  claim if result is :uncertain(_, or_elsewhere) {
+    or_elsewhere == (sites.has(:whole_patch) or sites.has(:unknown))
+  }
 
   lines = sites.filter_map(site => if site is :line(line) { line } else { none })
   first = lines.first() else return if sites.has(:unknown) { :not_found } else { :general }
