@@ -26,6 +26,7 @@ test "other tags aren't approvals" {
 test "a tag that may be copied doesn't count" {
   expect from_bo("    Acked-by: Bo <bo@example.org>") == [:indented]
   expect from_bo("Acked-by: Bob <bob@example.org>") == [:someone_else]
+  expect from_bo("Acked-by: Jimbo <jimbo@example.org>") == [:someone_else]
   expect find(Mail { lines: ["Acked-by: <>"] }, Context {})[0].doubt == :someone_else
 }
 

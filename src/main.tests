@@ -46,6 +46,13 @@ test "a patch is read from a file or from standard input" with scenarios {
   })
 }
 
+test "each patch has its own report, with only its own comments and approvals" with scenarios {
+  with_tool(() => {
+    expect run_command("patch -", input: example)
+      == CommandResult { stdout: "{bare_patch}\n{"=".repeat(72)}\n\n{example_output.utf8_lossy()}" }
+  })
+}
+
 test "what's left out or damaged is reported, with exit code 1" with scenarios {
   with_tool(() => {
     expect run_command("patch stray") == CommandResult {

@@ -61,3 +61,17 @@ test "approvals come last, apart from those that don't count" {
         from Bo <bo@example.org>: it doesn't name its sender
     """)
 }
+
+test "a comment that may be on a line or on none says so" {
+  expect shows([("Bo", 0, "Hm.\n> -\tput(page);\nHm."), ("Ann", 1, "> Hm.\nWhat?")], """
+    11     -       put(page);
+           ┏ fs/a.c, old line 11 (removed)
+           ┃ Bo <bo@example.org>
+           ┃ │ Hm.
+           ┗
+           ┏ UNCERTAIN: this could be on any of these
+           ┃   - fs/a.c, old line 11 (removed)
+           ┃   - something other than a line of the patch
+           ┃ Ann <ann@example.org>, in a reply to Bo
+    """)
+}

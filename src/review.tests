@@ -189,7 +189,8 @@ test "a reviewer's old approval doesn't count when it's copied with no marks" {
   expect approvers([("Old Hand", 0, "Wait.\n-----Original Message-----\n\n{patch_text}")]) == []
   expect approvers([("Old Hand", 0, "On Tuesday 5, Ann wrote:\n{patch_text}")])
     == ["copied Old Hand <old@example.org>"]
-  pasted = each("---------- Forwarded message ---------", "From: Bo\nDate: Monday")
+  pasted =
+    each("---------- Forwarded message ---------", "From: Bo\nDate: Monday", "From: Bo\nSubject: x")
   expect approvers([("Bo", 0, "{pasted}\n\nAcked-by: Bo")]) == ["other_mail Bo"]
 }
 
@@ -232,4 +233,31 @@ test "an answer below a quoted signature is beneath the comment that was signed"
     ("Bo", 0, "Hi.\n> -\tput(page);\nWhy?\n-- \nBo"),
     ("Ann", 1, "> Why?\n> -- \n> Bo\nIt leaks."),
   ]) == ["general = Bo: Hi.", "fs/a.c, old line 11 (removed) = Bo: Why? >Ann: It leaks."]
+}
+
+test "an answer to one of two equal answers is uncertain, however deep they are" {
+  expect outline([
+    ("Bo", 0, "> -\tput(page);\nWhy?\n>  \terr = sync();\nSlow."),
+    ("Ann", 1, "> Why?\nIt leaks.\n> Slow.\nTrue."),
+    ("Bo", 2, "> It leaks.\nOK.\n> True.\nOK."),
+    ("Cy", 3, "> OK.\nIs it?"),
+  ])[2]
+    == "fs/a.c, old line 11 (removed) or fs/b.c, new line 50 (unchanged, old line 50) = Cy: Is it?"
+}
+
+test "a reply to a missing mail neither answers the one above that, nor takes its words" {
+  text = each("It leaks.", "It leaks.\n> What Cy said.")
+  var thread = thread_of([("Bo", 0, "> -\tput(page);\nWhy?"), ("Ann", 1, text)])
+  thread.posts[2].has_gap = true
+  comment = Review.of(thread).comments[1]
+  expect comment.answers is none and comment.text == ["It leaks."]
+}
+
+test "discussions and approvals are oldest first" {
+  var thread = thread_of([("Bo", 0, "Late.\nAcked-by: Bo"), ("Cy", 0, "Early.\nAcked-by: Cy")])
+  thread.posts[1].mail.sent = Moment.from_seconds(2)
+  thread.posts[2].mail.sent = Moment.from_seconds(1)
+  review = Review.of(thread)
+  expect review.discussions.map(discussion => discussion.turns[0].comment) == [1, 0]
+  expect review.approvals.map(given => given.post) == [2, 1]
 }
