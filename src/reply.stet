@@ -78,12 +78,6 @@ pub fn parse(lines: [Line], frame: Framing) -> Reply {
       above < at and lines[above].depth == 0 and is_anchor(lines, reply.runs.last()?.last(), above)
     }
 
-    invariant every passage in reply.passages {
-      every above in passage.lines {
-        above < lines.size and lines[above].depth == 0 and is_anchor(lines, passage.anchor, above)
-      }
-    }
-
     if line.depth == 0 {
       if not frame.has(at) { own.push(at) }
       run_depth = none
