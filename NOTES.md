@@ -47,8 +47,8 @@ Replies:
   author's name, and it has nothing but a date and names.
 - A closing signature of up to 6 lines isn't printed, if it names the sender and has only names,
   addresses, numbers and capitalized words. Nor is a Mailman footer. Any other is, as a comment.
-- A quotation that isn't from the thread is printed with the comment above it. If it has a comment
-  below it, only its last 3 lines are, with that one. If its parent is missing, only the latter holds.
+- A quotation that's next to a comment and isn't from the thread is printed in full, as it may be a
+  pasted log. If the reply's parent is missing, just the 3 lines above a comment are.
 - Under an Outlook header, unmarked lines that the parent has are quotations.
 - HTML isn't read, nor are a reply's attachments. A patch's attached .patch or .diff file is. A
   mail is reported if it has HTML with no plain version, only attachments, or a damaged encoding.

@@ -75,3 +75,22 @@ test "a comment that may be on a line or on none says so" {
            ┃ Ann <ann@example.org>, in a reply to Bo
     """)
 }
+
+test "a pasted log is printed in full with the comment below it" {
+  expect shows([("Bo", 0, "I get:\n> BUG: oops\n> at a\n> at b\n> at c\nPlease fix.")], """
+    │ > BUG: oops
+      ┃ │ > at a
+      ┃ │ > at b
+      ┃ │ > at c
+      ┃ │ Please fix.
+    """)
+}
+
+test "words that look like a signature or an attribution are printed" {
+  text = each(
+    "I get this:\n--\nBUG: oops at flush_journal\nPlease fix.",
+    "Here is the test for 4k blocks that I wrote:\nmkfs -b 4096",
+    "As Dave wrote:\nit leaks.",
+  )
+  expect shows([("Bo", 0, text)], text.lines().map(line => "  ┃ │ {line}\n").join(""))
+}

@@ -90,10 +90,16 @@ fn Builder.opening_comment(self, take comment: Comment, is_alone: Bool) -> Comme
   Comment { ..comment, sites: [:whole_patch] }
 }
 
-fn quote_above(passage: Passage, parsed: Reply, lines: [Line]) -> List<Text> {
+// People put ">" before a log that they paste, and a wrapped sentence may begin with one. So if the
+// thread has none of a quotation, it may be the author's own, and all of it is printed.
+fn Builder.is_pasted(self, post: Size, run: [Size]) -> Bool {
+  not @thread.posts[post].has_gap and run.all(at => @tracer.is_lost(post, at))
+}
+
+fn Builder.quote_above(self, post: Size, passage: Passage, parsed: Reply) -> List<Size> {
   anchor = passage.anchor else return []
   run = parsed.runs[parsed.runs.partition_point(each => each[0] <= anchor) - 1]
-  run.last_items(quote_lines).map(at => lines[at].text)
+  copy run.last_items(if @is_pasted(post, run) { run.size } else { quote_lines })
 }
 
 // Returns the lines that have approvals on them. `lines` has any missing quotation marks put back.
@@ -112,12 +118,9 @@ fn Builder.add_approvals(edit self, post: Size, lines: [Line], ancestry: Ancestr
   Set.of(found.map(approval => approval.line))
 }
 
-// People put ">" before a log that they paste, and a wrapped sentence may begin with one. Returns
-// the quotation below a passage, if the thread has none of it.
 fn Builder.pasted_below(self, post: Size, passage: Passage, parsed: Reply) -> List<Size> {
   run = parsed.run_below(passage)
-  is_pasted = not @thread.posts[post].has_gap and run.all(at => @tracer.is_lost(post, at))
-  if is_pasted { copy run } else { [] }
+  if @is_pasted(post, run) { copy run } else { [] }
 }
 
 fn Builder.add_reply(edit self, post: Size) {
@@ -158,7 +161,7 @@ fn Builder.add_reply(edit self, post: Size) {
     comment = Comment {
       post,
       text: passage.lines.map(at => lines[at].text) + pasted.map(at => mail.lines[at]),
-      quote: quote_above(passage, parsed, lines),
+      quote: @quote_above(post, passage, parsed).map(at => lines[at].text),
       is_only_approval: is_bare[number] and pasted.is_empty(),
     }
 
