@@ -10,6 +10,10 @@
   so it's shown with the cover letter alone.
 - **Whose approval may a mail give?** Only its sender's. A tag for anyone else may have been copied,
   so it's listed as not counted.
+- **Which lines are a reviewer's own words?** Mail doesn't say, so a doubtful line is printed, and
+  some signatures and attributions show as comments. Three kinds of own line can still go unprinted:
+  one inside a signature that looks like the rest of it, such as "NAK" below the name; one under an
+  Outlook header that the parent has too; and one that completes a quoted line into a known one.
 
 ## Rules that must always hold
 1. A comment on a removed line has the old file's name and line number, and one on an added line
@@ -19,8 +23,8 @@
 3. A repeated line is settled whenever the order of the quotations leaves it only one place.
 4. A quoted approval never counts as a fresh one.
 5. An answer is shown beneath the comment that it answers, under its own author's name.
-6. No comment is lost: each is printed once, even if its quotation can't be found, and a mail that
-   is left out is reported.
+6. No comment is lost: each is printed once and in full, even if its quotation can't be found, and a
+   mail that is left out is reported.
 
 ## Other rules
 Placing comments:
@@ -41,10 +45,11 @@ Placing comments:
 
 Replies:
 - A reply with no quotation answers its parent's comment, if each of the two has only one.
+- Answers are indented to 8 levels at most. Each says whom it answers.
 - An answer below a quoted signature answers the comment just above that signature.
 - Lone cut marks, such as "[...]", "snip" or "<cut>", aren't comments.
-- "On …, Ann wrote:" isn't printed if a quotation comes below it, it has a time of day or the answered
-  author's name, and it has nothing but a date and names.
+- "On …, Ann wrote:" isn't printed if a quotation comes below it, it has a time of day or the
+  answered author's name, and it has nothing but a date and names.
 - A closing signature of up to 6 lines isn't printed, if it names the sender and has only names,
   addresses, numbers and capitalized words. Nor is a Mailman footer. Any other is, as a comment.
 - A quotation that's next to a comment and isn't from the thread is printed in full, as it may be a
@@ -58,7 +63,8 @@ Threads:
   patch above it.
 - A reply whose parent is missing joins the nearest mail in its References, if the subjects match.
 - Where ids are missing, a reply joins the one patch that has its subject, or a lone bare diff.
-- Of two copies of a mail, the longer is used. Patches, comments and approvals are shown oldest first.
+- Of two copies of a mail, the longer is used. Patches, comments and approvals are shown oldest
+  first.
 
 Approvals:
 - They are Reviewed-by, Acked-by, Tested-by and Reviewed-and-tested-by, in replies. Tags that the

@@ -42,17 +42,42 @@ found, come after the patch. Senders aren't authenticated: an approval is as goo
 | 3 | The output couldn't be written. |
 
 ## What's proved
-- Within a hunk, each removed line gets its old number and each added line its new one. Reading the
-  hunk's header and the file's names is only tested.
+**Files and lines**
+- In a whole patch, a removed line's number is counted from the old start in its own hunk's header,
+  and an added line's from the new start. Its file is the nearest one that's named above it. Reading
+  the starts and the names out of those header lines is only tested.
+- A removed line is described by the old file's name and number, and an added line by the new one's.
+- Each hunk below a file's name is either marked as damaged, or adds up to its header and is
+  numbered in full. That a sound hunk isn't marked as damaged is only tested.
+
+**Comments**
+- When a reply is divided up, each line of its author's words goes into a comment, which is tied to
+  the last quoted line above it. Telling those words from quotations, cut marks, signatures and
+  "Ann wrote:" is only tested, and so is their way from there to the report.
 - Given the places where each quotation matches, settling by order keeps exactly those that fit the
   order. Finding the matches, and tracing them through replies, is only tested.
 - Given a comment's possible places, it's pinned to a line just when there's no other, and otherwise
   all its possible lines are listed.
-- An approval counts only if its line begins with a letter, so never behind a ">", a "|" or an
-  indent. That fresh approvals do count, and that quotations with no marks don't, is only tested.
+
+**Approvals**
+- Each approval that counts for a thread is a whole line of one of its replies, with the tag and the
+  name that are listed. So it's never the patch's own, or behind a ">", an "Ann>" or an indent.
+- It also names that reply's sender, and is above any other mail that's copied into the reply.
+  Comparing names and recognizing a copied mail are only tested, as are other unmarked quotations.
+- Within a reply, every such tag is accepted, unless an earlier mail has that line or the reply
+  answers another diff. Merging repeated approvals loses none. The step between those two, which
+  gathers the replies' tags, is only tested.
 
 ## What's only tested
-Everything else: decoding mail, threading, telling comments from signatures, mending wrapped
-quotations and printing. Matching is compared with a plain search on generated reviews.
-test/large.sh runs a 100,000-line patch with three long replies and 1,000 answers, which takes about
-a second and 125 MB. All the tests' mail is made up, and none is from a real list.
+Everything else: decoding mail, threading, mending wrapped quotations, putting an answer beneath
+what it answers, and all printing.
+- src/rules.tests draws patches of several files, with up to seven replies that answer each other and
+  are each trimmed differently, and reads the printed report back. Each comment has to be there once,
+  in full and under its author's name, each answer beneath what it answers, and each discussion
+  beneath the line that its heading names. The approvals have to be just those that were typed.
+- Matching is compared with a plain search on generated reviews.
+- Wrapped quotations, Outlook replies and where a missing mail's answers go have only fixed examples.
+- test/large.sh runs a 100,000-line patch with three long replies and 1,000 answers, which takes
+  under a second and about 125 MB.
+
+All the tests' mail is made up, and none is from a real list.
