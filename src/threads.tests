@@ -36,6 +36,12 @@ test "the reviews of a missing or unreadable patch don't pass to another of its 
   expect outline([patch_mail("p"), no_diff, review]) == "p; no_patch p2; no_patch a"
 }
 
+test "an unreadable patch keeps its reviews even if its subject doesn't say PATCH" {
+  no_diff = Mail { id: "p2", references: ["p"], subject: "[RFC 2/2] y" }
+  review = Mail { ..reply("a", ["p2", "p"]), subject: "Re: [RFC 2/2] y" }
+  expect outline([patch_mail("p"), no_diff, review]) == "p; no_patch p2; no_patch a"
+}
+
 test "a direct reply may change the subject" {
   expect outline([patch_mail("p"), Mail { ..reply("a", ["p"]), subject: "A leak" }]) == "p a<p"
 }
