@@ -107,3 +107,37 @@ test "each mail is in one thread or is reported, even if references go in circle
     + sorted.left_out.map(each => each.mail.id)
   expect ids.size == mails.size and mails.all(mail => ids.has(mail.id))
 }
+
+// How people label the patches of a series. N is the patch's number.
+table Label  | text: Str {
+  usual      | "[PATCH N/9]"
+  lower_case | "[patch N/9]"
+  rfc        | "[RFC N/9]"
+  version    | "[v2,N/9]"
+  listed     | "[fs-dev] [N/9]"
+  joined     | "[RESEND-PATCH]"
+  bare_rfc   | "[RFC]"
+}
+
+type Arrival = readable | unreadable | missing
+
+test "in a series, a review is under its own patch or is left out" (
+  label: Label,
+  later: List<Arrival>,
+) {
+  arrivals = List.filled(1, Arrival.readable) + later
+  var mails = List<Mail>()
+  for at, arrival in arrivals {
+    subject = "{label.text.replace("N/", "{at + 1}/")} step {at}"
+    var mail = Mail { id: "p{at}", subject, references: if at == 0 { [] } else { ["p0"] } }
+    if arrival == :readable { mail.lines = diff }
+    if arrival != :missing { mails.push(mail) }
+    mails.push(Mail { ..reply("on p{at}", ["p{at}", "p0"]), subject: "Re: {subject}" })
+  }
+
+  threads = sort(mails).threads
+  expect threads.size == arrivals.count(arrival => arrival == :readable)
+  for thread in threads {
+    expect thread.posts[1..].map(post => post.mail.id) == ["on {thread.posts[0].mail.id else ""}"]
+  }
+}
