@@ -58,13 +58,23 @@ pub fn Mail.topic(self) -> Text {
   rest.words().list().join(" ")
 }
 
-// The words in brackets at the start of the subject. A reply has none of its own.
-fn Mail.tags(self) -> List<Str> {
-  if @has_reply_subject() { return [] }
-  @subject.trim().trim_suffix(skip_tags(@subject)).split_in(ascii_set("[] "))
+// The words in brackets at the start of a subject.
+fn tags_of(subject: Str) -> List<Str> {
+  subject.trim().trim_suffix(skip_tags(subject)).split_in(ascii_set("[], "))
 }
 
-pub fn Mail.has_patch_subject(self) -> Bool { @tags().any(word => word.starts_with("PATCH")) }
+// Such as PATCHv2, RESEND-PATCH, RFC or 3/12.
+fn is_patch_tag(tag: Str) -> Bool {
+  tag.lower_ascii().split('-').any(word => word.starts_with("patch") or word == "rfc")
+    or (tag.cut('/') is (number, some(_)) and number.parse_digits(10) is not none)
+}
+
+// A reply has no tags of its own.
+fn Mail.tags(self) -> List<Str> {
+  if @has_reply_subject() { [] } else { tags_of(@subject) }
+}
+
+pub fn Mail.has_patch_subject(self) -> Bool { @tags().any(tag => is_patch_tag(tag)) }
 
 // A cover letter is number 0 of a series, as in "[PATCH v2 00/12] …".
 pub fn Mail.is_cover_letter(self) -> Bool {
