@@ -58,6 +58,17 @@ test "a new version is its own thread, and a suggested diff isn't" {
   expect outline([patch_mail("p"), second, suggestion, reply("b", ["v2", "p"])]) == "p a<p; v2 b<v2"
 }
 
+test "a review with a suggested diff isn't a patch, if its Re: is in another language" {
+  suggestion = Mail { ..reply("a", ["p"]), subject: "Antw: [PATCH] x", lines: diff }
+  expect outline([patch_mail("p"), suggestion]) == "p a<p"
+}
+
+test "a patch to the subsystem fw isn't a forwarded mail" {
+  second = Mail { ..patch_mail("q"), references: ["p"], subject: "[PATCH 2/2] fw: load it" }
+  review = Mail { ..reply("a", ["q"]), subject: "Re: {second.subject}" }
+  expect outline([patch_mail("p"), second, review]) == "p; q a<q"
+}
+
 test "a fix that answers a bug report is a patch" {
   fix = Mail { ..reply("fix", ["bug"]), lines: diff }
   expect outline([Mail { id: "bug" }, fix, reply("a", ["fix"])]) == "fix a<fix; no_patch bug"
