@@ -85,3 +85,14 @@ test "words that aren't read are reported, even if the mail has a plain part" {
   expect parse_file("Content-Transfer-Encoding: base64\n\nSGku\n")[0].flaw is none
   expect parse_file("Subject: ping\n\n")[0].flaw is none
 }
+
+test "a mail is a reply just if a mail program put a prefix before the patch's subject" {
+  area = each("xfs", "fw", "re", "sv", "res")
+  patch = Mail { subject: "{each("[PATCH]", "[fs-dev] [RFC 2/3]")} {area}: mend it" }
+  expect not patch.has_reply_subject() and patch.topic() == patch.subject
+
+  word = each("Re", "RE", "Fwd", "AW", "Antw", "R", "Odp", "RES", "Ответ", "答复", "回覆")
+  prefix = "{word}{each(": ", " : ", "\u{a0}: ", "[2]: ", "：")}"
+  reply = Mail { subject: "{each("", "[fs-dev] ")}{prefix}Re: {patch.subject}" }
+  expect reply.has_reply_subject() and reply.topic() == patch.subject
+}
