@@ -1,4 +1,5 @@
 // Reads mail from an mbox file or a single message, and keeps what a review needs of it.
+import unicode
 import zone
 import extra/mbox
 import extra/mime
@@ -40,13 +41,31 @@ fn skip_tags(subject: Str) -> Str {
   rest
 }
 
-const reply_prefixes: List<Text> = ["re:", "aw:", "sv:", "fw:", "fwd:", "回复:", "回复：", "答复:"]
+// The words in brackets at the start of a subject.
+fn tags_of(subject: Str) -> List<Str> {
+  subject.trim().trim_suffix(skip_tags(subject)).split_in(ascii_set("[], "))
+}
 
-// Returns what follows the subject's "Re:", or none if it hasn't one.
+// Such as PATCHv2, RESEND-PATCH, RFC or 3/12, but not the name of a list, as in gcc-patches.
+fn is_patch_tag(tag: Str) -> Bool {
+  lower = tag.lower_ascii()
+  lower.split('-').any(word => word == "rfc" or (word.starts_with("patch") and word != "patches"))
+    or (tag.cut('/') is (number, some(_)) and number.parse_digits(10) is not none)
+}
+
+const reply_words: List<Text> = [
+  "re", "fw", "fwd", "aw", "wg", "sv", "vs", "antw", "odp", "r", "rif", "res", "ynt", "ответ",
+  "回复", "答复", "回覆", "答覆", "返信", "회신",
+]
+
+// Returns what follows the subject's "Re:", "Re[2]:" or "RE :", or none if it hasn't one. After a
+// patch's own tags, such a word names a subsystem, as in "[PATCH] fw: …".
 fn after_reply_prefix(subject: Str) -> Str? {
+  if tags_of(subject).any(tag => is_patch_tag(tag)) { return none }
   rest = skip_tags(subject)
-  prefix = try reply_prefixes.first_where(each => rest.lower_ascii().starts_with(each))
-  rest[prefix.size..]
+  prefix = rest.cut(':').0.cut_text("：").0
+  if not reply_words.has(unicode.lower(unicode.trim(prefix.cut('[').0))) { return none }
+  rest[prefix.size..].strip_prefix(":") else rest[prefix.size..].strip_prefix("：")
 }
 
 pub fn Mail.has_reply_subject(self) -> Bool { after_reply_prefix(@subject) is not none }
@@ -56,17 +75,6 @@ pub fn Mail.topic(self) -> Text {
   var rest = @subject[..]
   while after_reply_prefix(rest) is some(after) { rest = after }
   rest.words().list().join(" ")
-}
-
-// The words in brackets at the start of a subject.
-fn tags_of(subject: Str) -> List<Str> {
-  subject.trim().trim_suffix(skip_tags(subject)).split_in(ascii_set("[], "))
-}
-
-// Such as PATCHv2, RESEND-PATCH, RFC or 3/12.
-fn is_patch_tag(tag: Str) -> Bool {
-  tag.lower_ascii().split('-').any(word => word.starts_with("patch") or word == "rfc")
-    or (tag.cut('/') is (number, some(_)) and number.parse_digits(10) is not none)
 }
 
 // A reply has no tags of its own.

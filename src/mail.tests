@@ -93,6 +93,6 @@ test "a mail is a reply just if a mail program put a prefix before the patch's s
 
   word = each("Re", "RE", "Fwd", "AW", "Antw", "R", "Odp", "RES", "Ответ", "答复", "回覆")
   prefix = "{word}{each(": ", " : ", "\u{a0}: ", "[2]: ", "：")}"
-  reply = Mail { subject: "{each("", "[fs-dev] ")}{prefix}Re: {patch.subject}" }
+  reply = Mail { subject: "{each("", "[fs-patches] ")}{prefix}Re: {patch.subject}" }
   expect reply.has_reply_subject() and reply.topic() == patch.subject
 }
