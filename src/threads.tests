@@ -87,6 +87,11 @@ test "the subject is used only where ids are missing, and only if one patch has 
   expect outline([patch_mail("p"), patch_mail("q"), reply("a", [])]) == "p; q; no_patch a"
 }
 
+test "a bare diff doesn't take the reviews of two patches" {
+  other = Mail { ..reply("b", ["q"]), subject: "Re: [PATCH] y" }
+  expect outline([Mail { lines: diff }, reply("a", ["p"]), other]) == "?; no_patch a; no_patch b"
+}
+
 test "a second copy is dropped, and another mail with the same id is reported" {
   first = reply("a", ["p"])
   expect outline([patch_mail("p"), first, Mail { ..first, lines: ["a", "footer"] }]) == "p a<p"
