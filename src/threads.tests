@@ -157,3 +157,27 @@ test "in a series, a review is under its own patch or is left out" (
     expect thread.posts[1..].map(post => post.mail.id) == ["on {thread.posts[0].mail.id else ""}"]
   }
 }
+
+test "whichever headers are missing, a patch's reviews all have one subject" (
+  patches: List<(Id, Bool, Bool)>,
+  reviews: List<(Id, Bool)>,
+) {
+  var mails = List<Mail>()
+  for (number, has_id, has_subject) in patches {
+    mails.push(Mail {
+      id: if has_id { "p{number}" } else { none },
+      subject: if has_subject { "[PATCH] {number}" } else { "" },
+      lines: diff,
+    })
+  }
+
+  for (number, has_references) in reviews {
+    references: List<Text> = if has_references { ["p{number}"] } else { [] }
+    mails.push(Mail { references, subject: "Re: [PATCH] {number}" })
+  }
+
+  for thread in sort(mails).threads {
+    subjects = thread.posts.map(post => "{post.mail.subject.trim_prefix("Re: ")}")
+    expect Set.of(subjects.filter(subject => not subject.is_empty())).size <= 1
+  }
+}
