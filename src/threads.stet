@@ -62,11 +62,28 @@ fn without_copies(take mails: List<Mail>, edit left_out: List<LeftOut>) -> List<
   kept
 }
 
-// If both have their ids and those don't match, the reply is to another posting of the patch.
-fn may_answer_by_subject(reply: Mail, patch_mail: Mail) -> Bool {
-  (patch_mail.id is none or reply.references.is_empty())
-    and reply.has_reply_subject()
-    and (patch_mail.subject.is_empty() or patch_mail.topic() == reply.topic())
+// Takes the replies whose ids lead to no mail. A bare diff has no subject, so it could be what they
+// answer only if they all have the same one.
+fn answer_by_subject(
+  mails: [Mail],
+  patches: Set<Size>,
+  strays: [Size],
+  edit answers: List<List<Size>>,
+) {
+  has_one_topic = Set.of(strays.map(at => mails[at].topic())).size == 1
+  for at in strays {
+    // If both have their ids and those don't match, the reply is to another posting of the patch.
+    answered = patches.filter(each => {
+      (mails[each].id is none or mails[at].references.is_empty())
+        and if mails[each].subject.is_empty() {
+          has_one_topic
+        } else {
+          mails[each].topic() == mails[at].topic()
+        }
+    })
+
+    if answered.keys() is [only] { answers[only].push(at) }
+  }
 }
 
 // The patches of a series refer to its first mail. If one of them is missing or has no diff that
@@ -83,15 +100,17 @@ fn find_answers(mails: [Mail], patches: Set<Size>) -> List<List<Size>> {
     if mail.id is some(id) { by_id[id] = at }
   }
 
+  var strays = List<Size>()
   for at, mail in mails {
     if patches.has(at) { continue }
     if mail.references.filter_map(id => by_id.get(id)).first() is some(parent) {
       if continues(mail, mails[parent]) { answers[parent].push(at) }
-    } else if patches.filter(each => may_answer_by_subject(mail, mails[each])).keys() is [only] {
-      answers[only].push(at)
+    } else if mail.has_reply_subject() {
+      strays.push(at)
     }
   }
 
+  answer_by_subject(mails, patches, strays, edit answers)
   answers
 }
 
