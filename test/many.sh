@@ -1,0 +1,15 @@
+#!/bin/sh
+# Runs inputs that have very many of one thing. Each takes about a second, but would take minutes if
+# every item were compared with every other.
+set -eu
+
+# A list's archive, whose replies have lost their ids.
+awk 'BEGIN {
+  separator = "From mboxrd@z Thu Jan  1 00:00:00 1970"
+  for (n = 1; n <= 20000; n++) {
+    print separator "\nSubject: [PATCH] step " n "\n\n--- a/x\n+++ b/x\n@@ -1 +1 @@\n-a\n+b\n"
+    print separator "\nSubject: Re: [PATCH] step " n "\n\n> +b\nWhy?\n"
+  }
+}' > archive
+timeout 30 "$PROGRAM" archive > out
+[ "$(grep -c 'x, new line 1 (added)' out)" = 20000 ]
