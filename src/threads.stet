@@ -70,19 +70,16 @@ fn answer_by_subject(
   strays: [Size],
   edit answers: List<List<Size>>,
 ) {
+  by_topic =
+    patches.keys().filter(at => not mails[at].subject.is_empty()).group_by(at => mails[at].topic())
   has_one_topic = Set.of(strays.map(at => mails[at].topic())).size == 1
+  bare = patches.keys().filter(at => has_one_topic and mails[at].subject.is_empty())
   for at in strays {
-    // If both have their ids and those don't match, the reply is to another posting of the patch.
-    answered = patches.filter(each => {
-      (mails[each].id is none or mails[at].references.is_empty())
-        and if mails[each].subject.is_empty() {
-          has_one_topic
-        } else {
-          mails[each].topic() == mails[at].topic()
-        }
-    })
+    var answered = (by_topic.get(mails[at].topic()) else []) + bare
 
-    if answered.keys() is [only] { answers[only].push(at) }
+    // If both have their ids and those don't match, the reply is to another posting of the patch.
+    answered.retain(each => mails[each].id is none or mails[at].references.is_empty())
+    if answered is [only] { answers[only].push(at) }
   }
 }
 
