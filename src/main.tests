@@ -69,6 +69,14 @@ test "what's left out or damaged is reported, with exit code 1" with scenarios {
   })
 }
 
+test "mails that were run together are reported" with scenarios {
+  with_tool(() => {
+    review = "From: bo@example.org\nSubject: Re: [PATCH] x\nIn-Reply-To: <p@example.org>\n\nNo."
+    joined = run_command("", input: "{patch_mail}\n\n{review}")
+    expect joined.exit_code == 1 and joined.stderr.contains("another mail inside it")
+  })
+}
+
 test "a missing file, or input with no patch, has exit code 2" with scenarios {
   with_tool(() => {
     expect run_command("patch x")
