@@ -96,3 +96,17 @@ test "a mail is a reply just if a mail program put a prefix before the patch's s
   reply = Mail { subject: "{each("", "[fs-patches] ")}{prefix}Re: {patch.subject}" }
   expect reply.has_reply_subject() and reply.topic() == patch.subject
 }
+
+test "however mails are joined, each is read by itself or the one that holds it says so" {
+  separator = each("From a@b Thu Jan  1 00:00:00 1970\n", "From root\n", "")
+  first = each("Subject: x\n\nHello\n", with_attachment("[PATCH] x") + "\n")
+  id = each("Message-ID: <2>", "In-Reply-To: <1>", "Message-Id: <2>\nTo: a@b,\n c@d")
+  second = "From: bo@example.org\n{id}\nSubject: y\n\nNo.\n"
+  start = each("", "\u{feff}")
+  file =
+    "{start}{each(separator, "")}From: ann@example.org\n{first}{each("\n", "")}{separator}{second}"
+  mails = parse_file(file.replace("\n", each("\n", "\r\n")))
+  expect mails[0].author.address == "ann@example.org"
+  expect mails.map(mail => mail.flaw is none)
+    == if mails.size == 2 { [true, true] } else { [false] }
+}
