@@ -20,6 +20,7 @@ pub table Flaw | message: Str {
   html_only    | "it has text that's only in HTML, which isn't read"
   no_text      | "it has only attachments, which aren't read"
   incomplete   | "it's malformed or cut short, so some of its text may be missing"
+  runs_on      | "it has another mail inside it, which isn't read as a separate one"
 }
 
 pub fn Person.label(self) -> Text {
@@ -111,6 +112,20 @@ fn why_blank(message: mime.Part) -> Flaw? {
   if message.attachments().is_empty() { none } else { :no_text }
 }
 
+fn has_field(lines: [Str], name: Str) -> Bool {
+  lines.any(line => line.first_bytes(name.size).equals_no_case_ascii(name))
+}
+
+// Files may have been joined with no separator that can be recognized. The later mails are then in
+// the first one's body, or after its last part.
+fn runs_on(bytes: [u8], message: mime.Part) -> Bool {
+  tail = bytes[(message.parts.last()?.end else message.body_start)..].utf8_lossy()
+  tail.lines().split_where(line => line.is_blank()).any(paragraph => {
+    has_field(paragraph, "subject:")
+      and (has_field(paragraph, "message-id:") or has_field(paragraph, "in-reply-to:"))
+  })
+}
+
 fn parse_message(bytes: [u8]) -> Mail {
   (message, problems) = mime.parse(bytes, mime.Limits {})
   headers = message.headers
@@ -149,10 +164,15 @@ fn parse_message(bytes: [u8]) -> Mail {
     mail.flaw = why_blank(message)
   }
 
+  if runs_on(bytes, message) { mail.flaw = :runs_on }
+
   mail
 }
 
-pub fn parse_file(bytes: [u8]) -> List<Mail> {
+const byte_order_mark = "\u{feff}"
+
+pub fn parse_file(file: [u8]) -> List<Mail> {
+  bytes = file.strip_prefix(byte_order_mark) else file
   messages = mbox.parse(bytes) catch mbox.FormatError {} { return [parse_message(bytes)] }
   messages.filter(each => not each.is_folder_data()).map(each => parse_message(each.bytes))
 }
