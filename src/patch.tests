@@ -57,6 +57,11 @@ test "a damaged hunk gets no numbers, and the next one does" {
   expect places[3] == "x, a damaged hunk" and places[7] == "x, new line 8 (added)"
 }
 
+test "a signature or a blank line doesn't hide that a hunk is damaged" {
+  hunk = each("@@ -1,3 +1,2 @@\n a\n+b\n-c", "@@ -1 +1 @@\n a\n \n+b\n-c")
+  expect describe_all("--- a/x\n+++ b/x\n{hunk}\n-- \n2.43.0")[3] == "x, a damaged hunk"
+}
+
 test "a file with no hunks is named by git's header" {
   places = describe_all("diff --git a/x b/x\nold mode 100644\ndiff --git a/y b/y\nBinary files")
   expect places == ["x, a header", "x, a header", "y, a header", "y, a header"]
