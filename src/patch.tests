@@ -101,3 +101,23 @@ test "a line's number finds it in its file" (edits: List<Edit>) {
     }
   }
 }
+
+// NOTES.md says why the last line is neither blank nor two dashes.
+test "a hunk is damaged just if it lost or gained a line" (middle: List<u8>, position: u8) {
+  texts = [" a", " ", "-a", "+a", "-- "]
+  body = middle.map(n => "{texts[Int(n) % texts.size]}") + [each(" z", "-z", "+z")]
+  (old_count, new_count) = (body.count(line => line[0] != '+'), body.count(line => line[0] != '-'))
+  header: List<Text> = ["--- a/x", "+++ b/x", "@@ -1,{old_count} +1,{new_count} @@"]
+  ending: List<Text> = each(["-- ", "2.43.0"], ["diff --git a/y b/y"], [])
+  expect not parse(header + body + ending).is_damaged()
+
+  var changed = copy body
+  at = Int(position) % body.size
+  if each(true, false) {
+    _ = changed.remove(at)
+  } else {
+    changed.insert(at, each(" b", "-b", "+b"))
+  }
+
+  expect parse(header + changed + ending).is_damaged()
+}
