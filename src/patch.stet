@@ -119,12 +119,18 @@ fn number_hunk(lines: [Text], file: Size, old_start: u32, new_start: u32) -> Lis
   places
 }
 
-// Whether the line after a hunk shows that it has more lines than its header says. Two dashes may
-// begin a signature or another file.
-fn overruns(next: Str) -> Bool {
+// Whether the lines after a hunk show that it has more than its header says. Two dashes may begin a
+// signature or another file, and an empty line may come before anything.
+fn overruns(below: [Text]) -> Bool {
+  next = below.first_where(line => line != " ") else return false
   change_of(next) is some(:unchanged | :removed | :added)
     and not next.trim().is_empty()
     and not next.starts_with("--")
+}
+
+// Whether a hunk only adds up because the "-- " above git's version passes for a removed line.
+fn takes_signature(hunk: [Text], below: [Text]) -> Bool {
+  hunk.last()?.trim_end() == "--" and below.first()?.get(0) is some('0'..='9')
 }
 
 // Whether line `at` is in the hunk that `header` begins, and `place` has the numbers that it gives.
@@ -156,7 +162,7 @@ fn read_hunk(lines: [Text], header: Size, file: Size) -> List<Place>? {
 
   (before, after) = try parse_hunk_header(lines[header])
   end = header + 1 + try hunk_size(lines[header + 1..], before, after)
-  if lines.get(end) is some(next) and overruns(next) { return none }
+  if overruns(lines[end..]) or takes_signature(lines[header..end], lines[end..]) { return none }
   var places: List<Place> = [:header(file)]
   places.append(number_hunk(lines[header + 1..end], file, before.start, after.start))
   places
