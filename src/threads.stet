@@ -73,7 +73,8 @@ fn answer_by_subject(
   by_topic =
     patches.keys().filter(at => not mails[at].subject.is_empty()).group_by(at => mails[at].topic())
   has_one_topic = Set.of(strays.map(at => mails[at].topic())).size == 1
-  bare = patches.keys().filter(at => has_one_topic and mails[at].subject.is_empty())
+  bare = patches.keys()
+    .filter(at => has_one_topic and mails[at].subject.is_empty() and mails[at].id is none)
   for at in strays {
     var answered = (by_topic.get(mails[at].topic()) else []) + bare
 

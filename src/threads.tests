@@ -90,6 +90,11 @@ test "the subject is used only where ids are missing, and only if one patch has 
 test "a bare diff doesn't take the reviews of two patches" {
   other = Mail { ..reply("b", ["q"]), subject: "Re: [PATCH] y" }
   expect outline([Mail { lines: diff }, reply("a", ["p"]), other]) == "?; no_patch a; no_patch b"
+  expect outline([
+    Mail { id: "p", lines: diff },
+    reply("a", ["p"]),
+    Mail { ..other, references: [] },
+  ]) == "p a<p; no_patch b"
 }
 
 test "a second copy is dropped, and another mail with the same id is reported" {
