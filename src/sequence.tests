@@ -39,6 +39,10 @@ test "a run that's either out of order or together by chance has both places" {
   expect places("xyaxby", "a xy") == [[2], [0, 3], [1, 5]]
 }
 
+test "a pair that's together by chance isn't trusted because another quotation is out of order" {
+  expect places("xyabqxqyc", "c abxy") == [[8], [2], [3], [0, 5], [1, 7]]
+}
+
 table Letter | text: Str {
   a          | "a"
   b          | "b"
