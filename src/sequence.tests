@@ -94,3 +94,15 @@ test "in any order, each line gets a place, and only places with its text" (
     expect not positions.is_empty() and positions.all(each => source[each] == letters[at])
   }
 }
+
+// A run is some of the source's lines, in order. The reviewer then goes back to the top.
+test "a run that is in order has places that are in order, whatever else is quoted" (
+  review: Review,
+) {
+  source = "^{review.map(((letter, _)) => letter.text).join("")}$"
+  run = review.filter(((_, fate)) => fate != :cut).map(((letter, _)) => letter.text).join("")
+  var previous = -1
+  for positions in places(source, "{run} {each("$", "$ ^")}")[..run.size] {
+    previous = positions.filter(at => at > previous).min() else panic("no place is in order")
+  }
+}
