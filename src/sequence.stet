@@ -109,23 +109,11 @@ fn Sequence.split(self, run: [Token]) -> List<List<Token>> {
   parts
 }
 
-// Returns pieces that cover the runs' tokens, one after another.
-pub fn Sequence.locate(self, runs: [List<Token>]) -> List<Piece> {
-  by_run = runs.map(run => @split(run))
-  if @in_order(by_run.flat_map(parts => parts)) is some(pieces) { return pieces }
-
-  // The reviewer may have jumped around, so order counts only within a run.
-  var jumping = List<Piece>(), anywhere = Map<List<Token>, Piece>()
-  for parts in by_run {
-    jumping.append(@in_order(parts) else parts.map(part => {
-      anywhere.get_or_insert_by(part, () => @find(part, 0, @tokens.size))
-    }))
-  }
-
-  // Or lines may be together in the source by chance. If that fits too, neither story is preferred.
-  lines = runs.flat_map(run => run.map(token => List.filled(1, token)))
-  var either = @in_order(lines) else return jumping, at = 0
-  for piece in jumping {
+// Takes pieces that are out of order. Their lines may be together in the source only by chance, and
+// have been quoted in order with cuts between them. If that fits too, neither story is preferred.
+fn Sequence.or_cut_apart(self, take pieces: List<Piece>, tokens: [Token]) -> List<Piece> {
+  var either = @in_order(tokens.map(token => List.filled(1, token))) else return pieces, at = 0
+  for piece in pieces {
     for offset in 0..piece.size {
       either[at].starts.edit_value(starts => {
         for start in piece.starts { starts.push(start + offset) }
@@ -138,4 +126,23 @@ pub fn Sequence.locate(self, runs: [List<Token>]) -> List<Piece> {
   }
 
   either
+}
+
+// Returns pieces that cover the runs' tokens, one after another.
+pub fn Sequence.locate(self, runs: [List<Token>]) -> List<Piece> {
+  by_run = runs.map(run => @split(run))
+  if @in_order(by_run.flat_map(parts => parts)) is some(pieces) { return pieces }
+
+  // The reviewer may have jumped around, so order counts only within a run.
+  var jumping = List<Piece>(), anywhere = Map<List<Token>, Piece>()
+  for at, parts in by_run {
+    jumping.append(
+      @in_order(parts) else @or_cut_apart(
+        parts.map(part => anywhere.get_or_insert_by(part, () => @find(part, 0, @tokens.size))),
+        runs[at],
+      )
+    )
+  }
+
+  @or_cut_apart(jumping, runs.flat_map(run => run))
 }
