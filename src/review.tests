@@ -164,6 +164,13 @@ test "a wrapped or shortened line is still found" {
   expect outline([("Bo", 0, "{quote}\nLong.")]) == ["fs/a.c, new line 21 (added) = Bo: Long."]
 }
 
+test "order settles a shortened line, and a shortened line settles others" {
+  expect outline([("Bo", 0, "> +\t\treturn ...\nLeak\n> diff --git a/fs/b.c b/fs/b.c")])
+    == ["fs/a.c, new line 23 (added) = Bo: Leak"]
+  expect outline([("Bo", 0, "> +\tif (err)\nHm.\n> @@ -50,2 +50,4 @@")])
+    == ["fs/a.c, new line 22 (added) = Bo: Hm."]
+}
+
 test "a wrapped line is found when it's quoted again" {
   expect outline([
     ("Bo", 0, "> +  err = release_and_wait(page,\nmapping, flags);\n\nLong."),
