@@ -125,6 +125,30 @@ test "each comment is shown once, and its true line is always among its places" 
   }
 }
 
+fn verdicts(patch_lines: [Text], text: Str) -> List<Verdict> {
+  posts: List<Post> = [
+    Post { mail: mail_from("Ann", patch_lines.join("\n")) },
+    Post { mail: mail_from("Bo", text), parent: 0 },
+  ]
+  Review.of(Thread { posts }).discussions.map(discussion => discussion.verdict)
+}
+
+test "shortening a quoted line changes no comment's places" (
+  rows: List<(Bool, Bool)>,
+  position: u8,
+) {
+  patch_lines = rows.map(((is_lock, _)) => "+\t{if is_lock { "lock" } else { "flush" }}(page, 0);")
+  var whole = "", shortened = ""
+  for at, line in patch_lines {
+    if not rows[at].1 { continue }
+    whole.add("> {line}\nHm.\n")
+    is_short = at == Int(position) % rows.size
+    shortened.add("> {if is_short { line.replace("0);", "...") } else { line }}\nHm.\n")
+  }
+
+  expect verdicts(patch_lines, shortened) == verdicts(patch_lines, whole)
+}
+
 // Returns the approvals that count, and then the reasons for those that don't.
 fn approvers(replies: [(Str, Size, Str)]) -> List<Text> {
   review = Review.of(thread_of(replies))
