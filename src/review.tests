@@ -195,6 +195,11 @@ test "order settles a shortened line, and a shortened line settles others" {
     == ["fs/a.c, new line 22 (added) = Bo: Hm."]
 }
 
+test "two parts of a repeated line may be from the same one" {
+  expect outline([("Bo", 0, "> +\t\treturn\nHm.\n> return err;\nLeak")])[1]
+    == "fs/a.c, new line 23 (added) or fs/b.c, new line 52 (added) = Bo: Leak"
+}
+
 test "a wrapped line is found when it's quoted again" {
   expect outline([
     ("Bo", 0, "> +  err = release_and_wait(page,\nmapping, flags);\n\nLong."),

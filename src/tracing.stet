@@ -101,18 +101,44 @@ fn Traced.link(edit self, runs: [List<Size>], mail: Size, take pieces: List<Piec
   }
 }
 
-// People quote half a line, and editors refill a quoted paragraph. So if a run ends in lines that
-// weren't found, their words are looked for. That gives the last one a place, for its comment.
-fn Tracer.link_fragment(self, edit traced: Traced, lines: [Line], run: [Size], ancestry: Ancestry) {
-  found = run.find_last_where(at => traced.links[at] != :lost)
-  lost = if found is some(last) { run[last + 1..] } else { run }
-  anchor = lost.last() else return
+// People quote half a line, and editors refill a quoted paragraph. So the words of lines that
+// weren't found are looked for. That gives the last of them a place, for its comment.
+fn Tracer.link_fragment(
+  self,
+  edit traced: Traced,
+  lines: [Line],
+  lost: [Size],
+  ancestry: Ancestry,
+) {
+  anchor = lost[lost.size - 1]
   words = lost.map(at => lines[at].text).join(" ")
   for view in ancestry.views(lines[anchor].depth) {
     starts = @mails[view.mail].source.fragment_ends(view.depth, words)
     if not starts.is_empty() {
       return traced.link([[anchor]], view.mail, [Piece { size: 1, starts: Frozen.of(starts) }])
     }
+  }
+}
+
+// Lets fragments take part in the order of a mail's quotations, unless that order is in doubt. The
+// pieces from `first_fragment` on are fragments.
+fn Traced.settle_fragments(edit self, first_fragment: Size) {
+  var by_mail = Map<Size, List<Size>>()
+  for link in @links {
+    if link is :quotes(mail, piece, 0) { by_mail.get_or_insert(mail, []).push(piece) }
+  }
+
+  for _, quoted in by_mail {
+    whole = quoted.filter(piece => piece < first_fragment).map(piece => @pieces[piece])
+    if whole.size == quoted.size or order.narrow(whole) != whole { continue }
+    var pieces = quoted.map(piece => @pieces[piece])
+
+    // Two fragments in a row may be parts of one line.
+    for at in 1..quoted.size {
+      if min(quoted[at - 1], quoted[at]) >= first_fragment { pieces[at - 1].size = 0 }
+    }
+
+    for at, piece in order.narrow(pieces) else [] { @pieces[quoted[at]].starts = piece.starts }
   }
 }
 
@@ -137,7 +163,14 @@ pub fn Tracer.add_reply(edit self, lines: [Line], runs: [List<Size>], ancestry: 
     traced.link(positions, mail, @mails[mail].source.locate(as_in_source))
   }
 
-  for run in runs { @link_fragment(edit traced, lines, run, ancestry) }
+  first_fragment = traced.pieces.size
+  for run in runs {
+    for stretch in run.chunks_by(at => views[at] is none) {
+      if views[stretch[0]] is none { @link_fragment(edit traced, lines, stretch, ancestry) }
+    }
+  }
+
+  traced.settle_fragments(first_fragment)
   @mails.push(traced)
 }
 
