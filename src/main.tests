@@ -109,6 +109,13 @@ fn review_all(input: [u8]) -> Text {
   text
 }
 
+test "a marked line is kept if the patch is a file with no id" {
+  separator = "From mboxrd@z Thu Jan  1 00:00:00 1970"
+  patch = patch_mail.replace("Message-ID", "X-ID")
+  review = "Subject: Re: [PATCH] x\nIn-Reply-To: <p@example.org>\n\nIt must be\n>= 0."
+  expect review_all("{separator}\n{patch}\n\n{separator}\n{review}").contains("│ >= 0.\n")
+}
+
 test "damaged mail doesn't stop the program" (changes: List<(u16, u8)>, size: u16?) {
   var input = copy example
   for (position, byte) in changes { input[Int(position) * 31 % input.size] = byte }

@@ -264,6 +264,13 @@ test "marked lines that aren't from the thread stay with the comment above them"
     == ["fs/a.c, old line 11 (removed) = Bo: It's/{pasted}"]
 }
 
+test "marked lines of the author's own are kept past a blank line, or straight above a quotation" {
+  expect outline([("Bo", 0, "> -\tput(page);\nI get:\n> BUG: one\n\n> BUG: two")])
+    == ["fs/a.c, old line 11 (removed) = Bo: I get:/> BUG: one/> BUG: two"]
+  expect outline([("Bo", 0, "> -\tput(page);\nIt must be\n>= 0.\n> +\tif (err)")])
+    == ["fs/a.c, old line 11 (removed) = Bo: It must be/>= 0."]
+}
+
 test "an answer below a quoted signature is beneath the comment that was signed" {
   expect outline([
     ("Bo", 0, "Hi.\n> -\tput(page);\nWhy?\n-- \nBo"),
