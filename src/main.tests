@@ -155,3 +155,29 @@ test "odd replies never make an approval, or lose the comment that opens them" (
   expect text.ends_with("\nApprovals: none\n")
   for at in 0..replies.size { expect text.count("│ Note {at}.\n") == 1 }
 }
+
+type Typed = words | pasted | shift | comparison | blank | quotation
+
+test "each marked line that's next to a comment and isn't from the thread is printed as typed" (
+  kinds: List<Typed>,
+  has_id: Bool,
+) {
+  lines = List.filled_by(kinds.size, at => match kinds[at] {
+    :words => "Point {at}."
+    :pasted => "> BUG {at}."
+    :shift => ">> {at};"
+    :comparison => ">= {at}."
+    :blank => ""
+    :quotation => "> +after"
+  })
+
+  separator = "From mboxrd@z Thu Jan  1 00:00:00 1970"
+  patch = patch_mail.replace("Message-ID", if has_id { "Message-ID" } else { "X-ID" })
+  review = "Subject: Re: [PATCH] x\nIn-Reply-To: <p@example.org>\n\n{lines.join("\n")}"
+  text = review_all("{separator}\n{patch}\n\n{separator}\n{review}")
+  for at, kind in kinds {
+    is_next_to_words = kinds[..=at].last_where(other => other is :words | :quotation) == :words
+      or kinds[at..].first_where(other => other is :words | :quotation) == :words
+    if is_next_to_words and kind != :blank { expect text.count("│ {lines[at]}\n") == 1 }
+  }
+}
