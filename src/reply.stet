@@ -9,8 +9,14 @@ pub data Passage { lines: List<Size>, anchor: Size? }
 // A run is quoted lines of one depth, with no comment or marked cut between them. It has no blanks.
 pub data Reply { runs: List<List<Size>> = [], passages: List<Passage> = [] }
 
-pub fn Reply.run_below(self, passage: Passage) -> [Size] {
-  @runs.get(@runs.partition_point(run => run[0] < passage.lines[0])) else []
+// Returns the quoted lines above each passage, and then those below the last one.
+pub fn Reply.quotations(self) -> List<List<Size>> {
+  var between = List.filled(@passages.size + 1, List<Size>())
+  for run in @runs {
+    between[@passages.partition_point(passage => passage.lines[0] < run[0])].extend(run)
+  }
+
+  between
 }
 
 const cut_marks: List<Text> = ["...", "....", "..", "…", "snip"]

@@ -66,14 +66,14 @@ fn Page.turn(edit self, margin: Str, turn: Turn, shows_quote: Bool) {
     heading.add(", answering {@thread.posts[earlier.post].mail.author.short_label()}")
 
     // An answer to the middle of a comment needs its quotation to make sense.
-    if comment.quote.last() != earlier.text.last() { quote = comment.quote }
+    if comment.quote.last()?.trim_prefix("> ") != earlier.text.last() { quote = comment.quote }
   } else if post.parent is some(parent) and parent > 0 and not post.has_gap {
     heading.add(", in a reply to {@thread.posts[parent].mail.author.short_label()}")
   }
 
   indented = margin + "  ".repeat(min(turn.depth, max_indent))
   @line(indented, heading)
-  for line in quote { @line("{indented}│ > ", line) }
+  for line in quote { @line("{indented}│ ", line) }
   for line in comment.text { @line("{indented}│ ", line) }
 }
 

@@ -13,7 +13,7 @@ import ./verdict { Site, Verdict }
 pub data Comment {
   post: Size,
   text: List<Text>,
-  quote: List<Text>,       // the end of the quotation above it
+  quote: List<Text>,       // the end of the quotation above it, with marks
   sites: List<Site> = [],  // an answer has none, and is wherever its discussion is
   answers: Size? = none,   // a position in `Review.comments`, before its own
   is_only_approval: Bool = false,
@@ -90,16 +90,27 @@ fn Builder.opening_comment(self, take comment: Comment, is_alone: Bool) -> Comme
   Comment { ..comment, sites: [:whole_patch] }
 }
 
-// People put ">" before a log that they paste, and a wrapped sentence may begin with one. So if the
-// thread has none of a quotation, it may be the author's own, and all of it is printed.
-fn Builder.is_pasted(self, post: Size, run: [Size]) -> Bool {
-  not @thread.posts[post].has_gap and run.all(at => @tracer.is_lost(post, at))
+// People put ">" before a log that they paste, and a wrapped sentence may begin with one. So a
+// quoted line that the thread doesn't have may be the author's own, unless a mail is missing.
+fn Builder.is_pasted(self, post: Size, line: Size) -> Bool {
+  @tracer.is_lost(post, line)
+    and (not @thread.posts[post].has_gap or @thread.posts[post].by_subject)
 }
 
-fn Builder.quote_above(self, post: Size, passage: Passage, parsed: Reply) -> List<Size> {
-  anchor = passage.anchor else return []
+// Returns the pasted lines at the start of a quotation.
+fn Builder.pasted_start(self, post: Size, quoted: [Size]) -> List<Size> {
+  copy quoted[..quoted.find_where(at => not @is_pasted(post, at)) else quoted.size]
+}
+
+// Returns the end of the quotation above a comment, with all the pasted lines that are there.
+fn Builder.quote_end(self, post: Size, quoted: [Size], parsed: Reply) -> List<Size> {
+  anchor = quoted.last() else return []
+  if @is_pasted(post, anchor) {
+    return copy quoted[(quoted.find_last_where(at => not @is_pasted(post, at)) else 0)..]
+  }
+
   run = parsed.runs[parsed.runs.partition_point(each => each[0] <= anchor) - 1]
-  copy run.last_items(if @is_pasted(post, run) { run.size } else { quote_lines })
+  copy run.last_items(quote_lines)
 }
 
 // Returns the lines that have approvals on them. `lines` has any missing quotation marks put back.
@@ -116,11 +127,6 @@ fn Builder.add_approvals(edit self, post: Size, lines: [Line], ancestry: Ancestr
   for approval in found { @given.push(Given { post, approval }) }
   if threads.has_diff(@thread.posts[post].mail) { @posts_with_diffs.add(post) }
   Set.of(found.map(approval => approval.line))
-}
-
-fn Builder.pasted_below(self, post: Size, passage: Passage, parsed: Reply) -> List<Size> {
-  run = parsed.run_below(passage)
-  if @is_pasted(post, run) { copy run } else { [] }
 }
 
 fn Builder.add_reply(edit self, post: Size) {
@@ -149,26 +155,25 @@ fn Builder.add_reply(edit self, post: Size) {
   is_bare = parsed.passages.map(
     passage => passage.lines.all(at => approving.has(at) or lines[at].is_blank())
   )
+  quotations = parsed.quotations()
   for number, passage in parsed.passages {
-    // A quotation that has a comment below it is shown with that one.
-    var pasted = @pasted_below(post, passage, parsed)
-    if parsed.passages.get(number + 1) is some(next)
-        and next.anchor == pasted.last()
-        and not is_bare[number + 1] {
-      pasted.clear()
-    }
+    // Pasted lines that reach the next comment are shown with that one.
+    below = quotations[number + 1]
+    var pasted = @pasted_start(post, below)
+    if pasted.size == below.size and is_bare.get(number + 1) == false { pasted.clear() }
 
     comment = Comment {
       post,
       text: passage.lines.map(at => lines[at].text) + pasted.map(at => mail.lines[at]),
-      quote: @quote_above(post, passage, parsed).map(at => lines[at].text),
+      quote: @quote_end(post, quotations[number], parsed)
+        .map(at => if @is_pasted(post, at) { mail.lines[at] } else { "> {lines[at].text}" }),
       is_only_approval: is_bare[number] and pasted.is_empty(),
     }
 
     for at in passage.lines { @comment_at[:written(post, at)] = @comments.size }
 
     // An answer below a quoted signature is to the comment that was signed.
-    if parsed.run_below(passage).is_empty() {
+    if below.is_empty() {
       for at in passage.lines[0]..lines.size { @comment_at[:written(post, at)] = @comments.size }
     }
 

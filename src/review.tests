@@ -214,6 +214,11 @@ test "a refilled comment is still what's answered" {
   ]) == ["fs/a.c, old line 11 (removed) = Bo: Who frees the page/when this is gone? >Ann: We do."]
 }
 
+test "a refilled quotation isn't added to the comment above it" {
+  expect outline([("Bo", 0, "Hi.\n> Free\n> the page.\nWhich?")])
+    == ["general = Bo: Hi.", "the message, line 1 = Bo: Which?"]
+}
+
 test "a patch that's copied with no marks is a quotation, with comments in it" {
   header = each("-----Original Message-----\nFrom: Ann\n", "From: Ann\nSent: Tuesday\nTo: Bo\n")
   text = "See below.\n{header}\n{patch_text.replace("put(page);", "put(page);\nWhy?")}"

@@ -4,8 +4,9 @@ import ./patch
 
 pub data Post {
   mail: Mail,
-  parent: Size? = none,   // the nearest earlier post that it answers. The patch has none.
-  has_gap: Bool = false,  // the mail that it answers directly isn't in the input
+  parent: Size? = none,      // the nearest earlier post that it answers. The patch has none.
+  has_gap: Bool = false,     // the mail that it answers directly isn't in the input
+  by_subject: Bool = false,  // no id leads to its parent, so there may be no gap after all
 }
 
 // The first post is the patch or the cover letter.
@@ -120,7 +121,8 @@ fn gather(root: Size, mails: [Mail], answers: [List<Size>], edit used: Set<Size>
       if used.has(answer) { continue }
       used.add(answer)
       has_gap = mails[answer].references.first() != mails[parent].id
-      posts.push(Post { mail: mails[answer], parent: next, has_gap })
+      by_subject = not mails[answer].references.any(id => id == mails[parent].id)
+      posts.push(Post { mail: mails[answer], parent: next, has_gap, by_subject })
       members.push(answer)
     }
 

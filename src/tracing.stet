@@ -13,8 +13,9 @@ pub data Ancestry { mails: List<Size>, has_gap: Bool = false }
 // The lines of one depth in one mail.
 data View { mail: Size, depth: Size }
 
-// A quoted line is `offset` lines into one of its mail's pieces.
-type Link = own | lost | quotes(mail: Size, piece: Size, offset: Size)
+// A quoted line is `offset` lines into one of its mail's pieces. A refilled one is in the middle of
+// a fragment, so it's from the thread, but has no line of its own there.
+type Link = own | lost | refilled | quotes(mail: Size, piece: Size, offset: Size)
 
 data Traced { source: Source, links: List<Link>, pieces: List<Piece> = [] }
 
@@ -115,6 +116,7 @@ fn Tracer.link_fragment(
   for view in ancestry.views(lines[anchor].depth) {
     starts = @mails[view.mail].source.fragment_ends(view.depth, words)
     if not starts.is_empty() {
+      for at in lost { traced.links[at] = :refilled }
       return traced.link([[anchor]], view.mail, [Piece { size: 1, starts: Frozen.of(starts) }])
     }
   }
@@ -183,7 +185,7 @@ pub fn Tracer.origins(self, mail: Size, line: Size) -> List<Origin> {
   while pending.pop() is some((in_mail, at)) {
     match @mails[in_mail].links[at] {
       :own => origins.add(:written(in_mail, at))
-      :lost => origins.add(:unknown)
+      :lost | :refilled => origins.add(:unknown)
       :quotes(quoted, piece, offset) => for start in @mails[in_mail].pieces[piece].starts {
         next = (quoted, @mails[quoted].source.line_at[start + offset])
         if not seen.has(next) {
