@@ -276,6 +276,13 @@ test "marked lines of the author's own are kept past a blank line, or straight a
     == ["fs/a.c, old line 11 (removed) = Bo: It must be/>= 0."]
 }
 
+test "an answer below a pasted log is beneath the comment that pasted it" {
+  expect outline([
+    ("Bo", 0, "> -\tput(page);\nI get:\n> BUG: oops"),
+    ("Ann", 1, "> I get:\n> > BUG: oops\nKnown."),
+  ]) == ["fs/a.c, old line 11 (removed) = Bo: I get:/> BUG: oops >Ann: Known."]
+}
+
 test "an answer below a quoted signature is beneath the comment that was signed" {
   expect outline([
     ("Bo", 0, "Hi.\n> -\tput(page);\nWhy?\n-- \nBo"),
