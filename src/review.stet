@@ -110,7 +110,7 @@ fn Builder.quote_end(self, post: Size, quoted: [Size], parsed: Reply) -> List<Si
   }
 
   run = parsed.runs[parsed.runs.partition_point(each => each[0] <= anchor) - 1]
-  copy run.last_items(quote_lines)
+  run.last_items(quote_lines).filter(at => not @is_pasted(post, at))
 }
 
 // Returns the lines that have approvals on them. `lines` has any missing quotation marks put back.
