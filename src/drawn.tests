@@ -98,6 +98,12 @@ fn Thread.add_comment(edit self, edit rng: Rng, edit mail: Mail, target: Target)
     @approvals.push_unique(ending)
   }
 
+  // Above an attribution, a marked line would be the first quotation.
+  if ending.is_empty() and target != :whole_patch and rng.below(2) == 0 {
+    lines.push(">= {number}.")
+    mail.lines.push(Line { text: ">= {number}.", target: :comment(number) })
+  }
+
   for text in ending.lines() {
     lines.push(text)
     mail.lines.push(Line { text })
