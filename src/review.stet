@@ -65,7 +65,7 @@ fn Builder.sites_of(self, origin: Origin) -> List<Site> {
   match origin {
     :written(0, line) if @patch.places[line] != :footer => [:line(line)]
     :written(_, _) => [:whole_patch]
-    :unknown => [:unknown]
+    :unknown(_, _) => [:unknown]
   }
 }
 
@@ -171,6 +171,7 @@ fn Builder.add_reply(edit self, post: Size) {
     }
 
     for at in passage.lines { @comment_at[:written(post, at)] = @comments.size }
+    for at in pasted { @comment_at[:unknown(post, at)] = @comments.size }
 
     // An answer below a quoted signature is to the comment that was signed.
     if below.is_empty() {

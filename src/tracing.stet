@@ -5,7 +5,7 @@ import ./quoting { Line }
 import ./source { Source }
 
 // A line that its mail's author wrote, or a quotation of something that isn't in the thread.
-pub type Origin = written(mail: Size, line: Size) | unknown
+pub type Origin = written(mail: Size, line: Size) | unknown(mail: Size, line: Size)
 
 // The mails that a reply answers, nearest first. With a gap, the first isn't its direct parent.
 pub data Ancestry { mails: List<Size>, has_gap: Bool = false }
@@ -185,7 +185,7 @@ pub fn Tracer.origins(self, mail: Size, line: Size) -> List<Origin> {
   while pending.pop() is some((in_mail, at)) {
     match @mails[in_mail].links[at] {
       :own => origins.add(:written(in_mail, at))
-      :lost | :refilled => origins.add(:unknown)
+      :lost | :refilled => origins.add(:unknown(in_mail, at))
       :quotes(quoted, piece, offset) => for start in @mails[in_mail].pieces[piece].starts {
         next = (quoted, @mails[quoted].source.line_at[start + offset])
         if not seen.has(next) {

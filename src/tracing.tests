@@ -17,7 +17,7 @@ fn origins_in(replies: [Str], has_gap: Bool = false) -> List<Text> {
   tracer.origins(replies.size, last)
     .map(origin => match origin {
       :written(mail, line) => "{mail}:{line}"
-      :unknown => "unknown"
+      :unknown(_, _) => "unknown"
     })
     .sorted()
 }
