@@ -226,6 +226,12 @@ test "a patch that's copied with no marks is a quotation, with comments in it" {
     == ["general = Bo: See below.", "fs/a.c, old line 11 (removed) = Bo: Why?"]
 }
 
+test "a comment below a wrapped line in a copy with no marks is on that line" {
+  copied = patch_text.replace(" mapping, flags);", "\nmapping, flags);\nLong.")
+  expect outline([("Bo", 0, "-----Original Message-----\n\n{copied}")])
+    == ["fs/a.c, new line 21 (added) = Bo: Long."]
+}
+
 test "a reviewer's old approval doesn't count when it's copied with no marks" {
   expect approvers([("Old Hand", 0, "Wait.\n-----Original Message-----\n\n{patch_text}")]) == []
   expect approvers([("Old Hand", 0, "On Tuesday 5, Ann wrote:\n{patch_text}")])
