@@ -232,6 +232,32 @@ test "a comment below a wrapped line in a copy with no marks is on that line" {
     == ["fs/a.c, new line 21 (added) = Bo: Long."]
 }
 
+// Breaks a line between words, as a mail program does.
+fn wrapped(line: Str, width: Int) -> Text {
+  var text = "", column = 0
+  for word in line.split(' ') {
+    if column > 0 and column + word.size > width { column = 0 }
+    text.add(if column == 0 { "\n{word}" } else { " {word}" })
+    column += word.size + 1
+  }
+
+  text
+}
+
+test "a comment is on its line wherever the quotation is wrapped, with marks or without" {
+  patch_lines = patch_text.lines()
+  (line, width, mark) = (each(2..patch_lines.size - 2), each(24, 32, 44), each("> ", ""))
+  var text = "-----Original Message-----\n"
+  for at, raw in patch_lines {
+    text.add(if raw.size > width { wrapped(mark + raw, width) } else { "\n{mark}{raw}" })
+    if at == line { text.add("\nWhy?") }
+  }
+
+  review = Review.of(thread_of([("Bo", 0, text)]))
+  expect review.comments.map(comment => comment.text) == [["Why?"]]
+  expect review.comments[0].sites == [:line(Size(line))]
+}
+
 test "a reviewer's old approval doesn't count when it's copied with no marks" {
   expect approvers([("Old Hand", 0, "Wait.\n-----Original Message-----\n\n{patch_text}")]) == []
   expect approvers([("Old Hand", 0, "On Tuesday 5, Ann wrote:\n{patch_text}")])
