@@ -6,7 +6,7 @@ import ./quoting { Line }
 const max_wrapped_lines = 8
 
 // Returns the longest known line that a quoted line and the next few make up, and where it ends.
-fn rejoin(lines: [Line], first: Size, is_known: fn(Line) -> Bool) -> (Line, Size)? {
+pub fn rejoin(lines: [Line], first: Size, is_known: fn(Line) -> Bool) -> (Line, Size)? {
   var joined = copy lines[first], found: (Line, Size)? = none
   for at in first + 1..min(first + max_wrapped_lines, lines.size) {
     if lines[at].is_blank() or lines[at].depth > joined.depth { break }

@@ -1,5 +1,6 @@
 // Some mail programs, such as Outlook, copy the earlier mail under its header with no ">" marks.
 import ./quoting { Line }
+import ./repair
 
 const sent_fields: List<Text> = ["Sent:", "Gesendet:", "Envoyé", "发送时间"]
 const from_fields: List<Text> = ["From:", "Von:", "De :", "发件人"]
@@ -59,6 +60,12 @@ fn header_size(lines: [Line], subject: Str) -> Size {
   lines.size
 }
 
+// Marking the start of a wrapped line is enough for `repair.unwrap` to find the rest.
+fn is_from_parent(lines: [Line], at: Size, parent_has: fn(Line) -> Bool) -> Bool {
+  not lines[at].is_blank()
+    and (parent_has(lines[at]) or repair.rejoin(lines, at, parent_has) is not none)
+}
+
 // Blanks the copied header, and adds the missing mark to each line below it that the parent has.
 // The other lines were typed between those, and stay as comments. `subject` is the parent's.
 pub fn mark_original(edit lines: List<Line>, subject: Str, parent_has: fn(Line) -> Bool) {
@@ -73,7 +80,7 @@ pub fn mark_original(edit lines: List<Line>, subject: Str, parent_has: fn(Line) 
     at += 1
   }
 
-  for edit line in lines[at..] {
-    if parent_has(line) { line.depth += 1 }
+  for below in at..lines.size {
+    if is_from_parent(lines, below, parent_has) { lines[below].depth += 1 }
   }
 }
