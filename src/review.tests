@@ -258,6 +258,11 @@ test "a comment is on its line wherever the quotation is wrapped, with marks or 
   expect review.comments[0].sites == [:line(Size(line))]
 }
 
+test "suggested code is kept under an Outlook header, if the quotations have marks" {
+  text = "From: Ann\nSent: Tuesday\n\n> -\tput(page);\nCall\n\tlock();\nhere."
+  expect outline([("Bo", 0, text)]) == ["fs/a.c, old line 11 (removed) = Bo: Call/\tlock();/here."]
+}
+
 test "a reviewer's old approval doesn't count when it's copied with no marks" {
   expect approvers([("Old Hand", 0, "Wait.\n-----Original Message-----\n\n{patch_text}")]) == []
   expect approvers([("Old Hand", 0, "On Tuesday 5, Ann wrote:\n{patch_text}")])
