@@ -92,8 +92,9 @@ fn Thread.add_comment(edit self, edit rng: Rng, edit mail: Mail, target: Target)
   if rng.below(2) == 0 { lines.push("More on {number}.") }
   for text in lines { mail.lines.push(Line { text, target: :comment(number) }) }
 
+  // NOTES.md says why a tag below an Outlook header doesn't count.
   var ending = pick(edit rng, endings)
-  if rng.below(12) == 0 {
+  if rng.below(12) == 0 and mail.lines.all(line => line.text != "Sent: Tuesday") {
     ending = "{pick(edit rng, ["Reviewed-by", "Acked-by", "Tested-by"])}: {mail.author}"
     @approvals.push_unique(ending)
   }
@@ -138,7 +139,10 @@ fn Thread.add_reply(edit self, edit rng: Rng, parent: Size) {
     }
 
     if replace(edit needs_attribution, false) {
-      mail.lines.push(Line { text: "On 5 Jan, {quoted.author} wrote:" })
+      outlook = "From: {quoted.author}\nSent: Tuesday\n\n"
+      for text in pick(edit rng, ["On 5 Jan, {quoted.author} wrote:", outlook]).lines() {
+        mail.lines.push(Line { text })
+      }
     }
 
     mark = if packs_marks and line.text.starts_with(">") { ">" } else { "> " }
