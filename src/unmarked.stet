@@ -66,7 +66,21 @@ fn is_from_parent(lines: [Line], at: Size, parent_has: fn(Line) -> Bool) -> Bool
     and (parent_has(lines[at]) or repair.rejoin(lines, at, parent_has) is not none)
 }
 
-// Blanks the copied header, and adds the missing mark to each line below it that the parent has.
+// Outlook can be set to mark its quotations. Then it comes to a mark of its own before any line
+// that's just as the parent has it.
+fn has_marks(lines: [Line], parent_has: fn(Line) -> Bool) -> Bool {
+  for at, line in lines {
+    if is_from_parent(lines, at, parent_has) {
+      return line.depth > 0 and parent_has(Line { ..line, depth: line.depth - 1 })
+    }
+
+    if line.depth > 0 { return true }
+  }
+
+  false
+}
+
+// Blanks the copied header, and adds any missing mark to each line below it that the parent has.
 // The other lines were typed between those, and stay as comments. `subject` is the parent's.
 pub fn mark_original(edit lines: List<Line>, subject: Str, parent_has: fn(Line) -> Bool) {
   var at = 0
@@ -80,6 +94,7 @@ pub fn mark_original(edit lines: List<Line>, subject: Str, parent_has: fn(Line) 
     at += 1
   }
 
+  if has_marks(lines[at..], parent_has) { return }
   for below in at..lines.size {
     if is_from_parent(lines, below, parent_has) { lines[below].depth += 1 }
   }
