@@ -263,6 +263,13 @@ test "suggested code is kept under an Outlook header, if the quotations have mar
   expect outline([("Bo", 0, text)]) == ["fs/a.c, old line 11 (removed) = Bo: Call/\tlock();/here."]
 }
 
+test "a quoted Outlook header is neither a pasted log nor a reason to miss the rest" {
+  expect outline([
+    ("Bo", 0, "From: Ann\nSent: Tuesday\n\nIt leaks."),
+    ("Ann", 1, "Hi.\n> From: Ann\n> Sent: Tuesday\n>\n> It leaks.\nDoes it?"),
+  ]) == ["general = Bo: It leaks. >Ann: Does it?", "general = Ann: Hi."]
+}
+
 test "a reviewer's old approval doesn't count when it's copied with no marks" {
   expect approvers([("Old Hand", 0, "Wait.\n-----Original Message-----\n\n{patch_text}")]) == []
   expect approvers([("Old Hand", 0, "On Tuesday 5, Ann wrote:\n{patch_text}")])
