@@ -48,6 +48,7 @@ type Builder {
   comments: List<Comment> = [],
   given: List<Given> = [],
   posts_with_diffs: Set<Size> = Set(),  // replies only
+  copied_headers: Set<Text> = Set(),    // the lines that were blanked in replies, loosened
   comment_at: Map<Origin, Size> = Map(),
   sole_comment: Map<Size, Size> = Map(),  // for each post that has just one
 }
@@ -129,23 +130,38 @@ fn Builder.add_approvals(edit self, post: Size, lines: [Line], ancestry: Ancestr
   Set.of(found.map(approval => approval.line))
 }
 
-fn Builder.add_reply(edit self, post: Size) {
-  require post > 0
-
-  ancestry = Ancestry { mails: @thread.ancestors(post), has_gap: @thread.posts[post].has_gap }
-  mail = @thread.posts[post].mail
-  parent = @thread.posts[ancestry.mails[0]].mail
-  var lines = mail.lines.map(raw => quoting.parse(raw))
-  unmarked.mark_original(
+// Returns a reply's lines, as they'd be if its mail program had just marked the quoted ones.
+fn Builder.mended_lines(edit self, post: Size, ancestry: Ancestry) -> List<Line> {
+  parent = ancestry.mails[0]
+  var lines = @thread.posts[post].mail.lines.map(raw => quoting.parse(raw))
+  header = unmarked.mark_original(
     edit lines,
-    parent.subject,
-    line => @tracer.mail_has(ancestry.mails[0], line),
+    @thread.posts[parent].mail.subject,
+    line => @tracer.mail_has(parent, line),
   )
   repair.unwrap(
     edit lines,
     line => @tracer.knows(line, ancestry),
     line => @tracer.knows_long(line, ancestry),
   )
+
+  // What's blank in an earlier mail is blank in a quotation of it.
+  for edit line in lines {
+    is_header = line.depth > 0 and @copied_headers.has(quoting.loosen(line.text))
+    if is_header and not @tracer.knows(line, ancestry) { line.text = "" }
+  }
+
+  @copied_headers.extend(header.map(text => quoting.loosen(text)))
+  lines
+}
+
+fn Builder.add_reply(edit self, post: Size) {
+  require post > 0
+
+  ancestry = Ancestry { mails: @thread.ancestors(post), has_gap: @thread.posts[post].has_gap }
+  mail = @thread.posts[post].mail
+  parent = @thread.posts[ancestry.mails[0]].mail
+  lines = @mended_lines(post, ancestry)
   parsed = reply.parse(lines, framing.find(lines, mail.author, parent.author))
   @tracer.add_reply(lines, parsed.runs, ancestry)
   approving = @add_approvals(post, lines, ancestry)

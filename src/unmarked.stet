@@ -82,20 +82,27 @@ fn has_marks(lines: [Line], parent_has: fn(Line) -> Bool) -> Bool {
 
 // Blanks the copied header, and adds any missing mark to each line below it that the parent has.
 // The other lines were typed between those, and stay as comments. `subject` is the parent's.
-pub fn mark_original(edit lines: List<Line>, subject: Str, parent_has: fn(Line) -> Bool) {
-  var at = 0
+// Returns the header's lines.
+pub fn mark_original(
+  edit lines: List<Line>,
+  subject: Str,
+  parent_has: fn(Line) -> Bool,
+) -> List<Text> {
+  var at = 0, header = List<Text>()
   while at < lines.size and not begins_original(lines[at..]) { at += 1 }
 
   // The parent's text may begin with a field of its own.
   end = at + header_size(lines[at..], subject)
   while at < end {
     if parent_has(lines[at]) and not begins_original(lines[at..]) { break }
-    lines[at].text = ""
+    header.push(replace(edit lines[at].text, ""))
     at += 1
   }
 
-  if has_marks(lines[at..], parent_has) { return }
+  if has_marks(lines[at..], parent_has) { return header }
   for below in at..lines.size {
     if is_from_parent(lines, below, parent_has) { lines[below].depth += 1 }
   }
+
+  header
 }
