@@ -279,6 +279,18 @@ test "a reviewer's old approval doesn't count when it's copied with no marks" {
   expect approvers([("Bo", 0, "{pasted}\n\nAcked-by: Bo")]) == ["other_mail Bo"]
 }
 
+test "a tag in the commit message of a rival patch doesn't approve this one" {
+  rival =
+    "Do it right.\n\nTested-by: Bo\nSigned-off-by: Bo\n---\n--- a/x\n+++ b/x\n@@ -1 +1 @@\n-a\n+b"
+  expect Review.of(thread_of([("Bo", 0, "This is broken. Try:\n\n{rival}")])).approvals.is_empty()
+}
+
+test "an old tag in a copied commit message doesn't count because a mail program changed it" {
+  copied = patch_text.replace("old@example.org", "old@example.org<mailto:old@example.org>")
+  thread = thread_of([("Old Hand", 0, "No.\n\nDa: Ann\nInviato: martedì\n\n{copied}")])
+  expect Review.of(thread).approvals.is_empty()
+}
+
 test "a reviewer can give a tag again that the patch already has" {
   expect approvers([("Old Hand", 0, "Still fine.\nReviewed-by: Old Hand <old@example.org>\n-- \n")])
     == ["reviewed Old Hand <old@example.org>"]
