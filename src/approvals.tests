@@ -45,3 +45,19 @@ test "a repeated tag is copied if the text on either side of it is repeated too"
   expect find(mail, Context { repeats: Set.of([Size(1), each(0, 2)]) })[0].doubt == :copied
   expect find(mail, Context { repeats: Set.of([Size(1)]) })[0].doubt is none
 }
+
+test "only the tag that was typed counts, beside any commit's trailers" {
+  diff = "---\ndiff --git a/x b/x\n--- a/x\n+++ b/x\n@@ -1 +1 @@\n-a\n+b"
+  (signer, below) = each(("Ann", ""), ("Ann", diff[..]), ("Bo", diff[..]), ("Bo", "\n{diff}"[..]))
+  signed = "{each("Signed-off-by", "signed-off-by")}: {signer}"
+  tag = "Tested-by: Bo{each("", " <bo@example.org<mailto:bo@example.org>>")}"
+  trailers = each("{tag}\n{signed}", "{signed}\n{tag}", "{tag}\nCc: stable\n{signed}")
+  commit = "{each("", "-- >8 --\nSubject: y\n\n")}Mend it.\n\n{trailers}\n{below}"
+  mail = mail_from("Bo", each("Acked-by: Bo\n\n{commit}", "{commit}\n\nAcked-by: Bo"))
+  expect find(mail, Context {}).filter(each => each.doubt is none).map(each => each.kind)
+    == [:acked]
+}
+
+test "a tag counts beside a quoted sign-off, or the sender's own with no diff" {
+  expect from_bo("{each("> Signed-off-by: Ann", "Signed-off-by: Bo")}\nAcked-by: Bo") == [none]
+}
