@@ -15,6 +15,7 @@ pub table Kind        | tag: Str {
 pub table Doubt | message: Str {
   indented      | "it's indented, so it may be a quotation"
   other_mail    | "it's below another mail's header, so it may be a quotation"
+  in_commit     | "it's beside a Signed-off-by, so it may be part of another commit message"
   copied        | "it and the text beside it are in an earlier mail, so it may be a quotation"
   someone_else  | "it doesn't name its sender"
   other_diff    | "it answers a mail with a diff of its own"
@@ -83,7 +84,33 @@ fn is_other_text(text: Str) -> Bool {
   not text.is_blank() and text.trim_end() != "--" and parse_tag(text) is none
 }
 
-fn read_line(mail: Mail, line: Size, other_mail: Size?, context: Context) -> Approval? {
+const sign_off = "signed-off-by:"
+
+fn signer(text: Str) -> Str? {
+  if text.lower_ascii().starts_with(sign_off) { text[sign_off.size..] } else { none }
+}
+
+// Returns the lines of each paragraph that ends a commit message: one that someone else signed off,
+// or that the sender signed off above a diff.
+fn commit_trailers(mail: Mail) -> Set<Size> {
+  last_hunk = mail.lines.find_last_where(text => text.starts_with("@@ -")) else 0
+  all = List.filled_by(mail.lines.size, at => Size(at))
+  var trailers = Set<Size>()
+  for paragraph in all.split_where(at => mail.lines[at].is_blank()) {
+    is_signed = paragraph.any(at => {
+      signer(mail.lines[at]) is some(name) and (at < last_hunk or not names(name, mail.author))
+    })
+
+    if is_signed { trailers.extend(paragraph) }
+  }
+
+  trailers
+}
+
+// What a reply's own text says about the tags in it.
+data Layout { other_mail: Size?, trailers: Set<Size> }
+
+fn read_line(mail: Mail, line: Size, layout: Layout, context: Context) -> Approval? {
   text = mail.lines[line]
   unindented = text.trim_start()
   if unindented.size < text.size {
@@ -92,10 +119,12 @@ fn read_line(mail: Mail, line: Size, other_mail: Size?, context: Context) -> App
   }
 
   (kind, approver) = try parse_tag(text)
-  doubt: Doubt? = if other_mail is some(start) and start < line {
+  doubt: Doubt? = if layout.other_mail is some(start) and start < line {
     :other_mail
   } else if is_copied(mail, line, context.repeats) {
     :copied
+  } else if layout.trailers.has(line) {
+    :in_commit
   } else if not names(approver, mail.author) {
     :someone_else
   } else if context.answers_other_diff {
@@ -111,12 +140,14 @@ fn other_mail_in(mail: Mail) -> Size? {
   unmarked.find_other_mail(mail.lines.map(raw => quoting.parse(raw)))
 }
 
-// Whether the approval is a whole line of this mail, names its sender, and is above any other mail.
+// Whether the approval is a whole line of this mail, names its sender, and is neither below another
+// mail's header nor among a commit's trailers.
 pub spec fn is_fresh(mail: Mail, approval: Approval) -> Bool {
   approval.line < mail.lines.size
     and spells(mail.lines[approval.line], approval.kind, approval.approver)
     and names(approval.approver, mail.author)
     and not (other_mail_in(mail) is some(start) and start < approval.line)
+    and not commit_trailers(mail).has(approval.line)
 }
 
 pub fn find(mail: Mail, context: Context) -> List<Approval> {
@@ -140,7 +171,7 @@ pub fn find(mail: Mail, context: Context) -> List<Approval> {
     }
   }
 
-  other_mail = other_mail_in(mail)
+  layout = Layout { other_mail: other_mail_in(mail), trailers: commit_trailers(mail) }
   var found = List<Approval>()
   for line in 0..mail.lines.size {
     invariant every approval: Approval {
@@ -149,7 +180,7 @@ pub fn find(mail: Mail, context: Context) -> List<Approval> {
       }
     }
 
-    if read_line(mail, line, other_mail, context) is some(approval) { found.push(approval) }
+    if read_line(mail, line, layout, context) is some(approval) { found.push(approval) }
   }
 
   found
