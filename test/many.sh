@@ -13,3 +13,13 @@ awk 'BEGIN {
 }' > archive
 timeout 30 "$PROGRAM" archive > out
 [ "$(grep -c 'x, new line 1 (added)' out)" = 20000 ]
+
+# A reply that's nothing but a tag that the patch has too.
+awk 'BEGIN {
+  separator = "From mboxrd@z Thu Jan  1 00:00:00 1970"
+  print separator "\nSubject: [PATCH] x\n\nAcked-by: Bo\n--- a/x\n+++ b/x\n@@ -1 +1 @@\n-a\n+b\n"
+  print separator "\nFrom: Bo <bo@example.org>\nSubject: Re: [PATCH] x\n"
+  for (n = 1; n <= 100000; n++) print "Acked-by: Bo"
+}' > tags
+timeout 30 "$PROGRAM" tags > out
+[ "$(tail -n 2 out | tr -d '\n')" = 'Approvals:  Acked-by: Bo' ]
