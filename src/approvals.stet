@@ -73,16 +73,17 @@ fn names(approver: Str, sender: Person) -> Bool {
 
 // A reviewer may give a tag again that the patch already has. But if the nearest other text is
 // repeated too, the tag came along with it.
-fn is_copied(mail: Mail, line: Size, repeats: Set<Size>) -> Bool {
-  if not repeats.has(line) { return false }
-  above = mail.lines[..line].find_last_where(text => is_other_text(text))
-  below = mail.lines[line..].find_where(text => is_other_text(text))
-  (above is some(at) and repeats.has(at)) or (below is some(offset) and repeats.has(line + offset))
+fn is_copied(line: Size, other_text: [Size], repeats: Set<Size>) -> Bool {
+  below = other_text.partition_point(at => at < line)
+  repeats.has(line)
+    and [below - 1, below].any(side => other_text.get(side) is some(at) and repeats.has(at))
 }
 
 fn is_other_text(text: Str) -> Bool {
   not text.is_blank() and text.trim_end() != "--" and parse_tag(text) is none
 }
+
+fn positions(mail: Mail) -> List<Size> { List.filled_by(mail.lines.size, at => Size(at)) }
 
 const sign_off = "signed-off-by:"
 
@@ -94,9 +95,8 @@ fn signer(text: Str) -> Str? {
 // or that the sender signed off above a diff.
 fn commit_trailers(mail: Mail) -> Set<Size> {
   last_hunk = mail.lines.find_last_where(text => text.starts_with("@@ -")) else 0
-  all = List.filled_by(mail.lines.size, at => Size(at))
   var trailers = Set<Size>()
-  for paragraph in all.split_where(at => mail.lines[at].is_blank()) {
+  for paragraph in positions(mail).split_where(at => mail.lines[at].is_blank()) {
     is_signed = paragraph.any(at => {
       signer(mail.lines[at]) is some(name) and (at < last_hunk or not names(name, mail.author))
     })
@@ -108,7 +108,7 @@ fn commit_trailers(mail: Mail) -> Set<Size> {
 }
 
 // What a reply's own text says about the tags in it.
-data Layout { other_mail: Size?, trailers: Set<Size> }
+data Layout { other_mail: Size?, trailers: Set<Size>, other_text: List<Size> }
 
 fn read_line(mail: Mail, line: Size, layout: Layout, context: Context) -> Approval? {
   text = mail.lines[line]
@@ -121,7 +121,7 @@ fn read_line(mail: Mail, line: Size, layout: Layout, context: Context) -> Approv
   (kind, approver) = try parse_tag(text)
   doubt: Doubt? = if layout.other_mail is some(start) and start < line {
     :other_mail
-  } else if is_copied(mail, line, context.repeats) {
+  } else if is_copied(line, layout.other_text, context.repeats) {
     :copied
   } else if layout.trailers.has(line) {
     :in_commit
@@ -171,7 +171,12 @@ pub fn find(mail: Mail, context: Context) -> List<Approval> {
     }
   }
 
-  layout = Layout { other_mail: other_mail_in(mail), trailers: commit_trailers(mail) }
+  layout = Layout {
+    other_mail: other_mail_in(mail),
+    trailers: commit_trailers(mail),
+    other_text: positions(mail).filter(at => is_other_text(mail.lines[at])),
+  }
+
   var found = List<Approval>()
   for line in 0..mail.lines.size {
     invariant every approval: Approval {
