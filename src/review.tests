@@ -177,6 +177,10 @@ test "a bare approval isn't a comment on the line above it" {
     == ["general = Bo: Acked-by: Bo >Ann: Thanks."]
 }
 
+test "a bare approval isn't a comment because a cut is marked above it" {
+  expect outline([("Bo", 0, "> -\tput(page);\n{each("[...]", "<snip>\n")}\nAcked-by: Bo")]) == []
+}
+
 test "a wrapped or shortened line is still found" {
   quote = each(
     "> +  err = release_and_wait(page,\n> mapping, flags);",
