@@ -24,7 +24,7 @@ const cut_words: List<Text> = ["snipped", "cut", "trimmed"]
 const brackets = ascii_set("[]<>()-* ")
 
 // Such as "[...]" or "<snip>". With nothing after it, a word such as "Trimmed" is a short answer.
-fn is_cut_mark(line: Line) -> Bool {
+pub fn is_cut_mark(line: Line) -> Bool {
   is_from_patch =
     line.depth > 0 and line.text.get(0) is some(' ' | '-') and not line.text.ends_with("-")
   text = line.text.trim().lower_ascii()

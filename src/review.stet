@@ -169,7 +169,9 @@ fn Builder.add_reply(edit self, post: Size) {
   is_alone = parsed.passages.size == 1
   if is_alone { @sole_comment[post] = @comments.size }
   is_bare = parsed.passages.map(
-    passage => passage.lines.all(at => approving.has(at) or lines[at].is_blank())
+    passage => passage.lines.all(
+      at => approving.has(at) or lines[at].is_blank() or reply.is_cut_mark(lines[at])
+    )
   )
   quotations = parsed.quotations()
   for number, passage in parsed.passages {
