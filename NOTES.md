@@ -10,10 +10,29 @@
   so it's shown with the cover letter alone.
 - **Whose approval may a mail give?** Only its sender's. A tag for anyone else may have been copied,
   so it's listed as not counted.
+- **Does a tag below an Outlook header count, if the quotations there have ">" marks?** It's listed
+  as not counted, since a forwarded old review looks the same. So someone who approves at the bottom
+  of an Outlook reply is always in that list. Counting it would risk rule 4.
+- **Does a tag count that the patch already has, if it stands alone between the sender's own words?**
+  It does, as reviewers give tags again. So does one in "You wrote … but I never gave that". The
+  alternative is to list every such tag as not counted.
+- **What is approved further down from a reply that has a diff?** Only a direct answer's tag is
+  doubted. A later one counts for the patch, even if that diff was a whole new version.
 - **Which lines are a reviewer's own words?** Mail doesn't say, so a doubtful line is printed, and
-  some signatures and attributions show as comments. Three kinds of own line can still go unprinted:
-  one inside a signature that looks like the rest of it, such as "NAK" below the name; one under an
-  Outlook header that the parent has too; and one that completes a quoted line into a known one.
+  some signatures and attributions show as comments. Four kinds of own line can still go unprinted,
+  and the alternative for each is to print more that isn't a comment:
+  - one inside a signature that looks like the rest of it, such as "NAK" below the name
+  - one that the parent has too, in an Outlook copy with no marks. The rest of its comment is then
+    put on that line.
+  - one that completes a quoted line into a known one
+  - one that begins with ">", if the reply's parent is missing
+- **Does a comment go on past a line that begins with ">"?** That line may be a quotation of other
+  code, so the words below it are shown with it as NOT FOUND, apart from those above.
+- **Which styles of quoting are read?** Only ">", and Outlook's. A reply that uses "|" or "Ann>" is
+  one comment on the whole patch. And "> x" is taken for "x" before " x", so with a mail program
+  that adds no space, an unchanged line that the commit message has too is placed in the message.
+- **Is a hunk damaged if "-Eric" comes straight after it?** It's reported as damaged, since that
+  could be one removed line too many. Git would apply it, and the alternative is to number it.
 
 ## Rules that must always hold
 1. A comment on a removed line has the old file's name and line number, and one on an added line
@@ -36,11 +55,12 @@ Placing comments:
   quotes together. So rule 3 doesn't settle repeats between that reply's comments.
 - Indentation tells lines apart only if the reply kept it on every line that it quotes.
 - Quoted lines of which the patch has less than half are taken to be other code, and aren't found.
-- A wrapped line is rejoined. Part of a line is found if it's whole words, and at least 8 bytes.
+- A wrapped line is rejoined. Part of a line is found if it's whole words, and at least 8 bytes. It
+  counts in the order if it fits there, and two parts in a row may be of one line.
 - Unmarked words are joined to a quoted line that's whole without them only if the line that they
   make had at least 60 columns.
 - A hunk whose lines don't add up to its header, or whose file's names can't be read, gets no
-  numbers, and is reported.
+  numbers, and is reported. Extra lines that are all blank, or begin with "--", aren't noticed.
 - Git's a/ and b/ are taken off file names. Other prefixes stay.
 
 Replies:
@@ -52,17 +72,23 @@ Replies:
   answered author's name, and it has nothing but a date and names.
 - A closing signature of up to 6 lines isn't printed, if it names the sender and has only names,
   addresses, numbers and capitalized words. Nor is a Mailman footer. Any other is, as a comment.
-- A quotation that's next to a comment and isn't from the thread is printed in full, as it may be a
-  pasted log. If the reply's parent is missing, just the 3 lines above a comment are.
-- Under an Outlook header, unmarked lines that the parent has are quotations.
+- Quoted lines that are next to a comment and aren't from the thread are printed in full, as they may
+  be a pasted log. If the reply's parent is missing, just the 3 lines above a comment are.
+- Under an Outlook header, unmarked lines that the parent has are quotations, unless a marked
+  quotation comes before them.
 - HTML isn't read, nor are a reply's attachments. A patch's attached .patch or .diff file is. A
   mail is reported if it has HTML with no plain version, only attachments, or a damaged encoding.
+- A mail is also reported if its text has another mail's header, with a subject and an id, as after
+  `cat *.eml`. The two aren't separated.
 
 Threads:
 - A patch is a mail with a diff and no "Re:". A reply's diff is part of a comment, unless there's no
-  patch above it.
+  patch above it. Common translations of "Re:" and "Fwd:" count too, but not after "[PATCH]".
+- A mail whose subject has a tag such as PATCH, RFC or 2/3, and no "Re:", answers only a mail with
+  the same subject. So a patch that can't be read is left out with its reviews.
 - A reply whose parent is missing joins the nearest mail in its References, if the subjects match.
-- Where ids are missing, a reply joins the one patch that has its subject, or a lone bare diff.
+- Where ids are missing, a reply joins the one patch that has its subject. A lone bare diff takes
+  such replies only if they all have one subject.
 - Of two copies of a mail, the longer is used. Patches, comments and approvals are shown oldest
   first.
 
@@ -71,5 +97,6 @@ Approvals:
   patch came with are only shown in its message. A repeated tag is listed once.
 - A tag names its sender if either the name or the address matches.
 - A tag is listed as not counted if it's indented, is below a forwarded or pasted mail's header, was
-  copied along with the text beside it, or directly answers a reply that has a diff.
+  copied along with the text beside it, or directly answers a reply that has a diff. So is one in a
+  paragraph with a Signed-off-by, unless that's the sender's own and no diff follows.
 - Conditions, withdrawals and Nacked-by are shown as comments, and don't cancel an approval.

@@ -40,6 +40,7 @@ found, come after the patch. Senders aren't authenticated: an approval is as goo
 | 1 | There's a report, but some mail was left out or damaged. Standard error says which. |
 | 2 | A wrong option, a file that can't be read, or no patch in the input. |
 | 3 | The output couldn't be written. |
+| 141 | The output's reader went away, as with `head`. |
 
 ## What's proved
 **Files and lines**
@@ -48,22 +49,27 @@ found, come after the patch. Senders aren't authenticated: an approval is as goo
   the starts and the names out of those header lines is only tested.
 - A removed line is described by the old file's name and number, and an added line by the new one's.
 - Each hunk below a file's name is either marked as damaged, or adds up to its header and is
-  numbered in full. That a sound hunk isn't marked as damaged is only tested.
+  numbered in full. That a sound hunk isn't marked as damaged is only tested. So is noticing one
+  that adds up only by leaving out its last lines, or by taking in git's signature.
 
 **Comments**
 - When a reply is divided up, each line of its author's words goes into a comment, which is tied to
   the last quoted line above it. Telling those words from quotations, cut marks, signatures and
-  "Ann wrote:" is only tested, and so is their way from there to the report.
+  "Ann wrote:" is only tested, and so is their way from there to the report. Keeping an author's
+  own lines that begin with ">" is only tested.
 - Given the places where each quotation matches, settling by order keeps exactly those that fit the
-  order. Finding the matches, and tracing them through replies, is only tested.
+  order. Finding the matches, bringing in parts of lines, placing quotations that fit no order, and
+  tracing them through replies, is only tested.
 - Given a comment's possible places, it's pinned to a line just when there's no other, and otherwise
   all its possible lines are listed.
 
 **Approvals**
 - Each approval that counts for a thread is a whole line of one of its replies, with the tag and the
-  name that are listed. So it's never the patch's own, or behind a ">", an "Ann>" or an indent.
-- It also names that reply's sender, and is above any other mail that's copied into the reply.
-  Comparing names and recognizing a copied mail are only tested, as are other unmarked quotations.
+  name that are listed. So it's never read from the patch's own mail, or from behind a ">", an
+  "Ann>" or an indent. Which replies belong to which patch is only tested.
+- It also names that reply's sender, is above any other mail that's copied into the reply, and isn't
+  among a commit message's trailers. Comparing names and recognizing a copied mail or trailers are
+  only tested, as are other unmarked quotations.
 - Within a reply, every such tag is accepted, unless an earlier mail has that line or the reply
   answers another diff. Merging repeated approvals loses none. The step between those two, which
   gathers the replies' tags, is only tested.
@@ -76,8 +82,10 @@ what it answers, and all printing.
   in full and under its author's name, each answer beneath what it answers, and each discussion
   beneath the line that its heading names. The approvals have to be just those that were typed.
 - Matching is compared with a plain search on generated reviews.
-- Wrapped quotations, Outlook replies and where a missing mail's answers go have only fixed examples.
+- Drawn series check that a review is under its own patch or is left out.
+- Wrapped quotations, Outlook replies with no marks and where a missing mail's answers go have only
+  fixed examples.
 - test/large.sh runs a 100,000-line patch with three long replies and 1,000 answers, which takes
-  under a second and about 125 MB.
+  under a second and about 125 MB. test/many.sh runs 20,000 patches, and a reply with 100,000 tags.
 
 All the tests' mail is made up, and none is from a real list.
