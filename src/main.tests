@@ -181,3 +181,93 @@ test "each marked line that's next to a comment and isn't from the thread is pri
     if is_next_to_words and kind != :blank { expect text.count("│ {lines[at]}\n") == 1 }
   }
 }
+
+const ann = "Ann Lee <ann@example.org>"
+const bo = "Bo Chen <bo@example.org>"
+
+// A patch for the tests below, which check whole reports. `tags` go above its Signed-off-by.
+fn flush_patch(tags: Str = "") -> Text {
+  """
+    From mboxrd@z Thu Jan  1 00:00:00 1970
+    From: {ann}
+    Date: Tue, 5 Jan 2027 09:00:00 +0000
+    Subject: [PATCH] fs: wait for the flush
+    Message-ID: <p@example.org>
+
+    Wait for it.
+
+    {tags}Signed-off-by: {ann}
+    ---
+    --- a/f.c
+    +++ b/f.c
+    @@ -10,2 +10,2 @@
+    -\tflush(inode);
+    +\tflush_wait(inode);
+     \treturn 0;\n\n
+    """
+}
+
+// `above` has the ids of the mails that it answers, from the patch down.
+fn flush_reply(sender: Str, time: Str, id: Str?, above: [Str], text: Str) -> Text {
+  id_field = if id is some(own) { "Message-ID: <{own}@example.org>\n" } else { "" }
+  """
+    From mboxrd@z Thu Jan  1 00:00:00 1970
+    From: {sender}
+    Date: Tue, 5 Jan 2027 {time}:00 +0000
+    Subject: Re: [PATCH] fs: wait for the flush
+    {id_field}In-Reply-To: <{above[above.size - 1]}@example.org>
+    References: {above.map(other => "<{other}@example.org>").join(" ")}
+
+    {text}\n\n
+    """
+}
+
+test "a marked Outlook header isn't printed, and doesn't hide the line below it" with scenarios {
+  var input = flush_patch()
+  input += flush_reply(bo, "09:10", "b", ["p"], """
+    Hi Ann,
+
+    > -----Original Message-----
+    > From: Ann Lee <ann@example.org>
+    > Sent: Tuesday, January 5, 2027 9:00 AM
+    > To: linux-fsdevel@example.org
+    > Cc: Cy Diaz <cy@example.org>;
+    > Di Wu <di@example.org>
+    > Subject: [PATCH] fs: wait for the flush
+    >
+    > +\tflush_wait(inode);
+
+    Why wait?
+    """)
+  expected = """
+    Subject: [PATCH] fs: wait for the flush
+    From: Ann Lee <ann@example.org>, 2027-01-05 09:00 UTC
+
+           Wait for it.
+
+           Signed-off-by: Ann Lee <ann@example.org>
+           ---
+           --- a/f.c
+           +++ b/f.c
+           @@ -10,2 +10,2 @@
+    10     -       flush(inode);
+       10  +       flush_wait(inode);
+           ┏ f.c, new line 10 (added)
+           ┃ Bo Chen <bo@example.org>, 2027-01-05 09:10 UTC
+           ┃ │ Why wait?
+           ┗
+    11 11          return 0;
+
+    Other comments:
+      ┏ the patch as a whole
+      ┃ Bo Chen <bo@example.org>, 2027-01-05 09:10 UTC
+      ┃ │ Hi Ann,
+      ┗
+
+    Approvals: none
+
+    """
+  with_tool(() => {
+    expect run_command("", input: input) == CommandResult { stdout: expected }
+  })
+}
