@@ -140,7 +140,8 @@ fn Thread.add_reply(edit self, edit rng: Rng, parent: Size) {
 
     if replace(edit needs_attribution, false) {
       outlook = "From: {quoted.author}\nSent: Tuesday\n\n"
-      for text in pick(edit rng, ["On 5 Jan, {quoted.author} wrote:", outlook]).lines() {
+      marked = "> -----Original Message-----\n> From: {quoted.author}\n> Sent: Monday\n>"
+      for text in pick(edit rng, ["On 5 Jan, {quoted.author} wrote:", outlook, marked]).lines() {
         mail.lines.push(Line { text })
       }
     }
