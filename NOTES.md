@@ -44,6 +44,8 @@
 5. An answer is shown beneath the comment that it answers, under its own author's name.
 6. No comment is lost: each is printed once and in full, even if its quotation can't be found, and a
    mail that is left out is reported.
+7. A marked Outlook header of the answered mail changes none of a reply's comments, places or
+   approvals.
 
 ## Other rules
 Placing comments:
@@ -74,6 +76,8 @@ Replies:
   addresses, numbers and capitalized words. Nor is a Mailman footer. Any other is, as a comment.
 - Quoted lines that are next to a comment and aren't from the thread are printed in full, as they may
   be a pasted log. If the reply's parent is missing, just the 3 lines above a comment are.
+- A header with ">" marks isn't printed if its From names the answered mail's author, unless it's
+  below "Forwarded message" or is that mail's own text. It may have Date for Sent, and be wrapped.
 - Under an Outlook header, unmarked lines that the parent has are quotations, unless a marked
   quotation comes before them.
 - HTML isn't read, nor are a reply's attachments. A patch's attached .patch or .diff file is. A

@@ -1,6 +1,5 @@
 // Finds the approvals in a reply, and decides which of them count.
-import unicode
-import ./mail { Mail, Person }
+import ./mail { Mail }
 import ./quoting
 import ./unmarked
 
@@ -28,6 +27,7 @@ pub data Approval { line: Size, kind: Kind, approver: Text, doubt: Doubt? }
 pub data Context {
   answers_other_diff: Bool = false,
   repeats: Set<Size> = Set(),  // the lines with no ">" whose text is in a mail that it answers
+  header: Set<Size> = Set(),   // the lines of the answered mail's header
 }
 
 // Whether a line is this tag and nothing else, so that no quotation mark of any style is before it.
@@ -58,19 +58,6 @@ fn parse_tag(text: Str) -> (Kind, Text)? {
   (try Kind.all.first_where(kind => tag.equals_no_case_ascii(kind.tag)), try approver_in(rest))
 }
 
-// Drops an employer in parentheses, and the " via some-list" that a list adds to a sender's name.
-fn name_key(name: Str) -> Text {
-  unicode.name_key(name.cut('(').0.cut_text(" via ").0.replace("\"", "").trim())
-}
-
-// Either the name or the address will do, since many people sign with another address.
-fn names(approver: Str, sender: Person) -> Bool {
-  (name, bracketed) = approver.cut('#').0.cut('<')
-  address = (bracketed else name).cut('>').0.trim()
-  (not address.is_empty() and address.equals_no_case_ascii(sender.address))
-    or (not name_key(name).is_empty() and name_key(name) == name_key(sender.name))
-}
-
 // A reviewer may give a tag again that the patch already has. But if the nearest other text is
 // repeated too, the tag came along with it.
 fn is_copied(line: Size, other_text: [Size], repeats: Set<Size>) -> Bool {
@@ -98,7 +85,7 @@ fn commit_trailers(mail: Mail) -> Set<Size> {
   var trailers = Set<Size>()
   for paragraph in positions(mail).split_where(at => mail.lines[at].is_blank()) {
     is_signed = paragraph.any(at => {
-      signer(mail.lines[at]) is some(name) and (at < last_hunk or not names(name, mail.author))
+      signer(mail.lines[at]) is some(name) and (at < last_hunk or not mail.author.is_named_by(name))
     })
 
     if is_signed { trailers.extend(paragraph) }
@@ -125,7 +112,7 @@ fn read_line(mail: Mail, line: Size, layout: Layout, context: Context) -> Approv
     :copied
   } else if layout.trailers.has(line) {
     :in_commit
-  } else if not names(approver, mail.author) {
+  } else if not mail.author.is_named_by(approver) {
     :someone_else
   } else if context.answers_other_diff {
     :other_diff
@@ -145,7 +132,7 @@ fn other_mail_in(mail: Mail) -> Size? {
 pub spec fn is_fresh(mail: Mail, approval: Approval) -> Bool {
   approval.line < mail.lines.size
     and spells(mail.lines[approval.line], approval.kind, approval.approver)
-    and names(approval.approver, mail.author)
+    and mail.author.is_named_by(approval.approver)
     and not (other_mail_in(mail) is some(start) and start < approval.line)
     and not commit_trailers(mail).has(approval.line)
 }
@@ -174,7 +161,8 @@ pub fn find(mail: Mail, context: Context) -> List<Approval> {
   layout = Layout {
     other_mail: other_mail_in(mail),
     trailers: commit_trailers(mail),
-    other_text: positions(mail).filter(at => is_other_text(mail.lines[at])),
+    other_text: positions(mail)
+      .filter(at => is_other_text(mail.lines[at]) and not context.header.has(at)),
   }
 
   var found = List<Approval>()

@@ -1,3 +1,4 @@
+import ./mail { Person }
 import ./samples { mail_from }
 
 fn from_bo(text: Str) -> List<Doubt?> {
@@ -31,7 +32,8 @@ test "a tag that may be copied doesn't count" {
 }
 
 test "a list's rewriting of the sender doesn't hide an approval" {
-  expect names("Bo Chen <bo@example.org>", Person { name: "Bo Chen via fs", address: "fs@a.org" })
+  sender = Person { name: "Bo Chen via fs", address: "fs@a.org" }
+  expect sender.is_named_by("Bo Chen <bo@example.org>")
 }
 
 test "each tag is listed as the kind that it spells" {

@@ -4,9 +4,11 @@ import unicode
 import ./mail { Person }
 import ./quoting { Line }
 
-pub data Framing { attribution: List<Size> = [], signature_start: Size }
+pub data Framing { attribution: List<Size> = [], header: Set<Size> = Set(), signature_start: Size }
 
-pub fn Framing.has(self, line: Size) -> Bool { line >= @signature_start or @attribution.has(line) }
+pub fn Framing.has(self, line: Size) -> Bool {
+  line >= @signature_start or @attribution.has(line) or @header.has(line)
+}
 
 const punctuation = ascii_set(",:<>()[]\"'|-")
 

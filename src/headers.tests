@@ -61,3 +61,38 @@ test "a marked header changes nothing between any two things that a reply can ha
   expect printed([("Bo", 0, "{above}\n{header}\n{below}\nHm.")])
     == printed([("Bo", 0, "{above}\n{below}\nHm.")])
 }
+
+const bo_header = "> -----Original Message-----\n> From: Ann\n> Sent: Tuesday\n> Subject: x\n>\n"
+
+test "a marked header changes nothing when it's quoted or copied in turn" {
+  review = "> -\tput(page);\nWhy?"
+  (header, mark) = each(("", "> "), ("From: Bo\nSent: Friday\n\n", ""))
+  answer = "{header}{(bo_header + review).lines().map(line => mark + line).join("\n")}\nIt leaks."
+  expect printed([("Bo", 0, bo_header + review), ("Cy", 1, answer)])
+    == printed([("Bo", 0, review), ("Cy", 1, "> Why?\nIt leaks.")])
+}
+
+test "a comment between a marked header's fields is kept" {
+  comment = each("Add dave@example.org", "\nWhy Bo?\n")
+  text = "> From: Ann\n> Sent: Tuesday\n> To: Bo\n{comment}\n> Subject: x\n>\n> -\tput(page);\nWhy?"
+  expect printed([("Bo", 0, text)]) == printed([("Bo", 0, "{comment}\n> -\tput(page);\nWhy?")])
+}
+
+test "the marked header of any other mail is still printed, whatever other replies have" {
+  pasted = each(bo_header.replace("Ann", "Di"), bo_header.replace("Original", "Forwarded"))
+  text = printed([("Bo", 0, "{bo_header}Fine."), ("Cy", 0, "See:\n{pasted}")])
+  expect pasted.lines()[..4].all(line => text.contains("│ {line}\n"))
+}
+
+test "a comment on the From and Date that a patch begins with is on those lines" {
+  var thread = thread_of([("Bo", 0, "> From: Ann\n> Date: 1970\nReally?")])
+  thread.posts[0].mail.lines = ["From: Ann", "Date: 1970"] + thread.posts[0].mail.lines
+  expect Review.of(thread).comments[0].sites == [:line(1)]
+}
+
+test "a quotation of a marked header shows that a reply has marks, so its own lines are kept" {
+  quoted = bo_header.replace("Ann", each("Ann", "Bo")).lines().map(line => "> {line}\n").join("")
+  answer = "From: Bo\nSent: Friday\n\n{quoted}[...]\n> Why?\nIt leaks.\nFine."
+  text = printed([("Bo", 0, "{bo_header}Fine.\n[...]\n> -\tput(page);\nWhy?"), ("Cy", 1, answer)])
+  expect text.count("│ Fine.\n") == 2
+}

@@ -35,6 +35,20 @@ pub fn Person.short_label(self) -> Text {
   if @name.is_empty() { @label() } else { @name }
 }
 
+// Drops an employer in parentheses, and the " via some-list" that a list adds to a sender's name.
+fn name_key(name: Str) -> Text {
+  unicode.name_key(name.cut('(').0.cut_text(" via ").0.replace("\"", "").trim())
+}
+
+// Takes what follows a tag's colon. Either the name or the address will do, since many people sign
+// with another address.
+pub fn Person.is_named_by(self, text: Str) -> Bool {
+  (name, bracketed) = text.cut('#').0.cut('<')
+  address = (bracketed else name).cut('>').0.trim()
+  (not address.is_empty() and address.equals_no_case_ascii(@address))
+    or (not name_key(name).is_empty() and name_key(name) == name_key(@name))
+}
+
 // Lists put their own tags first, as in "[f2fs-dev] Re: [PATCH] …".
 fn skip_tags(subject: Str) -> Str {
   var rest = subject.trim()

@@ -85,7 +85,8 @@ pub fn parse(lines: [Line], frame: Framing) -> Reply {
     }
 
     if line.depth == 0 {
-      if not frame.has(at) { own.push(at) }
+      if frame.has(at) { continue }
+      own.push(at)
       run_depth = none
     } else if is_cut_mark(line) {
       run_depth = none

@@ -1,6 +1,7 @@
 // Turns a thread into discussions of its patch.
 import ./approvals { Approval, Context }
-import ./framing
+import ./framing { Framing }
+import ./headers
 import ./patch { Patch }
 import ./quoting { Line }
 import ./repair
@@ -41,6 +42,10 @@ pub spec fn is_fresh_in(thread: Thread, given: Given) -> Bool {
 
 const quote_lines = 3
 
+// A reply's lines, as they'd be if its mail program had just marked the quoted ones. Those in
+// `header` were the answered mail's header, and are blank.
+data Mended { lines: List<Line>, header: Set<Size> }
+
 type Builder {
   thread: read Thread,
   patch: Patch,
@@ -48,7 +53,8 @@ type Builder {
   comments: List<Comment> = [],
   given: List<Given> = [],
   posts_with_diffs: Set<Size> = Set(),  // replies only
-  copied_headers: Set<Text> = Set(),    // the lines that were blanked in replies, loosened
+  // For each header line that was blanked, loosened, the replies that had it and its depth there.
+  copied_headers: Map<Text, Map<Size, Size>> = Map(),
   comment_at: Map<Origin, Size> = Map(),
   sole_comment: Map<Size, Size> = Map(),  // for each post that has just one
 }
@@ -114,11 +120,16 @@ fn Builder.quote_end(self, post: Size, quoted: [Size], parsed: Reply) -> List<Si
   run.last_items(quote_lines).filter(at => not @is_pasted(post, at))
 }
 
-// Returns the lines that have approvals on them. `lines` has any missing quotation marks put back.
-fn Builder.add_approvals(edit self, post: Size, lines: [Line], ancestry: Ancestry) -> Set<Size> {
+// Returns the lines that have approvals on them.
+fn Builder.add_approvals(edit self, post: Size, mended: Mended, ancestry: Ancestry) -> Set<Size> {
   require post > 0
 
-  var context = Context { answers_other_diff: @posts_with_diffs.has(ancestry.mails[0]) }
+  lines = mended.lines
+  var context = Context {
+    answers_other_diff: @posts_with_diffs.has(ancestry.mails[0]),
+    header: mended.header,
+  }
+
   for at, line in lines {
     if line.depth == 0 and @tracer.knows(line, ancestry) { context.repeats.add(at) }
   }
@@ -130,15 +141,31 @@ fn Builder.add_approvals(edit self, post: Size, lines: [Line], ancestry: Ancestr
   Set.of(found.map(approval => approval.line))
 }
 
-// Returns a reply's lines, as they'd be if its mail program had just marked the quoted ones.
-fn Builder.mended_lines(edit self, post: Size, ancestry: Ancestry) -> List<Line> {
+// Whether a line quotes a header that was blanked in an earlier mail.
+fn Builder.quotes_header(self, line: Line, ancestry: Ancestry) -> Bool {
+  line.depth > 0
+    and @copied_headers.get(quoting.loosen(line.text)) is some(posts)
+    and ancestry.mails.any(post => posts.has(post))
+    and not @tracer.knows(line, ancestry)
+}
+
+// Whether a mail has this line at this depth, even in a marked header.
+fn Builder.mail_has(self, post: Size, line: Line) -> Bool {
+  @tracer.mail_has(post, line)
+    or (line.depth > 0 and @copied_headers.get(quoting.loosen(line.text))?.get(post) == line.depth)
+}
+
+fn Builder.mend(edit self, post: Size, ancestry: Ancestry) -> Mended {
   parent = ancestry.mails[0]
-  var lines = @thread.posts[post].mail.lines.map(raw => quoting.parse(raw))
-  header = unmarked.mark_original(
-    edit lines,
-    @thread.posts[parent].mail.subject,
-    line => @tracer.mail_has(parent, line),
-  )
+  answered = @thread.posts[parent].mail
+  var lines = @thread.posts[post].mail.lines.map(raw => quoting.parse(raw)), blanked = List<Line>()
+  header = headers.find_marked(lines, answered, line => @tracer.knows(line, ancestry))
+  for at in header {
+    blanked.push(replace(edit lines[at], Line { depth: 0, text: "" }))
+  }
+
+  original = unmarked.mark_original(edit lines, answered.subject, line => @mail_has(parent, line))
+  blanked.append(original.map(text => Line { depth: 0, text }))
   repair.unwrap(
     edit lines,
     line => @tracer.knows(line, ancestry),
@@ -147,12 +174,14 @@ fn Builder.mended_lines(edit self, post: Size, ancestry: Ancestry) -> List<Line>
 
   // What's blank in an earlier mail is blank in a quotation of it.
   for edit line in lines {
-    is_header = line.depth > 0 and @copied_headers.has(quoting.loosen(line.text))
-    if is_header and not @tracer.knows(line, ancestry) { line.text = "" }
+    if @quotes_header(line, ancestry) { line.text = "" }
   }
 
-  @copied_headers.extend(header.map(text => quoting.loosen(text)))
-  lines
+  for line in blanked.filter(line => not line.is_blank()) {
+    @copied_headers.get_or_insert(quoting.loosen(line.text), Map()).put(post, line.depth)
+  }
+
+  Mended { lines, header }
 }
 
 fn Builder.add_reply(edit self, post: Size) {
@@ -161,10 +190,12 @@ fn Builder.add_reply(edit self, post: Size) {
   ancestry = Ancestry { mails: @thread.ancestors(post), has_gap: @thread.posts[post].has_gap }
   mail = @thread.posts[post].mail
   parent = @thread.posts[ancestry.mails[0]].mail
-  lines = @mended_lines(post, ancestry)
-  parsed = reply.parse(lines, framing.find(lines, mail.author, parent.author))
+  mended = @mend(post, ancestry)
+  lines = mended.lines
+  frame = Framing { ..framing.find(lines, mail.author, parent.author), header: mended.header }
+  parsed = reply.parse(lines, frame)
   @tracer.add_reply(lines, parsed.runs, ancestry)
-  approving = @add_approvals(post, lines, ancestry)
+  approving = @add_approvals(post, mended, ancestry)
 
   is_alone = parsed.passages.size == 1
   if is_alone { @sole_comment[post] = @comments.size }

@@ -1,14 +1,11 @@
 // Some mail programs, such as Outlook, copy the earlier mail under its header with no ">" marks.
+import ./headers { Field }
 import ./quoting { Line }
 import ./repair
+import ./reply
 
-const sent_fields: List<Text> = ["Sent:", "Gesendet:", "Envoyé", "发送时间"]
-const from_fields: List<Text> = ["From:", "Von:", "De :", "发件人"]
-const recipient_fields: List<Text> = ["To:", "Cc:", "CC:", "An:", "À :", "Cc :", "收件人", "抄送"]
-const subject_fields: List<Text> = ["Subject:", "Betreff:", "Objet", "主题"]
-
-fn is_field(line: Line, names: [Text]) -> Bool {
-  line.depth == 0 and names.any(name => line.text.trim_prefix("*").starts_with(name))
+fn is_field(line: Line, fields: [Field]) -> Bool {
+  line.depth == 0 and headers.field_of(line) is some(field) and fields.has(field)
 }
 
 // Such as "-----Original Message-----".
@@ -17,12 +14,12 @@ fn is_banner(line: Line, words: Str) -> Bool {
 }
 
 // Whether `lines` begins with a "From:" line, and one of these fields follows closely.
-fn begins_header(lines: [Line], fields: [Text]) -> Bool {
-  is_field(lines[0], from_fields) and lines[1..].first_items(2).any(line => is_field(line, fields))
+fn begins_header(lines: [Line], fields: [Field]) -> Bool {
+  is_field(lines[0], [:sender]) and lines[1..].first_items(2).any(line => is_field(line, fields))
 }
 
 fn begins_original(lines: [Line]) -> Bool {
-  is_banner(lines[0], "original message") or begins_header(lines, sent_fields)
+  is_banner(lines[0], "original message") or begins_header(lines, [:sent])
 }
 
 // Returns where another mail begins in this one, whether it's answered, forwarded or pasted.
@@ -30,7 +27,7 @@ pub fn find_other_mail(lines: [Line]) -> Size? {
   for at, line in lines {
     is_other = begins_original(lines[at..])
       or is_banner(line, "forwarded message")
-      or begins_header(lines[at..], ["Date:", "Subject:"])
+      or begins_header(lines[at..], [:date, :subject])
     if is_other { return at }
   }
 
@@ -44,17 +41,15 @@ fn header_size(lines: [Line], subject: Str) -> Size {
   for at, line in lines {
     if line.depth > 0 or line.is_blank() { return at }
     is_header = line.text.trim_chars(ascii_set("- ")).equals_no_case_ascii("original message")
-      or is_field(line, from_fields)
-      or is_field(line, sent_fields)
-      or is_field(line, ["Date:"])
+      or is_field(line, [:sender, :sent, :date])
       or if is_past_subject {
         quoting.loosen(subject).contains(quoting.loosen(line.text))
       } else {
-        is_field(line, recipient_fields) or is_field(line, subject_fields) or line.text.has('@')
+        is_field(line, [:recipients, :subject]) or line.text.has('@')
       }
 
     if not is_header { return at }
-    if is_field(line, subject_fields) { is_past_subject = true }
+    if is_field(line, [:subject]) { is_past_subject = true }
   }
 
   lines.size
@@ -67,9 +62,10 @@ fn is_from_parent(lines: [Line], at: Size, parent_has: fn(Line) -> Bool) -> Bool
 }
 
 // Outlook can be set to mark its quotations. Then it comes to a mark of its own before any line
-// that's just as the parent has it.
+// that's just as the parent has it. Anyone may type "[...]", so that shows nothing.
 fn has_marks(lines: [Line], parent_has: fn(Line) -> Bool) -> Bool {
   for at, line in lines {
+    if line.depth == 0 and reply.is_cut_mark(line) { continue }
     if is_from_parent(lines, at, parent_has) {
       return line.depth > 0 and parent_has(Line { ..line, depth: line.depth - 1 })
     }
