@@ -271,3 +271,55 @@ test "a marked Outlook header isn't printed, and doesn't hide the line below it"
     expect run_command("", input: input) == CommandResult { stdout: expected }
   })
 }
+
+test "a tag that the patch came with is listed as not counted" with scenarios {
+  var input = flush_patch("Reviewed-by: {bo}\n")
+  input += flush_reply(bo, "09:10", "b", ["p"], """
+    You wrote
+
+    Reviewed-by: Bo Chen <bo@example.org>
+
+    but I never gave that. I only ran it:
+
+    Tested-by: Bo Chen <bo@example.org>
+    """)
+  expected = """
+    Subject: [PATCH] fs: wait for the flush
+    From: Ann Lee <ann@example.org>, 2027-01-05 09:00 UTC
+
+           Wait for it.
+
+           Reviewed-by: Bo Chen <bo@example.org>
+           Signed-off-by: Ann Lee <ann@example.org>
+           ---
+           --- a/f.c
+           +++ b/f.c
+           @@ -10,2 +10,2 @@
+    10     -       flush(inode);
+       10  +       flush_wait(inode);
+    11 11          return 0;
+
+    Other comments:
+      ┏ the patch as a whole
+      ┃ Bo Chen <bo@example.org>, 2027-01-05 09:10 UTC
+      ┃ │ You wrote
+      ┃ │
+      ┃ │ Reviewed-by: Bo Chen <bo@example.org>
+      ┃ │
+      ┃ │ but I never gave that. I only ran it:
+      ┃ │
+      ┃ │ Tested-by: Bo Chen <bo@example.org>
+      ┗
+
+    Approvals:
+      Tested-by: Bo Chen <bo@example.org>
+
+    Not counted as approvals:
+      Reviewed-by: Bo Chen <bo@example.org>
+        from Bo Chen <bo@example.org>, 2027-01-05 09:10 UTC: the patch already has it
+
+    """
+  with_tool(() => {
+    expect run_command("", input: input) == CommandResult { stdout: expected }
+  })
+}
