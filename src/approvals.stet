@@ -1,4 +1,5 @@
 // Finds the approvals in a reply, and decides which of them count.
+import unicode
 import ./mail { Mail }
 import ./quoting
 import ./unmarked
@@ -57,6 +58,9 @@ fn parse_tag(text: Str) -> (Kind, Text)? {
   (tag, some(rest)) = text.cut(':') else return none
   (try Kind.all.first_where(kind => tag.equals_no_case_ascii(kind.tag)), try approver_in(rest))
 }
+
+// Equal for lines that differ only in case and spacing.
+pub fn line_key(text: Str) -> Text { unicode.name_key(unicode.words(text).join("")) }
 
 // A reviewer may give a tag again that the patch already has. But if the nearest other text is
 // repeated too, the tag came along with it.

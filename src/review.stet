@@ -40,6 +40,10 @@ pub spec fn is_fresh_in(thread: Thread, given: Given) -> Bool {
     and approvals.is_fresh(thread.posts[given.post].mail, given.approval)
 }
 
+spec fn key_of(thread: Thread, given: Given) -> Text {
+  approvals.line_key(thread.posts[given.post].mail.lines[given.approval.line])
+}
+
 const quote_lines = 3
 
 // A reply's lines, as they'd be if its mail program had just marked the quoted ones. Those in
@@ -300,6 +304,15 @@ fn first_of_each(all: [Given], edit seen: Set<(approvals.Kind, Text)>) -> List<G
 pub fn Review.of(thread: Thread) -> Review {
   claim result.patch == patch.parse(thread.posts[0].mail.lines)
   claim every given in result.approvals { is_fresh_in(thread, given) }
+
+  // No line of the patch's message is counted as an approval.
+  claim every given in result.approvals {
+    every at, place in result.patch.places {
+      if place == :message {
+        approvals.line_key(thread.posts[0].mail.lines[at]) != key_of(thread, given)
+      }
+    }
+  }
 
   lines = thread.posts[0].mail.lines
   var builder = Builder { thread, patch: patch.parse(lines), tracer: Tracer.new(lines) }

@@ -376,3 +376,15 @@ test "discussions and approvals are oldest first" {
   expect review.discussions.map(discussion => discussion.turns[0].comment) == [1, 0]
   expect review.approvals.map(given => given.post) == [2, 1]
 }
+
+test "no tag in the patch's message counts, however either is spelled, and any other does" {
+  spellings = ["Acked-by: Zoë <z@a.org>", "acked-BY:\tZOË<Z@a.org>", "Acked-by:Zoë\u{a0} <z@a.org>"]
+  (given, had) = (each(spellings), each("", "  ") + each(spellings))
+  (line, is_in_message) = each((0, true), (3, true), (5, true), (patch_text.lines().size, false))
+  var thread = thread_of([("Cy", 0, "Hm."), ("Zoë", each(0, 1), "No.\n\n{given}\nTested-by: Zoë")])
+  thread.posts[0].mail.lines.insert(line, had)
+  review = Review.of(thread)
+  expect review.approvals.map(each => each.approval.kind)
+    == if is_in_message { [:tested] } else { [:acked, :tested] }
+  expect review.approvals.size + review.doubted.size == 2
+}
