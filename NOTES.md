@@ -13,9 +13,6 @@
 - **Does a tag below an Outlook header count, if the quotations there have ">" marks?** It's listed
   as not counted, since a forwarded old review looks the same. So someone who approves at the bottom
   of an Outlook reply is always in that list. Counting it would risk rule 4.
-- **Does a tag count that the patch already has, if it stands alone between the sender's own words?**
-  It does, as reviewers give tags again. So does one in "You wrote … but I never gave that". The
-  alternative is to list every such tag as not counted.
 - **What is approved further down from a reply that has a diff?** Only a direct answer's tag is
   doubted. A later one counts for the patch, even if that diff was a whole new version.
 - **Which lines are a reviewer's own words?** Mail doesn't say, so a doubtful line is printed, and
@@ -97,8 +94,10 @@ Threads:
   first.
 
 Approvals:
-- They are Reviewed-by, Acked-by, Tested-by and Reviewed-and-tested-by, in replies. Tags that the
-  patch came with are only shown in its message. A repeated tag is listed once.
+- They are Reviewed-by, Acked-by, Tested-by and Reviewed-and-tested-by, in replies. A repeated tag is
+  listed once.
+- A tag that's already a line of the patch's message, ignoring case and spacing, isn't counted when
+  a reply has it. The reason given is "the patch already has it", unless another applies.
 - A tag names its sender if either the name or the address matches.
 - A tag is listed as not counted if it's indented, is below a forwarded or pasted mail's header, was
   copied along with the text beside it, or directly answers a reply that has a diff. So is one in a

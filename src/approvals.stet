@@ -19,6 +19,7 @@ pub table Doubt | message: Str {
   copied        | "it and the text beside it are in an earlier mail, so it may be a quotation"
   someone_else  | "it doesn't name its sender"
   other_diff    | "it answers a mail with a diff of its own"
+  in_patch      | "the patch already has it"
 }
 
 // `approver` is all that follows the colon, with any note such as "# for xfs".
@@ -28,7 +29,8 @@ pub data Approval { line: Size, kind: Kind, approver: Text, doubt: Doubt? }
 pub data Context {
   answers_other_diff: Bool = false,
   repeats: Set<Size> = Set(),  // the lines with no ">" whose text is in a mail that it answers
-  header: Set<Size> = Set(),   // the lines of the answered mail's header
+  header: Set<Size> = Set(),  // the lines of the answered mail's header
+  patch_message: Frozen<Set<Text>> = Frozen.of(Set<Text>()),  // each line's `line_key`
 }
 
 // Whether a line is this tag and nothing else, so that no quotation mark of any style is before it.
@@ -62,7 +64,7 @@ fn parse_tag(text: Str) -> (Kind, Text)? {
 // Equal for lines that differ only in case and spacing.
 pub fn line_key(text: Str) -> Text { unicode.name_key(unicode.words(text).join("")) }
 
-// A reviewer may give a tag again that the patch already has. But if the nearest other text is
+// A reviewer may give a tag that an earlier reply has too. But if the nearest other text is
 // repeated too, the tag came along with it.
 fn is_copied(line: Size, other_text: [Size], repeats: Set<Size>) -> Bool {
   below = other_text.partition_point(at => at < line)
@@ -120,6 +122,8 @@ fn read_line(mail: Mail, line: Size, layout: Layout, context: Context) -> Approv
     :someone_else
   } else if context.answers_other_diff {
     :other_diff
+  } else if context.patch_message.has(line_key(text)) {
+    :in_patch
   } else {
     none
   }
@@ -141,15 +145,24 @@ pub spec fn is_fresh(mail: Mail, approval: Approval) -> Bool {
     and not commit_trailers(mail).has(approval.line)
 }
 
+spec fn is_doubted_by(context: Context, mail: Mail, line: Size) -> Bool {
+  context.answers_other_diff
+    or context.repeats.has(line)
+    or context.patch_message.has(line_key(mail.lines[line]))
+}
+
 pub fn find(mail: Mail, context: Context) -> List<Approval> {
   claim every approval in result {
-    if approval.doubt is none { is_fresh(mail, approval) }
+    if approval.doubt is none {
+      is_fresh(mail, approval)
+        and not context.patch_message.has(line_key(mail.lines[approval.line]))
+    }
   }
 
   // A fresh approval counts, unless the rest of the thread casts doubt on it.
   claim every approval: Approval {
     if approval.doubt is none and is_fresh(mail, approval) {
-      result.has(approval) or context.answers_other_diff or context.repeats.has(approval.line)
+      result.has(approval) or is_doubted_by(context, mail, approval.line)
     }
   }
 
@@ -173,7 +186,7 @@ pub fn find(mail: Mail, context: Context) -> List<Approval> {
   for line in 0..mail.lines.size {
     invariant every approval: Approval {
       if approval.line < line and approval.doubt is none and is_fresh(mail, approval) {
-        found.has(approval) or context.answers_other_diff or context.repeats.has(approval.line)
+        found.has(approval) or is_doubted_by(context, mail, approval.line)
       }
     }
 

@@ -19,6 +19,7 @@ pub type Thread {
   pub readonly rows: List<Row>,
   pub readonly comments: List<Comment> = [],
   pub readonly approvals: List<Text> = [],
+  pub readonly doubted: List<Text> = [],
   has_repeats: Bool,
   mails: List<Mail>,
 }
@@ -96,7 +97,8 @@ fn Thread.add_comment(edit self, edit rng: Rng, edit mail: Mail, target: Target)
   var ending = pick(edit rng, endings)
   if rng.below(12) == 0 and mail.lines.all(line => line.text != "Sent: Tuesday") {
     ending = "{pick(edit rng, ["Reviewed-by", "Acked-by", "Tested-by"])}: {mail.author}"
-    @approvals.push_unique(ending)
+    is_in_patch = @rows.any(row => row.text == ending)
+    if is_in_patch { @doubted.push_unique(ending) } else { @approvals.push_unique(ending) }
   }
 
   // Above an attribution, a marked line would be the first quotation.

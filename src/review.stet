@@ -53,6 +53,7 @@ data Mended { lines: List<Line>, header: Set<Size> }
 type Builder {
   thread: read Thread,
   patch: Patch,
+  patch_message: Frozen<Set<Text>>,
   tracer: Tracer,
   comments: List<Comment> = [],
   given: List<Given> = [],
@@ -63,7 +64,9 @@ type Builder {
   sole_comment: Map<Size, Size> = Map(),  // for each post that has just one
 }
   claim every given in @given {
-    if given.approval.doubt is none { is_fresh_in(@thread, given) }
+    if given.approval.doubt is none {
+      is_fresh_in(@thread, given) and not @patch_message.has(key_of(@thread, given))
+    }
   }
 
 fn Builder.sites_of(self, origin: Origin) -> List<Site> {
@@ -132,6 +135,7 @@ fn Builder.add_approvals(edit self, post: Size, mended: Mended, ancestry: Ancest
   var context = Context {
     answers_other_diff: @posts_with_diffs.has(ancestry.mails[0]),
     header: mended.header,
+    patch_message: @patch_message,
   }
 
   for at, line in lines {
@@ -301,6 +305,19 @@ fn first_of_each(all: [Given], edit seen: Set<(approvals.Kind, Text)>) -> List<G
   firsts
 }
 
+fn message_keys(lines: [Text], parsed: Patch) -> Set<Text> {
+  claim every at, place in parsed.places {
+    if place == :message { result.has(approvals.line_key(lines[at])) }
+  }
+
+  var keys = Set<Text>()
+  for at, place in parsed.places {
+    if place == :message { keys.add(approvals.line_key(lines[at])) }
+  }
+
+  keys
+}
+
 pub fn Review.of(thread: Thread) -> Review {
   claim result.patch == patch.parse(thread.posts[0].mail.lines)
   claim every given in result.approvals { is_fresh_in(thread, given) }
@@ -315,7 +332,9 @@ pub fn Review.of(thread: Thread) -> Review {
   }
 
   lines = thread.posts[0].mail.lines
-  var builder = Builder { thread, patch: patch.parse(lines), tracer: Tracer.new(lines) }
+  parsed = patch.parse(lines)
+  patch_message = Frozen.of(message_keys(lines, parsed))
+  var builder = Builder { thread, patch: parsed, patch_message, tracer: Tracer.new(lines) }
   for post in 1..thread.posts.size { builder.add_reply(post) }
   (counted, doubted) = tally(thread, builder.given)
   Review {

@@ -295,9 +295,11 @@ test "an old tag in a copied commit message doesn't count because a mail program
   expect Review.of(thread).approvals.is_empty()
 }
 
-test "a reviewer can give a tag again that the patch already has" {
+test "a tag that the patch already has is listed with that reason, unless there's another" {
   expect approvers([("Old Hand", 0, "Still fine.\nReviewed-by: Old Hand <old@example.org>\n-- \n")])
-    == ["reviewed Old Hand <old@example.org>"]
+    == ["in_patch Old Hand <old@example.org>"]
+  expect approvers([("Bo", 0, "Reviewed-by: Old Hand <old@example.org>")])
+    == ["someone_else Old Hand <old@example.org>"]
 }
 
 test "a comment of one word isn't taken for a marked cut" {

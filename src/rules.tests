@@ -100,7 +100,10 @@ test "an answer is beneath what it answers, however each reply was trimmed" (
 test "the approvals are just those that were typed, oldest first" (seed: u32, has_repeats: Bool) {
   (truth, page) = draw_and_print(seed, has_repeats)
   listed = truth.approvals.map(tag => "\n  {tag}").join("")
-  expect page.approvals == if listed.is_empty() { " none\n" } else { "{listed}\n" }
+  (counted, doubted) = page.approvals.cut_text("\nNot counted as approvals:\n")
+  expect counted == if listed.is_empty() { " none\n" } else { "{listed}\n" }
+  expect (doubted else "").lines().filter(line => not line.starts_with("    from ")).join("\n")
+    == truth.doubted.map(tag => "  {tag}").join("\n")
 }
 
 test "the drawn threads have deep answers, uncertain comments and approvals" {

@@ -22,4 +22,5 @@ awk 'BEGIN {
   for (n = 1; n <= 100000; n++) print "Acked-by: Bo"
 }' > tags
 timeout 30 "$PROGRAM" tags > out
-[ "$(tail -n 2 out | tr -d '\n')" = 'Approvals:  Acked-by: Bo' ]
+[ "$(tail -n 5 out | tr '\n' '|')" = 'Approvals: none||Not counted as approvals:|  Acked-by: Bo|'\
+'    from Bo <bo@example.org>: the patch already has it|' ]
