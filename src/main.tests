@@ -184,6 +184,7 @@ test "each marked line that's next to a comment and isn't from the thread is pri
 
 const ann = "Ann Lee <ann@example.org>"
 const bo = "Bo Chen <bo@example.org>"
+const cy = "Cy Diaz <cy@example.org>"
 
 // A patch for the tests below, which check whole reports. `tags` go above its Signed-off-by.
 fn flush_patch(tags: Str = "") -> Text {
@@ -317,6 +318,68 @@ test "a tag that the patch came with is listed as not counted" with scenarios {
     Not counted as approvals:
       Reviewed-by: Bo Chen <bo@example.org>
         from Bo Chen <bo@example.org>, 2027-01-05 09:10 UTC: the patch already has it
+
+    """
+  with_tool(() => {
+    expect run_command("", input: input) == CommandResult { stdout: expected }
+  })
+}
+
+test "an approval counts below the answered mail's header and a marked quotation" with scenarios {
+  var input = flush_patch()
+  input += flush_reply(bo, "09:10", "b", ["p"], """
+    -----Original Message-----
+    From: Ann Lee <ann@example.org>
+    Sent: Tuesday, January 5, 2027 9:00 AM
+    To: linux-fsdevel@example.org
+    Subject: [PATCH] fs: wait for the flush
+
+    > +\tflush_wait(inode);
+
+    Fine.
+
+    Reviewed-by: Bo Chen <bo@example.org>
+    """)
+  input += flush_reply(cy, "09:20", "c", ["p"], """
+    From: Ann Lee <ann@example.org>
+    Date: Tue, 5 Jan 2027 09:00:00 +0000
+
+    > +\tflush_wait(inode);
+
+    Good.
+
+    Acked-by: Cy Diaz <cy@example.org>
+    """)
+  expected = """
+    Subject: [PATCH] fs: wait for the flush
+    From: Ann Lee <ann@example.org>, 2027-01-05 09:00 UTC
+
+           Wait for it.
+
+           Signed-off-by: Ann Lee <ann@example.org>
+           ---
+           --- a/f.c
+           +++ b/f.c
+           @@ -10,2 +10,2 @@
+    10     -       flush(inode);
+       10  +       flush_wait(inode);
+           ┏ f.c, new line 10 (added)
+           ┃ Bo Chen <bo@example.org>, 2027-01-05 09:10 UTC
+           ┃ │ Fine.
+           ┃ │
+           ┃ │ Reviewed-by: Bo Chen <bo@example.org>
+           ┗
+           ┏ f.c, new line 10 (added)
+           ┃ Cy Diaz <cy@example.org>, 2027-01-05 09:20 UTC
+           ┃ │ Good.
+           ┃ │
+           ┃ │ Acked-by: Cy Diaz <cy@example.org>
+           ┗
+    11 11          return 0;
+
+    Approvals:
+      Reviewed-by: Bo Chen <bo@example.org>
+      Acked-by: Cy Diaz <cy@example.org>
 
     """
   with_tool(() => {
