@@ -13,7 +13,13 @@ pub data Comment { author: Text, target: Target, lines: List<Text>, is_untrimmed
 // `target` is what a comment below the line would be on. No comment is drawn where it's none.
 data Line { text: Text, target: Target? = none }
 
-data Mail { author: Text, parent: Size? = none, lines: List<Line> = [], is_untrimmed: Bool = true }
+data Mail {
+  author: Text,
+  parent: Size? = none,
+  lines: List<Line> = [],
+  is_untrimmed: Bool = true,
+  can_approve: Bool = true,
+}
 
 pub type Thread {
   pub readonly rows: List<Row>,
@@ -93,9 +99,8 @@ fn Thread.add_comment(edit self, edit rng: Rng, edit mail: Mail, target: Target)
   if rng.below(2) == 0 { lines.push("More on {number}.") }
   for text in lines { mail.lines.push(Line { text, target: :comment(number) }) }
 
-  // NOTES.md says why a tag below an Outlook header doesn't count.
   var ending = pick(edit rng, endings)
-  if rng.below(12) == 0 and mail.lines.all(line => line.text != "Sent: Tuesday") {
+  if rng.below(12) == 0 and mail.can_approve {
     ending = "{pick(edit rng, ["Reviewed-by", "Acked-by", "Tested-by"])}: {mail.author}"
     is_in_patch = @rows.any(row => row.text == ending)
     if is_in_patch { @doubted.push_unique(ending) } else { @approvals.push_unique(ending) }
@@ -145,6 +150,12 @@ fn Thread.add_reply(edit self, edit rng: Rng, parent: Size) {
       marked = "> -----Original Message-----\n> From: {quoted.author}\n> Sent: Monday\n>"
       for text in pick(edit rng, ["On 5 Jan, {quoted.author} wrote:", outlook, marked]).lines() {
         mail.lines.push(Line { text })
+
+        // NOTES.md says when a tag below a header counts. A line with no target may be one that
+        // the parent has with a mark too, as it would be in a copy.
+        if text == "Sent: Tuesday" {
+          mail.can_approve = mail.author != quoted.author and line.target is not none
+        }
       }
     }
 

@@ -1,3 +1,4 @@
+import ./approvals { Doubt }
 import ./report
 import ./review { Review }
 import ./samples { thread_of }
@@ -95,4 +96,70 @@ test "a quotation of a marked header shows that a reply has marks, so its own li
   answer = "From: Bo\nSent: Friday\n\n{quoted}[...]\n> Why?\nIt leaks.\nFine."
   text = printed([("Bo", 0, "{bo_header}Fine.\n[...]\n> -\tput(page);\nWhy?"), ("Cy", 1, answer)])
   expect text.count("│ Fine.\n") == 2
+}
+
+// What comes first below a header, and whether that's a quotation of Ann's reply.
+table Opening | text: Str                             | is_quotation: Bool {
+  whole       | "> It needs the lock held here."      | true
+  shortened   | "> It needs the lock ..."             | true
+  wrapped     | "> It\nneeds the lock held here."     | true
+  nested      | ">\n> > -\tput(page);"                | true
+  own_words   | "Hi.\n> It needs the lock held here." | false
+  own_address | "Ask di@example.org.\n> It needs the lock held here." | false
+  own_tag     | "Acked-by: Bo <bo@example.org>\n> It needs the lock held here." | false
+  elsewhere   | "> Something else entirely."          | false
+  patch       | "> +\tif (err)"                       | false
+  no_marks    | "It needs the lock held here."        | false
+  copied_mark | "> -\tput(page);"                     | false
+  nothing     | ""                                    | false
+}
+
+const unmarked_headers: List<Text> = [
+  "-----Original Message-----\nFrom: NAME\nSent: Tuesday\nTo: Bo;\nDi <di@example.org>\nSubject: x",
+  "____________\nFrom: NAME\nSent: Tuesday\nTo: Di\nSubject: x\nImportance: High\n",
+  "From: NAME\nDate: Tuesday",
+]
+
+const ann_reply: (Str, Size, Str) = ("Ann", 0, "> -\tput(page);\nIt needs the lock held here.")
+
+// Returns the reason why the tag that ends a reply to Ann's isn't counted.
+fn doubt(sender: Str, text: Str, subject_prefix: Str = "Re", has_gap: Bool = false) -> Doubt? {
+  var thread = thread_of([ann_reply, (sender, 1, "{text}\nFine.\n\nTested-by: {sender}")])
+  thread.posts[2].mail.subject = "{subject_prefix}: {subject}"
+  thread.posts[2].has_gap = has_gap
+  review = Review.of(thread)
+  [given] = (review.approvals + review.doubted).filter(each => each.approval.kind == :tested)
+    else panic("the tag isn't listed once")
+  given.approval.doubt
+}
+
+test "a tag counts below a header just if that's the answered mail's, above a quotation of it" {
+  (sender, name, opening) = (each("Bo", "Ann"), each("Ann", "Bo", "Di"), each(Opening.all))
+  header = each(unmarked_headers).replace("NAME", name)
+  counts = sender == "Bo" and name == "Ann" and opening.is_quotation
+  text = "{header}\n{each("", bo_header)}{opening.text}"
+  expect doubt(sender, text) == if counts { none } else { :other_mail }
+  if counts {
+    expect printed([ann_reply, ("Bo", 1, "Hi.\n{text}\nFine.")])
+      == printed([ann_reply, ("Bo", 1, "Hi.\n{opening.text}\nFine.")])
+  }
+}
+
+test "a tag doesn't count in forwarded mail, below a second header, or if the parent is missing" {
+  text = "{each(unmarked_headers).replace("NAME", "Ann")}\n{Opening.whole.text}"
+  forward = each("---------- Forwarded message ---------", "Begin forwarded message:\n")
+  second = each("-----Original Message-----", "From: Ann\nDate: Monday\n{Opening.whole.text}")
+  expect doubt("Bo", "{forward}\n{text}") == :other_mail
+  expect doubt("Bo", text, subject_prefix: each("Fwd", "FW", "WG")) == :other_mail
+  expect doubt("Bo", "{text}\n{second}") == :other_mail
+  expect doubt("Bo", text, has_gap: true) == :other_mail
+}
+
+test "the other doubts apply below the answered mail's header" {
+  text = "From: Ann\nDate: Tuesday\n\n{Opening.whole.text}\nFine.\n\n"
+  review = Review.of(thread_of([
+    ann_reply,
+    ("Bo", 1, "{text}  Acked-by: Bo\nAcked-by: Cy\n\nTested-by: Bo\nSigned-off-by: Di"),
+  ]))
+  expect review.doubted.map(given => given.approval.doubt) == [:indented, :someone_else, :in_commit]
 }
