@@ -10,9 +10,6 @@
   so it's shown with the cover letter alone.
 - **Whose approval may a mail give?** Only its sender's. A tag for anyone else may have been copied,
   so it's listed as not counted.
-- **Does a tag below an Outlook header count, if the quotations there have ">" marks?** It's listed
-  as not counted, since a forwarded old review looks the same. So someone who approves at the bottom
-  of an Outlook reply is always in that list. Counting it would risk rule 4.
 - **What is approved further down from a reply that has a diff?** Only a direct answer's tag is
   doubted. A later one counts for the patch, even if that diff was a whole new version.
 - **Which lines are a reviewer's own words?** Mail doesn't say, so a doubtful line is printed, and
@@ -102,4 +99,9 @@ Approvals:
 - A tag is listed as not counted if it's indented, is below a forwarded or pasted mail's header, was
   copied along with the text beside it, or directly answers a reply that has a diff. So is one in a
   paragraph with a Signed-off-by, unless that's the sender's own and no diff follows.
+- A tag below a header with no marks, Outlook's or just From and Date, does count if all these hold.
+  If the first two do, the header isn't printed.
+  - Its From names the answered mail's author, who isn't the sender, and the mail isn't forwarded.
+  - The first text below it, apart from cut marks, is a ">" quotation of that mail.
+  - No second header without marks comes before the tag, and there's no other doubt.
 - Conditions, withdrawals and Nacked-by are shown as comments, and don't cancel an approval.

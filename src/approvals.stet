@@ -30,6 +30,7 @@ pub data Context {
   answers_other_diff: Bool = false,
   repeats: Set<Size> = Set(),  // the lines with no ">" whose text is in a mail that it answers
   header: Set<Size> = Set(),  // the lines of the answered mail's header
+  header_end: Size = 0,  // where that header ends, if it has no marks
   patch_message: Frozen<Set<Text>> = Frozen.of(Set<Text>()),  // each line's `line_key`
 }
 
@@ -131,17 +132,17 @@ fn read_line(mail: Mail, line: Size, layout: Layout, context: Context) -> Approv
   Approval { line, kind, approver, doubt }
 }
 
-fn other_mail_in(mail: Mail) -> Size? {
-  unmarked.find_other_mail(mail.lines.map(raw => quoting.parse(raw)))
+fn other_mail_in(mail: Mail, header_end: Size) -> Size? {
+  header_end + try unmarked.find_other_mail(mail.lines[header_end..].map(raw => quoting.parse(raw)))
 }
 
 // Whether the approval is a whole line of this mail, names its sender, and is neither below another
-// mail's header nor among a commit's trailers.
-pub spec fn is_fresh(mail: Mail, approval: Approval) -> Bool {
+// mail's header nor among a commit's trailers. A header that ends at `header_end` is let off.
+pub spec fn is_fresh(mail: Mail, approval: Approval, header_end: Size) -> Bool {
   approval.line < mail.lines.size
     and spells(mail.lines[approval.line], approval.kind, approval.approver)
     and mail.author.is_named_by(approval.approver)
-    and not (other_mail_in(mail) is some(start) and start < approval.line)
+    and not (other_mail_in(mail, header_end) is some(start) and start < approval.line)
     and not commit_trailers(mail).has(approval.line)
 }
 
@@ -154,14 +155,14 @@ spec fn is_doubted_by(context: Context, mail: Mail, line: Size) -> Bool {
 pub fn find(mail: Mail, context: Context) -> List<Approval> {
   claim every approval in result {
     if approval.doubt is none {
-      is_fresh(mail, approval)
+      is_fresh(mail, approval, context.header_end)
         and not context.patch_message.has(line_key(mail.lines[approval.line]))
     }
   }
 
   // A fresh approval counts, unless the rest of the thread casts doubt on it.
   claim every approval: Approval {
-    if approval.doubt is none and is_fresh(mail, approval) {
+    if approval.doubt is none and is_fresh(mail, approval, context.header_end) {
       result.has(approval) or is_doubted_by(context, mail, approval.line)
     }
   }
@@ -176,7 +177,7 @@ pub fn find(mail: Mail, context: Context) -> List<Approval> {
   }
 
   layout = Layout {
-    other_mail: other_mail_in(mail),
+    other_mail: other_mail_in(mail, context.header_end),
     trailers: commit_trailers(mail),
     other_text: positions(mail)
       .filter(at => is_other_text(mail.lines[at]) and not context.header.has(at)),
@@ -185,7 +186,9 @@ pub fn find(mail: Mail, context: Context) -> List<Approval> {
   var found = List<Approval>()
   for line in 0..mail.lines.size {
     invariant every approval: Approval {
-      if approval.line < line and approval.doubt is none and is_fresh(mail, approval) {
+      if approval.line < line
+          and approval.doubt is none
+          and is_fresh(mail, approval, context.header_end) {
         found.has(approval) or is_doubted_by(context, mail, approval.line)
       }
     }

@@ -83,45 +83,65 @@ fn read_fields(lines: [Line], start: Size, subject: Str, is_known: fn(Line) -> B
   header
 }
 
-// Takes a From field, such as "From: list@example.org On Behalf Of Ann [mailto:ann@example.org]".
-fn names(field: Str, person: Person) -> Bool {
-  value = field.replace("：", ":").replace("[mailto:", "<").replace("]", ">").cut(':').1 else ""
+// `sender` is its From field, with any wrapped lines joined.
+pub data Header { lines: List<Size>, sender: Text }
+
+// The field may be like "From: list@example.org On Behalf Of Ann [mailto:ann@example.org]".
+pub fn Header.names(self, person: Person) -> Bool {
+  field = @sender.replace("：", ":").replace("[mailto:", "<").replace("]", ">")
+  value = field.cut(':').1 else ""
   behalf = value.lower_ascii().cut_text("on behalf of ").1
   person.is_named_by(unicode.trim((behalf else value).trim_prefix("*")))
 }
 
 // Such as "-----Original Message-----" in any language, or a row of underscores.
-fn is_banner(text: Str) -> Bool {
-  (text.starts_with("-----") and text.ends_with("-----")) or text.bytes.all(byte => byte == '_')
+fn is_banner(line: Line, is_known: fn(Line) -> Bool) -> Bool {
+  text = line.text.lower_ascii()
+  is_rule = (text.starts_with("-----") and text.ends_with("-----")) or text.bytes.all(c => c == '_')
+  is_rule and (text.contains("original message") or not is_known(line))
 }
 
-// Returns the lines of the header whose From is at `start`, if it's that of the answered mail.
-fn read(lines: [Line], start: Size, answered: Mail, is_known: fn(Line) -> Bool) -> List<Size> {
-  header = read_fields(lines, start, answered.subject, is_known)
-  sender = header[..1 + (header[1..].find_where(at => field_of(lines[at]) is not none) else 0)]
-  if not names(sender.map(at => lines[at].text).join(" "), answered.author) { return [] }
-  above = lines[..start].find_last_where(line => not line.is_blank())
-  if above is some(first) and lines[first].depth == lines[start].depth {
-    text = lines[first].text.lower_ascii()
-    if text.contains("forwarded message") { return [] }
-    if is_banner(text) and (text.contains("original message") or not is_known(lines[first])) {
-      return List.filled_by(start - first, at => Size(first + at)) + header
-    }
-  }
+// Returns the nearest line above this one that isn't blank, if it has the same marks.
+fn text_above(lines: [Line], at: Size) -> Size? {
+  above = try lines[..at].find_last_where(line => not line.is_blank())
+  if lines[above].depth == lines[at].depth { above } else { none }
+}
 
-  if header.any(at => field_of(lines[at]) is some(:sent | :date)) { header } else { [] }
+// Returns the header whose From is at `start`, with its banner, unless it's a forwarded mail's.
+// `subject` is the answered mail's.
+pub fn read(lines: [Line], start: Size, subject: Str, is_known: fn(Line) -> Bool) -> Header? {
+  if field_of(lines[start]) != :sender { return none }
+  fields = read_fields(lines, start, subject, is_known)
+  wrapped = fields[1..].find_where(at => field_of(lines[at]) is not none) else 0
+  sender = fields[..=wrapped].map(at => lines[at].text).join(" ")
+  var first = start
+  if text_above(lines, start) is some(above) and is_banner(lines[above], is_known) { first = above }
+  is_forwarded = [start, first].any(at => {
+    text_above(lines, at) is some(above)
+      and lines[above].text.lower_ascii().contains("forwarded message")
+  })
+
+  is_dated = fields.any(at => field_of(lines[at]) is some(:sent | :date))
+  if is_forwarded or (first == start and not is_dated) { return none }
+  Header { lines: List.filled_by(start - first, at => Size(first + at)) + fields, sender }
 }
 
 // Returns the lines of the answered mail's headers that have ">" marks, each with the blank line
-// that ends it. A patch may begin with its own From and Date, and those are an ordinary quotation.
-pub fn find_marked(lines: [Line], answered: Mail, is_known: fn(Line) -> Bool) -> Set<Size> {
+// that ends it. One that an earlier mail has, as text or as a header, is an ordinary quotation.
+pub fn find_marked(
+  lines: [Line],
+  answered: Mail,
+  is_known: fn(Line) -> Bool,
+  was_header: fn(Line) -> Bool,
+) -> Set<Size> {
   var found = Set<Size>()
   for start, line in lines {
-    if line.depth == 0 or field_of(line) != :sender { continue }
-    header = read(lines, start, answered, is_known)
-    if header.all(at => is_known(lines[at])) { continue }
-    found.extend(header)
-    end = header[header.size - 1] + 1
+    if line.depth == 0 { continue }
+    header = read(lines, start, answered.subject, is_known) else continue
+    is_quotation = header.lines.all(at => is_known(lines[at]) or was_header(lines[at]))
+    if is_quotation or not header.names(answered.author) { continue }
+    found.extend(header.lines)
+    end = header.lines[header.lines.size - 1] + 1
     if lines.get(end) is some(below) and below.depth > 0 and below.is_blank() { found.add(end) }
   }
 

@@ -66,10 +66,11 @@ test "a marked header changes nothing between any two things that a reply can ha
 const bo_header = "> -----Original Message-----\n> From: Ann\n> Sent: Tuesday\n> Subject: x\n>\n"
 
 test "a marked header changes nothing when it's quoted or copied in turn" {
-  review = "> -\tput(page);\nWhy?"
+  review = each("> -\tput(page);\nWhy?", "Why?")
   (header, mark) = each(("", "> "), ("From: Bo\nSent: Friday\n\n", ""))
-  answer = "{header}{(bo_header + review).lines().map(line => mark + line).join("\n")}\nIt leaks."
-  expect printed([("Bo", 0, bo_header + review), ("Cy", 1, answer)])
+  text = "{each(Marked.all).text}\n{review}"
+  answer = "{header}{text.lines().map(line => mark + line).join("\n")}\nIt leaks."
+  expect printed([("Bo", 0, text), ("Cy", 1, answer)])
     == printed([("Bo", 0, review), ("Cy", 1, "> Why?\nIt leaks.")])
 }
 
@@ -91,7 +92,7 @@ test "a comment on the From and Date that a patch begins with is on those lines"
   expect Review.of(thread).comments[0].sites == [:line(1)]
 }
 
-test "a quotation of a marked header shows that a reply has marks, so its own lines are kept" {
+test "a reply's own lines are kept under an Outlook header, if it cuts below a quoted one" {
   quoted = bo_header.replace("Ann", each("Ann", "Bo")).lines().map(line => "> {line}\n").join("")
   answer = "From: Bo\nSent: Friday\n\n{quoted}[...]\n> Why?\nIt leaks.\nFine."
   text = printed([("Bo", 0, "{bo_header}Fine.\n[...]\n> -\tput(page);\nWhy?"), ("Cy", 1, answer)])
@@ -162,4 +163,15 @@ test "the other doubts apply below the answered mail's header" {
     ("Bo", 1, "{text}  Acked-by: Bo\nAcked-by: Cy\n\nTested-by: Bo\nSigned-off-by: Di"),
   ]))
   expect review.doubted.map(given => given.approval.doubt) == [:indented, :someone_else, :in_commit]
+}
+
+test "an attribution isn't printed above a quotation of nothing but an earlier header" {
+  answer = "On 5 Jan, Ann wrote:\n> From: Ann\n> Sent: Tuesday\nFine."
+  text = printed([("Ann", 0, "From: Ann\nSent: Tuesday\n\nHm."), ("Bo", 1, answer)])
+  expect text.contains("│ Fine.\n") and not text.contains("wrote:")
+}
+
+test "a signature isn't taken for a copy under an Outlook header, if just a blank line is quoted" {
+  answer = "From: Bo\nSent: Tuesday\n\n>\n-- \nCy"
+  expect not printed([("Bo", 0, "Hm.\n-- \nBo"), ("Cy", 1, answer)]).contains("│ Cy\n")
 }

@@ -49,6 +49,12 @@ pub fn Person.is_named_by(self, text: Str) -> Bool {
     or (not name_key(name).is_empty() and name_key(name) == name_key(@name))
 }
 
+// Whether two senders may be one person, by the same measure.
+pub fn Person.matches(self, other: Person) -> Bool {
+  (not @address.is_empty() and @address.equals_no_case_ascii(other.address))
+    or (not name_key(@name).is_empty() and name_key(@name) == name_key(other.name))
+}
+
 // Lists put their own tags first, as in "[f2fs-dev] Re: [PATCH] …".
 fn skip_tags(subject: Str) -> Str {
   var rest = subject.trim()
@@ -84,6 +90,10 @@ fn after_reply_prefix(subject: Str) -> Str? {
 }
 
 pub fn Mail.has_reply_subject(self) -> Bool { after_reply_prefix(@subject) is not none }
+
+pub fn Mail.is_forwarded(self) -> Bool {
+  skip_tags(@subject).cut(':').0.trim().lower_ascii() is "fw" | "fwd" | "wg"
+}
 
 // The subject without any "Re:". It keeps the tags after that, which tell versions apart.
 pub fn Mail.topic(self) -> Text {

@@ -8,7 +8,7 @@ import ./repair
 import ./reply { Passage, Reply }
 import ./threads { Thread }
 import ./tracing { Ancestry, Origin, Tracer }
-import ./unmarked
+import ./unmarked { Span }
 import ./verdict { Site, Verdict }
 
 pub data Comment {
@@ -34,10 +34,19 @@ pub data Review {
   doubted: List<Given>,
 }
 
+// If the mail that a post answers is missing, its author isn't known.
+fn answered_header(thread: Thread, post: Size) -> Span? {
+  if thread.posts[post].lacks_parent() { return none }
+  answered = thread.posts[try thread.posts[post].parent].mail
+  unmarked.find_answered_header(thread.posts[post].mail, answered)
+}
+
 // Post 0 is the patch, whose own tags never count.
 pub spec fn is_fresh_in(thread: Thread, given: Given) -> Bool {
   0 < given.post < thread.posts.size
-    and approvals.is_fresh(thread.posts[given.post].mail, given.approval)
+    and (approvals.is_fresh(thread.posts[given.post].mail, given.approval, 0)
+      or (answered_header(thread, given.post) is some(header)
+        and approvals.is_fresh(thread.posts[given.post].mail, given.approval, header.end)))
 }
 
 spec fn key_of(thread: Thread, given: Given) -> Text {
@@ -45,10 +54,12 @@ spec fn key_of(thread: Thread, given: Given) -> Text {
 }
 
 const quote_lines = 3
+const blank_line = Line { depth: 0, text: "" }
 
 // A reply's lines, as they'd be if its mail program had just marked the quoted ones. Those in
-// `header` were the answered mail's header, and are blank.
-data Mended { lines: List<Line>, header: Set<Size> }
+// `header` were the answered mail's header, and are blank. `header_end` is 0 unless that header
+// had no marks, and was above a quotation that has them.
+data Mended { lines: List<Line>, header: Set<Size>, header_end: Size }
 
 type Builder {
   thread: read Thread,
@@ -57,9 +68,8 @@ type Builder {
   tracer: Tracer,
   comments: List<Comment> = [],
   given: List<Given> = [],
-  posts_with_diffs: Set<Size> = Set(),  // replies only
-  // For each header line that was blanked, loosened, the replies that had it and its depth there.
-  copied_headers: Map<Text, Map<Size, Size>> = Map(),
+  posts_with_diffs: Set<Size> = Set(),           // replies only
+  copied_headers: Map<Text, Set<Size>> = Map(),  // the replies that had each line, loosened
   comment_at: Map<Origin, Size> = Map(),
   sole_comment: Map<Size, Size> = Map(),  // for each post that has just one
 }
@@ -107,8 +117,7 @@ fn Builder.opening_comment(self, take comment: Comment, is_alone: Bool) -> Comme
 // People put ">" before a log that they paste, and a wrapped sentence may begin with one. So a
 // quoted line that the thread doesn't have may be the author's own, unless a mail is missing.
 fn Builder.is_pasted(self, post: Size, line: Size) -> Bool {
-  @tracer.is_lost(post, line)
-    and (not @thread.posts[post].has_gap or @thread.posts[post].by_subject)
+  @tracer.is_lost(post, line) and not @thread.posts[post].lacks_parent()
 }
 
 // Returns the pasted lines at the start of a quotation.
@@ -130,11 +139,13 @@ fn Builder.quote_end(self, post: Size, quoted: [Size], parsed: Reply) -> List<Si
 // Returns the lines that have approvals on them.
 fn Builder.add_approvals(edit self, post: Size, mended: Mended, ancestry: Ancestry) -> Set<Size> {
   require post > 0
+  proved require mended.header_end == 0 or mended.header_end == answered_header(@thread, post)?.end
 
   lines = mended.lines
   var context = Context {
     answers_other_diff: @posts_with_diffs.has(ancestry.mails[0]),
     header: mended.header,
+    header_end: mended.header_end,
     patch_message: @patch_message,
   }
 
@@ -149,47 +160,110 @@ fn Builder.add_approvals(edit self, post: Size, mended: Mended, ancestry: Ancest
   Set.of(found.map(approval => approval.line))
 }
 
-// Whether a line quotes a header that was blanked in an earlier mail.
-fn Builder.quotes_header(self, line: Line, ancestry: Ancestry) -> Bool {
-  line.depth > 0
-    and @copied_headers.get(quoting.loosen(line.text)) is some(posts)
+fn Builder.is_in_earlier_header(self, line: Line, ancestry: Ancestry) -> Bool {
+  @copied_headers.get(quoting.loosen(line.text)) is some(posts)
     and ancestry.mails.any(post => posts.has(post))
-    and not @tracer.knows(line, ancestry)
 }
 
-// Whether a mail has this line at this depth, even in a marked header.
-fn Builder.mail_has(self, post: Size, line: Line) -> Bool {
-  @tracer.mail_has(post, line)
-    or (line.depth > 0 and @copied_headers.get(quoting.loosen(line.text))?.get(post) == line.depth)
+// Returns the lines that repeat an earlier reply's header. A patch may have a header's From or Cc
+// line too, and a wrapped one may have no marks, so those need a surer line beside them.
+fn Builder.find_earlier_headers(self, lines: [Line], ancestry: Ancestry) -> List<Size> {
+  if @copied_headers.is_empty() { return [] }
+  in_header = lines.map(line => @is_in_earlier_header(line, ancestry))
+  is_sure = List.filled_by(lines.size, at => {
+    in_header[at] and lines[at].depth > 0 and not @tracer.knows(lines[at], ancestry)
+  })
+
+  List.filled_by(lines.size, at => Size(at)).filter(at => {
+    is_beside = is_sure.get(at - 1) == true or (lines[at].depth > 0 and is_sure.get(at + 1) == true)
+    is_sure[at] or (in_header[at] and is_beside)
+  })
+}
+
+// What's blank in an earlier mail is blank in a quotation of it. A copy with no added marks becomes
+// part of `header`, or the marks that it came with would pass for this reply's.
+fn Builder.blank_earlier_headers(
+  self,
+  edit lines: List<Line>,
+  edit header: Set<Size>,
+  ancestry: Ancestry,
+) {
+  found = @find_earlier_headers(lines, ancestry)
+  if found.is_empty() { return }
+  in_parent = Set.of(@thread.posts[ancestry.mails[0]].mail.lines.map(raw => quoting.parse(raw)))
+  for at in found {
+    line = replace(edit lines[at], blank_line)
+    is_quoted = line.depth > 0
+      and (not in_parent.has(line) or in_parent.has(Line { ..line, depth: line.depth - 1 }))
+    if is_quoted {
+      lines[at].depth = line.depth
+    } else {
+      header.add(at)
+      if lines.get(at + 1) is some(below) and below.depth > 0 and below.is_blank() {
+        lines[at + 1] = blank_line
+        header.add(at + 1)
+      }
+    }
+  }
+}
+
+// Whether the first text from line `start` on is a marked quotation of the reply's parent. A line
+// that the parent has with the same marks may begin a copy that has none of its own.
+fn Builder.opens_with_quotation(
+  self,
+  post: Size,
+  lines: [Line],
+  start: Size,
+  ancestry: Ancestry,
+) -> Bool {
+  offset = lines[start..].find_where(line => not line.is_blank() and not reply.is_cut_mark(line))
+    else return false
+  (first, parent) = (start + offset, ancestry.mails[0])
+  may_be_copied = @tracer.mail_has(parent, lines[first])
+    or @thread.posts[parent].mail.lines.has(@thread.posts[post].mail.lines[first])
+  if lines[first].depth == 0 or may_be_copied { return false }
+  only_parent = Ancestry { mails: [parent] }
+  @tracer.knows(lines[first], only_parent)
+    or repair.rejoin(lines, first, line => @tracer.knows(line, only_parent)) is not none
+    or @tracer.knows_part(lines[first], only_parent)
 }
 
 fn Builder.mend(edit self, post: Size, ancestry: Ancestry) -> Mended {
+  claim result.header_end == 0 or result.header_end == answered_header(@thread, post)?.end
+
   parent = ancestry.mails[0]
   answered = @thread.posts[parent].mail
-  var lines = @thread.posts[post].mail.lines.map(raw => quoting.parse(raw)), blanked = List<Line>()
-  header = headers.find_marked(lines, answered, line => @tracer.knows(line, ancestry))
-  for at in header {
-    blanked.push(replace(edit lines[at], Line { depth: 0, text: "" }))
+  var lines = @thread.posts[post].mail.lines.map(raw => quoting.parse(raw)), blanked = List<Text>()
+  var header = headers.find_marked(
+    lines,
+    answered,
+    line => @tracer.knows(line, ancestry),
+    line => @is_in_earlier_header(line, ancestry),
+  )
+  for at in header { blanked.push(replace(edit lines[at], blank_line).text) }
+  @blank_earlier_headers(edit lines, edit header, ancestry)
+
+  var span = answered_header(@thread, post) else Span {}
+  if span.end > 0 and not @opens_with_quotation(post, lines, span.end, ancestry) { span = Span {} }
+  blanked.append(
+    unmarked.mark_original(edit lines, answered.subject, line => @tracer.mail_has(parent, line))
+  )
+  for at in span.start..span.end {
+    header.add(at)
+    blanked.push(replace(edit lines[at], blank_line).text)
   }
 
-  original = unmarked.mark_original(edit lines, answered.subject, line => @mail_has(parent, line))
-  blanked.append(original.map(text => Line { depth: 0, text }))
   repair.unwrap(
     edit lines,
     line => @tracer.knows(line, ancestry),
     line => @tracer.knows_long(line, ancestry),
   )
 
-  // What's blank in an earlier mail is blank in a quotation of it.
-  for edit line in lines {
-    if @quotes_header(line, ancestry) { line.text = "" }
+  for text in blanked.filter(text => not text.is_empty()) {
+    @copied_headers.get_or_insert(quoting.loosen(text), Set()).add(post)
   }
 
-  for line in blanked.filter(line => not line.is_blank()) {
-    @copied_headers.get_or_insert(quoting.loosen(line.text), Map()).put(post, line.depth)
-  }
-
-  Mended { lines, header }
+  Mended { lines, header, header_end: span.end }
 }
 
 fn Builder.add_reply(edit self, post: Size) {

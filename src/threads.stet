@@ -9,6 +9,8 @@ pub data Post {
   by_subject: Bool = false,  // no id leads to its parent, so there may be no gap after all
 }
 
+pub fn Post.lacks_parent(self) -> Bool { @has_gap and not @by_subject }
+
 // The first post is the patch or the cover letter.
 pub data Thread { posts: List<Post> }
 

@@ -53,6 +53,12 @@ pub fn Tracer.knows_long(self, line: Line, ancestry: Ancestry) -> Bool {
   ancestry.views(line.depth).any(view => @mails[view.mail].source.has_long(view.depth, line.text))
 }
 
+// Whether a quoted line is some of the words of a mail that the reply could be quoting.
+pub fn Tracer.knows_part(self, line: Line, ancestry: Ancestry) -> Bool {
+  ancestry.views(line.depth)
+    .any(view => not @mails[view.mail].source.fragment_ends(view.depth, line.text).is_empty())
+}
+
 pub fn Tracer.mail_has(self, mail: Size, line: Line) -> Bool {
   @has(View { mail, depth: line.depth }, line)
 }

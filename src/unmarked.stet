@@ -1,5 +1,6 @@
 // Some mail programs, such as Outlook, copy the earlier mail under its header with no ">" marks.
 import ./headers { Field }
+import ./mail { Mail }
 import ./quoting { Line }
 import ./repair
 import ./reply
@@ -32,6 +33,30 @@ pub fn find_other_mail(lines: [Line]) -> Size? {
   }
 
   none
+}
+
+pub data Span { start: Size = 0, end: Size = 0 }
+
+// Returns where the first header in a reply is, if it's the answered mail's. One that names the
+// reply's sender may be of an old review of theirs.
+pub fn find_answered_header(mail: Mail, answered: Mail) -> Span? {
+  if mail.is_forwarded() or mail.author.matches(answered.author) { return none }
+  lines = mail.lines.map(raw => quoting.parse(raw))
+  start = try find_other_mail(lines)
+  sender = if is_field(lines[start], [:sender]) {
+    start
+  } else {
+    start + 1 + try lines[start + 1..].find_where(line => not line.is_blank())
+  }
+
+  header = try headers.read(lines, sender, answered.subject, _ => false)
+  (first, last) = (header.lines[0], header.lines[header.lines.size - 1])
+  is_unbroken = lines[sender].depth == 0 and header.lines.size == last + 1 - first
+  if not is_unbroken or not header.names(answered.author) or header.names(mail.author) {
+    return none
+  }
+
+  Span { start: min(start, first), end: last + 1 }
 }
 
 // A comment may come straight below a copied header, with no blank line between them. The list of
