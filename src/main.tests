@@ -185,6 +185,7 @@ test "each marked line that's next to a comment and isn't from the thread is pri
 const ann = "Ann Lee <ann@example.org>"
 const bo = "Bo Chen <bo@example.org>"
 const cy = "Cy Diaz <cy@example.org>"
+const di = "Di Wu <di@example.org>"
 
 // A patch for the tests below, which check whole reports. `tags` go above its Signed-off-by.
 fn flush_patch(tags: Str = "") -> Text {
@@ -380,6 +381,171 @@ test "an approval counts below the answered mail's header and a marked quotation
     Approvals:
       Reviewed-by: Bo Chen <bo@example.org>
       Acked-by: Cy Diaz <cy@example.org>
+
+    """
+  with_tool(() => {
+    expect run_command("", input: input) == CommandResult { stdout: expected }
+  })
+}
+
+test "an approval far below a new version isn't counted for the old one" with scenarios {
+  var input = flush_patch()
+  input += flush_reply(ann, "09:10", "v", ["p"], """
+    Here's v2.
+
+    --- a/f.c
+    +++ b/f.c
+    @@ -10 +10 @@
+    -old();
+    +new();
+    """)
+  input += flush_reply(bo, "09:20", "q", ["p", "v"], "Is it tested?")
+  input += flush_reply(ann, "09:30", "a", ["p", "v", "q"], "Yes.")
+  input += flush_reply(
+    bo,
+    "09:40",
+    "t",
+    ["p", "v", "q", "a"],
+    "Good.\n\nReviewed-by: Bo Chen <bo@example.org>",
+  )
+  input += flush_reply(cy, "09:50", "c", ["p"], """
+    The first one is fine.
+
+    Acked-by: Cy Diaz <cy@example.org>
+    """)
+  expected = """
+    Subject: [PATCH] fs: wait for the flush
+    From: Ann Lee <ann@example.org>, 2027-01-05 09:00 UTC
+
+           Wait for it.
+
+           Signed-off-by: Ann Lee <ann@example.org>
+           ---
+           --- a/f.c
+           +++ b/f.c
+           @@ -10,2 +10,2 @@
+    10     -       flush(inode);
+       10  +       flush_wait(inode);
+    11 11          return 0;
+
+    Other comments:
+      ┏ the patch as a whole
+      ┃ Ann Lee <ann@example.org>, 2027-01-05 09:10 UTC
+      ┃ │ Here's v2.
+      ┃ │
+      ┃ │ --- a/f.c
+      ┃ │ +++ b/f.c
+      ┃ │ @@ -10 +10 @@
+      ┃ │ -old();
+      ┃ │ +new();
+      ┃   Bo Chen <bo@example.org>, 2027-01-05 09:20 UTC, answering Ann Lee
+      ┃   │ Is it tested?
+      ┃     Ann Lee <ann@example.org>, 2027-01-05 09:30 UTC, answering Bo Chen
+      ┃     │ Yes.
+      ┃       Bo Chen <bo@example.org>, 2027-01-05 09:40 UTC, answering Ann Lee
+      ┃       │ Good.
+      ┃       │
+      ┃       │ Reviewed-by: Bo Chen <bo@example.org>
+      ┗
+      ┏ the patch as a whole
+      ┃ Cy Diaz <cy@example.org>, 2027-01-05 09:50 UTC
+      ┃ │ The first one is fine.
+      ┃ │
+      ┃ │ Acked-by: Cy Diaz <cy@example.org>
+      ┗
+
+    Approvals:
+      Acked-by: Cy Diaz <cy@example.org>
+
+    Not counted as approvals:
+      Reviewed-by: Bo Chen <bo@example.org>
+        from Bo Chen <bo@example.org>, 2027-01-05 09:40 UTC: it's below a reply that has a diff of its own
+
+    """
+  with_tool(() => {
+    expect run_command("", input: input) == CommandResult { stdout: expected }
+  })
+}
+
+test "a copied diff casts no doubt, but a header that names the sender does" with scenarios {
+  var input = flush_patch()
+  input += flush_reply(bo, "09:10", "b", ["p"], """
+    -----Original Message-----
+    From: Bo Chen <bo@example.org>
+    Sent: Tuesday, January 5, 2027 9:00 AM
+    To: linux-fsdevel@example.org
+    Subject: [PATCH] fs: wait for the flush
+
+    > +\tflush_wait(inode);
+
+    Fine.
+
+    Reviewed-by: Bo Chen <bo@example.org>
+    """)
+  input += flush_reply(cy, "09:20", "c", ["p"], """
+    Is it tested?
+
+    -----Original Message-----
+    From: Ann Lee <ann@example.org>
+    Sent: Tuesday, January 5, 2027 9:00 AM
+    To: linux-fsdevel@example.org
+    Subject: [PATCH] fs: wait for the flush
+
+    Wait for it.
+
+    Signed-off-by: Ann Lee <ann@example.org>
+    ---
+    --- a/f.c
+    +++ b/f.c
+    @@ -10,2 +10,2 @@
+    -\tflush(inode);
+    +\tflush_wait(inode);
+     \treturn 0;
+    """)
+  input += flush_reply(di, "09:30", "d", ["p", "c"], """
+    > Is it tested?
+
+    Yes.
+
+    Tested-by: Di Wu <di@example.org>
+    """)
+  expected = """
+    Subject: [PATCH] fs: wait for the flush
+    From: Ann Lee <ann@example.org>, 2027-01-05 09:00 UTC
+
+           Wait for it.
+
+           Signed-off-by: Ann Lee <ann@example.org>
+           ---
+           --- a/f.c
+           +++ b/f.c
+           @@ -10,2 +10,2 @@
+    10     -       flush(inode);
+       10  +       flush_wait(inode);
+           ┏ f.c, new line 10 (added)
+           ┃ Bo Chen <bo@example.org>, 2027-01-05 09:10 UTC
+           ┃ │ Fine.
+           ┃ │
+           ┃ │ Reviewed-by: Bo Chen <bo@example.org>
+           ┗
+    11 11          return 0;
+
+    Other comments:
+      ┏ the patch as a whole
+      ┃ Cy Diaz <cy@example.org>, 2027-01-05 09:20 UTC
+      ┃ │ Is it tested?
+      ┃   Di Wu <di@example.org>, 2027-01-05 09:30 UTC, answering Cy Diaz
+      ┃   │ Yes.
+      ┃   │
+      ┃   │ Tested-by: Di Wu <di@example.org>
+      ┗
+
+    Approvals:
+      Tested-by: Di Wu <di@example.org>
+
+    Not counted as approvals:
+      Reviewed-by: Bo Chen <bo@example.org>
+        from Bo Chen <bo@example.org>, 2027-01-05 09:10 UTC: it's below another mail's header, so it may be a quotation
 
     """
   with_tool(() => {
