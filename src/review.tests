@@ -390,3 +390,74 @@ test "no tag in the patch's message counts, however either is spelled, and any o
     == if is_in_message { [:tested] } else { [:acked, :tested] }
   expect review.approvals.size + review.doubted.size == 2
 }
+
+const outlook_copy: Text = "-----Original Message-----\nFrom: Ann\nSent: Tuesday\n\n"
+const new_version: Text = patch_text.replace("flags);", "0);")
+
+// What a reply has besides a tag. Its copies are of the patch.
+table Content    | has_own_diff: Bool {
+  words          | false
+  quoted_diff    | false
+  whole_copy     | false
+  commented_copy | false
+  wrapped_copy   | false
+  diff           | true
+  above_copy     | true
+  below_copy     | true
+  below_marks    | true
+  below_header   | true
+  damaged        | true
+  same_again     | true
+}
+
+fn text_of(content: Content) -> Text {
+  match content {
+    :words => "Hm."
+    :quoted_diff => patch_text.lines().map(line => "> {line}").join("\n")
+    :whole_copy => outlook_copy + patch_text
+    :commented_copy => outlook_copy + patch_text.replace("put(page);", "put(page);\n- why?\n+1")
+    :wrapped_copy => outlook_copy + patch_text.replace(" mapping,", "\nmapping,").replace("\t", " ")
+    :diff => new_version
+    :above_copy => "{new_version}\n{outlook_copy}{patch_text}"
+    :below_copy => "{outlook_copy}{patch_text}\n{new_version}"
+    :below_marks => "{outlook_copy}> -\tput(page);\n{new_version}"
+    :below_header => outlook_copy + new_version
+    :damaged => outlook_copy + new_version.replace(" mapping,", "\nmapping,")
+    :same_again => "{outlook_copy}{patch_text}\n{patch_text}"
+  }
+}
+
+type Replies = List<(Content, u8)> where it.size <= 8
+
+test "a tag counts just if no reply above it has a diff of its own" (replies: Replies) {
+  var thread = thread_of([]), is_below_diff: List<Bool> = [false], has_diff: List<Bool> = [false]
+  for (content, choice) in replies {
+    // Only a reply to the patch has it to copy.
+    is_copy = not content.has_own_diff and content is not :words | :quoted_diff
+    parent = Size(if is_copy { 0 } else { Int(choice) % thread.posts.size })
+    name = "R{thread.posts.size}"
+    thread.posts.push(Post {
+      mail: mail_from(name, "Acked-by: {name}\n\n{text_of(content)}"),
+      parent,
+    })
+
+    is_below_diff.push(is_below_diff[parent] or has_diff[parent])
+    has_diff.push(content.has_own_diff)
+  }
+
+  review = Review.of(thread)
+  for post in 1..thread.posts.size {
+    found = (review.approvals + review.doubted).filter(
+      given => given.post == post and given.approval.kind == :acked
+    )
+    expect found.map(given => given.approval.doubt)
+      == [if is_below_diff[post] { :other_diff } else { none }]
+  }
+}
+
+test "each kind of reply casts doubt on a tag below it, or not, even through a copy of it" {
+  content = each(Content.all)
+  between = each("Yes.", "Yes.\n{outlook_copy}{text_of(content)}")
+  found = approvers([("Bo", 0, text_of(content)), ("Di", 1, between), ("Cy", 2, "Tested-by: Cy")])
+  expect found.has(if content.has_own_diff { "other_diff Cy" } else { "tested Cy" })
+}
