@@ -10,8 +10,6 @@
   so it's shown with the cover letter alone.
 - **Whose approval may a mail give?** Only its sender's. A tag for anyone else may have been copied,
   so it's listed as not counted.
-- **What is approved further down from a reply that has a diff?** Only a direct answer's tag is
-  doubted. A later one counts for the patch, even if that diff was a whole new version.
 - **Which lines are a reviewer's own words?** Mail doesn't say, so a doubtful line is printed, and
   some signatures and attributions show as comments. Four kinds of own line can still go unprinted,
   and the alternative for each is to print more that isn't a comment:
@@ -97,8 +95,10 @@ Approvals:
   a reply has it. The reason given is "the patch already has it", unless another applies.
 - A tag names its sender if either the name or the address matches.
 - A tag is listed as not counted if it's indented, is below a forwarded or pasted mail's header, was
-  copied along with the text beside it, or directly answers a reply that has a diff. So is one in a
-  paragraph with a Signed-off-by, unless that's the sender's own and no diff follows.
+  copied along with the text beside it, or is at any depth below a reply that has a diff of its own.
+  So is one in a paragraph with a Signed-off-by, unless that's the sender's own and no diff follows.
+- The answered mail's diff, copied under an Outlook header, isn't a reply's own, even if it's cut,
+  wrapped or commented on. It is once it has an added line or a hunk that the answered mail lacks.
 - A tag below a header with no marks, Outlook's or just From and Date, does count if all these hold.
   If the first two do, the header isn't printed.
   - Its From names the answered mail's author, who isn't the sender, and the mail isn't forwarded.

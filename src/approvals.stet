@@ -18,7 +18,7 @@ pub table Doubt | message: Str {
   in_commit     | "it's beside a Signed-off-by, so it may be part of another commit message"
   copied        | "it and the text beside it are in an earlier mail, so it may be a quotation"
   someone_else  | "it doesn't name its sender"
-  other_diff    | "it answers a mail with a diff of its own"
+  other_diff    | "it's below a reply that has a diff of its own"
   in_patch      | "the patch already has it"
 }
 
@@ -27,7 +27,7 @@ pub data Approval { line: Size, kind: Kind, approver: Text, doubt: Doubt? }
 
 // What the rest of the thread says about a reply.
 pub data Context {
-  answers_other_diff: Bool = false,
+  is_below_other_diff: Bool = false,
   repeats: Set<Size> = Set(),  // the lines with no ">" whose text is in a mail that it answers
   header: Set<Size> = Set(),  // the lines of the answered mail's header
   header_end: Size = 0,  // where that header ends, if it has no marks
@@ -121,7 +121,7 @@ fn read_line(mail: Mail, line: Size, layout: Layout, context: Context) -> Approv
     :in_commit
   } else if not mail.author.is_named_by(approver) {
     :someone_else
-  } else if context.answers_other_diff {
+  } else if context.is_below_other_diff {
     :other_diff
   } else if context.patch_message.has(line_key(text)) {
     :in_patch
@@ -147,7 +147,7 @@ pub spec fn is_fresh(mail: Mail, approval: Approval, header_end: Size) -> Bool {
 }
 
 spec fn is_doubted_by(context: Context, mail: Mail, line: Size) -> Bool {
-  context.answers_other_diff
+  context.is_below_other_diff
     or context.repeats.has(line)
     or context.patch_message.has(line_key(mail.lines[line]))
 }

@@ -68,7 +68,7 @@ type Builder {
   tracer: Tracer,
   comments: List<Comment> = [],
   given: List<Given> = [],
-  posts_with_diffs: Set<Size> = Set(),           // replies only
+  posts_with_diffs: Set<Size> = Set(),           // replies only, with diffs of their own
   copied_headers: Map<Text, Set<Size>> = Map(),  // the replies that had each line, loosened
   comment_at: Map<Origin, Size> = Map(),
   sole_comment: Map<Size, Size> = Map(),  // for each post that has just one
@@ -143,7 +143,7 @@ fn Builder.add_approvals(edit self, post: Size, mended: Mended, ancestry: Ancest
 
   lines = mended.lines
   var context = Context {
-    answers_other_diff: @posts_with_diffs.has(ancestry.mails[0]),
+    is_below_other_diff: ancestry.mails.any(above => @posts_with_diffs.has(above)),
     header: mended.header,
     header_end: mended.header_end,
     patch_message: @patch_message,
@@ -156,7 +156,12 @@ fn Builder.add_approvals(edit self, post: Size, mended: Mended, ancestry: Ancest
   found = approvals.find(@thread.posts[post].mail, context)
     .filter(approval => lines[approval.line].depth == 0)
   for approval in found { @given.push(Given { post, approval }) }
-  if threads.has_diff(@thread.posts[post].mail) { @posts_with_diffs.add(post) }
+  mail = @thread.posts[post].mail
+  has_diff = unmarked.has_own_diff(
+    mail,
+    diff => @tracer.mail_has_in_order(ancestry.mails[0], mail.lines, diff),
+  )
+  if has_diff { @posts_with_diffs.add(post) }
   Set.of(found.map(approval => approval.line))
 }
 

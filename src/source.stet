@@ -72,6 +72,40 @@ pub fn Source.locate(self, runs: [List<Line>]) -> List<Piece> {
   @loose.locate(loosened) else panic("only lines that the source has are looked for")
 }
 
+// Takes the offset of a space in `words`. If `texts` begins with the words from there to the end of
+// a line, returns that end and how many texts that took.
+fn Source.match_to_line_end(self, from: Size, texts: [Text]) -> (Size, Size)? {
+  var end = from
+  for at, text in texts {
+    wanted = " {quoting.loosen(text)} "
+    if not @words.bytes[end..].starts_with(wanted) { return none }
+    end += wanted.size - 1
+    line = @extents.partition_point(extent => extent.end < end)
+    if @extents[line].end == end { return (end, at + 1) }
+  }
+
+  none
+}
+
+// Whether the source has the texts at these positions in this order, at any depth. One may be the
+// start of a wrapped line, if the texts after it are the rest.
+pub fn Source.has_in_order(self, texts: [Text], positions: [Size]) -> Bool {
+  var from: Size = 0, matched: Size = 0
+  for at in positions {
+    while matched <= at {
+      from += @words.bytes[from..].find_bytes(" {quoting.loosen(texts[at])} ") else return false
+      if @match_to_line_end(from, texts[at..]) is some((end, count)) {
+        from = end
+        matched = at + count
+      } else {
+        from += 1
+      }
+    }
+  }
+
+  true
+}
+
 // Anything shorter is too likely to be found by chance.
 const min_fragment_bytes = 8
 

@@ -33,7 +33,7 @@ pub fn Thread.ancestors(self, post: Size) -> List<Size> {
   found
 }
 
-pub fn has_diff(mail: Mail) -> Bool { not patch.parse(mail.lines).files.is_empty() }
+fn has_diff(mail: Mail) -> Bool { not patch.parse(mail.lines).files.is_empty() }
 
 // A list may add a footer to its copy, and a copy may be cut short.
 fn has_all_of(mail: Mail, other: Mail) -> Bool {

@@ -63,6 +63,10 @@ pub fn Tracer.mail_has(self, mail: Size, line: Line) -> Bool {
   @has(View { mail, depth: line.depth }, line)
 }
 
+pub fn Tracer.mail_has_in_order(self, mail: Size, texts: [Text], positions: [Size]) -> Bool {
+  @mails[mail].source.has_in_order(texts, positions)
+}
+
 // A view that has less than half of a run is no source: other code has braces and returns too.
 fn Tracer.best_view(self, lines: [Line], run: [Size], ancestry: Ancestry) -> View? {
   var best: View? = none, best_count = (run.size - 1) / 2

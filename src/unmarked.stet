@@ -1,6 +1,7 @@
 // Some mail programs, such as Outlook, copy the earlier mail under its header with no ">" marks.
 import ./headers { Field }
 import ./mail { Mail }
+import ./patch { Place }
 import ./quoting { Line }
 import ./repair
 import ./reply
@@ -21,6 +22,37 @@ fn begins_header(lines: [Line], fields: [Field]) -> Bool {
 
 fn begins_original(lines: [Line]) -> Bool {
   is_banner(lines[0], "original message") or begins_header(lines, [:sent])
+}
+
+fn find_original(lines: [Line]) -> Size? {
+  for at in 0..lines.size {
+    if begins_original(lines[at..]) { return at }
+  }
+
+  none
+}
+
+// Whether a line is the diff's, and not a comment typed in it. A comment damages its hunk, where
+// "-" may then begin a list or a signature, and "+1" is no code.
+fn is_in_diff(text: Str, place: Place) -> Bool {
+  place is :removed(_, _) | :added(_, _)
+    or text.starts_with("@@")
+    or text.starts_with("diff --git ")
+    or (text.starts_with("+") and text.get(1) is not some('0'..='9'))
+}
+
+// Whether a reply has a diff other than its parent's, copied under an Outlook header. A new version
+// shares most of its lines with the old one, so all of a copy's have to be the parent's, in order.
+pub fn has_own_diff(mail: Mail, parent_has_in_order: fn([Size]) -> Bool) -> Bool {
+  places = patch.parse(mail.lines).places
+  start = places.find_where(place => place != :message) else return false
+  above = mail.lines[..start].map(raw => quoting.parse(raw))
+  var diff = List<Size>()
+  for at in start..places.size {
+    if is_in_diff(mail.lines[at], places[at]) { diff.push(at) }
+  }
+
+  find_original(above) is none or not parent_has_in_order(diff)
 }
 
 // Returns where another mail begins in this one, whether it's answered, forwarded or pasted.
@@ -109,8 +141,7 @@ pub fn mark_original(
   subject: Str,
   parent_has: fn(Line) -> Bool,
 ) -> List<Text> {
-  var at = 0, header = List<Text>()
-  while at < lines.size and not begins_original(lines[at..]) { at += 1 }
+  var at = find_original(lines) else lines.size, header = List<Text>()
 
   // The parent's text may begin with a field of its own.
   end = at + header_size(lines[at..], subject)
