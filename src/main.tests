@@ -552,3 +552,42 @@ test "a copied diff casts no doubt, but a header that names the sender does" wit
     expect run_command("", input: input) == CommandResult { stdout: expected }
   })
 }
+
+test "a sender's name may be in parentheses" with scenarios {
+  var input = flush_patch()
+  input += flush_reply("bo at example.org (Bo Chen)", "09:10", "b", ["p"], """
+    > +\tflush_wait(inode);
+
+    Fine.
+
+    Reviewed-by: Bo Chen <bo@example.org>
+    """)
+  expected = """
+    Subject: [PATCH] fs: wait for the flush
+    From: Ann Lee <ann@example.org>, 2027-01-05 09:00 UTC
+
+           Wait for it.
+
+           Signed-off-by: Ann Lee <ann@example.org>
+           ---
+           --- a/f.c
+           +++ b/f.c
+           @@ -10,2 +10,2 @@
+    10     -       flush(inode);
+       10  +       flush_wait(inode);
+           ┏ f.c, new line 10 (added)
+           ┃ Bo Chen <bo at example.org>, 2027-01-05 09:10 UTC
+           ┃ │ Fine.
+           ┃ │
+           ┃ │ Reviewed-by: Bo Chen <bo@example.org>
+           ┗
+    11 11          return 0;
+
+    Approvals:
+      Reviewed-by: Bo Chen <bo@example.org>
+
+    """
+  with_tool(() => {
+    expect run_command("", input: input) == CommandResult { stdout: expected }
+  })
+}
