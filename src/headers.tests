@@ -38,6 +38,7 @@ table Piece   | text: Str {
 table Marked | text: Str {
   short      | "> -----Original Message-----\n> From: Ann\n> Sent: Tuesday"
   mailto     | "> From: A. Lee [mailto:ann@example.org]\n> Sent: Tuesday\n> To: Bo\n>"
+  pipermail  | "> From: ann at example.org (Ann)\n> Date: Tuesday"
   wrapped    | "> From: Ann\n> Sent: Tuesday\n> To: Bo; Di\n> van Dijk; Ed\n> Wu\n> Subject: x"
   lost_mark  | "> From: Ann\n> Sent: Tuesday\n> To: Bo\n<bo@example.org>; Di\n> Subject: x"
   last_cc    | "> From: Ann\n> Date: Tuesday\n> Subject: x\n> To: Bo;\n> Di <di@example.org>"

@@ -110,3 +110,28 @@ test "however mails are joined, each is read by itself or the one that holds it 
   expect mails.map(mail => mail.flaw is none)
     == if mails.size == 2 { [true, true] } else { [false] }
 }
+
+fn sender(field: Str) -> Person { parse_file("From: {field}\n\nHi")[0].author }
+
+test "a sender has the same name and address however From is written" {
+  address = each("bo@example.org", "bo at example.org")
+  (written, name) =
+    each(("Bo Chen", "Bo Chen"), ("\"Chen, Bo\"", "Chen, Bo"), ("=?utf-8?q?Zo=C3=AB?=", "Zoë"))
+  field = each(
+    "{written} <{address}>",
+    "{written} (Acme) <{address}>",
+    "{written} <{address}> (Acme)",
+    "{address} ({written})",
+    "{address}\n ( {written} ) (Acme)",
+    "<{address}> ({written})",
+    "({written}) <{address}>",
+  )
+  expect sender(field) == Person { name, address }
+}
+
+test "a name in parentheses may have more of them, and isn't taken from another name or address" {
+  expect sender("bo at example.org (Chen, Bo (Acme))").name == "Chen, Bo (Acme)"
+  expect sender(`bo@example.org (Bo :-\))`).name == "Bo :-)"
+  expect sender("(Bo)").label() == "Bo" and sender("Bo Chen (Acme)").label() == "Bo Chen"
+  expect sender(each("bo@example.org, cy@example.org (Cy)", "\"b(o)\"@example.org")).name == ""
+}
