@@ -93,6 +93,8 @@ Approvals:
   listed once.
 - A tag that's already a line of the patch's message, ignoring case and spacing, isn't counted when
   a reply has it. The reason given is "the patch already has it", unless another applies.
+- If a From has no other name, the one in parentheses is the sender's. An address is shown as it's
+  written, as in "Bo Chen <bo at example.org>".
 - A tag names its sender if either the name or the address matches.
 - A tag is listed as not counted if it's indented, is below a forwarded or pasted mail's header, was
   copied along with the text beside it, or is at any depth below a reply that has a diff of its own.

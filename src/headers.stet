@@ -92,6 +92,7 @@ pub fn Header.names(self, person: Person) -> Bool {
   value = field.cut(':').1 else ""
   behalf = value.lower_ascii().cut_text("on behalf of ").1
   person.is_named_by(unicode.trim((behalf else value).trim_prefix("*")))
+    or (behalf is none and value.has('(') and mail.parse_sender(value).matches(person))
 }
 
 // Such as "-----Original Message-----" in any language, or a row of underscores.

@@ -127,6 +127,50 @@ fn message_ids(headers: mime.Headers, field: Str) -> List<Text> {
   mime.parse_message_ids(headers.get(field) else [])
 }
 
+// Returns what's in the first parentheses of a From field's first mailbox.
+fn first_comment(field: [u8]) -> List<u8>? {
+  var comment = List<u8>(), depth = 0, is_quoted = false, is_escaped = false
+  for byte in field {
+    if is_escaped {
+      is_escaped = false
+    } else if byte == '\\' {
+      is_escaped = true
+      continue
+    } else if depth == 0 {
+      if byte == '"' { is_quoted = not is_quoted }
+      if byte == ',' and not is_quoted { return none }
+      if byte == '(' and not is_quoted { depth = 1 }
+      continue
+    } else if byte == '(' {
+      depth += 1
+    } else if byte == ')' {
+      depth -= 1
+      if depth == 0 { return comment }
+    }
+
+    if depth > 0 { comment.push(byte) }
+  }
+
+  none
+}
+
+// With no other name, the one in parentheses is taken, as in "bo at example.org (Bo Chen)".
+pub fn parse_sender(field: [u8]) -> Person {
+  var sender = Person {}
+  if mime.parse_mailboxes_lossy(field).first() is some(first) {
+    sender = Person { name: first.name, address: first.address }
+  }
+
+  // A name that comes alone, as in "Bo Chen (Acme)", is read as an address.
+  is_name =
+    sender.address.has(' ') and not (sender.address.has('@') or sender.address.contains(" at "))
+  if sender.name.is_empty() and not is_name and first_comment(field) is some(comment) {
+    sender.name = mime.decode_header_text(comment).trim().trim_chars("\"")
+  }
+
+  sender
+}
+
 // Returns none if a mail with no plain text really has nothing in it.
 fn why_blank(message: mime.Part) -> Flaw? {
   if message.body_parts("text/html").any(part => not part.text_lossy().is_blank()) {
@@ -156,12 +200,9 @@ fn parse_message(bytes: [u8]) -> Mail {
   var mail = Mail {
     id: message_ids(headers, "message-id").first(),
     references: message_ids(headers, "in-reply-to") + message_ids(headers, "references").reversed(),
+    author: parse_sender(headers.get("from") else []),
     sent: zone.parse_email_date(headers.get_text("date") else "")?.moment(),
     subject: headers.get_text("subject") else "",
-  }
-
-  if mime.parse_mailboxes_lossy(headers.get("from") else []).first() is some(sender) {
-    mail.author = Person { name: sender.name, address: sender.address }
   }
 
   body = message.body_parts("text/plain")
