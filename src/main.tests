@@ -591,3 +591,43 @@ test "a sender's name may be in parentheses" with scenarios {
     expect run_command("", input: input) == CommandResult { stdout: expected }
   })
 }
+
+test "another sender's mail with the same id is reported, and a copy with no id isn't printed"
+    with scenarios {
+  var input = flush_patch()
+  input += flush_reply(bo, "09:10", "r", ["p"], "> +\tflush_wait(inode);\n\nNo.")
+  input += flush_reply(cy, "09:20", "r", ["p"], "> +\tflush_wait(inode);\n\nNo. Wait, yes.")
+  input += flush_reply(di, "09:30", none, ["p"], "> +\tflush_wait(inode);\n\nWhy?")
+  input += flush_reply(di, "09:30", none, ["p"], "> +\tflush_wait(inode);\n\nWhy?")
+  expected = """
+    Subject: [PATCH] fs: wait for the flush
+    From: Ann Lee <ann@example.org>, 2027-01-05 09:00 UTC
+
+           Wait for it.
+
+           Signed-off-by: Ann Lee <ann@example.org>
+           ---
+           --- a/f.c
+           +++ b/f.c
+           @@ -10,2 +10,2 @@
+    10     -       flush(inode);
+       10  +       flush_wait(inode);
+           ┏ f.c, new line 10 (added)
+           ┃ Bo Chen <bo@example.org>, 2027-01-05 09:10 UTC
+           ┃ │ No.
+           ┗
+           ┏ f.c, new line 10 (added)
+           ┃ Di Wu <di@example.org>, 2027-01-05 09:30 UTC
+           ┃ │ Why?
+           ┗
+    11 11          return 0;
+
+    Approvals: none
+
+    """
+  stderr = "review-comments: \"Re: [PATCH] fs: wait for the flush\" from {cy}: "
+    + "left out, as a different mail has the same Message-ID\n"
+  with_tool(() => {
+    expect run_command("", input: input) == CommandResult { exit_code: 1, stdout: expected, stderr }
+  })
+}
