@@ -1,3 +1,5 @@
+import ./mail { Person }
+
 const diff: List<Text> = ["--- a/x", "+++ b/x", "@@ -1 +1 @@", "-a", "+b"]
 
 fn patch_mail(id: Str) -> Mail { Mail { id, subject: "[PATCH] x", lines: diff } }
@@ -185,4 +187,60 @@ test "whichever headers are missing, a patch's reviews all have one subject" (
     subjects = thread.posts.map(post => "{post.mail.subject.trim_prefix("Re: ")}")
     expect Set.of(subjects.filter(subject => not subject.is_empty())).size <= 1
   }
+}
+
+// `person` is the same for those who are one person.
+table Sender | name: Str        | address: Str     | person: Int {
+  bo         | "Bo Chen"        | "bo@example.org" | 0
+  bo_listed  | "bo chen via fs" | "fs@example.org" | 0
+  cy         | "Cy"             | "cy@example.org" | 1
+  cy_bare    | ""               | "CY@example.org" | 1
+  di_bare    | ""               | "di@example.org" | 2
+  unknown    | ""               | ""               | 3
+}
+
+fn reply_from(sender: Sender, id: Text?, size: Int) -> Mail {
+  Mail {
+    ..reply("", ["p"]),
+    id,
+    author: Person { name: sender.name, address: sender.address },
+    lines: List<Text>.filled(size, "No."),
+  }
+}
+
+test "of two mails with one id, only one sender's copy goes unreported" {
+  (first, second) = (each(Sender.all), each(Sender.all))
+  mails = [reply_from(first, "a", each(1, 2)), reply_from(second, "a", each(1, 2))]
+  sorted = sort([patch_mail("p"), mails[0], mails[1]])
+  kept = sorted.threads[0].posts[1..].map(post => post.mail)
+  if first.person == second.person {
+    expect kept == [mails[if mails[1].lines.size > mails[0].lines.size { 1 } else { 0 }]]
+    expect sorted.left_out.is_empty()
+  } else {
+    expect kept == [mails[0]] and sorted.left_out == [LeftOut { mail: mails[1], reason: :same_id }]
+  }
+}
+
+test "each mail with no id is kept once, however often it's given" (
+  shapes: List<(Sender, Bool, Bool, Bool)>,
+) {
+  var mails: List<Mail> = [patch_mail("p")], different = Set<(Int, Bool, Bool, Bool)>()
+  for (sender, is_dated, is_renamed, is_long) in shapes {
+    var mail = reply_from(sender, none, if is_long { 2 } else { 1 })
+    if is_dated { mail.sent = Moment.epoch() }
+    if is_renamed { mail.subject = "Re: a leak" }
+    mails.push(mail)
+    different.add((sender.person, is_dated, is_renamed, is_long))
+  }
+
+  sorted = sort(mails + mails)
+  expect sorted.threads[0].posts.size == 1 + different.size and sorted.left_out.is_empty()
+}
+
+test "a mail with no id isn't a copy if it answers another mail, but may have lost its references" {
+  first = reply_from(:bo, none, 1)
+  (p, q) = (patch_mail("p"), Mail { ..patch_mail("q"), subject: "[PATCH] y" })
+  expect outline([p, q, first, Mail { ..first, references: ["q"] }]) == "p ?<p; q ?<q"
+  expect outline([p, first, Mail { ..first, references: [], lines: ["No.", ""] }]) == "p ?<p"
+  expect outline([p, Mail { ..first, references: [] }, first]) == "p ?~p"
 }
