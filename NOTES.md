@@ -85,8 +85,12 @@ Threads:
 - A reply whose parent is missing joins the nearest mail in its References, if the subjects match.
 - Where ids are missing, a reply joins the one patch that has its subject. A lone bare diff takes
   such replies only if they all have one subject.
-- Of two copies of a mail, the longer is used. Patches, comments and approvals are shown oldest
-  first.
+- Of two copies of a mail, the longer is used. Mails with one id are different if neither their
+  senders' names nor their addresses match, compared as for tags. The first in the input is kept,
+  and the other is reported. Two mails with no From have the same sender.
+- Mails with no id are printed once if they have the same sender, date, subject and text, unless
+  they name different parents.
+- Patches, comments and approvals are shown oldest first.
 
 Approvals:
 - They are Reviewed-by, Acked-by, Tested-by and Reviewed-and-tested-by, in replies. A repeated tag is

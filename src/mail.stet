@@ -49,11 +49,17 @@ pub fn Person.is_named_by(self, text: Str) -> Bool {
     or (not name_key(name).is_empty() and name_key(name) == name_key(@name))
 }
 
-// Whether two senders may be one person, by the same measure.
-pub fn Person.matches(self, other: Person) -> Bool {
-  (not @address.is_empty() and @address.equals_no_case_ascii(other.address))
-    or (not name_key(@name).is_empty() and name_key(@name) == name_key(other.name))
+pub type SenderKey = name(Text) | address(Text) | unknown
+
+// Two senders are taken for one person if they share a key, which is the measure for tags too.
+pub fn Person.keys(self) -> List<SenderKey> {
+  var keys = List<SenderKey>()
+  if not name_key(@name).is_empty() { keys.push(:name(name_key(@name))) }
+  if not @address.is_empty() { keys.push(:address(@address.lower_ascii())) }
+  if keys.is_empty() { [:unknown] } else { keys }
 }
+
+pub fn Person.matches(self, other: Person) -> Bool { @keys().any(key => other.keys().has(key)) }
 
 // Lists put their own tags first, as in "[f2fs-dev] Re: [PATCH] …".
 fn skip_tags(subject: Str) -> Str {

@@ -1,5 +1,5 @@
 // Sorts mail into a thread for each patch.
-import ./mail { Mail }
+import ./mail { Mail, SenderKey }
 import ./patch
 
 pub data Post {
@@ -40,14 +40,42 @@ fn has_all_of(mail: Mail, other: Mail) -> Bool {
   mail.lines.join("\n").starts_with(other.lines.join("\n").trim_end())
 }
 
+// What copies of a mail with no id have in common.
+data Content { sender: SenderKey, sent: Moment?, subject: Text, text: Text }
+
+// Whether a mail with no id was given before. `seen` has the parents of those that were, since the
+// same words in answer to another mail are another comment. A copy may have lost its references.
+fn is_repeat(mail: Mail, edit seen: Map<Content, Set<Text?>>) -> Bool {
+  text = mail.lines.join("\n")
+  contents = mail.author.keys().map(sender => Content {
+    sender,
+    sent: mail.sent,
+    subject: mail.subject,
+    text: text.trim_end(),
+  })
+
+  parent: Text? = mail.references.first()
+  is_seen = contents.any(content => {
+    seen.get(content) is some(parents)
+      and (parent is none or parents.has(none) or parents.has(parent))
+  })
+
+  if not is_seen {
+    for content in take contents { seen.get_or_insert(content, Set()).add(parent) }
+  }
+
+  is_seen
+}
+
 // Keeps the fullest copy of each mail.
 fn without_copies(take mails: List<Mail>, edit left_out: List<LeftOut>) -> List<Mail> {
-  var kept = List<Mail>(), by_id = Map<Text, Size>()
+  var kept = List<Mail>(), by_id = Map<Text, Size>(), seen = Map<Content, Set<Text?>>()
   for mail in take mails {
     if mail.id is some(id) {
       if by_id.get(id) is some(first) {
-        if has_all_of(kept[first], mail) { continue }
-        if has_all_of(mail, kept[first]) {
+        is_same_sender = mail.author.matches(kept[first].author)
+        if is_same_sender and has_all_of(kept[first], mail) { continue }
+        if is_same_sender and has_all_of(mail, kept[first]) {
           kept[first] = mail
         } else {
           left_out.push(LeftOut { mail, reason: :same_id })
@@ -57,6 +85,8 @@ fn without_copies(take mails: List<Mail>, edit left_out: List<LeftOut>) -> List<
       }
 
       by_id[id] = kept.size
+    } else if is_repeat(mail, edit seen) {
+      continue
     }
 
     kept.push(mail)
