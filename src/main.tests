@@ -631,3 +631,25 @@ test "another sender's mail with the same id is reported, and a copy with no id 
     expect run_command("", input: input) == CommandResult { exit_code: 1, stdout: expected, stderr }
   })
 }
+
+test "a bare diff keeps a first line that looks like a header" with scenarios {
+  input = "xfs: fix the flush\n\n--- a/f.c\n+++ b/f.c\n@@ -1 +1 @@\n-a\n+b\n"
+  expected = """
+    Subject:
+    From: an unknown sender
+
+         xfs: fix the flush
+
+         --- a/f.c
+         +++ b/f.c
+         @@ -1 +1 @@
+    1    -a
+      1  +b
+
+    Approvals: none
+
+    """
+  with_tool(() => {
+    expect run_command("", input: input) == CommandResult { stdout: expected }
+  })
+}
