@@ -135,3 +135,27 @@ test "a name in parentheses may have more of them, and isn't taken from another 
   expect sender("(Bo)").label() == "Bo" and sender("Bo Chen (Acme)").label() == "Bo Chen"
   expect sender(each("bo@example.org, cy@example.org (Cy)", "\"b(o)\"@example.org")).name == ""
 }
+
+table Opener | text: Str {
+  subsystem  | "xfs: fix the flush"
+  index      | "Index: x"
+  other      | "In-Reply-To: <1>"
+  encoding   | "Content-Transfer-Encoding: base64"
+  sentence   | "From now on it waits"
+  indented   | "  Subject: x"
+  marker     | "--- a/x"
+}
+
+test "a first paragraph is text, in full, unless it has a field that mail has" (
+  first: Opener,
+  more: List<Opener>,
+) {
+  paragraph = ([first] + more).map(opener => opener.text).join("\n")
+  [bare] = parse_file("{paragraph}\n\nHello") else panic("one mail")
+  expect bare == Mail { lines: "{paragraph}\n\nHello".lines().map(line => "{line}") }
+}
+
+test "any one of five fields makes a first paragraph a header" {
+  field = each("From: a@b", "subject:", "Date: x", "Message-Id: <1>", "Content-Type: text/plain")
+  expect parse_file("xfs: fix\n{field}\n\nHello")[0].lines == ["Hello"]
+}
