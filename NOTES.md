@@ -78,6 +78,7 @@ Replies:
   `cat *.eml`. The two aren't separated.
 
 Threads:
+- A first paragraph with no From, Subject, Date, Message-ID or Content-Type field is text.
 - A patch is a mail with a diff and no "Re:". A reply's diff is part of a comment, unless there's no
   patch above it. Common translations of "Re:" and "Fwd:" count too, but not after "[PATCH]".
 - A mail whose subject has a tag such as PATCH, RFC or 2/3, and no "Re:", answers only a mail with

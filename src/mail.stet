@@ -200,7 +200,16 @@ fn runs_on(bytes: [u8], message: mime.Part) -> Bool {
   })
 }
 
+const mail_fields: List<Text> = ["from", "subject", "date", "message-id", "content-type"]
+
+// A bare diff's first line may look like a field, as "xfs: fix the flush" does.
+fn has_false_header(bytes: [u8]) -> Bool {
+  headers = mime.Headers.parse(bytes)
+  not headers.raw.trim().is_empty() and mail_fields.all(name => headers.get(name) is none)
+}
+
 fn parse_message(bytes: [u8]) -> Mail {
+  if has_false_header(bytes) { return parse_message(concat(["\n", bytes])) }
   (message, problems) = mime.parse(bytes, mime.Limits {})
   headers = message.headers
   var mail = Mail {

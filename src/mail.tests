@@ -81,8 +81,9 @@ test "words that aren't read are reported, even if the mail has a plain part" {
   expect plain_and_html("alternative", "").flaw == :html_only
   expect plain_and_html("alternative", "It leaks.").flaw is none
   expect parse_file("Content-Type: application/pkcs7-mime\n\nIt leaks.")[0].flaw == :no_text
-  expect parse_file("Content-Transfer-Encoding: base64\n\nSGku\nIt leaks!")[0].flaw == :incomplete
-  expect parse_file("Content-Transfer-Encoding: base64\n\nSGku\n")[0].flaw is none
+  base64 = "Subject: x\nContent-Transfer-Encoding: base64\n\n"
+  expect parse_file("{base64}SGku\nIt leaks!")[0].flaw == :incomplete
+  expect parse_file("{base64}SGku\n")[0].flaw is none
   expect parse_file("Subject: ping\n\n")[0].flaw is none
 }
 
