@@ -1,14 +1,12 @@
 // Turns a thread into discussions of its patch.
 import ./approvals { Approval, Context }
 import ./framing { Framing }
-import ./headers
+import ./mending { Mended, Mender }
 import ./patch { Patch }
-import ./quoting { Line }
-import ./repair
 import ./reply { Passage, Reply }
 import ./threads { Thread }
 import ./tracing { Ancestry, Origin, Tracer }
-import ./unmarked { Span }
+import ./unmarked
 import ./verdict { Site, Verdict }
 
 pub data Comment {
@@ -34,18 +32,11 @@ pub data Review {
   doubted: List<Given>,
 }
 
-// If the mail that a post answers is missing, its author isn't known.
-fn answered_header(thread: Thread, post: Size) -> Span? {
-  if thread.posts[post].lacks_parent() { return none }
-  answered = thread.posts[try thread.posts[post].parent].mail
-  unmarked.find_answered_header(thread.posts[post].mail, answered)
-}
-
 // Post 0 is the patch, whose own tags never count.
 pub spec fn is_fresh_in(thread: Thread, given: Given) -> Bool {
   0 < given.post < thread.posts.size
     and (approvals.is_fresh(thread.posts[given.post].mail, given.approval, 0)
-      or (answered_header(thread, given.post) is some(header)
+      or (mending.answered_header(thread, given.post) is some(header)
         and approvals.is_fresh(thread.posts[given.post].mail, given.approval, header.end)))
 }
 
@@ -54,12 +45,6 @@ spec fn key_of(thread: Thread, given: Given) -> Text {
 }
 
 const quote_lines = 3
-const blank_line = Line { depth: 0, text: "" }
-
-// A reply's lines, as they'd be if its mail program had just marked the quoted ones. Those in
-// `header` were the answered mail's header, and are blank. `header_end` is 0 unless that header
-// had no marks, and was above a quotation that has them.
-data Mended { lines: List<Line>, header: Set<Size>, header_end: Size }
 
 type Builder {
   thread: read Thread,
@@ -68,8 +53,8 @@ type Builder {
   tracer: Tracer,
   comments: List<Comment> = [],
   given: List<Given> = [],
-  posts_with_diffs: Set<Size> = Set(),           // replies only, with diffs of their own
-  copied_headers: Map<Text, Set<Size>> = Map(),  // the replies that had each line, loosened
+  posts_with_diffs: Set<Size> = Set(),  // replies only, with diffs of their own
+  blanked: mending.Blanked = mending.Blanked {},
   comment_at: Map<Origin, Size> = Map(),
   sole_comment: Map<Size, Size> = Map(),  // for each post that has just one
 }
@@ -139,7 +124,8 @@ fn Builder.quote_end(self, post: Size, quoted: [Size], parsed: Reply) -> List<Si
 // Returns the lines that have approvals on them.
 fn Builder.add_approvals(edit self, post: Size, mended: Mended, ancestry: Ancestry) -> Set<Size> {
   require post > 0
-  proved require mended.header_end == 0 or mended.header_end == answered_header(@thread, post)?.end
+  proved require mended.header_end == 0
+    or mended.header_end == mending.answered_header(@thread, post)?.end
 
   lines = mended.lines
   var context = Context {
@@ -153,10 +139,10 @@ fn Builder.add_approvals(edit self, post: Size, mended: Mended, ancestry: Ancest
     if line.depth == 0 and @tracer.knows(line, ancestry) { context.repeats.add(at) }
   }
 
-  found = approvals.find(@thread.posts[post].mail, context)
-    .filter(approval => lines[approval.line].depth == 0)
-  for approval in found { @given.push(Given { post, approval }) }
   mail = @thread.posts[post].mail
+  found = approvals.find(mail, context).filter(approval => lines[approval.line].depth == 0)
+  for approval in found { @given.push(Given { post, approval }) }
+
   has_diff = unmarked.has_own_diff(
     mail,
     diff => @tracer.mail_has_in_order(ancestry.mails[0], mail.lines, diff),
@@ -165,119 +151,14 @@ fn Builder.add_approvals(edit self, post: Size, mended: Mended, ancestry: Ancest
   Set.of(found.map(approval => approval.line))
 }
 
-fn Builder.is_in_earlier_header(self, line: Line, ancestry: Ancestry) -> Bool {
-  @copied_headers.get(quoting.loosen(line.text)) is some(posts)
-    and ancestry.mails.any(post => posts.has(post))
-}
-
-// Returns the lines that repeat an earlier reply's header. A patch may have a header's From or Cc
-// line too, and a wrapped one may have no marks, so those need a surer line beside them.
-fn Builder.find_earlier_headers(self, lines: [Line], ancestry: Ancestry) -> List<Size> {
-  if @copied_headers.is_empty() { return [] }
-  in_header = lines.map(line => @is_in_earlier_header(line, ancestry))
-  is_sure = List.filled_by(lines.size, at => {
-    in_header[at] and lines[at].depth > 0 and not @tracer.knows(lines[at], ancestry)
-  })
-
-  List.filled_by(lines.size, at => Size(at)).filter(at => {
-    is_beside = is_sure.get(at - 1) == true or (lines[at].depth > 0 and is_sure.get(at + 1) == true)
-    is_sure[at] or (in_header[at] and is_beside)
-  })
-}
-
-// What's blank in an earlier mail is blank in a quotation of it. A copy with no added marks becomes
-// part of `header`, or the marks that it came with would pass for this reply's.
-fn Builder.blank_earlier_headers(
-  self,
-  edit lines: List<Line>,
-  edit header: Set<Size>,
-  ancestry: Ancestry,
-) {
-  found = @find_earlier_headers(lines, ancestry)
-  if found.is_empty() { return }
-  in_parent = Set.of(@thread.posts[ancestry.mails[0]].mail.lines.map(raw => quoting.parse(raw)))
-  for at in found {
-    line = replace(edit lines[at], blank_line)
-    is_quoted = line.depth > 0
-      and (not in_parent.has(line) or in_parent.has(Line { ..line, depth: line.depth - 1 }))
-    if is_quoted {
-      lines[at].depth = line.depth
-    } else {
-      header.add(at)
-      if lines.get(at + 1) is some(below) and below.depth > 0 and below.is_blank() {
-        lines[at + 1] = blank_line
-        header.add(at + 1)
-      }
-    }
-  }
-}
-
-// Whether the first text from line `start` on is a marked quotation of the reply's parent. A line
-// that the parent has with the same marks may begin a copy that has none of its own.
-fn Builder.opens_with_quotation(
-  self,
-  post: Size,
-  lines: [Line],
-  start: Size,
-  ancestry: Ancestry,
-) -> Bool {
-  offset = lines[start..].find_where(line => not line.is_blank() and not reply.is_cut_mark(line))
-    else return false
-  (first, parent) = (start + offset, ancestry.mails[0])
-  may_be_copied = @tracer.mail_has(parent, lines[first])
-    or @thread.posts[parent].mail.lines.has(@thread.posts[post].mail.lines[first])
-  if lines[first].depth == 0 or may_be_copied { return false }
-  only_parent = Ancestry { mails: [parent] }
-  @tracer.knows(lines[first], only_parent)
-    or repair.rejoin(lines, first, line => @tracer.knows(line, only_parent)) is not none
-    or @tracer.knows_part(lines[first], only_parent)
-}
-
-fn Builder.mend(edit self, post: Size, ancestry: Ancestry) -> Mended {
-  claim result.header_end == 0 or result.header_end == answered_header(@thread, post)?.end
-
-  parent = ancestry.mails[0]
-  answered = @thread.posts[parent].mail
-  var lines = @thread.posts[post].mail.lines.map(raw => quoting.parse(raw)), blanked = List<Text>()
-  var header = headers.find_marked(
-    lines,
-    answered,
-    line => @tracer.knows(line, ancestry),
-    line => @is_in_earlier_header(line, ancestry),
-  )
-  for at in header { blanked.push(replace(edit lines[at], blank_line).text) }
-  @blank_earlier_headers(edit lines, edit header, ancestry)
-
-  var span = answered_header(@thread, post) else Span {}
-  if span.end > 0 and not @opens_with_quotation(post, lines, span.end, ancestry) { span = Span {} }
-  blanked.append(
-    unmarked.mark_original(edit lines, answered.subject, line => @tracer.mail_has(parent, line))
-  )
-  for at in span.start..span.end {
-    header.add(at)
-    blanked.push(replace(edit lines[at], blank_line).text)
-  }
-
-  repair.unwrap(
-    edit lines,
-    line => @tracer.knows(line, ancestry),
-    line => @tracer.knows_long(line, ancestry),
-  )
-
-  for text in blanked.filter(text => not text.is_empty()) {
-    @copied_headers.get_or_insert(quoting.loosen(text), Set()).add(post)
-  }
-
-  Mended { lines, header, header_end: span.end }
-}
-
 fn Builder.add_reply(edit self, post: Size) {
   require post > 0
 
   ancestry = Ancestry { mails: @thread.ancestors(post), has_gap: @thread.posts[post].has_gap }
   mail = @thread.posts[post].mail
   parent = @thread.posts[ancestry.mails[0]].mail
-  mended = @mend(post, ancestry)
+  mended = Mender { thread: @thread, tracer: @tracer, earlier: @blanked, post, ancestry }.mend()
+  @blanked.add(post, mended)
   lines = mended.lines
   frame = Framing { ..framing.find(lines, mail.author, parent.author), header: mended.header }
   parsed = reply.parse(lines, frame)

@@ -1,0 +1,134 @@
+// Undoes what a reply's mail program did: it blanks copied headers, adds missing quotation marks
+// and rejoins wrapped lines. Every line keeps its position in the mail.
+import ./headers
+import ./quoting { Line }
+import ./repair
+import ./reply
+import ./threads { Thread }
+import ./tracing { Ancestry, Tracer }
+import ./unmarked { Span }
+
+pub data Mended {
+  lines: List<Line>,
+  header: Set<Size>,    // the lines of the answered mail's header, which count for nothing
+  header_end: Size,     // 0 unless that header has no marks, and is above a marked quotation
+  blanked: List<Text>,  // what the lines of this reply's headers said
+}
+
+// For each line of the headers so far, loosened, the replies that had it.
+pub data Blanked { posts: Map<Text, Set<Size>> = Map() }
+
+pub fn Blanked.add(edit self, post: Size, mended: Mended) {
+  for text in mended.blanked {
+    if not text.is_empty() { @posts.get_or_insert(quoting.loosen(text), Set()).add(post) }
+  }
+}
+
+// A reply, and what's known of the mails before it.
+pub data Mender {
+  thread: read Thread,
+  tracer: read Tracer,
+  earlier: read Blanked,
+  post: Size,
+  ancestry: read Ancestry,
+}
+
+const blank_line = Line { depth: 0, text: "" }
+
+// If the mail that a post answers is missing, its author isn't known.
+pub fn answered_header(thread: Thread, post: Size) -> Span? {
+  if thread.posts[post].lacks_parent() { return none }
+  answered = thread.posts[try thread.posts[post].parent].mail
+  unmarked.find_answered_header(thread.posts[post].mail, answered)
+}
+
+fn Mender.is_in_earlier_header(self, line: Line) -> Bool {
+  @earlier.posts.get(quoting.loosen(line.text)) is some(posts)
+    and @ancestry.mails.any(post => posts.has(post))
+}
+
+// Returns the lines that repeat an earlier reply's header. A patch may have a header's From or Cc
+// line too, and a wrapped one may have no marks, so those need a surer line beside them.
+fn Mender.find_earlier_headers(self, lines: [Line]) -> List<Size> {
+  if @earlier.posts.is_empty() { return [] }
+  in_header = lines.map(line => @is_in_earlier_header(line))
+  is_sure = List.filled_by(lines.size, at => {
+    in_header[at] and lines[at].depth > 0 and not @tracer.knows(lines[at], @ancestry)
+  })
+
+  List.filled_by(lines.size, at => Size(at)).filter(at => {
+    is_beside = is_sure.get(at - 1) == true or (lines[at].depth > 0 and is_sure.get(at + 1) == true)
+    is_sure[at] or (in_header[at] and is_beside)
+  })
+}
+
+// What's blank in an earlier mail is blank in a quotation of it. A copy with no added marks becomes
+// part of `header`, or the marks that it came with would pass for this reply's.
+fn Mender.blank_earlier_headers(self, edit lines: List<Line>, edit header: Set<Size>) {
+  found = @find_earlier_headers(lines)
+  if found.is_empty() { return }
+  in_parent = Set.of(@thread.posts[@ancestry.mails[0]].mail.lines.map(raw => quoting.parse(raw)))
+  for at in found {
+    line = replace(edit lines[at], blank_line)
+    is_quoted = line.depth > 0
+      and (not in_parent.has(line) or in_parent.has(Line { ..line, depth: line.depth - 1 }))
+    if is_quoted {
+      lines[at].depth = line.depth
+    } else {
+      header.add(at)
+      if lines.get(at + 1) is some(below) and below.depth > 0 and below.is_blank() {
+        lines[at + 1] = blank_line
+        header.add(at + 1)
+      }
+    }
+  }
+}
+
+// Whether the first text from line `start` on is a marked quotation of the reply's parent. A line
+// that the parent has with the same marks may begin a copy that has none of its own.
+fn Mender.opens_with_quotation(self, lines: [Line], start: Size) -> Bool {
+  offset = lines[start..].find_where(line => not line.is_blank() and not reply.is_cut_mark(line))
+    else return false
+  (first, parent) = (start + offset, @ancestry.mails[0])
+  may_be_copied = @tracer.mail_has(parent, lines[first])
+    or @thread.posts[parent].mail.lines.has(@thread.posts[@post].mail.lines[first])
+  if lines[first].depth == 0 or may_be_copied { return false }
+  only_parent = Ancestry { mails: [parent] }
+  @tracer.knows(lines[first], only_parent)
+    or repair.rejoin(lines, first, line => @tracer.knows(line, only_parent)) is not none
+    or @tracer.knows_part(lines[first], only_parent)
+}
+
+pub fn Mender.mend(self) -> Mended {
+  claim result.header_end == 0 or result.header_end == answered_header(@thread, @post)?.end
+
+  parent = @ancestry.mails[0]
+  answered = @thread.posts[parent].mail
+  var lines = @thread.posts[@post].mail.lines.map(raw => quoting.parse(raw)), blanked = List<Text>()
+  var header = headers.find_marked(
+    lines,
+    answered,
+    line => @tracer.knows(line, @ancestry),
+    line => @is_in_earlier_header(line),
+  )
+  for at in header { blanked.push(replace(edit lines[at], blank_line).text) }
+  @blank_earlier_headers(edit lines, edit header)
+
+  var span = answered_header(@thread, @post) else Span {}
+  if span.end > 0 and not @opens_with_quotation(lines, span.end) { span = Span {} }
+  blanked.append(
+    unmarked.mark_original(edit lines, answered.subject, line => @tracer.mail_has(parent, line))
+  )
+  for at in span.start..span.end {
+    header.add(at)
+    blanked.push(replace(edit lines[at], blank_line).text)
+  }
+
+  repair.unwrap(
+    edit lines,
+    line => @tracer.knows(line, @ancestry),
+    line => @tracer.knows_long(line, @ancestry),
+  )
+
+  Mended { lines, header, header_end: span.end, blanked }
+}
