@@ -32,8 +32,10 @@ fn is_people(text: Str) -> Bool {
 // Whether a line is plainly the rest of the field above it. It may have lost its marks.
 fn is_wrapped(field: Field, above: Line, line: Line, subject: Str) -> Bool {
   if field == :subject {
-    joint = quoting.loosen("{above.text.words().last() else ""} {line.text}")
-    return " {quoting.loosen(subject)} ".contains(" {joint} ")
+    last_word = above.text.words().last() else ""
+    (whole, rest) = (" {quoting.loosen(subject)} ", " {quoting.loosen(line.text)} ")
+    return whole.contains(" {last_word}{rest}")
+      or (whole.starts_with(rest) and not whole.ends_with(" {last_word} "))
   }
 
   is_unfinished = above.text.bytes.last() is some(';' | ',')

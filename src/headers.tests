@@ -44,6 +44,7 @@ table Marked | text: Str {
   last_cc    | "> From: Ann\n> Date: Tuesday\n> Subject: x\n> To: Bo;\n> Di <di@example.org>"
   as_patch   | "> From: Ann <ann@example.org>\n> Sent: Tuesday\n> Cc: Cy <cy@example.org>\n> Subject: x"
   long       | "> From: Ann\n> Sent: Tuesday\n> Subject: [PATCH] fs: free\n> the page\n> Importance: High"
+  prefixed   | "> From: Ann\n> Sent: Tuesday\n> Subject: [EXT]\n> [PATCH] fs: free the page"
   by_list    | "> ____________\n> *From:* fs@example.org On Behalf Of\n> Ann\n> *Sent:* Tuesday"
   german     | "> -----Ursprüngliche Nachricht-----\n> Von: Ann\n> Gesendet: Dienstag\n> Betreff: x"
 }
