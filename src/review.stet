@@ -227,6 +227,10 @@ fn discussions(thread: Thread, comments: [Comment]) -> List<Discussion> {
   })
 }
 
+spec fn lists(all: [Given], given: Given) -> Bool {
+  any listed in all { listed.approval.key() == given.approval.key() }
+}
+
 // Returns those that count and those that don't, oldest first, each listed once.
 fn tally(thread: Thread, take all: List<Given>) -> (List<Given>, List<Given>) {
   claim every given in result.0 { given.approval.doubt is none and (old all).has(given) }
@@ -239,14 +243,38 @@ fn tally(thread: Thread, take all: List<Given>) -> (List<Given>, List<Given>) {
     }
   }
 
+  // A tag that's in doubt is listed with a reason, unless the same tag counts.
+  claim every given in result.1 { given.approval.doubt is not none }
+  claim every given in old all { lists(result.0, given) or lists(result.1, given) }
+
   all.sort_by(given => threads.sending_order(thread.posts[given.post].mail))
   var seen = Set<(approvals.Kind, Text)>()
   counted = first_of_each(all.filter(given => given.approval.doubt is none), edit seen)
-  (counted, first_of_each(all, edit seen))
+  spec counted_keys = seen
+  prove every given in all {
+    if counted_keys.has(given.approval.key()) {
+      any listed in counted { listed.approval.key() == given.approval.key() }
+    }
+  }
+
+  doubted = first_of_each(all, edit seen)
+  prove every given in all {
+    counted_keys.has(given.approval.key())
+      or any listed in doubted { listed.approval.key() == given.approval.key() }
+  }
+
+  prove every given in all { lists(counted, given) or lists(doubted, given) }
+  prove every given in old all { all.has(given) }
+  (counted, doubted)
 }
 
 fn first_of_each(all: [Given], edit seen: Set<(approvals.Kind, Text)>) -> List<Given> {
-  claim every given in result { all.has(given) }
+  claim every given in result { all.has(given) and not (old seen).has(given.approval.key()) }
+  claim every given in all { seen.has(given.approval.key()) }
+  claim every key in seen {
+    (old seen).has(key) or any first in result { first.approval.key() == key }
+  }
+
   claim every given in all {
     (old seen).has(given.approval.key())
       or any first in result { first.approval.key() == given.approval.key() }
@@ -257,6 +285,9 @@ fn first_of_each(all: [Given], edit seen: Set<(approvals.Kind, Text)>) -> List<G
     invariant every key in seen {
       (old seen).has(key) or any first in firsts { first.approval.key() == key }
     }
+
+    invariant every key in old seen { seen.has(key) }
+    invariant every first in firsts { all.has(first) and not (old seen).has(first.approval.key()) }
 
     if not seen.has(given.approval.key()) { firsts.push(given) }
     seen.add(given.approval.key())
