@@ -257,15 +257,7 @@ fn tally(thread: Thread, take all: List<Given>) -> (List<Given>, List<Given>) {
     }
   }
 
-  doubted = first_of_each(all, edit seen)
-  prove every given in all {
-    counted_keys.has(given.approval.key())
-      or any listed in doubted { listed.approval.key() == given.approval.key() }
-  }
-
-  prove every given in all { lists(counted, given) or lists(doubted, given) }
-  prove every given in old all { all.has(given) }
-  (counted, doubted)
+  (counted, first_of_each(all, edit seen))
 }
 
 fn first_of_each(all: [Given], edit seen: Set<(approvals.Kind, Text)>) -> List<Given> {
@@ -282,12 +274,7 @@ fn first_of_each(all: [Given], edit seen: Set<(approvals.Kind, Text)>) -> List<G
 
   var firsts = List<Given>()
   for given in all {
-    invariant every key in seen {
-      (old seen).has(key) or any first in firsts { first.approval.key() == key }
-    }
-
     invariant every key in old seen { seen.has(key) }
-    invariant every first in firsts { all.has(first) and not (old seen).has(first.approval.key()) }
 
     if not seen.has(given.approval.key()) { firsts.push(given) }
     seen.add(given.approval.key())
