@@ -1,30 +1,11 @@
 # Notes
 
 ## Open questions about the spec
-- **What makes a location "possible"?** Lines that are quoted next to each other are taken to be
-  next to each other in the patch, if the patch has them so. Otherwise a comment under the closing
-  brace of a whole quoted function would be uncertain among all the later braces. The price: if a
-  reviewer silently cuts between two lines, and the patch happens to have that pair together
-  somewhere else that fits the order, the comment goes there.
-- **Does an approval of a cover letter approve its series?** It may be for only some of the patches,
-  so it's shown with the cover letter alone.
-- **Whose approval may a mail give?** Only its sender's. A tag for anyone else may have been copied,
-  so it's listed as not counted.
-- **Which lines are a reviewer's own words?** Mail doesn't say, so a doubtful line is printed, and
-  some signatures and attributions show as comments. Four kinds of own line can still go unprinted,
-  and the alternative for each is to print more that isn't a comment:
-  - one inside a signature that looks like the rest of it, such as "NAK" below the name
-  - one that the parent has too, in an Outlook copy with no marks. The rest of its comment is then
-    put on that line.
-  - one that completes a quoted line into a known one
-  - one that begins with ">", if the reply's parent is missing
-- **Does a comment go on past a line that begins with ">"?** That line may be a quotation of other
-  code, so the words below it are shown with it as NOT FOUND, apart from those above.
-- **Which styles of quoting are read?** Only ">", and Outlook's. A reply that uses "|" or "Ann>" is
-  one comment on the whole patch. And "> x" is taken for "x" before " x", so with a mail program
-  that adds no space, an unchanged line that the commit message has too is placed in the message.
-- **Is a hunk damaged if "-Eric" comes straight after it?** It's reported as damaged, since that
-  could be one removed line too many. Git would apply it, and the alternative is to number it.
+- **Are two mails with no id one mail if they answer different mails?** Both are kept, even with the
+  same sender, date, subject and text, since dropping one would break rule 6.
+- **Does a tag below the answered mail's header count where mail can't show that it should?** Rule 4
+  comes first, so it's listed as not counted if the answered mail is missing, if the subject begins
+  with "Fwd:", or if that mail has the first quoted line with the same marks, as a copy would.
 
 ## Rules that must always hold
 1. A comment on a removed line has the old file's name and line number, and one on an added line
@@ -32,7 +13,8 @@
 2. A comment that could be on several lines is shown as uncertain, with all of them. It's never
    pinned to one by a guess.
 3. A repeated line is settled whenever the order of the quotations leaves it only one place.
-4. A quoted approval never counts as a fresh one.
+4. A quoted or copied approval never counts as a fresh one, and a tag that's in doubt is listed with
+   its reason.
 5. An answer is shown beneath the comment that it answers, under its own author's name.
 6. No comment is lost: each is printed once and in full, even if its quotation can't be found, and a
    mail that is left out is reported.
@@ -44,6 +26,10 @@ Placing comments:
 - A comment is on the last quoted line above it that isn't blank, even if a "[...]" comes between.
 - A comment on an unchanged line gets both numbers. One on the commit message or a header stays
   beneath that. One above all quotations, or below the diff's end, is on the patch as a whole.
+- Lines that are quoted next to each other are taken to be next to each other in the patch, if the
+  patch has them so somewhere that fits the order.
+- "> x" is taken for "x" before " x". So with a mail program that adds no space, an unchanged line
+  that the commit message has too is placed in the message.
 - An uncertain discussion is printed under its first possible line, and the others point to it.
 - If a reply's quotations can't be in the patch's order, order counts only among lines that it
   quotes together. So rule 3 doesn't settle repeats between that reply's comments.
@@ -61,6 +47,8 @@ Replies:
 - A reply with no quotation answers its parent's comment, if each of the two has only one.
 - Answers are indented to 8 levels at most. Each says whom it answers.
 - An answer below a quoted signature answers the comment just above that signature.
+- A line that may or may not be its author's own is printed, so some signatures and attributions
+  show as comments. README.md lists the own lines that can still go unprinted.
 - Lone cut marks, such as "[...]", "snip" or "<cut>", aren't comments.
 - "On …, Ann wrote:" isn't printed if a quotation comes below it, it has a time of day or the
   answered author's name, and it has nothing but a date and names.
@@ -69,7 +57,8 @@ Replies:
 - Quoted lines that are next to a comment and aren't from the thread are printed in full, as they may
   be a pasted log. If the reply's parent is missing, just the 3 lines above a comment are.
 - A header with ">" marks isn't printed if its From names the answered mail's author, unless it's
-  below "Forwarded message" or is that mail's own text. It may have Date for Sent, and be wrapped.
+  below "Forwarded message" or an earlier mail has it as text. It may have Date for Sent, and be
+  wrapped.
 - Under an Outlook header, unmarked lines that the parent has are quotations, unless a marked
   quotation comes before them.
 - HTML isn't read, nor are a reply's attachments. A patch's attached .patch or .diff file is. A
@@ -94,20 +83,22 @@ Threads:
 - Patches, comments and approvals are shown oldest first.
 
 Approvals:
-- They are Reviewed-by, Acked-by, Tested-by and Reviewed-and-tested-by, in replies. A repeated tag is
-  listed once.
+- They are Reviewed-by, Acked-by, Tested-by and Reviewed-and-tested-by, in replies. A repeated tag
+  is listed once, and only as an approval if it counts anywhere.
 - A tag that's already a line of the patch's message, ignoring case and spacing, isn't counted when
   a reply has it. The reason given is "the patch already has it", unless another applies.
 - If a From has no other name, the one in parentheses is the sender's. An address is shown as it's
   written, as in "Bo Chen <bo at example.org>".
-- A tag names its sender if either the name or the address matches.
+- A mail can give only its sender's approval, and a tag for anyone else is listed as not counted. A
+  tag names its sender if either the name or the address matches.
+- An approval of a cover letter is shown with the cover letter alone, and not with its series.
 - A tag is listed as not counted if it's indented, is below a forwarded or pasted mail's header, was
   copied along with the text beside it, or is at any depth below a reply that has a diff of its own.
   So is one in a paragraph with a Signed-off-by, unless that's the sender's own and no diff follows.
 - The answered mail's diff, copied under an Outlook header, isn't a reply's own, even if it's cut,
   wrapped or commented on. It is once it has an added line or a hunk that the answered mail lacks.
 - A tag below a header with no marks, Outlook's or just From and Date, does count if all these hold.
-  If the first two do, the header isn't printed.
+  If the first two do, neither kind of header is printed.
   - Its From names the answered mail's author, who isn't the sender, and the mail isn't forwarded.
   - The first text below it, apart from cut marks, is a ">" quotation of that mail.
   - No second header without marks comes before the tag, and there's no other doubt.

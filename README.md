@@ -42,6 +42,22 @@ found, come after the patch. Senders aren't authenticated: an approval is as goo
 | 3 | The output couldn't be written. |
 | 141 | The output's reader went away, as with `head`. |
 
+## Limits
+- If a reviewer cuts between two lines without marking it, and the patch has those two together
+  somewhere else that fits the order, the comment goes there.
+- Four kinds of a reviewer's own lines can go unprinted:
+  - one inside a signature that looks like the rest of it, such as "NAK" below the name
+  - one that the answered mail has too, in an Outlook copy with no ">" marks. The rest of its
+    comment is then put on that line.
+  - one that completes a quoted line into a line of the thread
+  - one that begins with ">", if the answered mail is missing
+- A line that begins with ">" within a comment splits it. The words below that line are shown with
+  it as NOT FOUND.
+- Only ">" and Outlook's way of quoting are read. A reply that quotes with "|" or "Ann>" is one
+  comment on the whole patch.
+- "-Eric" straight after a hunk could be one removed line too many, so the hunk is reported as
+  damaged and gets no numbers.
+
 ## What's proved
 **Files and lines**
 - In a whole patch, a removed line's number is counted from the old start in its own hunk's header,
@@ -54,9 +70,9 @@ found, come after the patch. Senders aren't authenticated: an approval is as goo
 
 **Comments**
 - When a reply is divided up, each line of its author's words goes into a comment, which is tied to
-  the last quoted line above it. Telling those words from quotations, cut marks, signatures and
-  "Ann wrote:" is only tested, and so is their way from there to the report. Keeping an author's
-  own lines that begin with ">" is only tested.
+  the last quoted line above it. Telling those words from quotations, cut marks, signatures,
+  headers and "Ann wrote:" is only tested, and so is their way from there to the report. Keeping an
+  author's own lines that begin with ">" is only tested.
 - Given the places where each quotation matches, settling by order keeps exactly those that fit the
   order. Finding the matches, bringing in parts of lines, placing quotations that fit no order, and
   tracing them through replies, is only tested.
@@ -67,12 +83,16 @@ found, come after the patch. Senders aren't authenticated: an approval is as goo
 - Each approval that counts for a thread is a whole line of one of its replies, with the tag and the
   name that are listed. So it's never read from the patch's own mail, or from behind a ">", an
   "Ann>" or an indent. Which replies belong to which patch is only tested.
-- It also names that reply's sender, is above any other mail that's copied into the reply, and isn't
-  among a commit message's trailers. Comparing names and recognizing a copied mail or trailers are
-  only tested, as are other unmarked quotations.
-- Within a reply, every such tag is accepted, unless an earlier mail has that line or the reply
-  answers another diff. Merging repeated approvals loses none. The step between those two, which
-  gathers the replies' tags, is only tested.
+- It also names that reply's sender, is below no copied header but the answered mail's, and isn't
+  among a commit message's trailers. Comparing names and recognizing headers or trailers are only
+  tested, as are other unmarked quotations, and that a ">" quotation has to follow that header.
+- It isn't a line of the patch's message. Ignoring case and spacing there, and where the message
+  ends, are only tested.
+- Within a reply, every such tag is accepted, unless an earlier mail has that line or the reply is
+  below another diff. Deciding those two, and when the answered mail's header is let off, is only
+  tested.
+- Merging repeated tags loses no approval, and lists each tag that's in doubt with a reason unless
+  the same tag counts. Gathering the replies' tags before that is only tested.
 
 ## What's only tested
 Everything else: decoding mail, threading, mending wrapped quotations, putting an answer beneath
@@ -81,6 +101,10 @@ what it answers, and all printing.
   are each trimmed differently, and reads the printed report back. Each comment has to be there once,
   in full and under its author's name, each answer beneath what it answers, and each discussion
   beneath the line that its heading names. The approvals have to be just those that were typed.
+- A reply with a marked Outlook header has to give the same report as without it, for generated
+  replies, many forms of header and any place in the reply.
+- Generated trees of replies, with new versions and copies of the patch, check which tags are below
+  another diff.
 - Matching is compared with a plain search on generated reviews.
 - Drawn series check that a review is under its own patch or is left out.
 - Wrapped quotations, Outlook replies with no marks and where a missing mail's answers go have only
