@@ -24,3 +24,28 @@ awk 'BEGIN {
 timeout 30 "$PROGRAM" tags > out
 [ "$(tail -n 5 out | tr '\n' '|')" = 'Approvals: none||Not counted as approvals:|  Acked-by: Bo|'\
 '    from Bo <bo@example.org>: the patch already has it|' ]
+
+# An Outlook copy of a long patch, and many senders' mails with no id, each given twice.
+awk '
+  function diff() {
+    print "--- /dev/null\n+++ b/x\n@@ -0,0 +1,100000 @@"
+    for (n = 1; n <= 50000; n++) print "+f" n "();\n+"
+  }
+  BEGIN {
+    separator = "\nFrom mboxrd@z Thu Jan  1 00:00:00 1970"
+    print separator "\nFrom: Ann <ann@example.org>\nSubject: [PATCH] x\nMessage-ID: <p>\n"
+    diff()
+    print separator "\nSubject: Re: [PATCH] x\nMessage-ID: <copy>\nIn-Reply-To: <p>\n"
+    print "From: Ann\nSent: Tuesday\n"
+    diff()
+    for (n = 0; n < 40000; n++) {
+      print separator "\nFrom: " n % 20000 "@example.org\nSubject: Re: [PATCH] x"
+      print "In-Reply-To: <copy>\n\nSame here."
+    }
+    print separator "\nFrom: Bo <bo@example.org>\nSubject: Re: [PATCH] x\nIn-Reply-To: <copy>\n"
+    print "Acked-by: Bo"
+  }
+' | sed 1d > copies
+timeout 30 "$PROGRAM" copies > out
+[ "$(grep -c 'Same here' out)" = 20000 ]
+[ "$(tail -n 2 out | tr -d '\n')" = 'Approvals:  Acked-by: Bo' ]
