@@ -1,11 +1,13 @@
 # Notes
 
 ## Open questions about the spec
-- **Are two mails with no id one mail if they answer different mails?** Both are kept, even with the
-  same sender, date, subject and text, since dropping one would break rule 6.
-- **Does a tag below the answered mail's header count where mail can't show that it should?** Rule 4
-  comes first, so it's listed as not counted if the answered mail is missing, if the subject begins
-  with "Fwd:", or if that mail has the first quoted line with the same marks, as a copy would.
+- **Does approving one patch lift a Nacked-by that was given to its cover letter?** It doesn't: a
+  Nacked-by is lifted only where it was given, which is the reading that can't break rule 8.
+- **Should a Nacked-by in the patch's own message stand?** It's read like an approval there, so it's
+  listed but doesn't stand, and a reply that repeats it isn't counted. Such a patch can be APPROVED.
+- **Are patches a series if they all answer a mail that's in the input, but isn't numbered as
+  theirs,** such as a bug report, v1, or a "[PATCHSET]" letter with no 0/N? That mail isn't missing,
+  so each begins its own.
 
 ## Rules that must always hold
 1. A comment on a removed line has the old file's name and line number, and one on an added line
@@ -17,9 +19,12 @@
    its reason.
 5. An answer is shown beneath the comment that it answers, under its own author's name.
 6. No comment is lost: each is printed once and in full, even if its quotation can't be found, and a
-   mail that is left out is reported.
+   mail that is left out is reported. Only `--status` leaves out closed discussions.
 7. A marked Outlook header of the answered mail changes none of a reply's comments, places or
    approvals.
+8. A patch is never APPROVED while it has a standing Nacked-by or an open comment, or by a quoted,
+   copied or carried tag.
+9. A cover letter's approval never passes to another series or version, or to a patch sent after it.
 
 ## Other rules
 Placing comments:
@@ -91,7 +96,7 @@ Approvals:
   written, as in "Bo Chen <bo at example.org>".
 - A mail can give only its sender's approval, and a tag for anyone else is listed as not counted. A
   tag names its sender if either the name or the address matches.
-- An approval of a cover letter is shown with the cover letter alone, and not with its series.
+- In the report, an approval of a cover letter is shown with the cover letter alone.
 - A tag is listed as not counted if it's indented, is below a forwarded or pasted mail's header, was
   copied along with the text beside it, or is at any depth below a reply that has a diff of its own.
   So is one in a paragraph with a Signed-off-by, unless that's the sender's own and no diff follows.
@@ -99,7 +104,46 @@ Approvals:
   wrapped or commented on. It is once it has an added line or a hunk that the answered mail lacks.
 - A tag below a header with no marks, Outlook's or just From and Date, does count if all these hold.
   If the first two do, neither kind of header is printed.
-  - Its From names the answered mail's author, who isn't the sender, and the mail isn't forwarded.
-  - The first text below it, apart from cut marks, is a ">" quotation of that mail.
+  - Its From names the answered mail's author, who isn't the sender. That mail is in the input, and
+    the reply isn't forwarded, as it is if its subject begins with "Fwd:".
+  - The first text below it, apart from cut marks, is a ">" quotation of that mail, which that mail
+    doesn't have with the same marks.
   - No second header without marks comes before the tag, and there's no other doubt.
-- Conditions, withdrawals and Nacked-by are shown as comments, and don't cancel an approval.
+- In the report, conditions, withdrawals and Nacked-by are comments, and don't cancel an approval.
+
+Series, in `--status`:
+- A patch numbered n/N joins the nearest mail in its references that has the same sender, version
+  and N, and a lower number, even if that mail's diff can't be read. Failing that, such patches that
+  directly answer one missing mail are a series. Any other patch or cover letter begins its own.
+- A version is written like v2, V02, PATCHv2 or v2.1, which isn't v2. None is v1.
+- People are compared by their From lines, by name or address. A list's address, as in "Bo via fs
+  <fs@example.org>", doesn't make two people one. A "From:" line in the patch's text isn't read.
+- Series are in the order of their oldest entries, and entries go by number and then by date.
+- A patch that can't be read is MISSING. Two or more numbers in a row are a range.
+
+Tags, in `--status`:
+- "Before" and "later" go by Date, and are false for equal or missing dates.
+- A tag that counts for a cover letter passes to each patch of its series that was sent before the
+  tag, and doesn't already have it in its message or counted in its replies.
+- A cover letter's tag "may be for part of the series" if it has a "#" note, or its reply's comments
+  have a digit or the word "except", in any case, outside the lines that are tags.
+- Nacked-by is read like an approval, with the same doubts. One that counts for a cover letter
+  passes to its whole series, whatever its words or date.
+- A Nacked-by stands until its giver approves later in the same patch's or cover letter's own
+  replies, and is then dropped. So one by the patch's own sender always stands.
+- While it stands, its giver's other tags there aren't counted, and so close no comments.
+- An entry lists the tags in its message, even indented ones, then those counted in its replies,
+  then those passed to it, then those that aren't counted. Each group is oldest first.
+- Tags that differ only in case and spacing are listed once. One that counts anywhere for an entry
+  isn't also listed as not counted.
+
+Open comments, in `--status`:
+- A comment is what the report prints as one. So a bare Nacked-by is, and a bare approval isn't
+  until it's answered.
+- A comment by anyone but the patch's sender is open until the sender writes beneath it, at any
+  depth, or its writer approves later in that patch's own replies.
+- Off the diff, the sender's direct reply to its mail closes it too. So does a counted tag in its
+  mail, other than Nacked-by, if the comment is off the diff or an answer.
+- A discussion is off the diff if it's on the message or on the patch as a whole. One that's on a
+  file's or a hunk's header, UNCERTAIN or NOT FOUND is on the diff.
+- A cover letter's comments follow these rules, and stay with it.
