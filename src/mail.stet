@@ -61,6 +61,18 @@ pub fn Person.keys(self) -> List<SenderKey> {
 
 pub fn Person.matches(self, other: Person) -> Bool { @keys().any(key => other.keys().has(key)) }
 
+// The keys that nobody else has. A list that adds " via" puts its address on everyone's mail.
+pub fn Person.own_keys(self) -> List<SenderKey> {
+  var keys = @keys()
+  if @name.contains(" via ") { keys.truncate(1) }
+  keys
+}
+
+// Whether two lists of `own_keys` are one person's.
+pub fn is_one_person(first: [SenderKey], second: [SenderKey]) -> Bool {
+  first.any(key => second.has(key))
+}
+
 // Lists put their own tags first, as in "[f2fs-dev] Re: [PATCH] …".
 fn skip_tags(subject: Str) -> Str {
   var rest = subject.trim()
@@ -118,6 +130,37 @@ pub fn Mail.has_patch_subject(self) -> Bool { @tags().any(tag => is_patch_tag(ta
 // A cover letter is number 0 of a series, as in "[PATCH v2 00/12] …".
 pub fn Mail.is_cover_letter(self) -> Bool {
   @tags().any(word => word.cut('/') is (number, some(_)) and number.parse_digits(10) == 0)
+}
+
+// What all the mails of a series have in their subjects. v1 has no `versions`, and a subject may
+// have several, as "[PATCH v6.1 v2 1/3]" does.
+pub data Edition { versions: List<Text>, total: Int }
+
+pub data Numbering { number: Int, edition: Edition }
+
+fn parse_fraction(tag: Str) -> (Int, Int)? {
+  (number, total) = tag.cut('/')
+  (try number.parse_digits(10), try (try total).parse_digits(10))
+}
+
+// Takes a word such as "v2", "v02" or "patchv2.1", and returns what follows the "v" and its zeros.
+fn parse_version(word: Str) -> Text? {
+  var rest = word
+  for prefix in ["rfc", "resend", "patch", "set"] { rest = rest.trim_prefix(prefix) }
+  version = try rest.strip_prefix("v")
+  if (try version.get(0)).is_digit() { version.trim_start_chars("0") } else { none }
+}
+
+// Reads a subject such as "[PATCH v2 3/12] …".
+pub fn Mail.numbering(self) -> Numbering? {
+  (number, total) = try @tags().filter_map(tag => parse_fraction(tag)).min()
+  versions = @tags()
+    .join("-")
+    .lower_ascii()
+    .split_in(ascii_set("-_"))
+    .filter_map(word => parse_version(word))
+    .filter(version => version != "1")
+  Numbering { number, edition: Edition { versions, total } }
 }
 
 fn is_attached_patch(part: mime.Part) -> Bool {

@@ -69,6 +69,26 @@ test "subjects" {
   expect not Mail { subject: "[PATCH 10/12] handle 0/0" }.is_cover_letter()
 }
 
+fn versions_of(tags: Str) -> List<Text>? {
+  Mail { subject: "[{tags} 1/2] v3: x" }.numbering()?.edition.versions
+}
+
+test "a subject's number, total and version" {
+  expect Mail { subject: "[list] [RFC,v2,03/12] 1/2 of it" }.numbering()
+    == Numbering { number: 3, edition: Edition { versions: ["2"], total: 12 } }
+  unnumbered = each("[PATCH v2] 1/2 of it", "Re: [PATCH 1/2] x", "[PATCH 1/x] x", "[PATCH 1.5/2] x")
+  expect Mail { subject: unnumbered }.numbering() is none
+  expect versions_of(each("PATCH", "PATCH v1", "PATCH V01", "PATCH ipv6 vfs")) == []
+  expect versions_of(each("PATCH V02", "PATCHv2", "RFCv2", "PATCH-v2", "PATCHSET_v2")) == ["2"]
+  expect versions_of("PATCH v6.1 v2.1") == ["6.1", "2.1"]
+}
+
+test "a list's address doesn't make two people one" {
+  bo = Person { name: "Bo via fs", address: "fs@a.org" }.own_keys()
+  expect is_one_person(bo, Person { name: "Bo", address: "bo@a.org" }.own_keys())
+  expect not is_one_person(bo, Person { name: "Cy via fs", address: "fs@a.org" }.own_keys())
+}
+
 fn plain_and_html(kind: Str, plain: Str) -> Mail {
   parse_file(
     "Content-Type: multipart/{kind}; boundary=b\n\n--b\nContent-Type: text/plain\n\n{plain}\n"

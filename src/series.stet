@@ -1,0 +1,101 @@
+// Groups patches and cover letters into series.
+import ./mail { Edition, Mail, Numbering, SenderKey }
+import ./threads { Sorted }
+
+// `threads` are positions in `Sorted.threads`, by number and then by date.
+pub data Series { threads: List<Size>, missing: Missing? }
+
+// The numbers from 1 to `total` that a series lacks, as the first and the last of each run.
+pub data Missing { runs: List<(Int, Int)>, total: Int }
+
+// A mail that may be in a series.
+data Part { id: Text?, references: List<Text>, sender: List<SenderKey>, numbering: Numbering? }
+
+fn Part.of(mail: Mail) -> Part {
+  Part {
+    id: mail.id,
+    references: mail.references,
+    sender: mail.author.own_keys(),
+    numbering: mail.numbering(),
+  }
+}
+
+fn Part.follows(self, earlier: Part) -> Bool {
+  @numbering is some(own)
+    and earlier.numbering is some(other)
+    and own.edition == other.edition
+    and own.number > other.number
+    and mail.is_one_person(@sender, earlier.sender)
+}
+
+// What patches have in common if they're a series whose first mail is missing.
+data Orphan { parent: Text, sender: SenderKey, edition: Edition }
+
+fn Part.as_orphan(self, ids: Set<Text>) -> List<Orphan> {
+  Numbering { number, edition } = @numbering else return []
+  parent = @references.first() else return []
+  if number == 0 or ids.has(parent) { return [] }
+  @sender.map(sender => Orphan { parent, sender, edition })
+}
+
+// Returns the first part of each part's series. `ids` are those of all the mail in the input.
+fn find_leaders(parts: [Part], ids: Set<Text>) -> List<Size> {
+  var by_id = Map<Text, Size>(), orphans = Map<Orphan, Size>()
+  for at, part in parts {
+    if part.id is some(id) { by_id[id] = at }
+  }
+
+  // A part follows only a lower number, so in this order that one has its leader already.
+  var leaders = List.filled_by(parts.size, at => Size(at))
+  for at in leaders.sorted_by(at => parts[at].numbering?.number else 0) {
+    above = parts[at].references.filter_map(id => by_id.get(id))
+    if above.first_where(other => parts[at].follows(parts[other])) is some(nearest) {
+      leaders[at] = leaders[nearest]
+      continue
+    }
+
+    keys = parts[at].as_orphan(ids)
+    if keys.filter_map(key => orphans.get(key)).first() is some(leader) { leaders[at] = leader }
+    for key in take keys { _ = orphans.get_or_insert(key, leaders[at]) }
+  }
+
+  leaders
+}
+
+// Takes a series' numbers in rising order. They may be above the total, as in "3/2".
+fn find_missing(numberings: [Numbering]) -> Missing? {
+  total = (try numberings.first()).edition.total
+  var runs = List<(Int, Int)>(), last = 0
+  for Numbering { number, .. } in numberings {
+    if number > total { break }
+    if number - 1 > last { runs.push((last + 1, number - 1)) }
+    last = number
+  }
+
+  if last < total { runs.push((last + 1, total)) }
+  if runs.is_empty() { none } else { Missing { runs, total } }
+}
+
+// Returns the series, oldest first.
+pub fn group(sorted: Sorted) -> List<Series> {
+  // A patch that can't be read has no thread, but still ties together those that refer to it.
+  parts = sorted.threads.map(thread => Part.of(thread.posts[0].mail))
+    + sorted.left_out.filter_map(each => {
+      if each.reason == :no_patch { Part.of(each.mail) } else { none }
+    })
+
+  var ids = Set.of(parts.filter_map(part => part.id))
+  for thread in sorted.threads { ids.extend(thread.posts.filter_map(post => post.mail.id)) }
+
+  leaders = find_leaders(parts, ids)
+  var series = List<Series>()
+  for _, members in List
+      .filled_by(sorted.threads.size, at => Size(at))
+      .group_by(at => leaders[at]) {
+    by_number = members.sorted_by(at => parts[at].numbering?.number else 0)
+    missing = find_missing(by_number.filter_map(at => parts[at].numbering))
+    series.push(Series { threads: by_number, missing })
+  }
+
+  series
+}
