@@ -1,4 +1,4 @@
-// Finds the approvals in a reply, and decides which of them count.
+// Finds the approvals in a reply, and decides which of them count. A Nacked-by is read like one.
 import unicode
 import ./mail { Mail }
 import ./quoting
@@ -9,6 +9,7 @@ pub table Kind        | tag: Str {
   acked               | "Acked-by"
   tested              | "Tested-by"
   reviewed_and_tested | "Reviewed-and-tested-by"
+  nacked              | "Nacked-by"
 }
 
 // Why a tag that has no ">" before it still doesn't count.
@@ -73,8 +74,11 @@ fn is_copied(line: Size, other_text: [Size], repeats: Set<Size>) -> Bool {
     and [below - 1, below].any(side => other_text.get(side) is some(at) and repeats.has(at))
 }
 
+fn is_nack(text: Str) -> Bool { parse_tag(text) is some((:nacked, _)) }
+
+// To an approval, a Nacked-by beside it is text like any other.
 fn is_other_text(text: Str) -> Bool {
-  not text.is_blank() and text.trim_end() != "--" and parse_tag(text) is none
+  not text.is_blank() and text.trim_end() != "--" and parse_tag(text) is none | some((:nacked, _))
 }
 
 fn positions(mail: Mail) -> List<Size> { List.filled_by(mail.lines.size, at => Size(at)) }
@@ -102,7 +106,12 @@ fn commit_trailers(mail: Mail) -> Set<Size> {
 }
 
 // What a reply's own text says about the tags in it.
-data Layout { other_mail: Size?, trailers: Set<Size>, other_text: List<Size> }
+data Layout {
+  other_mail: Size?,
+  trailers: Set<Size>,
+  other_text: List<Size>,
+  untagged: List<Size>,  // the other text that isn't a Nacked-by
+}
 
 fn read_line(mail: Mail, line: Size, layout: Layout, context: Context) -> Approval? {
   text = mail.lines[line]
@@ -113,9 +122,10 @@ fn read_line(mail: Mail, line: Size, layout: Layout, context: Context) -> Approv
   }
 
   (kind, approver) = try parse_tag(text)
+  other_text = if kind == :nacked { layout.untagged[..] } else { layout.other_text[..] }
   doubt: Doubt? = if layout.other_mail is some(start) and start < line {
     :other_mail
-  } else if is_copied(line, layout.other_text, context.repeats) {
+  } else if is_copied(line, other_text, context.repeats) {
     :copied
   } else if layout.trailers.has(line) {
     :in_commit
@@ -176,11 +186,13 @@ pub fn find(mail: Mail, context: Context) -> List<Approval> {
     }
   }
 
+  other_text =
+    positions(mail).filter(at => is_other_text(mail.lines[at]) and not context.header.has(at))
   layout = Layout {
     other_mail: other_mail_in(mail, context.header_end),
     trailers: commit_trailers(mail),
-    other_text: positions(mail)
-      .filter(at => is_other_text(mail.lines[at]) and not context.header.has(at)),
+    untagged: other_text.filter(at => not is_nack(mail.lines[at])),
+    other_text,
   }
 
   var found = List<Approval>()

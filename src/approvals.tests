@@ -21,7 +21,7 @@ test "a quoted tag isn't an approval, even the sender's own" {
 }
 
 test "other tags aren't approvals" {
-  expect from_bo("Signed-off-by: Bo\nNacked-by: Bo\nNot-reviewed-by: Bo\nAcked-by:").is_empty()
+  expect from_bo("Signed-off-by: Bo\nNot-reviewed-by: Bo\nAcked-by:").is_empty()
 }
 
 test "a tag that may be copied doesn't count" {
@@ -37,15 +37,21 @@ test "a list's rewriting of the sender doesn't hide an approval" {
 }
 
 test "each tag is listed as the kind that it spells" {
-  tags = "Reviewed-by: Bo\nAcked-by: Bo\nTested-by: Bo\nReviewed-and-tested-by: Bo"
+  tags = "Reviewed-by: Bo\nAcked-by: Bo\nTested-by: Bo\nReviewed-and-tested-by: Bo\nNAcked-by: Bo"
   expect find(mail_from("Bo", tags), Context {}).map(approval => approval.kind)
-    == [:reviewed, :acked, :tested, :reviewed_and_tested]
+    == [:reviewed, :acked, :tested, :reviewed_and_tested, :nacked]
 }
 
 test "a repeated tag is copied if the text on either side of it is repeated too" {
-  mail = mail_from("Bo", "Above\nAcked-by: Bo\nBelow")
+  mail = mail_from("Bo", "Above\n{each("Acked-by", "Nacked-by")}: Bo\nBelow")
   expect find(mail, Context { repeats: Set.of([Size(1), each(0, 2)]) })[0].doubt == :copied
   expect find(mail, Context { repeats: Set.of([Size(1)]) })[0].doubt is none
+}
+
+test "a repeated Nacked-by shows that an approval beside it is copied, but not the reverse" {
+  mail = mail_from("Bo", "Acked-by: Bo\nNacked-by: Bo")
+  expect find(mail, Context { repeats: Set.of([Size(0), 1]) }).map(approval => approval.doubt)
+    == [:copied, none]
 }
 
 test "only the tag that was typed counts, beside any commit's trailers" {

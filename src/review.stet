@@ -30,6 +30,7 @@ pub data Review {
   discussions: List<Discussion>,
   approvals: List<Given>,
   doubted: List<Given>,
+  tags: List<Given>,  // all that the replies have, with repeats and Nacked-by
 }
 
 // Post 0 is the patch, whose own tags never count.
@@ -121,7 +122,7 @@ fn Builder.quote_end(self, post: Size, quoted: [Size], parsed: Reply) -> List<Si
   run.last_items(quote_lines).filter(at => not @is_pasted(post, at))
 }
 
-// Returns the lines that have approvals on them.
+// Returns the lines that have approvals on them. In the report, a Nacked-by is a comment.
 fn Builder.add_approvals(edit self, post: Size, mended: Mended, ancestry: Ancestry) -> Set<Size> {
   require post > 0
   proved require mended.header_end == 0
@@ -148,7 +149,7 @@ fn Builder.add_approvals(edit self, post: Size, mended: Mended, ancestry: Ancest
     diff => @tracer.mail_has_in_order(ancestry.mails[0], mail.lines, diff),
   )
   if has_diff { @posts_with_diffs.add(post) }
-  Set.of(found.map(approval => approval.line))
+  Set.of(found.filter(approval => approval.kind != :nacked).map(approval => approval.line))
 }
 
 fn Builder.add_reply(edit self, post: Size) {
@@ -299,6 +300,9 @@ fn message_keys(lines: [Text], parsed: Patch) -> Set<Text> {
 pub fn Review.of(thread: Thread) -> Review {
   claim result.patch == patch.parse(thread.posts[0].mail.lines)
   claim every given in result.approvals { is_fresh_in(thread, given) }
+  claim every given in result.tags {
+    if given.approval.doubt is none { is_fresh_in(thread, given) }
+  }
 
   // No line of the patch's message is counted as an approval.
   claim every given in result.approvals {
@@ -314,10 +318,11 @@ pub fn Review.of(thread: Thread) -> Review {
   patch_message = Frozen.of(message_keys(lines, parsed))
   var builder = Builder { thread, patch: parsed, patch_message, tracer: Tracer.new(lines) }
   for post in 1..thread.posts.size { builder.add_reply(post) }
-  (counted, doubted) = tally(thread, builder.given)
+  (counted, doubted) = tally(thread, builder.given.filter(given => given.approval.kind != :nacked))
   Review {
     approvals: counted,
     doubted,
+    tags: builder.given,
     discussions: discussions(thread, builder.comments),
     patch: builder.patch,
     comments: builder.comments,

@@ -177,6 +177,14 @@ test "a bare approval isn't a comment on the line above it" {
     == ["general = Bo: Acked-by: Bo >Ann: Thanks."]
 }
 
+test "a Nacked-by has the doubts of an approval, and in the report is only a comment" {
+  text = "> -\tput(page);\n> Nacked-by: Bo\nNacked-by: Bo\n  Nacked-by: Bo\nNacked-by: Cy"
+  expect Review.of(thread_of([("Bo", 0, text)])).tags.map(given => given.approval.doubt)
+    == [none, :indented, :someone_else]
+  expect approvers([("Bo", 0, text)]).is_empty()
+  expect outline([("Bo", 0, "Nacked-by: Bo")]) == ["general = Bo: Nacked-by: Bo"]
+}
+
 test "a bare approval isn't a comment because a cut is marked above it" {
   expect outline([("Bo", 0, "> -\tput(page);\n{each("[...]", "<snip>\n")}\nAcked-by: Bo")]) == []
 }
