@@ -12,7 +12,7 @@ pub table Kind        | tag: Str {
   nacked              | "Nacked-by"
 }
 
-// Why a tag that has no ">" before it still doesn't count.
+// Why a tag that has no ">" before it still doesn't count. Only the overview has the last two.
 pub table Doubt | message: Str {
   indented      | "it's indented, so it may be a quotation"
   other_mail    | "it's below another mail's header, so it may be a quotation"
@@ -21,6 +21,8 @@ pub table Doubt | message: Str {
   someone_else  | "it doesn't name its sender"
   other_diff    | "it's below a reply that has a diff of its own"
   in_patch      | "the patch already has it"
+  partial       | "it may be for part of the series"
+  overruled     | "its giver has nacked it"
 }
 
 // `approver` is all that follows the colon, with any note such as "# for xfs".
@@ -62,6 +64,9 @@ fn parse_tag(text: Str) -> (Kind, Text)? {
   (tag, some(rest)) = text.cut(':') else return none
   (try Kind.all.first_where(kind => tag.equals_no_case_ascii(kind.tag)), try approver_in(rest))
 }
+
+// Reads a line that's a tag, however it's indented and whether or not it counts.
+pub fn any_tag(text: Str) -> (Kind, Text)? { parse_tag(text.trim_start()) }
 
 // Equal for lines that differ only in case and spacing.
 pub fn line_key(text: Str) -> Text { unicode.name_key(unicode.words(text).join("")) }

@@ -43,3 +43,17 @@ pub fn thread_of(replies: [(Str, Size, Str)]) -> Thread {
   for (name, parent, text) in replies { posts.push(Post { mail: mail_from(name, text), parent }) }
   Thread { posts }
 }
+
+// The same, with each mail sent a second after the one before it, from second 0.
+pub fn dated_thread_of(replies: [(Str, Size, Str)]) -> Thread {
+  var thread = thread_of(replies)
+  for at in 0..thread.posts.size { thread.posts[at].mail.sent = Moment.from_seconds(at) }
+  thread
+}
+
+pub fn cover_letter_of(replies: [(Str, Size, Str)]) -> Thread {
+  var thread = dated_thread_of(replies)
+  thread.posts[0].mail.subject = "[PATCH 0/2] fs: pages"
+  thread.posts[0].mail.lines = ["These 2 patches free it."]
+  thread
+}

@@ -165,9 +165,9 @@ fn gather(root: Size, mails: [Mail], answers: [List<Size>], edit used: Set<Size>
 }
 
 // Undated mail comes last. Sorts are stable, so ties stay in the order of the input.
-pub fn sending_order(mail: Mail) -> (Bool, Moment) {
-  (mail.sent is none, mail.sent else Moment.epoch())
-}
+pub fn date_order(sent: Moment?) -> (Bool, Moment) { (sent is none, sent else Moment.epoch()) }
+
+pub fn sending_order(mail: Mail) -> (Bool, Moment) { date_order(mail.sent) }
 
 pub fn sort(take input: List<Mail>) -> Sorted {
   var sorted = Sorted {}, patches = Set<Size>(), used = Set<Size>()

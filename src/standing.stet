@@ -1,0 +1,143 @@
+// Decides which tags stand for a patch, from its own replies and from its cover letter's.
+import unicode
+import ./approvals { Doubt, Kind }
+import ./mail { Mail, SenderKey }
+import ./review { Given, Review }
+import ./threads { Thread }
+
+pub data Tag {
+  kind: Kind,
+  approver: Text,
+  key: Text,  // equal for tags that differ only in case and spacing
+  doubt: Doubt?,
+  giver: List<SenderKey>,
+  sent: Moment?,
+  post: Size,  // in the cover letter's thread, if it's passed from there
+  is_passed: Bool = false,
+}
+
+pub fn key_of(kind: Kind, approver: Str) -> Text { approvals.line_key("{kind.tag}: {approver}") }
+
+pub fn is_before(first: Moment?, second: Moment?) -> Bool {
+  first is some(earlier) and second is some(later) and earlier < later
+}
+
+pub fn is_approving(kind: Kind) -> Bool { kind is :reviewed | :acked | :reviewed_and_tested }
+
+pub fn Tag.counts(self) -> Bool { @doubt is none }
+
+pub fn Tag.is_nack(self) -> Bool { @counts() and @kind == :nacked }
+
+// `sender` sent the patch.
+pub fn Tag.approves(self, sender: [SenderKey]) -> Bool {
+  @counts() and is_approving(@kind) and not mail.is_one_person(@giver, sender)
+}
+
+// When each person last approved.
+pub data Approvers { latest: Map<SenderKey, Moment> }
+
+pub fn Approvers.of(tags: [Tag], sender: [SenderKey]) -> Approvers {
+  var latest = Map<SenderKey, Moment>()
+  for tag in tags {
+    sent = tag.sent else continue
+    if not tag.approves(sender) { continue }
+    for key in tag.giver {
+      if not is_before(sent, latest.get(key)) { latest[key] = sent }
+    }
+  }
+
+  Approvers { latest }
+}
+
+pub fn Approvers.has_later(self, person: [SenderKey], sent: Moment?) -> Bool {
+  person.any(key => is_before(sent, @latest.get(key)))
+}
+
+// Returns the tags of the patch's own message, none of which count.
+pub fn carried(thread: Thread, review: Review) -> List<(Kind, Text)> {
+  var tags = List<(Kind, Text)>()
+  for at, line in thread.posts[0].mail.lines {
+    if review.patch.places[at] == :message and approvals.any_tag(line) is some(tag) {
+      tags.push(tag)
+    }
+  }
+
+  tags
+}
+
+const letters = ascii_set_where(c => c is 'a'..='z')
+
+// Whether a line of a comment may single out patches, as "For 1-3:" and "All except the last" do.
+fn may_limit(line: Str) -> Bool {
+  words = line.lower_ascii().bytes.split_where(byte => not letters.has(byte))
+  approvals.any_tag(line) is none
+    and (line.chars.any(c => unicode.is_digit(c)) or words.any(word => word == "except".bytes))
+}
+
+// Takes a tag in a cover letter's replies. `limiting` has the posts whose comments may limit it.
+fn is_partial(given: Given, limiting: Set<Size>) -> Bool {
+  given.approval.kind != :nacked and (given.approval.approver.has('#') or limiting.has(given.post))
+}
+
+// Returns the tags of a thread's own replies, oldest first.
+fn given_in(thread: Thread, review: Review) -> List<Tag> {
+  is_cover = thread.posts[0].mail.is_cover_letter()
+  limiting = Set.of(review.comments.filter_map(comment => {
+    if is_cover and comment.text.any(line => may_limit(line)) { comment.post } else { none }
+  }))
+
+  var tags = review.tags.map(given => {
+    (approval, reply) = (given.approval, thread.posts[given.post].mail)
+    is_limited = is_cover and approval.doubt is none and is_partial(given, limiting)
+    Tag {
+      kind: approval.kind,
+      approver: approval.approver,
+      key: key_of(approval.kind, approval.approver),
+      doubt: if is_limited { :partial } else { approval.doubt },
+      giver: reply.author.own_keys(),
+      sent: reply.sent,
+      post: given.post,
+    }
+  })
+
+  tags.sort_by(tag => threads.date_order(tag.sent))
+  tags
+}
+
+// Drops each Nacked-by whose giver approves later among the same tags.
+fn without_lifted(tags: [Tag], sender: [SenderKey]) -> List<Tag> {
+  approvers = Approvers.of(tags, sender)
+  tags.filter(tag => not (tag.is_nack() and approvers.has_later(tag.giver, tag.sent)))
+}
+
+// Returns the tags of a cover letter that pass to a patch. `had` has the keys of the patch's own.
+fn passing(cover: [Tag], sent: Moment?, had: Set<Text>) -> List<Tag> {
+  cover
+    .filter(
+      tag => tag.is_nack() or (tag.counts() and is_before(sent, tag.sent) and not had.has(tag.key))
+    )
+    .map(tag => Tag { ..tag, is_passed: true })
+}
+
+// Sets aside the other tags of everyone whose Nacked-by stands.
+fn overrule(tags: [Tag]) -> List<Tag> {
+  var nackers = Set<SenderKey>()
+  for tag in tags {
+    if tag.is_nack() { nackers.extend(tag.giver) }
+  }
+
+  tags.map(tag => {
+    is_overruled = tag.counts() and tag.kind != :nacked and tag.giver.any(key => nackers.has(key))
+    Tag { ..tag, doubt: if is_overruled { :overruled } else { tag.doubt } }
+  })
+}
+
+// Returns the tags of a patch's replies and then those passed to it, with repeats. A Nacked-by that
+// counts there stands. `cover` is what this returned for the series' cover letter, if it has one.
+pub fn settle(thread: Thread, review: Review, cover: [Tag]) -> List<Tag> {
+  patch = thread.posts[0].mail
+  own = without_lifted(given_in(thread, review), patch.author.own_keys())
+  var had = Set.of(carried(thread, review).map(((kind, approver)) => key_of(kind, approver)))
+  had.extend(own.filter_map(tag => if tag.counts() { tag.key } else { none }))
+  overrule(own + passing(cover, patch.sent, had))
+}
