@@ -28,6 +28,9 @@ pub fn Tag.counts(self) -> Bool { @doubt is none }
 
 pub fn Tag.is_nack(self) -> Bool { @counts() and @kind == :nacked }
 
+// Whether the tag would count, but for the rules of this module.
+pub fn Tag.is_set_aside(self) -> Bool { @doubt is some(:partial | :overruled) }
+
 // `sender` sent the patch.
 pub fn Tag.approves(self, sender: [SenderKey]) -> Bool {
   @counts() and is_approving(@kind) and not mail.is_one_person(@giver, sender)
