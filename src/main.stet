@@ -1,15 +1,18 @@
-// review-comments [MAIL...]
+// review-comments [--status] [MAIL...]
 import cli
 import io
 import ./mail { Mail }
+import ./overview
 import ./report
 import ./review { Review }
+import ./series
 import ./threads
 
 const program = "review-comments"
 
 // Prints each emailed patch with its reviewers' comments beneath their lines, and its approvals.
 data Options {
+  status: Bool,  // print where each series stands instead, with only the open discussions
   files: List<cli.FileOrDash>,  // mbox files or single mails (default: standard input)
 }
 
@@ -38,22 +41,35 @@ fn warning(about: Mail, problem: Str) -> Text {
   "\"{about.subject}\" from {about.author.label()}: {problem}"
 }
 
+fn review_and_warn(thread: threads.Thread, edit warnings: List<Text>) -> Review {
+  for post in thread.posts {
+    if post.mail.flaw is some(flaw) { warnings.push(warning(post.mail, flaw.message)) }
+  }
+
+  reviewed = Review.of(thread)
+  if reviewed.patch.is_damaged() {
+    warnings.push(warning(thread.posts[0].mail, "a hunk is damaged, so its lines have no numbers"))
+  }
+
+  reviewed
+}
+
 fn print_reviews(sorted: threads.Sorted, edit warnings: List<Text>) {
   io.with_stdout(print => {
     for at, thread in sorted.threads {
-      for post in thread.posts {
-        if post.mail.flaw is some(flaw) { warnings.push(warning(post.mail, flaw.message)) }
-      }
-
-      reviewed = Review.of(thread)
-      if reviewed.patch.is_damaged() {
-        warnings.push(
-          warning(thread.posts[0].mail, "a hunk is damaged, so its lines have no numbers")
-        )
-      }
-
+      reviewed = review_and_warn(thread, edit warnings)
       if at > 0 { print("\n{"=".repeat(72)}\n\n") }
       print(report.write(thread, reviewed))
+    }
+  })
+}
+
+fn print_overview(sorted: threads.Sorted, edit warnings: List<Text>) {
+  reviews = sorted.threads.map(thread => review_and_warn(thread, edit warnings))
+  io.with_stdout(print => {
+    for at, each in series.group(sorted) {
+      if at > 0 { print("\n") }
+      print(overview.write(each, sorted.threads, reviews))
     }
   })
 }
@@ -66,7 +82,13 @@ fn run(options: Options) -> Exit {
 
   var warnings =
     sorted.left_out.map(each => warning(each.mail, "left out, as {each.reason.message}"))
-  print_reviews(sorted, edit warnings) catch e {
+  {
+    if options.status {
+      print_overview(sorted, edit warnings)
+    } else {
+      print_reviews(sorted, edit warnings)
+    }
+  } catch e {
     complain("the output is incomplete: {e}")
     return :output_lost
   }

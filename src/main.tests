@@ -86,9 +86,20 @@ test "a missing file, or input with no patch, has exit code 2" with scenarios {
   })
 }
 
+test "--status has the report's warnings and exit codes" with scenarios {
+  damaged = patch_mail.replace("+after", "after").replace("p@example.org", "q@example.org")
+  html = "Subject: Re: [PATCH] x\nContent-Type: text/html\n\n<p>Hi"
+  (files, input) = (each("patch stray -", "stray", "x", "-"), each(damaged[..], html))
+  with_tool(() => {
+    plain = run_command(files, input: input)
+    expect CommandResult { ..run_command("--status {files}", input: input), stdout: plain.stdout }
+      == plain
+  })
+}
+
 test "a reader that goes away ends the tool with 141" with scenarios {
   with_tool(() => {
-    process = start_command("patch")
+    process = start_command(each("patch", "--status patch"))
     process.close_output()
     expect process.wait_for_exit(1m) == 141
   })
@@ -100,12 +111,13 @@ test "the example" with scenarios {
   })
 }
 
-// Returns the reports, having checked that they're safe to send to a terminal.
+// Returns the reports, having checked that they and the overview are safe to send to a terminal.
 fn review_all(input: [u8]) -> Text {
-  reports = threads.sort(mail.parse_file(input)).threads
-    .map(thread => { report.write(thread, Review.of(thread)) })
-  text = reports.join("")
-  expect text.chars.all(c => c == '\n' or not c.is_unsafe_to_print())
+  sorted = threads.sort(mail.parse_file(input))
+  reviews = sorted.threads.map(thread => Review.of(thread))
+  text = List.filled_by(reviews.size, at => report.write(sorted.threads[at], reviews[at])).join("")
+  summary = series.group(sorted).map(each => overview.write(each, sorted.threads, reviews)).join("")
+  expect (text + summary).chars.all(c => c == '\n' or not c.is_unsafe_to_print())
   text
 }
 

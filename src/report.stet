@@ -30,14 +30,15 @@ pub fn printable(text: Str) -> Text {
   shown
 }
 
-type Page { thread: read Thread, review: read Review, text: Text = "" }
-
-fn Page.line(edit self, margin: Str, content: Str) {
-  @text.add("{margin}{printable(content)}".trim_end())
-  @text.push('\n')
+pub fn format_line(margin: Str, content: Str) -> Text {
+  "{margin}{printable(content)}".trim_end() + "\n"
 }
 
-fn byline(mail: Mail) -> Text {
+type Page { thread: read Thread, review: read Review, text: Text = "" }
+
+fn Page.line(edit self, margin: Str, content: Str) { @text.add(format_line(margin, content)) }
+
+pub fn byline(mail: Mail) -> Text {
   sent = mail.sent else return mail.author.label()
   clock = time.time_of_day(sent)
   "{mail.author.label()}, {time.date(sent)} {clock.hour.zero_pad(2)}:{clock.minute.zero_pad(2)} UTC"
@@ -156,6 +157,17 @@ pub fn write(thread: Thread, review: Review) -> Text {
   page.annotated_patch()
   page.other_comments()
   page.approvals()
+  page.text
+}
+
+// Writes some of a review's discussions without the patch, in the order that its report has them.
+pub fn write_discussions(thread: Thread, review: Review, discussions: [Discussion]) -> Text {
+  var page = Page { thread, review }
+  end = thread.posts[0].mail.lines.size
+  for discussion in discussions.sorted_by(each => each.verdict.lines().first() else end) {
+    page.discussion("  ", discussion)
+  }
+
   page.text
 }
 
