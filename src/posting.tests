@@ -1,0 +1,31 @@
+// Writes the mail of a series as it is in an mbox file, for other tests.
+
+pub const ann = "Ann Lee <ann@example.org>"
+pub const bo = "Bo Chen <bo@example.org>"
+pub const cy = "Cy Diaz <cy@example.org>"
+pub const di = "Di Wu <di@example.org>"
+
+const flush_hunk = "@@ -10,2 +10,2 @@\n-\tflush(inode);\n+\tflush_wait(inode);\n \treturn 0;"
+
+// `tags` go above the Signed-off-by.
+pub fn patch_by(sender: Str, tags: Str = "", hunk: Str = flush_hunk) -> Text {
+  "Wait for it.\n\n{tags}Signed-off-by: {sender}\n---\n--- a/f.c\n+++ b/f.c\n{hunk}"
+}
+
+// `minute` is past 09:00. `path` is the ids of the mails that it answers, from the top, and its
+// own.
+pub fn posted(sender: Str, minute: Int?, path: Str, subject: Str, text: Str) -> Text {
+  ids = path.words().map(id => "<{id}@example.org>")
+  above = ids[..ids.size - 1]
+  var mail = "From mboxrd@z Thu Jan  1 00:00:00 1970\nFrom: {sender}\n"
+  if minute is some(past) {
+    mail.add("Date: Tue, 5 Jan 2027 09:{past.zero_pad(2)}:00 +0000\n")
+  }
+
+  mail.add("Subject: {subject}\nMessage-ID: {ids[above.size]}\n")
+  if above.last() is some(parent) {
+    mail.add("In-Reply-To: {parent}\nReferences: {above.join(" ")}\n")
+  }
+
+  "{mail}\n{text}\n\n"
+}
