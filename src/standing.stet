@@ -136,11 +136,18 @@ fn overrule(tags: [Tag]) -> List<Tag> {
 }
 
 // Returns the tags of a patch's replies and then those passed to it, with repeats. A Nacked-by that
-// counts there stands. `cover` is what this returned for the series' cover letter, if it has one.
+// counts there stands. `cover` is what the series' cover letter has `offered`.
 pub fn settle(thread: Thread, review: Review, cover: [Tag]) -> List<Tag> {
   patch = thread.posts[0].mail
   own = without_lifted(given_in(thread, review), patch.author.own_keys())
   var had = Set.of(carried(thread, review).map(((kind, approver)) => key_of(kind, approver)))
   had.extend(own.filter_map(tag => if tag.counts() { tag.key } else { none }))
   overrule(own + passing(cover, patch.sent, had))
+}
+
+// Returns the tags that may pass from the first thread of a series, if it's a cover letter's. Each
+// is tried on every patch, so a reply's repeats are left out.
+pub fn offered(thread: Thread, review: Review) -> List<Tag> {
+  if not thread.posts[0].mail.is_cover_letter() { return [] }
+  Set.of(settle(thread, review, []).filter(tag => tag.counts())).keys()
 }

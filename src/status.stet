@@ -76,7 +76,6 @@ fn Entry.of(thread: Thread, review: Review, cover: [Tag]) -> Entry {
 // Returns an entry for each of the series' threads. There's a review for each of `all`.
 pub fn entries(series: Series, all: [Thread], reviews: [Review]) -> List<Entry> {
   first = series.threads[0]
-  has_cover = all[first].posts[0].mail.is_cover_letter()
-  cover = if has_cover { standing.settle(all[first], reviews[first], []) } else { [] }
+  cover = standing.offered(all[first], reviews[first])
   series.threads.map(at => Entry.of(all[at], reviews[at], if at == first { [] } else { cover[..] }))
 }
