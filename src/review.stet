@@ -305,6 +305,14 @@ pub fn Review.of(thread: Thread) -> Review {
   }
 
   // No line of the patch's message is counted as an approval.
+  claim every given in result.tags {
+    every at, place in result.patch.places {
+      if given.approval.doubt is none and place == :message {
+        approvals.line_key(thread.posts[0].mail.lines[at]) != key_of(thread, given)
+      }
+    }
+  }
+
   claim every given in result.approvals {
     every at, place in result.patch.places {
       if place == :message {

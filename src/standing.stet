@@ -36,10 +36,34 @@ pub fn Tag.approves(self, sender: [SenderKey]) -> Bool {
   @counts() and is_approving(@kind) and not mail.is_one_person(@giver, sender)
 }
 
+// Whether one of the tags is this person's approval, sent later than `sent`.
+pub spec fn approves_later(
+  tags: [Tag],
+  sender: [SenderKey],
+  person: [SenderKey],
+  sent: Moment?,
+) -> Bool {
+  any tag in tags {
+    tag.approves(sender) and mail.is_one_person(person, tag.giver) and is_before(sent, tag.sent)
+  }
+}
+
 // When each person last approved.
 pub data Approvers { latest: Map<SenderKey, Moment> }
 
 pub fn Approvers.of(tags: [Tag], sender: [SenderKey]) -> Approvers {
+  claim every key, sent in result.latest {
+    any tag in tags {
+      tag.approves(sender) and tag.giver.has(key) and tag.sent == sent
+    }
+  }
+
+  claim every tag in tags {
+    if tag.approves(sender) and tag.sent is some(sent) {
+      every key in tag.giver { result.latest.get(key) is some(last) and sent <= last }
+    }
+  }
+
   var latest = Map<SenderKey, Moment>()
   for tag in tags {
     sent = tag.sent else continue
@@ -82,8 +106,56 @@ fn is_partial(given: Given, limiting: Set<Size>) -> Bool {
   given.approval.kind != :nacked and (given.approval.approver.has('#') or limiting.has(given.post))
 }
 
+// Whether a tag is this one of a reply's, with that reply's sender and date.
+pub spec fn is_read_from(tag: Tag, thread: Thread, given: Given) -> Bool {
+  given.post < thread.posts.size
+    and tag.post == given.post
+    and tag.kind == given.approval.kind
+    and tag.approver == given.approval.approver
+    and tag.giver == thread.posts[given.post].mail.author.own_keys()
+    and tag.sent == thread.posts[given.post].mail.sent
+}
+
+// Whether a tag is in one of the thread's replies, and the report has no doubt of it.
+pub spec fn is_sound(tag: Tag, thread: Thread, review: Review) -> Bool {
+  any given in review.tags {
+    given.approval.doubt is none and is_read_from(tag, thread, given)
+  }
+}
+
+// Whether a reply has a Nacked-by that counts, and its sender doesn't approve in a later one.
+pub spec fn has_standing_nack(thread: Thread, review: Review) -> Bool {
+  any nack in review.tags {
+    nack.approval.kind == :nacked
+      and nack.approval.doubt is none
+      and every given in review.tags { not may_lift(thread, given, nack) }
+  }
+}
+
+spec fn may_lift(thread: Thread, given: Given, nack: Given) -> Bool {
+  given.post < thread.posts.size
+    and nack.post < thread.posts.size
+    and given.approval.doubt is none
+    and given.approval.kind is :reviewed | :acked | :reviewed_and_tested
+    and mail.is_one_person(
+      thread.posts[nack.post].mail.author.own_keys(),
+      thread.posts[given.post].mail.author.own_keys(),
+    )
+    and is_before(thread.posts[nack.post].mail.sent, thread.posts[given.post].mail.sent)
+}
+
 // Returns the tags of a thread's own replies, oldest first.
 fn given_in(thread: Thread, review: Review) -> List<Tag> {
+  claim every tag in result {
+    not tag.is_passed and if tag.counts() { is_sound(tag, thread, review) }
+  }
+
+  claim every given in review.tags {
+    if given.approval.kind == :nacked and given.approval.doubt is none {
+      any tag in result { tag.counts() and is_read_from(tag, thread, given) }
+    }
+  }
+
   is_cover = thread.posts[0].mail.is_cover_letter()
   limiting = Set.of(review.comments.filter_map(comment => {
     if is_cover and comment.text.any(line => may_limit(line)) { comment.post } else { none }
@@ -109,12 +181,25 @@ fn given_in(thread: Thread, review: Review) -> List<Tag> {
 
 // Drops each Nacked-by whose giver approves later among the same tags.
 fn without_lifted(tags: [Tag], sender: [SenderKey]) -> List<Tag> {
+  claim every tag in result { tags.has(tag) }
+  claim every tag in tags {
+    result.has(tag) == not (tag.is_nack() and approves_later(tags, sender, tag.giver, tag.sent))
+  }
+
   approvers = Approvers.of(tags, sender)
   tags.filter(tag => not (tag.is_nack() and approvers.has_later(tag.giver, tag.sent)))
 }
 
 // Returns the tags of a cover letter that pass to a patch. `had` has the keys of the patch's own.
 fn passing(cover: [Tag], sent: Moment?, had: Set<Text>) -> List<Tag> {
+  claim every tag in result {
+    tag.is_passed
+      and cover.any(offer => tag == Tag { ..offer, is_passed: true })
+      and (tag.kind == :nacked or (is_before(sent, tag.sent) and not had.has(tag.key)))
+  }
+
+  claim if cover.any(tag => tag.is_nack()) { result.any(tag => tag.is_nack()) }
+
   cover
     .filter(
       tag => tag.is_nack() or (tag.counts() and is_before(sent, tag.sent) and not had.has(tag.key))
@@ -124,6 +209,22 @@ fn passing(cover: [Tag], sent: Moment?, had: Set<Text>) -> List<Tag> {
 
 // Sets aside the other tags of everyone whose Nacked-by stands.
 fn overrule(tags: [Tag]) -> List<Tag> {
+  claim every tag in result {
+    if tag.counts() { tags.has(tag) }
+  }
+
+  claim every tag in tags {
+    if tag.is_nack() { result.has(tag) }
+  }
+
+  claim every tag in result {
+    if tag.counts() and tag.kind != :nacked {
+      every nack in tags {
+        not (nack.is_nack() and mail.is_one_person(tag.giver, nack.giver))
+      }
+    }
+  }
+
   var nackers = Set<SenderKey>()
   for tag in tags {
     if tag.is_nack() { nackers.extend(tag.giver) }
@@ -138,6 +239,21 @@ fn overrule(tags: [Tag]) -> List<Tag> {
 // Returns the tags of a patch's replies and then those passed to it, with repeats. A Nacked-by that
 // counts there stands. `cover` is what the series' cover letter has `offered`.
 pub fn settle(thread: Thread, review: Review, cover: [Tag]) -> List<Tag> {
+  claim every tag in result {
+    if tag.counts() and not tag.is_passed { is_sound(tag, thread, review) }
+  }
+
+  claim every tag in result {
+    if tag.counts() and tag.is_passed {
+      cover.any(offer => tag == Tag { ..offer, is_passed: true })
+        and (tag.kind == :nacked or is_before(thread.posts[0].mail.sent, tag.sent))
+    }
+  }
+
+  claim if has_standing_nack(thread, review) or cover.any(tag => tag.is_nack()) {
+    result.any(tag => tag.is_nack())
+  }
+
   patch = thread.posts[0].mail
   own = without_lifted(given_in(thread, review), patch.author.own_keys())
   var had = Set.of(carried(thread, review).map(((kind, approver)) => key_of(kind, approver)))
@@ -148,6 +264,14 @@ pub fn settle(thread: Thread, review: Review, cover: [Tag]) -> List<Tag> {
 // Returns the tags that may pass from the first thread of a series, if it's a cover letter's. Each
 // is tried on every patch, so a reply's repeats are left out.
 pub fn offered(thread: Thread, review: Review) -> List<Tag> {
+  claim every tag in result {
+    thread.posts[0].mail.is_cover_letter() and is_sound(tag, thread, review)
+  }
+
+  claim if thread.posts[0].mail.is_cover_letter() and has_standing_nack(thread, review) {
+    result.any(tag => tag.is_nack())
+  }
+
   if not thread.posts[0].mail.is_cover_letter() { return [] }
   Set.of(settle(thread, review, []).filter(tag => tag.counts())).keys()
 }
