@@ -32,14 +32,23 @@ fn Part.follows(self, earlier: Part) -> Bool {
 data Orphan { parent: Text, sender: SenderKey, edition: Edition }
 
 fn Part.as_orphan(self, ids: Set<Text>) -> List<Orphan> {
+  claim every orphan in result { orphan.edition == edition_of(self) }
+
   Numbering { number, edition } = @numbering else return []
   parent = @references.first() else return []
   if number == 0 or ids.has(parent) { return [] }
   @sender.map(sender => Orphan { parent, sender, edition })
 }
 
+spec fn edition_of(part: Part) -> Edition? { part.numbering?.edition }
+
 // Returns the first part of each part's series. `ids` are those of all the mail in the input.
 fn find_leaders(parts: [Part], ids: Set<Text>) -> List<Size> {
+  claim result.size == parts.size
+  claim every at, leader in result {
+    leader < parts.size and edition_of(parts[leader]) == edition_of(parts[at])
+  }
+
   var by_id = Map<Text, Size>(), orphans = Map<Orphan, Size>()
   for at, part in parts {
     if part.id is some(id) { by_id[id] = at }
@@ -48,6 +57,15 @@ fn find_leaders(parts: [Part], ids: Set<Text>) -> List<Size> {
   // A part follows only a lower number, so in this order that one has its leader already.
   var leaders = List.filled_by(parts.size, at => Size(at))
   for at in leaders.sorted_by(at => parts[at].numbering?.number else 0) {
+    invariant leaders.size == parts.size
+    invariant every part, leader in leaders {
+      leader < parts.size and edition_of(parts[leader]) == edition_of(parts[part])
+    }
+
+    invariant every key, leader in orphans {
+      leader < parts.size and edition_of(parts[leader]) == key.edition
+    }
+
     above = parts[at].references.filter_map(id => by_id.get(id))
     if above.first_where(other => parts[at].follows(parts[other])) is some(nearest) {
       leaders[at] = leaders[nearest]
@@ -56,7 +74,13 @@ fn find_leaders(parts: [Part], ids: Set<Text>) -> List<Size> {
 
     keys = parts[at].as_orphan(ids)
     if keys.filter_map(key => orphans.get(key)).first() is some(leader) { leaders[at] = leader }
-    for key in take keys { _ = orphans.get_or_insert(key, leaders[at]) }
+    for key in keys {
+      invariant every other, leader in orphans {
+        leader < parts.size and edition_of(parts[leader]) == other.edition
+      }
+
+      _ = orphans.get_or_insert(key, leaders[at])
+    }
   }
 
   leaders
@@ -78,6 +102,20 @@ fn find_missing(numberings: [Numbering]) -> Missing? {
 
 // Returns the series, oldest first.
 pub fn group(sorted: Sorted) -> List<Series> {
+  claim every series in result {
+    every at in series.threads { at < sorted.threads.size }
+  }
+
+  // No series mixes versions or totals.
+  claim every series in result {
+    every a in series.threads {
+      every b in series.threads {
+        sorted.threads[a].posts[0].mail.numbering()?.edition
+          == sorted.threads[b].posts[0].mail.numbering()?.edition
+      }
+    }
+  }
+
   // A patch that can't be read has no thread, but still ties together those that refer to it.
   parts = sorted.threads.map(thread => Part.of(thread.posts[0].mail))
     + sorted.left_out.filter_map(each => {
@@ -88,10 +126,9 @@ pub fn group(sorted: Sorted) -> List<Series> {
   for thread in sorted.threads { ids.extend(thread.posts.filter_map(post => post.mail.id)) }
 
   leaders = find_leaders(parts, ids)
+  by_leader = List.filled_by(sorted.threads.size, at => Size(at)).group_by(at => leaders[at])
   var series = List<Series>()
-  for _, members in List
-      .filled_by(sorted.threads.size, at => Size(at))
-      .group_by(at => leaders[at]) {
+  for _, members in by_leader {
     by_number = members.sorted_by(at => parts[at].numbering?.number else 0)
     missing = find_missing(by_number.filter_map(at => parts[at].numbering))
     series.push(Series { threads: by_number, missing })
