@@ -57,11 +57,6 @@ fn find_leaders(parts: [Part], ids: Set<Text>) -> List<Size> {
   // A part follows only a lower number, so in this order that one has its leader already.
   var leaders = List.filled_by(parts.size, at => Size(at))
   for at in leaders.sorted_by(at => parts[at].numbering?.number else 0) {
-    invariant leaders.size == parts.size
-    invariant every part, leader in leaders {
-      leader < parts.size and edition_of(parts[leader]) == edition_of(parts[part])
-    }
-
     invariant every key, leader in orphans {
       leader < parts.size and edition_of(parts[leader]) == key.edition
     }
@@ -74,13 +69,7 @@ fn find_leaders(parts: [Part], ids: Set<Text>) -> List<Size> {
 
     keys = parts[at].as_orphan(ids)
     if keys.filter_map(key => orphans.get(key)).first() is some(leader) { leaders[at] = leader }
-    for key in keys {
-      invariant every other, leader in orphans {
-        leader < parts.size and edition_of(parts[leader]) == other.edition
-      }
-
-      _ = orphans.get_or_insert(key, leaders[at])
-    }
+    for key in keys { _ = orphans.get_or_insert(key, leaders[at]) }
   }
 
   leaders

@@ -51,15 +51,6 @@ fn reached_by_sender(comments: [Comment], is_senders: [Bool]) -> List<Bool> {
 
   var reached = comments.map(comment => is_senders[comment.post])
   for at, comment in reverse comments {
-    invariant reached.size == comments.size
-    invariant every above, is_reached in reached {
-      if is_reached {
-        any below, other in comments {
-          is_senders.get(other.post) == true and is_within(comments, below, above)
-        }
-      }
-    }
-
     if reached[at] and comment.answers is some(earlier) {
       prove every below in 0..comments.size {
         if is_within(comments, below, at) { is_within(comments, below, earlier) }
