@@ -7,6 +7,7 @@ everything but one quoted line.
     stet build                            # writes tmp/main
     tmp/main examples/thread.mbox
     tmp/main < examples/thread.mbox
+    tmp/main --status examples/thread.mbox
 
 Give it any number of mbox files or single mails, in any order. A series gets a report for each
 patch. Here is part of [the example's output](examples/thread.txt), whose two columns are the old
@@ -41,6 +42,48 @@ found, come after the patch. Senders aren't authenticated: an approval is as goo
 | 2 | A wrong option, a file that can't be read, or no patch in the input. |
 | 3 | The output couldn't be written. |
 | 141 | The output's reader went away, as with `head`. |
+
+## Where a series stands
+`--status` prints an overview instead, with the same warnings and exit codes. Each patch has its
+state, its tags, and the discussions that are still open.
+
+    From: Ann Lee <ann@example.org>, 2027-01-05 09:00 UTC
+    COVER [PATCH 0/3] fs: flushes
+      Reviewed-by: Bo Chen <bo@example.org>
+    APPROVED [PATCH 1/3] fs: one
+      Reviewed-by: Bo Chen <bo@example.org> (from the cover letter)
+    OPEN [PATCH 3/3] fs: three
+      Reviewed-by: Bo Chen <bo@example.org> (from the cover letter)
+      ┏ f.c, new line 10 (added)
+      ┃ Bo Chen <bo@example.org>, 2027-01-05 09:10 UTC
+      ┃ │ Why wait?
+      ┗
+    MISSING 2 of 3
+
+The state is the first of these that fits. To approve is to give someone else's patch a Reviewed-by,
+Acked-by or Reviewed-and-tested-by that counts. A Tested-by is listed, but doesn't approve.
+
+| State | Meaning |
+|-|-|
+| COVER | It's the cover letter. Its comments stay with it, and don't make its patches OPEN. |
+| NACKED | A Nacked-by stands, on the patch or its cover letter. It does until its giver approves later in the same place. |
+| OPEN | It has an open comment. |
+| APPROVED | Someone approves it, directly or through the cover letter. |
+| CARRIED | Its own message has one of the three approving tags, which nobody has checked. |
+| UNREVIEWED | None of these. |
+
+A reviewer's comment is open until the patch's sender writes beneath it, or the reviewer approves
+later in the patch's own replies. One that isn't on the diff is also closed by the sender's reply to
+its mail. A tag in the same mail that counts, other than Nacked-by, closes an answer or a comment
+that isn't on the diff.
+
+A cover letter's tag passes to the patches that were sent before it. It isn't counted if it has a
+"#" note, or the comments in its mail have a digit or the word "except", as it may be for part of
+the series. NOTES.md has the rules in full.
+
+**Conditions, and limits such as "for the xfs parts", aren't understood.** "With that fixed:" above
+a tag still approves, and "For the xfs parts:" on a cover letter approves the whole series, as does
+"(1-3 only)" on the tag's own line. Any answer by the sender closes a comment, even "I'll fix that".
 
 ## Limits
 - If a reviewer cuts between two lines without marking it, and the patch has those two together
@@ -94,6 +137,24 @@ found, come after the patch. Senders aren't authenticated: an approval is as goo
 - Merging repeated tags loses no approval, and lists each tag that's in doubt with a reason unless
   the same tag counts. Gathering the replies' tags before that is only tested.
 
+**States in `--status`**
+
+These take the replies' tags, doubts and discussions as the report found them. Comparing people,
+reading dates, numbers and versions, and printing the states are only tested.
+- A patch is NACKED if it or its cover letter has a Nacked-by that counts, and its giver has no later
+  approving tag in the same replies.
+- A patch is APPROVED only if every comment in its discussions is its sender's, or is closed in one
+  of the ways above. That closed discussions are left out is only tested.
+- A patch is APPROVED only by an approving tag from someone other than its sender, in its own replies
+  or its cover letter's. That tag meets the first three points under Approvals, for the mail that
+  was replied to. That a cover letter's tag doesn't approve a patch that carries it is only tested.
+- A tag passes only from the replies to the series' own cover letter and, unless it's a Nacked-by,
+  only to a patch that was sent before it.
+- No series mixes versions or totals. Which of the remaining mails are one series is only tested.
+
+That a patch which meets all these is APPROVED is only tested, as are CARRIED, MISSING and which
+tags may be for part of a series.
+
 ## What's only tested
 Everything else: decoding mail, threading, mending wrapped quotations, putting an answer beneath
 what it answers, and all printing.
@@ -107,9 +168,12 @@ what it answers, and all printing.
   another diff.
 - Matching is compared with a plain search on generated reviews.
 - Drawn series check that a review is under its own patch or is left out.
+- src/status_model.tests draws series with comments, tags, and tied or missing dates, and compares the
+  overview's series, states, tags and open discussions with a plain model's.
 - Wrapped quotations, Outlook replies with no marks and where a missing mail's answers go have only
   fixed examples.
 - test/large.sh runs a 100,000-line patch with three long replies and 1,000 answers, which takes
   under a second and about 125 MB. test/many.sh runs 20,000 patches, and a reply with 100,000 tags.
+  test/status.sh runs `--status` on a series of 20,000 patches, and on a patch with 20,000 reviewers.
 
 All the tests' mail is made up, and none is from a real list.
