@@ -60,6 +60,8 @@ spec fn is_later_than(tag: Tag, thread: Thread) -> Bool {
 
 // `cover` has the tags of the series' cover letter.
 fn Entry.of(thread: Thread, review: Review, cover: [Tag]) -> Entry {
+  claim (result.state == :cover) == thread.posts[0].mail.is_cover_letter()
+
   // A standing Nacked-by always shows.
   claim if standing.has_standing_nack(thread, review) or cover.any(tag => tag.is_nack()) {
     result.state is :nacked | :cover
@@ -129,6 +131,9 @@ fn Entry.of(thread: Thread, review: Review, cover: [Tag]) -> Entry {
 // Returns an entry for each of the series' threads. There's a review for each of `all`.
 pub fn entries(series: Series, all: [Thread], reviews: [Review]) -> List<Entry> {
   claim result.size == series.threads.size
+  claim every number, entry in result {
+    (entry.state == :cover) == all[series.threads[number]].posts[0].mail.is_cover_letter()
+  }
 
   // A cover letter's standing Nacked-by shows on each of its patches, as does their own.
   claim every number, entry in result {
