@@ -1,13 +1,12 @@
 # Notes
 
 ## Open questions about the spec
-- **Does approving one patch lift a Nacked-by that was given to its cover letter?** It doesn't: a
-  Nacked-by is lifted only where it was given, which is the reading that can't break rule 8.
-- **Should a Nacked-by in the patch's own message stand?** It's read like an approval there, so it's
-  listed but doesn't stand, and a reply that repeats it isn't counted. Such a patch can be APPROVED.
-- **Are patches a series if they all answer a mail that's in the input, but isn't numbered as
-  theirs,** such as a bug report, v1, or a "[PATCHSET]" letter with no 0/N? That mail isn't missing,
-  so each begins its own.
+- **With `--path`, what if the input has cover letters and no patch?** Nothing gets a report, so it
+  exits with 2 and says "no patch changes that path". Without `--path`, it exits with 0.
+- **Does a cover letter get a report for a chosen file in its own diff,** such as an interdiff? It
+  doesn't: only its series' patches decide.
+- **Is an UNCERTAIN discussion "on" a file that `--path` leaves out?** Only if it can't be anywhere
+  else, which keeps rules 2 and 6. So "Other comments" can gain one, as the last section says.
 
 ## Rules that must always hold
 1. A comment on a removed line has the old file's name and line number, and one on an added line
@@ -19,12 +18,14 @@
    its reason.
 5. An answer is shown beneath the comment that it answers, under its own author's name.
 6. No comment is lost: each is printed once and in full, even if its quotation can't be found, and a
-   mail that is left out is reported. Only `--status` leaves out closed discussions.
+   mail that is left out is reported. Only `--status` leaves out closed discussions, and only
+   `--path` those that can be nowhere but on other files, or are on a patch that gets no report.
 7. A marked Outlook header of the answered mail changes none of a reply's comments, places or
    approvals.
 8. A patch is never APPROVED while it has a standing Nacked-by or an open comment, or by a quoted,
    copied or carried tag.
 9. A cover letter's approval never passes to another series or version, or to a patch sent after it.
+10. `--path` never changes the approvals in a patch's report.
 
 ## Other rules
 Placing comments:
@@ -114,7 +115,8 @@ Approvals:
 Series, in `--status`:
 - A patch numbered n/N joins the nearest mail in its references that has the same sender, version
   and N, and a lower number, even if that mail's diff can't be read. Failing that, such patches that
-  directly answer one missing mail are a series. Any other patch or cover letter begins its own.
+  directly answer one mail are a series, whether or not it's in the input. A "[PATCHSET]" letter with
+  no 0/N is still left out. Any other patch or cover letter begins its own.
 - A version is written like v2, V02, PATCHv2 or v2.1, which isn't v2. None is v1.
 - People are compared by their From lines, by name or address. A list's address, as in "Bo via fs
   <fs@example.org>", doesn't make two people one. A "From:" line in the patch's text isn't read.
@@ -127,10 +129,13 @@ Tags, in `--status`:
   tag, and doesn't already have it in its message or counted in its replies.
 - A cover letter's tag "may be for part of the series" if it has a "#" note, or its reply's comments
   have a digit or the word "except", in any case, outside the lines that are tags.
-- Nacked-by is read like an approval, with the same doubts. One that counts for a cover letter
-  passes to its whole series, whatever its words or date.
+- Nacked-by is read like an approval, with the same doubts except "the patch already has it". One
+  that counts for a cover letter passes to its whole series, whatever its words or date.
+- A Nacked-by in the patch's own message doesn't stand. The same tag in a reply does, unless it was
+  copied along with the text beside it or has another doubt, and is listed once, as "(in the patch)".
 - A Nacked-by stands until its giver approves later in the same patch's or cover letter's own
-  replies, and is then dropped. So one by the patch's own sender always stands.
+  replies, and is then dropped. So one by the patch's own sender always stands, and approving one
+  patch doesn't lift a cover letter's.
 - While it stands, its giver's other tags there aren't counted, and so close no comments.
 - An entry lists the tags in its message, even indented ones, then those counted in its replies,
   then those passed to it, then those that aren't counted. Each group is oldest first.
@@ -147,3 +152,16 @@ Open comments, in `--status`:
 - A discussion is off the diff if it's on the message or on the patch as a whole. One that's on a
   file's or a hunk's header, UNCERTAIN or NOT FOUND is on the diff.
 - A cover letter's comments follow these rules, and stay with it.
+
+Chosen files, with `--path`:
+- PATH is compared as it's spelled with the names that the report uses, so "./fs" isn't "fs". The
+  "/dev/null" of a new or deleted file isn't a name.
+- A file's headers include the "diff -u", "Index:" and "=====" lines straight above its names. Other
+  text between files is printed, and so are git's signature and "base-commit:" below the last file.
+- A hunk whose file's names can't be read goes with the file above it.
+- An UNCERTAIN discussion is printed under the first of its lines that's shown, and lists them all.
+  If none is shown but it may be on something other than a line, it's under "Other comments".
+- A file that has two diffs in one patch counts once in "Not shown".
+- The columns of numbers are as wide as in the whole report.
+- A cover letter's series is the one that `--status` shows. Its own diff is cut like a patch's.
+- Warnings are printed for patches that get no report too, even if none gets one.
