@@ -138,7 +138,7 @@ fn read_line(mail: Mail, line: Size, layout: Layout, context: Context) -> Approv
     :someone_else
   } else if context.is_below_other_diff {
     :other_diff
-  } else if context.patch_message.has(line_key(text)) {
+  } else if kind != :nacked and context.patch_message.has(line_key(text)) {
     :in_patch
   } else {
     none
@@ -161,24 +161,29 @@ pub spec fn is_fresh(mail: Mail, approval: Approval, header_end: Size) -> Bool {
     and not commit_trailers(mail).has(approval.line)
 }
 
-spec fn is_doubted_by(context: Context, mail: Mail, line: Size) -> Bool {
+// Whether the patch came with this approval. Its having a Nacked-by casts no doubt on a reply's.
+pub spec fn is_carried(mail: Mail, approval: Approval, patch_message: Set<Text>) -> Bool {
+  approval.kind != :nacked and patch_message.has(line_key(mail.lines[approval.line]))
+}
+
+spec fn is_doubted_by(context: Context, mail: Mail, approval: Approval) -> Bool {
   context.is_below_other_diff
-    or context.repeats.has(line)
-    or context.patch_message.has(line_key(mail.lines[line]))
+    or context.repeats.has(approval.line)
+    or is_carried(mail, approval, context.patch_message)
 }
 
 pub fn find(mail: Mail, context: Context) -> List<Approval> {
   claim every approval in result {
     if approval.doubt is none {
       is_fresh(mail, approval, context.header_end)
-        and not context.patch_message.has(line_key(mail.lines[approval.line]))
+        and not is_carried(mail, approval, context.patch_message)
     }
   }
 
   // A fresh approval counts, unless the rest of the thread casts doubt on it.
   claim every approval: Approval {
     if approval.doubt is none and is_fresh(mail, approval, context.header_end) {
-      result.has(approval) or is_doubted_by(context, mail, approval.line)
+      result.has(approval) or is_doubted_by(context, mail, approval)
     }
   }
 
@@ -206,7 +211,7 @@ pub fn find(mail: Mail, context: Context) -> List<Approval> {
       if approval.line < line
           and approval.doubt is none
           and is_fresh(mail, approval, context.header_end) {
-        found.has(approval) or is_doubted_by(context, mail, approval.line)
+        found.has(approval) or is_doubted_by(context, mail, approval)
       }
     }
 

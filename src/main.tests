@@ -995,3 +995,28 @@ test "patches are a series without a cover letter" with scenarios {
     + "left out, as it doesn't answer any patch in the input\n"
   expect_status(mails, CommandResult { exit_code: 1, stdout: expected, stderr })
 }
+
+test "a Nacked-by in the patch's message stands only if a reply has it too" with scenarios {
+  patch = patch_by(ann, "Nacked-by: {bo}\n")
+  mails = [
+    posted(ann, 0, "p", "[PATCH v2] fs: one", patch),
+    posted(ann, 1, "q", "[PATCH v2] fs: two", patch),
+    posted(bo, 10, "p r1", "Re: [PATCH v2] fs: one", "It still deadlocks.\n\nNacked-by: {bo}"),
+    posted(ann, 11, "p r1 r2", "Re: [PATCH v2] fs: one", "I'll look."),
+    posted(cy, 12, "p r3", "Re: [PATCH v2] fs: one", "Acked-by: {cy}"),
+    posted(cy, 13, "q r4", "Re: [PATCH v2] fs: two", "Acked-by: {cy}"),
+  ]
+  expected = """
+    From: Ann Lee <ann@example.org>, 2027-01-05 09:00 UTC
+    NACKED [PATCH v2] fs: one
+      Nacked-by: Bo Chen <bo@example.org> (in the patch)
+      Acked-by: Cy Diaz <cy@example.org>
+
+    From: Ann Lee <ann@example.org>, 2027-01-05 09:01 UTC
+    APPROVED [PATCH v2] fs: two
+      Nacked-by: Bo Chen <bo@example.org> (in the patch)
+      Acked-by: Cy Diaz <cy@example.org>
+
+    """
+  expect_status(mails, CommandResult { stdout: expected })
+}

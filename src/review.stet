@@ -61,7 +61,8 @@ type Builder {
 }
   claim every given in @given {
     if given.approval.doubt is none {
-      is_fresh_in(@thread, given) and not @patch_message.has(key_of(@thread, given))
+      is_fresh_in(@thread, given)
+        and not approvals.is_carried(@thread.posts[given.post].mail, given.approval, @patch_message)
     }
   }
 
@@ -307,7 +308,7 @@ pub fn Review.of(thread: Thread) -> Review {
   // No line of the patch's message is counted as an approval.
   claim every given in result.tags {
     every at, place in result.patch.places {
-      if given.approval.doubt is none and place == :message {
+      if given.approval.doubt is none and given.approval.kind != :nacked and place == :message {
         approvals.line_key(thread.posts[0].mail.lines[at]) != key_of(thread, given)
       }
     }

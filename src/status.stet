@@ -117,7 +117,7 @@ fn Entry.of(thread: Thread, review: Review, cover: [Tag]) -> Entry {
     :unreviewed
   }
 
-  // A cover letter's Nacked-by stands even if the patch has it already.
+  // A Nacked-by stands even if the patch has it already, but isn't listed again.
   in_patch = Set.of(carried.map(((kind, approver)) => standing.key_of(kind, approver)))
   Entry {
     state,

@@ -36,6 +36,22 @@ test "a tag that's quoted, copied, carried, the sender's or only a test doesn't 
   expect entry_of(patch_with("Reviewed-by: Bo", [reply]), [reply]).state == :carried
 }
 
+test "a Nacked-by that the patch has too stands until it's lifted, and is listed once" {
+  nack: (Str, Size, Str) = ("Bo", 0, each("Nacked-by: Bo", "Still no.\nNACKED-BY:  bo"))
+  entry = entry_of(patch_with("Nacked-by: Bo", [nack]))
+  expect entry.state == :nacked and entry.carried == [(:nacked, "Bo")]
+  expect entry.counted.is_empty() and entry.not_counted.is_empty()
+  expect entry_of(patch_with("Nacked-by: Bo", [nack, ("Bo", 0, "Acked-by: Bo")])).state == :approved
+}
+
+test "a Nacked-by that the patch has too doesn't stand if there's another doubt" {
+  reply: (Str, Size, Str) = each(
+    ("Bo", 0, each("> Nacked-by: Bo", "  Nacked-by: Bo", "Free the page.\n\nNacked-by: Bo")),
+    ("Cy", 0, "Nacked-by: Bo"),
+  )
+  expect entry_of(patch_with("Nacked-by: Bo", [reply])).state != :nacked
+}
+
 test "a tag below the diff isn't carried" {
   var patch = patch_with("", [])
   patch.posts[0].mail.lines.push("Acked-by: Bo")

@@ -163,7 +163,7 @@ fn Archive.is_sound(self, reply: Reply) -> Bool {
   patch = @patches[reply.patch]
   is_limited = tag.has('#') or (reply.place is not none and reply.words.size > "Point a.".size)
   reply.mark == ""
-    and patch.carried != tag
+    and (reply.is_nack() or patch.carried != tag)
     and (patch.number > 0 or reply.is_nack() or not is_limited)
 }
 
