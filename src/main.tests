@@ -1020,3 +1020,23 @@ test "a Nacked-by in the patch's message stands only if a reply has it too" with
     """
   expect_status(mails, CommandResult { stdout: expected })
 }
+
+test "the patches below a letter with no number are one series" with scenarios {
+  mails = [
+    posted(ann, 0, "c", "[PATCHSET] fs: flushes", "Flush errors were ignored."),
+    posted(ann, 1, "c p1", "[PATCH 1/3] fs: one", patch_by(ann)),
+    posted(ann, 2, "c p2", "[PATCH 2/3] fs: two", patch_by(ann)),
+    posted(bo, 10, "c p2 r1", "Re: [PATCH 2/3] fs: two", "Reviewed-by: {bo}"),
+  ]
+  expected = """
+    From: Ann Lee <ann@example.org>, 2027-01-05 09:01 UTC
+    UNREVIEWED [PATCH 1/3] fs: one
+    APPROVED [PATCH 2/3] fs: two
+      Reviewed-by: Bo Chen <bo@example.org>
+    MISSING 3 of 3
+
+    """
+  stderr = "review-comments: \"[PATCHSET] fs: flushes\" from {ann}: "
+    + "left out, as it doesn't answer any patch in the input\n"
+  expect_status(mails, CommandResult { exit_code: 1, stdout: expected, stderr })
+}

@@ -28,22 +28,22 @@ fn Part.follows(self, earlier: Part) -> Bool {
     and mail.is_one_person(@sender, earlier.sender)
 }
 
-// What patches have in common if they're a series whose first mail is missing.
+// What patches have in common if they're a series below a mail that's missing or isn't part of it.
 data Orphan { parent: Text, sender: SenderKey, edition: Edition }
 
-fn Part.as_orphan(self, ids: Set<Text>) -> List<Orphan> {
+fn Part.as_orphan(self) -> List<Orphan> {
   claim every orphan in result { orphan.edition == edition_of(self) }
 
   Numbering { number, edition } = @numbering else return []
   parent = @references.first() else return []
-  if number == 0 or ids.has(parent) { return [] }
+  if number == 0 { return [] }
   @sender.map(sender => Orphan { parent, sender, edition })
 }
 
 spec fn edition_of(part: Part) -> Edition? { part.numbering?.edition }
 
-// Returns the first part of each part's series. `ids` are those of all the mail in the input.
-fn find_leaders(parts: [Part], ids: Set<Text>) -> List<Size> {
+// Returns the first part of each part's series.
+fn find_leaders(parts: [Part]) -> List<Size> {
   claim result.size == parts.size
   claim every at, leader in result {
     leader < parts.size and edition_of(parts[leader]) == edition_of(parts[at])
@@ -67,7 +67,7 @@ fn find_leaders(parts: [Part], ids: Set<Text>) -> List<Size> {
       continue
     }
 
-    keys = parts[at].as_orphan(ids)
+    keys = parts[at].as_orphan()
     if keys.filter_map(key => orphans.get(key)).first() is some(leader) { leaders[at] = leader }
     for key in keys { _ = orphans.get_or_insert(key, leaders[at]) }
   }
@@ -111,10 +111,7 @@ pub fn group(sorted: Sorted) -> List<Series> {
       if each.reason == :no_patch { Part.of(each.mail) } else { none }
     })
 
-  var ids = Set.of(parts.filter_map(part => part.id))
-  for thread in sorted.threads { ids.extend(thread.posts.filter_map(post => post.mail.id)) }
-
-  leaders = find_leaders(parts, ids)
+  leaders = find_leaders(parts)
   by_leader = List.filled_by(sorted.threads.size, at => Size(at)).group_by(at => leaders[at])
   var series = List<Series>()
   for _, members in by_leader {

@@ -57,14 +57,26 @@ test "patches that directly answer one missing mail are a series" {
   expect outline([first, other]) == "a; b"
 }
 
-test "patches that answer some other mail of the input each begin a series" {
+test "so are patches that directly answer one mail of the input" {
   mails: List<Mail> = [
     posted("old", ""),
     Mail { id: "review", references: ["old"] },
     Mail { id: "bug" },
   ]
   parent = each("old", "review", "bug")
-  expect outline(mails + [posted("a", "1/2", parent), posted("b", "2/2", parent)]) == "old; a; b"
+  first = posted("a", "1/2", parent)
+  expect outline(mails + [first, posted("b", "2/2", parent)]) == "old; a b"
+  other = each(
+    Mail { ..posted("b", "2/2", parent), author: Person { name: "Bo" } },
+    posted("b", each("v2 2/2", "2/3", "0/2", ""), parent),
+    posted("b", "2/2", "gone {parent}"),
+  )
+  expect outline(mails + [first, other]) == "old; a; b"
+}
+
+test "a new version below the old one's cover letter is a series of its own" {
+  first: List<Mail> = [posted("c", "0/2"), posted("a", "1/2", "c")]
+  expect outline(first + [posted("x", "v2 1/2", "c"), posted("y", "v2 2/2", "c")]) == "c a; x y"
 }
 
 test "a patch that can't be read doesn't split its series" {

@@ -146,7 +146,7 @@ fn Archive.series_of(self, at: Int) -> Text {
     }
   }
 
-  if patch.number > 0 and patch.above.first() is some(parent) and parent < 0 {
+  if patch.number > 0 and patch.above.first() is some(parent) {
     return "{parent} {patch.sender} {patch.version} {patch.total}"
   }
 
