@@ -158,7 +158,7 @@ Chosen files, with `--path`:
   "/dev/null" of a new or deleted file isn't a name.
 - A file's headers include the "diff -u", "Index:" and "=====" lines straight above its names. Other
   text between files is printed, and so are git's signature and "base-commit:" below the last file.
-- A hunk whose file's names can't be read goes with the file above it.
+- A hunk whose file's names can't be read is shown in any report that its patch gets.
 - An UNCERTAIN discussion is printed under the first of its lines that's shown, and lists them all.
   If none is shown but it may be on something other than a line, it's under "Other comments".
 - A file that has two diffs in one patch counts once in "Not shown".

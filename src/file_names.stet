@@ -47,6 +47,11 @@ pub fn from_markers(minus: Str, plus: Str) -> File {
   File { old_name: before, new_name: after }
 }
 
+// A new file had no name before the patch, so this is its new one.
+pub fn name_before(file: File) -> Str {
+  if file.old_name == no_file { file.new_name } else { file.old_name }
+}
+
 // Takes what follows "diff --git ". It only names a file that has no hunks, such as a binary one.
 pub fn from_git_header(names: Str) -> File {
   split = names.find_bytes(" \"b/") else names.find_bytes(" b/") else names.find(' ')
