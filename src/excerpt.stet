@@ -1,6 +1,7 @@
 // Decides how much of a patch is shown, given the paths that `--path` names.
 import ./file_names
 import ./patch { File, Patch, Place }
+import ./verdict { Verdict }
 
 // Whether a name is the path, or is in that folder at any depth.
 fn is_within(name: Str, path: Str) -> Bool {
@@ -86,5 +87,17 @@ pub fn Excerpt.of(lines: [Text], patch: Patch, paths: [Text]) -> Excerpt {
     shows: find_owners(lines, patch.places).map(owner => owner is not some(file) or chosen[file]),
     files_shown: count_distinct(patch.files.filter(file => is_chosen(file, paths))),
     files_left_out: count_distinct(patch.files.filter(file => not is_chosen(file, paths))),
+  }
+}
+
+// Where a discussion is printed.
+pub type Position = beneath(line: Size) | after_patch | left_out
+
+// A discussion is left out only if it can be nowhere but on lines that are.
+pub fn Excerpt.position(self, verdict: Verdict) -> Position {
+  if verdict.lines().first_where(line => @shows[line]) is some(first) { return :beneath(first) }
+  match verdict {
+    :certain(_) | :uncertain(_, false) => :left_out
+    :uncertain(_, true) | :general | :not_found => :after_patch
   }
 }

@@ -1,6 +1,7 @@
 // Writes a review for a person to read.
 import time
 import unicode
+import ./excerpt { Excerpt, Position }
 import ./mail { Mail }
 import ./patch { Patch, Place }
 import ./review { Discussion, Given, Review, Turn }
@@ -101,9 +102,10 @@ fn Page.discussion(edit self, margin: Str, discussion: Discussion) {
   @line("{margin}┗", "")
 }
 
-// An uncertain discussion is written under the first of its lines, and the others point to it.
-fn Page.under_line(edit self, margin: Str, line: Size, discussion: Discussion) {
-  if discussion.verdict is :uncertain([first, ..], _) and first != line {
+// An uncertain discussion is written under the first of its lines that's shown, and the others
+// point to it.
+fn Page.under_line(edit self, margin: Str, line: Size, discussion: Discussion, position: Position) {
+  if position is :beneath(first) and first != line {
     opener = @thread.posts[@review.comments[discussion.turns[0].comment].post].mail.author
     place = @review.patch.describe(first)
     @line("{margin}? ", "UNCERTAIN: {opener.short_label()}'s comment under {place} could be here")
@@ -112,24 +114,28 @@ fn Page.under_line(edit self, margin: Str, line: Size, discussion: Discussion) {
   }
 }
 
-fn Page.annotated_patch(edit self) {
+fn Page.annotated_patch(edit self, excerpt: Excerpt) {
   lines = @thread.posts[0].mail.lines
   var beneath = List.filled(lines.size, List<Size>())
   for at, discussion in @review.discussions {
     for line in discussion.verdict.lines() { beneath[line].push(at) }
   }
 
+  positions = @review.discussions.map(discussion => excerpt.position(discussion.verdict))
   width = number_width(@review.patch)
   margin = " ".repeat(2 * width + 3)
   for line, text in lines {
+    if not excerpt.shows[line] { continue }
     (old_number, new_number) = numbers(@review.patch.places[line])
     @line("{old_number.pad_start(width)} {new_number.pad_start(width)}  ", text)
-    for at in beneath[line] { @under_line(margin, line, @review.discussions[at]) }
+    for at in beneath[line] {
+      @under_line(margin, line, @review.discussions[at], positions[at])
+    }
   }
 }
 
-fn Page.other_comments(edit self) {
-  others = @review.discussions.filter(discussion => discussion.verdict.lines().is_empty())
+fn Page.other_comments(edit self, excerpt: Excerpt) {
+  others = @review.discussions.filter(each => excerpt.position(each.verdict) == :after_patch)
   if others.is_empty() { return }
   @text.add("\nOther comments:\n")
   for discussion in others { @discussion("  ", discussion) }
@@ -149,15 +155,22 @@ fn Page.approvals(edit self) {
   for given in @review.doubted { @approval(given) }
 }
 
-pub fn write(thread: Thread, review: Review) -> Text {
+fn not_shown(excerpt: Excerpt) -> Text {
+  if excerpt.files_left_out == 0 { return "" }
+  "\nNot shown: {excerpt.files_left_out} of {excerpt.files_left_out + excerpt.files_shown} files\n"
+}
+
+// With any `paths`, the files that they don't choose are left out.
+pub fn write(thread: Thread, review: Review, paths: [Text] = []) -> Text {
+  excerpt = Excerpt.of(thread.posts[0].mail.lines, review.patch, paths)
   var page = Page { thread, review }
   page.line("Subject: ", thread.posts[0].mail.subject)
   page.line("From: ", byline(thread.posts[0].mail))
   page.line("", "")
-  page.annotated_patch()
-  page.other_comments()
+  page.annotated_patch(excerpt)
+  page.other_comments(excerpt)
   page.approvals()
-  page.text
+  page.text + not_shown(excerpt)
 }
 
 // Writes some of a review's discussions without the patch, in the order that its report has them.

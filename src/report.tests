@@ -94,3 +94,70 @@ test "words that look like a signature or an attribution are printed" {
   )
   expect shows([("Bo", 0, text)], text.lines().map(line => "  ┃ │ {line}\n").join(""))
 }
+
+fn report_for(path: Str, replies: [(Str, Size, Str)]) -> Text {
+  thread = thread_of(replies)
+  write(thread, Review.of(thread), [path])
+}
+
+test "another file's diff and discussions are left out, but not an approval that's given there" {
+  replies: List<(Str, Size, Str)> = [
+    ("Bo", 0, "> diff --git a/fs/a.c b/fs/a.c\nMove it.\n> -\tput(page);\nGood.\n\nAcked-by: Bo"),
+    ("Cy", 0, "> +\tif (err)\nHm."),
+  ]
+  expect report_for("fs/b.c", replies) == """
+    Subject:
+    From: Ann <ann@example.org>
+
+           Free the page.
+
+           Reviewed-by: Old Hand <old@example.org>
+           Signed-off-by: Ann <ann@example.org>
+           ---
+           diff --git a/fs/b.c b/fs/b.c
+           --- a/fs/b.c
+           +++ b/fs/b.c
+           @@ -50,2 +50,4 @@ int second(void)
+    50 50          err = sync();
+       51  +       if (err)
+           ┏ UNCERTAIN: this could be on any of these
+           ┃   - fs/a.c, new line 22 (added)
+           ┃   - fs/b.c, new line 51 (added)
+           ┃ Cy <cy@example.org>
+           ┃ │ Hm.
+           ┗
+       52  +               return err;
+    51 53   }
+           --
+           2.43.0
+
+    Approvals:
+      Acked-by: Bo
+
+    Not shown: 1 of 2 files
+
+    """
+}
+
+test "a comment that may be on another file or on no line is among the other comments" {
+  replies: List<(Str, Size, Str)> = [
+    ("Bo", 0, "Hm.\n> -\tput(page);\nHm."),
+    ("Ann", 1, "> Hm.\nWhat?"),
+  ]
+  expect report_for("fs/b.c", replies).contains("""
+    Other comments:
+      ┏ the patch as a whole
+      ┃ Bo <bo@example.org>
+      ┃ │ Hm.
+      ┗
+      ┏ UNCERTAIN: this could be on any of these
+      ┃   - fs/a.c, old line 11 (removed)
+      ┃   - something other than a line of the patch
+      ┃ Ann <ann@example.org>, in a reply to Bo
+      ┃ │ What?
+      ┗
+
+    Approvals: none
+    """)
+  expect report_for(each("fs/a.c", "fs/b.c", "fs"), replies).count("What?") == 1
+}

@@ -7,12 +7,16 @@ import ./report
 import ./review { Review }
 import ./threads
 
-fn draw_and_print(seed: u32, has_repeats: Bool) -> (drawn.Thread, printed.Report) {
+fn draw_and_print(
+  seed: u32,
+  has_repeats: Bool,
+  paths: [Text] = [],
+) -> (drawn.Thread, printed.Report) {
   var rng = random.new(seed)
   truth = drawn.thread(edit rng, has_repeats)
   sorted = threads.sort(mail.parse_file(truth.mbox(edit rng)))
   expect sorted.threads.size == 1 and sorted.left_out.is_empty()
-  (truth, printed.parse(report.write(sorted.threads[0], Review.of(sorted.threads[0]))))
+  (truth, printed.parse(report.write(sorted.threads[0], Review.of(sorted.threads[0]), paths)))
 }
 
 // Returns a comment's discussion, and its position there. No two comments begin alike.
@@ -104,6 +108,67 @@ test "the approvals are just those that were typed, oldest first" (seed: u32, ha
   expect counted == if listed.is_empty() { " none\n" } else { "{listed}\n" }
   expect (doubted else "").lines().filter(line => not line.starts_with("    from ")).join("\n")
     == truth.doubted.map(tag => "  {tag}").join("\n")
+}
+
+// Returns the file that each row is part of, by its number in the drawn names.
+fn files_of(truth: drawn.Thread) -> List<Int?> {
+  var files = List<Int?>(), file: Int? = none
+  for row in truth.rows {
+    if row.text.cut_text(" a/old").1 is some(rest) { file = rest[..1].to_int() }
+    files.push(file)
+  }
+
+  files
+}
+
+// Cuts a whole report down to the rows that are `kept`, by the rules for --path.
+fn cut_down(truth: drawn.Thread, whole: printed.Report, kept: [Int]) -> printed.Report {
+  var page = printed.Report { rows: kept.map(row => whole.rows[row]), approvals: whole.approvals }
+  for discussion in whole.discussions {
+    if discussion.beneath is none {
+      page.discussions.push(discussion)
+      continue
+    }
+
+    places = discussion.places.filter(place => kept.has(row_of(truth, place)))
+    rows = places.map(place => kept.count(row => row < row_of(truth, place)))
+    page.discussions.push(printed.Discussion { ..discussion, beneath: rows.first() else continue })
+    opener = discussion.turns[0].byline.cut(' ').0
+    for row in rows[1..] {
+      page.pointers.push((row, "{opener}'s comment under {places[0]} could be here"))
+    }
+  }
+
+  page
+}
+
+fn in_any_order(page: printed.Report) -> printed.Report {
+  printed.Report {
+    ..page,
+    discussions: page.discussions.sorted_by(discussion => discussion.turns[0].lines[0]),
+    pointers: page.pointers.sorted(),
+  }
+}
+
+test "with paths, a report loses just the other files and their discussions, and no approval" (
+  seed: u32,
+  has_repeats: Bool,
+) {
+  chosen: List<Int> = each([0], [1], [2], [0, 2], [1, 2], [0, 1, 2])
+  paths = chosen.map(file => "{if file == 1 { "old" } else { "new" }}{file}.c")
+  (truth, whole) = draw_and_print(seed, has_repeats)
+  files = files_of(truth)
+  kept = List
+    .filled_by(files.size, at => Int(at))
+    .filter(at => files[at] is not some(file) or chosen.has(file))
+  var expected = cut_down(truth, whole, kept)
+  all = Set.of(files.filter_map(file => file))
+  others = all.count(file => not chosen.has(file))
+  if others > 0 {
+    expected.approvals.add("\nNot shown: {others} of {all.size} files\n")
+  }
+
+  expect in_any_order(draw_and_print(seed, has_repeats, paths).1) == in_any_order(expected)
 }
 
 test "the drawn threads have deep answers, uncertain comments and approvals" {
