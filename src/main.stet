@@ -1,4 +1,4 @@
-// review-comments [--status] [MAIL...]
+// review-comments [--status | --path PATH...] [MAIL...]
 import cli
 import io
 import ./mail { Mail }
@@ -7,16 +7,18 @@ import ./report
 import ./review { Review }
 import ./series
 import ./threads
+import ./wanted
 
 const program = "review-comments"
 
 // Prints each emailed patch with its reviewers' comments beneath their lines, and its approvals.
 data Options {
   status: Bool,  // print where each series stands instead, with only the open discussions
+  paths: List<Text>,  // show only this file, or the files in this folder (may be repeated)
   files: List<cli.FileOrDash>,  // mbox files or single mails (default: standard input)
-}
+} where not status or paths.is_empty(), "--path can't be used with --status"
 
-Options is cli.Cli { files as "MAIL" }
+Options is cli.Cli { paths as "--path PATH", files as "MAIL" }
 
 table Exit    | code: u8 {
   complete    | 0
@@ -54,12 +56,20 @@ fn review_and_warn(thread: threads.Thread, edit warnings: List<Text>) -> Review 
   reviewed
 }
 
-fn print_reviews(sorted: threads.Sorted, edit warnings: List<Text>) {
+// A thread that gets no report still has its warnings.
+fn print_reviews(
+  sorted: threads.Sorted,
+  is_wanted: [Bool],
+  paths: [Text],
+  edit warnings: List<Text>,
+) {
+  first = is_wanted.find(true)
   io.with_stdout(print => {
     for at, thread in sorted.threads {
       reviewed = review_and_warn(thread, edit warnings)
-      if at > 0 { print("\n{"=".repeat(72)}\n\n") }
-      print(report.write(thread, reviewed))
+      if not is_wanted[at] { continue }
+      if at != first { print("\n{"=".repeat(72)}\n\n") }
+      print(report.write(thread, reviewed, paths))
     }
   })
 }
@@ -80,13 +90,14 @@ fn run(options: Options) -> Exit {
     return :bad_input
   })
 
+  is_wanted = wanted.reports(sorted, options.paths)
   var warnings =
     sorted.left_out.map(each => warning(each.mail, "left out, as {each.reason.message}"))
   {
     if options.status {
       print_overview(sorted, edit warnings)
     } else {
-      print_reviews(sorted, edit warnings)
+      print_reviews(sorted, is_wanted, options.paths, edit warnings)
     }
   } catch e {
     complain("the output is incomplete: {e}")
@@ -96,6 +107,11 @@ fn run(options: Options) -> Exit {
   for message in warnings { complain(message) }
   if sorted.threads.is_empty() {
     complain("there's no patch in the input")
+    return :bad_input
+  }
+
+  if not is_wanted.has(true) {
+    complain("no patch changes that path")
     return :bad_input
   }
 
