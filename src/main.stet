@@ -14,7 +14,7 @@ const program = "review-comments"
 // Prints each emailed patch with its reviewers' comments beneath their lines, and its approvals.
 data Options {
   status: Bool,  // print where each series stands instead, with only the open discussions
-  paths: List<Text>,  // show only this file, or the files in this folder (may be repeated)
+  paths: List<Text>,  // show only this file, or the files in this folder
   files: List<cli.FileOrDash>,  // mbox files or single mails (default: standard input)
 } where not status or paths.is_empty(), "--path can't be used with --status"
 
