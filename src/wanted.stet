@@ -13,6 +13,18 @@ fn is_chosen_patch(thread: Thread, paths: [Text]) -> Bool {
 
 // Returns whether each thread gets a report.
 pub fn reports(sorted: Sorted, paths: [Text]) -> List<Bool> {
+  claim result.size == sorted.threads.size
+
+  // A patch gets one just if it has a chosen file.
+  claim every at, thread in sorted.threads {
+    if paths.is_empty() {
+      result[at]
+    } else if not thread.posts[0].mail.is_cover_letter() {
+      result[at]
+        == patch.parse(thread.posts[0].mail.lines).files.any(file => excerpt.is_chosen(file, paths))
+    }
+  }
+
   if paths.is_empty() { return List.filled(sorted.threads.size, true) }
   chosen = sorted.threads.map(thread => is_chosen_patch(thread, paths))
   var wanted = copy chosen
