@@ -187,6 +187,11 @@ pub fn find(mail: Mail, context: Context) -> List<Approval> {
     }
   }
 
+  // A Nacked-by is never doubted for being one that the patch has already.
+  claim every approval in result {
+    not (approval.kind == :nacked and approval.doubt == :in_patch)
+  }
+
   // An approval that counts has nothing before it on its line: no ">", "|" or indentation.
   claim every approval in result {
     if approval.doubt is none {

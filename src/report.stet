@@ -148,11 +148,13 @@ fn Page.approval(edit self, given: Given) {
   }
 }
 
-fn Page.approvals(edit self) {
-  @text.add(if @review.approvals.is_empty() { "\nApprovals: none\n" } else { "\nApprovals:\n" })
-  for given in @review.approvals { @approval(given) }
-  if not @review.doubted.is_empty() { @text.add("\nNot counted as approvals:\n") }
-  for given in @review.doubted { @approval(given) }
+fn write_approvals(thread: Thread, review: Review) -> Text {
+  var page = Page { thread, review }
+  page.text.add(if review.approvals.is_empty() { "\nApprovals: none\n" } else { "\nApprovals:\n" })
+  for given in review.approvals { page.approval(given) }
+  if not review.doubted.is_empty() { page.text.add("\nNot counted as approvals:\n") }
+  for given in review.doubted { page.approval(given) }
+  page.text
 }
 
 fn not_shown(excerpt: Excerpt) -> Text {
@@ -162,6 +164,12 @@ fn not_shown(excerpt: Excerpt) -> Text {
 
 // With any `paths`, the files that they don't choose are left out.
 pub fn write(thread: Thread, review: Review, paths: [Text] = []) -> Text {
+  // The approvals are the same whatever the paths, and only the count of files comes after them.
+  claim result.ends_with(
+    write_approvals(thread, review)
+      + not_shown(Excerpt.of(thread.posts[0].mail.lines, review.patch, paths))
+  )
+
   excerpt = Excerpt.of(thread.posts[0].mail.lines, review.patch, paths)
   var page = Page { thread, review }
   page.line("Subject: ", thread.posts[0].mail.subject)
@@ -169,8 +177,7 @@ pub fn write(thread: Thread, review: Review, paths: [Text] = []) -> Text {
   page.line("", "")
   page.annotated_patch(excerpt)
   page.other_comments(excerpt)
-  page.approvals()
-  page.text + not_shown(excerpt)
+  page.text + write_approvals(thread, review) + not_shown(excerpt)
 }
 
 // Writes some of a review's discussions without the patch, in the order that its report has them.
