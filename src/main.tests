@@ -112,13 +112,22 @@ test "the example" with scenarios {
   })
 }
 
-// Returns the reports, having checked that they and the overview are safe to send to a terminal.
+// Returns the reports, having checked that they, their excerpts and the overview are safe to send
+// to a terminal.
 fn review_all(input: [u8]) -> Text {
   sorted = threads.sort(mail.parse_file(input))
   reviews = sorted.threads.map(thread => Review.of(thread))
   text = List.filled_by(reviews.size, at => report.write(sorted.threads[at], reviews[at])).join("")
   summary = series.group(sorted).map(each => overview.write(each, sorted.threads, reviews)).join("")
-  expect (text + summary).chars.all(c => c == '\n' or not c.is_unsafe_to_print())
+  paths: List<Text> = ["fs/tinyfs/file.c"]
+  var excerpts = ""
+  for at, is_wanted in wanted.reports(sorted, paths) {
+    if is_wanted {
+      excerpts.add(report.write(sorted.threads[at], reviews[at], paths))
+    }
+  }
+
+  expect (text + summary + excerpts).chars.all(c => c == '\n' or not c.is_unsafe_to_print())
   text
 }
 
