@@ -7,6 +7,7 @@ everything but one quoted line.
     stet build                            # writes tmp/main
     tmp/main examples/thread.mbox
     tmp/main < examples/thread.mbox
+    tmp/main --path fs/tinyfs/super.c examples/thread.mbox
     tmp/main --status examples/thread.mbox
 
 Give it any number of mbox files or single mails, in any order. A series gets a report for each
@@ -39,9 +40,32 @@ found, come after the patch. Senders aren't authenticated: an approval is as goo
 |-|-|
 | 0 | All the mail was used. |
 | 1 | There's a report, but some mail was left out or damaged. Standard error says which. |
-| 2 | A wrong option, a file that can't be read, or no patch in the input. |
+| 2 | A wrong option, a file that can't be read, no patch in the input, or none that `--path` chooses. |
 | 3 | The output couldn't be written. |
 | 141 | The output's reader went away, as with `head`. |
+
+## Only the files that you maintain
+`--path PATH` chooses a file if its old or new name is PATH, or is in the folder PATH at any depth.
+Give it as many times as you like, but not with `--status`.
+
+    tmp/main --path fs/xfs --path include/linux/iomap.h series.mbox
+
+A final "/" makes no difference, and `fs/ext` doesn't choose `fs/ext4/inode.c`. Write PATH as the
+report's headings do: git's a/ and b/ are off, but a prefix such as linux.orig/ is part of the name.
+
+The other files' diffs and discussions are left out, and the report then ends with a count:
+
+    Approvals:
+      Acked-by: Cy Diaz <cy@example.org>
+
+    Not shown: 1 of 2 files
+
+The message, git's signature, "Other comments", the approvals and the warnings are all kept. So is an
+UNCERTAIN discussion, unless it can only be on files that are left out. A Nacked-by is a comment in
+the report, so one that's written beneath another file's line is left out too. `--status` lists it.
+
+A patch with no chosen file gets no report, and a cover letter gets one if a patch of its series
+does. If nothing gets one, the command says "no patch changes that path" and exits with 2.
 
 ## Where a series stands
 `--status` prints an overview instead, with the same warnings and exit codes. Each patch has its
@@ -66,7 +90,7 @@ Acked-by or Reviewed-and-tested-by that counts. A Tested-by is listed, but doesn
 | State | Meaning |
 |-|-|
 | COVER | It's the cover letter. Its comments stay with it, and don't make its patches OPEN. |
-| NACKED | A Nacked-by stands, on the patch or its cover letter. It does until its giver approves later in the same place. |
+| NACKED | A Nacked-by stands, in a reply to the patch or its cover letter. It does until its giver approves later in the same place. |
 | OPEN | It has an open comment. |
 | APPROVED | Someone approves it, directly or through the cover letter. |
 | CARRIED | Its own message has one of the three approving tags, which nobody has checked. |
@@ -79,7 +103,8 @@ that isn't on the diff.
 
 A cover letter's tag passes to the patches that were sent before it. It isn't counted if it has a
 "#" note, or the comments in its mail have a digit or the word "except", as it may be for part of
-the series. NOTES.md has the rules in full.
+the series. A "[PATCHSET]" letter with no 0/N isn't a cover letter: it's left out with its replies,
+though the patches below it are one series. NOTES.md has the rules in full.
 
 **Conditions, and limits such as "for the xfs parts", aren't understood.** "With that fixed:" above
 a tag still approves, and "For the xfs parts:" on a cover letter approves the whole series, as does
@@ -100,6 +125,8 @@ a tag still approves, and "For the xfs parts:" on a cover letter approves the wh
   comment on the whole patch.
 - "-Eric" straight after a hunk could be one removed line too many, so the hunk is reported as
   damaged and gets no numbers.
+- If a git diff with no hunks, such as a rename, is followed by a diff with no "diff --git" line, the
+  two are read as one file with the second's names. `--path` can't choose the first.
 
 ## What's proved
 **Files and lines**
@@ -137,12 +164,28 @@ a tag still approves, and "For the xfs parts:" on a cover letter approves the wh
 - Merging repeated tags loses no approval, and lists each tag that's in doubt with a reason unless
   the same tag counts. Gathering the replies' tags before that is only tested.
 
+**Chosen files, with `--path`**
+
+These take the files' names, the lines' places and the discussions as the report found them.
+- A file is chosen just if its old or new name is one of the paths, or is in that folder.
+- A patch gets a report just if it has a chosen file, and a cover letter just if a patch of its
+  series has. Which mails are a series is only tested.
+- A numbered line is kept just if its file is chosen. Any other line that's left out belongs to a
+  file that isn't chosen, or looks like a "diff -u", "Index:" or "=====" line. Which file such a line
+  goes with, that the other files' headers do go, and that git's signature stays, are only tested.
+- No line is left out unless a file is counted as not shown. The numbers there are only tested.
+- A discussion is left out just if it can be nowhere but on lines that are left out.
+- A report ends with the same approvals whatever the paths, followed only by that count.
+
+That the lines, discussions and reports which are kept are then printed is only tested.
+
 **States in `--status`**
 
 These take the replies' tags, doubts and discussions as the report found them. Comparing people,
 reading dates, numbers and versions, and printing the states are only tested.
-- A patch is NACKED if it or its cover letter has a Nacked-by that counts, and its giver has no later
-  approving tag in the same replies.
+- A patch is NACKED if a reply to it or its cover letter has a Nacked-by that counts, and its giver
+  has no later approving tag in the same replies. That one counts although the patch's message has it
+  too is only tested.
 - A patch is APPROVED only if every comment in its discussions is its sender's, or is closed in one
   of the ways above. That closed discussions are left out is only tested.
 - A patch is APPROVED only by an approving tag from someone other than its sender, in its own replies
@@ -162,6 +205,7 @@ what it answers, and all printing.
   are each trimmed differently, and reads the printed report back. Each comment has to be there once,
   in full and under its author's name, each answer beneath what it answers, and each discussion
   beneath the line that its heading names. The approvals have to be just those that were typed.
+- For the same threads, a report with `--path` has to be the whole report less the other files.
 - A reply with a marked Outlook header has to give the same report as without it, for generated
   replies, many forms of header and any place in the reply.
 - Generated trees of replies, with new versions and copies of the patch, check which tags are below
@@ -175,5 +219,6 @@ what it answers, and all printing.
 - test/large.sh runs a 100,000-line patch with three long replies and 1,000 answers, which takes
   under a second and about 125 MB. test/many.sh runs 20,000 patches, and a reply with 100,000 tags.
   test/status.sh runs `--status` on a series of 20,000 patches, and on a patch with 20,000 reviewers.
+  test/path.sh runs `--path` on a patch of 20,000 files, and on a series of 20,000 patches.
 
 All the tests' mail is made up, and none is from a real list.
