@@ -115,8 +115,8 @@ Approvals:
 Series, in `--status`:
 - A patch numbered n/N joins the nearest mail in its references that has the same sender, version
   and N, and a lower number, even if that mail's diff can't be read. Failing that, such patches that
-  directly answer one mail are a series, whether or not it's in the input. A "[PATCHSET]" letter with
-  no 0/N is still left out. Any other patch or cover letter begins its own.
+  directly answer one mail are a series, whether or not it's in the input. A "[PATCHSET]" letter
+  with no 0/N is still left out. Any other patch or cover letter begins its own.
 - A version is written like v2, V02, PATCHv2 or v2.1, which isn't v2. None is v1.
 - People are compared by their From lines, by name or address. A list's address, as in "Bo via fs
   <fs@example.org>", doesn't make two people one. A "From:" line in the patch's text isn't read.
@@ -132,7 +132,8 @@ Tags, in `--status`:
 - Nacked-by is read like an approval, with the same doubts except "the patch already has it". One
   that counts for a cover letter passes to its whole series, whatever its words or date.
 - A Nacked-by in the patch's own message doesn't stand. The same tag in a reply does, unless it was
-  copied along with the text beside it or has another doubt, and is listed once, as "(in the patch)".
+  copied along with the text beside it or has another doubt, and is listed once, as "(in the
+  patch)".
 - A Nacked-by stands until its giver approves later in the same patch's or cover letter's own
   replies, and is then dropped. So one by the patch's own sender always stands, and approving one
   patch doesn't lift a cover letter's.

@@ -60,9 +60,9 @@ The other files' diffs and discussions are left out, and the report then ends wi
 
     Not shown: 1 of 2 files
 
-The message, git's signature, "Other comments", the approvals and the warnings are all kept. So is an
-UNCERTAIN discussion, unless it can only be on files that are left out. A Nacked-by is a comment in
-the report, so one that's written beneath another file's line is left out too. `--status` lists it.
+The message, git's signature, "Other comments", the approvals and the warnings are all kept. So is
+an UNCERTAIN discussion, unless it can only be on files that are left out. A Nacked-by is a comment
+in the report, so one beneath another file's line is left out too. `--status` lists it.
 
 A patch with no chosen file gets no report, and a cover letter gets one if a patch of its series
 does. If nothing gets one, the command says "no patch changes that path" and exits with 2.
@@ -184,8 +184,8 @@ That the lines, discussions and reports which are kept are then printed is only 
 These take the replies' tags, doubts and discussions as the report found them. Comparing people,
 reading dates, numbers and versions, and printing the states are only tested.
 - A patch is NACKED if a reply to it or its cover letter has a Nacked-by that counts, and its giver
-  has no later approving tag in the same replies. That one counts although the patch's message has it
-  too is only tested.
+  has no later approving tag in the same replies. That one counts although the patch's message has
+  it too is only tested.
 - A patch is APPROVED only if every comment in its discussions is its sender's, or is closed in one
   of the ways above. That closed discussions are left out is only tested.
 - A patch is APPROVED only by an approving tag from someone other than its sender, in its own replies
