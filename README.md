@@ -129,38 +129,47 @@ a tag still approves, and "For the xfs parts:" on a cover letter approves the wh
   two are read as one file with the second's names. `--path` can't choose the first.
 
 ## What's proved
+The proofs begin once the mail has been read and sorted. These jobs are only tested, and a mistake
+in one of them can give a wrong report, or a wrong APPROVED:
+- deciding which mails are patches, cover letters or replies, and which of them are one series
+- finding where the commit message ends. Any diff ends it, even one that it only quotes.
+- telling a reply's own words from quotations, copies, cut marks, signatures, headers and "Ann
+  wrote:", and deciding which comment answers which
+- comparing people, and reading dates, patch numbers and versions
+- printing the results
+
+REVIEWS.md lists the mistakes that are known.
+
 **Files and lines**
-- In a whole patch, a removed line's number is counted from the old start in its own hunk's header,
-  and an added line's from the new start. Its file is the nearest one that's named above it. Reading
-  the starts and the names out of those header lines is only tested.
+- A removed line's number is counted from the old start in its own hunk's header, and an added
+  line's from the new start. Its file is the nearest one that's named above it. Reading the starts
+  and the names out of those header lines is only tested.
 - A removed line is described by the old file's name and number, and an added line by the new one's.
 - Each hunk below a file's name is either marked as damaged, or adds up to its header and is
   numbered in full. That a sound hunk isn't marked as damaged is only tested. So is noticing one
   that adds up only by leaving out its last lines, or by taking in git's signature.
 
 **Comments**
-- When a reply is divided up, each line of its author's words goes into a comment, which is tied to
-  the last quoted line above it. Telling those words from quotations, cut marks, signatures,
-  headers and "Ann wrote:" is only tested, and so is their way from there to the report. Keeping an
-  author's own lines that begin with ">" is only tested.
-- Given the places where each quotation matches, settling by order keeps exactly those that fit the
-  order. Finding the matches, bringing in parts of lines, placing quotations that fit no order, and
-  tracing them through replies, is only tested.
+- Each line of a reply's own words goes into a comment, which is tied to the last quoted line above
+  it. That the comment then reaches the report is only tested, and so is keeping own lines that
+  begin with ">".
+- If a quotation matches in several places, just those that fit the order of the reply's quotations
+  are kept. Finding the matches, and where the reviewer cut between lines, is only tested. So is
+  placing a part of a line, a quotation that's out of order, or a quotation of another reply.
 - Given a comment's possible places, it's pinned to a line just when there's no other, and otherwise
   all its possible lines are listed.
 
 **Approvals**
 - Each approval that counts for a thread is a whole line of one of its replies, with the tag and the
   name that are listed. So it's never read from the patch's own mail, or from behind a ">", an
-  "Ann>" or an indent. Which replies belong to which patch is only tested.
-- It also names that reply's sender, is below no copied header but the answered mail's, and isn't
-  among a commit message's trailers. Comparing names and recognizing headers or trailers are only
-  tested, as are other unmarked quotations, and that a ">" quotation has to follow that header.
-- It isn't a line of the patch's message. Ignoring case and spacing there, and where the message
-  ends, are only tested.
-- Within a reply, every such tag is accepted, unless an earlier mail has that line or the reply is
-  below another diff. Deciding those two, and when the answered mail's header is let off, is only
-  tested.
+  "Ann>" or an indent.
+- It names that reply's sender, isn't among a pasted commit's trailers, and isn't below a copied
+  header, unless that's the answered mail's. Recognizing trailers is only tested. So is refusing a
+  tag that was copied with no ">" marks, whether below the answered mail's header or below none.
+- It isn't a line of the patch's message. Ignoring case and spacing there is only tested.
+- A tag that meets those three points is accepted, unless an earlier mail has that line or the reply
+  is below another diff. Deciding those two is only tested, and so is when a tag counts below the
+  answered mail's header.
 - Merging repeated tags loses no approval, and lists each tag that's in doubt with a reason unless
   the same tag counts. Gathering the replies' tags before that is only tested.
 
@@ -169,31 +178,29 @@ a tag still approves, and "For the xfs parts:" on a cover letter approves the wh
 These take the files' names, the lines' places and the discussions as the report found them.
 - A file is chosen just if its old or new name is one of the paths, or is in that folder.
 - A patch gets a report just if it has a chosen file, and a cover letter just if a patch of its
-  series has. Which mails are a series is only tested.
+  series has.
 - A numbered line is kept just if its file is chosen. Any other line that's left out belongs to a
   file that isn't chosen, or looks like a "diff -u", "Index:" or "=====" line. Which file such a line
   goes with, that the other files' headers do go, and that git's signature stays, are only tested.
 - No line is left out unless a file is counted as not shown. The numbers there are only tested.
 - A discussion is left out just if it can be nowhere but on lines that are left out.
-- A report ends with the same approvals whatever the paths, followed only by that count.
-
-That the lines, discussions and reports which are kept are then printed is only tested.
+- A report ends with the same approvals whatever the paths, followed only by "Not shown".
 
 **States in `--status`**
 
-These take the replies' tags, doubts and discussions as the report found them. Comparing people,
-reading dates, numbers and versions, and printing the states are only tested.
+These take the replies' tags, doubts and discussions as the report found them.
 - A patch is NACKED if a reply to it or its cover letter has a Nacked-by that counts, and its giver
-  has no later approving tag in the same replies. That one counts although the patch's message has
-  it too is only tested.
+  has no later approving tag in the same replies. One that's listed as "Not counted" doesn't keep a
+  patch from being APPROVED. That a Nacked-by counts even if the patch's message has it too is only
+  tested.
 - A patch is APPROVED only if every comment in its discussions is its sender's, or is closed in one
   of the ways above. That closed discussions are left out is only tested.
 - A patch is APPROVED only by an approving tag from someone other than its sender, in its own replies
-  or its cover letter's. That tag meets the first three points under Approvals, for the mail that
-  was replied to. That a cover letter's tag doesn't approve a patch that carries it is only tested.
+  or its cover letter's. That tag meets the first three points under Approvals. For a cover letter's
+  tag, the third is about the cover letter's message, and checking the patch's is only tested.
 - A tag passes only from the replies to the series' own cover letter and, unless it's a Nacked-by,
   only to a patch that was sent before it.
-- No series mixes versions or totals. Which of the remaining mails are one series is only tested.
+- No series mixes versions or totals.
 
 That a patch which meets all these is APPROVED is only tested, as are CARRIED, MISSING and which
 tags may be for part of a series.
