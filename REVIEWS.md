@@ -121,3 +121,108 @@ tried. In the first nine, `--status` says APPROVED.
 13. **Outlook's header with Date for Sent,** above a copy with no marks, makes the whole copy one
     comment on the patch as a whole. Apple Mail's quoted "On …, Ann wrote:", if it's wrapped, makes
     a one-line quotation NOT FOUND.
+
+## 2027-01-09, a second review, of ddaba0f
+The code is the same as above, so that review's findings still stand, and aren't repeated. These
+were tried on the built program, with made-up mail:
+- 6,000 threads of 2 to 5 nested replies on this project's commits, with about 32,000 comments and
+  answers, in six styles of quoting that wrap or refill the lines. Each was printed once, and each
+  answer beneath what it answers. One comment was NOT FOUND (point 9 below).
+- Ten charsets, format=flowed, CRLF, a link, a pipe, a folder, the report as input, and an mbox cut
+  at every byte (no panic). A cut within a reply's text isn't noticed.
+- 50,000-line patches whose quotations are garbled, wrapped, out of order or copied by Outlook, and
+  an archive of 40,000 mails. The slowest took 1.2 s, and the largest 124 MB.
+- Comments that look like quotations, From lines that lists rewrite, attachments, Outlook in
+  Spanish, and answers sent to another branch of the thread. Those gave the bugs below.
+
+Ann, Bo and Cy are as above. The patch to fs/f.c adds `return err;` and `if (n > max)`.
+
+### Bugs, worst first
+Each exits with 0 and gives no warning.
+
+**1. A comment that begins with ">" is lost if no other comment is next to it.**
+- Input: Cy gives a Reviewed-by, and Bo's reply is:
+
+      On Tue, Jan 5, 2027 at 9:00 AM Ann Lee wrote:
+      > +	if (n > max)
+
+      >= here, or the last byte is lost.
+
+- Right: the comment is printed (rule 6) and the patch is OPEN, as with "Use >= here". README.md
+  says that such a line can go unprinted only if the answered mail is missing.
+- Got: no trace of Bo in the report, and APPROVED. It's also lost between two quotations in a longer
+  review. So are ">From what I can see, this leaks the lock." in a single mail, a ">> This returns
+  with the inode locked." typed into an Outlook copy, and words typed at the end of a quoted line,
+  as in `> +		return err;   <-- leaks the lock`. Each of those three gives APPROVED too.
+
+**2. People whose From a list has rewritten are confused, so a Nacked-by is dropped.**
+- Input: Bo gives a Nacked-by from `"Bo Chen" (via fs Mailing List) <fs@example.org>`. Cy later
+  gives a Reviewed-by from `"Cy Diaz" (via fs Mailing List) <fs@example.org>`.
+- Right: NACKED, as with "Bo Chen via fs". A list's address doesn't make two people one (NOTES.md).
+- Got: APPROVED, and `--status` doesn't list the Nacked-by at all. It's the same with the
+  parentheses inside the quotes. If Ann's From has that form too, Bo's comments aren't open.
+- With `"'Bo Chen' via fs" <fs@googlegroups.com>`, his "Nacked-by: Bo Chen <bo@example.org>" isn't
+  counted, as "it doesn't name its sender". Nor is his Reviewed-by. Ann's answer from such a line
+  doesn't close a comment.
+- With "Ann Lee via fs" and "Bo Chen via fs" at one address, Bo's tag below her Outlook header and a
+  ">" quotation isn't counted. It is if Ann writes from her own address.
+
+**3. The reviews of a new version that's attached to a reply go to the old one.**
+- Input: Bo comments on `return err;`, with a Nacked-by. Ann answers "Right, new version attached.",
+  with v2.patch as a text/x-patch part, attached or inline. Bo answers her with a Reviewed-by.
+- Right: the old patch is NACKED, as it is if Ann pastes the new one. The tag is below a reply that
+  has a diff of its own. NOTES.md says that the attachment isn't read, but not that the tag counts.
+- Got: the old patch is APPROVED, and its report lists Bo's Reviewed-by. If the attachment changes
+  fs/g.c at line 50, and Bo quotes its headers and three lines that both versions have, his comment
+  is pinned to "fs/f.c, new line 11".
+
+**4. A copied approval counts as fresh if the copy has no ">" marks and no known header.**
+- Input: Bo's first reply is a quoted line and his Reviewed-by. His second is a Nacked-by. His third
+  answers his first with "I take this back, it corrupts data.", then this, and then the first's text
+  as it was:
+
+      -----Mensaje original-----
+      De: Bo Chen <bo@example.org>
+      Enviado el: martes, 5 de enero de 2027 9:00
+      Para: fs@example.org
+      Asunto: [PATCH] fs: flush
+
+- Right: NACKED, as with that header in English. A copied tag never counts (SPEC.md, rules 4 and 8).
+- Got: APPROVED. The copy lifts the Nacked-by and closes "I take this back". It's the same with "On
+  …, Bo Chen <bo@example.org> wrote:" for the header. Without the second reply, it's APPROVED where
+  the English header gives OPEN.
+- Also, a comment typed into a copy of the patch below such a header isn't placed. The whole copy is
+  one comment, though README.md says that Outlook's way of quoting is read.
+
+**5. An answer is NOT FOUND unless the comment is in a mail above it in the thread.**
+- Input: Bo and Cy each comment on a line. Ann answers both in one reply to Cy, and quotes Bo's
+  "> This leaks the lock." above her "Will fix."
+- Right: her answer beneath Bo's comment (rule 5), which closes it.
+- Got: "NOT FOUND: what this quotes isn't in the patch or its thread", though that very line is
+  printed above it. Bo's comment stays open. It's the same for an ordinary answer to Bo if the mails
+  have no ids, and are joined by their subject.
+
+### For the owner to decide
+These follow the written rules, or are gaps that the documents name, but could hurt a user. Each was
+tried. In the first seven, `--status` says APPROVED.
+1. **A sentence that wraps before a tag approves.** "This corrupts data, so please do not add", and
+   on the next line "Reviewed-by: Bo Chen <bo@example.org> from v1 to it." The first isn't shown.
+2. **A wrong clock lifts a Nacked-by.** If Bo's Reviewed-by is dated too late, his Nacked-by is
+   dropped, though it's a reply to that very mail.
+3. **Two reviewers with one name,** at different addresses: one's Acked-by lifts the other's
+   Nacked-by.
+4. **A cover letter's Nacked-by misses a patch** whose From is a co-author's, or that was sent with
+   no references. The only signs are a separate series and MISSING.
+5. **Two patches attached to one mail are one patch,** and the second's message isn't a message. So
+   a tag that it carries counts when a reply repeats it, as in the first review's bug 3.
+6. **Little is needed to close a comment.** Ann's "Fixed." beneath "Typo here." also closes "Also
+   the whole design corrupts data.", if only "[...]" was between those. A Finnish attribution line
+   above a bare quotation closes a comment too.
+7. **A list's footer hides the warning for a reply that's only an attachment.** Bo's Nacked-by is in
+   a message/rfc822 part, with a Mailman footer as the plain part. Nothing of it is printed.
+8. **A tag in the notes below "---" is carried,** even under "I dropped this tag:". The patch is
+   CARRIED, and when Bo gives the tag again it isn't counted.
+9. **Quotations that are changed a little.** An added `return 0;` that's quoted without its "+" is
+   pinned to an unchanged `return 0;`, with no doubt shown. A line that's wrapped just before a ">"
+   in it is NOT FOUND.
+10. **A tag that's wrapped after its colon** is a comment, and isn't listed as not counted.
