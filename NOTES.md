@@ -1,12 +1,7 @@
 # Notes
 
 ## Open questions about the spec
-- **With `--path`, what if the input has cover letters and no patch?** Nothing gets a report, so it
-  exits with 2 and says "no patch changes that path". Without `--path`, it exits with 0.
-- **Does a cover letter get a report for a chosen file in its own diff,** such as an interdiff? It
-  doesn't: only its series' patches decide.
-- **Is an UNCERTAIN discussion "on" a file that `--path` leaves out?** Only if it can't be anywhere
-  else, which keeps rules 2 and 6. So "Other comments" can gain one, as the last section says.
+None.
 
 ## Rules that must always hold
 1. A comment on a removed line has the old file's name and line number, and one on an added line
@@ -162,7 +157,11 @@ Chosen files, with `--path`:
 - A hunk whose file's names can't be read is shown in any report that its patch gets.
 - An UNCERTAIN discussion is printed under the first of its lines that's shown, and lists them all.
   If none is shown but it may be on something other than a line, it's under "Other comments".
+- An UNCERTAIN discussion is left out only if it can be nowhere but on files that are left out.
 - A file that has two diffs in one patch counts once in "Not shown".
 - The columns of numbers are as wide as in the whole report.
-- A cover letter's series is the one that `--status` shows. Its own diff is cut like a patch's.
+- A cover letter's series is the one that `--status` shows. Its own diff is cut like a patch's, but
+  a chosen file there, as in an interdiff, doesn't get it a report.
+- If the input has cover letters and no patch, nothing gets a report. So it exits with 2 and says "no
+  patch changes that path", though without `--path` it exits with 0.
 - Warnings are printed for patches that get no report too, even if none gets one.
