@@ -1295,3 +1295,101 @@ test "--path changes nothing if there's no patch, or if it chooses every file" w
       == run_command(files, input: example)
   })
 }
+
+const limit_text = """
+  Wait for it.
+
+  Signed-off-by: Ann Lee <ann@example.org>
+  ---
+  diff --git a/fs/f.c b/fs/f.c
+  --- a/fs/f.c
+  +++ b/fs/f.c
+  @@ -10,3 +10,6 @@
+   \terr = flush(inode);
+  +\tif (err)
+  +\t\treturn err;
+  +\tif (n > max)
+   \t\tn = max;
+   \treturn 0;
+  """
+
+const limit_patch = posted(ann, 0, "p", "[PATCH] fs: flush", limit_text)
+
+fn limit_reply(sender: Str, minute: Int, path: Str, text: Str) -> Text {
+  posted(sender, minute, "p {path}", "Re: [PATCH] fs: flush", text)
+}
+
+test "the approval of an attached new version isn't counted for the old one" with scenarios {
+  attached = limit_reply(
+    ann,
+    20,
+    "b a",
+    """
+      --x
+      Content-Type: text/plain
+
+      Right, new version attached.
+      --x
+      Content-Type: text/x-patch; name="v2.patch"
+      Content-Disposition: attachment; filename="v2.patch"
+
+      --- a/fs/f.c
+      +++ b/fs/f.c
+      @@ -10 +10,3 @@
+       \terr = flush(inode);
+      +\tif (err)
+      +\t\tgoto out;
+      --x--
+      """,
+  )
+  mails: List<Text> = [
+    limit_patch,
+    limit_reply(bo, 10, "b", "> +\t\treturn err;\n\nThis leaks the lock."),
+    attached.replace("Subject:", "Content-Type: multipart/mixed; boundary=\"x\"\nSubject:"),
+    limit_reply(bo, 30, "b a b2", "> +\t\tgoto out;\n\nThat's it.\n\nReviewed-by: {bo}"),
+  ]
+  expected = """
+    Subject: [PATCH] fs: flush
+    From: Ann Lee <ann@example.org>, 2027-01-05 09:00 UTC
+
+           Wait for it.
+
+           Signed-off-by: Ann Lee <ann@example.org>
+           ---
+           diff --git a/fs/f.c b/fs/f.c
+           --- a/fs/f.c
+           +++ b/fs/f.c
+           @@ -10,3 +10,6 @@
+    10 10          err = flush(inode);
+       11  +       if (err)
+       12  +               return err;
+           ┏ fs/f.c, new line 12 (added)
+           ┃ Bo Chen <bo@example.org>, 2027-01-05 09:10 UTC
+           ┃ │ This leaks the lock.
+           ┃   Ann Lee <ann@example.org>, 2027-01-05 09:20 UTC, answering Bo Chen
+           ┃   │ Right, new version attached.
+           ┃   │
+           ┃   │ --- a/fs/f.c
+           ┃   │ +++ b/fs/f.c
+           ┃   │ @@ -10 +10,3 @@
+           ┃   │         err = flush(inode);
+           ┃   │ +       if (err)
+           ┃   │ +               goto out;
+           ┃     Bo Chen <bo@example.org>, 2027-01-05 09:30 UTC, answering Ann Lee
+           ┃     │ That's it.
+           ┃     │
+           ┃     │ Reviewed-by: Bo Chen <bo@example.org>
+           ┗
+       13  +       if (n > max)
+    11 14                  n = max;
+    12 15          return 0;
+
+    Approvals: none
+
+    Not counted as approvals:
+      Reviewed-by: Bo Chen <bo@example.org>
+        from Bo Chen <bo@example.org>, 2027-01-05 09:30 UTC: it's below a reply that has a diff of its own
+
+    """
+  expect_run("", mails, CommandResult { stdout: expected })
+}
