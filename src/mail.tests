@@ -51,6 +51,43 @@ test "an attached patch is read, unless it's attached to a reply" {
   expect parse_file(with_attachment("Re: [PATCH] x"))[0].lines == ["See the file."]
 }
 
+table Enclosed | kind: Str             | disposition: Str                 | is_diff: Bool {
+  words        | "text/plain"          | "inline"                         | false
+  by_kind      | "text/x-patch"        | "attachment"                     | true
+  inline_kind  | "text/x-diff"         | "inline"                         | true
+  by_name      | "application/unknown" | "attachment; filename=v2.patch"  | true
+  plain        | "text/plain"          | "attachment; filename=v2.diff"   | true
+  inline_plain | "text/plain"          | "inline; filename=v2.patch"      | true
+  log          | "text/plain"          | "attachment; filename=dmesg.txt" | false
+  picture      | "image/png"           | "inline; filename=a.png"         | false
+}
+
+fn with_parts(subject: Str, parts: [Enclosed]) -> Mail {
+  var text = "Subject: {subject}\nContent-Type: multipart/mixed; boundary=b\n\n--b\n\nHello.\n"
+  for at, part in parts {
+    text.add("--b\nContent-Type: {part.kind}\nContent-Disposition: {part.disposition}\n\n")
+    text.add("Part {at}.\n")
+  }
+
+  parse_file("{text}--b--\n")[0]
+}
+
+test "a reply has all that a patch's mail would, with each diff pasted at its end" (
+  parts: List<Enclosed>,
+) {
+  var pasted: List<Text> = ["Hello."]
+  for at, part in parts {
+    if part == :words { pasted.push("Part {at}.") }
+  }
+
+  for at, part in parts {
+    if part.is_diff { pasted.append(["", "Part {at}."]) }
+  }
+
+  expect with_parts("[PATCH] x", parts).lines.sorted() == pasted.filter(line => line != "").sorted()
+  expect with_parts("Re: [PATCH] x", parts).lines == pasted
+}
+
 test "a mail that can't be read in full says why" {
   html = parse_file("Content-Type: text/html\n\n<blockquote>\nAcked-by: A\n</blockquote>")[0]
   expect html.flaw == :html_only and html.lines.is_empty()
