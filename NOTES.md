@@ -62,8 +62,9 @@ Replies:
   wrapped.
 - Under an Outlook header, unmarked lines that the parent has are quotations, unless a marked
   quotation comes before them.
-- HTML isn't read, nor are a reply's attachments. A patch's attached .patch or .diff file is. A
-  mail is reported if it has HTML with no plain version, only attachments, or a damaged encoding.
+- HTML isn't read, nor is any attachment but a patch or diff file. In a reply, each such file is read
+  as if it were pasted at the end after a blank line, whether it's attached or inline. A mail is
+  reported if it has HTML with no plain version, only other attachments, or a damaged encoding.
 - A mail is also reported if its text has another mail's header, with a subject and an id, as after
   `cat *.eml`. The two aren't separated.
 

@@ -13,6 +13,7 @@ pub data Mail {
   sent: Moment? = none,
   subject: Text = "",
   lines: List<Text> = [],
+  pasted: Size = 0,  // how many of the last lines are a reply's attached diffs
   flaw: Flaw? = none,
 }
 
@@ -270,19 +271,23 @@ fn parse_message(bytes: [u8]) -> Mail {
   if parts.size < body.size { mail.flaw = :html_only }
   if problems.any(problem => problem != :stray_line) { mail.flaw = :incomplete }
 
-  // A reply's attachments aren't its author's comments, and may hold old approvals.
-  if not mail.has_reply_subject() {
-    for part in message.attachments() {
-      is_new = body.all(shown => shown.start != part.start)
-      if is_new and is_attached_patch(part) { parts.push(part) }
-    }
+  for part in message.attachments() {
+    is_new = body.all(shown => shown.start != part.start)
+    if is_new and is_attached_patch(part) { parts.push(part) }
   }
 
+  // A reply's diffs are read as if they were pasted at its end.
+  var pasted = List<Text>()
   for part in parts {
     _ = part.decoded_body_strict() catch _ { mail.flaw = :incomplete }
-    for line in part.text_lossy().lines() { mail.lines.push(line) }
+    is_pasted = mail.has_reply_subject() and is_attached_patch(part)
+    edit lines = if is_pasted { pasted } else { mail.lines }
+    if is_pasted { lines.push("") }
+    for line in part.text_lossy().lines() { lines.push(line) }
   }
 
+  mail.pasted = pasted.size
+  mail.lines.append(pasted)
   if mail.flaw is none and mail.lines.all(line => line.is_blank()) {
     mail.flaw = why_blank(message)
   }

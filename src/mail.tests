@@ -46,9 +46,9 @@ fn with_attachment(subject: Str) -> Text {
     """
 }
 
-test "an attached patch is read, unless it's attached to a reply" {
+test "an attached patch is read, and in a reply it's below a blank line" {
   expect parse_file(with_attachment("[PATCH] x"))[0].lines == ["See the file.", "--- a/x"]
-  expect parse_file(with_attachment("Re: [PATCH] x"))[0].lines == ["See the file."]
+  expect parse_file(with_attachment("Re: [PATCH] x"))[0].lines == ["See the file.", "", "--- a/x"]
 }
 
 table Enclosed | kind: Str             | disposition: Str                 | is_diff: Bool {

@@ -35,9 +35,16 @@ pub fn Thread.ancestors(self, post: Size) -> List<Size> {
 
 fn has_diff(mail: Mail) -> Bool { not patch.parse(mail.lines).files.is_empty() }
 
-// A list may add a footer to its copy, and a copy may be cut short.
+fn begins_with(lines: [Text], start: [Text]) -> Bool {
+  lines.join("\n").starts_with(start.join("\n").trim_end())
+}
+
+// A list may add a footer to its copy, which comes above a reply's attached diffs. And a copy may
+// be cut short.
 fn has_all_of(mail: Mail, other: Mail) -> Bool {
-  mail.lines.join("\n").starts_with(other.lines.join("\n").trim_end())
+  (end, other_end) = (mail.lines.size - mail.pasted, other.lines.size - other.pasted)
+  begins_with(mail.lines[..end], other.lines[..other_end])
+    and begins_with(mail.lines[end..], other.lines[other_end..])
 }
 
 // What copies of a mail with no id have in common.

@@ -112,6 +112,13 @@ test "the fuller copy of a mail is kept, whichever comes first" {
   expect sort([patch_mail("p"), full, short]) == sort([patch_mail("p"), full])
 }
 
+test "a list's footer doesn't make two mails of a reply with an attached diff" {
+  direct = Mail { ..reply("a", ["p"]), lines: ["See v2.", ""] + diff, pasted: diff.size + 1 }
+  listed = Mail { ..direct, lines: ["See v2.", "footer", ""] + diff }
+  expect sort([patch_mail("p"), direct, listed]) == sort([patch_mail("p"), listed])
+  expect sort([patch_mail("p"), listed, direct]) == sort([patch_mail("p"), listed])
+}
+
 type Id = Int where 0 <= it <= 5
 
 test "each mail is in one thread or is reported, even if references go in circles" (
