@@ -1393,3 +1393,64 @@ test "the approval of an attached new version isn't counted for the old one" wit
     """
   expect_run("", mails, CommandResult { stdout: expected })
 }
+
+const spanish_header = """
+  -----Mensaje original-----
+  De: Bo Chen <bo@example.org>
+  Enviado el: martes, 5 de enero de 2027 9:00
+  Para: fs@example.org
+  Asunto: [PATCH] fs: flush
+  """
+
+// Bo approves, nacks, and then answers his first mail above a copy of it.
+fn taken_back(header: Str) -> List<Text> {
+  approval = "> +\t\treturn err;\n\nReviewed-by: {bo}"
+  [
+    limit_patch,
+    limit_reply(bo, 10, "b", approval),
+    limit_reply(bo, 20, "b2", "Nacked-by: {bo}"),
+    limit_reply(bo, 30, "b b3", "I take this back, it corrupts data.\n\n{header}\n\n{approval}"),
+  ]
+}
+
+test "a copy of an approval lifts no Nacked-by and closes no comment" with scenarios {
+  expected = """
+    From: Ann Lee <ann@example.org>, 2027-01-05 09:00 UTC
+    NACKED [PATCH] fs: flush
+      Nacked-by: Bo Chen <bo@example.org>
+      Not counted: Reviewed-by: Bo Chen <bo@example.org> (its giver has nacked it)
+      ┏ the patch as a whole
+      ┃ Bo Chen <bo@example.org>, 2027-01-05 09:20 UTC
+      ┃ │ Nacked-by: Bo Chen <bo@example.org>
+      ┗
+      ┏ the patch as a whole
+      ┃ Bo Chen <bo@example.org>, 2027-01-05 09:30 UTC, in a reply to Bo Chen
+      ┃ │ I take this back, it corrupts data.
+      ┃ │
+      ┃ │ -----Mensaje original-----
+      ┃ │ De: Bo Chen <bo@example.org>
+      ┃ │ Enviado el: martes, 5 de enero de 2027 9:00
+      ┃ │ Para: fs@example.org
+      ┃ │ Asunto: [PATCH] fs: flush
+      ┗
+
+    """
+  expect_status(taken_back(spanish_header), CommandResult { stdout: expected })
+  with_tool(() => {
+    overview = run_command("--status", input: taken_back("Bo Chen wrote:").join("")).stdout
+    expect overview.contains("\nNACKED ") and overview.contains("│ I take this back")
+  })
+}
+
+test "an approval counts again in answer to a mail that doesn't have it" with scenarios {
+  var mails = taken_back(spanish_header)
+  mails.push(limit_reply(ann, 40, "b b3 a", "The test was at fault."))
+  mails.push(limit_reply(bo, 50, "b b3 a b4", "So it was.\n\nReviewed-by: {bo}"))
+  expected = """
+    From: Ann Lee <ann@example.org>, 2027-01-05 09:00 UTC
+    APPROVED [PATCH] fs: flush
+      Reviewed-by: Bo Chen <bo@example.org>
+
+    """
+  expect_status(mails, CommandResult { stdout: expected })
+}
