@@ -399,6 +399,52 @@ test "no tag in the patch's message counts, however either is spelled, and any o
   expect review.approvals.size + review.doubted.size == 2
 }
 
+table Preamble | text: Str {
+  nothing      | ""
+  attribution  | "Bo wrote:"
+  spanish      | "-----Mensaje original-----\nDe: Bo\nEnviado el: martes"
+  finnish      | "Lähettäjä: Bo\nLähetetty: tiistai"
+  english      | "From: Di\nSent: Tuesday"
+}
+
+type Copying = not_at_all | with_marks | as_it_is(Preamble) | respaced | with_links
+
+data Tagging { is_by_bo: Bool, parent: u8, typed: approvals.Kind?, copying: Copying }
+type Taggings = List<Tagging> where it.size <= 8
+
+fn copy_of(lines: [Text], copying: Copying) -> Text {
+  match copying {
+    :not_at_all => ""
+    :with_marks => lines.map(line => "> {line}").join("\n")
+    :as_it_is(preamble) => "{preamble.text}\n\n{lines.join("\n")}"
+    :respaced => lines.join("\n").replace(" <", "\t <")
+    :with_links => lines.join("\n").replace(".org>", ".org<mailto:x@example.net>>")
+  }
+}
+
+test "a tag counts just if it's typed, and the answered mail doesn't have it unmarked" (
+  replies: Taggings,
+) {
+  var thread = thread_of([]), fresh = List<(Size, Size)>()
+  for reply in replies {
+    (post, parent) = (thread.posts.size, Size(Int(reply.parent) % thread.posts.size))
+    (name, answered) = (if reply.is_by_bo { "Bo" } else { "Cy" }, thread.posts[parent].mail.lines)
+    tag = if reply.typed is some(kind) { "{kind.tag}: {name} <{name}@example.org>" } else { "" }
+    start = tag.cut(' ').0 + " {name}"
+    if reply.typed is not none and not answered.any(line => line.starts_with(start)) {
+      fresh.push((post, 2))
+    }
+
+    // Each tag is between quotations, so no words beside it show that it's been copied.
+    text =
+      "Point {post}.\n> {post} above\n{tag}\n> {post} below\n{copy_of(answered, reply.copying)}"
+    thread.posts.push(Post { mail: mail_from(name, text), parent })
+  }
+
+  counted = Review.of(thread).tags.filter(given => given.approval.doubt is none)
+  expect counted.map(given => (given.post, given.approval.line)) == fresh
+}
+
 const outlook_copy: Text = "-----Original Message-----\nFrom: Ann\nSent: Tuesday\n\n"
 const new_version: Text = patch_text.replace("flags);", "0);")
 
