@@ -97,6 +97,10 @@ Approvals:
 - A tag is listed as not counted if it's indented, is below a forwarded or pasted mail's header, was
   copied along with the text beside it, or is at any depth below a reply that has a diff of its own.
   So is one in a paragraph with a Signed-off-by, unless that's the sender's own and no diff follows.
+- A tag doesn't count again if it counts in a reply above this one in the thread, and the answered
+  mail is in the input and has it with no ">". Case, spacing and Outlook's "<mailto:…>" are ignored.
+  So it lifts and closes nothing, and a Nacked-by that was lifted doesn't stand again. Where the
+  first was only listed as not counted, the second is judged by itself.
 - The answered mail's diff, copied under an Outlook header, isn't a reply's own, even if it's cut,
   wrapped or commented on. It is once it has an added line or a hunk that the answered mail lacks.
 - A tag below a header with no marks, Outlook's or just From and Date, does count if all these hold.

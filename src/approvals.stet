@@ -21,6 +21,7 @@ pub table Doubt | message: Str {
   someone_else  | "it doesn't name its sender"
   other_diff    | "it's below a reply that has a diff of its own"
   in_patch      | "the patch already has it"
+  given_already | "it's been given, and the answered mail has it, so it may be a copy"
   partial       | "it may be for part of the series"
   overruled     | "its giver has nacked it"
 }
@@ -35,6 +36,9 @@ pub data Context {
   header: Set<Size> = Set(),  // the lines of the answered mail's header
   header_end: Size = 0,  // where that header ends, if it has no marks
   patch_message: Frozen<Set<Text>> = Frozen.of(Set<Text>()),  // each line's `line_key`
+
+  // The `copy_key` of each tag that the answered mail has unmarked, and that counts there or above.
+  given_already: Frozen<Set<Text>> = Frozen.of(Set<Text>()),
 }
 
 // Whether a line is this tag and nothing else, so that no quotation mark of any style is before it.
@@ -70,6 +74,12 @@ pub fn any_tag(text: Str) -> (Kind, Text)? { parse_tag(text.trim_start()) }
 
 // Equal for lines that differ only in case and spacing.
 pub fn line_key(text: Str) -> Text { unicode.name_key(unicode.words(text).join("")) }
+
+// Equal for a tag and its copies, in which Outlook may have put a link after the address.
+pub fn copy_key(text: Str) -> Text {
+  parts = line_key(text).split_text("<mailto:").map(part => "{part}")
+  (parts[0] + parts[1..].map(part => part.cut('>').1 else "").join("")).replace(">", "")
+}
 
 // A reviewer may give a tag that an earlier reply has too. But if the nearest other text is
 // repeated too, the tag came along with it.
@@ -140,6 +150,8 @@ fn read_line(mail: Mail, line: Size, layout: Layout, context: Context) -> Approv
     :other_diff
   } else if kind != :nacked and context.patch_message.has(line_key(text)) {
     :in_patch
+  } else if context.given_already.has(copy_key(text)) {
+    :given_already
   } else {
     none
   }
@@ -170,6 +182,7 @@ spec fn is_doubted_by(context: Context, mail: Mail, approval: Approval) -> Bool 
   context.is_below_other_diff
     or context.repeats.has(approval.line)
     or is_carried(mail, approval, context.patch_message)
+    or context.given_already.has(copy_key(mail.lines[approval.line]))
 }
 
 pub fn find(mail: Mail, context: Context) -> List<Approval> {
@@ -177,6 +190,7 @@ pub fn find(mail: Mail, context: Context) -> List<Approval> {
     if approval.doubt is none {
       is_fresh(mail, approval, context.header_end)
         and not is_carried(mail, approval, context.patch_message)
+        and not context.given_already.has(copy_key(mail.lines[approval.line]))
     }
   }
 

@@ -55,6 +55,8 @@ type Builder {
   comments: List<Comment> = [],
   given: List<Given> = [],
   posts_with_diffs: Set<Size> = Set(),  // replies only, with diffs of their own
+  counted_in: Map<Text, Set<Size>> = Map(),  // for each tag's `copy_key`, the posts where it counts
+  given_already: Map<Size, Frozen<Set<Text>>> = Map(),  // for the answers to each post
   blanked: mending.Blanked = mending.Blanked {},
   comment_at: Map<Origin, Size> = Map(),
   sole_comment: Map<Size, Size> = Map(),  // for each post that has just one
@@ -123,6 +125,20 @@ fn Builder.quote_end(self, post: Size, quoted: [Size], parsed: Reply) -> List<Si
   run.last_items(quote_lines).filter(at => not @is_pasted(post, at))
 }
 
+// Takes all the tags that a post has unmarked, even those that it copied. An answer may copy them
+// in turn, under a header that can't be recognized, so those that have been given mustn't count.
+fn Builder.note_given(edit self, post: Size, tags: [Approval], ancestry: Ancestry) {
+  var keys = Set<Text>()
+  for tag in tags {
+    key = approvals.copy_key(@thread.posts[post].mail.lines[tag.line])
+    if tag.doubt is none { @counted_in.get_or_insert(key, Set()).add(post) }
+    posts = @counted_in.get(key) else continue
+    if posts.has(post) or ancestry.mails.any(above => posts.has(above)) { keys.add(key) }
+  }
+
+  if not keys.is_empty() { @given_already[post] = Frozen.of(keys) }
+}
+
 // Returns the lines that have approvals on them. In the report, a Nacked-by is a comment.
 fn Builder.add_approvals(edit self, post: Size, mended: Mended, ancestry: Ancestry) -> Set<Size> {
   require post > 0
@@ -137,13 +153,20 @@ fn Builder.add_approvals(edit self, post: Size, mended: Mended, ancestry: Ancest
     patch_message: @patch_message,
   }
 
+  if not @thread.posts[post].lacks_parent()
+      and @given_already.get(ancestry.mails[0]) is some(keys) {
+    context.given_already = keys
+  }
+
   for at, line in lines {
     if line.depth == 0 and @tracer.knows(line, ancestry) { context.repeats.add(at) }
   }
 
   mail = @thread.posts[post].mail
-  found = approvals.find(mail, context).filter(approval => lines[approval.line].depth == 0)
+  tags = approvals.find(mail, context)
+  found = tags.filter(approval => lines[approval.line].depth == 0)
   for approval in found { @given.push(Given { post, approval }) }
+  @note_given(post, tags, ancestry)
 
   has_diff = unmarked.has_own_diff(
     mail,

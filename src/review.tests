@@ -1,4 +1,4 @@
-import ./samples { mail_from, patch_text, thread_of }
+import ./samples { cover_letter_of, mail_from, patch_text, thread_of }
 import ./threads { Post }
 
 // Writes each discussion on a line, with a ">" for each level of answer.
@@ -425,7 +425,8 @@ fn copy_of(lines: [Text], copying: Copying) -> Text {
 test "a tag counts just if it's typed, and the answered mail doesn't have it unmarked" (
   replies: Taggings,
 ) {
-  var thread = thread_of([]), fresh = List<(Size, Size)>()
+  // A copy of a diff, under a header that isn't known, would cast doubt on all the tags below it.
+  var thread = cover_letter_of([]), fresh = List<(Size, Size)>()
   for reply in replies {
     (post, parent) = (thread.posts.size, Size(Int(reply.parent) % thread.posts.size))
     (name, answered) = (if reply.is_by_bo { "Bo" } else { "Cy" }, thread.posts[parent].mail.lines)
@@ -443,6 +444,20 @@ test "a tag counts just if it's typed, and the answered mail doesn't have it unm
 
   counted = Review.of(thread).tags.filter(given => given.approval.doubt is none)
   expect counted.map(given => (given.post, given.approval.line)) == fresh
+}
+
+test "a tag is taken for a copy only if it counted above, and the answered mail is there" {
+  expect approvers([("Bo", 0, "  Acked-by: Bo"), ("Bo", 1, "Acked-by: Bo")]) == ["acked Bo"]
+  var thread = thread_of([
+    ("Bo", 0, "Acked-by: Bo"),
+    ("Ann", 0, "May I add this?\nAcked-by: Bo"),
+    ("Bo", 2, "Acked-by: Bo"),
+    ("Bo", 1, "Acked-by: Bo"),
+    ("Bo", 1, "Acked-by: Bo"),
+  ])
+  thread.posts[5].has_gap = true
+  expect Review.of(thread).tags.map(given => given.approval.doubt)
+    == [none, :someone_else, none, :given_already, none]
 }
 
 const outlook_copy: Text = "-----Original Message-----\nFrom: Ann\nSent: Tuesday\n\n"

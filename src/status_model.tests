@@ -157,12 +157,25 @@ fn is_approving(tag: Str) -> Bool { tag.starts_with("Acked") or tag.starts_with(
 
 fn Reply.is_nack(self) -> Bool { @tag?.starts_with("Nacked") == true }
 
+// Whether the answered mail has a reply's tag, and its giver gave it in a reply above.
+fn Archive.is_repeated(self, reply: Reply) -> Bool {
+  if @replies[reply.parent else return false].tag != reply.tag { return false }
+  var above = reply.parent
+  while above is some(at) {
+    if @replies[at].tag == reply.tag and @replies[at].mark == "" { return true }
+    above = @replies[at].parent
+  }
+
+  false
+}
+
 // Whether a reply has a tag that counts, before any Nacked-by is heeded.
 fn Archive.is_sound(self, reply: Reply) -> Bool {
   tag = reply.tag else return false
   patch = @patches[reply.patch]
   is_limited = tag.has('#') or (reply.place is not none and reply.words.size > "Point a.".size)
   reply.mark == ""
+    and not @is_repeated(reply)
     and (reply.is_nack() or patch.carried != tag)
     and (patch.number > 0 or reply.is_nack() or not is_limited)
 }
