@@ -530,3 +530,26 @@ test "each kind of reply casts doubt on a tag below it, or not, even through a c
   found = approvers([("Bo", 0, text_of(content)), ("Di", 1, between), ("Cy", 2, "Tested-by: Cy")])
   expect found.has(if content.has_own_diff { "other_diff Cy" } else { "tested Cy" })
 }
+
+// Each reply has a line of its own above an Outlook copy of the last.
+fn outlook_chain(size: Int) -> Thread {
+  var thread = thread_of([]), text: Text = patch_text
+  for at in 0..size {
+    answered = thread.posts[at].mail.author.name
+    header = "-----Original Message-----\nFrom: {answered}\nSent: 9:{at}\nTo: fs\nSubject: x"
+    text = "Point {at}.\n\n{header}\n\n{text}"
+    name = if answered == "Ann" { "Bo" } else { "Ann" }
+    thread.posts.push(Post { mail: mail_from(name, text), parent: Size(at) })
+  }
+
+  thread
+}
+
+// A comment can be on each line of the patch, on the patch as a whole, or on something unknown.
+fn has_few_sites(review: Review) -> Bool {
+  review.comments.all(comment => comment.sites.size <= review.patch.places.size + 2)
+}
+
+test "a comment's possible places don't multiply in a chain of Outlook replies" {
+  expect has_few_sites(Review.of(outlook_chain(12)))
+}
