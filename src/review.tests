@@ -553,3 +553,17 @@ fn has_few_sites(review: Review) -> Bool {
 test "a comment's possible places don't multiply in a chain of Outlook replies" {
   expect has_few_sites(Review.of(outlook_chain(12)))
 }
+
+// How many times a reply says the same thing, each below a quotation that may be of any like it.
+type Echoes = Int where 2 <= it <= 4
+
+test "nor do they in any chain of comments that may answer several others" (chain: [Echoes; 8]) {
+  var thread = thread_of([]), quoted: Text = "+\t\treturn err;"
+  for at, echoes in chain {
+    text = "> {quoted}\nDitto {at}.\n".repeat(echoes)
+    thread.posts.push(Post { mail: mail_from("Bo", text), parent: Size(at) })
+    quoted = "Ditto {at}."
+  }
+
+  expect has_few_sites(Review.of(thread))
+}
