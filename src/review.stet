@@ -90,7 +90,10 @@ fn Builder.inline_comment(self, take comment: Comment, anchor: Size) -> Comment 
     return Comment { ..comment, answers }
   }
 
-  Comment { ..comment, sites: origins.flat_map(origin => @sites_of(origin)) }
+  // Repeats would multiply with each answer that may be to several comments.
+  var sites = Set<Site>()
+  for origin in origins { sites.extend(@sites_of(origin)) }
+  Comment { ..comment, sites: sites.keys() }
 }
 
 // With no quotation to go by, a mail that says one thing answers a mail that said one thing.
