@@ -1,0 +1,99 @@
+// Draws threads of Outlook replies to Outlook replies, with some ">" replies among them, and checks
+// who is shown as writing what.
+import random { Rng }
+import ./report
+import ./review { Review }
+import ./samples { mail_from, patch_text, thread_of }
+import ./threads { Post, Thread }
+
+type Target = row(Size) | comment(Size) | whole_patch
+
+// `target` is what a comment below the line would be on. No comment is drawn where it's none.
+data Line { text: Text, target: Target? = none }
+
+data Written { post: Size, text: List<Text>, target: Target }
+
+// `quoting` is the same thread, but with its last reply quoting with ">".
+data Drawn { thread: Thread, quoting: Thread, mails: List<List<Line>>, written: List<Written> = [] }
+
+fn Drawn.write(edit self, edit rng: Rng, target: Target) -> List<Line> {
+  number = @written.size
+  var text: List<Text> = ["Point {number}."]
+  if rng.below(3) == 0 { text.push("More on {number}.") }
+  @written.push(Written { post: @mails.size, text, target })
+  lines = text.map(words => Line { text: words, target: :comment(number) })
+  if rng.below(2) == 0 { lines } else { [Line { text: "" }] + lines + [Line { text: "" }] }
+}
+
+fn outlook_header(edit rng: Rng, answered: Str, minute: Int) -> List<Line> {
+  banner = if rng.below(2) == 0 { "-----Original Message-----\n" } else { "" }
+  "{banner}From: {answered}\nSent: 9:{minute}\nTo: fs@example.org\nSubject: x\n\n".lines()
+    .map(text => Line { text })
+}
+
+fn post_of(name: Str, lines: [Line], parent: Size) -> Post {
+  Post { mail: mail_from(name, lines.map(line => "{line.text}\n").join("")), parent }
+}
+
+fn Drawn.add_reply(edit self, edit rng: Rng, parent: Size) {
+  var answered = copy @mails[parent]
+  if rng.below(4) == 0 {
+    answered.truncate(answered.size - rng.below(answered.size / 4 + 1))
+  }
+
+  var marked = @write(edit rng, :whole_patch)
+  var copied = marked + outlook_header(edit rng, @thread.posts[parent].mail.author.name, parent)
+  for line in answered {
+    copied.push(line)
+    marked.push(Line { ..line, text: "> {line.text}" })
+    if line.target is some(target) and rng.below(if target is :row(_) { 12 } else { 3 }) == 0 {
+      typed = @write(edit rng, target)
+      copied.extend(typed)
+      marked.extend(typed)
+    }
+  }
+
+  name = ["Ann", "Bo", "Cy"][rng.below(3)]
+  @mails.push(if rng.below(4) == 0 { marked } else { copied })
+  @quoting = @thread
+  @quoting.posts.push(post_of(name, marked, parent))
+  @thread.posts.push(post_of(name, @mails[@mails.size - 1], parent))
+}
+
+fn draw(seed: u32) -> Drawn {
+  rows = patch_text.lines()
+  lines = List.filled_by(rows.size, at => Line {
+    text: rows[at],
+    target: if rows[at].is_empty() or at >= rows.size - 2 { none } else { :row(at) },
+  })
+
+  var rng = random.new(seed)
+  var drawn = Drawn { thread: thread_of([]), quoting: thread_of([]), mails: [lines] }
+  for newest in 0..1 + rng.below(6) {
+    drawn.add_reply(edit rng, if rng.below(4) == 0 { rng.below(newest + 1) } else { newest })
+  }
+
+  drawn
+}
+
+test "at any depth of copies, the comments are just those typed, each where it was typed" (
+  seed: u32,
+) {
+  drawn = draw(seed)
+  comments = Review.of(drawn.thread).comments
+  expect comments.map(each => (each.post, each.text))
+    == drawn.written.map(each => (each.post, each.text))
+  for at, written in drawn.written {
+    match written.target {
+      :row(row) => expect comments[at].sites == [:line(row)]
+      :comment(answered) => expect comments[at].answers == answered
+      :whole_patch => {}
+    }
+  }
+}
+
+test "an Outlook reply has the same report as one that quotes with marks" (seed: u32) {
+  drawn = draw(seed)
+  expect report.write(drawn.thread, Review.of(drawn.thread))
+    == report.write(drawn.quoting, Review.of(drawn.quoting))
+}
