@@ -61,7 +61,7 @@ Replies:
   below "Forwarded message" or an earlier mail has it as text. It may have Date for Sent, and be
   wrapped.
 - Under an Outlook header, unmarked lines that the parent has are quotations, unless a marked
-  quotation comes before them.
+  quotation comes before them. That goes for the parent's own copies and their headers, at any depth.
 - HTML isn't read, nor is any attachment but a patch or diff file. In a reply, each such file is read
   as if it were pasted at the end after a blank line, whether it's attached or inline. A mail is
   reported if it has HTML with no plain version, only other attachments, or a damaged encoding.

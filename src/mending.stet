@@ -10,9 +10,10 @@ import ./unmarked { Span }
 
 pub data Mended {
   lines: List<Line>,
-  header: Set<Size>,    // the lines of the answered mail's header, which count for nothing
-  header_end: Size,     // 0 unless that header has no marks, and is above a marked quotation
-  blanked: List<Text>,  // what the lines of this reply's headers said
+  sent_depths: List<Size>,  // how many marks each line has in the mail itself
+  header: Set<Size>,        // the lines of the answered mail's header, which count for nothing
+  header_end: Size,         // 0 unless that header has no marks, and is above a marked quotation
+  blanked: List<Text>,      // what the lines of this reply's headers said
 }
 
 // For each line of the headers so far, loosened, the replies that had it.
@@ -99,12 +100,35 @@ fn Mender.opens_with_quotation(self, lines: [Line], start: Size) -> Bool {
     or @tracer.knows_part(lines[first], only_parent)
 }
 
+// Takes the lines that were given a mark for being in a copy, which may have copies in it too.
+fn Mender.blank_copied_headers(self, edit lines: List<Line>, copied: [Size]) {
+  if copied.is_empty() or @earlier.posts.is_empty() { return }
+  repair.unwrap(edit lines, line => @is_in_earlier_header(line), _ => true)
+  for at in @find_earlier_headers(lines) { lines[at].text = "" }
+}
+
+// Blank lines that came with a copy are part of it. Those that were typed may stand for a cut.
+fn Mender.mark_copied_blanks(self, edit lines: List<Line>, copied: [Size]) {
+  parent = @tracer.as_sent(@ancestry.mails[0])
+  texts = copied.filter(at => not lines[at].is_blank())
+  for number in 1..texts.size {
+    (above, below) = (texts[number - 1], texts[number])
+    is_gap = above + 1 < below and lines[above + 1..below].all(line => line.is_blank())
+    if is_gap and parent.has_pair(unmark(lines[above]), unmark(lines[below]), gap: 1) {
+      for at in above + 1..below { lines[at].depth = max(lines[at].depth, 1) }
+    }
+  }
+}
+
+fn unmark(line: Line) -> Line { Line { ..line, depth: line.depth - 1 } }
+
 pub fn Mender.mend(self) -> Mended {
   claim result.header_end == 0 or result.header_end == answered_header(@thread, @post)?.end
 
   parent = @ancestry.mails[0]
   answered = @thread.posts[parent].mail
   var lines = @thread.posts[@post].mail.lines.map(raw => quoting.parse(raw)), blanked = List<Text>()
+  sent_depths = lines.map(line => line.depth)
   var header = headers.find_marked(
     lines,
     answered,
@@ -117,8 +141,16 @@ pub fn Mender.mend(self) -> Mended {
   var span = answered_header(@thread, @post) else Span {}
   if span.end > 0 and not @opens_with_quotation(lines, span.end) { span = Span {} }
   blanked.append(
-    unmarked.mark_original(edit lines, answered.subject, line => @tracer.mail_has(parent, line))
+    unmarked.mark_original(
+      edit lines,
+      answered.subject,
+      line => @tracer.as_sent(parent).has(line.depth, line.text),
+      line => @is_in_earlier_header(line),
+    )
   )
+  copied =
+    List.filled_by(lines.size, at => Size(at)).filter(at => lines[at].depth > sent_depths[at])
+  @blank_copied_headers(edit lines, copied)
   for at in span.start..span.end {
     header.add(at)
     blanked.push(replace(edit lines[at], blank_line).text)
@@ -130,5 +162,6 @@ pub fn Mender.mend(self) -> Mended {
     line => @tracer.knows_long(line, @ancestry),
   )
 
-  Mended { lines, header, header_end: span.end, blanked }
+  @mark_copied_blanks(edit lines, copied)
+  Mended { lines, sent_depths, header, header_end: span.end, blanked }
 }

@@ -190,7 +190,7 @@ fn Builder.add_reply(edit self, post: Size) {
   lines = mended.lines
   frame = Framing { ..framing.find(lines, mail.author, parent.author), header: mended.header }
   parsed = reply.parse(lines, frame)
-  @tracer.add_reply(lines, parsed.runs, ancestry)
+  @tracer.add_reply(lines, mended.sent_depths, parsed.runs, ancestry)
   approving = @add_approvals(post, mended, ancestry)
 
   is_alone = parsed.passages.size == 1

@@ -270,6 +270,39 @@ test "a comment is on its line wherever the quotation is wrapped, with marks or 
   expect review.comments[0].sites == [:line(Size(line))]
 }
 
+fn wrapped_copy(header: Str, text: Str, width: Int) -> Text {
+  lines = text.lines().map(raw => if raw.size > width { wrapped(raw, width) } else { "\n{raw}" })
+  "{header}\n{lines.join("")}"
+}
+
+test "a copy of a copy is a quotation however each is wrapped, and so is the header in it" {
+  header = "From: Ann\nSent: Tuesday, January 5, 2027 9:00 AM Pacific Time\nSubject: x"
+  review = wrapped_copy(header, patch_text.replace("flags);", "flags);\nLong."), each(32, 44, 80))
+  answer = wrapped_copy("From: Bo\nSent: Friday", review, each(24, 44, 80))
+  expect outline([("Bo", 0, review), ("Ann", 1, answer.replace("Long.", "Long.\nTrue."))])
+    == ["fs/a.c, new line 21 (added) = Bo: Long. >Ann: True."]
+}
+
+test "an Outlook header is left out even if the answered mail has some of its fields as text" {
+  forward = "See:\nFrom: Di\nDate: Monday\nTo: fs\nSubject: y"
+  answer = "Away.\nFrom: Bo\nSent: Friday\nTo: fs\nSubject: x\n\n{forward}"
+  expect Review.of(thread_of([("Bo", 0, forward), ("Ann", 1, answer)])).comments[1..]
+      .map(comment => comment.text)
+    == [["Away."]]
+}
+
+test "a blank line that's typed in a copy may stand for a cut" {
+  text = "{outlook_copy}+\terr = release_and_wait(page, mapping, flags);\n\n+\tif (err)\nHm."
+  expect outline([("Bo", 0, text)])
+    == ["fs/a.c, new line 22 (added) or fs/b.c, new line 51 (added) = Bo: Hm."]
+}
+
+test "a tag that's typed in a copy of a copy is in doubt, and those that are copied aren't listed" {
+  review = "Acked-by: Bo\n{outlook_copy}{patch_text}"
+  answer = "From: Bo\nSent: Friday\n\n{review}\nTested-by: Cy"
+  expect approvers([("Bo", 0, review), ("Cy", 1, answer)]) == ["acked Bo", "other_mail Cy"]
+}
+
 test "suggested code is kept under an Outlook header, if the quotations have marks" {
   text = "From: Ann\nSent: Tuesday\n\n> -\tput(page);\nCall\n\tlock();\nhere."
   expect outline([("Bo", 0, text)]) == ["fs/a.c, old line 11 (removed) = Bo: Call/\tlock();/here."]

@@ -21,6 +21,14 @@ fn Sequence.has_at(self, start: Size, tokens: [Token]) -> Bool {
   tokens.size <= @tokens.size - start and @tokens[start..start + tokens.size] == tokens
 }
 
+// Whether the tokens are next to each other from any start that's wanted.
+pub fn Sequence.has_any(self, tokens: [Token], is_wanted: fn(Size) -> Bool) -> Bool {
+  rarest = tokens.find_min_by(token => @positions_of(token).size) else return false
+  @positions_of(tokens[rarest]).any(at => {
+    Size.of(at - rarest) is some(start) and is_wanted(start) and @has_at(start, tokens)
+  })
+}
+
 // Finds each place where the tokens are next to each other, starting from `low` to `high`.
 fn Sequence.find(self, tokens: [Token], low: Size, high: Size) -> Piece {
   all = @positions_of(tokens[0])

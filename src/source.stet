@@ -64,6 +64,18 @@ pub fn Source.has_long(self, depth: Size, text: Str) -> Bool {
   @long_lines.has((depth, quoting.loosen(text)))
 }
 
+fn Source.token(self, line: Line) -> Token? {
+  @loose.tokens.get((line.depth, quoting.loosen(line.text)))
+}
+
+// Whether the source has these two lines in a row, with at least `gap` blank ones between them.
+pub fn Source.has_pair(self, above: Line, below: Line, gap: Size) -> Bool {
+  (some(first), some(second)) = (@token(above), @token(below)) else return false
+  @loose.sequence.has_any([first, second], start => {
+    @line_at.get(start + 1) is some(next) and next - @line_at[start] > gap
+  })
+}
+
 // Takes lines that the source has, with the depths that they have in it. Indentation can tell two
 // lines apart, but it's trusted only if the reviewer's mail program kept it on every line.
 pub fn Source.locate(self, runs: [List<Line>]) -> List<Piece> {

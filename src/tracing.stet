@@ -10,14 +10,16 @@ pub type Origin = written(mail: Size, line: Size) | unknown(mail: Size, line: Si
 // The mails that a reply answers, nearest first. With a gap, the first isn't its direct parent.
 pub data Ancestry { mails: List<Size>, has_gap: Bool = false }
 
-// The lines of one depth in one mail.
-data View { mail: Size, depth: Size }
+// The lines of one depth in one mail, as it was sent or as it was understood.
+data View { mail: Size, depth: Size, is_as_sent: Bool = false }
 
 // A quoted line is `offset` lines into one of its mail's pieces. A refilled one is in the middle of
 // a fragment, so it's from the thread, but has no line of its own there.
 type Link = own | lost | refilled | quotes(mail: Size, piece: Size, offset: Size)
 
-data Traced { source: Source, links: List<Link>, pieces: List<Piece> = [] }
+// `as_sent` has the same lines as `source`, if any of them had other marks in the mail itself. It's
+// what an answer quotes or copies.
+data Traced { source: Source, as_sent: Source? = none, links: List<Link>, pieces: List<Piece> = [] }
 
 pub type Tracer { mails: List<Traced> }
 
@@ -33,30 +35,43 @@ pub fn Tracer.new(patch: [Text]) -> Tracer {
 
 // Where a quotation may come from, likeliest first. Replying adds one mark to the parent's lines,
 // but people also paste from further up.
-fn Ancestry.views(self, depth: Size) -> List<View> {
-  var views = @mails.map(mail => View { mail, depth: 0 })
-  if depth > 1 and not @has_gap { views.insert(0, View { mail: @mails[0], depth: depth - 1 }) }
+fn Tracer.views(self, depth: Size, ancestry: Ancestry) -> List<View> {
+  var views = ancestry.mails.map(mail => View { mail, depth: 0 })
+  if depth == 0 or ancestry.has_gap { return views }
+  parent = View { mail: ancestry.mails[0], depth: depth - 1 }
+  if depth > 1 { views.insert(0, parent) }
+  if @mails[parent.mail].as_sent is not none {
+    views.insert(0, View { ..parent, is_as_sent: true })
+  }
+
   views
 }
 
-fn Tracer.has(self, view: View, line: Line) -> Bool {
-  @mails[view.mail].source.has(view.depth, line.text)
+// Returns a mail's lines with the marks that it was sent with.
+pub fn Tracer.as_sent(self, mail: Size) -> read Source {
+  if @mails[mail].as_sent is some(sent) { sent } else { @mails[mail].source }
 }
+
+fn Tracer.source(self, view: View) -> read Source {
+  if view.is_as_sent { @as_sent(view.mail) } else { @mails[view.mail].source }
+}
+
+fn Tracer.has(self, view: View, line: Line) -> Bool { @source(view).has(view.depth, line.text) }
 
 // Whether a quoted line is one that the reply could be quoting.
 pub fn Tracer.knows(self, line: Line, ancestry: Ancestry) -> Bool {
-  ancestry.views(line.depth).any(view => @has(view, line))
+  @views(line.depth, ancestry).any(view => @has(view, line))
 }
 
 // The same, for a line that's long enough to be wrapped.
 pub fn Tracer.knows_long(self, line: Line, ancestry: Ancestry) -> Bool {
-  ancestry.views(line.depth).any(view => @mails[view.mail].source.has_long(view.depth, line.text))
+  @views(line.depth, ancestry).any(view => @source(view).has_long(view.depth, line.text))
 }
 
 // Whether a quoted line is some of the words of a mail that the reply could be quoting.
 pub fn Tracer.knows_part(self, line: Line, ancestry: Ancestry) -> Bool {
-  ancestry.views(line.depth)
-    .any(view => not @mails[view.mail].source.fragment_ends(view.depth, line.text).is_empty())
+  @views(line.depth, ancestry)
+    .any(view => not @source(view).fragment_ends(view.depth, line.text).is_empty())
 }
 
 pub fn Tracer.mail_has(self, mail: Size, line: Line) -> Bool {
@@ -70,7 +85,7 @@ pub fn Tracer.mail_has_in_order(self, mail: Size, texts: [Text], positions: [Siz
 // A view that has less than half of a run is no source: other code has braces and returns too.
 fn Tracer.best_view(self, lines: [Line], run: [Size], ancestry: Ancestry) -> View? {
   var best: View? = none, best_count = (run.size - 1) / 2
-  for view in ancestry.views(lines[run[0]].depth) {
+  for view in @views(lines[run[0]].depth, ancestry) {
     count = run.count(at => @has(view, lines[at]))
     if count == run.size { return view }
     if count > best_count {
@@ -123,8 +138,8 @@ fn Tracer.link_fragment(
 ) {
   anchor = lost[lost.size - 1]
   words = lost.map(at => lines[at].text).join(" ")
-  for view in ancestry.views(lines[anchor].depth) {
-    starts = @mails[view.mail].source.fragment_ends(view.depth, words)
+  for view in @views(lines[anchor].depth, ancestry) {
+    starts = @source(view).fragment_ends(view.depth, words)
     if not starts.is_empty() {
       for at in lost { traced.links[at] = :refilled }
       return traced.link([[anchor]], view.mail, [Piece { size: 1, starts: Frozen.of(starts) }])
@@ -154,13 +169,33 @@ fn Traced.settle_fragments(edit self, first_fragment: Size) {
   }
 }
 
-pub fn Tracer.add_reply(edit self, lines: [Line], runs: [List<Size>], ancestry: Ancestry) {
+fn source_as_sent(lines: [Line], depths: [Size]) -> Source? {
+  for at, line in lines {
+    if line.depth != depths[at] and not line.is_blank() {
+      return Source.new(List.filled_by(lines.size, each => Line {
+        ..lines[each],
+        depth: depths[each],
+      }))
+    }
+  }
+
+  none
+}
+
+// `sent_depths` counts the marks that each line has in the mail itself.
+pub fn Tracer.add_reply(
+  edit self,
+  lines: [Line],
+  sent_depths: [Size],
+  runs: [List<Size>],
+  ancestry: Ancestry,
+) {
   views = @choose_views(lines, runs, ancestry)
-  var by_mail = Map<Size, (List<List<Size>>, List<List<Line>>)>()
+  var by_source = Map<View, (List<List<Size>>, List<List<Line>>)>()
   for run in runs {
     for stretch in run.chunks_by(at => views[at]) {
       view = views[stretch[0]] else continue
-      edit found = by_mail.get_or_insert(view.mail, ([], []))
+      edit found = by_source.get_or_insert(View { ..view, depth: 0 }, ([], []))
       found.0.push(copy stretch)
       found.1.push(stretch.map(at => Line { depth: view.depth, text: lines[at].text }))
     }
@@ -168,11 +203,12 @@ pub fn Tracer.add_reply(edit self, lines: [Line], runs: [List<Size>], ancestry: 
 
   var traced = Traced {
     source: Source.new(lines),
+    as_sent: source_as_sent(lines, sent_depths),
     links: lines.map(line => if line.depth == 0 { Link.own } else { Link.lost }),
   }
 
-  for mail, (positions, as_in_source) in by_mail {
-    traced.link(positions, mail, @mails[mail].source.locate(as_in_source))
+  for view, (positions, as_in_source) in by_source {
+    traced.link(positions, view.mail, @source(view).locate(as_in_source))
   }
 
   first_fragment = traced.pieces.size

@@ -9,7 +9,11 @@ fn origins_in(replies: [Str], has_gap: Bool = false) -> List<Text> {
   for text in replies {
     lines = text.lines().map(raw => quoting.parse(raw))
     runs = reply.parse(lines, Framing { signature_start: lines.size }).runs
-    tracer.add_reply(lines, runs, Ancestry { mails: ancestors, has_gap })
+    tracer.add_reply(lines, lines.map(line => line.depth), runs, Ancestry {
+      mails: ancestors,
+      has_gap,
+    })
+
     ancestors.insert(0, ancestors.size)
     last = runs.last()?.last() else 0
   }

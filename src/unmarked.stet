@@ -134,26 +134,30 @@ fn has_marks(lines: [Line], parent_has: fn(Line) -> Bool) -> Bool {
 }
 
 // Blanks the copied header, and adds any missing mark to each line below it that the parent has.
-// The other lines were typed between those, and stay as comments. `subject` is the parent's.
-// Returns the header's lines.
+// The other lines were typed between those, and stay as comments. `subject` is the parent's, and
+// `was_header` tells the lines of its own copied headers. Returns the header's lines.
 pub fn mark_original(
   edit lines: List<Line>,
   subject: Str,
   parent_has: fn(Line) -> Bool,
+  was_header: fn(Line) -> Bool,
 ) -> List<Text> {
   var at = find_original(lines) else lines.size, header = List<Text>()
 
-  // The parent's text may begin with a field of its own.
+  // The parent's text may begin with a field of its own, but not above the header's subject.
   end = at + header_size(lines[at..], subject)
+  sure = at + (lines[at..end].find_where(line => is_field(line, [:subject])) else -1)
   while at < end {
-    if parent_has(lines[at]) and not begins_original(lines[at..]) { break }
+    if at > sure and parent_has(lines[at]) and not begins_original(lines[at..]) { break }
     header.push(replace(edit lines[at].text, ""))
     at += 1
   }
 
   if has_marks(lines[at..], parent_has) { return header }
   for below in at..lines.size {
-    if is_from_parent(lines, below, parent_has) { lines[below].depth += 1 }
+    if is_from_parent(lines, below, line => parent_has(line) or was_header(line)) {
+      lines[below].depth += 1
+    }
   }
 
   header
