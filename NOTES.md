@@ -62,6 +62,8 @@ Replies:
   wrapped.
 - Under an Outlook header, unmarked lines that the parent has are quotations, unless a marked
   quotation comes before them. That goes for the parent's own copies and their headers, at any depth.
+- A line that such a copy has more often than the parent is a comment where it's out of place. In a
+  copy that's cut, a line of the patch may still be quoted twice.
 - HTML isn't read, nor is any attachment but a patch or diff file. In a reply, each such file is read
   as if it were pasted at the end after a blank line, whether it's attached or inline. A mail is
   reported if it has HTML with no plain version, only other attachments, or a damaged encoding.

@@ -13,12 +13,21 @@ data Line { text: Text, target: Target? = none }
 
 data Written { post: Size, text: List<Text>, target: Target }
 
-// `quoting` is the same thread, but with its last reply quoting with ">".
-data Drawn { thread: Thread, quoting: Thread, mails: List<List<Line>>, written: List<Written> = [] }
+// `quoting` is the same thread, but with its last reply quoting with ">". With repeats, many
+// comments are the same word, and no copy is cut.
+data Drawn {
+  thread: Thread,
+  quoting: Thread,
+  mails: List<List<Line>>,
+  has_repeats: Bool,
+  written: List<Written> = [],
+}
 
-fn Drawn.write(edit self, edit rng: Rng, target: Target) -> List<Line> {
+fn Drawn.write(edit self, edit rng: Rng, target: Target, may_repeat: Bool) -> List<Line> {
   number = @written.size
-  var text: List<Text> = ["Point {number}."]
+  var text: List<Text> = [
+    if may_repeat and rng.below(2) == 0 { "Done." } else { "Point {number}." },
+  ]
   if rng.below(3) == 0 { text.push("More on {number}.") }
   @written.push(Written { post: @mails.size, text, target })
   lines = text.map(words => Line { text: words, target: :comment(number) })
@@ -37,17 +46,19 @@ fn post_of(name: Str, lines: [Line], parent: Size) -> Post {
 
 fn Drawn.add_reply(edit self, edit rng: Rng, parent: Size) {
   var answered = copy @mails[parent]
-  if rng.below(4) == 0 {
+  if not @has_repeats and rng.below(4) == 0 {
     answered.truncate(answered.size - rng.below(answered.size / 4 + 1))
   }
 
-  var marked = @write(edit rng, :whole_patch)
+  var marked = @write(edit rng, :whole_patch, @has_repeats)
   var copied = marked + outlook_header(edit rng, @thread.posts[parent].mail.author.name, parent)
-  for line in answered {
+  for at, line in answered {
     copied.push(line)
     marked.push(Line { ..line, text: "> {line.text}" })
     if line.target is some(target) and rng.below(if target is :row(_) { 12 } else { 3 }) == 0 {
-      typed = @write(edit rng, target)
+      // Straight above the same word, nothing could tell which of the two was typed.
+      below = answered[at + 1..].first_where(other => other.target is not none)
+      typed = @write(edit rng, target, @has_repeats and below?.text != "Done.")
       copied.extend(typed)
       marked.extend(typed)
     }
@@ -60,7 +71,7 @@ fn Drawn.add_reply(edit self, edit rng: Rng, parent: Size) {
   @thread.posts.push(post_of(name, @mails[@mails.size - 1], parent))
 }
 
-fn draw(seed: u32) -> Drawn {
+fn draw(seed: u32, has_repeats: Bool) -> Drawn {
   rows = patch_text.lines()
   lines = List.filled_by(rows.size, at => Line {
     text: rows[at],
@@ -68,7 +79,7 @@ fn draw(seed: u32) -> Drawn {
   })
 
   var rng = random.new(seed)
-  var drawn = Drawn { thread: thread_of([]), quoting: thread_of([]), mails: [lines] }
+  var drawn = Drawn { thread: thread_of([]), quoting: thread_of([]), mails: [lines], has_repeats }
   for newest in 0..1 + rng.below(6) {
     drawn.add_reply(edit rng, if rng.below(4) == 0 { rng.below(newest + 1) } else { newest })
   }
@@ -78,8 +89,9 @@ fn draw(seed: u32) -> Drawn {
 
 test "at any depth of copies, the comments are just those typed, each where it was typed" (
   seed: u32,
+  has_repeats: Bool,
 ) {
-  drawn = draw(seed)
+  drawn = draw(seed, has_repeats)
   comments = Review.of(drawn.thread).comments
   expect comments.map(each => (each.post, each.text))
     == drawn.written.map(each => (each.post, each.text))
@@ -92,8 +104,11 @@ test "at any depth of copies, the comments are just those typed, each where it w
   }
 }
 
-test "an Outlook reply has the same report as one that quotes with marks" (seed: u32) {
-  drawn = draw(seed)
+test "an Outlook reply has the same report as one that quotes with marks" (
+  seed: u32,
+  has_repeats: Bool,
+) {
+  drawn = draw(seed, has_repeats)
   expect report.write(drawn.thread, Review.of(drawn.thread))
     == report.write(drawn.quoting, Review.of(drawn.quoting))
 }

@@ -107,12 +107,26 @@ fn Mender.blank_copied_headers(self, edit lines: List<Line>, copied: [Size]) {
   for at in @find_earlier_headers(lines) { lines[at].text = "" }
 }
 
+// A short answer, such as "Done.", may be a line that the copy has already. But a reviewer who
+// cuts the patch may quote a line of it twice.
+fn Mender.unmark_typed(self, edit lines: List<Line>, edit copied: List<Size>) {
+  parent = @tracer.as_sent(@ancestry.mails[0])
+  copied.retain(at => parent.has(lines[at].depth - 1, lines[at].text))
+  texts = copied.map(at => unmark(lines[at]))
+  typed = Set.of(
+    parent
+      .additions(texts, number => @tracer.mail_has(0, texts[number]))
+      .map(number => copied[number])
+  )
+  for at in typed { lines[at].depth -= 1 }
+  copied.retain(at => not typed.has(at))
+}
+
 // Blank lines that came with a copy are part of it. Those that were typed may stand for a cut.
 fn Mender.mark_copied_blanks(self, edit lines: List<Line>, copied: [Size]) {
   parent = @tracer.as_sent(@ancestry.mails[0])
-  texts = copied.filter(at => not lines[at].is_blank())
-  for number in 1..texts.size {
-    (above, below) = (texts[number - 1], texts[number])
+  for number in 1..copied.size {
+    (above, below) = (copied[number - 1], copied[number])
     is_gap = above + 1 < below and lines[above + 1..below].all(line => line.is_blank())
     if is_gap and parent.has_pair(unmark(lines[above]), unmark(lines[below]), gap: 1) {
       for at in above + 1..below { lines[at].depth = max(lines[at].depth, 1) }
@@ -148,20 +162,21 @@ pub fn Mender.mend(self) -> Mended {
       line => @is_in_earlier_header(line),
     )
   )
-  copied =
-    List.filled_by(lines.size, at => Size(at)).filter(at => lines[at].depth > sent_depths[at])
-  @blank_copied_headers(edit lines, copied)
   for at in span.start..span.end {
     header.add(at)
     blanked.push(replace(edit lines[at], blank_line).text)
   }
 
+  var copied =
+    List.filled_by(lines.size, at => Size(at)).filter(at => lines[at].depth > sent_depths[at])
+  @blank_copied_headers(edit lines, copied)
   repair.unwrap(
     edit lines,
     line => @tracer.knows(line, @ancestry),
     line => @tracer.knows_long(line, @ancestry),
   )
 
+  @unmark_typed(edit lines, edit copied)
   @mark_copied_blanks(edit lines, copied)
   Mended { lines, sent_depths, header, header_end: span.end, blanked }
 }

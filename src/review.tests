@@ -291,6 +291,28 @@ test "an Outlook header is left out even if the answered mail has some of its fi
     == [["Away."]]
 }
 
+test "code that's typed into a whole copy is kept, even if the patch has it" {
+  copied = patch_text.replace("put(page);", "put(page);\nMove this up:\n+\tif (err)")
+  expect outline([("Bo", 0, "{outlook_copy}{copied}")])
+    == ["fs/a.c, old line 11 (removed) = Bo: Move this up:/+\tif (err)"]
+}
+
+test "a copy that's cut may be out of order, or have a line of the patch twice" {
+  text = "{outlook_copy} \terr = sync();\nSlow.\n-\tput(page);\nWhy?\n-\tput(page);\nLeak."
+  expect outline([("Bo", 0, text)]) == [
+    "fs/b.c, new line 50 (unchanged, old line 50) = Bo: Slow.",
+    "fs/a.c, old line 11 (removed) = Bo: Why?",
+    "fs/a.c, old line 11 (removed) = Bo: Leak.",
+  ]
+}
+
+test "an answer that a cut copy has already is kept" {
+  review = "Done.\n{outlook_copy}-\tput(page);\nWhy?\n \terr = sync();"
+  answer = "From: Bo\nSent: Friday\n\n{review.replace(" \terr = sync();", "Done.")}"
+  expect outline([("Bo", 0, review), ("Ann", 1, answer)])
+    == ["general = Bo: Done.", "fs/a.c, old line 11 (removed) = Bo: Why? >Ann: Done."]
+}
+
 test "a blank line that's typed in a copy may stand for a cut" {
   text = "{outlook_copy}+\terr = release_and_wait(page, mapping, flags);\n\n+\tif (err)\nHm."
   expect outline([("Bo", 0, text)])

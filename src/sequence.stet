@@ -29,6 +29,30 @@ pub fn Sequence.has_any(self, tokens: [Token], is_wanted: fn(Size) -> Bool) -> B
   })
 }
 
+// Takes a copy of the sequence, which may be cut or rearranged, and returns where tokens were added
+// to it. A token is added only if the copy has too many of it, and it's out of its place. One that
+// `may_recur` is let off unless the copy then goes on where it was.
+pub fn Sequence.additions(self, copied: [Token], may_recur: fn(Size) -> Bool) -> List<Size> {
+  var to_come = Map<Token, Int>()
+  for token in copied { to_come.increment(token) }
+  var spare = copy to_come, added = List<Size>(), next: Size = 0
+  for at, token in copied {
+    to_come[token] -= 1
+    all = @positions_of(token)
+    ahead = all.get(all.partition_point(position => position < next))
+    goes_on = @tokens.get(next) is not some(due) or to_come.get(due) is some(1..)
+    is_out_of_place = ahead != next and (goes_on or (ahead is none and not may_recur(at)))
+    if is_out_of_place and spare[token] > all.size {
+      spare[token] -= 1
+      added.push(at)
+    } else {
+      next = (ahead else all[0]) + 1
+    }
+  }
+
+  added
+}
+
 // Finds each place where the tokens are next to each other, starting from `low` to `high`.
 fn Sequence.find(self, tokens: [Token], low: Size, high: Size) -> Piece {
   all = @positions_of(tokens[0])

@@ -76,6 +76,13 @@ pub fn Source.has_pair(self, above: Line, below: Line, gap: Size) -> Bool {
   })
 }
 
+// Takes a copy, in lines that the source has, and returns the positions of those that were added.
+pub fn Source.additions(self, copied: [Line], may_recur: fn(Size) -> Bool) -> List<Size> {
+  tokens =
+    copied.map(line => @token(line) else panic("only lines that the source has are looked for"))
+  @loose.sequence.additions(tokens, may_recur)
+}
+
 // Takes lines that the source has, with the depths that they have in it. Indentation can tell two
 // lines apart, but it's trusted only if the reviewer's mail program kept it on every line.
 pub fn Source.locate(self, runs: [List<Line>]) -> List<Piece> {
