@@ -1574,3 +1574,82 @@ test "each of a chain of Outlook replies answers the last, with its own line" wi
   expected = review_all(limit_patch.bytes).replace("\nApprovals:", "{others}\nApprovals:")
   expect_run("", mails, CommandResult { stdout: expected })
 }
+
+const attribution = "On Tue, Jan 5, 2027 at 9:00 AM Ann Lee wrote:"
+
+test "a comment that begins with a mark is printed, and is open" with scenarios {
+  text = "{attribution}\n> +\tif (n > max)\n\n>= here, or the last byte is lost."
+  expected = """
+    From: Ann Lee <ann@example.org>, 2027-01-05 09:00 UTC
+    OPEN [PATCH] fs: flush
+      Reviewed-by: Cy Diaz <cy@example.org>
+      ┏ fs/f.c, new line 13 (added)
+      ┃ Bo Chen <bo@example.org>, 2027-01-05 09:10 UTC
+      ┃ │ >= here, or the last byte is lost.
+      ┗
+
+    """
+  expect_status([limit_patch, cy_approval, limit_reply(bo, 10, "b", text)], CommandResult {
+    stdout: expected,
+  })
+}
+
+test "words at the end of a quoted line are a comment on it, and a footer isn't" with scenarios {
+  approval = """
+    Reviewed-by: {cy}
+
+    {attribution}
+    > Wait for it.
+    > [...]
+    >  \t\tn = max;
+    >  \treturn 0;
+    >
+    > _______________________________________________
+    > fs mailing list
+    > fs@example.org
+    > https://example.org/mailman/listinfo/fs
+    """
+  remark = "> +\t\treturn err;   <-- leaks the lock"
+  mails: List<Text> = [
+    limit_patch,
+    limit_reply(cy, 5, "c", approval),
+    limit_reply(bo, 10, "b", "{attribution}\n> +\tif (err)\n{remark}\n> +\tif (n > max)"),
+    limit_reply(ann, 20, "b a", "> {remark}\n\nWill fix."),
+  ]
+  expected = """
+    Subject: [PATCH] fs: flush
+    From: Ann Lee <ann@example.org>, 2027-01-05 09:00 UTC
+
+           Wait for it.
+
+           Signed-off-by: Ann Lee <ann@example.org>
+           ---
+           diff --git a/fs/f.c b/fs/f.c
+           --- a/fs/f.c
+           +++ b/fs/f.c
+           @@ -10,3 +10,6 @@
+    10 10          err = flush(inode);
+       11  +       if (err)
+       12  +               return err;
+           ┏ fs/f.c, new line 12 (added)
+           ┃ Bo Chen <bo@example.org>, 2027-01-05 09:10 UTC
+           ┃ │ > +             return err;   <-- leaks the lock
+           ┃   Ann Lee <ann@example.org>, 2027-01-05 09:20 UTC, answering Bo Chen
+           ┃   │ Will fix.
+           ┗
+       13  +       if (n > max)
+    11 14                  n = max;
+    12 15          return 0;
+
+    Approvals:
+      Reviewed-by: Cy Diaz <cy@example.org>
+
+    """
+  expect_run("", mails, CommandResult { stdout: expected })
+}
+
+test "a marked comment in an Outlook copy is printed" {
+  text = above_copy("", ann, 0, typed_below(limit_text, "err;", ">> This leaks."))
+  page = review_all((limit_patch + limit_reply(bo, 10, "b", text)).bytes)
+  expect page.contains("new line 12 (added)\n") and page.contains("│ >> This leaks.\n")
+}
