@@ -180,7 +180,7 @@ test "odd replies never make an approval, or lose the comment that opens them" (
 
 type Typed = words | pasted | shift | comparison | blank | quotation
 
-test "each marked line that's next to a comment and isn't from the thread is printed as typed" (
+test "each marked line that isn't from the thread is printed once, as typed" (
   kinds: List<Typed>,
   has_id: Bool,
 ) {
@@ -198,9 +198,7 @@ test "each marked line that's next to a comment and isn't from the thread is pri
   review = "Subject: Re: [PATCH] x\nIn-Reply-To: <p@example.org>\n\n{lines.join("\n")}"
   text = review_all("{separator}\n{patch}\n\n{separator}\n{review}")
   for at, kind in kinds {
-    is_next_to_words = kinds[..=at].last_where(other => other is :words | :quotation) == :words
-      or kinds[at..].first_where(other => other is :words | :quotation) == :words
-    if is_next_to_words and kind != :blank { expect text.count("│ {lines[at]}\n") == 1 }
+    if kind is not :blank | :quotation { expect text.count("│ {lines[at]}\n") == 1 }
   }
 }
 
