@@ -126,9 +126,9 @@ pub fn Source.has_in_order(self, texts: [Text], positions: [Size]) -> Bool {
 }
 
 // Anything shorter is too likely to be found by chance.
-const min_fragment_bytes = 8
+pub const min_fragment_bytes = 8
 
-fn without_ellipses(text: Str) -> Str {
+pub fn without_ellipses(text: Str) -> Str {
   var rest = text
   for mark in ["[...]", "...", "…"] { rest = rest.trim_prefix(mark).trim_suffix(mark).trim() }
   rest
