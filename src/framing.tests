@@ -83,3 +83,25 @@ test "a sentence that ends like an attribution is kept" {
   expect unframed("{sentence}\n> +a") == "{sentence}\n> +a"
   expect unframed("{sentence}\nOn 5 Jan, Ann wrote:\n> +a") == "{sentence}\n> +a"
 }
+
+fn without_marked(text: Str) -> Text {
+  lines = text.lines()
+  found = find_marked(lines.map(raw => quoting.parse(raw)), bo, ann)
+  List
+    .filled_by(lines.size, at => Size(at))
+    .filter(at => not found.has(at))
+    .map(at => lines[at])
+    .join("\n")
+}
+
+test "a marked attribution, signature or footer is found, and the lines around it aren't" {
+  framed = each(
+    "> \u{feff}On Jan 5, 2027, at 9:00 AM, Ann Lee <ann@example.org> wrote:",
+    "> On Jan 5, 2027, at 9:00 AM, Ann Lee\n> <ann@example.org> wrote:",
+    "> --",
+    "> -- \n> Best regards,\n>\n> Ann Lee\n> Acme Labs",
+    "> {underscores}\n> Tinyfs mailing list\n> fs@example.org",
+  )
+  typed = each("> It leaks.", ">> NAK", "> As Ann wrote:")
+  expect without_marked("{typed}\n{framed}\n{typed}") == "{typed}\n{typed}"
+}

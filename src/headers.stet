@@ -150,3 +150,42 @@ pub fn find_marked(
 
   found
 }
+
+// Such as "Enviado el: martes", in a language that isn't known, but not a tag or a sentence.
+fn may_be_field(line: Line) -> Bool {
+  (label, some(value)) = line.text.cut(':') else return false
+  label.words().count() <= 2
+    and not label.lower_ascii().ends_with("-by")
+    and value.starts_with(" ")
+    and value.bytes.last() is not some('.' | '?' | '!')
+}
+
+// Whether lines in a row that may each be a field are enough to be a header.
+fn is_header(fields: [Line]) -> Bool {
+  fields.count(line => field_of(line) is not none) >= 2
+    or (fields.size >= 3 and fields.any(line => line.text.has('@')))
+}
+
+// Returns the lines with ">" marks that are any mail's header, or its banner.
+pub fn find_any_marked(lines: [Line], subject: Str) -> Set<Size> {
+  var found = Set<Size>()
+  for at, line in lines {
+    if line.depth == 0 { continue }
+    if read(lines, at, subject, _ => false) is some(header) { found.extend(header.lines) }
+    if is_banner(line, _ => true) { found.add(at) }
+  }
+
+  is_field =
+    lines.map(line => line.depth > 0 and (field_of(line) is not none or may_be_field(line)))
+  for block in List
+      .filled_by(lines.size, at => Size(at))
+      .chunks_by(at => (is_field[at], lines[at].depth)) {
+    if not is_field[block[0]] or not is_header(block.map(at => lines[at])) { continue }
+    found.extend(block)
+    if text_above(lines, block[0]) is some(above) and is_banner(lines[above], _ => false) {
+      found.add(above)
+    }
+  }
+
+  found
+}

@@ -177,3 +177,32 @@ test "a signature isn't taken for a copy under an Outlook header, if just a blan
   answer = "From: Bo\nSent: Tuesday\n\n>\n-- \nCy"
   expect not printed([("Bo", 0, "Hm.\n-- \nBo"), ("Cy", 1, answer)]).contains("│ Cy\n")
 }
+
+fn outside_headers(text: Str) -> List<Text> {
+  lines = text.lines().map(raw => quoting.parse(raw))
+  found = find_any_marked(lines, subject)
+  List
+    .filled_by(lines.size, at => Size(at))
+    .filter(at => lines[at].depth > 0 and not lines[at].is_blank() and not found.has(at))
+    .map(at => lines[at].text)
+}
+
+test "anyone's marked header is recognized, in any language, and a comment below it isn't in it" {
+  header = each(
+    each(Marked.all).text.replace("Ann", "Di"),
+    "> -----Original Message-----",
+    "> Date: Tuesday\n> From: Di\n> Message-ID: <1>\n> X-Mailer: git-send-email",
+    "> ---------- Forwarded message ---------\n> From: Di\n> Date: Tuesday",
+    "> -----Mensaje original-----\n> De: Di <di@example.org>\n> Enviado el: martes\n> Asunto: x",
+  )
+  expect outside_headers("{header}\n> Note: it leaks.") == ["Note: it leaks."]
+}
+
+test "a log, a list of tags or a lone field isn't a header" {
+  text = each(
+    "> BUG: oops\n> CPU: 0\n> RIP: flush",
+    "> Acked-by: a@b\n> Tested-by: a@b\n> Reviewed-by: a@b",
+    "> Cc: stable@example.org",
+  )
+  expect outside_headers(text).size == text.lines().size
+}
