@@ -57,6 +57,15 @@ Replies:
   addresses, numbers and capitalized words. Nor is a Mailman footer. Any other is, as a comment.
 - Quoted lines that are next to a comment and aren't from the thread are printed in full, as they may
   be a pasted log. If the reply's parent is missing, just the 3 lines above a comment are.
+- Any other marked line that isn't from the thread is a comment, as typed, if the reply's parent is in
+  the input. It's on the line that it begins with, or else on the last quoted line above it, and such
+  lines in a row are one comment. A bare approval below them isn't a comment that they're next to.
+  - It isn't printed if it's a cut mark, or an attribution, signature or footer as above, or is in
+    anyone's header.
+  - It's from the thread if an earlier mail on any branch has the line, or 8 bytes or more of whole
+    words that are all of it, with fewer marks. A mail's From and Subject count.
+  - It begins with a lone "+" or "-" only if that's the next line after the one quoted above. It
+    begins with any other line of under 8 bytes only if it has the marks that quoting would give.
 - A header with ">" marks isn't printed if its From names the answered mail's author, unless it's
   below "Forwarded message" or an earlier mail has it as text. It may have Date for Sent, and be
   wrapped.

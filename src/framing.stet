@@ -134,28 +134,35 @@ pub fn find(lines: [Line], author: Person, answered: Person) -> Framing {
 }
 
 // Returns how many of the lines are a signature or a footer. They begin with a divider, and a
-// comment may come straight below them.
-fn marked_signature_size(lines: [Line], people: [Person]) -> Size {
+// comment or a quotation may come straight below them.
+fn marked_signature_size(lines: [Line], people: [Person], is_known: fn(Line) -> Bool) -> Size {
   var below = List<Line>(), size: Size = 1
   for at in 1..lines.size {
     if lines[at].is_blank() { continue }
     if lines[at].depth != lines[0].depth or below.size == max_signature_lines { break }
+    if is_known(lines[at]) { break }
     below.push(lines[at])
-    if is_list_footer(below) or people.any(person => is_signature(below, person)) { size = at + 1 }
+    ends_footer = is_list_footer(below) and is_address(lines[at].text.words().last() else "")
+    if ends_footer or people.any(person => is_signature(below, person)) { size = at + 1 }
   }
 
   size
 }
 
 // Returns the lines with ">" marks that are attributions, signatures or footers, wherever they are.
-pub fn find_marked(lines: [Line], author: Person, answered: Person) -> Set<Size> {
+pub fn find_marked(
+  lines: [Line],
+  author: Person,
+  answered: Person,
+  is_known: fn(Line) -> Bool,
+) -> Set<Size> {
   var found = Set<Size>()
   names = name_words(answered)
   for at, line in lines {
     if line.depth == 0 { continue }
     text = line.text.trim_prefix("\u{feff}")  // Apple Mail begins its attribution with this.
     size: Size = if is_divider(text) {
-      marked_signature_size(lines[at..], [author, answered])
+      marked_signature_size(lines[at..], [author, answered], is_known)
     } else if is_attribution(text, names) {
       1
     } else if begins_with_date(text)

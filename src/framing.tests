@@ -86,7 +86,7 @@ test "a sentence that ends like an attribution is kept" {
 
 fn without_marked(text: Str) -> Text {
   lines = text.lines()
-  found = find_marked(lines.map(raw => quoting.parse(raw)), bo, ann)
+  found = find_marked(lines.map(raw => quoting.parse(raw)), bo, ann, _ => false)
   List
     .filled_by(lines.size, at => Size(at))
     .filter(at => not found.has(at))
@@ -102,6 +102,6 @@ test "a marked attribution, signature or footer is found, and the lines around i
     "> -- \n> Best regards,\n>\n> Ann Lee\n> Acme Labs",
     "> {underscores}\n> Tinyfs mailing list\n> fs@example.org",
   )
-  typed = each("> It leaks.", ">> NAK", "> As Ann wrote:")
+  typed = each("> It leaks.", ">> NAK", "> As Ann wrote:", "> Does di@example.org know?")
   expect without_marked("{typed}\n{framed}\n{typed}") == "{typed}\n{typed}"
 }

@@ -160,18 +160,18 @@ fn may_be_field(line: Line) -> Bool {
     and value.bytes.last() is not some('.' | '?' | '!')
 }
 
-// Whether lines in a row that may each be a field are enough to be a header.
+// Takes lines that may each be a field, and that no mail of the thread has.
 fn is_header(fields: [Line]) -> Bool {
   fields.count(line => field_of(line) is not none) >= 2
     or (fields.size >= 3 and fields.any(line => line.text.has('@')))
 }
 
 // Returns the lines with ">" marks that are any mail's header, or its banner.
-pub fn find_any_marked(lines: [Line], subject: Str) -> Set<Size> {
+pub fn find_any_marked(lines: [Line], subject: Str, is_known: fn(Line) -> Bool) -> Set<Size> {
   var found = Set<Size>()
   for at, line in lines {
     if line.depth == 0 { continue }
-    if read(lines, at, subject, _ => false) is some(header) { found.extend(header.lines) }
+    if read(lines, at, subject, is_known) is some(header) { found.extend(header.lines) }
     if is_banner(line, _ => true) { found.add(at) }
   }
 
@@ -180,9 +180,13 @@ pub fn find_any_marked(lines: [Line], subject: Str) -> Set<Size> {
   for block in List
       .filled_by(lines.size, at => Size(at))
       .chunks_by(at => (is_field[at], lines[at].depth)) {
-    if not is_field[block[0]] or not is_header(block.map(at => lines[at])) { continue }
+    if not is_field[block[0]]
+        or not is_header(block.map(at => lines[at]).filter(line => not is_known(line))) {
+      continue
+    }
+
     found.extend(block)
-    if text_above(lines, block[0]) is some(above) and is_banner(lines[above], _ => false) {
+    if text_above(lines, block[0]) is some(above) and is_banner(lines[above], is_known) {
       found.add(above)
     }
   }

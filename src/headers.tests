@@ -180,7 +180,7 @@ test "a signature isn't taken for a copy under an Outlook header, if just a blan
 
 fn outside_headers(text: Str) -> List<Text> {
   lines = text.lines().map(raw => quoting.parse(raw))
-  found = find_any_marked(lines, subject)
+  found = find_any_marked(lines, subject, _ => false)
   List
     .filled_by(lines.size, at => Size(at))
     .filter(at => lines[at].depth > 0 and not lines[at].is_blank() and not found.has(at))

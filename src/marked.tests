@@ -14,8 +14,8 @@ table Addition | text: Str                                | is_comment: Bool {
   cut          | "\n> [...]"                              | false
   attribution  | "\n> On 5 Jan, at 9:00,\n> Ann wrote:"   | false
   header       | "\n> From: Di\n> Sent: Monday\n> To: fs" | false
-  signature    | "\n> -- \n> Ann\n> Acme Labs"            | false
-  footer       | "\n> --\n> fs mailing list\n> fs@example.org" | false
+  signature    | "\n> RULE\n> Ann\n> Acme Labs"           | false
+  footer       | "\n> RULE\n> fs mailing list\n> fs@example.org" | false
 }
 
 type Style = quoting | copying
@@ -40,7 +40,9 @@ test "each marked line that a reviewer types is a comment on its line, and can b
     // line is on the line above that.
     is_skipped = line.is_empty() or (style == :copying and additions[row] == :at_the_end)
     addition = if is_skipped { Addition.nothing } else { additions[row] }
-    lines = (style.carry(line) + addition.text.replace("N", "{row}")).lines().map(each => "{each}")
+    lines = (
+      style.carry(line) + addition.text.replace("N", "{row}").replace("RULE", "_".repeat(47))
+    ).lines().map(each => "{each}")
     text.add("{lines.join("\n")}\n")
     own = lines[if addition == :at_the_end { 0 } else { min(1, lines.size) }..]
     if addition.is_comment {

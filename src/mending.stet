@@ -94,10 +94,23 @@ fn Mender.opens_with_quotation(self, lines: [Line], start: Size) -> Bool {
   may_be_copied = @tracer.mail_has(parent, lines[first])
     or @thread.posts[parent].mail.lines.has(@thread.posts[@post].mail.lines[first])
   if lines[first].depth == 0 or may_be_copied { return false }
-  only_parent = Ancestry { mails: [parent] }
-  @tracer.knows(lines[first], only_parent)
-    or repair.rejoin(lines, first, line => @tracer.knows(line, only_parent)) is not none
-    or @tracer.knows_part(lines[first], only_parent)
+  @quotes(lines, first, Ancestry { mails: [parent] })
+}
+
+// Whether a marked line is quoted from one of these mails, even if it's wrapped or shortened.
+fn Mender.quotes(self, lines: [Line], at: Size, ancestry: Ancestry) -> Bool {
+  @tracer.knows(lines[at], ancestry)
+    or repair.rejoin(lines, at, line => @tracer.knows(line, ancestry)) is not none
+    or @tracer.knows_part(lines[at], ancestry)
+}
+
+// Whether a marked line shows that the reply's mail program adds marks. It doesn't if it was typed,
+// or is just as the patch has it.
+fn Mender.shows_marks(self, lines: [Line], at: Size) -> Bool {
+  post = @thread.posts[@post]
+  if post.lacks_parent() or lines[at].is_blank() { return true }
+  (@quotes(lines, at, @ancestry) or @tracer.line_at_start(lines[at], @ancestry) is not none)
+    and not (post.parent == 0 and @thread.posts[0].mail.lines.has(post.mail.lines[at]))
 }
 
 // Takes the lines that were given a mark for being in a copy, which may have copies in it too.
@@ -160,6 +173,7 @@ pub fn Mender.mend(self) -> Mended {
       answered.subject,
       line => @tracer.as_sent(parent).has(line.depth, line.text),
       line => @is_in_earlier_header(line),
+      (all, at) => @shows_marks(all, at),
     )
   )
   for at in span.start..span.end {

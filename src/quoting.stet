@@ -19,7 +19,17 @@ pub fn parse(raw: Str) -> Line {
   Line { depth, text: if depth == 0 { raw.trim_end() } else { rest.trim_end() } }
 }
 
+// Reads a line that's its author's own whatever it begins with, as it is in a quotation of it.
+pub fn parse_own(raw: Str) -> Line {
+  Line { depth: 0, text: if raw.starts_with(">") { parse(raw).text } else { raw.trim_end() } }
+}
+
 pub fn Line.is_blank(self) -> Bool { unicode.trim(@text).is_empty() }
+
+// Returns the lines, with these others at their positions.
+pub fn replaced(lines: [Line], others: Map<Size, Line>) -> List<Line> {
+  List.filled_by(lines.size, at => others.get(at) else lines[at])
+}
 
 // What's left of a text after mail programs have changed its tabs and spaces.
 pub fn loosen(text: Str) -> Text { unicode.words(text).join(" ") }

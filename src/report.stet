@@ -4,6 +4,7 @@ import unicode
 import ./excerpt { Excerpt, Position }
 import ./mail { Mail }
 import ./patch { Patch, Place }
+import ./quoting
 import ./review { Discussion, Given, Review, Turn }
 import ./threads { Thread }
 
@@ -68,7 +69,9 @@ fn Page.turn(edit self, margin: Str, turn: Turn, shows_quote: Bool) {
     heading.add(", answering {@thread.posts[earlier.post].mail.author.short_label()}")
 
     // An answer to the middle of a comment needs its quotation to make sense.
-    if comment.quote.last()?.trim_prefix("> ") != earlier.text.last() { quote = comment.quote }
+    last = earlier.text.last()
+      .map(line => if earlier.is_marked { quoting.parse_own(line).text } else { line })
+    if comment.quote.last()?.trim_prefix("> ") != last { quote = comment.quote }
   } else if post.parent is some(parent) and parent > 0 and not post.has_gap {
     heading.add(", in a reply to {@thread.posts[parent].mail.author.short_label()}")
   }

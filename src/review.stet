@@ -1,13 +1,17 @@
 // Turns a thread into discussions of its patch.
 import ./approvals { Approval, Context }
+import ./drafts { Draft }
 import ./framing { Framing }
+import ./marked { Finder }
 import ./mending { Mended, Mender }
 import ./patch { Patch }
-import ./reply { Passage, Reply }
+import ./quoting
+import ./reply
 import ./threads { Thread }
 import ./tracing { Ancestry, Origin, Tracer }
 import ./unmarked
 import ./verdict { Site, Verdict }
+import ./wording { Wording }
 
 pub data Comment {
   post: Size,
@@ -16,6 +20,7 @@ pub data Comment {
   sites: List<Site> = [],  // an answer has none, and is wherever its discussion is
   answers: Size? = none,   // a position in `Review.comments`, before its own
   is_only_approval: Bool = false,
+  is_marked: Bool = false,  // all its lines have ">" marks
 }
 
 // `depth` is 0 for the comment that begins a discussion, 1 for an answer to it, and so on.
@@ -45,8 +50,6 @@ spec fn key_of(thread: Thread, given: Given) -> Text {
   approvals.line_key(thread.posts[given.post].mail.lines[given.approval.line])
 }
 
-const quote_lines = 3
-
 type Builder {
   thread: read Thread,
   patch: Patch,
@@ -58,6 +61,7 @@ type Builder {
   counted_in: Map<Text, Set<Size>> = Map(),  // for each tag's `copy_key`, the posts where it counts
   given_already: Map<Size, Frozen<Set<Text>>> = Map(),  // for the answers to each post
   blanked: mending.Blanked = mending.Blanked {},
+  wording: Wording? = none,  // made when it's first needed
   comment_at: Map<Origin, Size> = Map(),
   sole_comment: Map<Size, Size> = Map(),  // for each post that has just one
 }
@@ -104,28 +108,6 @@ fn Builder.opening_comment(self, take comment: Comment, is_alone: Bool) -> Comme
   }
 
   Comment { ..comment, sites: [:whole_patch] }
-}
-
-// People put ">" before a log that they paste, and a wrapped sentence may begin with one. So a
-// quoted line that the thread doesn't have may be the author's own, unless a mail is missing.
-fn Builder.is_pasted(self, post: Size, line: Size) -> Bool {
-  @tracer.is_lost(post, line) and not @thread.posts[post].lacks_parent()
-}
-
-// Returns the pasted lines at the start of a quotation.
-fn Builder.pasted_start(self, post: Size, quoted: [Size]) -> List<Size> {
-  copy quoted[..quoted.find_where(at => not @is_pasted(post, at)) else quoted.size]
-}
-
-// Returns the end of the quotation above a comment, with all the pasted lines that are there.
-fn Builder.quote_end(self, post: Size, quoted: [Size], parsed: Reply) -> List<Size> {
-  anchor = quoted.last() else return []
-  if @is_pasted(post, anchor) {
-    return copy quoted[(quoted.find_last_where(at => not @is_pasted(post, at)) else 0)..]
-  }
-
-  run = parsed.runs[parsed.runs.partition_point(each => each[0] <= anchor) - 1]
-  run.last_items(quote_lines).filter(at => not @is_pasted(post, at))
 }
 
 // Takes all the tags that a post has unmarked, even those that it copied. An answer may copy them
@@ -179,56 +161,91 @@ fn Builder.add_approvals(edit self, post: Size, mended: Mended, ancestry: Ancest
   Set.of(found.filter(approval => approval.kind != :nacked).map(approval => approval.line))
 }
 
+fn Builder.add_comment(edit self, post: Size, draft: Draft, is_alone: Bool) {
+  if is_alone { @sole_comment[post] = @comments.size }
+  for at in draft.lines { @comment_at[:written(post, at)] = @comments.size }
+  for at in draft.pasted { @comment_at[:unknown(post, at)] = @comments.size }
+
+  // An answer below a quoted signature is to the comment that was signed.
+  if draft.is_last {
+    end = @thread.posts[post].mail.lines.size
+    for at in draft.lines[0]..end { @comment_at[:written(post, at)] = @comments.size }
+  }
+
+  comment = Comment {
+    post,
+    text: draft.text,
+    quote: draft.quote,
+    is_only_approval: draft.is_only_approval,
+    is_marked: draft.is_marked,
+  }
+
+  @comments.push(match draft.anchor {
+    _ if comment.is_only_approval => Comment { ..comment, sites: [:whole_patch] }
+    some(anchor) => @inline_comment(comment, anchor)
+    none => @opening_comment(comment, is_alone)
+  })
+}
+
+// Adds a reply to the tracer, and returns its comments in order. A marked line that can't be traced
+// may be the author's own, unless the answered mail is missing.
+fn Builder.draft_comments(
+  edit self,
+  post: Size,
+  mended: Mended,
+  ancestry: Ancestry,
+  approving: Set<Size>,
+) -> List<Draft> {
+  (lines, mail) = (mended.lines, @thread.posts[post].mail)
+  parent = @thread.posts[ancestry.mails[0]].mail
+  frame = Framing { ..framing.find(lines, mail.author, parent.author), header: mended.header }
+  parsed = reply.parse(lines, frame)
+  var trace = @tracer.trace(lines, parsed.runs, ancestry)
+  has_parent = not @thread.posts[post].lacks_parent()
+  untraced = Set.of(parsed.runs.flat_map(run => run.filter(at => has_parent and trace.is_lost(at))))
+  var found = drafts.of_passages(mail.lines, lines, parsed, approving, at => untraced.has(at))
+
+  shown = Set.of(found.flat_map(draft => draft.pasted + draft.above))
+  var typed = Map<Size, quoting.Line>()
+  if shown.size < untraced.size {
+    if @wording is none { @wording = Wording.of(@thread) }
+    wording = @wording else panic("it was just made")
+    marked = Finder { thread: @thread, tracer: @tracer, wording, post, ancestry, mended }.find(
+      parsed.runs,
+      shown,
+      untraced.difference(shown),
+    )
+    for at in marked.drafts.flat_map(draft => draft.lines) {
+      typed[at] = quoting.parse_own(mail.lines[at])
+    }
+
+    // The quotations around those comments may only be found without them.
+    if not typed.is_empty() {
+      trace = @tracer.trace(
+        quoting.replaced(lines, marked.beginnings),
+        parsed.runs,
+        ancestry,
+        marked.aside,
+      )
+    }
+
+    found.append(marked.drafts)
+    found.sort_by(draft => draft.lines[0])
+  }
+
+  @tracer.add_reply(lines, mended.sent_depths, trace, typed)
+  found
+}
+
 fn Builder.add_reply(edit self, post: Size) {
   require post > 0
 
   ancestry = Ancestry { mails: @thread.ancestors(post), has_gap: @thread.posts[post].has_gap }
-  mail = @thread.posts[post].mail
-  parent = @thread.posts[ancestry.mails[0]].mail
   mended = Mender { thread: @thread, tracer: @tracer, earlier: @blanked, post, ancestry }.mend()
   @blanked.add(post, mended)
-  lines = mended.lines
-  frame = Framing { ..framing.find(lines, mail.author, parent.author), header: mended.header }
-  parsed = reply.parse(lines, frame)
-  @tracer.add_reply(lines, mended.sent_depths, parsed.runs, ancestry)
   approving = @add_approvals(post, mended, ancestry)
-
-  is_alone = parsed.passages.size == 1
-  if is_alone { @sole_comment[post] = @comments.size }
-  is_bare = parsed.passages.map(
-    passage => passage.lines.all(
-      at => approving.has(at) or lines[at].is_blank() or reply.is_cut_mark(lines[at])
-    )
-  )
-  quotations = parsed.quotations()
-  for number, passage in parsed.passages {
-    // Pasted lines that reach the next comment are shown with that one.
-    below = quotations[number + 1]
-    var pasted = @pasted_start(post, below)
-    if pasted.size == below.size and is_bare.get(number + 1) == false { pasted.clear() }
-
-    comment = Comment {
-      post,
-      text: passage.lines.map(at => lines[at].text) + pasted.map(at => mail.lines[at]),
-      quote: @quote_end(post, quotations[number], parsed)
-        .map(at => if @is_pasted(post, at) { mail.lines[at] } else { "> {lines[at].text}" }),
-      is_only_approval: is_bare[number] and pasted.is_empty(),
-    }
-
-    for at in passage.lines { @comment_at[:written(post, at)] = @comments.size }
-    for at in pasted { @comment_at[:unknown(post, at)] = @comments.size }
-
-    // An answer below a quoted signature is to the comment that was signed.
-    if below.is_empty() {
-      for at in passage.lines[0]..lines.size { @comment_at[:written(post, at)] = @comments.size }
-    }
-
-    @comments.push(match passage.anchor {
-      _ if comment.is_only_approval => Comment { ..comment, sites: [:whole_patch] }
-      some(anchor) => @inline_comment(comment, anchor)
-      none => @opening_comment(comment, is_alone)
-    })
-  }
+  found = @draft_comments(post, mended, ancestry, approving)
+  for draft in found { @add_comment(post, draft, is_alone: found.size == 1) }
 }
 
 // Each comment is followed by its answers, and otherwise the oldest comes first.

@@ -1,5 +1,6 @@
 // A mail as something to be quoted from. Blank lines are left out, since quoting adds and drops
 // them.
+import unicode
 import ./order { Piece }
 import ./quoting { Line }
 import ./sequence { Sequence, Token }
@@ -31,6 +32,7 @@ pub type Source {
   exact: Index = Index {},
   loose: Index = Index {},
   long_lines: Set<(Size, Text)> = Set(),  // loosened, with their depths
+  sizes: Set<Size> = Set(),               // of the loosened lines
   words: Text = " ",                      // all the lines, with one space around each word
   extents: List<Extent> = [],
 }
@@ -50,6 +52,7 @@ pub fn Source.new(lines: [Line]) -> Source {
     source.words.add("{loosened} ")
     source.extents.push(Extent { depth: line.depth, end: source.words.size - 1 })
     if could_be_wrapped(line) { source.long_lines.add((line.depth, loosened)) }
+    source.sizes.add(loosened.size)
     source.loose.push(line.depth, loosened)
   }
 
@@ -127,6 +130,29 @@ pub fn Source.has_in_order(self, texts: [Text], positions: [Size]) -> Bool {
 
 // Anything shorter is too likely to be found by chance.
 pub const min_fragment_bytes = 8
+
+fn is_in_word(c: Char) -> Bool { unicode.is_letter(c) or c.is_digit() or c == '_' }
+
+// Returns the size of the longest line of the source that a text begins with. Only one that's too
+// long to be there by chance may have no space after it.
+pub fn Source.line_at_start(self, depth: Size, text: Str) -> Size? {
+  var found: Size? = none, loose_size = 0, last = ' '
+  for (offset, c) in unicode.char_indices(text) {
+    may_end = c.is_space()
+      or (loose_size >= min_fragment_bytes and not (is_in_word(last) and is_in_word(c)))
+    if may_end and not last.is_space() and @sizes.has(loose_size) and @has(depth, text[..offset]) {
+      found = offset
+    }
+
+    if not c.is_space() {
+      loose_size += c.utf8_size() + if last.is_space() and loose_size > 0 { 1 } else { 0 }
+    }
+
+    last = c
+  }
+
+  found
+}
 
 pub fn without_ellipses(text: Str) -> Str {
   var rest = text

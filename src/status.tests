@@ -30,10 +30,16 @@ test "the state is the first that fits" {
 
 test "a tag that's quoted, copied, carried, the sender's or only a test doesn't approve" {
   reply: (Str, Size, Str) = each(
-    ("Bo", 0, each("> Acked-by: Bo", "  Acked-by: Bo", "Tested-by: Bo", "Reviewed-by: Bo")),
+    ("Bo", 0, each("> Reviewed-by: Bo", "  Acked-by: Bo", "Tested-by: Bo", "Reviewed-by: Bo")),
     ("Ann", 0, each("Acked-by: Ann", "Acked-by: Bo")),
   )
   expect entry_of(patch_with("Reviewed-by: Bo", [reply]), [reply]).state == :carried
+}
+
+test "a marked tag that isn't from the thread is a comment, and doesn't approve" {
+  reply: (Str, Size, Str) = ("Bo", 0, "> Acked-by: Bo")
+  entry = entry_of(patch_with("Reviewed-by: Bo", [reply]), [reply])
+  expect entry.state == :open and entry.counted.is_empty() and entry.not_counted.is_empty()
 }
 
 test "a Nacked-by that the patch has too stands until it's lifted, and is listed once" {

@@ -17,20 +17,21 @@ data View { mail: Size, depth: Size, is_as_sent: Bool = false }
 // a fragment, so it's from the thread, but has no line of its own there.
 type Link = own | lost | refilled | quotes(mail: Size, piece: Size, offset: Size)
 
+// Where each line of a mail comes from.
+pub type Trace { links: List<Link>, pieces: List<Piece> = [] }
+
+pub fn Trace.is_lost(self, line: Size) -> Bool { @links[line] == :lost }
+
 // `as_sent` has the same lines as `source`, if any of them had other marks in the mail itself. It's
-// what an answer quotes or copies.
-data Traced { source: Source, as_sent: Source? = none, links: List<Link>, pieces: List<Piece> = [] }
+// what an answer quotes or copies. `typed` are the marked lines that are comments.
+data Traced { source: Source, as_sent: Source? = none, trace: Trace, typed: Set<Size> = Set() }
 
 pub type Tracer { mails: List<Traced> }
 
 // Every line of the patch is its own, even a quotation in the commit message.
 pub fn Tracer.new(patch: [Text]) -> Tracer {
-  lines = patch.map(raw => Line {
-    depth: 0,
-    text: if raw.starts_with(">") { quoting.parse(raw).text } else { raw.trim_end() },
-  })
-
-  Tracer { mails: [Traced { source: Source.new(lines), links: List.filled(lines.size, Link.own) }] }
+  source = Source.new(patch.map(raw => quoting.parse_own(raw)))
+  Tracer { mails: [Traced { source, trace: Trace { links: List.filled(patch.size, Link.own) } }] }
 }
 
 // Where a quotation may come from, likeliest first. Replying adds one mark to the parent's lines,
@@ -74,6 +75,25 @@ pub fn Tracer.knows_part(self, line: Line, ancestry: Ancestry) -> Bool {
     .any(view => not @source(view).fragment_ends(view.depth, line.text).is_empty())
 }
 
+// Whether two quoted lines are next to each other in a mail that the reply could be quoting.
+pub fn Tracer.knows_pair(self, above: Line, below: Line, ancestry: Ancestry) -> Bool {
+  @views(below.depth, ancestry).any(view => {
+    @source(view)
+      .has_pair(Line { ..above, depth: view.depth }, Line { ..below, depth: view.depth }, gap: 0)
+  })
+}
+
+// Returns the longest line that a marked one begins with. A short one, such as "Thanks,", has to
+// have the marks that quoting would give it.
+pub fn Tracer.line_at_start(self, line: Line, ancestry: Ancestry) -> Line? {
+  sizes = @views(line.depth, ancestry).filter_map(view => {
+    size = try @source(view).line_at_start(view.depth, line.text)
+    if size >= source.min_fragment_bytes or view.depth + 1 == line.depth { size } else { none }
+  })
+
+  Line { ..line, text: line.text[..try sizes.max()] }
+}
+
 pub fn Tracer.mail_has(self, mail: Size, line: Line) -> Bool {
   @has(View { mail, depth: line.depth }, line)
 }
@@ -115,7 +135,7 @@ fn Tracer.choose_views(self, lines: [Line], runs: [List<Size>], ancestry: Ancest
 }
 
 // Links runs to the one mail that they all come from, whose order they share.
-fn Traced.link(edit self, runs: [List<Size>], mail: Size, take pieces: List<Piece>) {
+fn Trace.link(edit self, runs: [List<Size>], mail: Size, take pieces: List<Piece>) {
   var quoted = runs.flat_map(run => run), next = 0
   for piece in take pieces {
     for offset in 0..piece.size {
@@ -129,27 +149,21 @@ fn Traced.link(edit self, runs: [List<Size>], mail: Size, take pieces: List<Piec
 
 // People quote half a line, and editors refill a quoted paragraph. So the words of lines that
 // weren't found are looked for. That gives the last of them a place, for its comment.
-fn Tracer.link_fragment(
-  self,
-  edit traced: Traced,
-  lines: [Line],
-  lost: [Size],
-  ancestry: Ancestry,
-) {
+fn Tracer.link_fragment(self, edit trace: Trace, lines: [Line], lost: [Size], ancestry: Ancestry) {
   anchor = lost[lost.size - 1]
   words = lost.map(at => lines[at].text).join(" ")
   for view in @views(lines[anchor].depth, ancestry) {
     starts = @source(view).fragment_ends(view.depth, words)
     if not starts.is_empty() {
-      for at in lost { traced.links[at] = :refilled }
-      return traced.link([[anchor]], view.mail, [Piece { size: 1, starts: Frozen.of(starts) }])
+      for at in lost { trace.links[at] = :refilled }
+      return trace.link([[anchor]], view.mail, [Piece { size: 1, starts: Frozen.of(starts) }])
     }
   }
 }
 
 // Lets fragments take part in the order of a mail's quotations, unless that order is in doubt. The
 // pieces from `first_fragment` on are fragments.
-fn Traced.settle_fragments(edit self, first_fragment: Size) {
+fn Trace.settle_fragments(edit self, first_fragment: Size) {
   var by_mail = Map<Size, List<Size>>()
   for link in @links {
     if link is :quotes(mail, piece, 0) { by_mail.get_or_insert(mail, []).push(piece) }
@@ -169,28 +183,16 @@ fn Traced.settle_fragments(edit self, first_fragment: Size) {
   }
 }
 
-fn source_as_sent(lines: [Line], depths: [Size]) -> Source? {
-  for at, line in lines {
-    if line.depth != depths[at] and not line.is_blank() {
-      return Source.new(List.filled_by(lines.size, each => Line {
-        ..lines[each],
-        depth: depths[each],
-      }))
-    }
-  }
-
-  none
-}
-
-// `sent_depths` counts the marks that each line has in the mail itself.
-pub fn Tracer.add_reply(
-  edit self,
+// The lines that are `aside` are known not to be quotations. They stay lost, and cut their runs.
+pub fn Tracer.trace(
+  self,
   lines: [Line],
-  sent_depths: [Size],
   runs: [List<Size>],
   ancestry: Ancestry,
-) {
-  views = @choose_views(lines, runs, ancestry)
+  aside: Set<Size> = Set(),
+) -> Trace {
+  quoted = runs.map(run => run.filter(at => not aside.has(at))).filter(run => not run.is_empty())
+  views = @choose_views(lines, quoted, ancestry)
   var by_source = Map<View, (List<List<Size>>, List<List<Line>>)>()
   for run in runs {
     for stretch in run.chunks_by(at => views[at]) {
@@ -201,38 +203,64 @@ pub fn Tracer.add_reply(
     }
   }
 
-  var traced = Traced {
-    source: Source.new(lines),
-    as_sent: source_as_sent(lines, sent_depths),
-    links: lines.map(line => if line.depth == 0 { Link.own } else { Link.lost }),
-  }
-
+  var trace = Trace { links: lines.map(line => if line.depth == 0 { Link.own } else { Link.lost }) }
   for view, (positions, as_in_source) in by_source {
-    traced.link(positions, view.mail, @source(view).locate(as_in_source))
+    trace.link(positions, view.mail, @source(view).locate(as_in_source))
   }
 
-  first_fragment = traced.pieces.size
+  first_fragment = trace.pieces.size
+  is_unfound = List.filled_by(lines.size, at => views[at] is none and not aside.has(at))
   for run in runs {
-    for stretch in run.chunks_by(at => views[at] is none) {
-      if views[stretch[0]] is none { @link_fragment(edit traced, lines, stretch, ancestry) }
+    for stretch in run.chunks_by(at => is_unfound[at]) {
+      if is_unfound[stretch[0]] { @link_fragment(edit trace, lines, stretch, ancestry) }
     }
   }
 
-  traced.settle_fragments(first_fragment)
-  @mails.push(traced)
+  trace.settle_fragments(first_fragment)
+  trace
 }
 
-pub fn Tracer.is_lost(self, mail: Size, line: Size) -> Bool { @mails[mail].links[line] == :lost }
+// `sent_depths` counts the marks that each line has in the mail itself. `typed` has the marked
+// lines that are comments, from `quoting.parse_own`.
+pub fn Tracer.add_reply(
+  edit self,
+  lines: [Line],
+  sent_depths: [Size],
+  take trace: Trace,
+  typed: Map<Size, Line> = Map(),
+) {
+  is_as_sent = typed.is_empty()
+    and every at in 0..lines.size { lines[at].depth == sent_depths[at] or lines[at].is_blank() }
+  as_sent: Source? = if is_as_sent {
+    none
+  } else {
+    Source.new(List.filled_by(lines.size, at => Line { ..lines[at], depth: sent_depths[at] }))
+  }
 
-// Returns everything that a line may stand for, which is never nothing.
+  @mails.push(Traced {
+    source: if typed.is_empty() {
+      Source.new(lines)
+    } else {
+      Source.new(quoting.replaced(lines, typed))
+    },
+    as_sent,
+    trace,
+    typed: Set.of(typed.keys()),
+  })
+}
+
+// Returns everything that a line may stand for, which is never nothing. A marked comment stands for
+// the line that it begins with, but a quotation of it stands for the comment.
 pub fn Tracer.origins(self, mail: Size, line: Size) -> List<Origin> {
   var origins = Set<Origin>(), seen = Set<(Size, Size)>()
   var pending: List<(Size, Size)> = [(mail, line)]
   while pending.pop() is some((in_mail, at)) {
-    match @mails[in_mail].links[at] {
+    trace = @mails[in_mail].trace
+    is_typed = in_mail != mail and @mails[in_mail].typed.has(at)
+    match if is_typed { Link.own } else { trace.links[at] } {
       :own => origins.add(:written(in_mail, at))
       :lost | :refilled => origins.add(:unknown(in_mail, at))
-      :quotes(quoted, piece, offset) => for start in @mails[in_mail].pieces[piece].starts {
+      :quotes(quoted, piece, offset) => for start in trace.pieces[piece].starts {
         next = (quoted, @mails[quoted].source.line_at[start + offset])
         if not seen.has(next) {
           seen.add(next)

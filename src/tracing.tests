@@ -9,11 +9,8 @@ fn origins_in(replies: [Str], has_gap: Bool = false) -> List<Text> {
   for text in replies {
     lines = text.lines().map(raw => quoting.parse(raw))
     runs = reply.parse(lines, Framing { signature_start: lines.size }).runs
-    tracer.add_reply(lines, lines.map(line => line.depth), runs, Ancestry {
-      mails: ancestors,
-      has_gap,
-    })
-
+    trace = tracer.trace(lines, runs, Ancestry { mails: ancestors, has_gap })
+    tracer.add_reply(lines, lines.map(line => line.depth), trace)
     ancestors.insert(0, ancestors.size)
     last = runs.last()?.last() else 0
   }

@@ -119,15 +119,22 @@ fn is_from_parent(lines: [Line], at: Size, parent_has: fn(Line) -> Bool) -> Bool
 }
 
 // Outlook can be set to mark its quotations. Then it comes to a mark of its own before any line
-// that's just as the parent has it. Anyone may type "[...]", so that shows nothing.
-fn has_marks(lines: [Line], parent_has: fn(Line) -> Bool) -> Bool {
-  for at, line in lines {
+// that's just as the parent has it. Anyone may type "[...]", so that shows nothing, and nor does
+// a marked line that isn't a quotation.
+fn has_marks(
+  lines: [Line],
+  start: Size,
+  parent_has: fn(Line) -> Bool,
+  is_quotation: fn([Line], Size) -> Bool,
+) -> Bool {
+  for at in start..lines.size {
+    line = lines[at]
     if line.depth == 0 and reply.is_cut_mark(line) { continue }
     if is_from_parent(lines, at, parent_has) {
       return line.depth > 0 and parent_has(Line { ..line, depth: line.depth - 1 })
     }
 
-    if line.depth > 0 { return true }
+    if line.depth > 0 and is_quotation(lines, at) { return true }
   }
 
   false
@@ -141,6 +148,7 @@ pub fn mark_original(
   subject: Str,
   parent_has: fn(Line) -> Bool,
   was_header: fn(Line) -> Bool,
+  is_quotation: fn([Line], Size) -> Bool,
 ) -> List<Text> {
   var at = find_original(lines) else lines.size, header = List<Text>()
 
@@ -153,7 +161,7 @@ pub fn mark_original(
     at += 1
   }
 
-  if has_marks(lines[at..], parent_has) { return header }
+  if has_marks(lines, at, parent_has, is_quotation) { return header }
   for below in at..lines.size {
     if is_from_parent(lines, below, line => parent_has(line) or was_header(line)) {
       lines[below].depth += 1

@@ -1,6 +1,12 @@
 fn own_words(text: Str) -> List<Text> {
   var lines = text.lines().map(raw => quoting.parse(raw))
-  _ = mark_original(edit lines, "[PATCH] free the page", line => line.text == "+a", _ => false)
+  _ = mark_original(
+    edit lines,
+    "[PATCH] free the page",
+    line => line.text == "+a",
+    _ => false,
+    (_, _) => true,
+  )
   lines.filter(line => line.depth == 0 and not line.is_blank()).map(line => line.text)
 }
 

@@ -1,0 +1,104 @@
+// Makes comments of the marked lines that aren't from the thread, and have no comment next to them.
+// Mail can't tell those that were typed from a damaged quotation, so all are printed.
+import ./drafts { Draft, quote_lines }
+import ./framing
+import ./headers
+import ./mending { Mended }
+import ./quoting { Line }
+import ./reply
+import ./threads { Thread }
+import ./tracing { Ancestry, Tracer }
+import ./wording { Wording }
+
+// A reply, and what's known of the mails before it.
+pub data Finder {
+  thread: read Thread,
+  tracer: read Tracer,
+  wording: read Wording,
+  post: Size,
+  ancestry: read Ancestry,
+  mended: read Mended,
+}
+
+// `beginnings` has the quoted line that each comment begins with, if any. `aside` are the marked
+// lines that quote nothing.
+pub data Marked { drafts: List<Draft> = [], beginnings: Map<Size, Line> = Map(), aside: Set<Size> }
+
+// Returns the lines that were typed, and those that a mail program or a list added. The rest of
+// `unshown` are from the thread after all.
+fn Finder.sort(self, unshown: Set<Size>) -> (Set<Size>, Set<Size>) {
+  // The answered mail's header counts for nothing, so the lines around it are neighbors.
+  positions =
+    List.filled_by(@mended.lines.size, at => Size(at)).filter(at => not @mended.header.has(at))
+  lines = positions.map(at => @mended.lines[at])
+  (mail, parent) = (@thread.posts[@post].mail, @ancestry.mails[0])
+  answered = @thread.posts[parent].mail
+  var frame =
+    framing.find_marked(lines, mail.author, answered.author, line => @tracer.knows(line, @ancestry))
+  frame.add_all(
+    headers.find_any_marked(lines, answered.subject, line => @tracer.knows(line, @ancestry))
+  )
+
+  var typed = Set<Size>(), added = Set<Size>()
+  for number, at in positions {
+    if not unshown.has(at) { continue }
+    line = lines[number]
+    if @tracer.as_sent(parent).has(line.depth, line.text) or @wording.has(@post, lines, number) {
+      continue
+    }
+
+    if frame.has(number) or reply.is_cut_mark(Line { ..line, depth: 0 }) {
+      added.add(at)
+    } else {
+      typed.add(at)
+    }
+  }
+
+  (typed, added)
+}
+
+// Most added or removed lines begin with a blank one. So a lone sign counts only in its place.
+fn Finder.beginning(self, line: Line, above: Line?) -> Line? {
+  start = try @tracer.line_at_start(line, @ancestry)
+  is_sign = start.text.trim_chars(ascii_set("+-")).is_empty()
+  if is_sign and not @tracer.knows_pair(try above, start, @ancestry) { none } else { start }
+}
+
+// Takes the marked lines that couldn't be traced: those that a comment shows, and the others.
+pub fn Finder.find(self, runs: [List<Size>], shown: Set<Size>, unshown: Set<Size>) -> Marked {
+  (lines, raw) = (@mended.lines, @thread.posts[@post].mail.lines)
+  (typed, added) = @sort(unshown)
+  var marked = Marked { aside: shown.union(added) }
+  var quoted = List<Size>(), above: Line? = none, is_below_comment = false
+  for run in runs {
+    for at in run {
+      if marked.aside.has(at) { continue }
+      if not typed.has(at) {
+        if quoted.last() is some(last) and last < run[0] { quoted.clear() }
+        quoted.push(at)
+        above = lines[at]
+        is_below_comment = false
+        continue
+      }
+
+      var draft = Draft { lines: [], anchor: at, text: [], is_last: false, is_marked: true }
+      if @beginning(lines[at], above) is some(start) {
+        marked.beginnings[at] = start
+        above = start
+      } else {
+        marked.aside.add(at)
+        draft.anchor = quoted.last()
+        draft.quote = quoted.last_items(quote_lines).map(each => "> {lines[each].text}")
+      }
+
+      if marked.beginnings.has(at) or not is_below_comment { marked.drafts.push(draft) }
+      edit comment = marked.drafts[marked.drafts.size - 1]
+      comment.lines.push(at)
+      comment.text.push(raw[at])
+      comment.is_last = at == runs.last()?.last()
+      is_below_comment = true
+    }
+  }
+
+  marked
+}
