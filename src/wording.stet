@@ -21,7 +21,9 @@ const marks_and_spaces = ascii_set("> \t")
 // Spaces may have come between a line's marks, and wrapping may have made a mark of any ">".
 fn split(text: Str) -> (Size, List<Str>) {
   rest = text.trim_start_chars(marks_and_spaces)
-  (text.trim_suffix(rest).count(">"), unicode.words(rest).filter(word => word != ">"))
+  words =
+    unicode.words(rest).map(word => word.trim_start_chars(">")).filter(word => not word.is_empty())
+  (text.trim_suffix(rest).count(">"), words)
 }
 
 fn Wording.add(edit self, text: Str, is_in_patch: Bool) {

@@ -8,7 +8,8 @@ fn found(thread: Thread, post: Size) -> List<Bool> {
 }
 
 fn found_in(text: Str) -> List<Bool> {
-  var thread = dated_thread_of([("Bo", 0, "It leaks if n > max here.\n>= 0"), ("Cy", 0, text)])
+  var thread =
+    dated_thread_of([("Bo", 0, "It leaks if n > max here.\nOr if n >= 1.\n>= 0"), ("Cy", 0, text)])
   thread.posts[0].mail.subject = "[PATCH] fs: pages"
   found(thread, 2)
 }
@@ -21,6 +22,7 @@ test "a line is from the thread if an earlier mail has it, or enough of it" {
     "> ... mapping, flags);",
     "> Subject: [PATCH] fs: pages",
     "> >= 0",
+    "> Or if n\n> >= 1.",
     "> It\n> leaks if n\n> > max\n> here.",
   )
   expect not found_in(quoted).has(false)
