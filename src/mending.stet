@@ -16,14 +16,23 @@ pub data Mended {
   blanked: List<Text>,      // what the lines of this reply's headers said
 }
 
-// For each line of the headers so far, loosened, the replies that had it.
-pub data Blanked { posts: Map<Text, Set<Size>> = Map() }
+// What mending has taken out of the replies so far, loosened. `posts` has the replies that had each
+// line in a header. `altered` has each reply's lines that were blanked or rejoined, as it sent
+// them.
+pub data Blanked { posts: Map<Text, Set<Size>> = Map(), altered: Map<Size, Set<Line>> = Map() }
 
-pub fn Blanked.add(edit self, post: Size, mended: Mended) {
+pub fn Blanked.add(edit self, post: Size, raw: [Text], mended: Mended) {
   for text in mended.blanked {
     if not text.is_empty() { @posts.get_or_insert(quoting.loosen(text), Set()).add(post) }
   }
+
+  for at, line in mended.lines {
+    sent = quoting.parse(raw[at])
+    if sent.text != line.text { @altered.get_or_insert(post, Set()).add(loosened(sent)) }
+  }
 }
+
+fn loosened(line: Line) -> Line { Line { ..line, text: quoting.loosen(line.text) } }
 
 // A reply, and what's known of the mails before it.
 pub data Mender {
@@ -172,7 +181,7 @@ pub fn Mender.mend(self) -> Mended {
       edit lines,
       answered.subject,
       line => @tracer.as_sent(parent).has(line.depth, line.text),
-      line => @is_in_earlier_header(line),
+      line => @earlier.altered.get(parent)?.has(loosened(line)) == true,
       (all, at) => @shows_marks(all, at),
     )
   )

@@ -201,8 +201,10 @@ fn Builder.draft_comments(
   frame = Framing { ..framing.find(lines, mail.author, parent.author), header: mended.header }
   parsed = reply.parse(lines, frame)
   var trace = @tracer.trace(lines, parsed.runs, ancestry)
-  has_parent = not @thread.posts[post].lacks_parent()
-  untraced = Set.of(parsed.runs.flat_map(run => run.filter(at => has_parent and trace.is_lost(at))))
+  is_marked = List.filled_by(lines.size, at => lines[at].depth == mended.sent_depths[at])
+  var untraced =
+    Set.of(parsed.runs.flat_map(run => run.filter(at => is_marked[at] and trace.is_lost(at))))
+  if @thread.posts[post].lacks_parent() { untraced.clear() }
   var found = drafts.of_passages(mail.lines, lines, parsed, approving, at => untraced.has(at))
 
   shown = Set.of(found.flat_map(draft => draft.pasted + draft.above))
@@ -242,7 +244,7 @@ fn Builder.add_reply(edit self, post: Size) {
 
   ancestry = Ancestry { mails: @thread.ancestors(post), has_gap: @thread.posts[post].has_gap }
   mended = Mender { thread: @thread, tracer: @tracer, earlier: @blanked, post, ancestry }.mend()
-  @blanked.add(post, mended)
+  @blanked.add(post, @thread.posts[post].mail.lines, mended)
   approving = @add_approvals(post, mended, ancestry)
   found = @draft_comments(post, mended, ancestry, approving)
   for draft in found { @add_comment(post, draft, is_alone: found.size == 1) }

@@ -283,6 +283,13 @@ test "a copy of a copy is a quotation however each is wrapped, and so is the hea
     == ["fs/a.c, new line 21 (added) = Bo: Long. >Ann: True."]
 }
 
+test "the pieces of a wrapped line in a copy aren't comments, if one is typed between them" {
+  review = "{outlook_copy}+\terr = release_and_wait(page, mapping,\nflags);\n+\tif (err)"
+  answer = "From: Bo\nSent: Friday\n\n{review.replace("mapping,", "mapping,\nWhy?")}"
+  expect outline([("Bo", 0, review), ("Cy", 1, answer)])
+    == ["fs/a.c, new line 21 (added) = Cy: Why?"]
+}
+
 test "an Outlook header is left out even if the answered mail has some of its fields as text" {
   forward = "See:\nFrom: Di\nDate: Monday\nTo: fs\nSubject: y"
   answer = "Away.\nFrom: Bo\nSent: Friday\nTo: fs\nSubject: x\n\n{forward}"

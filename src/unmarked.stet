@@ -142,12 +142,12 @@ fn has_marks(
 
 // Blanks the copied header, and adds any missing mark to each line below it that the parent has.
 // The other lines were typed between those, and stay as comments. `subject` is the parent's, and
-// `was_header` tells the lines of its own copied headers. Returns the header's lines.
+// `parent_had` tells its lines that were blanked or rejoined. Returns the header's lines.
 pub fn mark_original(
   edit lines: List<Line>,
   subject: Str,
   parent_has: fn(Line) -> Bool,
-  was_header: fn(Line) -> Bool,
+  parent_had: fn(Line) -> Bool,
   is_quotation: fn([Line], Size) -> Bool,
 ) -> List<Text> {
   var at = find_original(lines) else lines.size, header = List<Text>()
@@ -163,7 +163,7 @@ pub fn mark_original(
 
   if has_marks(lines, at, parent_has, is_quotation) { return header }
   for below in at..lines.size {
-    if is_from_parent(lines, below, line => parent_has(line) or was_header(line)) {
+    if is_from_parent(lines, below, line => parent_has(line) or parent_had(line)) {
       lines[below].depth += 1
     }
   }
