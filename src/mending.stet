@@ -114,12 +114,14 @@ fn Mender.quotes(self, lines: [Line], at: Size, ancestry: Ancestry) -> Bool {
 }
 
 // Whether a marked line shows that the reply's mail program adds marks. It doesn't if it was typed,
-// or is just as the patch has it.
+// or is just as the parent has it.
 fn Mender.shows_marks(self, lines: [Line], at: Size) -> Bool {
   post = @thread.posts[@post]
-  if post.lacks_parent() or lines[at].is_blank() { return true }
-  (@quotes(lines, at, @ancestry) or @tracer.line_at_start(lines[at], @ancestry) is not none)
-    and not (post.parent == 0 and @thread.posts[0].mail.lines.has(post.mail.lines[at]))
+  if post.lacks_parent() { return true }
+  is_quoted = lines[at].is_blank()
+    or @quotes(lines, at, @ancestry)
+    or @tracer.line_at_start(lines[at], @ancestry) is not none
+  is_quoted and not @thread.posts[@ancestry.mails[0]].mail.lines.has(post.mail.lines[at])
 }
 
 // Takes the lines that were given a mark for being in a copy, which may have copies in it too.

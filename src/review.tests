@@ -471,6 +471,12 @@ test "a marked line at the top of a copy doesn't make the copy its sender's word
   expect Review.of(thread).comments.is_empty()
 }
 
+test "nor does a blank line that the answered mail had quoted" {
+  review = ">\n> -\tput(page);\nWhy?"
+  expect outline([("Bo", 0, review), ("Ann", 1, "From: Bo\nSent: Friday\n\n{review}")])
+    == ["fs/a.c, old line 11 (removed) = Bo: Why?"]
+}
+
 test "an answer below a pasted log is beneath the comment that pasted it" {
   expect outline([
     ("Bo", 0, "> -\tput(page);\nI get:\n> BUG: oops"),
