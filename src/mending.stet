@@ -57,6 +57,10 @@ fn Mender.is_in_earlier_header(self, line: Line) -> Bool {
     and @ancestry.mails.any(post => posts.has(post))
 }
 
+fn Mender.was_altered(self, line: Line) -> Bool {
+  @earlier.altered.get(@ancestry.mails[0])?.has(loosened(line)) == true
+}
+
 // Returns the lines that repeat an earlier reply's header. A patch may have a header's From or Cc
 // line too, and a wrapped one may have no marks, so those need a surer line beside them.
 fn Mender.find_earlier_headers(self, lines: [Line]) -> List<Size> {
@@ -137,11 +141,12 @@ fn Mender.unmark_typed(self, edit lines: List<Line>, edit copied: List<Size>) {
   parent = @tracer.as_sent(@ancestry.mails[0])
   copied.retain(at => parent.has(lines[at].depth - 1, lines[at].text))
   texts = copied.map(at => unmark(lines[at]))
-  typed = Set.of(
+  var typed = Set.of(
     parent
       .additions(texts, number => @tracer.mail_has(0, texts[number]))
       .map(number => copied[number])
   )
+  typed.retain(at => not @was_altered(unmark(lines[at])))
   for at in typed { lines[at].depth -= 1 }
   copied.retain(at => not typed.has(at))
 }
@@ -183,7 +188,7 @@ pub fn Mender.mend(self) -> Mended {
       edit lines,
       answered.subject,
       line => @tracer.as_sent(parent).has(line.depth, line.text),
-      line => @earlier.altered.get(parent)?.has(loosened(line)) == true,
+      line => @was_altered(line),
       (all, at) => @shows_marks(all, at),
     )
   )

@@ -290,6 +290,12 @@ test "the pieces of a wrapped line in a copy aren't comments, if one is typed be
     == ["fs/a.c, new line 21 (added) = Cy: Why?"]
 }
 
+test "a line that a copy has both whole and as a wrapped piece isn't taken for a typed one" {
+  review = "flags);\n{outlook_copy}+\terr = release_and_wait(page, mapping,\nflags);\n+\tif (err)"
+  answer = "From: Bo\nSent: Friday\n\n{review.replace("mapping,", "mapping,\nWhy?")}"
+  expect Review.of(thread_of([("Bo", 0, review), ("Cy", 1, answer)])).comments[1].text == ["Why?"]
+}
+
 test "an Outlook header is left out even if the answered mail has some of its fields as text" {
   forward = "See:\nFrom: Di\nDate: Monday\nTo: fs\nSubject: y"
   answer = "Away.\nFrom: Bo\nSent: Friday\nTo: fs\nSubject: x\n\n{forward}"
