@@ -49,3 +49,18 @@ awk '
 timeout 30 "$PROGRAM" copies > out
 [ "$(grep -c 'Same here' out)" = 20000 ]
 [ "$(tail -n 2 out | tr -d '\n')" = 'Approvals:  Acked-by: Bo' ]
+
+# A long patch with words typed at the end of 10,000 quoted lines, and 5,000 reviewers who each type
+# the same marked comment.
+awk 'BEGIN {
+  separator = "From mboxrd@z Thu Jan  1 00:00:00 1970"
+  reply = "Subject: Re: [PATCH] x\nIn-Reply-To: <p>\n"
+  print separator "\nSubject: [PATCH] x\nMessage-ID: <p>\n\n--- /dev/null\n+++ b/x\n@@ -0,0 +1,100000 @@"
+  for (n = 1; n <= 100000; n++) print "+f(" n ");"
+  print "\n" separator "\n" reply
+  for (n = 1; n <= 100000; n++) print "> +f(" n ");" (n % 10 == 0 ? " <-- on " n : "")
+  for (n = 1; n <= 5000; n++) print "\n" separator "\nFrom: " n "@example.org\n" reply "\n>= 0 here."
+}' > marked
+timeout 30 "$PROGRAM" marked > out
+[ "$(grep -c '│ >= 0 here' out)" = 5000 ]
+awk '/┏/ { line = $5 } /<-- on/ && $NF == line { right++ } END { exit right != 10000 }' out
