@@ -17,8 +17,7 @@ pub data Mended {
 }
 
 // What mending has taken out of the replies so far, loosened. `posts` has the replies that had each
-// line in a header. `altered` has each reply's lines that were blanked or rejoined, as it sent
-// them.
+// line in a header. `altered` has each reply's blanked or rejoined lines, as it sent them.
 pub data Blanked { posts: Map<Text, Set<Size>> = Map(), altered: Map<Size, Set<Line>> = Map() }
 
 pub fn Blanked.add(edit self, post: Size, raw: [Text], mended: Mended) {

@@ -201,9 +201,11 @@ fn Builder.draft_comments(
   frame = Framing { ..framing.find(lines, mail.author, parent.author), header: mended.header }
   parsed = reply.parse(lines, frame)
   var trace = @tracer.trace(lines, parsed.runs, ancestry)
-  is_marked = List.filled_by(lines.size, at => lines[at].depth == mended.sent_depths[at])
+
+  // A line that got its mark for being in a copy is the parent's, even if it can't be traced.
+  is_as_sent = List.filled_by(lines.size, at => lines[at].depth == mended.sent_depths[at])
   var untraced =
-    Set.of(parsed.runs.flat_map(run => run.filter(at => is_marked[at] and trace.is_lost(at))))
+    Set.of(parsed.runs.flat_map(run => run.filter(at => is_as_sent[at] and trace.is_lost(at))))
   if @thread.posts[post].lacks_parent() { untraced.clear() }
   var found = drafts.of_passages(mail.lines, lines, parsed, approving, at => untraced.has(at))
 
