@@ -1,7 +1,11 @@
 # Notes
 
 ## Open questions about the spec
-None.
+- **Should a marked line by the patch's sender close a comment?** It does, like any answer. But it
+  may be a quotation of that comment that her mail program damaged, and the patch can then be
+  APPROVED.
+- **Does the rule for a tag that's given again cover Nacked-by?** It does. So if Bo nacks, approves,
+  and nacks again in answer to his first mail, that's only an open comment and a "Not counted" line.
 
 ## Rules that must always hold
 1. A comment on a removed line has the old file's name and line number, and one on an added line
@@ -9,8 +13,8 @@ None.
 2. A comment that could be on several lines is shown as uncertain, with all of them. It's never
    pinned to one by a guess.
 3. A repeated line is settled whenever the order of the quotations leaves it only one place.
-4. A quoted or copied approval never counts as a fresh one, and a tag that's in doubt is listed with
-   its reason.
+4. A quoted or copied approval, or one below another diff, never counts as a fresh one. A tag that's
+   in doubt is listed with its reason.
 5. An answer is shown beneath the comment that it answers, under its own author's name.
 6. No comment is lost: each is printed once and in full, even if its quotation can't be found, and a
    mail that is left out is reported. Only `--status` leaves out closed discussions, and only
@@ -21,6 +25,7 @@ None.
    copied or carried tag.
 9. A cover letter's approval never passes to another series or version, or to a patch sent after it.
 10. `--path` never changes the approvals in a patch's report.
+11. Nobody is shown as writing what they only copied under the answered mail's Outlook header.
 
 ## Other rules
 Placing comments:
@@ -57,9 +62,10 @@ Replies:
   addresses, numbers and capitalized words. Nor is a Mailman footer. Any other is, as a comment.
 - Quoted lines that are next to a comment and aren't from the thread are printed in full, as they may
   be a pasted log. If the reply's parent is missing, just the 3 lines above a comment are.
-- Any other marked line that isn't from the thread is a comment, as typed, if the reply's parent is in
-  the input. It's on the line that it begins with, or else on the last quoted line above it, and such
-  lines in a row are one comment. A bare approval below them isn't a comment that they're next to.
+- Any other marked line that isn't from the thread is a comment, as typed, if the reply's parent is
+  in the input. It's on the line that it begins with, or else on the last quoted line above it, and
+  such lines in a row are one comment. A bare approval below them isn't a comment that they're next
+  to.
   - It isn't printed if it's a cut mark, or an attribution, signature or footer as above, or is in
     anyone's header.
   - It's from the thread if an earlier mail on any branch has the line, or 8 bytes or more of whole
@@ -70,12 +76,13 @@ Replies:
   below "Forwarded message" or an earlier mail has it as text. It may have Date for Sent, and be
   wrapped.
 - Under an Outlook header, unmarked lines that the parent has are quotations, unless a marked
-  quotation comes before them. That goes for the parent's own copies and their headers, at any depth.
+  quotation comes before them. That goes for the parent's own copies and their headers, at any
+  depth.
 - A line that such a copy has more often than the parent is a comment where it's out of place. In a
   copy that's cut, a line of the patch may still be quoted twice.
-- HTML isn't read, nor is any attachment but a patch or diff file. In a reply, each such file is read
-  as if it were pasted at the end after a blank line, whether it's attached or inline. A mail is
-  reported if it has HTML with no plain version, only other attachments, or a damaged encoding.
+- HTML isn't read, nor is any attachment but a patch or diff file. In a reply, each such file is
+  read as if it were pasted at the end after a blank line, whether it's attached or inline. A mail
+  is reported if it has HTML with no plain version, only other attachments, or a damaged encoding.
 - A mail is also reported if its text has another mail's header, with a subject and an id, as after
   `cat *.eml`. The two aren't separated.
 
@@ -178,6 +185,6 @@ Chosen files, with `--path`:
 - The columns of numbers are as wide as in the whole report.
 - A cover letter's series is the one that `--status` shows. Its own diff is cut like a patch's, but
   a chosen file there, as in an interdiff, doesn't get it a report.
-- If the input has cover letters and no patch, nothing gets a report. So it exits with 2 and says "no
-  patch changes that path", though without `--path` it exits with 0.
+- If the input has cover letters and no patch, nothing gets a report. So it exits with 2 and says
+  "no patch changes that path", though without `--path` it exits with 0.
 - Warnings are printed for patches that get no report too, even if none gets one.

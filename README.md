@@ -34,7 +34,8 @@ and the new line numbers:
 
 Both reviewers quoted a single line that the patch has twice. Bo's next quotation settles which was
 meant, and nothing settles Cy's. Comments on the whole patch, and those whose quotation can't be
-found, come after the patch. Senders aren't authenticated: an approval is as good as its From line.
+found, come after the patch. A patch or diff file that's attached to a reply is read as if it were
+pasted at the end. Senders aren't authenticated: an approval is as good as its From line.
 
 | Exit code | Meaning |
 |-|-|
@@ -113,14 +114,29 @@ a tag still approves, and "For the xfs parts:" on a cover letter approves the wh
 ## Limits
 - If a reviewer cuts between two lines without marking it, and the patch has those two together
   somewhere else that fits the order, the comment goes there.
-- Four kinds of a reviewer's own lines can go unprinted:
+- A marked line that isn't from the thread is printed as a comment, whether it's ">= here", words at
+  the end of a quoted line, or a quotation that a mail program damaged. So a damaged quotation, a
+  quotation of some other mail, or a footer that isn't Mailman's can make a patch OPEN. In the
+  sender's reply, one below a comment answers it and closes it.
+- Five kinds of a reviewer's own lines can go unprinted:
   - one inside a signature that looks like the rest of it, such as "NAK" below the name
-  - one that the answered mail has too, in an Outlook copy with no ">" marks. The rest of its
-    comment is then put on that line.
+  - one that the answered mail has too, in an Outlook copy with no ">" marks, if the copy is cut or
+    that's its next line. The rest of its comment is then put on that line.
   - one that completes a quoted line into a line of the thread
   - one that begins with ">", if the answered mail is missing
+  - one that begins with ">" and isn't next to another comment, if it looks like a cut mark,
+    attribution, header, signature or footer, or if an earlier mail of the thread has its words
 - A line that begins with ">" within a comment splits it. The words below that line are shown with
   it as NOT FOUND.
+- In an Outlook copy, a line with no ">" that has been changed or refilled is the sender's own
+  words. So words at the end of such a line make a comment on the line above.
+- A copy under a header that isn't known, or under "Bo wrote:", is printed as its sender's words.
+  Its tags are refused by one rule: a tag doesn't count again if its giver gave it in a reply above
+  this one in the thread, and the answered mail has it with no ">".
+  - That refuses a tag that's typed afresh too, even a Nacked-by. To give it again, answer the patch
+    or a mail that doesn't have it unmarked.
+  - It doesn't catch a copy if the answered mail is missing, if the tag was first given on another
+    branch or didn't count, or if its wording has changed.
 - Only ">" and Outlook's way of quoting are read. A reply that quotes with "|" or "Ann>" is one
   comment on the whole patch.
 - "-Eric" straight after a hunk could be one removed line too many, so the hunk is reported as
@@ -167,9 +183,9 @@ REVIEWS.md lists the mistakes that are known.
   header, unless that's the answered mail's. Recognizing trailers is only tested. So is refusing a
   tag that was copied with no ">" marks, whether below the answered mail's header or below none.
 - It isn't a line of the patch's message. Ignoring case and spacing there is only tested.
-- A tag that meets those three points is accepted, unless an earlier mail has that line or the reply
+- A tag that meets those three points is accepted, unless an earlier mail has that tag or the reply
   is below another diff. Deciding those two is only tested, and so is when a tag counts below the
-  answered mail's header.
+  answered mail's header, and finding the tags that have been given already.
 - Merging repeated tags loses no approval, and lists each tag that's in doubt with a reason unless
   the same tag counts. Gathering the replies' tags before that is only tested.
 
@@ -221,10 +237,16 @@ what it answers, and all printing.
 - Drawn series check that a review is under its own patch or is left out.
 - src/status_model.tests draws series with comments, tags, and tied or missing dates, and compares the
   overview's series, states, tags and open discussions with a plain model's.
-- Wrapped quotations, Outlook replies with no marks and where a missing mail's answers go have only
-  fixed examples.
+- src/copies.tests draws Outlook replies to Outlook replies, up to six deep. The comments have to be
+  just those that were typed, and the report the same as if the last reply had quoted with ">".
+- src/marked.tests draws reviews whose comments have ">" marks, among marked headers and footers.
+  Each has to be a comment on its line, with its answer beneath it.
+- Generated threads that copy each other's tags check that only fresh ones count, and generated
+  mails of many parts that a reply's diffs are read.
+- Wrapped quotations and where a missing mail's answers go have only fixed examples.
 - test/large.sh runs a 100,000-line patch with three long replies and 1,000 answers, which takes
-  under a second and about 125 MB. test/many.sh runs 20,000 patches, and a reply with 100,000 tags.
+  under a second and about 125 MB. test/many.sh runs 20,000 patches, a reply with 100,000 tags, and
+  15,000 marked comments. test/outlook.sh runs 60 Outlook replies, which take 0.03 s and about 6 MB.
   test/status.sh runs `--status` on a series of 20,000 patches, and on a patch with 20,000 reviewers.
   test/path.sh runs `--path` on a patch of 20,000 files, and on a series of 20,000 patches.
 

@@ -1,4 +1,6 @@
 # Reviews
+The first review's bugs 1 and 2, and the second's bugs 1, 3 and 4, have been fixed. But a comment
+that's typed into a copy below a Spanish header still isn't placed. The other findings stand.
 
 ## 2027-01-09, of 9646c90
 These were tried on the built program, and nothing was wrong:
