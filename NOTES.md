@@ -1,12 +1,5 @@
 # Notes
 
-## Open questions about the spec
-- **Should a marked line by the patch's sender close a comment?** It does, like any answer. But it
-  may be a quotation of that comment that her mail program damaged, and the patch can then be
-  APPROVED.
-- **Does the rule for a tag that's given again cover Nacked-by?** It does. So if Bo nacks, approves,
-  and nacks again in answer to his first mail, that's only an open comment and a "Not counted" line.
-
 ## Rules that must always hold
 1. A comment on a removed line has the old file's name and line number, and one on an added line
    has the new file's.

@@ -112,6 +112,10 @@ a tag still approves, and "For the xfs parts:" on a cover letter approves the wh
 "(1-3 only)" on the tag's own line. Any answer by the sender closes a comment, even "I'll fix that".
 
 ## Limits
+- If the sender's mail program damages her quotation of a comment, that line is taken for her answer
+  and closes the comment. This can end in a wrong APPROVED.
+- If Bo nacks, approves, and nacks again in answer to his first mail, the second Nacked-by is taken
+  for a copy. It's only an open comment, so an answer to it can end in a wrong APPROVED.
 - If a reviewer cuts between two lines without marking it, and the patch has those two together
   somewhere else that fits the order, the comment goes there.
 - A marked line that isn't from the thread is printed as a comment, whether it's ">= here", words at
