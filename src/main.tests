@@ -1,6 +1,6 @@
 // These tests run the real main on a simulated machine.
 import server/scenarios { CommandResult, run_command, start_command }
-import ./posting { ann, bo, cy, di, patch_by, posted }
+import ./posting { Sample, ann, bo, cy, di, one_call, patch_by, posted, two_checks }
 
 const example: [u8] = embed "../examples/thread.mbox"
 const example_output: [u8] = embed "../examples/thread.txt"
@@ -37,6 +37,34 @@ const bare_patch = """
 fn with_tool(scene: fn()) {
   files = [("patch", patch_mail), ("stray", "From: bo@example.org\nSubject: lunch\n\nNoon?\n")]
   scenarios.run(main, autostart: false, files: files.map(x => (x.0, x.1.bytes)), scene)
+}
+
+// Runs the command on these mails, which it reads from standard input.
+pub fn expect_run(args: Str, mails: [Text], expected: CommandResult) {
+  with_tool(() => { expect run_command(args, input: mails.join("")) == expected })
+}
+
+pub fn expect_status(mails: [Text], expected: CommandResult) {
+  expect_run("--status", mails, expected)
+}
+
+// Returns the reports, having checked that they, their excerpts and the overview are safe to send
+// to a terminal.
+pub fn review_all(input: [u8]) -> Text {
+  sorted = threads.sort(mail.parse_file(input))
+  reviews = sorted.threads.map(thread => Review.of(thread))
+  text = List.filled_by(reviews.size, at => report.write(sorted.threads[at], reviews[at])).join("")
+  summary = series.group(sorted).map(each => overview.write(each, sorted.threads, reviews)).join("")
+  paths: List<Text> = ["fs/tinyfs/file.c"]
+  var excerpts = ""
+  for at, is_wanted in wanted.reports(sorted, paths) {
+    if is_wanted {
+      excerpts.add(report.write(sorted.threads[at], reviews[at], paths))
+    }
+  }
+
+  expect (text + summary + excerpts).chars.all(c => c == '\n' or not c.is_unsafe_to_print())
+  text
 }
 
 test "a patch is read from a file or from standard input" with scenarios {
@@ -112,25 +140,6 @@ test "the example" with scenarios {
   })
 }
 
-// Returns the reports, having checked that they, their excerpts and the overview are safe to send
-// to a terminal.
-fn review_all(input: [u8]) -> Text {
-  sorted = threads.sort(mail.parse_file(input))
-  reviews = sorted.threads.map(thread => Review.of(thread))
-  text = List.filled_by(reviews.size, at => report.write(sorted.threads[at], reviews[at])).join("")
-  summary = series.group(sorted).map(each => overview.write(each, sorted.threads, reviews)).join("")
-  paths: List<Text> = ["fs/tinyfs/file.c"]
-  var excerpts = ""
-  for at, is_wanted in wanted.reports(sorted, paths) {
-    if is_wanted {
-      excerpts.add(report.write(sorted.threads[at], reviews[at], paths))
-    }
-  }
-
-  expect (text + summary + excerpts).chars.all(c => c == '\n' or not c.is_unsafe_to_print())
-  text
-}
-
 test "a marked line is kept if the patch is a file with no id" {
   separator = "From mboxrd@z Thu Jan  1 00:00:00 1970"
   patch = patch_mail.replace("Message-ID", "X-ID")
@@ -202,60 +211,30 @@ test "each marked line that isn't from the thread is printed once, as typed" (
   }
 }
 
-// A patch for the tests below, which check whole reports. `tags` go above its Signed-off-by.
-fn flush_patch(tags: Str = "") -> Text {
-  """
-    From mboxrd@z Thu Jan  1 00:00:00 1970
-    From: {ann}
-    Date: Tue, 5 Jan 2027 09:00:00 +0000
-    Subject: [PATCH] fs: wait for the flush
-    Message-ID: <p@example.org>
-
-    Wait for it.
-
-    {tags}Signed-off-by: {ann}
-    ---
-    --- a/f.c
-    +++ b/f.c
-    @@ -10,2 +10,2 @@
-    -\tflush(inode);
-    +\tflush_wait(inode);
-     \treturn 0;\n\n
-    """
-}
-
-// `above` has the ids of the mails that it answers, from the patch down.
-fn flush_reply(sender: Str, time: Str, id: Str?, above: [Str], text: Str) -> Text {
-  id_field = if id is some(own) { "Message-ID: <{own}@example.org>\n" } else { "" }
-  """
-    From mboxrd@z Thu Jan  1 00:00:00 1970
-    From: {sender}
-    Date: Tue, 5 Jan 2027 {time}:00 +0000
-    Subject: Re: [PATCH] fs: wait for the flush
-    {id_field}In-Reply-To: <{above[above.size - 1]}@example.org>
-    References: {above.map(other => "<{other}@example.org>").join(" ")}
-
-    {text}\n\n
-    """
-}
-
 test "a marked Outlook header isn't printed, and doesn't hide the line below it" with scenarios {
-  var input = flush_patch()
-  input += flush_reply(bo, "09:10", "b", ["p"], """
-    Hi Ann,
+  mails = [
+    one_call.patch(),
+    one_call.reply(
+      bo,
+      10,
+      "b",
+      """
+        Hi Ann,
 
-    > -----Original Message-----
-    > From: Ann Lee <ann@example.org>
-    > Sent: Tuesday, January 5, 2027 9:00 AM
-    > To: linux-fsdevel@example.org
-    > Cc: Cy Diaz <cy@example.org>;
-    > Di Wu <di@example.org>
-    > Subject: [PATCH] fs: wait for the flush
-    >
-    > +\tflush_wait(inode);
+        > -----Original Message-----
+        > From: Ann Lee <ann@example.org>
+        > Sent: Tuesday, January 5, 2027 9:00 AM
+        > To: linux-fsdevel@example.org
+        > Cc: Cy Diaz <cy@example.org>;
+        > Di Wu <di@example.org>
+        > Subject: [PATCH] fs: wait for the flush
+        >
+        > +\tflush_wait(inode);
 
-    Why wait?
-    """)
+        Why wait?
+        """,
+    ),
+  ]
   expected = """
     Subject: [PATCH] fs: wait for the flush
     From: Ann Lee <ann@example.org>, 2027-01-05 09:00 UTC
@@ -284,22 +263,27 @@ test "a marked Outlook header isn't printed, and doesn't hide the line below it"
     Approvals: none
 
     """
-  with_tool(() => {
-    expect run_command("", input: input) == CommandResult { stdout: expected }
-  })
+  expect_run("", mails, CommandResult { stdout: expected })
 }
 
 test "a tag that the patch came with is listed as not counted" with scenarios {
-  var input = flush_patch("Reviewed-by: {bo}\n")
-  input += flush_reply(bo, "09:10", "b", ["p"], """
-    You wrote
+  mails = [
+    Sample { ..one_call, text: patch_by(ann, "Reviewed-by: {bo}\n") }.patch(),
+    one_call.reply(
+      bo,
+      10,
+      "b",
+      """
+        You wrote
 
-    Reviewed-by: Bo Chen <bo@example.org>
+        Reviewed-by: Bo Chen <bo@example.org>
 
-    but I never gave that. I only ran it:
+        but I never gave that. I only ran it:
 
-    Tested-by: Bo Chen <bo@example.org>
-    """)
+        Tested-by: Bo Chen <bo@example.org>
+        """,
+    ),
+  ]
   expected = """
     Subject: [PATCH] fs: wait for the flush
     From: Ann Lee <ann@example.org>, 2027-01-05 09:00 UTC
@@ -336,36 +320,46 @@ test "a tag that the patch came with is listed as not counted" with scenarios {
         from Bo Chen <bo@example.org>, 2027-01-05 09:10 UTC: the patch already has it
 
     """
-  with_tool(() => {
-    expect run_command("", input: input) == CommandResult { stdout: expected }
-  })
+  expect_run("", mails, CommandResult { stdout: expected })
 }
 
 test "an approval counts below the answered mail's header and a marked quotation" with scenarios {
-  var input = flush_patch()
-  input += flush_reply(bo, "09:10", "b", ["p"], """
-    -----Original Message-----
-    From: Ann Lee <ann@example.org>
-    Sent: Tuesday, January 5, 2027 9:00 AM
-    To: linux-fsdevel@example.org
-    Subject: [PATCH] fs: wait for the flush
+  mails = [
+    one_call.patch(),
+    one_call.reply(
+      bo,
+      10,
+      "b",
+      """
+        -----Original Message-----
+        From: Ann Lee <ann@example.org>
+        Sent: Tuesday, January 5, 2027 9:00 AM
+        To: linux-fsdevel@example.org
+        Subject: [PATCH] fs: wait for the flush
 
-    > +\tflush_wait(inode);
+        > +\tflush_wait(inode);
 
-    Fine.
+        Fine.
 
-    Reviewed-by: Bo Chen <bo@example.org>
-    """)
-  input += flush_reply(cy, "09:20", "c", ["p"], """
-    From: Ann Lee <ann@example.org>
-    Date: Tue, 5 Jan 2027 09:00:00 +0000
+        Reviewed-by: Bo Chen <bo@example.org>
+        """,
+    ),
+    one_call.reply(
+      cy,
+      20,
+      "c",
+      """
+        From: Ann Lee <ann@example.org>
+        Date: Tue, 5 Jan 2027 09:00:00 +0000
 
-    > +\tflush_wait(inode);
+        > +\tflush_wait(inode);
 
-    Good.
+        Good.
 
-    Acked-by: Cy Diaz <cy@example.org>
-    """)
+        Acked-by: Cy Diaz <cy@example.org>
+        """,
+    ),
+  ]
   expected = """
     Subject: [PATCH] fs: wait for the flush
     From: Ann Lee <ann@example.org>, 2027-01-05 09:00 UTC
@@ -398,36 +392,40 @@ test "an approval counts below the answered mail's header and a marked quotation
       Acked-by: Cy Diaz <cy@example.org>
 
     """
-  with_tool(() => {
-    expect run_command("", input: input) == CommandResult { stdout: expected }
-  })
+  expect_run("", mails, CommandResult { stdout: expected })
 }
 
 test "an approval far below a new version isn't counted for the old one" with scenarios {
-  var input = flush_patch()
-  input += flush_reply(ann, "09:10", "v", ["p"], """
-    Here's v2.
+  mails = [
+    one_call.patch(),
+    one_call.reply(
+      ann,
+      10,
+      "v",
+      """
+        Here's v2.
 
-    --- a/f.c
-    +++ b/f.c
-    @@ -10 +10 @@
-    -old();
-    +new();
-    """)
-  input += flush_reply(bo, "09:20", "q", ["p", "v"], "Is it tested?")
-  input += flush_reply(ann, "09:30", "a", ["p", "v", "q"], "Yes.")
-  input += flush_reply(
-    bo,
-    "09:40",
-    "t",
-    ["p", "v", "q", "a"],
-    "Good.\n\nReviewed-by: Bo Chen <bo@example.org>",
-  )
-  input += flush_reply(cy, "09:50", "c", ["p"], """
-    The first one is fine.
+        --- a/f.c
+        +++ b/f.c
+        @@ -10 +10 @@
+        -old();
+        +new();
+        """,
+    ),
+    one_call.reply(bo, 20, "v q", "Is it tested?"),
+    one_call.reply(ann, 30, "v q a", "Yes."),
+    one_call.reply(bo, 40, "v q a t", "Good.\n\nReviewed-by: Bo Chen <bo@example.org>"),
+    one_call.reply(
+      cy,
+      50,
+      "c",
+      """
+        The first one is fine.
 
-    Acked-by: Cy Diaz <cy@example.org>
-    """)
+        Acked-by: Cy Diaz <cy@example.org>
+        """,
+    ),
+  ]
   expected = """
     Subject: [PATCH] fs: wait for the flush
     From: Ann Lee <ann@example.org>, 2027-01-05 09:00 UTC
@@ -477,53 +475,68 @@ test "an approval far below a new version isn't counted for the old one" with sc
         from Bo Chen <bo@example.org>, 2027-01-05 09:40 UTC: it's below a reply that has a diff of its own
 
     """
-  with_tool(() => {
-    expect run_command("", input: input) == CommandResult { stdout: expected }
-  })
+  expect_run("", mails, CommandResult { stdout: expected })
 }
 
 test "a copied diff casts no doubt, but a header that names the sender does" with scenarios {
-  var input = flush_patch()
-  input += flush_reply(bo, "09:10", "b", ["p"], """
-    -----Original Message-----
-    From: Bo Chen <bo@example.org>
-    Sent: Tuesday, January 5, 2027 9:00 AM
-    To: linux-fsdevel@example.org
-    Subject: [PATCH] fs: wait for the flush
+  mails = [
+    one_call.patch(),
+    one_call.reply(
+      bo,
+      10,
+      "b",
+      """
+        -----Original Message-----
+        From: Bo Chen <bo@example.org>
+        Sent: Tuesday, January 5, 2027 9:00 AM
+        To: linux-fsdevel@example.org
+        Subject: [PATCH] fs: wait for the flush
 
-    > +\tflush_wait(inode);
+        > +\tflush_wait(inode);
 
-    Fine.
+        Fine.
 
-    Reviewed-by: Bo Chen <bo@example.org>
-    """)
-  input += flush_reply(cy, "09:20", "c", ["p"], """
-    Is it tested?
+        Reviewed-by: Bo Chen <bo@example.org>
+        """,
+    ),
+    one_call.reply(
+      cy,
+      20,
+      "c",
+      """
+        Is it tested?
 
-    -----Original Message-----
-    From: Ann Lee <ann@example.org>
-    Sent: Tuesday, January 5, 2027 9:00 AM
-    To: linux-fsdevel@example.org
-    Subject: [PATCH] fs: wait for the flush
+        -----Original Message-----
+        From: Ann Lee <ann@example.org>
+        Sent: Tuesday, January 5, 2027 9:00 AM
+        To: linux-fsdevel@example.org
+        Subject: [PATCH] fs: wait for the flush
 
-    Wait for it.
+        Wait for it.
 
-    Signed-off-by: Ann Lee <ann@example.org>
-    ---
-    --- a/f.c
-    +++ b/f.c
-    @@ -10,2 +10,2 @@
-    -\tflush(inode);
-    +\tflush_wait(inode);
-     \treturn 0;
-    """)
-  input += flush_reply(di, "09:30", "d", ["p", "c"], """
-    > Is it tested?
+        Signed-off-by: Ann Lee <ann@example.org>
+        ---
+        --- a/f.c
+        +++ b/f.c
+        @@ -10,2 +10,2 @@
+        -\tflush(inode);
+        +\tflush_wait(inode);
+         \treturn 0;
+        """,
+    ),
+    one_call.reply(
+      di,
+      30,
+      "c d",
+      """
+        > Is it tested?
 
-    Yes.
+        Yes.
 
-    Tested-by: Di Wu <di@example.org>
-    """)
+        Tested-by: Di Wu <di@example.org>
+        """,
+    ),
+  ]
   expected = """
     Subject: [PATCH] fs: wait for the flush
     From: Ann Lee <ann@example.org>, 2027-01-05 09:00 UTC
@@ -563,20 +576,25 @@ test "a copied diff casts no doubt, but a header that names the sender does" wit
         from Bo Chen <bo@example.org>, 2027-01-05 09:10 UTC: it's below another mail's header, so it may be a quotation
 
     """
-  with_tool(() => {
-    expect run_command("", input: input) == CommandResult { stdout: expected }
-  })
+  expect_run("", mails, CommandResult { stdout: expected })
 }
 
 test "a sender's name may be in parentheses" with scenarios {
-  var input = flush_patch()
-  input += flush_reply("bo at example.org (Bo Chen)", "09:10", "b", ["p"], """
-    > +\tflush_wait(inode);
+  mails = [
+    one_call.patch(),
+    one_call.reply(
+      "bo at example.org (Bo Chen)",
+      10,
+      "b",
+      """
+        > +\tflush_wait(inode);
 
-    Fine.
+        Fine.
 
-    Reviewed-by: Bo Chen <bo@example.org>
-    """)
+        Reviewed-by: Bo Chen <bo@example.org>
+        """,
+    ),
+  ]
   expected = """
     Subject: [PATCH] fs: wait for the flush
     From: Ann Lee <ann@example.org>, 2027-01-05 09:00 UTC
@@ -602,18 +620,20 @@ test "a sender's name may be in parentheses" with scenarios {
       Reviewed-by: Bo Chen <bo@example.org>
 
     """
-  with_tool(() => {
-    expect run_command("", input: input) == CommandResult { stdout: expected }
-  })
+  expect_run("", mails, CommandResult { stdout: expected })
 }
 
 test "another sender's mail with the same id is reported, and a copy with no id isn't printed"
     with scenarios {
-  var input = flush_patch()
-  input += flush_reply(bo, "09:10", "r", ["p"], "> +\tflush_wait(inode);\n\nNo.")
-  input += flush_reply(cy, "09:20", "r", ["p"], "> +\tflush_wait(inode);\n\nNo. Wait, yes.")
-  input += flush_reply(di, "09:30", none, ["p"], "> +\tflush_wait(inode);\n\nWhy?")
-  input += flush_reply(di, "09:30", none, ["p"], "> +\tflush_wait(inode);\n\nWhy?")
+  without_id = one_call.reply(di, 30, "d", "> +\tflush_wait(inode);\n\nWhy?")
+    .replace("Message-ID: <d@example.org>\n", "")
+  mails = [
+    one_call.patch(),
+    one_call.reply(bo, 10, "r", "> +\tflush_wait(inode);\n\nNo."),
+    one_call.reply(cy, 20, "r", "> +\tflush_wait(inode);\n\nNo. Wait, yes."),
+    without_id,
+    without_id,
+  ]
   expected = """
     Subject: [PATCH] fs: wait for the flush
     From: Ann Lee <ann@example.org>, 2027-01-05 09:00 UTC
@@ -642,13 +662,11 @@ test "another sender's mail with the same id is reported, and a copy with no id 
     """
   stderr = "review-comments: \"Re: [PATCH] fs: wait for the flush\" from {cy}: "
     + "left out, as a different mail has the same Message-ID\n"
-  with_tool(() => {
-    expect run_command("", input: input) == CommandResult { exit_code: 1, stdout: expected, stderr }
-  })
+  expect_run("", mails, CommandResult { exit_code: 1, stdout: expected, stderr })
 }
 
 test "a bare diff keeps a first line that looks like a header" with scenarios {
-  input = "xfs: fix the flush\n\n--- a/f.c\n+++ b/f.c\n@@ -1 +1 @@\n-a\n+b\n"
+  mails: List<Text> = ["xfs: fix the flush\n\n--- a/f.c\n+++ b/f.c\n@@ -1 +1 @@\n-a\n+b\n"]
   expected = """
     Subject:
     From: an unknown sender
@@ -664,16 +682,8 @@ test "a bare diff keeps a first line that looks like a header" with scenarios {
     Approvals: none
 
     """
-  with_tool(() => {
-    expect run_command("", input: input) == CommandResult { stdout: expected }
-  })
+  expect_run("", mails, CommandResult { stdout: expected })
 }
-
-fn expect_run(args: Str, mails: [Text], expected: CommandResult) {
-  with_tool(() => { expect run_command(args, input: mails.join("")) == expected })
-}
-
-fn expect_status(mails: [Text], expected: CommandResult) { expect_run("--status", mails, expected) }
 
 test "a cover letter's approval reaches each patch, but closes no comment" with scenarios {
   mails = [
@@ -1058,7 +1068,6 @@ fn patch_of(diffs: [Text]) -> Text {
   "Wait for it.\n\nSigned-off-by: {ann}\n---\n{diffs.join("\n")}"
 }
 
-const flush_subject = "[PATCH] fs: wait for the flush"
 const ext4_diff = flush_diff("fs/ext4/inode.c", "ext4")
 const xfs_diff = flush_diff("fs/xfs/file.c", "xfs")
 const mm_diff = flush_diff("mm/filemap.c", "mm")
@@ -1067,11 +1076,11 @@ const four_files =
   patch_of([ext4_diff, xfs_diff, flush_diff("fs/xfs/libxfs/alloc.c", "lib"), mm_diff])
 
 test "--path leaves out the other files and their discussions, and nothing else" with scenarios {
-  subject = "Re: {flush_subject}"
+  subject = "Re: {one_call.subject}"
   review = "Hi Ann,\n\n> Wait for it.\n\nSay why.\n\n> +\text4_wait(inode);\n\nThis sleeps.\n\n"
     + "> +\txfs_wait(inode);\n\nWhy wait?"
   mails = [
-    posted(ann, 0, "p", flush_subject, "{four_files}\n-- \n2.43.0"),
+    posted(ann, 0, "p", one_call.subject, "{four_files}\n-- \n2.43.0"),
     posted(bo, 10, "p r1", subject, review),
     posted(
       ann,
@@ -1131,7 +1140,7 @@ test "--path leaves out the other files and their discussions, and nothing else"
 }
 
 test "--path may be given several times" with scenarios {
-  mails = [posted(ann, 0, "p", flush_subject, four_files)]
+  mails = [posted(ann, 0, "p", one_call.subject, four_files)]
   expected = """
     Subject: [PATCH] fs: wait for the flush
     From: Ann Lee <ann@example.org>, 2027-01-05 09:00 UTC
@@ -1169,8 +1178,8 @@ test "--path chooses a file that's moved out of the folder" with scenarios {
     + "-\tmap_flush(inode);\n+\tmap_wait(inode);"
   review = "> -\tmap_flush(inode);\n\nWho else calls this?\n\n> +\tmap_wait(inode);\n\nWhy wait?"
   mails = [
-    posted(ann, 0, "p", flush_subject, patch_of([ext4_diff, moved])),
-    posted(bo, 10, "p r1", "Re: {flush_subject}", review),
+    posted(ann, 0, "p", one_call.subject, patch_of([ext4_diff, moved])),
+    posted(bo, 10, "p r1", "Re: {one_call.subject}", review),
   ]
   expected = """
     Subject: [PATCH] fs: wait for the flush
@@ -1294,31 +1303,8 @@ test "--path changes nothing if there's no patch, or if it chooses every file" w
   })
 }
 
-const limit_text = """
-  Wait for it.
-
-  Signed-off-by: Ann Lee <ann@example.org>
-  ---
-  diff --git a/fs/f.c b/fs/f.c
-  --- a/fs/f.c
-  +++ b/fs/f.c
-  @@ -10,3 +10,6 @@
-   \terr = flush(inode);
-  +\tif (err)
-  +\t\treturn err;
-  +\tif (n > max)
-   \t\tn = max;
-   \treturn 0;
-  """
-
-const limit_patch = posted(ann, 0, "p", "[PATCH] fs: flush", limit_text)
-
-fn limit_reply(sender: Str, minute: Int, path: Str, text: Str) -> Text {
-  posted(sender, minute, "p {path}", "Re: [PATCH] fs: flush", text)
-}
-
 test "the approval of an attached new version isn't counted for the old one" with scenarios {
-  attached = limit_reply(
+  attached = two_checks.reply(
     ann,
     20,
     "b a",
@@ -1341,10 +1327,10 @@ test "the approval of an attached new version isn't counted for the old one" wit
       """,
   )
   mails: List<Text> = [
-    limit_patch,
-    limit_reply(bo, 10, "b", "> +\t\treturn err;\n\nThis leaks the lock."),
+    two_checks.patch(),
+    two_checks.reply(bo, 10, "b", "> +\t\treturn err;\n\nThis leaks the lock."),
     attached.replace("Subject:", "Content-Type: multipart/mixed; boundary=\"x\"\nSubject:"),
-    limit_reply(bo, 30, "b a b2", "> +\t\tgoto out;\n\nThat's it.\n\nReviewed-by: {bo}"),
+    two_checks.reply(bo, 30, "b a b2", "> +\t\tgoto out;\n\nThat's it.\n\nReviewed-by: {bo}"),
   ]
   expected = """
     Subject: [PATCH] fs: flush
@@ -1404,10 +1390,15 @@ const spanish_header = """
 fn taken_back(header: Str) -> List<Text> {
   approval = "> +\t\treturn err;\n\nReviewed-by: {bo}"
   [
-    limit_patch,
-    limit_reply(bo, 10, "b", approval),
-    limit_reply(bo, 20, "b2", "Nacked-by: {bo}"),
-    limit_reply(bo, 30, "b b3", "I take this back, it corrupts data.\n\n{header}\n\n{approval}"),
+    two_checks.patch(),
+    two_checks.reply(bo, 10, "b", approval),
+    two_checks.reply(bo, 20, "b2", "Nacked-by: {bo}"),
+    two_checks.reply(
+      bo,
+      30,
+      "b b3",
+      "I take this back, it corrupts data.\n\n{header}\n\n{approval}",
+    ),
   ]
 }
 
@@ -1442,8 +1433,8 @@ test "a copy of an approval lifts no Nacked-by and closes no comment" with scena
 
 test "an approval counts again in answer to a mail that doesn't have it" with scenarios {
   var mails = taken_back(spanish_header)
-  mails.push(limit_reply(ann, 40, "b b3 a", "The test was at fault."))
-  mails.push(limit_reply(bo, 50, "b b3 a b4", "So it was.\n\nReviewed-by: {bo}"))
+  mails.push(two_checks.reply(ann, 40, "b b3 a", "The test was at fault."))
+  mails.push(two_checks.reply(bo, 50, "b b3 a b4", "So it was.\n\nReviewed-by: {bo}"))
   expected = """
     From: Ann Lee <ann@example.org>, 2027-01-05 09:00 UTC
     APPROVED [PATCH] fs: flush
@@ -1472,16 +1463,18 @@ fn typed_below(text: Str, line: Str, words: Str) -> Text {
   text.replace("{line}\n", "{line}\n\n{words}\n\n")
 }
 
-const cy_approval = limit_reply(cy, 5, "c", "Reviewed-by: {cy}")
+const cy_approval = two_checks.reply(cy, 5, "c", "Reviewed-by: {cy}")
 const locked = "This returns with the inode locked."
-const outlook_review = above_copy("See below.", ann, 0, typed_below(limit_text, "err;", locked))
+
+const outlook_review =
+  above_copy("See below.", ann, 0, typed_below(two_checks.text, "err;", locked))
 
 test "an Outlook reply doesn't answer the comments that it only copies" with scenarios {
   mails: List<Text> = [
-    limit_patch,
+    two_checks.patch(),
     cy_approval,
-    limit_reply(bo, 10, "b", outlook_review),
-    limit_reply(ann, 20, "b a", above_copy("I am away until Monday.", bo, 10, outlook_review)),
+    two_checks.reply(bo, 10, "b", outlook_review),
+    two_checks.reply(ann, 20, "b a", above_copy("I am away until Monday.", bo, 10, outlook_review)),
   ]
   expected = """
     From: Ann Lee <ann@example.org>, 2027-01-05 09:00 UTC
@@ -1501,11 +1494,11 @@ test "answers that are typed into copies of copies are beneath what they answer"
   answer = above_copy("Answered inline.", bo, 10, typed_below(outlook_review, locked, unlocks))
   retort = above_copy("One more point.", ann, 20, typed_below(answer, unlocks, "Not on this path."))
   mails: List<Text> = [
-    limit_patch,
+    two_checks.patch(),
     cy_approval,
-    limit_reply(bo, 10, "b", outlook_review),
-    limit_reply(ann, 20, "b a", answer),
-    limit_reply(bo, 30, "b a b2", retort),
+    two_checks.reply(bo, 10, "b", outlook_review),
+    two_checks.reply(ann, 20, "b a", answer),
+    two_checks.reply(bo, 30, "b a b2", retort),
   ]
   expected = """
     Subject: [PATCH] fs: flush
@@ -1556,12 +1549,12 @@ test "answers that are typed into copies of copies are beneath what they answer"
 }
 
 test "each of a chain of Outlook replies answers the last, with its own line" with scenarios {
-  var mails: List<Text> = [limit_patch], text: Text = limit_text, path = "", turns = ""
+  var mails: List<Text> = [two_checks.patch()], text: Text = two_checks.text, path = "", turns = ""
   for at in 1..=24 {
     (sender, answered) = if at % 2 == 1 { (bo, ann) } else { (ann, bo) }
     text = above_copy("Point {at}.", answered, at - 1, text)
     path.add(" r{at}")
-    mails.push(limit_reply(sender, at, path, text))
+    mails.push(two_checks.reply(sender, at, path, text))
     margin = "  ┃ {"  ".repeat(min(at - 1, 8))}"
     answering = if at == 1 { "" } else { ", answering {answered.cut_text(" <").0}" }
     turns.add("{margin}{sender}, 2027-01-05 09:{at.zero_pad(2)} UTC{answering}\n")
@@ -1569,7 +1562,7 @@ test "each of a chain of Outlook replies answers the last, with its own line" wi
   }
 
   others = "\nOther comments:\n  ┏ the patch as a whole\n{turns}  ┗\n"
-  expected = review_all(limit_patch.bytes).replace("\nApprovals:", "{others}\nApprovals:")
+  expected = review_all(two_checks.patch().bytes).replace("\nApprovals:", "{others}\nApprovals:")
   expect_run("", mails, CommandResult { stdout: expected })
 }
 
@@ -1587,9 +1580,10 @@ test "a comment that begins with a mark is printed, and is open" with scenarios 
       ┗
 
     """
-  expect_status([limit_patch, cy_approval, limit_reply(bo, 10, "b", text)], CommandResult {
-    stdout: expected,
-  })
+  expect_status(
+    [two_checks.patch(), cy_approval, two_checks.reply(bo, 10, "b", text)],
+    CommandResult { stdout: expected },
+  )
 }
 
 test "words at the end of a quoted line are a comment on it, and a footer isn't" with scenarios {
@@ -1609,10 +1603,10 @@ test "words at the end of a quoted line are a comment on it, and a footer isn't"
     """
   remark = "> +\t\treturn err;   <-- leaks the lock"
   mails: List<Text> = [
-    limit_patch,
-    limit_reply(cy, 5, "c", approval),
-    limit_reply(bo, 10, "b", "{attribution}\n> +\tif (err)\n{remark}\n> +\tif (n > max)"),
-    limit_reply(ann, 20, "b a", "> {remark}\n\nWill fix."),
+    two_checks.patch(),
+    two_checks.reply(cy, 5, "c", approval),
+    two_checks.reply(bo, 10, "b", "{attribution}\n> +\tif (err)\n{remark}\n> +\tif (n > max)"),
+    two_checks.reply(ann, 20, "b a", "> {remark}\n\nWill fix."),
   ]
   expected = """
     Subject: [PATCH] fs: flush
@@ -1647,7 +1641,7 @@ test "words at the end of a quoted line are a comment on it, and a footer isn't"
 }
 
 test "a marked comment in an Outlook copy is printed" {
-  text = above_copy("", ann, 0, typed_below(limit_text, "err;", ">> This leaks."))
-  page = review_all((limit_patch + limit_reply(bo, 10, "b", text)).bytes)
+  text = above_copy("", ann, 0, typed_below(two_checks.text, "err;", ">> This leaks."))
+  page = review_all((two_checks.patch() + two_checks.reply(bo, 10, "b", text)).bytes)
   expect page.contains("new line 12 (added)\n") and page.contains("│ >> This leaks.\n")
 }

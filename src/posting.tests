@@ -29,3 +29,36 @@ pub fn posted(sender: Str, minute: Int?, path: Str, subject: Str, text: Str) -> 
 
   "{mail}\n{text}\n\n"
 }
+
+// A patch that Ann sends by itself at 09:00, with the id p.
+pub data Sample { subject: Text, text: Text }
+
+pub fn Sample.patch(self) -> Text { posted(ann, 0, "p", @subject, @text) }
+
+// `path` is as for `posted`, but begins below the patch.
+pub fn Sample.reply(self, sender: Str, minute: Int, path: Str, text: Str) -> Text {
+  posted(sender, minute, "p {path}", "Re: {@subject}", text)
+}
+
+// It replaces one call with another.
+pub const one_call = Sample { subject: "[PATCH] fs: wait for the flush", text: patch_by(ann) }
+
+const checks_text = """
+  Wait for it.
+
+  Signed-off-by: Ann Lee <ann@example.org>
+  ---
+  diff --git a/fs/f.c b/fs/f.c
+  --- a/fs/f.c
+  +++ b/fs/f.c
+  @@ -10,3 +10,6 @@
+   \terr = flush(inode);
+  +\tif (err)
+  +\t\treturn err;
+  +\tif (n > max)
+   \t\tn = max;
+   \treturn 0;
+  """
+
+// It adds two checks, so that a comment can be in the middle of its hunk.
+pub const two_checks = Sample { subject: "[PATCH] fs: flush", text: checks_text }
