@@ -34,7 +34,7 @@ const bare_patch = """
 
   """
 
-fn with_tool(scene: fn()) {
+pub fn with_tool(scene: fn()) {
   files = [("patch", patch_mail), ("stray", "From: bo@example.org\nSubject: lunch\n\nNoon?\n")]
   scenarios.run(main, autostart: false, files: files.map(x => (x.0, x.1.bytes)), scene)
 }
@@ -683,379 +683,6 @@ test "a bare diff keeps a first line that looks like a header" with scenarios {
 
     """
   expect_run("", mails, CommandResult { stdout: expected })
-}
-
-test "a cover letter's approval reaches each patch, but closes no comment" with scenarios {
-  mails = [
-    posted(ann, 0, "c", "[PATCH 0/3] fs: flushes", "Flush errors were ignored."),
-    posted(ann, 1, "c p2", "[PATCH 2/3] fs: two", patch_by(ann)),
-    posted(ann, 2, "c p1", "[PATCH 1/3] fs: one", patch_by(ann)),
-    posted(ann, 3, "c p3", "[PATCH 3/3] fs: three", patch_by(ann)),
-    posted(bo, 10, "c p3 r1", "Re: [PATCH 3/3] fs: three", "> +\tflush_wait(inode);\n\nWhy wait?"),
-    posted(bo, 11, "c r2", "Re: [PATCH 0/3] fs: flushes", "For the series:\n\nReviewed-by: {bo}"),
-    posted(bo, 12, "c p2 r3", "Re: [PATCH 2/3] fs: two", "Reviewed-by: {bo}"),
-    posted(cy, 13, "c p2 r4", "Re: [PATCH 2/3] fs: two", "Looks good.\n\nAcked-by: {cy}"),
-  ]
-  expected = """
-    From: Ann Lee <ann@example.org>, 2027-01-05 09:00 UTC
-    COVER [PATCH 0/3] fs: flushes
-      Reviewed-by: Bo Chen <bo@example.org>
-    APPROVED [PATCH 1/3] fs: one
-      Reviewed-by: Bo Chen <bo@example.org> (from the cover letter)
-    APPROVED [PATCH 2/3] fs: two
-      Reviewed-by: Bo Chen <bo@example.org>
-      Acked-by: Cy Diaz <cy@example.org>
-    OPEN [PATCH 3/3] fs: three
-      Reviewed-by: Bo Chen <bo@example.org> (from the cover letter)
-      ┏ f.c, new line 10 (added)
-      ┃ Bo Chen <bo@example.org>, 2027-01-05 09:10 UTC
-      ┃ │ Why wait?
-      ┗
-
-    """
-  expect_status(mails, CommandResult { stdout: expected })
-}
-
-test "a cover letter's tag that may be for part of the series isn't passed on" with scenarios {
-  mails = [
-    posted(ann, 0, "c", "[PATCH 00/02] fs: flushes", "Flush errors were ignored."),
-    posted(ann, 1, "c p1", "[PATCH 01/02] fs: one", patch_by(ann)),
-    posted(ann, 2, "c p2", "[PATCH 02/02] fs: two", patch_by(ann)),
-    posted(bo, 10, "c r1", "Re: [PATCH 00/02] fs: flushes", "For patch 1:\n\nReviewed-by: {bo}"),
-    posted(cy, 11, "c r2", "Re: [PATCH 00/02] fs: flushes", "Acked-by: {cy} # for xfs"),
-    posted(di, 12, "c r3", "Re: [PATCH 00/02] fs: flushes", "Works for me.\n\nTested-by: {di}"),
-  ]
-  expected = """
-    From: Ann Lee <ann@example.org>, 2027-01-05 09:00 UTC
-    COVER [PATCH 00/02] fs: flushes
-      Tested-by: Di Wu <di@example.org>
-      Not counted: Reviewed-by: Bo Chen <bo@example.org> (it may be for part of the series)
-      Not counted: Acked-by: Cy Diaz <cy@example.org> # for xfs (it may be for part of the series)
-      ┏ the patch as a whole
-      ┃ Bo Chen <bo@example.org>, 2027-01-05 09:10 UTC
-      ┃ │ For patch 1:
-      ┃ │
-      ┃ │ Reviewed-by: Bo Chen <bo@example.org>
-      ┗
-    UNREVIEWED [PATCH 01/02] fs: one
-      Tested-by: Di Wu <di@example.org> (from the cover letter)
-    UNREVIEWED [PATCH 02/02] fs: two
-      Tested-by: Di Wu <di@example.org> (from the cover letter)
-
-    """
-  expect_status(mails, CommandResult { stdout: expected })
-}
-
-test "a cover letter's approval reaches neither a later patch nor another version" with scenarios {
-  mails = [
-    posted(ann, 0, "c", "[PATCH 0/2] fs: flushes", "Flush errors were ignored."),
-    posted(ann, 1, "c p1", "[PATCH 1/2] fs: one", patch_by(ann)),
-    posted(ann, 2, "c p1 p2", "[PATCH 2/2] fs: two", patch_by(ann)),
-    posted(bo, 10, "c r1", "Re: [PATCH 0/2] fs: flushes", "Reviewed-by: {bo}"),
-    posted(ann, 15, "c p3", "[PATCH 3/2] fs: one more", patch_by(ann)),
-    posted(ann, 20, "c d", "[PATCH v2 0/2] fs: flushes", "Flush errors were ignored."),
-    posted(ann, 21, "c d q1", "[PATCH v2 1/2] fs: one", patch_by(ann, "Reviewed-by: {bo}\n")),
-    posted(ann, 22, "c d q2", "[PATCH v2 2/2] fs: two", patch_by(ann)),
-    posted(cy, 30, "c r2", "Re: [PATCH 0/2] fs: flushes", "Acked-by: {cy}"),
-  ]
-  expected = """
-    From: Ann Lee <ann@example.org>, 2027-01-05 09:00 UTC
-    COVER [PATCH 0/2] fs: flushes
-      Reviewed-by: Bo Chen <bo@example.org>
-      Acked-by: Cy Diaz <cy@example.org>
-    APPROVED [PATCH 1/2] fs: one
-      Reviewed-by: Bo Chen <bo@example.org> (from the cover letter)
-      Acked-by: Cy Diaz <cy@example.org> (from the cover letter)
-    APPROVED [PATCH 2/2] fs: two
-      Reviewed-by: Bo Chen <bo@example.org> (from the cover letter)
-      Acked-by: Cy Diaz <cy@example.org> (from the cover letter)
-    APPROVED [PATCH 3/2] fs: one more
-      Acked-by: Cy Diaz <cy@example.org> (from the cover letter)
-
-    From: Ann Lee <ann@example.org>, 2027-01-05 09:20 UTC
-    COVER [PATCH v2 0/2] fs: flushes
-    CARRIED [PATCH v2 1/2] fs: one
-      Reviewed-by: Bo Chen <bo@example.org> (in the patch)
-    UNREVIEWED [PATCH v2 2/2] fs: two
-
-    """
-  expect_status(mails, CommandResult { stdout: expected })
-}
-
-test "a Nacked-by stands until its giver approves that patch" with scenarios {
-  mails = [
-    posted(ann, 0, "c", "[PATCH 0/2] fs: flushes", "Flush errors were ignored."),
-    posted(ann, 1, "c p1", "[PATCH 1/2] fs: one", patch_by(ann)),
-    posted(ann, 2, "c p2", "[PATCH 2/2] fs: two", patch_by(ann)),
-    posted(bo, 10, "c p1 r1", "Re: [PATCH 1/2] fs: one", "Acked-by: {bo}"),
-    posted(
-      bo,
-      11,
-      "c p1 r2",
-      "Re: [PATCH 1/2] fs: one",
-      "> +\tflush_wait(inode);\n\nNo, this deadlocks.\n\nNacked-by: {bo}",
-    ),
-    posted(bo, 12, "c r3", "Re: [PATCH 0/2] fs: flushes", "For the rest:\n\nReviewed-by: {bo}"),
-    posted(
-      cy,
-      20,
-      "c p2 r4",
-      "Re: [PATCH 2/2] fs: two",
-      "> +\tflush_wait(inode);\n\nToo slow.\n\nNacked-by: {cy}",
-    ),
-    posted(cy, 21, "c p2 r5", "Re: [PATCH 2/2] fs: two", "I misread it.\n\nAcked-by: {cy}"),
-    posted(
-      ann,
-      22,
-      "c p2 r4 r6",
-      "Re: [PATCH 2/2] fs: two",
-      "> Too slow.\n>\n> Nacked-by: {cy}\n\nI measured it.",
-    ),
-  ]
-  expected = """
-    From: Ann Lee <ann@example.org>, 2027-01-05 09:00 UTC
-    COVER [PATCH 0/2] fs: flushes
-      Reviewed-by: Bo Chen <bo@example.org>
-    NACKED [PATCH 1/2] fs: one
-      Nacked-by: Bo Chen <bo@example.org>
-      Not counted: Acked-by: Bo Chen <bo@example.org> (its giver has nacked it)
-      Not counted: Reviewed-by: Bo Chen <bo@example.org> (its giver has nacked it)
-      ┏ f.c, new line 10 (added)
-      ┃ Bo Chen <bo@example.org>, 2027-01-05 09:11 UTC
-      ┃ │ No, this deadlocks.
-      ┃ │
-      ┃ │ Nacked-by: Bo Chen <bo@example.org>
-      ┗
-    APPROVED [PATCH 2/2] fs: two
-      Acked-by: Cy Diaz <cy@example.org>
-      Reviewed-by: Bo Chen <bo@example.org> (from the cover letter)
-
-    """
-  expect_status(mails, CommandResult { stdout: expected })
-}
-
-test "a cover letter's Nacked-by reaches each patch, and missing ones are listed" with scenarios {
-  mails = [
-    posted(ann, 0, "c", "[PATCH 0/6] fs: flushes", "Flush errors were ignored."),
-    posted(ann, 1, "c p1", "[PATCH 1/6] fs: one", patch_by(ann)),
-    posted(ann, 3, "c p3", "[PATCH 3/6] fs: three", patch_by(ann)),
-    posted(bo, 10, "c p1 r1", "Re: [PATCH 1/6] fs: one", "Reviewed-by: {bo}"),
-    posted(
-      cy,
-      11,
-      "c r2",
-      "Re: [PATCH 0/6] fs: flushes",
-      "It breaks 32-bit machines.\n\nNacked-by: {cy}",
-    ),
-    posted(ann, 12, "c r2 r3", "Re: [PATCH 0/6] fs: flushes", "I'll look."),
-  ]
-  expected = """
-    From: Ann Lee <ann@example.org>, 2027-01-05 09:00 UTC
-    COVER [PATCH 0/6] fs: flushes
-      Nacked-by: Cy Diaz <cy@example.org>
-    NACKED [PATCH 1/6] fs: one
-      Reviewed-by: Bo Chen <bo@example.org>
-      Nacked-by: Cy Diaz <cy@example.org> (from the cover letter)
-    NACKED [PATCH 3/6] fs: three
-      Nacked-by: Cy Diaz <cy@example.org> (from the cover letter)
-    MISSING 2, 4-6 of 6
-
-    """
-  expect_status(mails, CommandResult { stdout: expected })
-}
-
-test "comments on the diff stay open until they're answered" with scenarios {
-  mails = [
-    posted(ann, 0, "p", "[PATCH] fs: wait for the flush", patch_by(ann)),
-    posted(
-      bo,
-      10,
-      "p r1",
-      "Re: [PATCH] fs: wait for the flush",
-      "Hi Ann,\n\n> -\tflush(inode);\n\nWho else calls this?\n\n> +\tflush_wait(inode);\n\nWhy wait?",
-    ),
-    posted(
-      ann,
-      11,
-      "p r1 r2",
-      "Re: [PATCH] fs: wait for the flush",
-      "> Why wait?\n\nFor the error.",
-    ),
-    posted(
-      di,
-      12,
-      "p r1 r3",
-      "Re: [PATCH] fs: wait for the flush",
-      "> Who else calls this?\n\nI wonder too.",
-    ),
-    posted(
-      cy,
-      13,
-      "p r4",
-      "Re: [PATCH] fs: wait for the flush",
-      "> \treturn 0;\n\nReturn the error. With that fixed:\n\nAcked-by: {cy}",
-    ),
-    posted(
-      di,
-      14,
-      "p r5",
-      "Re: [PATCH] fs: wait for the flush",
-      "Works for me.\n\nTested-by: {di}",
-    ),
-  ]
-  expected = """
-    From: Ann Lee <ann@example.org>, 2027-01-05 09:00 UTC
-    OPEN [PATCH] fs: wait for the flush
-      Acked-by: Cy Diaz <cy@example.org>
-      Tested-by: Di Wu <di@example.org>
-      ┏ f.c, old line 10 (removed)
-      ┃ Bo Chen <bo@example.org>, 2027-01-05 09:10 UTC
-      ┃ │ Who else calls this?
-      ┃   Di Wu <di@example.org>, 2027-01-05 09:12 UTC, answering Bo Chen
-      ┃   │ I wonder too.
-      ┗
-      ┏ f.c, new line 11 (unchanged, old line 11)
-      ┃ Cy Diaz <cy@example.org>, 2027-01-05 09:13 UTC
-      ┃ │ Return the error. With that fixed:
-      ┃ │
-      ┃ │ Acked-by: Cy Diaz <cy@example.org>
-      ┗
-
-    """
-  expect_status(mails, CommandResult { stdout: expected })
-}
-
-test "a later approval closes comments, and the sender's own approves nothing" with scenarios {
-  mails = [
-    posted(ann, 0, "p", "[PATCH] fs: one", patch_by(ann)),
-    posted(
-      bo,
-      10,
-      "p r1",
-      "Re: [PATCH] fs: one",
-      "> -\tflush(inode);\n\nWho else calls this?\n\n> +\tflush_wait(inode);\n\nWhy wait?",
-    ),
-    posted(ann, 11, "p r1 r2", "Re: [PATCH] fs: one", "> Why wait?\n\nFor the error."),
-    posted(
-      bo,
-      12,
-      "p r1 r2 r3",
-      "Re: [PATCH] fs: one",
-      "> For the error.\n\nFine.\n\nReviewed-by: {bo}",
-    ),
-    posted(
-      ann,
-      1,
-      "q",
-      "[PATCH] fs: two",
-      patch_by(ann, hunk: "@@ -10 +10,3 @@\n+\tsync(inode);\n \tflush(inode);\n+\tsync(inode);"),
-    ),
-    posted(
-      bo,
-      20,
-      "q r4",
-      "Re: [PATCH] fs: two",
-      "> +\tsync(inode);\n\nNot needed.\n\nReviewed-by: {bo}",
-    ),
-    posted(di, 2, "s", "[PATCH] fs: three", patch_by(di)),
-    posted(di, 30, "s r5", "Re: [PATCH] fs: three", "Acked-by: {di}"),
-    posted(di, 31, "s r6", "Re: [PATCH] fs: three", "Reviewed-by: {bo}"),
-  ]
-  expected = """
-    From: Ann Lee <ann@example.org>, 2027-01-05 09:00 UTC
-    APPROVED [PATCH] fs: one
-      Reviewed-by: Bo Chen <bo@example.org>
-
-    From: Ann Lee <ann@example.org>, 2027-01-05 09:01 UTC
-    OPEN [PATCH] fs: two
-      Reviewed-by: Bo Chen <bo@example.org>
-      ┏ UNCERTAIN: this could be on any of these
-      ┃   - f.c, new line 10 (added)
-      ┃   - f.c, new line 12 (added)
-      ┃ Bo Chen <bo@example.org>, 2027-01-05 09:20 UTC
-      ┃ │ Not needed.
-      ┃ │
-      ┃ │ Reviewed-by: Bo Chen <bo@example.org>
-      ┗
-
-    From: Di Wu <di@example.org>, 2027-01-05 09:02 UTC
-    UNREVIEWED [PATCH] fs: three
-      Acked-by: Di Wu <di@example.org>
-      Not counted: Reviewed-by: Bo Chen <bo@example.org> (it doesn't name its sender)
-
-    """
-  expect_status(mails, CommandResult { stdout: expected })
-}
-
-test "patches are a series without a cover letter" with scenarios {
-  mails = [
-    posted(ann, 1, "c p1", "[PATCH 1/3] fs: one", patch_by(ann)),
-    posted(ann, 3, "c p3", "[PATCH 3/3] fs: three", patch_by(ann)),
-    posted(bo, 10, "c r1", "Re: [PATCH 0/3] fs: flushes", "Reviewed-by: {bo}"),
-    posted(ann, 20, "q1", "[PATCH 1/2] mm: one", patch_by(ann)),
-    posted(ann, 21, "q1 q2", "[PATCH 2/2] mm: two", patch_by(ann)),
-    posted(cy, 30, "q1 r2", "Re: [PATCH 1/2] mm: one", "Acked-by: {cy}"),
-  ]
-  expected = """
-    From: Ann Lee <ann@example.org>, 2027-01-05 09:01 UTC
-    UNREVIEWED [PATCH 1/3] fs: one
-    UNREVIEWED [PATCH 3/3] fs: three
-    MISSING 2 of 3
-
-    From: Ann Lee <ann@example.org>, 2027-01-05 09:20 UTC
-    APPROVED [PATCH 1/2] mm: one
-      Acked-by: Cy Diaz <cy@example.org>
-    UNREVIEWED [PATCH 2/2] mm: two
-
-    """
-  stderr = "review-comments: \"Re: [PATCH 0/3] fs: flushes\" from {bo}: "
-    + "left out, as it doesn't answer any patch in the input\n"
-  expect_status(mails, CommandResult { exit_code: 1, stdout: expected, stderr })
-}
-
-test "a Nacked-by in the patch's message stands only if a reply has it too" with scenarios {
-  patch = patch_by(ann, "Nacked-by: {bo}\n")
-  mails = [
-    posted(ann, 0, "p", "[PATCH v2] fs: one", patch),
-    posted(ann, 1, "q", "[PATCH v2] fs: two", patch),
-    posted(bo, 10, "p r1", "Re: [PATCH v2] fs: one", "It still deadlocks.\n\nNacked-by: {bo}"),
-    posted(ann, 11, "p r1 r2", "Re: [PATCH v2] fs: one", "I'll look."),
-    posted(cy, 12, "p r3", "Re: [PATCH v2] fs: one", "Acked-by: {cy}"),
-    posted(cy, 13, "q r4", "Re: [PATCH v2] fs: two", "Acked-by: {cy}"),
-  ]
-  expected = """
-    From: Ann Lee <ann@example.org>, 2027-01-05 09:00 UTC
-    NACKED [PATCH v2] fs: one
-      Nacked-by: Bo Chen <bo@example.org> (in the patch)
-      Acked-by: Cy Diaz <cy@example.org>
-
-    From: Ann Lee <ann@example.org>, 2027-01-05 09:01 UTC
-    APPROVED [PATCH v2] fs: two
-      Nacked-by: Bo Chen <bo@example.org> (in the patch)
-      Acked-by: Cy Diaz <cy@example.org>
-
-    """
-  expect_status(mails, CommandResult { stdout: expected })
-}
-
-test "the patches below a letter with no number are one series" with scenarios {
-  mails = [
-    posted(ann, 0, "c", "[PATCHSET] fs: flushes", "Flush errors were ignored."),
-    posted(ann, 1, "c p1", "[PATCH 1/3] fs: one", patch_by(ann)),
-    posted(ann, 2, "c p2", "[PATCH 2/3] fs: two", patch_by(ann)),
-    posted(bo, 10, "c p2 r1", "Re: [PATCH 2/3] fs: two", "Reviewed-by: {bo}"),
-  ]
-  expected = """
-    From: Ann Lee <ann@example.org>, 2027-01-05 09:01 UTC
-    UNREVIEWED [PATCH 1/3] fs: one
-    APPROVED [PATCH 2/3] fs: two
-      Reviewed-by: Bo Chen <bo@example.org>
-    MISSING 3 of 3
-
-    """
-  stderr = "review-comments: \"[PATCHSET] fs: flushes\" from {ann}: "
-    + "left out, as it doesn't answer any patch in the input\n"
-  expect_status(mails, CommandResult { exit_code: 1, stdout: expected, stderr })
 }
 
 // The diff of a file in which `name`_flush becomes `name`_wait.

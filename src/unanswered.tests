@@ -1,4 +1,7 @@
+import server/scenarios { CommandResult }
 import ./mail { Person }
+import ./main { expect_status }
+import ./posting { ann, bo, cy, di, patch_by, posted }
 import ./samples { cover_letter_of, dated_thread_of }
 
 // Returns the first line of each discussion that's open.
@@ -79,4 +82,127 @@ test "a reviewer isn't taken for the sender because a list gave both its address
   thread.posts[0].mail.author = Person { name: "Ann via fs", address: "fs@example.org" }
   thread.posts[1].mail.author = Person { name: "Bo via fs", address: "fs@example.org" }
   expect open_in(thread) == ["Why?"]
+}
+
+test "comments on the diff stay open until they're answered" with scenarios {
+  mails = [
+    posted(ann, 0, "p", "[PATCH] fs: wait for the flush", patch_by(ann)),
+    posted(
+      bo,
+      10,
+      "p r1",
+      "Re: [PATCH] fs: wait for the flush",
+      "Hi Ann,\n\n> -\tflush(inode);\n\nWho else calls this?\n\n> +\tflush_wait(inode);\n\nWhy wait?",
+    ),
+    posted(
+      ann,
+      11,
+      "p r1 r2",
+      "Re: [PATCH] fs: wait for the flush",
+      "> Why wait?\n\nFor the error.",
+    ),
+    posted(
+      di,
+      12,
+      "p r1 r3",
+      "Re: [PATCH] fs: wait for the flush",
+      "> Who else calls this?\n\nI wonder too.",
+    ),
+    posted(
+      cy,
+      13,
+      "p r4",
+      "Re: [PATCH] fs: wait for the flush",
+      "> \treturn 0;\n\nReturn the error. With that fixed:\n\nAcked-by: {cy}",
+    ),
+    posted(
+      di,
+      14,
+      "p r5",
+      "Re: [PATCH] fs: wait for the flush",
+      "Works for me.\n\nTested-by: {di}",
+    ),
+  ]
+  expected = """
+    From: Ann Lee <ann@example.org>, 2027-01-05 09:00 UTC
+    OPEN [PATCH] fs: wait for the flush
+      Acked-by: Cy Diaz <cy@example.org>
+      Tested-by: Di Wu <di@example.org>
+      ┏ f.c, old line 10 (removed)
+      ┃ Bo Chen <bo@example.org>, 2027-01-05 09:10 UTC
+      ┃ │ Who else calls this?
+      ┃   Di Wu <di@example.org>, 2027-01-05 09:12 UTC, answering Bo Chen
+      ┃   │ I wonder too.
+      ┗
+      ┏ f.c, new line 11 (unchanged, old line 11)
+      ┃ Cy Diaz <cy@example.org>, 2027-01-05 09:13 UTC
+      ┃ │ Return the error. With that fixed:
+      ┃ │
+      ┃ │ Acked-by: Cy Diaz <cy@example.org>
+      ┗
+
+    """
+  expect_status(mails, CommandResult { stdout: expected })
+}
+
+test "a later approval closes comments, and the sender's own approves nothing" with scenarios {
+  mails = [
+    posted(ann, 0, "p", "[PATCH] fs: one", patch_by(ann)),
+    posted(
+      bo,
+      10,
+      "p r1",
+      "Re: [PATCH] fs: one",
+      "> -\tflush(inode);\n\nWho else calls this?\n\n> +\tflush_wait(inode);\n\nWhy wait?",
+    ),
+    posted(ann, 11, "p r1 r2", "Re: [PATCH] fs: one", "> Why wait?\n\nFor the error."),
+    posted(
+      bo,
+      12,
+      "p r1 r2 r3",
+      "Re: [PATCH] fs: one",
+      "> For the error.\n\nFine.\n\nReviewed-by: {bo}",
+    ),
+    posted(
+      ann,
+      1,
+      "q",
+      "[PATCH] fs: two",
+      patch_by(ann, hunk: "@@ -10 +10,3 @@\n+\tsync(inode);\n \tflush(inode);\n+\tsync(inode);"),
+    ),
+    posted(
+      bo,
+      20,
+      "q r4",
+      "Re: [PATCH] fs: two",
+      "> +\tsync(inode);\n\nNot needed.\n\nReviewed-by: {bo}",
+    ),
+    posted(di, 2, "s", "[PATCH] fs: three", patch_by(di)),
+    posted(di, 30, "s r5", "Re: [PATCH] fs: three", "Acked-by: {di}"),
+    posted(di, 31, "s r6", "Re: [PATCH] fs: three", "Reviewed-by: {bo}"),
+  ]
+  expected = """
+    From: Ann Lee <ann@example.org>, 2027-01-05 09:00 UTC
+    APPROVED [PATCH] fs: one
+      Reviewed-by: Bo Chen <bo@example.org>
+
+    From: Ann Lee <ann@example.org>, 2027-01-05 09:01 UTC
+    OPEN [PATCH] fs: two
+      Reviewed-by: Bo Chen <bo@example.org>
+      ┏ UNCERTAIN: this could be on any of these
+      ┃   - f.c, new line 10 (added)
+      ┃   - f.c, new line 12 (added)
+      ┃ Bo Chen <bo@example.org>, 2027-01-05 09:20 UTC
+      ┃ │ Not needed.
+      ┃ │
+      ┃ │ Reviewed-by: Bo Chen <bo@example.org>
+      ┗
+
+    From: Di Wu <di@example.org>, 2027-01-05 09:02 UTC
+    UNREVIEWED [PATCH] fs: three
+      Acked-by: Di Wu <di@example.org>
+      Not counted: Reviewed-by: Bo Chen <bo@example.org> (it doesn't name its sender)
+
+    """
+  expect_status(mails, CommandResult { stdout: expected })
 }
