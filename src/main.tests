@@ -266,63 +266,6 @@ test "a marked Outlook header isn't printed, and doesn't hide the line below it"
   expect_run("", mails, CommandResult { stdout: expected })
 }
 
-test "a tag that the patch came with is listed as not counted" with scenarios {
-  mails = [
-    Sample { ..one_call, text: patch_by(ann, "Reviewed-by: {bo}\n") }.patch(),
-    one_call.reply(
-      bo,
-      10,
-      "b",
-      """
-        You wrote
-
-        Reviewed-by: Bo Chen <bo@example.org>
-
-        but I never gave that. I only ran it:
-
-        Tested-by: Bo Chen <bo@example.org>
-        """,
-    ),
-  ]
-  expected = """
-    Subject: [PATCH] fs: wait for the flush
-    From: Ann Lee <ann@example.org>, 2027-01-05 09:00 UTC
-
-           Wait for it.
-
-           Reviewed-by: Bo Chen <bo@example.org>
-           Signed-off-by: Ann Lee <ann@example.org>
-           ---
-           --- a/f.c
-           +++ b/f.c
-           @@ -10,2 +10,2 @@
-    10     -       flush(inode);
-       10  +       flush_wait(inode);
-    11 11          return 0;
-
-    Other comments:
-      ┏ the patch as a whole
-      ┃ Bo Chen <bo@example.org>, 2027-01-05 09:10 UTC
-      ┃ │ You wrote
-      ┃ │
-      ┃ │ Reviewed-by: Bo Chen <bo@example.org>
-      ┃ │
-      ┃ │ but I never gave that. I only ran it:
-      ┃ │
-      ┃ │ Tested-by: Bo Chen <bo@example.org>
-      ┗
-
-    Approvals:
-      Tested-by: Bo Chen <bo@example.org>
-
-    Not counted as approvals:
-      Reviewed-by: Bo Chen <bo@example.org>
-        from Bo Chen <bo@example.org>, 2027-01-05 09:10 UTC: the patch already has it
-
-    """
-  expect_run("", mails, CommandResult { stdout: expected })
-}
-
 test "an approval counts below the answered mail's header and a marked quotation" with scenarios {
   mails = [
     one_call.patch(),
@@ -390,190 +333,6 @@ test "an approval counts below the answered mail's header and a marked quotation
     Approvals:
       Reviewed-by: Bo Chen <bo@example.org>
       Acked-by: Cy Diaz <cy@example.org>
-
-    """
-  expect_run("", mails, CommandResult { stdout: expected })
-}
-
-test "an approval far below a new version isn't counted for the old one" with scenarios {
-  mails = [
-    one_call.patch(),
-    one_call.reply(
-      ann,
-      10,
-      "v",
-      """
-        Here's v2.
-
-        --- a/f.c
-        +++ b/f.c
-        @@ -10 +10 @@
-        -old();
-        +new();
-        """,
-    ),
-    one_call.reply(bo, 20, "v q", "Is it tested?"),
-    one_call.reply(ann, 30, "v q a", "Yes."),
-    one_call.reply(bo, 40, "v q a t", "Good.\n\nReviewed-by: Bo Chen <bo@example.org>"),
-    one_call.reply(
-      cy,
-      50,
-      "c",
-      """
-        The first one is fine.
-
-        Acked-by: Cy Diaz <cy@example.org>
-        """,
-    ),
-  ]
-  expected = """
-    Subject: [PATCH] fs: wait for the flush
-    From: Ann Lee <ann@example.org>, 2027-01-05 09:00 UTC
-
-           Wait for it.
-
-           Signed-off-by: Ann Lee <ann@example.org>
-           ---
-           --- a/f.c
-           +++ b/f.c
-           @@ -10,2 +10,2 @@
-    10     -       flush(inode);
-       10  +       flush_wait(inode);
-    11 11          return 0;
-
-    Other comments:
-      ┏ the patch as a whole
-      ┃ Ann Lee <ann@example.org>, 2027-01-05 09:10 UTC
-      ┃ │ Here's v2.
-      ┃ │
-      ┃ │ --- a/f.c
-      ┃ │ +++ b/f.c
-      ┃ │ @@ -10 +10 @@
-      ┃ │ -old();
-      ┃ │ +new();
-      ┃   Bo Chen <bo@example.org>, 2027-01-05 09:20 UTC, answering Ann Lee
-      ┃   │ Is it tested?
-      ┃     Ann Lee <ann@example.org>, 2027-01-05 09:30 UTC, answering Bo Chen
-      ┃     │ Yes.
-      ┃       Bo Chen <bo@example.org>, 2027-01-05 09:40 UTC, answering Ann Lee
-      ┃       │ Good.
-      ┃       │
-      ┃       │ Reviewed-by: Bo Chen <bo@example.org>
-      ┗
-      ┏ the patch as a whole
-      ┃ Cy Diaz <cy@example.org>, 2027-01-05 09:50 UTC
-      ┃ │ The first one is fine.
-      ┃ │
-      ┃ │ Acked-by: Cy Diaz <cy@example.org>
-      ┗
-
-    Approvals:
-      Acked-by: Cy Diaz <cy@example.org>
-
-    Not counted as approvals:
-      Reviewed-by: Bo Chen <bo@example.org>
-        from Bo Chen <bo@example.org>, 2027-01-05 09:40 UTC: it's below a reply that has a diff of its own
-
-    """
-  expect_run("", mails, CommandResult { stdout: expected })
-}
-
-test "a copied diff casts no doubt, but a header that names the sender does" with scenarios {
-  mails = [
-    one_call.patch(),
-    one_call.reply(
-      bo,
-      10,
-      "b",
-      """
-        -----Original Message-----
-        From: Bo Chen <bo@example.org>
-        Sent: Tuesday, January 5, 2027 9:00 AM
-        To: linux-fsdevel@example.org
-        Subject: [PATCH] fs: wait for the flush
-
-        > +\tflush_wait(inode);
-
-        Fine.
-
-        Reviewed-by: Bo Chen <bo@example.org>
-        """,
-    ),
-    one_call.reply(
-      cy,
-      20,
-      "c",
-      """
-        Is it tested?
-
-        -----Original Message-----
-        From: Ann Lee <ann@example.org>
-        Sent: Tuesday, January 5, 2027 9:00 AM
-        To: linux-fsdevel@example.org
-        Subject: [PATCH] fs: wait for the flush
-
-        Wait for it.
-
-        Signed-off-by: Ann Lee <ann@example.org>
-        ---
-        --- a/f.c
-        +++ b/f.c
-        @@ -10,2 +10,2 @@
-        -\tflush(inode);
-        +\tflush_wait(inode);
-         \treturn 0;
-        """,
-    ),
-    one_call.reply(
-      di,
-      30,
-      "c d",
-      """
-        > Is it tested?
-
-        Yes.
-
-        Tested-by: Di Wu <di@example.org>
-        """,
-    ),
-  ]
-  expected = """
-    Subject: [PATCH] fs: wait for the flush
-    From: Ann Lee <ann@example.org>, 2027-01-05 09:00 UTC
-
-           Wait for it.
-
-           Signed-off-by: Ann Lee <ann@example.org>
-           ---
-           --- a/f.c
-           +++ b/f.c
-           @@ -10,2 +10,2 @@
-    10     -       flush(inode);
-       10  +       flush_wait(inode);
-           ┏ f.c, new line 10 (added)
-           ┃ Bo Chen <bo@example.org>, 2027-01-05 09:10 UTC
-           ┃ │ Fine.
-           ┃ │
-           ┃ │ Reviewed-by: Bo Chen <bo@example.org>
-           ┗
-    11 11          return 0;
-
-    Other comments:
-      ┏ the patch as a whole
-      ┃ Cy Diaz <cy@example.org>, 2027-01-05 09:20 UTC
-      ┃ │ Is it tested?
-      ┃   Di Wu <di@example.org>, 2027-01-05 09:30 UTC, answering Cy Diaz
-      ┃   │ Yes.
-      ┃   │
-      ┃   │ Tested-by: Di Wu <di@example.org>
-      ┗
-
-    Approvals:
-      Tested-by: Di Wu <di@example.org>
-
-    Not counted as approvals:
-      Reviewed-by: Bo Chen <bo@example.org>
-        from Bo Chen <bo@example.org>, 2027-01-05 09:10 UTC: it's below another mail's header, so it may be a quotation
 
     """
   expect_run("", mails, CommandResult { stdout: expected })
@@ -683,147 +442,6 @@ test "a bare diff keeps a first line that looks like a header" with scenarios {
 
     """
   expect_run("", mails, CommandResult { stdout: expected })
-}
-
-test "the approval of an attached new version isn't counted for the old one" with scenarios {
-  attached = two_checks.reply(
-    ann,
-    20,
-    "b a",
-    """
-      --x
-      Content-Type: text/plain
-
-      Right, new version attached.
-      --x
-      Content-Type: text/x-patch; name="v2.patch"
-      Content-Disposition: attachment; filename="v2.patch"
-
-      --- a/fs/f.c
-      +++ b/fs/f.c
-      @@ -10 +10,3 @@
-       \terr = flush(inode);
-      +\tif (err)
-      +\t\tgoto out;
-      --x--
-      """,
-  )
-  mails: List<Text> = [
-    two_checks.patch(),
-    two_checks.reply(bo, 10, "b", "> +\t\treturn err;\n\nThis leaks the lock."),
-    attached.replace("Subject:", "Content-Type: multipart/mixed; boundary=\"x\"\nSubject:"),
-    two_checks.reply(bo, 30, "b a b2", "> +\t\tgoto out;\n\nThat's it.\n\nReviewed-by: {bo}"),
-  ]
-  expected = """
-    Subject: [PATCH] fs: flush
-    From: Ann Lee <ann@example.org>, 2027-01-05 09:00 UTC
-
-           Wait for it.
-
-           Signed-off-by: Ann Lee <ann@example.org>
-           ---
-           diff --git a/fs/f.c b/fs/f.c
-           --- a/fs/f.c
-           +++ b/fs/f.c
-           @@ -10,3 +10,6 @@
-    10 10          err = flush(inode);
-       11  +       if (err)
-       12  +               return err;
-           ┏ fs/f.c, new line 12 (added)
-           ┃ Bo Chen <bo@example.org>, 2027-01-05 09:10 UTC
-           ┃ │ This leaks the lock.
-           ┃   Ann Lee <ann@example.org>, 2027-01-05 09:20 UTC, answering Bo Chen
-           ┃   │ Right, new version attached.
-           ┃   │
-           ┃   │ --- a/fs/f.c
-           ┃   │ +++ b/fs/f.c
-           ┃   │ @@ -10 +10,3 @@
-           ┃   │         err = flush(inode);
-           ┃   │ +       if (err)
-           ┃   │ +               goto out;
-           ┃     Bo Chen <bo@example.org>, 2027-01-05 09:30 UTC, answering Ann Lee
-           ┃     │ That's it.
-           ┃     │
-           ┃     │ Reviewed-by: Bo Chen <bo@example.org>
-           ┗
-       13  +       if (n > max)
-    11 14                  n = max;
-    12 15          return 0;
-
-    Approvals: none
-
-    Not counted as approvals:
-      Reviewed-by: Bo Chen <bo@example.org>
-        from Bo Chen <bo@example.org>, 2027-01-05 09:30 UTC: it's below a reply that has a diff of its own
-
-    """
-  expect_run("", mails, CommandResult { stdout: expected })
-}
-
-const spanish_header = """
-  -----Mensaje original-----
-  De: Bo Chen <bo@example.org>
-  Enviado el: martes, 5 de enero de 2027 9:00
-  Para: fs@example.org
-  Asunto: [PATCH] fs: flush
-  """
-
-// Bo approves, nacks, and then answers his first mail above a copy of it.
-fn taken_back(header: Str) -> List<Text> {
-  approval = "> +\t\treturn err;\n\nReviewed-by: {bo}"
-  [
-    two_checks.patch(),
-    two_checks.reply(bo, 10, "b", approval),
-    two_checks.reply(bo, 20, "b2", "Nacked-by: {bo}"),
-    two_checks.reply(
-      bo,
-      30,
-      "b b3",
-      "I take this back, it corrupts data.\n\n{header}\n\n{approval}",
-    ),
-  ]
-}
-
-test "a copy of an approval lifts no Nacked-by and closes no comment" with scenarios {
-  expected = """
-    From: Ann Lee <ann@example.org>, 2027-01-05 09:00 UTC
-    NACKED [PATCH] fs: flush
-      Nacked-by: Bo Chen <bo@example.org>
-      Not counted: Reviewed-by: Bo Chen <bo@example.org> (its giver has nacked it)
-      ┏ the patch as a whole
-      ┃ Bo Chen <bo@example.org>, 2027-01-05 09:20 UTC
-      ┃ │ Nacked-by: Bo Chen <bo@example.org>
-      ┗
-      ┏ the patch as a whole
-      ┃ Bo Chen <bo@example.org>, 2027-01-05 09:30 UTC, in a reply to Bo Chen
-      ┃ │ I take this back, it corrupts data.
-      ┃ │
-      ┃ │ -----Mensaje original-----
-      ┃ │ De: Bo Chen <bo@example.org>
-      ┃ │ Enviado el: martes, 5 de enero de 2027 9:00
-      ┃ │ Para: fs@example.org
-      ┃ │ Asunto: [PATCH] fs: flush
-      ┗
-
-    """
-  expect_status(taken_back(spanish_header), CommandResult { stdout: expected })
-  with_tool(() => {
-    overview = run_command("--status", input: taken_back("Bo Chen wrote:").join("")).stdout
-    expect overview.contains("\nNACKED ") and overview.contains("│ I take this back")
-  })
-}
-
-test "an approval counts again in answer to a mail that doesn't have it" with scenarios {
-  var mails = taken_back(spanish_header)
-  mails.push(two_checks.reply(ann, 40, "b b3 a", "The test was at fault."))
-  mails.push(two_checks.reply(bo, 50, "b b3 a b4", "So it was.\n\nReviewed-by: {bo}"))
-  expected = """
-    From: Ann Lee <ann@example.org>, 2027-01-05 09:00 UTC
-    APPROVED [PATCH] fs: flush
-      Reviewed-by: Bo Chen <bo@example.org>
-
-    """
-  expect_status(mails, CommandResult { stdout: expected })
 }
 
 // Returns the text of an Outlook reply. The answered mail was sent at `minute`.

@@ -1,26 +1,6 @@
-import ./samples { cover_letter_of, mail_from, patch_text, thread_of }
+import ./outlines { outline, verdicts }
+import ./samples { mail_from, outlook_header, patch_text, thread_of }
 import ./threads { Post }
-
-// Writes each discussion on a line, with a ">" for each level of answer.
-fn outline(replies: [(Str, Size, Str)]) -> List<Text> {
-  thread = thread_of(replies)
-  review = Review.of(thread)
-  review.discussions.map(discussion => {
-    place = match discussion.verdict {
-      :certain(line) => review.patch.describe(line)
-      :uncertain(lines, _) => lines.map(line => review.patch.describe(line)).join(" or ")
-      :general => "general"
-      :not_found => "not found"
-    }
-
-    turns = discussion.turns.map(turn => {
-      comment = review.comments[turn.comment]
-      "{">".repeat(turn.depth)}{thread.posts[comment.post].mail.author.name}: {comment.text.join("/")}"
-    })
-
-    "{place} = {turns.join(" ")}"
-  })
-}
 
 test "comments get their lines with no file name or header quoted" {
   expect outline([("Bo", 0, "Hi\n> -\tput(page);\nGone?\n>  \terr = sync();\n> +\tif (err)\nNo")])
@@ -125,14 +105,6 @@ test "each comment is shown once, and its true line is always among its places" 
   }
 }
 
-fn verdicts(patch_lines: [Text], text: Str) -> List<Verdict> {
-  posts: List<Post> = [
-    Post { mail: mail_from("Ann", patch_lines.join("\n")) },
-    Post { mail: mail_from("Bo", text), parent: 0 },
-  ]
-  Review.of(Thread { posts }).discussions.map(discussion => discussion.verdict)
-}
-
 test "shortening a quoted line changes no comment's places" (
   rows: List<(Bool, Bool)>,
   position: u8,
@@ -147,46 +119,6 @@ test "shortening a quoted line changes no comment's places" (
   }
 
   expect verdicts(patch_lines, shortened) == verdicts(patch_lines, whole)
-}
-
-// Returns the approvals that count, and then the reasons for those that don't.
-fn approvers(replies: [(Str, Size, Str)]) -> List<Text> {
-  review = Review.of(thread_of(replies))
-  (review.approvals + review.doubted).map(given => {
-    "{given.approval.doubt?.name else given.approval.kind.name} {given.approval.approver}"
-  })
-}
-
-test "an approval counts once, and neither the patch's tags nor quoted ones count" {
-  expect approvers([
-    ("Bo", 0, "> Reviewed-by: Old Hand <old@example.org>\nReviewed-by: Bo\nTested-by: Bo"),
-    ("Ann", 1, "> Reviewed-by: Bo\nThanks, I've added\nReviewed-by: Bo\nAcked-by: Cy"),
-    ("Bo", 2, "Reviewed-by: Bo"),
-  ]) == ["reviewed Bo", "tested Bo", "someone_else Cy"]
-}
-
-test "an approval that may be for a suggested diff doesn't count for the patch" {
-  suggestion = "Or this:\n--- a/x\n+++ b/x\n@@ -1 +1 @@\n-a\n+b"
-  expect approvers([("Bo", 0, suggestion), ("Cy", 1, "Tested-by: Cy")]) == ["other_diff Cy"]
-}
-
-test "a bare approval isn't a comment on the line above it" {
-  approval: (Str, Size, Str) = ("Bo", 0, "> -\tput(page);\n\nAcked-by: Bo")
-  expect outline([approval]).is_empty()
-  expect outline([approval, ("Ann", 1, "> Acked-by: Bo\nThanks.")])
-    == ["general = Bo: Acked-by: Bo >Ann: Thanks."]
-}
-
-test "a Nacked-by has the doubts of an approval, and in the report is only a comment" {
-  text = "> -\tput(page);\n> Nacked-by: Bo\nNacked-by: Bo\n  Nacked-by: Bo\nNacked-by: Cy"
-  expect Review.of(thread_of([("Bo", 0, text)])).tags.map(given => given.approval.doubt)
-    == [none, :indented, :someone_else]
-  expect approvers([("Bo", 0, text)]).is_empty()
-  expect outline([("Bo", 0, "Nacked-by: Bo")]) == ["general = Bo: Nacked-by: Bo"]
-}
-
-test "a bare approval isn't a comment because a cut is marked above it" {
-  expect outline([("Bo", 0, "> -\tput(page);\n{each("[...]", "<snip>\n")}\nAcked-by: Bo")]) == []
 }
 
 test "a wrapped or shortened line is still found" {
@@ -284,14 +216,14 @@ test "a copy of a copy is a quotation however each is wrapped, and so is the hea
 }
 
 test "the pieces of a wrapped line in a copy aren't comments, if one is typed between them" {
-  review = "{outlook_copy}+\terr = release_and_wait(page, mapping,\nflags);\n+\tif (err)"
+  review = "{outlook_header}+\terr = release_and_wait(page, mapping,\nflags);\n+\tif (err)"
   answer = "From: Bo\nSent: Friday\n\n{review.replace("mapping,", "mapping,\nWhy?")}"
   expect outline([("Bo", 0, review), ("Cy", 1, answer)])
     == ["fs/a.c, new line 21 (added) = Cy: Why?"]
 }
 
 test "a line that a copy has both whole and as a wrapped piece isn't taken for a typed one" {
-  review = "flags);\n{outlook_copy}+\terr = release_and_wait(page, mapping,\nflags);\n+\tif (err)"
+  review = "flags);\n{outlook_header}+\terr = release_and_wait(page, mapping,\nflags);\n+\tif (err)"
   answer = "From: Bo\nSent: Friday\n\n{review.replace("mapping,", "mapping,\nWhy?")}"
   expect Review.of(thread_of([("Bo", 0, review), ("Cy", 1, answer)])).comments[1].text == ["Why?"]
 }
@@ -306,12 +238,12 @@ test "an Outlook header is left out even if the answered mail has some of its fi
 
 test "code that's typed into a whole copy is kept, even if the patch has it" {
   copied = patch_text.replace("put(page);", "put(page);\nMove this up:\n+\tif (err)")
-  expect outline([("Bo", 0, "{outlook_copy}{copied}")])
+  expect outline([("Bo", 0, "{outlook_header}{copied}")])
     == ["fs/a.c, old line 11 (removed) = Bo: Move this up:/+\tif (err)"]
 }
 
 test "a copy that's cut may be out of order, or have a line of the patch twice" {
-  text = "{outlook_copy} \terr = sync();\nSlow.\n-\tput(page);\nWhy?\n-\tput(page);\nLeak."
+  text = "{outlook_header} \terr = sync();\nSlow.\n-\tput(page);\nWhy?\n-\tput(page);\nLeak."
   expect outline([("Bo", 0, text)]) == [
     "fs/b.c, new line 50 (unchanged, old line 50) = Bo: Slow.",
     "fs/a.c, old line 11 (removed) = Bo: Why?",
@@ -320,22 +252,16 @@ test "a copy that's cut may be out of order, or have a line of the patch twice" 
 }
 
 test "an answer that a cut copy has already is kept" {
-  review = "Done.\n{outlook_copy}-\tput(page);\nWhy?\n \terr = sync();"
+  review = "Done.\n{outlook_header}-\tput(page);\nWhy?\n \terr = sync();"
   answer = "From: Bo\nSent: Friday\n\n{review.replace(" \terr = sync();", "Done.")}"
   expect outline([("Bo", 0, review), ("Ann", 1, answer)])
     == ["general = Bo: Done.", "fs/a.c, old line 11 (removed) = Bo: Why? >Ann: Done."]
 }
 
 test "a blank line that's typed in a copy may stand for a cut" {
-  text = "{outlook_copy}+\terr = release_and_wait(page, mapping, flags);\n\n+\tif (err)\nHm."
+  text = "{outlook_header}+\terr = release_and_wait(page, mapping, flags);\n\n+\tif (err)\nHm."
   expect outline([("Bo", 0, text)])
     == ["fs/a.c, new line 22 (added) or fs/b.c, new line 51 (added) = Bo: Hm."]
-}
-
-test "a tag that's typed in a copy of a copy is in doubt, and those that are copied aren't listed" {
-  review = "Acked-by: Bo\n{outlook_copy}{patch_text}"
-  answer = "From: Bo\nSent: Friday\n\n{review}\nTested-by: Cy"
-  expect approvers([("Bo", 0, review), ("Cy", 1, answer)]) == ["acked Bo", "other_mail Cy"]
 }
 
 test "suggested code is kept under an Outlook header, if the quotations have marks" {
@@ -348,34 +274,6 @@ test "a quoted Outlook header is neither a pasted log nor a reason to miss the r
     ("Bo", 0, "From: Ann\nSent: Tuesday\n\nIt leaks."),
     ("Ann", 1, "Hi.\n> From: Ann\n> Sent: Tuesday\n>\n> It leaks.\nDoes it?"),
   ]) == ["general = Bo: It leaks. >Ann: Does it?", "general = Ann: Hi."]
-}
-
-test "a reviewer's old approval doesn't count when it's copied with no marks" {
-  expect approvers([("Old Hand", 0, "Wait.\n-----Original Message-----\n\n{patch_text}")]) == []
-  expect approvers([("Old Hand", 0, "On Tuesday 5, Ann wrote:\n{patch_text}")])
-    == ["copied Old Hand <old@example.org>"]
-  pasted =
-    each("---------- Forwarded message ---------", "From: Bo\nDate: Monday", "From: Bo\nSubject: x")
-  expect approvers([("Bo", 0, "{pasted}\n\nAcked-by: Bo")]) == ["other_mail Bo"]
-}
-
-test "a tag in the commit message of a rival patch doesn't approve this one" {
-  rival =
-    "Do it right.\n\nTested-by: Bo\nSigned-off-by: Bo\n---\n--- a/x\n+++ b/x\n@@ -1 +1 @@\n-a\n+b"
-  expect Review.of(thread_of([("Bo", 0, "This is broken. Try:\n\n{rival}")])).approvals.is_empty()
-}
-
-test "an old tag in a copied commit message doesn't count because a mail program changed it" {
-  copied = patch_text.replace("old@example.org", "old@example.org<mailto:old@example.org>")
-  thread = thread_of([("Old Hand", 0, "No.\n\nDa: Ann\nInviato: martedì\n\n{copied}")])
-  expect Review.of(thread).approvals.is_empty()
-}
-
-test "a tag that the patch already has is listed with that reason, unless there's another" {
-  expect approvers([("Old Hand", 0, "Still fine.\nReviewed-by: Old Hand <old@example.org>\n-- \n")])
-    == ["in_patch Old Hand <old@example.org>"]
-  expect approvers([("Bo", 0, "Reviewed-by: Old Hand <old@example.org>")])
-    == ["someone_else Old Hand <old@example.org>"]
 }
 
 test "a comment of one word isn't taken for a marked cut" {
@@ -470,9 +368,9 @@ test "a marked signature or cut that the thread doesn't have isn't a comment" {
 }
 
 test "a marked line at the top of a copy doesn't make the copy its sender's words" {
-  expect outline([("Bo", 0, "{outlook_copy}>> This leaks.\n{patch_text}")])
+  expect outline([("Bo", 0, "{outlook_header}>> This leaks.\n{patch_text}")])
     == ["general = Bo: >> This leaks."]
-  var thread = thread_of([("Bo", 0, "{outlook_copy}> A log.\n{patch_text}")])
+  var thread = thread_of([("Bo", 0, "{outlook_header}> A log.\n{patch_text}")])
   thread.posts[0].mail.lines.insert(0, "> A log.")
   expect Review.of(thread).comments.is_empty()
 }
@@ -522,150 +420,6 @@ test "discussions and approvals are oldest first" {
   review = Review.of(thread)
   expect review.discussions.map(discussion => discussion.turns[0].comment) == [1, 0]
   expect review.approvals.map(given => given.post) == [2, 1]
-}
-
-test "no tag in the patch's message counts, however either is spelled, and any other does" {
-  spellings = ["Acked-by: Zoë <z@a.org>", "acked-BY:\tZOË<Z@a.org>", "Acked-by:Zoë\u{a0} <z@a.org>"]
-  (given, had) = (each(spellings), each("", "  ") + each(spellings))
-  (line, is_in_message) = each((0, true), (3, true), (5, true), (patch_text.lines().size, false))
-  var thread = thread_of([("Cy", 0, "Hm."), ("Zoë", each(0, 1), "No.\n\n{given}\nTested-by: Zoë")])
-  thread.posts[0].mail.lines.insert(line, had)
-  review = Review.of(thread)
-  expect review.approvals.map(each => each.approval.kind)
-    == if is_in_message { [:tested] } else { [:acked, :tested] }
-  expect review.approvals.size + review.doubted.size == 2
-}
-
-table Preamble | text: Str {
-  nothing      | ""
-  attribution  | "Bo wrote:"
-  spanish      | "-----Mensaje original-----\nDe: Bo\nEnviado el: martes"
-  finnish      | "Lähettäjä: Bo\nLähetetty: tiistai"
-  english      | "From: Di\nSent: Tuesday"
-}
-
-type Copying = not_at_all | with_marks | as_it_is(Preamble) | respaced | with_links
-
-data Tagging { is_by_bo: Bool, parent: u8, typed: approvals.Kind?, copying: Copying }
-type Taggings = List<Tagging> where it.size <= 8
-
-fn copy_of(lines: [Text], copying: Copying) -> Text {
-  match copying {
-    :not_at_all => ""
-    :with_marks => lines.map(line => "> {line}").join("\n")
-    :as_it_is(preamble) => "{preamble.text}\n\n{lines.join("\n")}"
-    :respaced => lines.join("\n").replace(" <", "\t <")
-    :with_links => lines.join("\n").replace(".org>", ".org<mailto:x@example.net>>")
-  }
-}
-
-test "a tag counts just if it's typed, and the answered mail doesn't have it unmarked" (
-  replies: Taggings,
-) {
-  // A copy of a diff, under a header that isn't known, would cast doubt on all the tags below it.
-  var thread = cover_letter_of([]), fresh = List<(Size, Size)>()
-  for reply in replies {
-    (post, parent) = (thread.posts.size, Size(Int(reply.parent) % thread.posts.size))
-    (name, answered) = (if reply.is_by_bo { "Bo" } else { "Cy" }, thread.posts[parent].mail.lines)
-    tag = if reply.typed is some(kind) { "{kind.tag}: {name} <{name}@example.org>" } else { "" }
-    start = tag.cut(' ').0 + " {name}"
-    if reply.typed is not none and not answered.any(line => line.starts_with(start)) {
-      fresh.push((post, 2))
-    }
-
-    // Each tag is between quotations, so no words beside it show that it's been copied.
-    text =
-      "Point {post}.\n> {post} above\n{tag}\n> {post} below\n{copy_of(answered, reply.copying)}"
-    thread.posts.push(Post { mail: mail_from(name, text), parent })
-  }
-
-  counted = Review.of(thread).tags.filter(given => given.approval.doubt is none)
-  expect counted.map(given => (given.post, given.approval.line)) == fresh
-}
-
-test "a tag is taken for a copy only if it counted above, and the answered mail is there" {
-  expect approvers([("Bo", 0, "  Acked-by: Bo"), ("Bo", 1, "Acked-by: Bo")]) == ["acked Bo"]
-  var thread = thread_of([
-    ("Bo", 0, "Acked-by: Bo"),
-    ("Ann", 0, "May I add this?\nAcked-by: Bo"),
-    ("Bo", 2, "Acked-by: Bo"),
-    ("Bo", 1, "Acked-by: Bo"),
-    ("Bo", 1, "Acked-by: Bo"),
-  ])
-  thread.posts[5].has_gap = true
-  expect Review.of(thread).tags.map(given => given.approval.doubt)
-    == [none, :someone_else, none, :given_already, none]
-}
-
-const outlook_copy: Text = "-----Original Message-----\nFrom: Ann\nSent: Tuesday\n\n"
-const new_version: Text = patch_text.replace("flags);", "0);")
-
-// What a reply has besides a tag. Its copies are of the patch.
-table Content    | has_own_diff: Bool {
-  words          | false
-  quoted_diff    | false
-  whole_copy     | false
-  commented_copy | false
-  wrapped_copy   | false
-  diff           | true
-  above_copy     | true
-  below_copy     | true
-  below_marks    | true
-  below_header   | true
-  damaged        | true
-  same_again     | true
-}
-
-fn text_of(content: Content) -> Text {
-  match content {
-    :words => "Hm."
-    :quoted_diff => patch_text.lines().map(line => "> {line}").join("\n")
-    :whole_copy => outlook_copy + patch_text
-    :commented_copy => outlook_copy + patch_text.replace("put(page);", "put(page);\n- why?\n+1")
-    :wrapped_copy => outlook_copy + patch_text.replace(" mapping,", "\nmapping,").replace("\t", " ")
-    :diff => new_version
-    :above_copy => "{new_version}\n{outlook_copy}{patch_text}"
-    :below_copy => "{outlook_copy}{patch_text}\n{new_version}"
-    :below_marks => "{outlook_copy}> -\tput(page);\n{new_version}"
-    :below_header => outlook_copy + new_version
-    :damaged => outlook_copy + new_version.replace(" mapping,", "\nmapping,")
-    :same_again => "{outlook_copy}{patch_text}\n{patch_text}"
-  }
-}
-
-type Replies = List<(Content, u8)> where it.size <= 8
-
-test "a tag counts just if no reply above it has a diff of its own" (replies: Replies) {
-  var thread = thread_of([]), is_below_diff: List<Bool> = [false], has_diff: List<Bool> = [false]
-  for (content, choice) in replies {
-    // Only a reply to the patch has it to copy.
-    is_copy = not content.has_own_diff and content is not :words | :quoted_diff
-    parent = Size(if is_copy { 0 } else { Int(choice) % thread.posts.size })
-    name = "R{thread.posts.size}"
-    thread.posts.push(Post {
-      mail: mail_from(name, "Acked-by: {name}\n\n{text_of(content)}"),
-      parent,
-    })
-
-    is_below_diff.push(is_below_diff[parent] or has_diff[parent])
-    has_diff.push(content.has_own_diff)
-  }
-
-  review = Review.of(thread)
-  for post in 1..thread.posts.size {
-    found = (review.approvals + review.doubted).filter(
-      given => given.post == post and given.approval.kind == :acked
-    )
-    expect found.map(given => given.approval.doubt)
-      == [if is_below_diff[post] { :other_diff } else { none }]
-  }
-}
-
-test "each kind of reply casts doubt on a tag below it, or not, even through a copy of it" {
-  content = each(Content.all)
-  between = each("Yes.", "Yes.\n{outlook_copy}{text_of(content)}")
-  found = approvers([("Bo", 0, text_of(content)), ("Di", 1, between), ("Cy", 2, "Tested-by: Cy")])
-  expect found.has(if content.has_own_diff { "other_diff Cy" } else { "tested Cy" })
 }
 
 // Each reply has a line of its own above an Outlook copy of the last.

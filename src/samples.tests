@@ -30,6 +30,9 @@ pub const patch_text = """
   2.43.0
   """
 
+// What Outlook writes above its copy of the patch.
+pub const outlook_header: Text = "-----Original Message-----\nFrom: Ann\nSent: Tuesday\n\n"
+
 pub fn mail_from(name: Str, text: Str) -> Mail {
   Mail {
     author: Person { name, address: "{name.lower_ascii()}@example.org" },
