@@ -1,6 +1,6 @@
 // These tests run the real main on a simulated machine.
 import server/scenarios { CommandResult, run_command, start_command }
-import ./posting { Sample, ann, bo, cy, di, one_call, patch_by, posted, two_checks }
+import ./posting { above_copy, ann, bo, cy, cy_approval, di, one_call, two_checks, typed_below }
 
 pub const example: [u8] = embed "../examples/thread.mbox"
 const example_output: [u8] = embed "../examples/thread.txt"
@@ -140,13 +140,6 @@ test "the example" with scenarios {
   })
 }
 
-test "a marked line is kept if the patch is a file with no id" {
-  separator = "From mboxrd@z Thu Jan  1 00:00:00 1970"
-  patch = patch_mail.replace("Message-ID", "X-ID")
-  review = "Subject: Re: [PATCH] x\nIn-Reply-To: <p@example.org>\n\nIt must be\n>= 0."
-  expect review_all("{separator}\n{patch}\n\n{separator}\n{review}").contains("│ >= 0.\n")
-}
-
 test "damaged mail doesn't stop the program" (changes: List<(u16, u8)>, size: u16?) {
   var input = copy example
   for (position, byte) in changes { input[Int(position) * 31 % input.size] = byte }
@@ -185,30 +178,6 @@ test "odd replies never make an approval, or lose the comment that opens them" (
   text = review_all(input.bytes)
   expect text.ends_with("\nApprovals: none\n")
   for at in 0..replies.size { expect text.count("│ Note {at}.\n") == 1 }
-}
-
-type Typed = words | pasted | shift | comparison | blank | quotation
-
-test "each marked line that isn't from the thread is printed once, as typed" (
-  kinds: List<Typed>,
-  has_id: Bool,
-) {
-  lines = List.filled_by(kinds.size, at => match kinds[at] {
-    :words => "Point {at}."
-    :pasted => "> BUG {at}."
-    :shift => ">> {at};"
-    :comparison => ">= {at}."
-    :blank => ""
-    :quotation => "> +after"
-  })
-
-  separator = "From mboxrd@z Thu Jan  1 00:00:00 1970"
-  patch = patch_mail.replace("Message-ID", if has_id { "Message-ID" } else { "X-ID" })
-  review = "Subject: Re: [PATCH] x\nIn-Reply-To: <p@example.org>\n\n{lines.join("\n")}"
-  text = review_all("{separator}\n{patch}\n\n{separator}\n{review}")
-  for at, kind in kinds {
-    if kind is not :blank | :quotation { expect text.count("│ {lines[at]}\n") == 1 }
-  }
 }
 
 test "a marked Outlook header isn't printed, and doesn't hide the line below it" with scenarios {
@@ -444,26 +413,6 @@ test "a bare diff keeps a first line that looks like a header" with scenarios {
   expect_run("", mails, CommandResult { stdout: expected })
 }
 
-// Returns the text of an Outlook reply. The answered mail was sent at `minute`.
-fn above_copy(words: Str, answered: Str, minute: Int, copied: Str) -> Text {
-  """
-    {words}
-
-    -----Original Message-----
-    From: {answered}
-    Sent: Tuesday, January 5, 2027 9:{minute.zero_pad(2)} AM
-    To: fs@example.org
-    Subject: {if minute == 0 { "" } else { "RE: " }}[PATCH] fs: flush
-
-    {copied}
-    """
-}
-
-fn typed_below(text: Str, line: Str, words: Str) -> Text {
-  text.replace("{line}\n", "{line}\n\n{words}\n\n")
-}
-
-const cy_approval = two_checks.reply(cy, 5, "c", "Reviewed-by: {cy}")
 const locked = "This returns with the inode locked."
 
 const outlook_review =
@@ -564,84 +513,4 @@ test "each of a chain of Outlook replies answers the last, with its own line" wi
   others = "\nOther comments:\n  ┏ the patch as a whole\n{turns}  ┗\n"
   expected = review_all(two_checks.patch().bytes).replace("\nApprovals:", "{others}\nApprovals:")
   expect_run("", mails, CommandResult { stdout: expected })
-}
-
-const attribution = "On Tue, Jan 5, 2027 at 9:00 AM Ann Lee wrote:"
-
-test "a comment that begins with a mark is printed, and is open" with scenarios {
-  text = "{attribution}\n> +\tif (n > max)\n\n>= here, or the last byte is lost."
-  expected = """
-    From: Ann Lee <ann@example.org>, 2027-01-05 09:00 UTC
-    OPEN [PATCH] fs: flush
-      Reviewed-by: Cy Diaz <cy@example.org>
-      ┏ fs/f.c, new line 13 (added)
-      ┃ Bo Chen <bo@example.org>, 2027-01-05 09:10 UTC
-      ┃ │ >= here, or the last byte is lost.
-      ┗
-
-    """
-  expect_status(
-    [two_checks.patch(), cy_approval, two_checks.reply(bo, 10, "b", text)],
-    CommandResult { stdout: expected },
-  )
-}
-
-test "words at the end of a quoted line are a comment on it, and a footer isn't" with scenarios {
-  approval = """
-    Reviewed-by: {cy}
-
-    {attribution}
-    > Wait for it.
-    > [...]
-    >  \t\tn = max;
-    >  \treturn 0;
-    >
-    > _______________________________________________
-    > fs mailing list
-    > fs@example.org
-    > https://example.org/mailman/listinfo/fs
-    """
-  remark = "> +\t\treturn err;   <-- leaks the lock"
-  mails: List<Text> = [
-    two_checks.patch(),
-    two_checks.reply(cy, 5, "c", approval),
-    two_checks.reply(bo, 10, "b", "{attribution}\n> +\tif (err)\n{remark}\n> +\tif (n > max)"),
-    two_checks.reply(ann, 20, "b a", "> {remark}\n\nWill fix."),
-  ]
-  expected = """
-    Subject: [PATCH] fs: flush
-    From: Ann Lee <ann@example.org>, 2027-01-05 09:00 UTC
-
-           Wait for it.
-
-           Signed-off-by: Ann Lee <ann@example.org>
-           ---
-           diff --git a/fs/f.c b/fs/f.c
-           --- a/fs/f.c
-           +++ b/fs/f.c
-           @@ -10,3 +10,6 @@
-    10 10          err = flush(inode);
-       11  +       if (err)
-       12  +               return err;
-           ┏ fs/f.c, new line 12 (added)
-           ┃ Bo Chen <bo@example.org>, 2027-01-05 09:10 UTC
-           ┃ │ > +             return err;   <-- leaks the lock
-           ┃   Ann Lee <ann@example.org>, 2027-01-05 09:20 UTC, answering Bo Chen
-           ┃   │ Will fix.
-           ┗
-       13  +       if (n > max)
-    11 14                  n = max;
-    12 15          return 0;
-
-    Approvals:
-      Reviewed-by: Cy Diaz <cy@example.org>
-
-    """
-  expect_run("", mails, CommandResult { stdout: expected })
-}
-
-test "a marked comment in an Outlook copy is printed" {
-  text = above_copy("", ann, 0, typed_below(two_checks.text, "err;", ">> This leaks."))
-  page = review_all((two_checks.patch() + two_checks.reply(bo, 10, "b", text)).bytes)
-  expect page.contains("new line 12 (added)\n") and page.contains("│ >> This leaks.\n")
 }

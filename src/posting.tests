@@ -62,3 +62,24 @@ const checks_text = """
 
 // It adds two checks, so that a comment can be in the middle of its hunk.
 pub const two_checks = Sample { subject: "[PATCH] fs: flush", text: checks_text }
+
+// Returns the text of an Outlook reply about `two_checks`. The answered mail was sent at `minute`.
+pub fn above_copy(words: Str, answered: Str, minute: Int, copied: Str) -> Text {
+  """
+    {words}
+
+    -----Original Message-----
+    From: {answered}
+    Sent: Tuesday, January 5, 2027 9:{minute.zero_pad(2)} AM
+    To: fs@example.org
+    Subject: {if minute == 0 { "" } else { "RE: " }}[PATCH] fs: flush
+
+    {copied}
+    """
+}
+
+pub fn typed_below(text: Str, line: Str, words: Str) -> Text {
+  text.replace("{line}\n", "{line}\n\n{words}\n\n")
+}
+
+pub const cy_approval = two_checks.reply(cy, 5, "c", "Reviewed-by: {cy}")

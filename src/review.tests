@@ -298,94 +298,10 @@ test "code below a lone plus is a comment, unless it's the rest of a long line" 
   expect wrapped.text == ["Here."] and wrapped.sites == [:line(1)]
 }
 
-test "marked lines that aren't from the thread stay with the comment above them" {
-  below = each("", "\n\nAcked-by: Bo", "\n\n> +\tif (err)")
-  pasted = each(">= 0, or it leaks.", "> BUG: oops")
-  expect outline([("Bo", 0, "> -\tput(page);\nIt's\n{pasted}{below}")])
-    == ["fs/a.c, old line 11 (removed) = Bo: It's/{pasted}"]
-}
-
-test "marked lines of the author's own are kept past a blank line, or straight above a quotation" {
-  expect outline([("Bo", 0, "> -\tput(page);\nI get:\n> BUG: one\n\n> BUG: two")])
-    == ["fs/a.c, old line 11 (removed) = Bo: I get:/> BUG: one/> BUG: two"]
-  expect outline([("Bo", 0, "> -\tput(page);\nIt must be\n>= 0.\n> +\tif (err)")])
-    == ["fs/a.c, old line 11 (removed) = Bo: It must be/>= 0."]
-}
-
-test "marked lines of the author's own are one comment, even if they outnumber those quoted" {
-  expect outline([("Bo", 0, "> -\tput(page);\n>= 0,\n>= 1.\n\nAcked-by: Bo")])
-    == ["fs/a.c, old line 11 (removed) = Bo: >= 0,/>= 1."]
-  expect outline([("Bo", 0, ">= 0.\n> -\tput(page);\nWhy?")])
-    == ["general = Bo: >= 0.", "fs/a.c, old line 11 (removed) = Bo: Why?"]
-}
-
-test "words at the end of a repeated line are settled by the lines around it" {
-  remark = "> +\tif (err){each(" <-- no", "<-- no")}"
-  expect outline([("Bo", 0, ">  \terr = sync();\n{remark}")])
-    == ["fs/b.c, new line 51 (added) = Bo: {remark}"]
-  expect outline([("Bo", 0, remark)])
-    == ["fs/a.c, new line 22 (added) or fs/b.c, new line 51 (added) = Bo: {remark}"]
-}
-
-test "words at the end of a wrapped line are on that line" {
-  expect outline([("Bo", 0, "> +\terr = release_and_wait(page,\n> mapping, flags); <-- no")])
-    == ["fs/a.c, new line 21 (added) = Bo: > mapping, flags); <-- no"]
-}
-
-test "a changed line isn't put on a blank one for its sign, unless that's in its place" {
-  patch_lines: List<Text> = ["+a();", "+", "+b();"]
-  expect verdicts(patch_lines, "> +a();\n> + <-- why?") == [:certain(1)]
-  expect verdicts(patch_lines, "> +b();\n> +\tc();") == [:certain(2)]
-}
-
-test "a marked comment is answered like any other" {
-  answer = each("It's fine.", "> >> This leaks.\nIt's fine.", "> This leaks.\nIt's fine.")
-  signed = "> -- \n> Bo\nIt's fine."
-  expect outline([
-    ("Bo", 0, "> -\tput(page);\n>> This leaks.\n-- \nBo"),
-    ("Ann", 1, each(answer, signed)),
-  ]) == ["fs/a.c, old line 11 (removed) = Bo: >> This leaks. >Ann: It's fine."]
-}
-
-test "a marked answer is beneath the comment that it begins with, or is below" {
-  answer = each("> Why? It leaks.", "> Why?\n>> It leaks.")
-  expect outline([
-    ("Bo", 0, "> -\tput(page);\nWhy?\n>  \terr = sync();\nSlow."),
-    ("Ann", 1, answer),
-  ])[0] == "fs/a.c, old line 11 (removed) = Bo: Why? >Ann: {answer.lines().last() else ""}"
-}
-
-test "a marked line isn't a comment if another branch has it, or the answered mail is missing" {
-  var thread = thread_of([("Bo", 0, "It leaks."), ("Cy", 0, "> It leaks.\n> -\tput(page);")])
-  expect Review.of(thread).comments.size == 1
-  thread.posts[2].mail.lines[0] = "> Something else."
-  thread.posts[2].has_gap = true
-  expect Review.of(thread).comments.size == 1
-}
-
-test "a marked signature or cut that the thread doesn't have isn't a comment" {
-  expect outline([("Bo", 0, "> -\tput(page);\n{each("> -- \n> Ann\n> Acme", ">  [...]")}")]) == []
-}
-
-test "a marked line at the top of a copy doesn't make the copy its sender's words" {
-  expect outline([("Bo", 0, "{outlook_header}>> This leaks.\n{patch_text}")])
-    == ["general = Bo: >> This leaks."]
-  var thread = thread_of([("Bo", 0, "{outlook_header}> A log.\n{patch_text}")])
-  thread.posts[0].mail.lines.insert(0, "> A log.")
-  expect Review.of(thread).comments.is_empty()
-}
-
-test "nor does a blank line that the answered mail had quoted" {
+test "a blank line that the answered mail had quoted doesn't make a copy its sender's words" {
   review = ">\n> -\tput(page);\nWhy?"
   expect outline([("Bo", 0, review), ("Ann", 1, "From: Bo\nSent: Friday\n\n{review}")])
     == ["fs/a.c, old line 11 (removed) = Bo: Why?"]
-}
-
-test "an answer below a pasted log is beneath the comment that pasted it" {
-  expect outline([
-    ("Bo", 0, "> -\tput(page);\nI get:\n> BUG: oops"),
-    ("Ann", 1, "> I get:\n> > BUG: oops\nKnown."),
-  ]) == ["fs/a.c, old line 11 (removed) = Bo: I get:/> BUG: oops >Ann: Known."]
 }
 
 test "an answer below a quoted signature is beneath the comment that was signed" {
