@@ -11,7 +11,7 @@ pub type Target = row(Size) | comment(Size) | whole_patch
 pub data Comment { author: Text, target: Target, lines: List<Text>, is_untrimmed: Bool }
 
 // `target` is what a comment below the line would be on. No comment is drawn where it's none.
-data Line { text: Text, target: Target? = none }
+pub data Line { text: Text, target: Target? = none }
 
 data Mail {
   author: Text,

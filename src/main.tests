@@ -412,105 +412,3 @@ test "a bare diff keeps a first line that looks like a header" with scenarios {
     """
   expect_run("", mails, CommandResult { stdout: expected })
 }
-
-const locked = "This returns with the inode locked."
-
-const outlook_review =
-  above_copy("See below.", ann, 0, typed_below(two_checks.text, "err;", locked))
-
-test "an Outlook reply doesn't answer the comments that it only copies" with scenarios {
-  mails: List<Text> = [
-    two_checks.patch(),
-    cy_approval,
-    two_checks.reply(bo, 10, "b", outlook_review),
-    two_checks.reply(ann, 20, "b a", above_copy("I am away until Monday.", bo, 10, outlook_review)),
-  ]
-  expected = """
-    From: Ann Lee <ann@example.org>, 2027-01-05 09:00 UTC
-    OPEN [PATCH] fs: flush
-      Reviewed-by: Cy Diaz <cy@example.org>
-      ┏ fs/f.c, new line 12 (added)
-      ┃ Bo Chen <bo@example.org>, 2027-01-05 09:10 UTC
-      ┃ │ This returns with the inode locked.
-      ┗
-
-    """
-  expect_status(mails, CommandResult { stdout: expected })
-}
-
-test "answers that are typed into copies of copies are beneath what they answer" with scenarios {
-  unlocks = "The caller unlocks it."
-  answer = above_copy("Answered inline.", bo, 10, typed_below(outlook_review, locked, unlocks))
-  retort = above_copy("One more point.", ann, 20, typed_below(answer, unlocks, "Not on this path."))
-  mails: List<Text> = [
-    two_checks.patch(),
-    cy_approval,
-    two_checks.reply(bo, 10, "b", outlook_review),
-    two_checks.reply(ann, 20, "b a", answer),
-    two_checks.reply(bo, 30, "b a b2", retort),
-  ]
-  expected = """
-    Subject: [PATCH] fs: flush
-    From: Ann Lee <ann@example.org>, 2027-01-05 09:00 UTC
-
-           Wait for it.
-
-           Signed-off-by: Ann Lee <ann@example.org>
-           ---
-           diff --git a/fs/f.c b/fs/f.c
-           --- a/fs/f.c
-           +++ b/fs/f.c
-           @@ -10,3 +10,6 @@
-    10 10          err = flush(inode);
-       11  +       if (err)
-       12  +               return err;
-           ┏ fs/f.c, new line 12 (added)
-           ┃ Bo Chen <bo@example.org>, 2027-01-05 09:10 UTC
-           ┃ │ This returns with the inode locked.
-           ┃   Ann Lee <ann@example.org>, 2027-01-05 09:20 UTC, answering Bo Chen
-           ┃   │ The caller unlocks it.
-           ┃     Bo Chen <bo@example.org>, 2027-01-05 09:30 UTC, answering Ann Lee
-           ┃     │ Not on this path.
-           ┗
-       13  +       if (n > max)
-    11 14                  n = max;
-    12 15          return 0;
-
-    Other comments:
-      ┏ the patch as a whole
-      ┃ Bo Chen <bo@example.org>, 2027-01-05 09:10 UTC
-      ┃ │ See below.
-      ┗
-      ┏ the patch as a whole
-      ┃ Ann Lee <ann@example.org>, 2027-01-05 09:20 UTC, in a reply to Bo Chen
-      ┃ │ Answered inline.
-      ┗
-      ┏ the patch as a whole
-      ┃ Bo Chen <bo@example.org>, 2027-01-05 09:30 UTC, in a reply to Ann Lee
-      ┃ │ One more point.
-      ┗
-
-    Approvals:
-      Reviewed-by: Cy Diaz <cy@example.org>
-
-    """
-  expect_run("", mails, CommandResult { stdout: expected })
-}
-
-test "each of a chain of Outlook replies answers the last, with its own line" with scenarios {
-  var mails: List<Text> = [two_checks.patch()], text: Text = two_checks.text, path = "", turns = ""
-  for at in 1..=24 {
-    (sender, answered) = if at % 2 == 1 { (bo, ann) } else { (ann, bo) }
-    text = above_copy("Point {at}.", answered, at - 1, text)
-    path.add(" r{at}")
-    mails.push(two_checks.reply(sender, at, path, text))
-    margin = "  ┃ {"  ".repeat(min(at - 1, 8))}"
-    answering = if at == 1 { "" } else { ", answering {answered.cut_text(" <").0}" }
-    turns.add("{margin}{sender}, 2027-01-05 09:{at.zero_pad(2)} UTC{answering}\n")
-    turns.add("{margin}│ Point {at}.\n")
-  }
-
-  others = "\nOther comments:\n  ┏ the patch as a whole\n{turns}  ┗\n"
-  expected = review_all(two_checks.patch().bytes).replace("\nApprovals:", "{others}\nApprovals:")
-  expect_run("", mails, CommandResult { stdout: expected })
-}

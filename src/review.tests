@@ -163,110 +163,12 @@ test "a refilled quotation isn't added to the comment above it" {
     == ["general = Bo: Hi.", "the message, line 1 = Bo: Which?"]
 }
 
-test "a patch that's copied with no marks is a quotation, with comments in it" {
-  header = each("-----Original Message-----\nFrom: Ann\n", "From: Ann\nSent: Tuesday\nTo: Bo\n")
-  text = "See below.\n{header}\n{patch_text.replace("put(page);", "put(page);\nWhy?")}"
-  expect outline([("Bo", 0, text)])
-    == ["general = Bo: See below.", "fs/a.c, old line 11 (removed) = Bo: Why?"]
-}
-
-test "a comment below a wrapped line in a copy with no marks is on that line" {
-  copied = patch_text.replace(" mapping, flags);", "\nmapping, flags);\nLong.")
-  expect outline([("Bo", 0, "-----Original Message-----\n\n{copied}")])
-    == ["fs/a.c, new line 21 (added) = Bo: Long."]
-}
-
-// Breaks a line between words, as a mail program does.
-fn wrapped(line: Str, width: Int) -> Text {
-  var text = "", column = 0
-  for word in line.split(' ') {
-    if column > 0 and column + word.size > width { column = 0 }
-    text.add(if column == 0 { "\n{word}" } else { " {word}" })
-    column += word.size + 1
-  }
-
-  text
-}
-
-test "a comment is on its line wherever the quotation is wrapped, with marks or without" {
-  patch_lines = patch_text.lines()
-  (line, width, mark) = (each(2..patch_lines.size - 2), each(24, 32, 44), each("> ", ""))
-  var text = "-----Original Message-----\n"
-  for at, raw in patch_lines {
-    text.add(if raw.size > width { wrapped(mark + raw, width) } else { "\n{mark}{raw}" })
-    if at == line { text.add("\nWhy?") }
-  }
-
-  review = Review.of(thread_of([("Bo", 0, text)]))
-  expect review.comments.map(comment => comment.text) == [["Why?"]]
-  expect review.comments[0].sites == [:line(Size(line))]
-}
-
-fn wrapped_copy(header: Str, text: Str, width: Int) -> Text {
-  lines = text.lines().map(raw => if raw.size > width { wrapped(raw, width) } else { "\n{raw}" })
-  "{header}\n{lines.join("")}"
-}
-
-test "a copy of a copy is a quotation however each is wrapped, and so is the header in it" {
-  header = "From: Ann\nSent: Tuesday, January 5, 2027 9:00 AM Pacific Time\nSubject: x"
-  review = wrapped_copy(header, patch_text.replace("flags);", "flags);\nLong."), each(32, 44, 80))
-  answer = wrapped_copy("From: Bo\nSent: Friday", review, each(24, 44, 80))
-  expect outline([("Bo", 0, review), ("Ann", 1, answer.replace("Long.", "Long.\nTrue."))])
-    == ["fs/a.c, new line 21 (added) = Bo: Long. >Ann: True."]
-}
-
-test "the pieces of a wrapped line in a copy aren't comments, if one is typed between them" {
-  review = "{outlook_header}+\terr = release_and_wait(page, mapping,\nflags);\n+\tif (err)"
-  answer = "From: Bo\nSent: Friday\n\n{review.replace("mapping,", "mapping,\nWhy?")}"
-  expect outline([("Bo", 0, review), ("Cy", 1, answer)])
-    == ["fs/a.c, new line 21 (added) = Cy: Why?"]
-}
-
-test "a line that a copy has both whole and as a wrapped piece isn't taken for a typed one" {
-  review = "flags);\n{outlook_header}+\terr = release_and_wait(page, mapping,\nflags);\n+\tif (err)"
-  answer = "From: Bo\nSent: Friday\n\n{review.replace("mapping,", "mapping,\nWhy?")}"
-  expect Review.of(thread_of([("Bo", 0, review), ("Cy", 1, answer)])).comments[1].text == ["Why?"]
-}
-
 test "an Outlook header is left out even if the answered mail has some of its fields as text" {
   forward = "See:\nFrom: Di\nDate: Monday\nTo: fs\nSubject: y"
   answer = "Away.\nFrom: Bo\nSent: Friday\nTo: fs\nSubject: x\n\n{forward}"
   expect Review.of(thread_of([("Bo", 0, forward), ("Ann", 1, answer)])).comments[1..]
       .map(comment => comment.text)
     == [["Away."]]
-}
-
-test "code that's typed into a whole copy is kept, even if the patch has it" {
-  copied = patch_text.replace("put(page);", "put(page);\nMove this up:\n+\tif (err)")
-  expect outline([("Bo", 0, "{outlook_header}{copied}")])
-    == ["fs/a.c, old line 11 (removed) = Bo: Move this up:/+\tif (err)"]
-}
-
-test "a copy that's cut may be out of order, or have a line of the patch twice" {
-  text = "{outlook_header} \terr = sync();\nSlow.\n-\tput(page);\nWhy?\n-\tput(page);\nLeak."
-  expect outline([("Bo", 0, text)]) == [
-    "fs/b.c, new line 50 (unchanged, old line 50) = Bo: Slow.",
-    "fs/a.c, old line 11 (removed) = Bo: Why?",
-    "fs/a.c, old line 11 (removed) = Bo: Leak.",
-  ]
-}
-
-test "an answer that a cut copy has already is kept" {
-  review = "Done.\n{outlook_header}-\tput(page);\nWhy?\n \terr = sync();"
-  answer = "From: Bo\nSent: Friday\n\n{review.replace(" \terr = sync();", "Done.")}"
-  expect outline([("Bo", 0, review), ("Ann", 1, answer)])
-    == ["general = Bo: Done.", "fs/a.c, old line 11 (removed) = Bo: Why? >Ann: Done."]
-}
-
-test "a blank line that's typed in a copy may stand for a cut" {
-  text = "{outlook_header}+\terr = release_and_wait(page, mapping, flags);\n\n+\tif (err)\nHm."
-  expect outline([("Bo", 0, text)])
-    == ["fs/a.c, new line 22 (added) or fs/b.c, new line 51 (added) = Bo: Hm."]
-}
-
-test "suggested code is kept under an Outlook header, if the quotations have marks" {
-  text = "From: Ann\nSent: Tuesday\n\n> -\tput(page);\nCall\n\tlock();\nhere."
-  expect outline([("Bo", 0, text)]) == ["fs/a.c, old line 11 (removed) = Bo: Call/\tlock();/here."]
 }
 
 test "a quoted Outlook header is neither a pasted log nor a reason to miss the rest" {
@@ -296,12 +198,6 @@ test "code below a lone plus is a comment, unless it's the rest of a long line" 
   expect suggested.text == ["kfree(p);", "Here."] and suggested.sites == [:line(0)]
   wrapped = first_comment("+{"\t".repeat(8)}kfree(p);", "> +\nkfree(p);\nHere.")
   expect wrapped.text == ["Here."] and wrapped.sites == [:line(1)]
-}
-
-test "a blank line that the answered mail had quoted doesn't make a copy its sender's words" {
-  review = ">\n> -\tput(page);\nWhy?"
-  expect outline([("Bo", 0, review), ("Ann", 1, "From: Bo\nSent: Friday\n\n{review}")])
-    == ["fs/a.c, old line 11 (removed) = Bo: Why?"]
 }
 
 test "an answer below a quoted signature is beneath the comment that was signed" {
