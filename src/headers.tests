@@ -1,4 +1,8 @@
+import server/scenarios { CommandResult }
 import ./approvals { Doubt }
+import ./main { expect_run }
+import ./outlines { outline }
+import ./posting { bo, cy, one_call }
 import ./report
 import ./review { Review }
 import ./samples { thread_of }
@@ -63,6 +67,61 @@ test "a marked header changes nothing between any two things that a reply can ha
   (above, header, below) = (each(Piece.all).text, each(Marked.all).text, each(Piece.all).text)
   expect printed([("Bo", 0, "{above}\n{header}\n{below}\nHm.")])
     == printed([("Bo", 0, "{above}\n{below}\nHm.")])
+}
+
+test "a marked Outlook header isn't printed, and doesn't hide the line below it" with scenarios {
+  mails = [
+    one_call.patch(),
+    one_call.reply(
+      bo,
+      10,
+      "b",
+      """
+        Hi Ann,
+
+        > -----Original Message-----
+        > From: Ann Lee <ann@example.org>
+        > Sent: Tuesday, January 5, 2027 9:00 AM
+        > To: linux-fsdevel@example.org
+        > Cc: Cy Diaz <cy@example.org>;
+        > Di Wu <di@example.org>
+        > Subject: [PATCH] fs: wait for the flush
+        >
+        > +\tflush_wait(inode);
+
+        Why wait?
+        """,
+    ),
+  ]
+  expected = """
+    Subject: [PATCH] fs: wait for the flush
+    From: Ann Lee <ann@example.org>, 2027-01-05 09:00 UTC
+
+           Wait for it.
+
+           Signed-off-by: Ann Lee <ann@example.org>
+           ---
+           --- a/f.c
+           +++ b/f.c
+           @@ -10,2 +10,2 @@
+    10     -       flush(inode);
+       10  +       flush_wait(inode);
+           ┏ f.c, new line 10 (added)
+           ┃ Bo Chen <bo@example.org>, 2027-01-05 09:10 UTC
+           ┃ │ Why wait?
+           ┗
+    11 11          return 0;
+
+    Other comments:
+      ┏ the patch as a whole
+      ┃ Bo Chen <bo@example.org>, 2027-01-05 09:10 UTC
+      ┃ │ Hi Ann,
+      ┗
+
+    Approvals: none
+
+    """
+  expect_run("", mails, CommandResult { stdout: expected })
 }
 
 const bo_header = "> -----Original Message-----\n> From: Ann\n> Sent: Tuesday\n> Subject: x\n>\n"
@@ -165,6 +224,93 @@ test "the other doubts apply below the answered mail's header" {
     ("Bo", 1, "{text}  Acked-by: Bo\nAcked-by: Cy\n\nTested-by: Bo\nSigned-off-by: Di"),
   ]))
   expect review.doubted.map(given => given.approval.doubt) == [:indented, :someone_else, :in_commit]
+}
+
+test "an approval counts below the answered mail's header and a marked quotation" with scenarios {
+  mails = [
+    one_call.patch(),
+    one_call.reply(
+      bo,
+      10,
+      "b",
+      """
+        -----Original Message-----
+        From: Ann Lee <ann@example.org>
+        Sent: Tuesday, January 5, 2027 9:00 AM
+        To: linux-fsdevel@example.org
+        Subject: [PATCH] fs: wait for the flush
+
+        > +\tflush_wait(inode);
+
+        Fine.
+
+        Reviewed-by: Bo Chen <bo@example.org>
+        """,
+    ),
+    one_call.reply(
+      cy,
+      20,
+      "c",
+      """
+        From: Ann Lee <ann@example.org>
+        Date: Tue, 5 Jan 2027 09:00:00 +0000
+
+        > +\tflush_wait(inode);
+
+        Good.
+
+        Acked-by: Cy Diaz <cy@example.org>
+        """,
+    ),
+  ]
+  expected = """
+    Subject: [PATCH] fs: wait for the flush
+    From: Ann Lee <ann@example.org>, 2027-01-05 09:00 UTC
+
+           Wait for it.
+
+           Signed-off-by: Ann Lee <ann@example.org>
+           ---
+           --- a/f.c
+           +++ b/f.c
+           @@ -10,2 +10,2 @@
+    10     -       flush(inode);
+       10  +       flush_wait(inode);
+           ┏ f.c, new line 10 (added)
+           ┃ Bo Chen <bo@example.org>, 2027-01-05 09:10 UTC
+           ┃ │ Fine.
+           ┃ │
+           ┃ │ Reviewed-by: Bo Chen <bo@example.org>
+           ┗
+           ┏ f.c, new line 10 (added)
+           ┃ Cy Diaz <cy@example.org>, 2027-01-05 09:20 UTC
+           ┃ │ Good.
+           ┃ │
+           ┃ │ Acked-by: Cy Diaz <cy@example.org>
+           ┗
+    11 11          return 0;
+
+    Approvals:
+      Reviewed-by: Bo Chen <bo@example.org>
+      Acked-by: Cy Diaz <cy@example.org>
+
+    """
+  expect_run("", mails, CommandResult { stdout: expected })
+}
+
+test "an Outlook header is left out even if the answered mail has some of its fields as text" {
+  forward = "See:\nFrom: Di\nDate: Monday\nTo: fs\nSubject: y"
+  answer = "Away.\nFrom: Bo\nSent: Friday\nTo: fs\nSubject: x\n\n{forward}"
+  expect Review.of(thread_of([("Bo", 0, forward), ("Ann", 1, answer)])).comments[1..]
+      .map(comment => comment.text)
+    == [["Away."]]
+}
+
+test "a quoted Outlook header is neither a pasted log nor a reason to miss the rest" {
+  expect outline([
+    ("Bo", 0, "From: Ann\nSent: Tuesday\n\nIt leaks."),
+    ("Ann", 1, "Hi.\n> From: Ann\n> Sent: Tuesday\n>\n> It leaks.\nDoes it?"),
+  ]) == ["general = Bo: It leaks. >Ann: Does it?", "general = Ann: Hi."]
 }
 
 test "an attribution isn't printed above a quotation of nothing but an earlier header" {

@@ -1,3 +1,7 @@
+import server/scenarios { CommandResult }
+import ./main { expect_run }
+import ./posting { one_call }
+
 test "an mbox file has several mails, and each knows what it answers" {
   mails = parse_file("""
     From mboxrd@z Thu Jan  1 00:00:00 1970
@@ -204,6 +208,50 @@ table Opener | text: Str {
   marker     | "--- a/x"
 }
 
+test "a sender's name may be in parentheses" with scenarios {
+  mails = [
+    one_call.patch(),
+    one_call.reply(
+      "bo at example.org (Bo Chen)",
+      10,
+      "b",
+      """
+        > +\tflush_wait(inode);
+
+        Fine.
+
+        Reviewed-by: Bo Chen <bo@example.org>
+        """,
+    ),
+  ]
+  expected = """
+    Subject: [PATCH] fs: wait for the flush
+    From: Ann Lee <ann@example.org>, 2027-01-05 09:00 UTC
+
+           Wait for it.
+
+           Signed-off-by: Ann Lee <ann@example.org>
+           ---
+           --- a/f.c
+           +++ b/f.c
+           @@ -10,2 +10,2 @@
+    10     -       flush(inode);
+       10  +       flush_wait(inode);
+           ┏ f.c, new line 10 (added)
+           ┃ Bo Chen <bo at example.org>, 2027-01-05 09:10 UTC
+           ┃ │ Fine.
+           ┃ │
+           ┃ │ Reviewed-by: Bo Chen <bo@example.org>
+           ┗
+    11 11          return 0;
+
+    Approvals:
+      Reviewed-by: Bo Chen <bo@example.org>
+
+    """
+  expect_run("", mails, CommandResult { stdout: expected })
+}
+
 test "a first paragraph is text, in full, unless it has a field that mail has" (
   first: Opener,
   more: List<Opener>,
@@ -216,4 +264,24 @@ test "a first paragraph is text, in full, unless it has a field that mail has" (
 test "any one of five fields makes a first paragraph a header" {
   field = each("From: a@b", "subject:", "Date: x", "Message-Id: <1>", "Content-Type: text/plain")
   expect parse_file("xfs: fix\n{field}\n\nHello")[0].lines == ["Hello"]
+}
+
+test "a bare diff keeps a first line that looks like a header" with scenarios {
+  mails: List<Text> = ["xfs: fix the flush\n\n--- a/f.c\n+++ b/f.c\n@@ -1 +1 @@\n-a\n+b\n"]
+  expected = """
+    Subject:
+    From: an unknown sender
+
+         xfs: fix the flush
+
+         --- a/f.c
+         +++ b/f.c
+         @@ -1 +1 @@
+    1    -a
+      1  +b
+
+    Approvals: none
+
+    """
+  expect_run("", mails, CommandResult { stdout: expected })
 }

@@ -1,6 +1,6 @@
-// These tests run the real main on a simulated machine.
+// Checks the command's input, warnings and exit codes, by running the real main on a simulated
+// machine. Other subjects' tests run it through the helpers here.
 import server/scenarios { CommandResult, run_command, start_command }
-import ./posting { above_copy, ann, bo, cy, cy_approval, di, one_call, two_checks, typed_below }
 
 pub const example: [u8] = embed "../examples/thread.mbox"
 const example_output: [u8] = embed "../examples/thread.txt"
@@ -178,237 +178,4 @@ test "odd replies never make an approval, or lose the comment that opens them" (
   text = review_all(input.bytes)
   expect text.ends_with("\nApprovals: none\n")
   for at in 0..replies.size { expect text.count("│ Note {at}.\n") == 1 }
-}
-
-test "a marked Outlook header isn't printed, and doesn't hide the line below it" with scenarios {
-  mails = [
-    one_call.patch(),
-    one_call.reply(
-      bo,
-      10,
-      "b",
-      """
-        Hi Ann,
-
-        > -----Original Message-----
-        > From: Ann Lee <ann@example.org>
-        > Sent: Tuesday, January 5, 2027 9:00 AM
-        > To: linux-fsdevel@example.org
-        > Cc: Cy Diaz <cy@example.org>;
-        > Di Wu <di@example.org>
-        > Subject: [PATCH] fs: wait for the flush
-        >
-        > +\tflush_wait(inode);
-
-        Why wait?
-        """,
-    ),
-  ]
-  expected = """
-    Subject: [PATCH] fs: wait for the flush
-    From: Ann Lee <ann@example.org>, 2027-01-05 09:00 UTC
-
-           Wait for it.
-
-           Signed-off-by: Ann Lee <ann@example.org>
-           ---
-           --- a/f.c
-           +++ b/f.c
-           @@ -10,2 +10,2 @@
-    10     -       flush(inode);
-       10  +       flush_wait(inode);
-           ┏ f.c, new line 10 (added)
-           ┃ Bo Chen <bo@example.org>, 2027-01-05 09:10 UTC
-           ┃ │ Why wait?
-           ┗
-    11 11          return 0;
-
-    Other comments:
-      ┏ the patch as a whole
-      ┃ Bo Chen <bo@example.org>, 2027-01-05 09:10 UTC
-      ┃ │ Hi Ann,
-      ┗
-
-    Approvals: none
-
-    """
-  expect_run("", mails, CommandResult { stdout: expected })
-}
-
-test "an approval counts below the answered mail's header and a marked quotation" with scenarios {
-  mails = [
-    one_call.patch(),
-    one_call.reply(
-      bo,
-      10,
-      "b",
-      """
-        -----Original Message-----
-        From: Ann Lee <ann@example.org>
-        Sent: Tuesday, January 5, 2027 9:00 AM
-        To: linux-fsdevel@example.org
-        Subject: [PATCH] fs: wait for the flush
-
-        > +\tflush_wait(inode);
-
-        Fine.
-
-        Reviewed-by: Bo Chen <bo@example.org>
-        """,
-    ),
-    one_call.reply(
-      cy,
-      20,
-      "c",
-      """
-        From: Ann Lee <ann@example.org>
-        Date: Tue, 5 Jan 2027 09:00:00 +0000
-
-        > +\tflush_wait(inode);
-
-        Good.
-
-        Acked-by: Cy Diaz <cy@example.org>
-        """,
-    ),
-  ]
-  expected = """
-    Subject: [PATCH] fs: wait for the flush
-    From: Ann Lee <ann@example.org>, 2027-01-05 09:00 UTC
-
-           Wait for it.
-
-           Signed-off-by: Ann Lee <ann@example.org>
-           ---
-           --- a/f.c
-           +++ b/f.c
-           @@ -10,2 +10,2 @@
-    10     -       flush(inode);
-       10  +       flush_wait(inode);
-           ┏ f.c, new line 10 (added)
-           ┃ Bo Chen <bo@example.org>, 2027-01-05 09:10 UTC
-           ┃ │ Fine.
-           ┃ │
-           ┃ │ Reviewed-by: Bo Chen <bo@example.org>
-           ┗
-           ┏ f.c, new line 10 (added)
-           ┃ Cy Diaz <cy@example.org>, 2027-01-05 09:20 UTC
-           ┃ │ Good.
-           ┃ │
-           ┃ │ Acked-by: Cy Diaz <cy@example.org>
-           ┗
-    11 11          return 0;
-
-    Approvals:
-      Reviewed-by: Bo Chen <bo@example.org>
-      Acked-by: Cy Diaz <cy@example.org>
-
-    """
-  expect_run("", mails, CommandResult { stdout: expected })
-}
-
-test "a sender's name may be in parentheses" with scenarios {
-  mails = [
-    one_call.patch(),
-    one_call.reply(
-      "bo at example.org (Bo Chen)",
-      10,
-      "b",
-      """
-        > +\tflush_wait(inode);
-
-        Fine.
-
-        Reviewed-by: Bo Chen <bo@example.org>
-        """,
-    ),
-  ]
-  expected = """
-    Subject: [PATCH] fs: wait for the flush
-    From: Ann Lee <ann@example.org>, 2027-01-05 09:00 UTC
-
-           Wait for it.
-
-           Signed-off-by: Ann Lee <ann@example.org>
-           ---
-           --- a/f.c
-           +++ b/f.c
-           @@ -10,2 +10,2 @@
-    10     -       flush(inode);
-       10  +       flush_wait(inode);
-           ┏ f.c, new line 10 (added)
-           ┃ Bo Chen <bo at example.org>, 2027-01-05 09:10 UTC
-           ┃ │ Fine.
-           ┃ │
-           ┃ │ Reviewed-by: Bo Chen <bo@example.org>
-           ┗
-    11 11          return 0;
-
-    Approvals:
-      Reviewed-by: Bo Chen <bo@example.org>
-
-    """
-  expect_run("", mails, CommandResult { stdout: expected })
-}
-
-test "another sender's mail with the same id is reported, and a copy with no id isn't printed"
-    with scenarios {
-  without_id = one_call.reply(di, 30, "d", "> +\tflush_wait(inode);\n\nWhy?")
-    .replace("Message-ID: <d@example.org>\n", "")
-  mails = [
-    one_call.patch(),
-    one_call.reply(bo, 10, "r", "> +\tflush_wait(inode);\n\nNo."),
-    one_call.reply(cy, 20, "r", "> +\tflush_wait(inode);\n\nNo. Wait, yes."),
-    without_id,
-    without_id,
-  ]
-  expected = """
-    Subject: [PATCH] fs: wait for the flush
-    From: Ann Lee <ann@example.org>, 2027-01-05 09:00 UTC
-
-           Wait for it.
-
-           Signed-off-by: Ann Lee <ann@example.org>
-           ---
-           --- a/f.c
-           +++ b/f.c
-           @@ -10,2 +10,2 @@
-    10     -       flush(inode);
-       10  +       flush_wait(inode);
-           ┏ f.c, new line 10 (added)
-           ┃ Bo Chen <bo@example.org>, 2027-01-05 09:10 UTC
-           ┃ │ No.
-           ┗
-           ┏ f.c, new line 10 (added)
-           ┃ Di Wu <di@example.org>, 2027-01-05 09:30 UTC
-           ┃ │ Why?
-           ┗
-    11 11          return 0;
-
-    Approvals: none
-
-    """
-  stderr = "review-comments: \"Re: [PATCH] fs: wait for the flush\" from {cy}: "
-    + "left out, as a different mail has the same Message-ID\n"
-  expect_run("", mails, CommandResult { exit_code: 1, stdout: expected, stderr })
-}
-
-test "a bare diff keeps a first line that looks like a header" with scenarios {
-  mails: List<Text> = ["xfs: fix the flush\n\n--- a/f.c\n+++ b/f.c\n@@ -1 +1 @@\n-a\n+b\n"]
-  expected = """
-    Subject:
-    From: an unknown sender
-
-         xfs: fix the flush
-
-         --- a/f.c
-         +++ b/f.c
-         @@ -1 +1 @@
-    1    -a
-      1  +b
-
-    Approvals: none
-
-    """
-  expect_run("", mails, CommandResult { stdout: expected })
 }

@@ -163,21 +163,6 @@ test "a refilled quotation isn't added to the comment above it" {
     == ["general = Bo: Hi.", "the message, line 1 = Bo: Which?"]
 }
 
-test "an Outlook header is left out even if the answered mail has some of its fields as text" {
-  forward = "See:\nFrom: Di\nDate: Monday\nTo: fs\nSubject: y"
-  answer = "Away.\nFrom: Bo\nSent: Friday\nTo: fs\nSubject: x\n\n{forward}"
-  expect Review.of(thread_of([("Bo", 0, forward), ("Ann", 1, answer)])).comments[1..]
-      .map(comment => comment.text)
-    == [["Away."]]
-}
-
-test "a quoted Outlook header is neither a pasted log nor a reason to miss the rest" {
-  expect outline([
-    ("Bo", 0, "From: Ann\nSent: Tuesday\n\nIt leaks."),
-    ("Ann", 1, "Hi.\n> From: Ann\n> Sent: Tuesday\n>\n> It leaks.\nDoes it?"),
-  ]) == ["general = Bo: It leaks. >Ann: Does it?", "general = Ann: Hi."]
-}
-
 test "a comment of one word isn't taken for a marked cut" {
   word = each("Trimmed", "cut", "- snipped")
   expect outline([("Bo", 0, "> -\tput(page);\n{word}"), ("Ann", 1, "> {word}\nThanks.")])

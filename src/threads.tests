@@ -1,4 +1,7 @@
+import server/scenarios { CommandResult }
 import ./mail { Person }
+import ./main { expect_run }
+import ./posting { bo, cy, di, one_call }
 
 const diff: List<Text> = ["--- a/x", "+++ b/x", "@@ -1 +1 @@", "-a", "+b"]
 
@@ -250,4 +253,46 @@ test "a mail with no id isn't a copy if it answers another mail, but may have lo
   expect outline([p, q, first, Mail { ..first, references: ["q"] }]) == "p ?<p; q ?<q"
   expect outline([p, first, Mail { ..first, references: [], lines: ["No.", ""] }]) == "p ?<p"
   expect outline([p, Mail { ..first, references: [] }, first]) == "p ?~p"
+}
+
+test "another sender's mail with the same id is reported, and a copy with no id isn't printed"
+    with scenarios {
+  without_id = one_call.reply(di, 30, "d", "> +\tflush_wait(inode);\n\nWhy?")
+    .replace("Message-ID: <d@example.org>\n", "")
+  mails = [
+    one_call.patch(),
+    one_call.reply(bo, 10, "r", "> +\tflush_wait(inode);\n\nNo."),
+    one_call.reply(cy, 20, "r", "> +\tflush_wait(inode);\n\nNo. Wait, yes."),
+    without_id,
+    without_id,
+  ]
+  expected = """
+    Subject: [PATCH] fs: wait for the flush
+    From: Ann Lee <ann@example.org>, 2027-01-05 09:00 UTC
+
+           Wait for it.
+
+           Signed-off-by: Ann Lee <ann@example.org>
+           ---
+           --- a/f.c
+           +++ b/f.c
+           @@ -10,2 +10,2 @@
+    10     -       flush(inode);
+       10  +       flush_wait(inode);
+           ┏ f.c, new line 10 (added)
+           ┃ Bo Chen <bo@example.org>, 2027-01-05 09:10 UTC
+           ┃ │ No.
+           ┗
+           ┏ f.c, new line 10 (added)
+           ┃ Di Wu <di@example.org>, 2027-01-05 09:30 UTC
+           ┃ │ Why?
+           ┗
+    11 11          return 0;
+
+    Approvals: none
+
+    """
+  stderr = "review-comments: \"Re: [PATCH] fs: wait for the flush\" from {cy}: "
+    + "left out, as a different mail has the same Message-ID\n"
+  expect_run("", mails, CommandResult { exit_code: 1, stdout: expected, stderr })
 }
