@@ -8,7 +8,7 @@ test "a path chooses a file by either name, or by a folder at any depth" {
   expect chooses("{path}{each("", "/", "//")}", old_name, new_name)
 }
 
-test "it doesn't by part of a name, or by another spelling" {
+test "a path doesn't choose a file by part of a name, or by another spelling" {
   path = each("fs/ext", "fs/ext4/inode", "ext4", "inode.c", "FS", "./fs", "/fs", "/", "")
   expect not chooses(path, "fs/ext4/inode.c", "fs/ext4/inode.c")
 }

@@ -349,7 +349,7 @@ test "the overview agrees with a plain model" (seed: u32) {
   expect read_back(archive.mbox()) == archive.expected()
 }
 
-test "it does for 500 fixed draws, which have every state and passed tags" {
+test "the model agrees on 500 fixed draws, which have every state and passed tags" {
   var seen = ""
   for seed in 0..500 {
     archive = draw(u32(seed))
