@@ -2,7 +2,7 @@ import server/scenarios { CommandResult }
 import ./approvals { Doubt }
 import ./main { expect_run }
 import ./outlines { outline }
-import ./posting { bo, cy, one_call }
+import ./posting { bo, cy, one_call, posted, two_checks, typed_below }
 import ./report
 import ./review { Review }
 import ./samples { thread_of }
@@ -351,4 +351,55 @@ test "a log, a list of tags or a lone field isn't a header" {
     "> Cc: stable@example.org",
   )
   expect outside_headers(text).size == text.lines().size
+}
+
+test "neither a German header nor a marked Spanish one is printed" with scenarios {
+  german = """
+    Von: Ann Lee <ann@example.org>
+    Gesendet: Dienstag, 5. Januar 2027 09:00
+    An: fs@example.org
+    Betreff: [PATCH] fs: flush
+    """
+  spanish = """
+    -----Mensaje original-----
+    De: Ann Lee <ann@example.org>
+    Enviado el: martes, 5 de enero de 2027 9:00
+    Para: fs@example.org
+    Asunto: [PATCH] fs: flush
+    """
+  commented = typed_below(two_checks.text, "err;", "This leaks the lock.")
+  quoted = "{spanish}\n\n{two_checks.text}".lines().map(line => "{"> {line}".trim_end()}\n")
+  mails = [
+    two_checks.patch(),
+    posted(bo, 10, "p b", "AW: [PATCH] fs: flush", "{german}\n\n{commented}"),
+    two_checks.reply(cy, 20, "c", "{quoted.join("")}\nReviewed-by: {cy}"),
+  ]
+  expected = """
+    Subject: [PATCH] fs: flush
+    From: Ann Lee <ann@example.org>, 2027-01-05 09:00 UTC
+
+           Wait for it.
+
+           Signed-off-by: Ann Lee <ann@example.org>
+           ---
+           diff --git a/fs/f.c b/fs/f.c
+           --- a/fs/f.c
+           +++ b/fs/f.c
+           @@ -10,3 +10,6 @@
+    10 10          err = flush(inode);
+       11  +       if (err)
+       12  +               return err;
+           ┏ fs/f.c, new line 12 (added)
+           ┃ Bo Chen <bo@example.org>, 2027-01-05 09:10 UTC
+           ┃ │ This leaks the lock.
+           ┗
+       13  +       if (n > max)
+    11 14                  n = max;
+    12 15          return 0;
+
+    Approvals:
+      Reviewed-by: Cy Diaz <cy@example.org>
+
+    """
+  expect_run("", mails, CommandResult { stdout: expected })
 }

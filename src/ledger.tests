@@ -35,6 +35,79 @@ test "a Nacked-by has the doubts of an approval, and in the report is only a com
   expect outline([("Bo", 0, "Nacked-by: Bo")]) == ["general = Bo: Nacked-by: Bo"]
 }
 
+test "a tag that's indented, signed off or forwarded is listed with its reason" with scenarios {
+  forwarded = """
+    From last year:
+
+    ---------- Forwarded message ---------
+    From: Di Wu <di@example.org>
+    Date: Mon, 5 Jan 2026
+
+    Tested-by: Di Wu <di@example.org>
+    """
+  mails = [
+    two_checks.patch(),
+    two_checks.reply(bo, 10, "b", "You could add\n  Reviewed-by: {bo}"),
+    two_checks.reply(cy, 20, "c", "The old commit ended:\n\nAcked-by: {cy}\nSigned-off-by: {di}"),
+    two_checks.reply(di, 30, "d", forwarded),
+  ]
+  expected = """
+    Subject: [PATCH] fs: flush
+    From: Ann Lee <ann@example.org>, 2027-01-05 09:00 UTC
+
+           Wait for it.
+
+           Signed-off-by: Ann Lee <ann@example.org>
+           ---
+           diff --git a/fs/f.c b/fs/f.c
+           --- a/fs/f.c
+           +++ b/fs/f.c
+           @@ -10,3 +10,6 @@
+    10 10          err = flush(inode);
+       11  +       if (err)
+       12  +               return err;
+       13  +       if (n > max)
+    11 14                  n = max;
+    12 15          return 0;
+
+    Other comments:
+      ┏ the patch as a whole
+      ┃ Bo Chen <bo@example.org>, 2027-01-05 09:10 UTC
+      ┃ │ You could add
+      ┃ │   Reviewed-by: Bo Chen <bo@example.org>
+      ┗
+      ┏ the patch as a whole
+      ┃ Cy Diaz <cy@example.org>, 2027-01-05 09:20 UTC
+      ┃ │ The old commit ended:
+      ┃ │
+      ┃ │ Acked-by: Cy Diaz <cy@example.org>
+      ┃ │ Signed-off-by: Di Wu <di@example.org>
+      ┗
+      ┏ the patch as a whole
+      ┃ Di Wu <di@example.org>, 2027-01-05 09:30 UTC
+      ┃ │ From last year:
+      ┃ │
+      ┃ │ ---------- Forwarded message ---------
+      ┃ │ From: Di Wu <di@example.org>
+      ┃ │ Date: Mon, 5 Jan 2026
+      ┃ │
+      ┃ │ Tested-by: Di Wu <di@example.org>
+      ┗
+
+    Approvals: none
+
+    Not counted as approvals:
+      Reviewed-by: Bo Chen <bo@example.org>
+        from Bo Chen <bo@example.org>, 2027-01-05 09:10 UTC: it's indented, so it may be a quotation
+      Acked-by: Cy Diaz <cy@example.org>
+        from Cy Diaz <cy@example.org>, 2027-01-05 09:20 UTC: it's beside a Signed-off-by, so it may be part of another commit message
+      Tested-by: Di Wu <di@example.org>
+        from Di Wu <di@example.org>, 2027-01-05 09:30 UTC: it's below another mail's header, so it may be a quotation
+
+    """
+  expect_run("", mails, CommandResult { stdout: expected })
+}
+
 // Tags that the patch came with, or that another commit has
 
 test "a tag that the patch already has is listed with that reason, unless there's another" {
@@ -264,6 +337,31 @@ test "an approval counts again in answer to a mail that doesn't have it" with sc
     From: Ann Lee <ann@example.org>, 2027-01-05 09:00 UTC
     APPROVED [PATCH] fs: flush
       Reviewed-by: Bo Chen <bo@example.org>
+
+    """
+  expect_status(mails, CommandResult { stdout: expected })
+}
+
+test "a Nacked-by that's given again in answer to the first is taken for a copy" with scenarios {
+  mails = [
+    two_checks.patch(),
+    two_checks.reply(bo, 10, "b", "Nacked-by: {bo}"),
+    two_checks.reply(bo, 20, "b b2", "Reviewed-by: {bo}"),
+    two_checks.reply(bo, 30, "b b3", "It does deadlock.\n\nNacked-by: {bo}"),
+  ]
+  expected = """
+    From: Ann Lee <ann@example.org>, 2027-01-05 09:00 UTC
+    OPEN [PATCH] fs: flush
+      Reviewed-by: Bo Chen <bo@example.org>
+      Not counted: Nacked-by: Bo Chen <bo@example.org> (it's been given, and the answered mail has it, so it may be a copy)
+      ┏ the patch as a whole
+      ┃ Bo Chen <bo@example.org>, 2027-01-05 09:10 UTC
+      ┃ │ Nacked-by: Bo Chen <bo@example.org>
+      ┃   Bo Chen <bo@example.org>, 2027-01-05 09:30 UTC, answering Bo Chen
+      ┃   │ It does deadlock.
+      ┃   │
+      ┃   │ Nacked-by: Bo Chen <bo@example.org>
+      ┗
 
     """
   expect_status(mails, CommandResult { stdout: expected })

@@ -1,6 +1,7 @@
 // Checks the command's input, warnings and exit codes, by running the real main on a simulated
 // machine. Other subjects' tests run it through the helpers here.
-import server/scenarios { CommandResult, run_command, start_command }
+import server/scenarios { CommandResult, run_command, start_command, write_file }
+import ./posting { ann, as_single_mail, bo, cy, two_checks }
 
 pub const example: [u8] = embed "../examples/thread.mbox"
 const example_output: [u8] = embed "../examples/thread.txt"
@@ -75,6 +76,56 @@ test "a patch is read from a file or from standard input" with scenarios {
   })
 }
 
+test "single mails are read in any order, with CR LF and encodings" with scenarios {
+  encoding = "Content-Type: text/plain; charset=utf-8\nContent-Transfer-Encoding: quoted-printable"
+  text = """
+    On Tue, Jan 5, 2027 at 9:00 AM Ann Lee
+    <ann@example.org> wrote:
+    > +                return
+    > err;
+
+    Zo=C3=AB saw err =3D -5 here.=1B[2J
+
+    --=20
+    Bo Chen
+    """
+  review = two_checks.reply(bo, 10, "b", text).replace("Subject:", "{encoding}\nSubject:")
+  expected = """
+    Subject: [PATCH] fs: flush
+    From: Ann Lee <ann@example.org>, 2027-01-05 09:00 UTC
+
+           Wait for it.
+
+           Signed-off-by: Ann Lee <ann@example.org>
+           ---
+           diff --git a/fs/f.c b/fs/f.c
+           --- a/fs/f.c
+           +++ b/fs/f.c
+           @@ -10,3 +10,6 @@
+    10 10          err = flush(inode);
+       11  +       if (err)
+       12  +               return err;
+           ┏ fs/f.c, new line 12 (added)
+           ┃ Bo Chen <bo@example.org>, 2027-01-05 09:10 UTC
+           ┃ │ Zoë saw err = -5 here.�[2J
+           ┃   Ann Lee <ann@example.org>, 2027-01-05 09:20 UTC, answering Bo Chen
+           ┃   │ Will fix.
+           ┗
+       13  +       if (n > max)
+    11 14                  n = max;
+    12 15          return 0;
+
+    Approvals: none
+
+    """
+  with_tool(() => {
+    write_file("a.eml", as_single_mail(two_checks.reply(ann, 20, "b a", "Will fix.")))
+    write_file("b.eml", as_single_mail(review).replace("\n", "\r\n"))
+    write_file("p.eml", as_single_mail(two_checks.patch()))
+    expect run_command("a.eml b.eml p.eml") == CommandResult { stdout: expected }
+  })
+}
+
 test "each patch has its own report, with only its own comments and approvals" with scenarios {
   with_tool(() => {
     expect run_command("patch -", input: example)
@@ -96,6 +147,44 @@ test "what's left out or damaged is reported, with exit code 1" with scenarios {
     html = run_command("patch -", input: "Subject: Re: [PATCH] x\nContent-Type: text/html\n\n<p>Hi")
     expect html.exit_code == 1 and html.stderr.contains("only in HTML")
   })
+}
+
+test "a tag in HTML isn't read, and a reply to a missing mail is still placed" with scenarios {
+  html = two_checks.reply(bo, 10, "b", "<p>Reviewed-by: {bo}</p>")
+  mails = [
+    two_checks.patch(),
+    html.replace("Subject:", "Content-Type: text/html\nSubject:"),
+    two_checks.reply(cy, 20, "lost c", "> > +\t\treturn err;\n\nThis leaks the lock."),
+  ]
+  expected = """
+    Subject: [PATCH] fs: flush
+    From: Ann Lee <ann@example.org>, 2027-01-05 09:00 UTC
+
+           Wait for it.
+
+           Signed-off-by: Ann Lee <ann@example.org>
+           ---
+           diff --git a/fs/f.c b/fs/f.c
+           --- a/fs/f.c
+           +++ b/fs/f.c
+           @@ -10,3 +10,6 @@
+    10 10          err = flush(inode);
+       11  +       if (err)
+       12  +               return err;
+           ┏ fs/f.c, new line 12 (added)
+           ┃ Cy Diaz <cy@example.org>, 2027-01-05 09:20 UTC
+           ┃ │ This leaks the lock.
+           ┗
+       13  +       if (n > max)
+    11 14                  n = max;
+    12 15          return 0;
+
+    Approvals: none
+
+    """
+  stderr = "review-comments: \"Re: [PATCH] fs: flush\" from {bo}: "
+    + "it has text that's only in HTML, which isn't read\n"
+  expect_run("", mails, CommandResult { exit_code: 1, stdout: expected, stderr })
 }
 
 test "mails that were run together are reported" with scenarios {

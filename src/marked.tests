@@ -121,6 +121,28 @@ test "a comment that begins with a mark is printed, and is open" with scenarios 
   )
 }
 
+test "the sender's marked answer closes only the comment that it's below" with scenarios {
+  review = "> +\t\treturn err;\n\nThis leaks the lock.\n\n> +\tif (n > max)\n\nIs this right?"
+  answer = "> This leaks the lock.\n> > +\tif (n > max)\n> Is this right?\n\n>= would be wrong."
+  mails = [
+    two_checks.patch(),
+    cy_approval,
+    two_checks.reply(bo, 10, "b", review),
+    two_checks.reply(ann, 20, "b a", answer),
+  ]
+  expected = """
+    From: Ann Lee <ann@example.org>, 2027-01-05 09:00 UTC
+    OPEN [PATCH] fs: flush
+      Reviewed-by: Cy Diaz <cy@example.org>
+      ┏ fs/f.c, new line 12 (added)
+      ┃ Bo Chen <bo@example.org>, 2027-01-05 09:10 UTC
+      ┃ │ This leaks the lock.
+      ┗
+
+    """
+  expect_status(mails, CommandResult { stdout: expected })
+}
+
 test "words at the end of a quoted line are a comment on it, and a footer isn't" with scenarios {
   approval = """
     Reviewed-by: {cy}

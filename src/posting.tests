@@ -30,6 +30,9 @@ pub fn posted(sender: Str, minute: Int?, path: Str, subject: Str, text: Str) -> 
   "{mail}\n{text}\n\n"
 }
 
+// Takes off the separator and the closing blank line that `posted` writes for an mbox file.
+pub fn as_single_mail(mail: Str) -> Text { (mail.cut('\n').1 else "").trim_suffix("\n") }
+
 // A patch that Ann sends by itself at 09:00, with the id p.
 pub data Sample { subject: Text, text: Text }
 

@@ -1,5 +1,8 @@
 // Checks which line a comment is placed on.
+import server/scenarios { CommandResult }
+import ./main { expect_run }
 import ./outlines { outline, verdicts }
+import ./posting { Sample, ann, bo, cy, two_checks }
 import ./samples { mail_from }
 import ./threads { Post }
 
@@ -19,9 +22,116 @@ test "order settles a repeat, and without it the comment is uncertain" {
     == ["fs/a.c, new line 23 (added) or fs/b.c, new line 52 (added) = Bo: Leak"]
 }
 
+test "each comment has its file and number, or all of those that it may have" with scenarios {
+  text = """
+    Check both.
+    ---
+    --- a/f.c
+    +++ b/f.c
+    @@ -10 +10,2 @@
+    +\tif (err)
+     \tflush();
+    --- a/g.c
+    +++ b/g.c
+    @@ -20,2 +30,2 @@
+    -\told();
+    +\tif (err)
+     \tsync();
+    """
+  two_files = Sample { ..two_checks, text }
+  mails = [
+    two_files.patch(),
+    two_files.reply(bo, 10, "b", "> -\told();\n\nWho calls this?\n\n> +\tif (err)\n\nNot set yet."),
+    two_files.reply(cy, 20, "c", "> +\tif (err)\n\nunlikely()?"),
+  ]
+  expected = """
+    Subject: [PATCH] fs: flush
+    From: Ann Lee <ann@example.org>, 2027-01-05 09:00 UTC
+
+           Check both.
+           ---
+           --- a/f.c
+           +++ b/f.c
+           @@ -10 +10,2 @@
+       10  +       if (err)
+           ┏ UNCERTAIN: this could be on any of these
+           ┃   - f.c, new line 10 (added)
+           ┃   - g.c, new line 30 (added)
+           ┃ Cy Diaz <cy@example.org>, 2027-01-05 09:20 UTC
+           ┃ │ unlikely()?
+           ┗
+    10 11          flush();
+           --- a/g.c
+           +++ b/g.c
+           @@ -20,2 +30,2 @@
+    20     -       old();
+           ┏ g.c, old line 20 (removed)
+           ┃ Bo Chen <bo@example.org>, 2027-01-05 09:10 UTC
+           ┃ │ Who calls this?
+           ┗
+       30  +       if (err)
+           ┏ g.c, new line 30 (added)
+           ┃ Bo Chen <bo@example.org>, 2027-01-05 09:10 UTC
+           ┃ │ Not set yet.
+           ┗
+           ? UNCERTAIN: Cy Diaz's comment under f.c, new line 10 (added) could be here
+    21 31          sync();
+
+    Approvals: none
+
+    """
+  expect_run("", mails, CommandResult { stdout: expected })
+}
+
 test "a comment on something else isn't given to the line before that" {
   expect outline([("Bo", 0, "> -\tput(page);\n> +\tmystery();\nWhat?")])
     == ["not found = Bo: What?"]
+}
+
+test "a comment in a damaged hunk, or on nothing in the patch, gets no number" with scenarios {
+  text = """
+    --- a/f.c
+    +++ b/f.c
+    @@ -10,3 +10,3 @@
+    -old();
+    +new();
+    @@ -20 +20 @@
+    -before();
+    +after();
+    """
+  damaged = Sample { ..two_checks, text }
+  review = "> +new();\n\nWhy?\n\n> +elsewhere();\n\nAnd this?"
+  expected = """
+    Subject: [PATCH] fs: flush
+    From: Ann Lee <ann@example.org>, 2027-01-05 09:00 UTC
+
+           --- a/f.c
+           +++ b/f.c
+           @@ -10,3 +10,3 @@
+           -old();
+           +new();
+           ┏ f.c, a damaged hunk
+           ┃ Bo Chen <bo@example.org>, 2027-01-05 09:10 UTC
+           ┃ │ Why?
+           ┗
+           @@ -20 +20 @@
+    20     -before();
+       20  +after();
+
+    Other comments:
+      ┏ NOT FOUND: what this quotes isn't in the patch or its thread
+      ┃ Bo Chen <bo@example.org>, 2027-01-05 09:10 UTC
+      ┃ │ > +elsewhere();
+      ┃ │ And this?
+      ┗
+
+    Approvals: none
+
+    """
+  stderr = "review-comments: \"[PATCH] fs: flush\" from {ann}: "
+    + "a hunk is damaged, so its lines have no numbers\n"
+  mails = [damaged.patch(), damaged.reply(bo, 10, "b", review)]
+  expect_run("", mails, CommandResult { exit_code: 1, stdout: expected, stderr })
 }
 
 test "a comment of one word isn't taken for a marked cut" {
