@@ -1,5 +1,6 @@
 // Finds the approvals in a reply, and decides which of them count. A Nacked-by is read like one.
 import unicode
+import ./lists { positions }
 import ./mail { Mail }
 import ./quoting
 import ./unmarked
@@ -96,8 +97,6 @@ fn is_other_text(text: Str) -> Bool {
   not text.is_blank() and text.trim_end() != "--" and parse_tag(text) is none | some((:nacked, _))
 }
 
-fn positions(mail: Mail) -> List<Size> { List.filled_by(mail.lines.size, at => Size(at)) }
-
 const sign_off = "signed-off-by:"
 
 fn signer(text: Str) -> Str? {
@@ -109,7 +108,7 @@ fn signer(text: Str) -> Str? {
 fn commit_trailers(mail: Mail) -> Set<Size> {
   last_hunk = mail.lines.find_last_where(text => text.starts_with("@@ -")) else 0
   var trailers = Set<Size>()
-  for paragraph in positions(mail).split_where(at => mail.lines[at].is_blank()) {
+  for paragraph in positions(mail.lines).split_where(at => mail.lines[at].is_blank()) {
     is_signed = paragraph.any(at => {
       signer(mail.lines[at]) is some(name) and (at < last_hunk or not mail.author.is_named_by(name))
     })
@@ -216,7 +215,7 @@ pub fn find(mail: Mail, context: Context) -> List<Approval> {
   }
 
   other_text =
-    positions(mail).filter(at => is_other_text(mail.lines[at]) and not context.header.has(at))
+    positions(mail.lines).filter(at => is_other_text(mail.lines[at]) and not context.header.has(at))
   layout = Layout {
     other_mail: other_mail_in(mail, context.header_end),
     trailers: commit_trailers(mail),

@@ -1,3 +1,5 @@
+import ./lists { positions }
+
 const ann = Person { name: "Ann Lee", address: "ann@example.org" }
 const bo = Person { name: "Bo Chen", address: "bo@example.org" }
 const underscores: Text = "_".repeat(47)
@@ -6,11 +8,7 @@ const underscores: Text = "_".repeat(47)
 fn unframed(text: Str) -> Text {
   lines = text.lines()
   framing = find(lines.map(raw => quoting.parse(raw)), bo, ann)
-  List
-    .filled_by(lines.size, at => Size(at))
-    .filter(at => not framing.has(at))
-    .map(at => lines[at])
-    .join("\n")
+  positions(lines).filter(at => not framing.has(at)).map(at => lines[at]).join("\n")
 }
 
 test "a signature and a list's footer are left out" {
@@ -87,11 +85,7 @@ test "a sentence that ends like an attribution is kept" {
 fn without_marked(text: Str) -> Text {
   lines = text.lines()
   found = find_marked(lines.map(raw => quoting.parse(raw)), bo, ann, _ => false)
-  List
-    .filled_by(lines.size, at => Size(at))
-    .filter(at => not found.has(at))
-    .map(at => lines[at])
-    .join("\n")
+  positions(lines).filter(at => not found.has(at)).map(at => lines[at]).join("\n")
 }
 
 test "a marked attribution, signature or footer is found, and the lines around it aren't" {

@@ -1,5 +1,6 @@
 // Finds the header of the answered mail, which programs such as Outlook put above a quotation.
 import unicode
+import ./lists { positions }
 import ./mail { Mail, Person }
 import ./quoting { Line }
 
@@ -177,9 +178,7 @@ pub fn find_any_marked(lines: [Line], subject: Str, is_known: fn(Line) -> Bool) 
 
   is_field =
     lines.map(line => line.depth > 0 and (field_of(line) is not none or may_be_field(line)))
-  for block in List
-      .filled_by(lines.size, at => Size(at))
-      .chunks_by(at => (is_field[at], lines[at].depth)) {
+  for block in positions(lines).chunks_by(at => (is_field[at], lines[at].depth)) {
     if not is_field[block[0]]
         or not is_header(block.map(at => lines[at]).filter(line => not is_known(line))) {
       continue

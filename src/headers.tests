@@ -1,5 +1,6 @@
 import server/scenarios { CommandResult }
 import ./approvals { Doubt }
+import ./lists { positions }
 import ./main { expect_run }
 import ./outlines { outline }
 import ./posting { bo, cy, one_call, posted, two_checks, typed_below }
@@ -327,8 +328,7 @@ test "a signature isn't taken for a copy under an Outlook header, if just a blan
 fn outside_headers(text: Str) -> List<Text> {
   lines = text.lines().map(raw => quoting.parse(raw))
   found = find_any_marked(lines, subject, _ => false)
-  List
-    .filled_by(lines.size, at => Size(at))
+  positions(lines)
     .filter(at => lines[at].depth > 0 and not lines[at].is_blank() and not found.has(at))
     .map(at => lines[at].text)
 }

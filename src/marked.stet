@@ -3,6 +3,7 @@
 import ./drafts { Draft, quote_lines }
 import ./framing
 import ./headers
+import ./lists { positions }
 import ./mending { Mended }
 import ./quoting { Line }
 import ./reply
@@ -28,9 +29,8 @@ pub data Marked { drafts: List<Draft> = [], beginnings: Map<Size, Line> = Map(),
 // `unshown` are from the thread after all.
 fn Finder.sort(self, unshown: Set<Size>) -> (Set<Size>, Set<Size>) {
   // The answered mail's header counts for nothing, so the lines around it are neighbors.
-  positions =
-    List.filled_by(@mended.lines.size, at => Size(at)).filter(at => not @mended.header.has(at))
-  lines = positions.map(at => @mended.lines[at])
+  kept = positions(@mended.lines).filter(at => not @mended.header.has(at))
+  lines = kept.map(at => @mended.lines[at])
   (mail, parent) = (@thread.posts[@post].mail, @ancestry.mails[0])
   answered = @thread.posts[parent].mail
   var frame =
@@ -40,7 +40,7 @@ fn Finder.sort(self, unshown: Set<Size>) -> (Set<Size>, Set<Size>) {
   )
 
   var typed = Set<Size>(), added = Set<Size>()
-  for number, at in positions {
+  for number, at in kept {
     if not unshown.has(at) { continue }
     line = lines[number]
     if @tracer.as_sent(parent).has(line.depth, line.text) or @wording.has(@post, lines, number) {

@@ -1,6 +1,7 @@
 // Undoes what a reply's mail program did: it blanks copied headers, adds missing quotation marks
 // and rejoins wrapped lines. Every line keeps its position in the mail.
 import ./headers
+import ./lists { positions }
 import ./quoting { Line }
 import ./repair
 import ./reply
@@ -69,7 +70,7 @@ fn Mender.find_earlier_headers(self, lines: [Line]) -> List<Size> {
     in_header[at] and lines[at].depth > 0 and not @tracer.knows(lines[at], @ancestry)
   })
 
-  List.filled_by(lines.size, at => Size(at)).filter(at => {
+  positions(lines).filter(at => {
     is_beside = is_sure.get(at - 1) == true or (lines[at].depth > 0 and is_sure.get(at + 1) == true)
     is_sure[at] or (in_header[at] and is_beside)
   })
@@ -196,8 +197,7 @@ pub fn Mender.mend(self) -> Mended {
     blanked.push(replace(edit lines[at], blank_line).text)
   }
 
-  var copied =
-    List.filled_by(lines.size, at => Size(at)).filter(at => lines[at].depth > sent_depths[at])
+  var copied = positions(lines).filter(at => lines[at].depth > sent_depths[at])
   @blank_copied_headers(edit lines, copied)
   repair.unwrap(
     edit lines,

@@ -2,6 +2,7 @@
 import ./approvals { Approval, Context }
 import ./drafts { Draft }
 import ./framing { Framing }
+import ./lists { positions }
 import ./marked { Finder }
 import ./mending { Mended, Mender }
 import ./patch { Patch }
@@ -254,7 +255,7 @@ fn Builder.add_reply(edit self, post: Size) {
 
 // Each comment is followed by its answers, and otherwise the oldest comes first.
 fn discussions(thread: Thread, comments: [Comment]) -> List<Discussion> {
-  var by_date = List.filled_by(comments.size, at => Size(at))
+  var by_date = positions(comments)
   by_date.sort_by(at => threads.sending_order(thread.posts[comments[at].post].mail))
   var openers = List<Size>(), answers = List.filled(comments.size, List<Size>())
   for at in by_date {

@@ -1,4 +1,5 @@
 // Groups patches and cover letters into series.
+import ./lists { positions }
 import ./mail { Edition, Mail, Numbering, SenderKey }
 import ./threads { Sorted }
 
@@ -55,7 +56,7 @@ fn find_leaders(parts: [Part]) -> List<Size> {
   }
 
   // A part follows only a lower number, so in this order that one has its leader already.
-  var leaders = List.filled_by(parts.size, at => Size(at))
+  var leaders = positions(parts)
   for at in leaders.sorted_by(at => parts[at].numbering?.number else 0) {
     invariant every key, leader in orphans {
       leader < parts.size and edition_of(parts[leader]) == key.edition
@@ -112,7 +113,7 @@ pub fn group(sorted: Sorted) -> List<Series> {
     })
 
   leaders = find_leaders(parts)
-  by_leader = List.filled_by(sorted.threads.size, at => Size(at)).group_by(at => leaders[at])
+  by_leader = positions(sorted.threads).group_by(at => leaders[at])
   var series = List<Series>()
   for _, members in by_leader {
     by_number = members.sorted_by(at => parts[at].numbering?.number else 0)

@@ -1,5 +1,6 @@
 // All the words of a thread, on every branch, to tell whether a marked line was quoted from it.
 import unicode
+import ./lists { positions }
 import ./quoting { Line }
 import ./sequence { Sequence, Token }
 import ./source
@@ -45,7 +46,7 @@ fn oldest_first(thread: Thread) -> List<Size> {
     )
   }
 
-  List.filled_by(dates.size, at => Size(at)).sorted_by(at => dates[at])
+  positions(dates).sorted_by(at => dates[at])
 }
 
 pub fn Wording.of(thread: Thread) -> Wording {
