@@ -50,7 +50,7 @@ fn review_and_warn(thread: threads.Thread, edit warnings: List<Text>) -> Review 
 
   reviewed = Review.of(thread)
   if reviewed.patch.is_damaged() {
-    warnings.push(warning(thread.posts[0].mail, "a hunk is damaged, so its lines have no numbers"))
+    warnings.push(warning(thread.patch_mail(), "a hunk is damaged, so its lines have no numbers"))
   }
 
   reviewed

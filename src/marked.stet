@@ -31,7 +31,7 @@ fn Finder.sort(self, unshown: Set<Size>) -> (Set<Size>, Set<Size>) {
   // The answered mail's header counts for nothing, so the lines around it are neighbors.
   kept = positions(@mended.lines).filter(at => not @mended.header.has(at))
   lines = kept.map(at => @mended.lines[at])
-  (mail, parent) = (@thread.posts[@post].mail, @ancestry.mails[0])
+  (mail, parent) = (@thread.posts[@post].mail, @ancestry.parent())
   answered = @thread.posts[parent].mail
   var frame =
     framing.find_marked(lines, mail.author, answered.author, line => @tracer.knows(line, @ancestry))

@@ -58,7 +58,7 @@ fn Mender.is_in_earlier_header(self, line: Line) -> Bool {
 }
 
 fn Mender.was_altered(self, line: Line) -> Bool {
-  @earlier.altered.get(@ancestry.mails[0])?.has(loosened(line)) == true
+  @earlier.altered.get(@ancestry.parent())?.has(loosened(line)) == true
 }
 
 // Returns the lines that repeat an earlier reply's header. A patch may have a header's From or Cc
@@ -81,7 +81,7 @@ fn Mender.find_earlier_headers(self, lines: [Line]) -> List<Size> {
 fn Mender.blank_earlier_headers(self, edit lines: List<Line>, edit header: Set<Size>) {
   found = @find_earlier_headers(lines)
   if found.is_empty() { return }
-  in_parent = Set.of(@thread.posts[@ancestry.mails[0]].mail.lines.map(raw => quoting.parse(raw)))
+  in_parent = Set.of(@thread.posts[@ancestry.parent()].mail.lines.map(raw => quoting.parse(raw)))
   for at in found {
     line = replace(edit lines[at], blank_line)
     is_quoted = line.depth > 0
@@ -103,7 +103,7 @@ fn Mender.blank_earlier_headers(self, edit lines: List<Line>, edit header: Set<S
 fn Mender.opens_with_quotation(self, lines: [Line], start: Size) -> Bool {
   offset = lines[start..].find_where(line => not line.is_blank() and not reply.is_cut_mark(line))
     else return false
-  (first, parent) = (start + offset, @ancestry.mails[0])
+  (first, parent) = (start + offset, @ancestry.parent())
   may_be_copied = @tracer.mail_has(parent, lines[first])
     or @thread.posts[parent].mail.lines.has(@thread.posts[@post].mail.lines[first])
   if lines[first].depth == 0 or may_be_copied { return false }
@@ -125,7 +125,7 @@ fn Mender.shows_marks(self, lines: [Line], at: Size) -> Bool {
   is_quoted = lines[at].is_blank()
     or @quotes(lines, at, @ancestry)
     or @tracer.line_at_start(lines[at], @ancestry) is not none
-  is_quoted and not @thread.posts[@ancestry.mails[0]].mail.lines.has(post.mail.lines[at])
+  is_quoted and not @thread.posts[@ancestry.parent()].mail.lines.has(post.mail.lines[at])
 }
 
 // Takes the lines that were given a mark for being in a copy, which may have copies in it too.
@@ -138,7 +138,7 @@ fn Mender.blank_copied_headers(self, edit lines: List<Line>, copied: [Size]) {
 // A short answer, such as "Done.", may be a line that the copy has already. But a reviewer who
 // cuts the patch may quote a line of it twice.
 fn Mender.unmark_typed(self, edit lines: List<Line>, edit copied: List<Size>) {
-  parent = @tracer.as_sent(@ancestry.mails[0])
+  parent = @tracer.as_sent(@ancestry.parent())
   copied.retain(at => parent.has(lines[at].depth - 1, lines[at].text))
   texts = copied.map(at => unmark(lines[at]))
   var typed = Set.of(
@@ -153,7 +153,7 @@ fn Mender.unmark_typed(self, edit lines: List<Line>, edit copied: List<Size>) {
 
 // Blank lines that came with a copy are part of it. Those that were typed may stand for a cut.
 fn Mender.mark_copied_blanks(self, edit lines: List<Line>, copied: [Size]) {
-  parent = @tracer.as_sent(@ancestry.mails[0])
+  parent = @tracer.as_sent(@ancestry.parent())
   for number in 1..copied.size {
     (above, below) = (copied[number - 1], copied[number])
     is_gap = above + 1 < below and lines[above + 1..below].all(line => line.is_blank())
@@ -168,7 +168,7 @@ fn unmark(line: Line) -> Line { Line { ..line, depth: line.depth - 1 } }
 pub fn Mender.mend(self) -> Mended {
   claim result.header_end == 0 or result.header_end == answered_header(@thread, @post)?.end
 
-  parent = @ancestry.mails[0]
+  parent = @ancestry.parent()
   answered = @thread.posts[parent].mail
   var lines = @thread.posts[@post].mail.lines.map(raw => quoting.parse(raw)), blanked = List<Text>()
   sent_depths = lines.map(line => line.depth)

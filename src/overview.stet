@@ -6,7 +6,7 @@ import ./status { Entry }
 import ./threads { Thread }
 
 fn write_entry(thread: Thread, review: Review, entry: Entry) -> Text {
-  var text = report.format_line("{entry.state.name.upper_ascii()} ", thread.posts[0].mail.subject)
+  var text = report.format_line("{entry.state.name.upper_ascii()} ", thread.patch_mail().subject)
   for (kind, approver) in entry.carried {
     text.add(report.format_line("  ", "{kind.tag}: {approver} (in the patch)"))
   }
@@ -34,7 +34,7 @@ fn write_missing(missing: Missing) -> Text {
 
 // There's a review for each of `all`.
 pub fn write(series: Series, all: [Thread], reviews: [Review]) -> Text {
-  var text = report.format_line("From: ", report.byline(all[series.threads[0]].posts[0].mail))
+  var text = report.format_line("From: ", report.byline(all[series.threads[0]].patch_mail()))
   for number, entry in status.entries(series, all, reviews) {
     at = series.threads[number]
     text.add(write_entry(all[at], reviews[at], entry))

@@ -118,7 +118,7 @@ fn Page.under_line(edit self, margin: Str, line: Size, discussion: Discussion, p
 }
 
 fn Page.annotated_patch(edit self, excerpt: Excerpt) {
-  lines = @thread.posts[0].mail.lines
+  lines = @thread.patch_mail().lines
   var beneath = List.filled(lines.size, List<Size>())
   for at, discussion in @review.discussions {
     for line in discussion.verdict.lines() { beneath[line].push(at) }
@@ -170,13 +170,13 @@ pub fn write(thread: Thread, review: Review, paths: [Text] = []) -> Text {
   // The approvals are the same whatever the paths, and only the count of files comes after them.
   claim result.ends_with(
     write_approvals(thread, review)
-      + not_shown(Excerpt.of(thread.posts[0].mail.lines, review.patch, paths))
+      + not_shown(Excerpt.of(thread.patch_mail().lines, review.patch, paths))
   )
 
-  excerpt = Excerpt.of(thread.posts[0].mail.lines, review.patch, paths)
+  excerpt = Excerpt.of(thread.patch_mail().lines, review.patch, paths)
   var page = Page { thread, review }
-  page.line("Subject: ", thread.posts[0].mail.subject)
-  page.line("From: ", byline(thread.posts[0].mail))
+  page.line("Subject: ", thread.patch_mail().subject)
+  page.line("From: ", byline(thread.patch_mail()))
   page.line("", "")
   page.annotated_patch(excerpt)
   page.other_comments(excerpt)
@@ -186,7 +186,7 @@ pub fn write(thread: Thread, review: Review, paths: [Text] = []) -> Text {
 // Writes some of a review's discussions without the patch, in the order that its report has them.
 pub fn write_discussions(thread: Thread, review: Review, discussions: [Discussion]) -> Text {
   var page = Page { thread, review }
-  end = thread.posts[0].mail.lines.size
+  end = thread.patch_mail().lines.size
   for discussion in discussions.sorted_by(each => each.verdict.lines().first() else end) {
     page.discussion("  ", discussion)
   }

@@ -140,7 +140,7 @@ fn Builder.add_approvals(edit self, post: Size, mended: Mended, ancestry: Ancest
   }
 
   if not @thread.posts[post].lacks_parent()
-      and @given_already.get(ancestry.mails[0]) is some(keys) {
+      and @given_already.get(ancestry.parent()) is some(keys) {
     context.given_already = keys
   }
 
@@ -156,7 +156,7 @@ fn Builder.add_approvals(edit self, post: Size, mended: Mended, ancestry: Ancest
 
   has_diff = unmarked.has_own_diff(
     mail,
-    diff => @tracer.mail_has_in_order(ancestry.mails[0], mail.lines, diff),
+    diff => @tracer.mail_has_in_order(ancestry.parent(), mail.lines, diff),
   )
   if has_diff { @posts_with_diffs.add(post) }
   Set.of(found.filter(approval => approval.kind != :nacked).map(approval => approval.line))
@@ -198,7 +198,7 @@ fn Builder.draft_comments(
   approving: Set<Size>,
 ) -> List<Draft> {
   (lines, mail) = (mended.lines, @thread.posts[post].mail)
-  parent = @thread.posts[ancestry.mails[0]].mail
+  parent = @thread.posts[ancestry.parent()].mail
   frame = Framing { ..framing.find(lines, mail.author, parent.author), header: mended.header }
   parsed = reply.parse(lines, frame)
   var trace = @tracer.trace(lines, parsed.runs, ancestry)
@@ -347,7 +347,7 @@ fn message_keys(lines: [Text], parsed: Patch) -> Set<Text> {
 }
 
 pub fn Review.of(thread: Thread) -> Review {
-  claim result.patch == patch.parse(thread.posts[0].mail.lines)
+  claim result.patch == patch.parse(thread.patch_mail().lines)
   claim every given in result.approvals { is_fresh_in(thread, given) }
   claim every given in result.tags {
     if given.approval.doubt is none { is_fresh_in(thread, given) }
@@ -357,7 +357,7 @@ pub fn Review.of(thread: Thread) -> Review {
   claim every given in result.tags {
     every at, place in result.patch.places {
       if given.approval.doubt is none and given.approval.kind != :nacked and place == :message {
-        approvals.line_key(thread.posts[0].mail.lines[at]) != key_of(thread, given)
+        approvals.line_key(thread.patch_mail().lines[at]) != key_of(thread, given)
       }
     }
   }
@@ -365,12 +365,12 @@ pub fn Review.of(thread: Thread) -> Review {
   claim every given in result.approvals {
     every at, place in result.patch.places {
       if place == :message {
-        approvals.line_key(thread.posts[0].mail.lines[at]) != key_of(thread, given)
+        approvals.line_key(thread.patch_mail().lines[at]) != key_of(thread, given)
       }
     }
   }
 
-  lines = thread.posts[0].mail.lines
+  lines = thread.patch_mail().lines
   parsed = patch.parse(lines)
   patch_message = Frozen.of(message_keys(lines, parsed))
   var builder = Builder { thread, patch: parsed, patch_message, tracer: Tracer.new(lines) }

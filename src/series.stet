@@ -100,14 +100,14 @@ pub fn group(sorted: Sorted) -> List<Series> {
   claim every series in result {
     every a in series.threads {
       every b in series.threads {
-        sorted.threads[a].posts[0].mail.numbering()?.edition
-          == sorted.threads[b].posts[0].mail.numbering()?.edition
+        sorted.threads[a].patch_mail().numbering()?.edition
+          == sorted.threads[b].patch_mail().numbering()?.edition
       }
     }
   }
 
   // A patch that can't be read has no thread, but still ties together those that refer to it.
-  parts = sorted.threads.map(thread => Part.of(thread.posts[0].mail))
+  parts = sorted.threads.map(thread => Part.of(thread.patch_mail()))
     + sorted.left_out.filter_map(each => {
       if each.reason == :no_patch { Part.of(each.mail) } else { none }
     })

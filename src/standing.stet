@@ -83,7 +83,7 @@ pub fn Approvers.has_later(self, person: [SenderKey], sent: Moment?) -> Bool {
 // Returns the tags of the patch's own message, none of which count.
 pub fn carried(thread: Thread, review: Review) -> List<(Kind, Text)> {
   var tags = List<(Kind, Text)>()
-  for at, line in thread.posts[0].mail.lines {
+  for at, line in thread.patch_mail().lines {
     if review.patch.places[at] == :message and approvals.any_tag(line) is some(tag) {
       tags.push(tag)
     }
@@ -156,7 +156,7 @@ fn given_in(thread: Thread, review: Review) -> List<Tag> {
     }
   }
 
-  is_cover = thread.posts[0].mail.is_cover_letter()
+  is_cover = thread.patch_mail().is_cover_letter()
   limiting = Set.of(review.comments.filter_map(comment => {
     if is_cover and comment.text.any(line => may_limit(line)) { comment.post } else { none }
   }))
@@ -246,7 +246,7 @@ pub fn settle(thread: Thread, review: Review, cover: [Tag]) -> List<Tag> {
   claim every tag in result {
     if tag.counts() and tag.is_passed {
       cover.any(offer => tag == Tag { ..offer, is_passed: true })
-        and (tag.kind == :nacked or is_before(thread.posts[0].mail.sent, tag.sent))
+        and (tag.kind == :nacked or is_before(thread.patch_mail().sent, tag.sent))
     }
   }
 
@@ -254,7 +254,7 @@ pub fn settle(thread: Thread, review: Review, cover: [Tag]) -> List<Tag> {
     result.any(tag => tag.is_nack())
   }
 
-  patch = thread.posts[0].mail
+  patch = thread.patch_mail()
   own = without_lifted(given_in(thread, review), patch.author.own_keys())
   var had = Set.of(carried(thread, review).map(((kind, approver)) => key_of(kind, approver)))
   had.extend(own.filter_map(tag => if tag.counts() { tag.key } else { none }))
@@ -265,13 +265,13 @@ pub fn settle(thread: Thread, review: Review, cover: [Tag]) -> List<Tag> {
 // is tried on every patch, so a reply's repeats are left out.
 pub fn offered(thread: Thread, review: Review) -> List<Tag> {
   claim every tag in result {
-    thread.posts[0].mail.is_cover_letter() and is_sound(tag, thread, review)
+    thread.patch_mail().is_cover_letter() and is_sound(tag, thread, review)
   }
 
-  claim if thread.posts[0].mail.is_cover_letter() and has_standing_nack(thread, review) {
+  claim if thread.patch_mail().is_cover_letter() and has_standing_nack(thread, review) {
     result.any(tag => tag.is_nack())
   }
 
-  if not thread.posts[0].mail.is_cover_letter() { return [] }
+  if not thread.patch_mail().is_cover_letter() { return [] }
   Set.of(settle(thread, review, []).filter(tag => tag.counts())).keys()
 }

@@ -48,7 +48,7 @@ fn not_counted(tags: [Tag]) -> List<Tag> {
 spec fn is_approval_for(tag: Tag, thread: Thread) -> Bool {
   tag.kind is :reviewed | :acked | :reviewed_and_tested
     and thread.posts.size > 0
-    and not mail.is_one_person(tag.giver, thread.posts[0].mail.author.own_keys())
+    and not mail.is_one_person(tag.giver, thread.patch_mail().author.own_keys())
 }
 
 // Whether a tag was sent after this thread's patch.
@@ -60,7 +60,7 @@ spec fn is_later_than(tag: Tag, thread: Thread) -> Bool {
 
 // `cover` has the tags of the series' cover letter.
 fn Entry.of(thread: Thread, review: Review, cover: [Tag]) -> Entry {
-  claim (result.state == :cover) == thread.posts[0].mail.is_cover_letter()
+  claim (result.state == :cover) == thread.patch_mail().is_cover_letter()
 
   // A standing Nacked-by always shows.
   claim if standing.has_standing_nack(thread, review) or cover.any(tag => tag.is_nack()) {
@@ -98,7 +98,7 @@ fn Entry.of(thread: Thread, review: Review, cover: [Tag]) -> Entry {
     }
   }
 
-  patch = thread.posts[0].mail
+  patch = thread.patch_mail()
   sender = patch.author.own_keys()
   tags = standing.settle(thread, review, cover)
   carried = standing.carried(thread, review)
@@ -132,13 +132,13 @@ fn Entry.of(thread: Thread, review: Review, cover: [Tag]) -> Entry {
 pub fn entries(series: Series, all: [Thread], reviews: [Review]) -> List<Entry> {
   claim result.size == series.threads.size
   claim every number, entry in result {
-    (entry.state == :cover) == all[series.threads[number]].posts[0].mail.is_cover_letter()
+    (entry.state == :cover) == all[series.threads[number]].patch_mail().is_cover_letter()
   }
 
   // A cover letter's standing Nacked-by shows on each of its patches, as does their own.
   claim every number, entry in result {
     every at in [series.threads[0], series.threads[number]] {
-      is_for_it = at == series.threads[number] or all[at].posts[0].mail.is_cover_letter()
+      is_for_it = at == series.threads[number] or all[at].patch_mail().is_cover_letter()
       if is_for_it and standing.has_standing_nack(all[at], reviews[at]) {
         entry.state is :nacked | :cover
       }
@@ -150,7 +150,7 @@ pub fn entries(series: Series, all: [Thread], reviews: [Review]) -> List<Entry> 
   claim every number, entry in result {
     every tag in entry.counted {
       if tag.is_passed {
-        all[series.threads[0]].posts[0].mail.is_cover_letter()
+        all[series.threads[0]].patch_mail().is_cover_letter()
           and standing.is_sound(tag, all[series.threads[0]], reviews[series.threads[0]])
           and (tag.kind == :nacked or is_later_than(tag, all[series.threads[number]]))
       }
@@ -164,7 +164,7 @@ pub fn entries(series: Series, all: [Thread], reviews: [Review]) -> List<Entry> 
       any tag: Tag {
         is_approval_for(tag, all[at])
           and (standing.is_sound(tag, all[at], reviews[at])
-            or (all[letter].posts[0].mail.is_cover_letter()
+            or (all[letter].patch_mail().is_cover_letter()
               and standing.is_sound(tag, all[letter], reviews[letter])
               and is_later_than(tag, all[at])))
       }

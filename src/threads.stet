@@ -14,6 +14,8 @@ pub fn Post.lacks_parent(self) -> Bool { @has_gap and not @by_subject }
 // The first post is the patch or the cover letter.
 pub data Thread { posts: List<Post> }
 
+pub fn Thread.patch_mail(self) -> read Mail { @posts[0].mail }
+
 pub table Reason | message: Str {
   no_patch       | "it doesn't answer any patch in the input"
   same_id        | "a different mail has the same Message-ID"
@@ -200,6 +202,6 @@ pub fn sort(take input: List<Mail>) -> Sorted {
     if not used.has(at) { sorted.left_out.push(LeftOut { mail, reason: :no_patch }) }
   }
 
-  sorted.threads.sort_by(thread => sending_order(thread.posts[0].mail))
+  sorted.threads.sort_by(thread => sending_order(thread.patch_mail()))
   sorted
 }

@@ -10,6 +10,9 @@ pub type Origin = written(mail: Size, line: Size) | unknown(mail: Size, line: Si
 // The mails that a reply answers, nearest first. With a gap, the first isn't its direct parent.
 pub data Ancestry { mails: List<Size>, has_gap: Bool = false }
 
+// The answered mail, or with a gap the nearest one above it.
+pub fn Ancestry.parent(self) -> Size { @mails[0] }
+
 // The lines of one depth in one mail, as it was sent or as it was understood.
 data View { mail: Size, depth: Size, is_as_sent: Bool = false }
 
@@ -39,7 +42,7 @@ pub fn Tracer.new(patch: [Text]) -> Tracer {
 fn Tracer.views(self, depth: Size, ancestry: Ancestry) -> List<View> {
   var views = ancestry.mails.map(mail => View { mail, depth: 0 })
   if depth == 0 or ancestry.has_gap { return views }
-  parent = View { mail: ancestry.mails[0], depth: depth - 1 }
+  parent = View { mail: ancestry.parent(), depth: depth - 1 }
   if depth > 1 { views.insert(0, parent) }
   if @mails[parent.mail].as_sent is not none {
     views.insert(0, View { ..parent, is_as_sent: true })

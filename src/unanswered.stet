@@ -117,7 +117,7 @@ spec fn is_by_sender(thread: Thread, post: Int) -> Bool {
   0 <= post < thread.posts.size
     and mail.is_one_person(
       thread.posts[post].mail.author.own_keys(),
-      thread.posts[0].mail.author.own_keys(),
+      thread.patch_mail().author.own_keys(),
     )
 }
 
@@ -139,7 +139,7 @@ pub spec fn is_closed(
 
   is_approved_later = any tag in tags {
     not tag.is_passed
-      and tag.approves(thread.posts[0].mail.author.own_keys())
+      and tag.approves(thread.patch_mail().author.own_keys())
       and mail.is_one_person(post.mail.author.own_keys(), tag.giver)
       and standing.is_before(post.mail.sent, tag.sent)
   }

@@ -6,7 +6,7 @@ import ./threads { Sorted, Thread }
 
 // A diff in a cover letter only shows what its patches do, or how they've changed.
 fn is_chosen_patch(thread: Thread, paths: [Text]) -> Bool {
-  mail = thread.posts[0].mail
+  mail = thread.patch_mail()
   not mail.is_cover_letter()
     and patch.parse(mail.lines).files.any(file => excerpt.is_chosen(file, paths))
 }
@@ -45,15 +45,15 @@ pub fn reports(sorted: Sorted, paths: [Text]) -> List<Bool> {
   claim every at, thread in sorted.threads {
     if paths.is_empty() {
       result[at]
-    } else if not thread.posts[0].mail.is_cover_letter() {
+    } else if not thread.patch_mail().is_cover_letter() {
       result[at]
-        == patch.parse(thread.posts[0].mail.lines).files.any(file => excerpt.is_chosen(file, paths))
+        == patch.parse(thread.patch_mail().lines).files.any(file => excerpt.is_chosen(file, paths))
     }
   }
 
   // A cover letter gets one just if a patch of its series does.
   claim every at, thread in sorted.threads {
-    if not paths.is_empty() and thread.posts[0].mail.is_cover_letter() {
+    if not paths.is_empty() and thread.patch_mail().is_cover_letter() {
       result[at] == is_in_chosen_series(
         series.group(sorted),
         at,
@@ -66,7 +66,7 @@ pub fn reports(sorted: Sorted, paths: [Text]) -> List<Bool> {
   chosen = sorted.threads.map(thread => is_chosen_patch(thread, paths))
   with_covers(
     chosen,
-    sorted.threads.map(thread => thread.posts[0].mail.is_cover_letter()),
+    sorted.threads.map(thread => thread.patch_mail().is_cover_letter()),
     series.group(sorted),
   )
 }
