@@ -65,16 +65,24 @@ fn is_attribution(text: Str, names: [Text]) -> Bool {
     })
 }
 
-// It's above the first quotation, and may be wrapped into two lines.
+// Returns how many lines the attribution that begins with `text` has, if there is one. It may be
+// wrapped into the line `below`.
+fn attribution_size(text: Str, below: read Line?, names: [Text]) -> Size? {
+  if is_attribution(text, names) { return 1 }
+  is_wrapped = begins_with_date(text)
+    and below is some(rest)
+    and not begins_with_date(rest.text)
+    and is_attribution("{text} {rest.text}", names)
+  if is_wrapped { 2 } else { none }
+}
+
+// With no marks, all of it has to be above the first quotation.
 fn find_attribution(lines: [Line], answered: Person) -> List<Size> {
-  first_quoted = lines.find_where(line => line.depth > 0) else return []
+  opening = lines[..lines.find_where(line => line.depth > 0) else return []]
   names = name_words(answered)
-  for at in 0..first_quoted {
-    if is_attribution(lines[at].text, names) { return [at] }
-    is_wrapped = at + 1 < first_quoted
-      and begins_with_date(lines[at].text)
-      and is_attribution("{lines[at].text} {lines[at + 1].text}", names)
-    if is_wrapped and not begins_with_date(lines[at + 1].text) { return [at, at + 1] }
+  for at, line in opening {
+    size = attribution_size(line.text, opening.get(at + 1), names) else continue
+    return List.filled_by(size, offset => Size(at + offset))
   }
 
   []
@@ -163,15 +171,8 @@ pub fn find_marked(
     text = line.text.trim_prefix("\u{feff}")  // Apple Mail begins its attribution with this.
     size: Size = if is_divider(text) {
       marked_signature_size(lines[at..], [author, answered], is_known)
-    } else if is_attribution(text, names) {
-      1
-    } else if begins_with_date(text)
-        and lines.get(at + 1) is some(rest)
-        and not begins_with_date(rest.text)
-        and is_attribution("{text} {rest.text}", names) {
-      2
     } else {
-      0
+      attribution_size(text, lines.get(at + 1), names) else continue
     }
 
     for each in at..at + size { found.add(each) }
