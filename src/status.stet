@@ -47,15 +47,12 @@ fn not_counted(tags: [Tag]) -> List<Tag> {
 // Whether a tag is an approval by someone other than the sender of this thread's patch.
 spec fn is_approval_for(tag: Tag, thread: Thread) -> Bool {
   tag.kind is :reviewed | :acked | :reviewed_and_tested
-    and thread.posts.size > 0
     and not mail.is_one_person(tag.giver, thread.patch_mail().author.own_keys())
 }
 
 // Whether a tag was sent after this thread's patch.
 spec fn is_later_than(tag: Tag, thread: Thread) -> Bool {
-  thread.posts.first()?.mail.sent is some(patch_sent)
-    and tag.sent is some(sent)
-    and patch_sent < sent
+  thread.patch_mail().sent is some(patch_sent) and tag.sent is some(sent) and patch_sent < sent
 }
 
 // `cover` has the tags of the series' cover letter.

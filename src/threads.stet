@@ -12,9 +12,13 @@ pub data Post {
 pub fn Post.lacks_parent(self) -> Bool { @has_gap and not @by_subject }
 
 // The first post is the patch or the cover letter.
-pub data Thread { posts: List<Post> }
+pub data Thread { posts: List<Post> } where not posts.is_empty()
 
-pub fn Thread.patch_mail(self) -> read Mail { @posts[0].mail }
+pub fn Thread.patch_mail(self) -> read Mail {
+  claim result == @posts[0].mail  // Other claims name the patch by this function.
+
+  @posts[0].mail
+}
 
 pub table Reason | message: Str {
   no_patch       | "it doesn't answer any patch in the input"
