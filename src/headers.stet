@@ -1,24 +1,9 @@
 // Finds the header of the answered mail, which programs such as Outlook put above a quotation.
 import unicode
+import ./header_lines { Field, field_of, is_rule, may_be_field, mentions }
 import ./lists { positions }
 import ./mail { Mail, Person }
 import ./quoting { Line }
-
-pub type Field = sender | sent | date | recipients | subject | importance
-
-const field_names: List<(Field, List<Text>)> = [
-  (:sender, ["From:", "Von:", "De :", "发件人"]),
-  (:sent, ["Sent:", "Gesendet:", "Envoyé", "发送时间"]),
-  (:date, ["Date:"]),
-  (:recipients, ["To:", "Cc:", "CC:", "An:", "À :", "Cc :", "收件人", "抄送"]),
-  (:subject, ["Subject:", "Betreff:", "Objet", "主题"]),
-  (:importance, ["Importance:"]),
-]
-
-pub fn field_of(line: Line) -> Field? {
-  text = line.text.trim_prefix("*")
-  field_names.first_where(((_, names)) => names.any(name => text.starts_with(name)))?.0
-}
 
 // Whether this could be part of a list of people, and isn't a sentence or a tag.
 fn is_people(text: Str) -> Bool {
@@ -98,17 +83,18 @@ pub fn Header.names(self, person: Person) -> Bool {
     or (behalf is none and value.has('(') and mail.parse_sender(value).matches(person))
 }
 
-// Such as "-----Original Message-----" in any language, or a row of underscores.
-fn is_banner(line: Line, is_known: fn(Line) -> Bool) -> Bool {
-  text = line.text.lower_ascii()
-  is_rule = (text.starts_with("-----") and text.ends_with("-----")) or text.bytes.all(c => c == '_')
-  is_rule and (text.contains("original message") or not is_known(line))
-}
-
 // Returns the nearest line above this one that isn't blank, if it has the same marks.
 fn text_above(lines: [Line], at: Size) -> Size? {
   above = try lines[..at].find_last_where(line => not line.is_blank())
   if lines[above].depth == lines[at].depth { above } else { none }
+}
+
+// Returns the banner above the field at `start`. A rule that can be quoted is the thread's own
+// text, unless it says what it is.
+fn banner_above(lines: [Line], start: Size, is_known: fn(Line) -> Bool) -> Size? {
+  above = try text_above(lines, start)
+  line = lines[above]
+  if is_rule(line) and (mentions(line, :original) or not is_known(line)) { above } else { none }
 }
 
 // Returns the header whose From is at `start`, with its banner, unless it's a forwarded mail's.
@@ -118,11 +104,9 @@ pub fn read(lines: [Line], start: Size, subject: Str, is_known: fn(Line) -> Bool
   fields = read_fields(lines, start, subject, is_known)
   wrapped = fields[1..].find_where(at => field_of(lines[at]) is not none) else 0
   sender = fields[..=wrapped].map(at => lines[at].text).join(" ")
-  var first = start
-  if text_above(lines, start) is some(above) and is_banner(lines[above], is_known) { first = above }
+  first = banner_above(lines, start, is_known) else start
   is_forwarded = [start, first].any(at => {
-    text_above(lines, at) is some(above)
-      and lines[above].text.lower_ascii().contains("forwarded message")
+    text_above(lines, at) is some(above) and mentions(lines[above], :forwarded)
   })
 
   is_dated = fields.any(at => field_of(lines[at]) is some(:sent | :date))
@@ -152,15 +136,6 @@ pub fn find_marked(
   found
 }
 
-// Such as "Enviado el: martes", in a language that isn't known, but not a tag or a sentence.
-fn may_be_field(line: Line) -> Bool {
-  (label, some(value)) = line.text.cut(':') else return false
-  label.words().count() <= 2
-    and not label.lower_ascii().ends_with("-by")
-    and value.starts_with(" ")
-    and value.bytes.last() is not some('.' | '?' | '!')
-}
-
 // Takes lines that may each be a field, and that no mail of the thread has.
 fn is_header(fields: [Line]) -> Bool {
   fields.count(line => field_of(line) is not none) >= 2
@@ -173,7 +148,7 @@ pub fn find_any_marked(lines: [Line], subject: Str, is_known: fn(Line) -> Bool) 
   for at, line in lines {
     if line.depth == 0 { continue }
     if read(lines, at, subject, is_known) is some(header) { found.extend(header.lines) }
-    if is_banner(line, _ => true) { found.add(at) }
+    if is_rule(line) and mentions(line, :original) { found.add(at) }
   }
 
   is_field =
@@ -185,9 +160,7 @@ pub fn find_any_marked(lines: [Line], subject: Str, is_known: fn(Line) -> Bool) 
     }
 
     found.extend(block)
-    if text_above(lines, block[0]) is some(above) and is_banner(lines[above], is_known) {
-      found.add(above)
-    }
+    if banner_above(lines, block[0], is_known) is some(banner) { found.add(banner) }
   }
 
   found

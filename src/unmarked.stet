@@ -1,27 +1,20 @@
 // Some mail programs, such as Outlook, copy the earlier mail under its header with no ">" marks.
-import ./headers { Field }
+import ./header_lines { Field, announces, is_only_announcement, is_unmarked_field }
+import ./headers
 import ./mail { Mail }
 import ./patch { Place }
 import ./quoting { Line }
 import ./repair
 import ./reply
 
-fn is_field(line: Line, fields: [Field]) -> Bool {
-  line.depth == 0 and headers.field_of(line) is some(field) and fields.has(field)
-}
-
-// Such as "-----Original Message-----".
-fn is_banner(line: Line, words: Str) -> Bool {
-  line.depth == 0 and line.text.starts_with("---") and line.text.lower_ascii().contains(words)
-}
-
 // Whether `lines` begins with a "From:" line, and one of these fields follows closely.
 fn begins_header(lines: [Line], fields: [Field]) -> Bool {
-  is_field(lines[0], [:sender]) and lines[1..].first_items(2).any(line => is_field(line, fields))
+  is_unmarked_field(lines[0], [:sender])
+    and lines[1..].first_items(2).any(line => is_unmarked_field(line, fields))
 }
 
 fn begins_original(lines: [Line]) -> Bool {
-  is_banner(lines[0], "original message") or begins_header(lines, [:sent])
+  (lines[0].depth == 0 and announces(lines[0], :original)) or begins_header(lines, [:sent])
 }
 
 fn find_original(lines: [Line]) -> Size? {
@@ -59,7 +52,7 @@ pub fn has_own_diff(mail: Mail, parent_has_in_order: fn([Size]) -> Bool) -> Bool
 pub fn find_other_mail(lines: [Line]) -> Size? {
   for at, line in lines {
     is_other = begins_original(lines[at..])
-      or is_banner(line, "forwarded message")
+      or (line.depth == 0 and announces(line, :forwarded))
       or begins_header(lines[at..], [:date, :subject])
     if is_other { return at }
   }
@@ -75,7 +68,7 @@ pub fn find_answered_header(mail: Mail, answered: Mail) -> Span? {
   if mail.is_forwarded() or mail.author.matches(answered.author) { return none }
   lines = mail.lines.map(raw => quoting.parse(raw))
   start = try find_other_mail(lines)
-  sender = if is_field(lines[start], [:sender]) {
+  sender = if is_unmarked_field(lines[start], [:sender]) {
     start
   } else {
     start + 1 + try lines[start + 1..].find_where(line => not line.is_blank())
@@ -97,16 +90,16 @@ fn header_size(lines: [Line], subject: Str) -> Size {
   var is_past_subject = false
   for at, line in lines {
     if line.depth > 0 or line.is_blank() { return at }
-    is_header = line.text.trim_chars(ascii_set("- ")).equals_no_case_ascii("original message")
-      or is_field(line, [:sender, :sent, :date])
+    is_header = is_only_announcement(line, :original)
+      or is_unmarked_field(line, [:sender, :sent, :date])
       or if is_past_subject {
         quoting.loosen(subject).contains(quoting.loosen(line.text))
       } else {
-        is_field(line, [:recipients, :subject]) or line.text.has('@')
+        is_unmarked_field(line, [:recipients, :subject]) or line.text.has('@')
       }
 
     if not is_header { return at }
-    if is_field(line, [:subject]) { is_past_subject = true }
+    if is_unmarked_field(line, [:subject]) { is_past_subject = true }
   }
 
   lines.size
@@ -154,7 +147,7 @@ pub fn mark_original(
 
   // The parent's text may begin with a field of its own, but not above the header's subject.
   end = at + header_size(lines[at..], subject)
-  sure = at + (lines[at..end].find_where(line => is_field(line, [:subject])) else -1)
+  sure = at + (lines[at..end].find_where(line => is_unmarked_field(line, [:subject])) else -1)
   while at < end {
     if at > sure and parent_has(lines[at]) and not begins_original(lines[at..]) { break }
     header.push(replace(edit lines[at].text, ""))
