@@ -1,9 +1,9 @@
 // Finds the approvals in a reply, and decides which of them count. A Nacked-by is read like one.
 import unicode
+import ./headers
 import ./lists { positions }
 import ./mail { Mail }
 import ./quoting
-import ./unmarked
 
 pub table Kind        | tag: Str {
   reviewed            | "Reviewed-by"
@@ -159,7 +159,7 @@ fn read_line(mail: Mail, line: Size, layout: Layout, context: Context) -> Approv
 }
 
 fn other_mail_in(mail: Mail, header_end: Size) -> Size? {
-  header_end + try unmarked.find_other_mail(mail.lines[header_end..].map(raw => quoting.parse(raw)))
+  header_end + try headers.find_other_mail(mail.lines[header_end..].map(raw => quoting.parse(raw)))
 }
 
 // Whether the approval is a whole line of this mail, names its sender, and is neither below another

@@ -1,6 +1,23 @@
-// Finds the header of the answered mail, which programs such as Outlook put above a quotation.
+// Recognizes the header of another mail, which programs such as Outlook put above a quotation or a
+// copy. There are five questions, and how strict each is depends on what a mistake would cost.
+//
+// Of lines with no ">" marks:
+// - `find_other_mail`: where does any other mail begin? The tags below it are in doubt, which loses
+//   no text, so a banner or two fields are enough, whoever they name.
+// - `find_outlook`: which lines are the header above an Outlook copy? They aren't printed, so each
+//   has to look like a header's. It may name anyone, as only the parent's lines count as copied.
+// - `find_excused`: is the first header the answered mail's? Tags below it may then count, so it
+//   has to be whole, and name that mail's author and not the sender.
+//
+// Of lines with marks:
+// - `find_marked`: which are the answered mail's header? They count for nothing, even beside a
+//   comment, so the header has to name that mail's author.
+// - `find_any_marked`: which look like anyone's header, in any language? That only keeps them from
+//   being comments of their own, so their shape is enough.
+//
+// A header that has to name someone is parsed by `read`.
 import unicode
-import ./header_lines { Field, field_of, is_rule, may_be_field, mentions }
+import ./header_lines { Field, announces, field_of, is_rule, is_unmarked_field, mentions }
 import ./lists { positions }
 import ./mail { Mail, Person }
 import ./quoting { Line }
@@ -72,10 +89,10 @@ fn read_fields(lines: [Line], start: Size, subject: Str, is_known: fn(Line) -> B
 }
 
 // `sender` is its From field, with any wrapped lines joined.
-pub data Header { lines: List<Size>, sender: Text }
+data Header { lines: List<Size>, sender: Text }
 
 // The field may be like "From: list@example.org On Behalf Of Ann [mailto:ann@example.org]".
-pub fn Header.names(self, person: Person) -> Bool {
+fn Header.names(self, person: Person) -> Bool {
   field = @sender.replace("：", ":").replace("[mailto:", "<").replace("]", ">")
   value = field.cut(':').1 else ""
   behalf = value.lower_ascii().cut_text("on behalf of ").1
@@ -99,7 +116,7 @@ fn banner_above(lines: [Line], start: Size, is_known: fn(Line) -> Bool) -> Size?
 
 // Returns the header whose From is at `start`, with its banner, unless it's a forwarded mail's.
 // `subject` is the answered mail's.
-pub fn read(lines: [Line], start: Size, subject: Str, is_known: fn(Line) -> Bool) -> Header? {
+fn read(lines: [Line], start: Size, subject: Str, is_known: fn(Line) -> Bool) -> Header? {
   if field_of(lines[start]) != :sender { return none }
   fields = read_fields(lines, start, subject, is_known)
   wrapped = fields[1..].find_where(at => field_of(lines[at]) is not none) else 0
@@ -112,6 +129,101 @@ pub fn read(lines: [Line], start: Size, subject: Str, is_known: fn(Line) -> Bool
   is_dated = fields.any(at => field_of(lines[at]) is some(:sent | :date))
   if is_forwarded or (first == start and not is_dated) { return none }
   Header { lines: List.filled_by(start - first, at => Size(first + at)) + fields, sender }
+}
+
+// Outlook's header has "Original Message" or a Sent field, and a copy of the answered mail follows
+// it. Any other is that of a forwarded or pasted mail, or has Date for Sent.
+type Style = outlook | other
+
+// Returns the style of the header with no marks that `lines` begins with, if there is one.
+fn opening_style(lines: [Line]) -> Style? {
+  if lines[0].depth > 0 { return none }
+  if announces(lines[0], :original) { return :outlook }
+  if announces(lines[0], :forwarded) { return :other }
+  if field_of(lines[0]) != :sender { return none }
+  close_below = lines[1..].first_items(2)
+  if close_below.any(line => is_unmarked_field(line, [:sent])) { return :outlook }
+  if close_below.any(line => is_unmarked_field(line, [:date, :subject])) { :other } else { none }
+}
+
+// Returns where another mail begins in this one, whether it's answered, forwarded or pasted.
+pub fn find_other_mail(lines: [Line]) -> Size? {
+  for at in 0..lines.size {
+    if opening_style(lines[at..]) is not none { return at }
+  }
+
+  none
+}
+
+pub fn find_outlook_start(lines: [Line]) -> Size? {
+  for at in 0..lines.size {
+    if opening_style(lines[at..]) == :outlook { return at }
+  }
+
+  none
+}
+
+// Returns how many of the lines look like an Outlook header's. Unlike `read_fields`, it stops at
+// the first that doesn't, since a comment may come straight below with no blank line. The list of
+// recipients and the subject may be wrapped.
+fn outlook_size(lines: [Line], subject: Str) -> Size {
+  var is_past_subject = false
+  for at, line in lines {
+    if line.depth > 0 or line.is_blank() { return at }
+    is_in_header = header_lines.is_only_announcement(line, :original)
+      or is_unmarked_field(line, [:sender, :sent, :date])
+      or if is_past_subject {
+        quoting.loosen(subject).contains(quoting.loosen(line.text))
+      } else {
+        is_unmarked_field(line, [:recipients, :subject]) or line.text.has('@')
+      }
+
+    if not is_in_header { return at }
+    if is_unmarked_field(line, [:subject]) { is_past_subject = true }
+  }
+
+  lines.size
+}
+
+pub data Span { start: Size = 0, end: Size = 0 }
+
+// Returns the first Outlook header, whose end is where the copy begins. `subject` is the parent's.
+pub fn find_outlook(lines: [Line], subject: Str, parent_has: fn(Line) -> Bool) -> Span? {
+  start = try find_outlook_start(lines)
+  end = start + outlook_size(lines[start..], subject)
+
+  // The parent's text may begin with a field of its own, but not above the header's subject.
+  subject_field = lines[start..end].find_where(line => is_unmarked_field(line, [:subject]))
+  first_unsure = if subject_field is some(offset) { start + offset + 1 } else { start }
+  for at in first_unsure..end {
+    if parent_has(lines[at]) and opening_style(lines[at..]) != :outlook {
+      return Span { start, end: at }
+    }
+  }
+
+  Span { start, end }
+}
+
+// Returns the first header with no marks, if it's the answered mail's. One that names the reply's
+// sender may be of an old review of theirs.
+pub fn find_excused(mail: Mail, answered: Mail) -> Span? {
+  if mail.is_forwarded() or mail.author.matches(answered.author) { return none }
+  lines = mail.lines.map(raw => quoting.parse(raw))
+  start = try find_other_mail(lines)
+  sender = if is_unmarked_field(lines[start], [:sender]) {
+    start
+  } else {
+    start + 1 + try lines[start + 1..].find_where(line => not line.is_blank())
+  }
+
+  header = try read(lines, sender, answered.subject, _ => false)
+  (first, last) = (header.lines[0], header.lines[header.lines.size - 1])
+  is_unbroken = lines[sender].depth == 0 and header.lines.size == last + 1 - first
+  if not is_unbroken or not header.names(answered.author) or header.names(mail.author) {
+    return none
+  }
+
+  Span { start: min(start, first), end: last + 1 }
 }
 
 // Returns the lines of the answered mail's headers that have ">" marks, each with the blank line
@@ -151,8 +263,9 @@ pub fn find_any_marked(lines: [Line], subject: Str, is_known: fn(Line) -> Bool) 
     if is_rule(line) and mentions(line, :original) { found.add(at) }
   }
 
-  is_field =
-    lines.map(line => line.depth > 0 and (field_of(line) is not none or may_be_field(line)))
+  is_field = lines.map(
+    line => line.depth > 0 and (field_of(line) is not none or header_lines.may_be_field(line))
+  )
   for block in positions(lines).chunks_by(at => (is_field[at], lines[at].depth)) {
     if not is_field[block[0]]
         or not is_header(block.map(at => lines[at]).filter(line => not is_known(line))) {

@@ -1,13 +1,13 @@
 // Undoes what a reply's mail program did: it blanks copied headers, adds missing quotation marks
 // and rejoins wrapped lines. Every line keeps its position in the mail.
-import ./headers
+import ./headers { Span }
 import ./lists { positions }
 import ./quoting { Line }
 import ./repair
 import ./reply
 import ./threads { Thread }
 import ./tracing { Ancestry, Tracer }
-import ./unmarked { Span }
+import ./unmarked
 
 pub data Mended {
   lines: List<Line>,
@@ -49,12 +49,16 @@ const blank_line = Line { depth: 0, text: "" }
 pub fn answered_header(thread: Thread, post: Size) -> Span? {
   if thread.posts[post].lacks_parent() { return none }
   answered = thread.posts[try thread.posts[post].parent].mail
-  unmarked.find_answered_header(thread.posts[post].mail, answered)
+  headers.find_excused(thread.posts[post].mail, answered)
 }
 
 fn Mender.is_in_earlier_header(self, line: Line) -> Bool {
   @earlier.posts.get(quoting.loosen(line.text)) is some(posts)
     and @ancestry.mails.any(post => posts.has(post))
+}
+
+fn Mender.parent_has(self, line: Line) -> Bool {
+  @tracer.as_sent(@ancestry.parent()).has(line.depth, line.text)
 }
 
 fn Mender.was_altered(self, line: Line) -> Bool {
@@ -183,15 +187,19 @@ pub fn Mender.mend(self) -> Mended {
 
   var span = answered_header(@thread, @post) else Span {}
   if span.end > 0 and not @opens_with_quotation(lines, span.end) { span = Span {} }
-  blanked.append(
-    unmarked.mark_original(
-      edit lines,
-      answered.subject,
-      line => @tracer.as_sent(parent).has(line.depth, line.text),
-      line => @was_altered(line),
+  if headers.find_outlook(lines, answered.subject, line => @parent_has(line)) is some(outlook) {
+    for at in outlook.start..outlook.end { blanked.push(replace(edit lines[at], blank_line).text) }
+    has_marks = unmarked.has_marks(
+      lines,
+      outlook.end,
+      line => @parent_has(line),
       (all, at) => @shows_marks(all, at),
     )
-  )
+    if not has_marks {
+      unmarked.mark_copy(edit lines, outlook.end, line => @parent_has(line) or @was_altered(line))
+    }
+  }
+
   for at in span.start..span.end {
     header.add(at)
     blanked.push(replace(edit lines[at], blank_line).text)

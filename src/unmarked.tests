@@ -1,12 +1,12 @@
+import ./headers
+
+// The answered mail has just the line "+a".
 fn own_words(text: Str) -> List<Text> {
   var lines = text.lines().map(raw => quoting.parse(raw))
-  _ = mark_original(
-    edit lines,
-    "[PATCH] free the page",
-    line => line.text == "+a",
-    _ => false,
-    (_, _) => true,
-  )
+  header = headers.find_outlook(lines, "[PATCH] free the page", line => line.text == "+a")
+    else panic("each text has a header")
+  mark_copy(edit lines, header.end, line => line.text == "+a")
+  lines.remove_range(header.start, header.end)
   lines.filter(line => line.depth == 0 and not line.is_blank()).map(line => line.text)
 }
 
