@@ -1,6 +1,6 @@
 // Finds the approvals in a reply, and decides which of them count. A Nacked-by is read like one.
 import unicode
-import ./headers
+import ./headers { AnsweredHeader, Span }
 import ./lists { positions }
 import ./mail { Mail }
 import ./quoting
@@ -34,8 +34,7 @@ pub data Approval { line: Size, kind: Kind, approver: Text, doubt: Doubt? }
 pub data Context {
   is_below_other_diff: Bool = false,
   repeats: Set<Size> = Set(),  // the lines with no ">" whose text is in a mail that it answers
-  header: Set<Size> = Set(),  // the lines of the answered mail's header
-  header_end: Size = 0,  // where that header ends, if it has no marks
+  header: AnsweredHeader = AnsweredHeader {},
   patch_message: Frozen<Set<Text>> = Frozen.of(Set<Text>()),  // each line's `line_key`
 
   // The `copy_key` of each tag that the answered mail has unmarked, and that counts there or above.
@@ -158,17 +157,19 @@ fn read_line(mail: Mail, line: Size, layout: Layout, context: Context) -> Approv
   Approval { line, kind, approver, doubt }
 }
 
-fn other_mail_in(mail: Mail, header_end: Size) -> Size? {
-  header_end + try headers.find_other_mail(mail.lines[header_end..].map(raw => quoting.parse(raw)))
+// Returns where another mail begins, below any header that's excused.
+fn other_mail_in(mail: Mail, excused: Span?) -> Size? {
+  start = excused?.end else 0
+  start + try headers.find_other_mail(mail.lines[start..].map(raw => quoting.parse(raw)))
 }
 
 // Whether the approval is a whole line of this mail, names its sender, and is neither below another
-// mail's header nor among a commit's trailers. A header that ends at `header_end` is let off.
-pub spec fn is_fresh(mail: Mail, approval: Approval, header_end: Size) -> Bool {
+// mail's header nor among a commit's trailers. The `excused` header is let off.
+pub spec fn is_fresh(mail: Mail, approval: Approval, excused: Span?) -> Bool {
   approval.line < mail.lines.size
     and spells(mail.lines[approval.line], approval.kind, approval.approver)
     and mail.author.is_named_by(approval.approver)
-    and not (other_mail_in(mail, header_end) is some(start) and start < approval.line)
+    and not (other_mail_in(mail, excused) is some(start) and start < approval.line)
     and not commit_trailers(mail).has(approval.line)
 }
 
@@ -187,7 +188,7 @@ spec fn is_doubted_by(context: Context, mail: Mail, approval: Approval) -> Bool 
 pub fn find(mail: Mail, context: Context) -> List<Approval> {
   claim every approval in result {
     if approval.doubt is none {
-      is_fresh(mail, approval, context.header_end)
+      is_fresh(mail, approval, context.header.excused)
         and not is_carried(mail, approval, context.patch_message)
         and not context.given_already.has(copy_key(mail.lines[approval.line]))
     }
@@ -195,7 +196,7 @@ pub fn find(mail: Mail, context: Context) -> List<Approval> {
 
   // A fresh approval counts, unless the rest of the thread casts doubt on it.
   claim every approval: Approval {
-    if approval.doubt is none and is_fresh(mail, approval, context.header_end) {
+    if approval.doubt is none and is_fresh(mail, approval, context.header.excused) {
       result.has(approval) or is_doubted_by(context, mail, approval)
     }
   }
@@ -214,10 +215,10 @@ pub fn find(mail: Mail, context: Context) -> List<Approval> {
     }
   }
 
-  other_text =
-    positions(mail.lines).filter(at => is_other_text(mail.lines[at]) and not context.header.has(at))
+  other_text = positions(mail.lines)
+    .filter(at => is_other_text(mail.lines[at]) and not context.header.lines.has(at))
   layout = Layout {
-    other_mail: other_mail_in(mail, context.header_end),
+    other_mail: other_mail_in(mail, context.header.excused),
     trailers: commit_trailers(mail),
     untagged: other_text.filter(at => not is_nack(mail.lines[at])),
     other_text,
@@ -228,7 +229,7 @@ pub fn find(mail: Mail, context: Context) -> List<Approval> {
     invariant every approval: Approval {
       if approval.line < line
           and approval.doubt is none
-          and is_fresh(mail, approval, context.header_end) {
+          and is_fresh(mail, approval, context.header.excused) {
         found.has(approval) or is_doubted_by(context, mail, approval)
       }
     }

@@ -22,6 +22,12 @@ import ./lists { positions }
 import ./mail { Mail, Person }
 import ./quoting { Line }
 
+pub data Span { start: Size, end: Size }
+
+// The answered mail's header in a reply. Its `lines` count for nothing, with marks or without. One
+// with no marks is only among them if it's `excused`, so that it casts no doubt on the tags below.
+pub data AnsweredHeader { lines: Set<Size> = Set(), excused: Span? = none }
+
 // Whether this could be part of a list of people, and isn't a sentence or a tag.
 fn is_people(text: Str) -> Bool {
   text.bytes.last() is not some('.' | '?' | '!')
@@ -184,8 +190,6 @@ fn outlook_size(lines: [Line], subject: Str) -> Size {
 
   lines.size
 }
-
-pub data Span { start: Size = 0, end: Size = 0 }
 
 // Returns the first Outlook header, whose end is where the copy begins. `subject` is the parent's.
 pub fn find_outlook(lines: [Line], subject: Str, parent_has: fn(Line) -> Bool) -> Span? {

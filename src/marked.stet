@@ -29,7 +29,7 @@ pub data Marked { drafts: List<Draft> = [], beginnings: Map<Size, Line> = Map(),
 // `unshown` are from the thread after all.
 fn Finder.sort(self, unshown: Set<Size>) -> (Set<Size>, Set<Size>) {
   // The answered mail's header counts for nothing, so the lines around it are neighbors.
-  kept = positions(@mended.lines).filter(at => not @mended.header.has(at))
+  kept = positions(@mended.lines).filter(at => not @mended.header.lines.has(at))
   lines = kept.map(at => @mended.lines[at])
   (mail, parent) = (@thread.posts[@post].mail, @ancestry.parent())
   answered = @thread.posts[parent].mail

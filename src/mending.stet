@@ -1,6 +1,6 @@
 // Undoes what a reply's mail program did: it blanks copied headers, adds missing quotation marks
 // and rejoins wrapped lines. Every line keeps its position in the mail.
-import ./headers { Span }
+import ./headers { AnsweredHeader, Span }
 import ./lists { positions }
 import ./quoting { Line }
 import ./repair
@@ -12,9 +12,8 @@ import ./unmarked
 pub data Mended {
   lines: List<Line>,
   sent_depths: List<Size>,  // how many marks each line has in the mail itself
-  header: Set<Size>,        // the lines of the answered mail's header, which count for nothing
-  header_end: Size,         // 0 unless that header has no marks, and is above a marked quotation
-  blanked: List<Text>,      // what the lines of this reply's headers said
+  header: AnsweredHeader,
+  blanked: List<Text>,  // what the lines of this reply's headers said
 }
 
 // What mending has taken out of the replies so far, loosened. `posts` has the replies that had each
@@ -46,7 +45,7 @@ pub data Mender {
 const blank_line = Line { depth: 0, text: "" }
 
 // If the mail that a post answers is missing, its author isn't known.
-pub fn answered_header(thread: Thread, post: Size) -> Span? {
+pub fn excusable_header(thread: Thread, post: Size) -> Span? {
   if thread.posts[post].lacks_parent() { return none }
   answered = thread.posts[try thread.posts[post].parent].mail
   headers.find_excused(thread.posts[post].mail, answered)
@@ -170,7 +169,7 @@ fn Mender.mark_copied_blanks(self, edit lines: List<Line>, copied: [Size]) {
 fn unmark(line: Line) -> Line { Line { ..line, depth: line.depth - 1 } }
 
 pub fn Mender.mend(self) -> Mended {
-  claim result.header_end == 0 or result.header_end == answered_header(@thread, @post)?.end
+  claim result.header.excused is none or result.header.excused == excusable_header(@thread, @post)
 
   parent = @ancestry.parent()
   answered = @thread.posts[parent].mail
@@ -185,8 +184,8 @@ pub fn Mender.mend(self) -> Mended {
   for at in header { blanked.push(replace(edit lines[at], blank_line).text) }
   @blank_earlier_headers(edit lines, edit header)
 
-  var span = answered_header(@thread, @post) else Span {}
-  if span.end > 0 and not @opens_with_quotation(lines, span.end) { span = Span {} }
+  var excused = excusable_header(@thread, @post)
+  if excused is some(span) and not @opens_with_quotation(lines, span.end) { excused = none }
   if headers.find_outlook(lines, answered.subject, line => @parent_has(line)) is some(outlook) {
     for at in outlook.start..outlook.end { blanked.push(replace(edit lines[at], blank_line).text) }
     has_marks = unmarked.has_marks(
@@ -200,9 +199,11 @@ pub fn Mender.mend(self) -> Mended {
     }
   }
 
-  for at in span.start..span.end {
-    header.add(at)
-    blanked.push(replace(edit lines[at], blank_line).text)
+  if excused is some(span) {
+    for at in span.start..span.end {
+      header.add(at)
+      blanked.push(replace(edit lines[at], blank_line).text)
+    }
   }
 
   var copied = positions(lines).filter(at => lines[at].depth > sent_depths[at])
@@ -215,5 +216,5 @@ pub fn Mender.mend(self) -> Mended {
 
   @unmark_typed(edit lines, edit copied)
   @mark_copied_blanks(edit lines, copied)
-  Mended { lines, sent_depths, header, header_end: span.end, blanked }
+  Mended { lines, sent_depths, header: AnsweredHeader { lines: header, excused }, blanked }
 }

@@ -42,9 +42,9 @@ pub data Review {
 // Post 0 is the patch, whose own tags never count.
 pub spec fn is_fresh_in(thread: Thread, given: Given) -> Bool {
   0 < given.post < thread.posts.size
-    and (approvals.is_fresh(thread.posts[given.post].mail, given.approval, 0)
-      or (mending.answered_header(thread, given.post) is some(header)
-        and approvals.is_fresh(thread.posts[given.post].mail, given.approval, header.end)))
+    and (approvals.is_fresh(thread.posts[given.post].mail, given.approval, none)
+      or (mending.excusable_header(thread, given.post) is some(header)
+        and approvals.is_fresh(thread.posts[given.post].mail, given.approval, header)))
 }
 
 spec fn key_of(thread: Thread, given: Given) -> Text {
@@ -128,14 +128,13 @@ fn Builder.note_given(edit self, post: Size, tags: [Approval], ancestry: Ancestr
 // Returns the lines that have approvals on them. In the report, a Nacked-by is a comment.
 fn Builder.add_approvals(edit self, post: Size, mended: Mended, ancestry: Ancestry) -> Set<Size> {
   require post > 0
-  proved require mended.header_end == 0
-    or mended.header_end == mending.answered_header(@thread, post)?.end
+  proved require mended.header.excused is none
+    or mended.header.excused == mending.excusable_header(@thread, post)
 
   lines = mended.lines
   var context = Context {
     is_below_other_diff: ancestry.mails.any(above => @posts_with_diffs.has(above)),
     header: mended.header,
-    header_end: mended.header_end,
     patch_message: @patch_message,
   }
 
@@ -199,7 +198,7 @@ fn Builder.draft_comments(
 ) -> List<Draft> {
   (lines, mail) = (mended.lines, @thread.posts[post].mail)
   parent = @thread.posts[ancestry.parent()].mail
-  frame = Framing { ..framing.find(lines, mail.author, parent.author), header: mended.header }
+  frame = Framing { ..framing.find(lines, mail.author, parent.author), header: mended.header.lines }
   parsed = reply.parse(lines, frame)
   var trace = @tracer.trace(lines, parsed.runs, ancestry)
 
