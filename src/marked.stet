@@ -3,23 +3,14 @@
 import ./drafts { Draft, quote_lines }
 import ./framing
 import ./headers
+import ./incoming { Incoming }
 import ./lists { positions }
 import ./mending { Mended }
 import ./quoting { Line }
 import ./reply
-import ./threads { Thread }
-import ./tracing { Ancestry, Tracer }
 import ./wording { Wording }
 
-// A reply, and what's known of the mails before it.
-pub data Finder {
-  thread: read Thread,
-  tracer: read Tracer,
-  wording: read Wording,
-  post: Size,
-  ancestry: read Ancestry,
-  mended: read Mended,
-}
+pub data Finder { incoming: read Incoming, wording: read Wording, mended: read Mended }
 
 // `beginnings` has the quoted line that each comment begins with, if any. `aside` are the marked
 // lines that quote nothing.
@@ -31,21 +22,18 @@ fn Finder.sort(self, unshown: Set<Size>) -> (Set<Size>, Set<Size>) {
   // The answered mail's header counts for nothing, so the lines around it are neighbors.
   kept = positions(@mended.lines).filter(at => not @mended.header.lines.has(at))
   lines = kept.map(at => @mended.lines[at])
-  (mail, parent) = (@thread.posts[@post].mail, @ancestry.parent())
-  answered = @thread.posts[parent].mail
+  (mail, answered) = (@incoming.mail(), @incoming.answered())
   var frame =
-    framing.find_marked(lines, mail.author, answered.author, line => @tracer.knows(line, @ancestry))
+    framing.find_marked(lines, mail.author, answered.author, line => @incoming.could_quote(line))
   frame.add_all(
-    headers.find_any_marked(lines, answered.subject, line => @tracer.knows(line, @ancestry))
+    headers.find_any_marked(lines, answered.subject, line => @incoming.could_quote(line))
   )
 
   var typed = Set<Size>(), added = Set<Size>()
   for number, at in kept {
     if not unshown.has(at) { continue }
     line = lines[number]
-    if @tracer.as_sent(parent).has(line.depth, line.text) or @wording.has(@post, lines, number) {
-      continue
-    }
+    if @incoming.could_copy(line) or @wording.has(@incoming.post, lines, number) { continue }
 
     if frame.has(number) or reply.is_cut_mark(Line { ..line, depth: 0 }) {
       added.add(at)
@@ -59,14 +47,18 @@ fn Finder.sort(self, unshown: Set<Size>) -> (Set<Size>, Set<Size>) {
 
 // Most added or removed lines begin with a blank one. So a lone sign counts only in its place.
 fn Finder.beginning(self, line: Line, above: Line?) -> Line? {
-  start = try @tracer.line_at_start(line, @ancestry)
+  start = try @incoming.tracer.line_at_start(line, @incoming.ancestry)
   is_sign = start.text.trim_chars(ascii_set("+-")).is_empty()
-  if is_sign and not @tracer.knows_pair(try above, start, @ancestry) { none } else { start }
+  if is_sign and not @incoming.tracer.knows_pair(try above, start, @incoming.ancestry) {
+    none
+  } else {
+    start
+  }
 }
 
 // Takes the marked lines that couldn't be traced: those that a comment shows, and the others.
 pub fn Finder.find(self, runs: [List<Size>], shown: Set<Size>, unshown: Set<Size>) -> Marked {
-  (lines, raw) = (@mended.lines, @thread.posts[@post].mail.lines)
+  (lines, raw) = (@mended.lines, @incoming.mail().lines)
   (typed, added) = @sort(unshown)
   var marked = Marked { aside: shown.union(added) }
   var quoted = List<Size>(), above: Line? = none, is_below_comment = false

@@ -1,12 +1,13 @@
 // Undoes what a reply's mail program did: it blanks copied headers, adds missing quotation marks
 // and rejoins wrapped lines. Every line keeps its position in the mail.
 import ./headers { AnsweredHeader, Span }
+import ./incoming { Incoming }
 import ./lists { positions }
 import ./quoting { Line }
 import ./repair
 import ./reply
 import ./threads { Thread }
-import ./tracing { Ancestry, Tracer }
+import ./tracing { Ancestry }
 import ./unmarked
 
 pub data Mended {
@@ -33,14 +34,7 @@ pub fn Blanked.add(edit self, post: Size, raw: [Text], mended: Mended) {
 
 fn loosened(line: Line) -> Line { Line { ..line, text: quoting.loosen(line.text) } }
 
-// A reply, and what's known of the mails before it.
-pub data Mender {
-  thread: read Thread,
-  tracer: read Tracer,
-  earlier: read Blanked,
-  post: Size,
-  ancestry: read Ancestry,
-}
+pub data Mender { incoming: read Incoming, earlier: read Blanked }
 
 const blank_line = Line { depth: 0, text: "" }
 
@@ -53,15 +47,11 @@ pub fn excusable_header(thread: Thread, post: Size) -> Span? {
 
 fn Mender.is_in_earlier_header(self, line: Line) -> Bool {
   @earlier.posts.get(quoting.loosen(line.text)) is some(posts)
-    and @ancestry.mails.any(post => posts.has(post))
-}
-
-fn Mender.parent_has(self, line: Line) -> Bool {
-  @tracer.as_sent(@ancestry.parent()).has(line.depth, line.text)
+    and @incoming.ancestry.mails.any(post => posts.has(post))
 }
 
 fn Mender.was_altered(self, line: Line) -> Bool {
-  @earlier.altered.get(@ancestry.parent())?.has(loosened(line)) == true
+  @earlier.altered.get(@incoming.ancestry.parent())?.has(loosened(line)) == true
 }
 
 // Returns the lines that repeat an earlier reply's header. A patch may have a header's From or Cc
@@ -70,7 +60,7 @@ fn Mender.find_earlier_headers(self, lines: [Line]) -> List<Size> {
   if @earlier.posts.is_empty() { return [] }
   in_header = lines.map(line => @is_in_earlier_header(line))
   is_sure = List.filled_by(lines.size, at => {
-    in_header[at] and lines[at].depth > 0 and not @tracer.knows(lines[at], @ancestry)
+    in_header[at] and lines[at].depth > 0 and not @incoming.could_quote(lines[at])
   })
 
   positions(lines).filter(at => {
@@ -84,7 +74,7 @@ fn Mender.find_earlier_headers(self, lines: [Line]) -> List<Size> {
 fn Mender.blank_earlier_headers(self, edit lines: List<Line>, edit header: Set<Size>) {
   found = @find_earlier_headers(lines)
   if found.is_empty() { return }
-  in_parent = Set.of(@thread.posts[@ancestry.parent()].mail.lines.map(raw => quoting.parse(raw)))
+  in_parent = Set.of(@incoming.answered().lines.map(raw => quoting.parse(raw)))
   for at in found {
     line = replace(edit lines[at], blank_line)
     is_quoted = line.depth > 0
@@ -106,29 +96,28 @@ fn Mender.blank_earlier_headers(self, edit lines: List<Line>, edit header: Set<S
 fn Mender.opens_with_quotation(self, lines: [Line], start: Size) -> Bool {
   offset = lines[start..].find_where(line => not line.is_blank() and not reply.is_cut_mark(line))
     else return false
-  (first, parent) = (start + offset, @ancestry.parent())
-  may_be_copied = @tracer.mail_has(parent, lines[first])
-    or @thread.posts[parent].mail.lines.has(@thread.posts[@post].mail.lines[first])
+  (first, parent) = (start + offset, @incoming.ancestry.parent())
+  may_be_copied = @incoming.tracer.mail_has(parent, lines[first])
+    or @incoming.answered().lines.has(@incoming.mail().lines[first])
   if lines[first].depth == 0 or may_be_copied { return false }
   @quotes(lines, first, Ancestry { mails: [parent] })
 }
 
 // Whether a marked line is quoted from one of these mails, even if it's wrapped or shortened.
 fn Mender.quotes(self, lines: [Line], at: Size, ancestry: Ancestry) -> Bool {
-  @tracer.knows(lines[at], ancestry)
-    or repair.rejoin(lines, at, line => @tracer.knows(line, ancestry)) is not none
-    or @tracer.knows_part(lines[at], ancestry)
+  @incoming.tracer.knows(lines[at], ancestry)
+    or repair.rejoin(lines, at, line => @incoming.tracer.knows(line, ancestry)) is not none
+    or @incoming.tracer.knows_part(lines[at], ancestry)
 }
 
 // Whether a marked line shows that the reply's mail program adds marks. It doesn't if it was typed,
 // or is just as the parent has it.
 fn Mender.shows_marks(self, lines: [Line], at: Size) -> Bool {
-  post = @thread.posts[@post]
-  if post.lacks_parent() { return true }
+  if @incoming.lacks_parent() { return true }
   is_quoted = lines[at].is_blank()
-    or @quotes(lines, at, @ancestry)
-    or @tracer.line_at_start(lines[at], @ancestry) is not none
-  is_quoted and not @thread.posts[@ancestry.parent()].mail.lines.has(post.mail.lines[at])
+    or @quotes(lines, at, @incoming.ancestry)
+    or @incoming.tracer.line_at_start(lines[at], @incoming.ancestry) is not none
+  is_quoted and not @incoming.answered().lines.has(@incoming.mail().lines[at])
 }
 
 // Takes the lines that were given a mark for being in a copy, which may have copies in it too.
@@ -141,12 +130,12 @@ fn Mender.blank_copied_headers(self, edit lines: List<Line>, copied: [Size]) {
 // A short answer, such as "Done.", may be a line that the copy has already. But a reviewer who
 // cuts the patch may quote a line of it twice.
 fn Mender.unmark_typed(self, edit lines: List<Line>, edit copied: List<Size>) {
-  parent = @tracer.as_sent(@ancestry.parent())
+  parent = @incoming.answered_as_sent()
   copied.retain(at => parent.has(lines[at].depth - 1, lines[at].text))
   texts = copied.map(at => unmark(lines[at]))
   var typed = Set.of(
     parent
-      .additions(texts, number => @tracer.mail_has(0, texts[number]))
+      .additions(texts, number => @incoming.tracer.mail_has(0, texts[number]))
       .map(number => copied[number])
   )
   typed.retain(at => not @was_altered(unmark(lines[at])))
@@ -156,7 +145,7 @@ fn Mender.unmark_typed(self, edit lines: List<Line>, edit copied: List<Size>) {
 
 // Blank lines that came with a copy are part of it. Those that were typed may stand for a cut.
 fn Mender.mark_copied_blanks(self, edit lines: List<Line>, copied: [Size]) {
-  parent = @tracer.as_sent(@ancestry.parent())
+  parent = @incoming.answered_as_sent()
   for number in 1..copied.size {
     (above, below) = (copied[number - 1], copied[number])
     is_gap = above + 1 < below and lines[above + 1..below].all(line => line.is_blank())
@@ -169,33 +158,38 @@ fn Mender.mark_copied_blanks(self, edit lines: List<Line>, copied: [Size]) {
 fn unmark(line: Line) -> Line { Line { ..line, depth: line.depth - 1 } }
 
 pub fn Mender.mend(self) -> Mended {
-  claim result.header.excused is none or result.header.excused == excusable_header(@thread, @post)
+  claim result.header.excused is none
+    or result.header.excused == excusable_header(@incoming.thread, @incoming.post)
 
-  parent = @ancestry.parent()
-  answered = @thread.posts[parent].mail
-  var lines = @thread.posts[@post].mail.lines.map(raw => quoting.parse(raw)), blanked = List<Text>()
+  answered = @incoming.answered()
+  var lines = @incoming.mail().lines.map(raw => quoting.parse(raw)), blanked = List<Text>()
   sent_depths = lines.map(line => line.depth)
   var header = headers.find_marked(
     lines,
     answered,
-    line => @tracer.knows(line, @ancestry),
+    line => @incoming.could_quote(line),
     line => @is_in_earlier_header(line),
   )
   for at in header { blanked.push(replace(edit lines[at], blank_line).text) }
   @blank_earlier_headers(edit lines, edit header)
 
-  var excused = excusable_header(@thread, @post)
+  var excused = excusable_header(@incoming.thread, @incoming.post)
   if excused is some(span) and not @opens_with_quotation(lines, span.end) { excused = none }
-  if headers.find_outlook(lines, answered.subject, line => @parent_has(line)) is some(outlook) {
+  if headers.find_outlook(lines, answered.subject, line => @incoming.could_copy(line))
+      is some(outlook) {
     for at in outlook.start..outlook.end { blanked.push(replace(edit lines[at], blank_line).text) }
     has_marks = unmarked.has_marks(
       lines,
       outlook.end,
-      line => @parent_has(line),
+      line => @incoming.could_copy(line),
       (all, at) => @shows_marks(all, at),
     )
     if not has_marks {
-      unmarked.mark_copy(edit lines, outlook.end, line => @parent_has(line) or @was_altered(line))
+      unmarked.mark_copy(
+        edit lines,
+        outlook.end,
+        line => @incoming.could_copy(line) or @was_altered(line),
+      )
     }
   }
 
@@ -210,8 +204,8 @@ pub fn Mender.mend(self) -> Mended {
   @blank_copied_headers(edit lines, copied)
   repair.unwrap(
     edit lines,
-    line => @tracer.knows(line, @ancestry),
-    line => @tracer.knows_long(line, @ancestry),
+    line => @incoming.could_quote(line),
+    line => @incoming.tracer.knows_long(line, @incoming.ancestry),
   )
 
   @unmark_typed(edit lines, edit copied)

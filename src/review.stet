@@ -2,6 +2,7 @@
 import ./approvals { Approval, Context }
 import ./drafts { Draft }
 import ./framing { Framing }
+import ./incoming { Incoming }
 import ./lists { positions }
 import ./marked { Finder }
 import ./mending { Mended, Mender }
@@ -214,7 +215,7 @@ fn Builder.draft_comments(
   if shown.size < untraced.size {
     if @wording is none { @wording = Wording.of(@thread) }
     wording = @wording else panic("it was just made")
-    marked = Finder { thread: @thread, tracer: @tracer, wording, post, ancestry, mended }.find(
+    marked = Finder { incoming: Incoming.of(@thread, @tracer, post), wording, mended }.find(
       parsed.runs,
       shown,
       untraced.difference(shown),
@@ -245,7 +246,7 @@ fn Builder.add_reply(edit self, post: Size) {
   require post > 0
 
   ancestry = Ancestry { mails: @thread.ancestors(post), has_gap: @thread.posts[post].has_gap }
-  mended = Mender { thread: @thread, tracer: @tracer, earlier: @blanked, post, ancestry }.mend()
+  mended = Mender { incoming: Incoming.of(@thread, @tracer, post), earlier: @blanked }.mend()
   @blanked.add(post, @thread.posts[post].mail.lines, mended)
   approving = @add_approvals(post, mended, ancestry)
   found = @draft_comments(post, mended, ancestry, approving)
