@@ -5,7 +5,7 @@ import ./framing { Framing }
 import ./incoming { Incoming }
 import ./lists { positions }
 import ./marked { Finder }
-import ./mending { Mended, Mender }
+import ./mending { Mended }
 import ./patch { Patch }
 import ./quoting
 import ./reply
@@ -62,7 +62,7 @@ type Builder {
   posts_with_diffs: Set<Size> = Set(),  // replies only, with diffs of their own
   counted_in: Map<Text, Set<Size>> = Map(),  // for each tag's `copy_key`, the posts where it counts
   given_already: Map<Size, Frozen<Set<Text>>> = Map(),  // for the answers to each post
-  blanked: mending.Blanked = mending.Blanked {},
+  history: mending.History = mending.History {},
   wording: Wording? = none,  // made when it's first needed
   comment_at: Map<Origin, Size> = Map(),
   sole_comment: Map<Size, Size> = Map(),  // for each post that has just one
@@ -246,8 +246,7 @@ fn Builder.add_reply(edit self, post: Size) {
   require post > 0
 
   ancestry = Ancestry { mails: @thread.ancestors(post), has_gap: @thread.posts[post].has_gap }
-  mended = Mender { incoming: Incoming.of(@thread, @tracer, post), earlier: @blanked }.mend()
-  @blanked.add(post, @thread.posts[post].mail.lines, mended)
+  mended = mending.mend(Incoming.of(@thread, @tracer, post), edit @history)
   approving = @add_approvals(post, mended, ancestry)
   found = @draft_comments(post, mended, ancestry, approving)
   for draft in found { @add_comment(post, draft, is_alone: found.size == 1) }

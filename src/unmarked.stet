@@ -42,7 +42,7 @@ pub fn has_marks(
   lines: [Line],
   start: Size,
   parent_has: fn(Line) -> Bool,
-  is_quotation: fn([Line], Size) -> Bool,
+  is_quotation: fn(Size) -> Bool,
 ) -> Bool {
   for at in start..lines.size {
     line = lines[at]
@@ -51,7 +51,7 @@ pub fn has_marks(
       return line.depth > 0 and parent_has(Line { ..line, depth: line.depth - 1 })
     }
 
-    if line.depth > 0 and is_quotation(lines, at) { return true }
+    if line.depth > 0 and is_quotation(at) { return true }
   }
 
   false
