@@ -1,6 +1,5 @@
 // Checks which of a thread's tags count, and the reasons that are given for the others.
 import server/scenarios { CommandResult, run_command }
-import ./approvals
 import ./main { expect_run, expect_status, with_tool }
 import ./outlines { approvers, outline }
 import ./posting { Sample, ann, bo, cy, di, one_call, patch_by, two_checks }

@@ -2,10 +2,11 @@
 import time
 import unicode
 import ./excerpt { Excerpt, Position }
+import ./ledger { Given }
 import ./mail { Mail }
 import ./patch { Patch, Place }
 import ./quoting
-import ./review { Discussion, Given, Review, Turn }
+import ./review { Discussion, Review, Turn }
 import ./threads { Thread }
 
 const tab_width = 8

@@ -1,8 +1,9 @@
 // Turns a thread into discussions of its patch.
-import ./approvals { Approval, Context }
+import ./approvals
 import ./drafts { Draft }
 import ./framing { Framing }
 import ./incoming { Incoming }
+import ./ledger { Given, Ledger, is_fresh_in }
 import ./lists { positions }
 import ./marked { Finder }
 import ./mending { Mended }
@@ -11,7 +12,6 @@ import ./quoting
 import ./reply
 import ./threads { Thread }
 import ./tracing { Ancestry, Origin, Tracer }
-import ./unmarked
 import ./verdict { Site, Verdict }
 import ./wording { Wording }
 
@@ -29,8 +29,6 @@ pub data Comment {
 pub data Turn { comment: Size, depth: Size }
 pub data Discussion { verdict: Verdict, turns: List<Turn> }
 
-pub data Given { post: Size, approval: Approval }
-
 pub data Review {
   patch: Patch,
   comments: List<Comment>,
@@ -40,14 +38,6 @@ pub data Review {
   tags: List<Given>,  // all that the replies have, with repeats and Nacked-by
 }
 
-// Post 0 is the patch, whose own tags never count.
-pub spec fn is_fresh_in(thread: Thread, given: Given) -> Bool {
-  0 < given.post < thread.posts.size
-    and (approvals.is_fresh(thread.posts[given.post].mail, given.approval, none)
-      or (mending.excusable_header(thread, given.post) is some(header)
-        and approvals.is_fresh(thread.posts[given.post].mail, given.approval, header)))
-}
-
 spec fn key_of(thread: Thread, given: Given) -> Text {
   approvals.line_key(thread.posts[given.post].mail.lines[given.approval.line])
 }
@@ -55,24 +45,14 @@ spec fn key_of(thread: Thread, given: Given) -> Text {
 type Builder {
   thread: read Thread,
   patch: Patch,
-  patch_message: Frozen<Set<Text>>,
   tracer: Tracer,
+  tags: Ledger,
   comments: List<Comment> = [],
-  given: List<Given> = [],
-  posts_with_diffs: Set<Size> = Set(),  // replies only, with diffs of their own
-  counted_in: Map<Text, Set<Size>> = Map(),  // for each tag's `copy_key`, the posts where it counts
-  given_already: Map<Size, Frozen<Set<Text>>> = Map(),  // for the answers to each post
   history: mending.History = mending.History {},
   wording: Wording? = none,  // made when it's first needed
   comment_at: Map<Origin, Size> = Map(),
   sole_comment: Map<Size, Size> = Map(),  // for each post that has just one
 }
-  claim every given in @given {
-    if given.approval.doubt is none {
-      is_fresh_in(@thread, given)
-        and not approvals.is_carried(@thread.posts[given.post].mail, given.approval, @patch_message)
-    }
-  }
 
 fn Builder.sites_of(self, origin: Origin) -> List<Site> {
   if @comment_at.get(origin) is some(comment) {
@@ -110,56 +90,6 @@ fn Builder.opening_comment(self, take comment: Comment, is_alone: Bool) -> Comme
   }
 
   Comment { ..comment, sites: [:whole_patch] }
-}
-
-// Takes all the tags that a post has unmarked, even those that it copied. An answer may copy them
-// in turn, under a header that can't be recognized, so those that have been given mustn't count.
-fn Builder.note_given(edit self, post: Size, tags: [Approval], ancestry: Ancestry) {
-  var keys = Set<Text>()
-  for tag in tags {
-    key = approvals.copy_key(@thread.posts[post].mail.lines[tag.line])
-    if tag.doubt is none { @counted_in.get_or_insert(key, Set()).add(post) }
-    posts = @counted_in.get(key) else continue
-    if posts.has(post) or ancestry.mails.any(above => posts.has(above)) { keys.add(key) }
-  }
-
-  if not keys.is_empty() { @given_already[post] = Frozen.of(keys) }
-}
-
-// Returns the lines that have approvals on them. In the report, a Nacked-by is a comment.
-fn Builder.add_approvals(edit self, post: Size, mended: Mended, ancestry: Ancestry) -> Set<Size> {
-  require post > 0
-  proved require mended.header.excused is none
-    or mended.header.excused == mending.excusable_header(@thread, post)
-
-  lines = mended.lines
-  var context = Context {
-    is_below_other_diff: ancestry.mails.any(above => @posts_with_diffs.has(above)),
-    header: mended.header,
-    patch_message: @patch_message,
-  }
-
-  if not @thread.posts[post].lacks_parent()
-      and @given_already.get(ancestry.parent()) is some(keys) {
-    context.given_already = keys
-  }
-
-  for at, line in lines {
-    if line.depth == 0 and @tracer.knows(line, ancestry) { context.repeats.add(at) }
-  }
-
-  mail = @thread.posts[post].mail
-  tags = approvals.find(mail, context)
-  found = tags.filter(approval => lines[approval.line].depth == 0)
-  for approval in found { @given.push(Given { post, approval }) }
-  @note_given(post, tags, ancestry)
-
-  has_diff = unmarked.has_own_diff(
-    mail,
-    diff => @tracer.mail_has_in_order(ancestry.parent(), mail.lines, diff),
-  )
-  if has_diff { @posts_with_diffs.add(post) }
-  Set.of(found.filter(approval => approval.kind != :nacked).map(approval => approval.line))
 }
 
 fn Builder.add_comment(edit self, post: Size, draft: Draft, is_alone: Bool) {
@@ -245,9 +175,11 @@ fn Builder.draft_comments(
 fn Builder.add_reply(edit self, post: Size) {
   require post > 0
 
-  ancestry = Ancestry { mails: @thread.ancestors(post), has_gap: @thread.posts[post].has_gap }
-  mended = mending.mend(Incoming.of(@thread, @tracer, post), edit @history)
-  approving = @add_approvals(post, mended, ancestry)
+  incoming = Incoming.of(@thread, @tracer, post)
+  mended = mending.mend(incoming, edit @history)
+  approving = @tags.add_tags(incoming, mended)
+  @tags.note_diff(incoming)
+  ancestry = copy incoming.ancestry
   found = @draft_comments(post, mended, ancestry, approving)
   for draft in found { @add_comment(post, draft, is_alone: found.size == 1) }
 }
@@ -276,75 +208,6 @@ fn discussions(thread: Thread, comments: [Comment]) -> List<Discussion> {
   })
 }
 
-spec fn lists(all: [Given], given: Given) -> Bool {
-  any listed in all { listed.approval.key() == given.approval.key() }
-}
-
-// Returns those that count and those that don't, oldest first, each listed once.
-fn tally(thread: Thread, take all: List<Given>) -> (List<Given>, List<Given>) {
-  claim every given in result.0 { given.approval.doubt is none and (old all).has(given) }
-  claim every given in old all {
-    if given.approval.doubt is none {
-      any listed in result.0 {
-        listed.approval.kind == given.approval.kind
-          and listed.approval.approver.lower_ascii() == given.approval.approver.lower_ascii()
-      }
-    }
-  }
-
-  // A tag that's in doubt is listed with a reason, unless the same tag counts.
-  claim every given in result.1 { given.approval.doubt is not none }
-  claim every given in old all { lists(result.0, given) or lists(result.1, given) }
-
-  all.sort_by(given => threads.sending_order(thread.posts[given.post].mail))
-  var seen = Set<(approvals.Kind, Text)>()
-  counted = first_of_each(all.filter(given => given.approval.doubt is none), edit seen)
-  spec counted_keys = seen
-  prove every given in all {
-    if counted_keys.has(given.approval.key()) {
-      any listed in counted { listed.approval.key() == given.approval.key() }
-    }
-  }
-
-  (counted, first_of_each(all, edit seen))
-}
-
-fn first_of_each(all: [Given], edit seen: Set<(approvals.Kind, Text)>) -> List<Given> {
-  claim every given in result { all.has(given) and not (old seen).has(given.approval.key()) }
-  claim every given in all { seen.has(given.approval.key()) }
-  claim every key in seen {
-    (old seen).has(key) or any first in result { first.approval.key() == key }
-  }
-
-  claim every given in all {
-    (old seen).has(given.approval.key())
-      or any first in result { first.approval.key() == given.approval.key() }
-  }
-
-  var firsts = List<Given>()
-  for given in all {
-    invariant every key in old seen { seen.has(key) }
-
-    if not seen.has(given.approval.key()) { firsts.push(given) }
-    seen.add(given.approval.key())
-  }
-
-  firsts
-}
-
-fn message_keys(lines: [Text], parsed: Patch) -> Set<Text> {
-  claim every at, place in parsed.places {
-    if place == :message { result.has(approvals.line_key(lines[at])) }
-  }
-
-  var keys = Set<Text>()
-  for at, place in parsed.places {
-    if place == :message { keys.add(approvals.line_key(lines[at])) }
-  }
-
-  keys
-}
-
 pub fn Review.of(thread: Thread) -> Review {
   claim result.patch == patch.parse(thread.patch_mail().lines)
   claim every given in result.approvals { is_fresh_in(thread, given) }
@@ -371,14 +234,20 @@ pub fn Review.of(thread: Thread) -> Review {
 
   lines = thread.patch_mail().lines
   parsed = patch.parse(lines)
-  patch_message = Frozen.of(message_keys(lines, parsed))
-  var builder = Builder { thread, patch: parsed, patch_message, tracer: Tracer.new(lines) }
+  var builder = Builder {
+    thread,
+    tags: Ledger.new(thread, parsed),
+    patch: parsed,
+    tracer: Tracer.new(lines),
+  }
+
   for post in 1..thread.posts.size { builder.add_reply(post) }
-  (counted, doubted) = tally(thread, builder.given.filter(given => given.approval.kind != :nacked))
+  (counted, doubted) =
+    ledger.tally(thread, builder.tags.given.filter(given => given.approval.kind != :nacked))
   Review {
     approvals: counted,
     doubted,
-    tags: builder.given,
+    tags: builder.tags.given,
     discussions: discussions(thread, builder.comments),
     patch: builder.patch,
     comments: builder.comments,

@@ -1,8 +1,9 @@
 // Decides which tags stand for a patch, from its own replies and from its cover letter's.
 import unicode
 import ./approvals { Doubt, Kind }
+import ./ledger { Given }
 import ./mail { Mail, SenderKey }
-import ./review { Given, Review }
+import ./review { Review }
 import ./threads { Thread }
 
 pub data Tag {
