@@ -10,9 +10,9 @@ pub data Draft {
   anchor: Size?,
   text: List<Text>,
   quote: List<Text> = [],
-  is_last: Bool,            // nothing is quoted below it
-  pasted: List<Size> = [],  // the pasted lines in its text
-  above: List<Size> = [],   // and those in its quote
+  is_last: Bool,                  // nothing is quoted below it
+  pasted_below: List<Size> = [],  // the pasted lines in its text
+  pasted_above: List<Size> = [],  // and those in its quote
   is_only_approval: Bool = false,
   is_marked: Bool = false,
 }
@@ -64,8 +64,8 @@ pub fn of_passages(
       text: passage.lines.map(at => lines[at].text) + pasted.map(at => raw[at]),
       quote: quoted.map(at => if is_pasted(at) { raw[at] } else { "> {lines[at].text}" }),
       is_last: below.is_empty(),
-      pasted,
-      above: quoted.filter(at => is_pasted(at)),
+      pasted_below: pasted,
+      pasted_above: quoted.filter(at => is_pasted(at)),
       is_only_approval,
     })
   }

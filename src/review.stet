@@ -1,17 +1,14 @@
 // Turns a thread into discussions of its patch.
 import ./approvals
+import ./drafting { Drafted }
 import ./drafts { Draft }
-import ./framing { Framing }
 import ./incoming { Incoming }
 import ./ledger { Given, Ledger, is_fresh_in }
 import ./lists { positions }
-import ./marked { Finder }
-import ./mending { Mended }
+import ./mending
 import ./patch { Patch }
-import ./quoting
-import ./reply
 import ./threads { Thread }
-import ./tracing { Ancestry, Origin, Tracer }
+import ./tracing { Origin, Tracer }
 import ./verdict { Site, Verdict }
 import ./wording { Wording }
 
@@ -49,7 +46,7 @@ type Builder {
   tags: Ledger,
   comments: List<Comment> = [],
   history: mending.History = mending.History {},
-  wording: Wording? = none,  // made when it's first needed
+  wording: Wording,
   comment_at: Map<Origin, Size> = Map(),
   sole_comment: Map<Size, Size> = Map(),  // for each post that has just one
 }
@@ -95,7 +92,7 @@ fn Builder.opening_comment(self, take comment: Comment, is_alone: Bool) -> Comme
 fn Builder.add_comment(edit self, post: Size, draft: Draft, is_alone: Bool) {
   if is_alone { @sole_comment[post] = @comments.size }
   for at in draft.lines { @comment_at[:written(post, at)] = @comments.size }
-  for at in draft.pasted { @comment_at[:unknown(post, at)] = @comments.size }
+  for at in draft.pasted_below { @comment_at[:unknown(post, at)] = @comments.size }
 
   // An answer below a quoted signature is to the comment that was signed.
   if draft.is_last {
@@ -118,60 +115,6 @@ fn Builder.add_comment(edit self, post: Size, draft: Draft, is_alone: Bool) {
   })
 }
 
-// Adds a reply to the tracer, and returns its comments in order. A marked line that can't be traced
-// may be the author's own, unless the answered mail is missing.
-fn Builder.draft_comments(
-  edit self,
-  post: Size,
-  mended: Mended,
-  ancestry: Ancestry,
-  approving: Set<Size>,
-) -> List<Draft> {
-  (lines, mail) = (mended.lines, @thread.posts[post].mail)
-  parent = @thread.posts[ancestry.parent()].mail
-  frame = Framing { ..framing.find(lines, mail.author, parent.author), header: mended.header.lines }
-  parsed = reply.parse(lines, frame)
-  var trace = @tracer.trace(lines, parsed.runs, ancestry)
-
-  // A line that got its mark for being in a copy is the parent's, even if it can't be traced.
-  is_as_sent = List.filled_by(lines.size, at => lines[at].depth == mended.sent_depths[at])
-  var untraced =
-    Set.of(parsed.runs.flat_map(run => run.filter(at => is_as_sent[at] and trace.is_lost(at))))
-  if @thread.posts[post].lacks_parent() { untraced.clear() }
-  var found = drafts.of_passages(mail.lines, lines, parsed, approving, at => untraced.has(at))
-
-  shown = Set.of(found.flat_map(draft => draft.pasted + draft.above))
-  var typed = Map<Size, quoting.Line>()
-  if shown.size < untraced.size {
-    if @wording is none { @wording = Wording.of(@thread) }
-    wording = @wording else panic("it was just made")
-    marked = Finder { incoming: Incoming.of(@thread, @tracer, post), wording, mended }.find(
-      parsed.runs,
-      shown,
-      untraced.difference(shown),
-    )
-    for at in marked.drafts.flat_map(draft => draft.lines) {
-      typed[at] = quoting.parse_own(mail.lines[at])
-    }
-
-    // The quotations around those comments may only be found without them.
-    if not typed.is_empty() {
-      trace = @tracer.trace(
-        quoting.replaced(lines, marked.beginnings),
-        parsed.runs,
-        ancestry,
-        marked.aside,
-      )
-    }
-
-    found.append(marked.drafts)
-    found.sort_by(draft => draft.lines[0])
-  }
-
-  @tracer.add_reply(lines, mended.sent_depths, trace, typed)
-  found
-}
-
 fn Builder.add_reply(edit self, post: Size) {
   require post > 0
 
@@ -179,8 +122,9 @@ fn Builder.add_reply(edit self, post: Size) {
   mended = mending.mend(incoming, edit @history)
   approving = @tags.add_tags(incoming, mended)
   @tags.note_diff(incoming)
-  ancestry = copy incoming.ancestry
-  found = @draft_comments(post, mended, ancestry, approving)
+  Drafted { drafts: found, trace, marked_comments } =
+    drafting.draft(incoming, mended, approving, edit @wording)
+  @tracer.add_reply(mended.lines, mended.sent_depths, trace, marked_comments)
   for draft in found { @add_comment(post, draft, is_alone: found.size == 1) }
 }
 
@@ -238,6 +182,7 @@ pub fn Review.of(thread: Thread) -> Review {
     thread,
     tags: Ledger.new(thread, parsed),
     patch: parsed,
+    wording: Wording.of(thread),
     tracer: Tracer.new(lines),
   }
 

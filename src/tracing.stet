@@ -26,8 +26,13 @@ pub type Trace { links: List<Link>, pieces: List<Piece> = [] }
 pub fn Trace.is_lost(self, line: Size) -> Bool { @links[line] == :lost }
 
 // `as_sent` has the same lines as `source`, if any of them had other marks in the mail itself. It's
-// what an answer quotes or copies. `typed` are the marked lines that are comments.
-data Traced { source: Source, as_sent: Source? = none, trace: Trace, typed: Set<Size> = Set() }
+// what an answer quotes or copies. `marked_comments` are the marked lines that are its own.
+data Traced {
+  source: Source,
+  as_sent: Source? = none,
+  trace: Trace,
+  marked_comments: Set<Size> = Set(),
+}
 
 pub type Tracer { mails: List<Traced> }
 
@@ -223,16 +228,16 @@ pub fn Tracer.trace(
   trace
 }
 
-// `sent_depths` counts the marks that each line has in the mail itself. `typed` has the marked
-// lines that are comments, from `quoting.parse_own`.
+// `sent_depths` counts the marks that each line has in the mail itself. `marked_comments` has the
+// marked lines that are its own, from `quoting.parse_own`.
 pub fn Tracer.add_reply(
   edit self,
   lines: [Line],
   sent_depths: [Size],
   take trace: Trace,
-  typed: Map<Size, Line> = Map(),
+  marked_comments: Map<Size, Line> = Map(),
 ) {
-  is_as_sent = typed.is_empty()
+  is_as_sent = marked_comments.is_empty()
     and every at in 0..lines.size { lines[at].depth == sent_depths[at] or lines[at].is_blank() }
   as_sent: Source? = if is_as_sent {
     none
@@ -241,14 +246,14 @@ pub fn Tracer.add_reply(
   }
 
   @mails.push(Traced {
-    source: if typed.is_empty() {
+    source: if marked_comments.is_empty() {
       Source.new(lines)
     } else {
-      Source.new(quoting.replaced(lines, typed))
+      Source.new(quoting.replaced(lines, marked_comments))
     },
     as_sent,
     trace,
-    typed: Set.of(typed.keys()),
+    marked_comments: Set.of(marked_comments.keys()),
   })
 }
 
@@ -259,8 +264,8 @@ pub fn Tracer.origins(self, mail: Size, line: Size) -> List<Origin> {
   var pending: List<(Size, Size)> = [(mail, line)]
   while pending.pop() is some((in_mail, at)) {
     trace = @mails[in_mail].trace
-    is_typed = in_mail != mail and @mails[in_mail].typed.has(at)
-    match if is_typed { Link.own } else { trace.links[at] } {
+    is_comment = in_mail != mail and @mails[in_mail].marked_comments.has(at)
+    match if is_comment { Link.own } else { trace.links[at] } {
       :own => origins.add(:written(in_mail, at))
       :lost | :refilled => origins.add(:unknown(in_mail, at))
       :quotes(quoted, piece, offset) => for start in trace.pieces[piece].starts {

@@ -9,13 +9,17 @@ import ./threads { Thread }
 // `marks` counts those at the start of its line.
 data Word { marks: Size, begins_line: Bool }
 
-// The mails are in the order that they were sent, and `starts` says where each post begins.
+// Most threads never need this, so it's empty until it's first asked. The mails are then in the
+// order that they were sent, and `starts` says where each post begins.
 pub type Wording {
+  thread: read Thread,
   tokens: Map<Text, Token> = Map(),
   sequence: Sequence = Sequence.new(),
   words: List<Word> = [],
   starts: Map<Size, Size> = Map(),
 }
+
+pub fn Wording.of(thread: Thread) -> Wording { Wording { thread } }
 
 const marks_and_spaces = ascii_set("> \t")
 
@@ -49,17 +53,15 @@ fn oldest_first(thread: Thread) -> List<Size> {
   positions(dates).sorted_by(at => dates[at])
 }
 
-pub fn Wording.of(thread: Thread) -> Wording {
-  var wording = Wording {}
+fn Wording.read_thread(edit self) {
+  thread = @thread
   for post in oldest_first(thread) {
     mail = thread.posts[post].mail
-    wording.starts[post] = wording.words.size
-    wording.add("From: {mail.author.label()}", post == 0)
-    wording.add("Subject: {mail.subject}", post == 0)
-    for line in mail.lines { wording.add(line, post == 0) }
+    @starts[post] = @words.size
+    @add("From: {mail.author.label()}", post == 0)
+    @add("Subject: {mail.subject}", post == 0)
+    for line in mail.lines { @add(line, post == 0) }
   }
-
-  wording
 }
 
 // Whether a mail before this post has these words with fewer marks: two people may type the same.
@@ -78,7 +80,8 @@ fn Wording.has_words(self, post: Size, marks: Size, words: [Str]) -> Bool {
 
 // Whether a post's marked line is a line of an earlier mail, or enough of its words. A short piece
 // of a wrapped line is enough along with the marked line above it or below.
-pub fn Wording.has(self, post: Size, lines: [Line], at: Size) -> Bool {
+pub fn Wording.has(edit self, post: Size, lines: [Line], at: Size) -> Bool {
+  if @starts.is_empty() { @read_thread() }
   (inner, words) = split(source.without_ellipses(lines[at].text))
   marks = lines[at].depth + inner
   words.is_empty()

@@ -2,8 +2,8 @@ import ./samples { dated_thread_of }
 
 // Returns whether each line of a post is from the thread.
 fn found(thread: Thread, post: Size) -> List<Bool> {
-  (wording, lines) =
-    (Wording.of(thread), thread.posts[post].mail.lines.map(raw => quoting.parse(raw)))
+  var wording = Wording.of(thread)
+  lines = thread.posts[post].mail.lines.map(raw => quoting.parse(raw))
   List.filled_by(lines.size, at => wording.has(post, lines, at))
 }
 
