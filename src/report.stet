@@ -3,10 +3,11 @@ import time
 import unicode
 import ./excerpt { Excerpt, Position }
 import ./ledger { Given }
+import ./linking { Discussion, Turn }
 import ./mail { Mail }
 import ./patch { Patch, Place }
 import ./quoting
-import ./review { Discussion, Review, Turn }
+import ./review { Review }
 import ./threads { Thread }
 
 const tab_width = 8

@@ -1,7 +1,8 @@
 // Decides where each patch of a series stands.
 import ./approvals { Kind }
+import ./linking { Discussion }
 import ./mail
-import ./review { Discussion, Review }
+import ./review { Review }
 import ./series { Series }
 import ./standing { Tag }
 import ./threads { Thread }

@@ -1,6 +1,7 @@
 // Finds the discussions that still have an open comment.
+import ./linking { Comment, Discussion }
 import ./mail { SenderKey }
-import ./review { Comment, Discussion, Review }
+import ./review { Review }
 import ./standing { Approvers, Tag }
 import ./threads { Thread }
 

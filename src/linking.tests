@@ -2,7 +2,7 @@
 import ./outlines { outline }
 import ./review { Review }
 import ./samples { mail_from, patch_text, thread_of }
-import ./threads { Post, Thread }
+import ./threads { Post }
 
 test "answers are beneath what they answer, even with the patch cut away" {
   expect outline([
