@@ -13,7 +13,7 @@ pub data Mail {
   sent: Moment? = none,
   subject: Text = "",
   lines: List<Text> = [],
-  pasted: Size = 0,  // how many of the last lines are a reply's attached diffs
+  attached_lines: Size = 0,  // how many of the last lines are a reply's attached diffs
   flaw: Flaw? = none,
 }
 
@@ -277,17 +277,17 @@ fn parse_message(bytes: [u8]) -> Mail {
   }
 
   // A reply's diffs are read as if they were pasted at its end.
-  var pasted = List<Text>()
+  var attached = List<Text>()
   for part in parts {
     _ = part.decoded_body_strict() catch _ { mail.flaw = :incomplete }
-    is_pasted = mail.has_reply_subject() and is_attached_patch(part)
-    edit lines = if is_pasted { pasted } else { mail.lines }
-    if is_pasted { lines.push("") }
+    is_attached = mail.has_reply_subject() and is_attached_patch(part)
+    edit lines = if is_attached { attached } else { mail.lines }
+    if is_attached { lines.push("") }
     for line in part.text_lossy().lines() { lines.push(line) }
   }
 
-  mail.pasted = pasted.size
-  mail.lines.append(pasted)
+  mail.attached_lines = attached.size
+  mail.lines.append(attached)
   if mail.flaw is none and mail.lines.all(line => line.is_blank()) {
     mail.flaw = why_blank(message)
   }

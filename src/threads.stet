@@ -48,7 +48,8 @@ fn begins_with(lines: [Text], start: [Text]) -> Bool {
 // A list may add a footer to its copy, which comes above a reply's attached diffs. And a copy may
 // be cut short.
 fn has_all_of(mail: Mail, other: Mail) -> Bool {
-  (end, other_end) = (mail.lines.size - mail.pasted, other.lines.size - other.pasted)
+  (end, other_end) =
+    (mail.lines.size - mail.attached_lines, other.lines.size - other.attached_lines)
   begins_with(mail.lines[..end], other.lines[..other_end])
     and begins_with(mail.lines[end..], other.lines[other_end..])
 }

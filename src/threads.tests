@@ -116,7 +116,12 @@ test "the fuller copy of a mail is kept, whichever comes first" {
 }
 
 test "a list's footer doesn't make two mails of a reply with an attached diff" {
-  direct = Mail { ..reply("a", ["p"]), lines: ["See v2.", ""] + diff, pasted: diff.size + 1 }
+  direct = Mail {
+    ..reply("a", ["p"]),
+    lines: ["See v2.", ""] + diff,
+    attached_lines: diff.size + 1,
+  }
+
   listed = Mail { ..direct, lines: ["See v2.", "footer", ""] + diff }
   expect sort([patch_mail("p"), direct, listed]) == sort([patch_mail("p"), listed])
   expect sort([patch_mail("p"), listed, direct]) == sort([patch_mail("p"), listed])
