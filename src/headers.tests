@@ -1,5 +1,5 @@
 import server/scenarios { CommandResult }
-import ./approvals { Doubt }
+import ./tags { Doubt }
 import ./lists { positions }
 import ./main { expect_run }
 import ./outlines { outline }

@@ -1,5 +1,5 @@
 // Keeps the tags of a thread's replies, and what each reply means for the tags below it.
-import ./approvals { Approval, Context }
+import ./tags { Approval, Context }
 import ./incoming { Incoming }
 import ./mending { Mended }
 import ./patch { Patch }
@@ -11,9 +11,9 @@ pub data Given { post: Size, approval: Approval }
 // Post 0 is the patch, whose own tags never count.
 pub spec fn is_fresh_in(thread: Thread, given: Given) -> Bool {
   0 < given.post < thread.posts.size
-    and (approvals.is_fresh(thread.posts[given.post].mail, given.approval, none)
+    and (tags.is_fresh(thread.posts[given.post].mail, given.approval, none)
       or (mending.excusable_header(thread, given.post) is some(header)
-        and approvals.is_fresh(thread.posts[given.post].mail, given.approval, header)))
+        and tags.is_fresh(thread.posts[given.post].mail, given.approval, header)))
 }
 
 pub type Ledger {
@@ -27,18 +27,18 @@ pub type Ledger {
   claim every given in @given {
     if given.approval.doubt is none {
       is_fresh_in(@thread, given)
-        and not approvals.is_carried(@thread.posts[given.post].mail, given.approval, @patch_message)
+        and not tags.is_carried(@thread.posts[given.post].mail, given.approval, @patch_message)
     }
   }
 
 fn message_keys(lines: [Text], parsed: Patch) -> Set<Text> {
   claim every at, place in parsed.places {
-    if place == :message { result.has(approvals.line_key(lines[at])) }
+    if place == :message { result.has(tags.line_key(lines[at])) }
   }
 
   var keys = Set<Text>()
   for at, place in parsed.places {
-    if place == :message { keys.add(approvals.line_key(lines[at])) }
+    if place == :message { keys.add(tags.line_key(lines[at])) }
   }
 
   keys
@@ -71,7 +71,7 @@ fn Ledger.context_for(self, incoming: Incoming, mended: Mended) -> Context {
 fn Ledger.note_given(edit self, incoming: Incoming, found: [Approval]) {
   var keys = Set<Text>()
   for tag in found {
-    key = approvals.copy_key(incoming.mail().lines[tag.line])
+    key = tags.copy_key(incoming.mail().lines[tag.line])
     if tag.doubt is none { @counted_in.get_or_insert(key, Set()).add(incoming.post) }
     posts = @counted_in.get(key) else continue
     if posts.has(incoming.post) or incoming.ancestry.mails.any(above => posts.has(above)) {
@@ -97,7 +97,7 @@ pub fn Ledger.add_tags(edit self, incoming: Incoming, mended: Mended) -> Set<Siz
     or mended.header.excused == mending.excusable_header(@thread, incoming.post)
 
   post = incoming.post
-  found = approvals.find(@thread.posts[post].mail, @context_for(incoming, mended))
+  found = tags.find(@thread.posts[post].mail, @context_for(incoming, mended))
   own = found.filter(approval => mended.lines[approval.line].depth == 0)
   for approval in own { @given.push(Given { post, approval }) }
   @note_given(incoming, found)
@@ -125,7 +125,7 @@ pub fn tally(thread: Thread, take all: List<Given>) -> (List<Given>, List<Given>
   claim every given in old all { lists(result.0, given) or lists(result.1, given) }
 
   all.sort_by(given => threads.sending_order(thread.posts[given.post].mail))
-  var seen = Set<(approvals.Kind, Text)>()
+  var seen = Set<(tags.Kind, Text)>()
   counted = first_of_each(all.filter(given => given.approval.doubt is none), edit seen)
   spec counted_keys = seen
   prove every given in all {
@@ -137,7 +137,7 @@ pub fn tally(thread: Thread, take all: List<Given>) -> (List<Given>, List<Given>
   (counted, first_of_each(all, edit seen))
 }
 
-fn first_of_each(all: [Given], edit seen: Set<(approvals.Kind, Text)>) -> List<Given> {
+fn first_of_each(all: [Given], edit seen: Set<(tags.Kind, Text)>) -> List<Given> {
   claim every given in result { all.has(given) and not (old seen).has(given.approval.key()) }
   claim every given in all { seen.has(given.approval.key()) }
   claim every key in seen {

@@ -224,7 +224,7 @@ table Preamble | text: Str {
 
 type Copying = not_at_all | with_marks | as_it_is(Preamble) | respaced | with_links
 
-data Tagging { is_by_bo: Bool, parent: u8, typed: approvals.Kind?, copying: Copying }
+data Tagging { is_by_bo: Bool, parent: u8, typed: tags.Kind?, copying: Copying }
 type Taggings = List<Tagging> where it.size <= 8
 
 fn copy_of(lines: [Text], copying: Copying) -> Text {

@@ -11,15 +11,15 @@ fn write_entry(thread: Thread, review: Review, entry: Entry) -> Text {
     text.add(report.format_line("  ", "{kind.tag}: {approver} (in the patch)"))
   }
 
-  for tag in entry.counted {
-    source = if tag.is_passed { " (from the cover letter)" } else { "" }
-    text.add(report.format_line("  ", "{tag.kind.tag}: {tag.approver}{source}"))
+  for vote in entry.counted {
+    source = if vote.is_passed { " (from the cover letter)" } else { "" }
+    text.add(report.format_line("  ", "{vote.kind.tag}: {vote.approver}{source}"))
   }
 
-  for tag in entry.not_counted {
-    doubt = tag.doubt else panic("a tag with no doubt counts")
+  for vote in entry.not_counted {
+    doubt = vote.doubt else panic("a tag with no doubt counts")
     text.add(
-      report.format_line("  Not counted: ", "{tag.kind.tag}: {tag.approver} ({doubt.message})")
+      report.format_line("  Not counted: ", "{vote.kind.tag}: {vote.approver} ({doubt.message})")
     )
   }
 

@@ -1,5 +1,5 @@
 // Turns a thread into discussions of its patch.
-import ./approvals
+import ./tags
 import ./drafting
 import ./incoming { Incoming }
 import ./ledger { Given, Ledger, is_fresh_in, tally }
@@ -20,7 +20,7 @@ pub data Review {
 }
 
 spec fn key_of(thread: Thread, given: Given) -> Text {
-  approvals.line_key(thread.posts[given.post].mail.lines[given.approval.line])
+  tags.line_key(thread.posts[given.post].mail.lines[given.approval.line])
 }
 
 pub fn Review.of(thread: Thread) -> Review {
@@ -34,7 +34,7 @@ pub fn Review.of(thread: Thread) -> Review {
   claim every given in result.tags {
     every at, place in result.patch.places {
       if given.approval.doubt is none and given.approval.kind != :nacked and place == :message {
-        approvals.line_key(thread.patch_mail().lines[at]) != key_of(thread, given)
+        tags.line_key(thread.patch_mail().lines[at]) != key_of(thread, given)
       }
     }
   }
@@ -42,7 +42,7 @@ pub fn Review.of(thread: Thread) -> Review {
   claim every given in result.approvals {
     every at, place in result.patch.places {
       if place == :message {
-        approvals.line_key(thread.patch_mail().lines[at]) != key_of(thread, given)
+        tags.line_key(thread.patch_mail().lines[at]) != key_of(thread, given)
       }
     }
   }

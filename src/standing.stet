@@ -1,12 +1,13 @@
 // Decides which tags stand for a patch, from its own replies and from its cover letter's.
 import unicode
-import ./approvals { Doubt, Kind }
+import ./tags { Doubt, Kind }
 import ./ledger { Given }
 import ./mail { Mail, SenderKey }
 import ./review { Review }
 import ./threads { Thread }
 
-pub data Tag {
+// A tag as `--status` weighs it, with who gave it and when.
+pub data Vote {
   kind: Kind,
   approver: Text,
   key: Text,  // equal for tags that differ only in case and spacing
@@ -17,7 +18,7 @@ pub data Tag {
   is_passed: Bool = false,
 }
 
-pub fn key_of(kind: Kind, approver: Str) -> Text { approvals.line_key("{kind.tag}: {approver}") }
+pub fn key_of(kind: Kind, approver: Str) -> Text { tags.line_key("{kind.tag}: {approver}") }
 
 pub fn is_before(first: Moment?, second: Moment?) -> Bool {
   first is some(earlier) and second is some(later) and earlier < later
@@ -25,51 +26,51 @@ pub fn is_before(first: Moment?, second: Moment?) -> Bool {
 
 pub fn is_approving(kind: Kind) -> Bool { kind is :reviewed | :acked | :reviewed_and_tested }
 
-pub fn Tag.counts(self) -> Bool { @doubt is none }
+pub fn Vote.counts(self) -> Bool { @doubt is none }
 
-pub fn Tag.is_nack(self) -> Bool { @counts() and @kind == :nacked }
+pub fn Vote.is_nack(self) -> Bool { @counts() and @kind == :nacked }
 
 // Whether the tag would count, but for the rules of this module.
-pub fn Tag.is_set_aside(self) -> Bool { @doubt is some(:partial | :overruled) }
+pub fn Vote.is_set_aside(self) -> Bool { @doubt is some(:partial | :overruled) }
 
 // `sender` sent the patch.
-pub fn Tag.approves(self, sender: [SenderKey]) -> Bool {
+pub fn Vote.approves(self, sender: [SenderKey]) -> Bool {
   @counts() and is_approving(@kind) and not mail.is_one_person(@giver, sender)
 }
 
 // Whether one of the tags is this person's approval, sent later than `sent`.
 pub spec fn approves_later(
-  tags: [Tag],
+  votes: [Vote],
   sender: [SenderKey],
   person: [SenderKey],
   sent: Moment?,
 ) -> Bool {
-  any tag in tags {
-    tag.approves(sender) and mail.is_one_person(person, tag.giver) and is_before(sent, tag.sent)
+  any vote in votes {
+    vote.approves(sender) and mail.is_one_person(person, vote.giver) and is_before(sent, vote.sent)
   }
 }
 
 // When each person last approved.
 pub data Approvers { latest: Map<SenderKey, Moment> }
 
-pub fn Approvers.of(tags: [Tag], sender: [SenderKey]) -> Approvers {
+pub fn Approvers.of(votes: [Vote], sender: [SenderKey]) -> Approvers {
   claim every key, sent in result.latest {
-    any tag in tags {
-      tag.approves(sender) and tag.giver.has(key) and tag.sent == sent
+    any vote in votes {
+      vote.approves(sender) and vote.giver.has(key) and vote.sent == sent
     }
   }
 
-  claim every tag in tags {
-    if tag.approves(sender) and tag.sent is some(sent) {
-      every key in tag.giver { result.latest.get(key) is some(last) and sent <= last }
+  claim every vote in votes {
+    if vote.approves(sender) and vote.sent is some(sent) {
+      every key in vote.giver { result.latest.get(key) is some(last) and sent <= last }
     }
   }
 
   var latest = Map<SenderKey, Moment>()
-  for tag in tags {
-    sent = tag.sent else continue
-    if not tag.approves(sender) { continue }
-    for key in tag.giver {
+  for vote in votes {
+    sent = vote.sent else continue
+    if not vote.approves(sender) { continue }
+    for key in vote.giver {
       if not is_before(sent, latest.get(key)) { latest[key] = sent }
     }
   }
@@ -83,14 +84,12 @@ pub fn Approvers.has_later(self, person: [SenderKey], sent: Moment?) -> Bool {
 
 // Returns the tags of the patch's own message, none of which count.
 pub fn carried(thread: Thread, review: Review) -> List<(Kind, Text)> {
-  var tags = List<(Kind, Text)>()
+  var found = List<(Kind, Text)>()
   for at, line in thread.patch_mail().lines {
-    if review.patch.places[at] == :message and approvals.any_tag(line) is some(tag) {
-      tags.push(tag)
-    }
+    if review.patch.places[at] == :message and tags.any_tag(line) is some(tag) { found.push(tag) }
   }
 
-  tags
+  found
 }
 
 const letters = ascii_set_where(c => c is 'a'..='z')
@@ -98,7 +97,7 @@ const letters = ascii_set_where(c => c is 'a'..='z')
 // Whether a line of a comment may single out patches, as "For 1-3:" and "All except the last" do.
 fn may_limit(line: Str) -> Bool {
   words = line.lower_ascii().bytes.split_where(byte => not letters.has(byte))
-  approvals.any_tag(line) is none
+  tags.any_tag(line) is none
     and (line.chars.any(c => unicode.is_digit(c)) or words.any(word => word == "except".bytes))
 }
 
@@ -108,19 +107,19 @@ fn is_partial(given: Given, limiting: Set<Size>) -> Bool {
 }
 
 // Whether a tag is this one of a reply's, with that reply's sender and date.
-pub spec fn is_read_from(tag: Tag, thread: Thread, given: Given) -> Bool {
+pub spec fn is_read_from(vote: Vote, thread: Thread, given: Given) -> Bool {
   given.post < thread.posts.size
-    and tag.post == given.post
-    and tag.kind == given.approval.kind
-    and tag.approver == given.approval.approver
-    and tag.giver == thread.posts[given.post].mail.author.own_keys()
-    and tag.sent == thread.posts[given.post].mail.sent
+    and vote.post == given.post
+    and vote.kind == given.approval.kind
+    and vote.approver == given.approval.approver
+    and vote.giver == thread.posts[given.post].mail.author.own_keys()
+    and vote.sent == thread.posts[given.post].mail.sent
 }
 
 // Whether a tag is in one of the thread's replies, and the report has no doubt of it.
-pub spec fn is_sound(tag: Tag, thread: Thread, review: Review) -> Bool {
+pub spec fn is_sound(vote: Vote, thread: Thread, review: Review) -> Bool {
   any given in review.tags {
-    given.approval.doubt is none and is_read_from(tag, thread, given)
+    given.approval.doubt is none and is_read_from(vote, thread, given)
   }
 }
 
@@ -146,14 +145,14 @@ spec fn may_lift(thread: Thread, given: Given, nack: Given) -> Bool {
 }
 
 // Returns the tags of a thread's own replies, oldest first.
-fn given_in(thread: Thread, review: Review) -> List<Tag> {
-  claim every tag in result {
-    not tag.is_passed and if tag.counts() { is_sound(tag, thread, review) }
+fn given_in(thread: Thread, review: Review) -> List<Vote> {
+  claim every vote in result {
+    not vote.is_passed and if vote.counts() { is_sound(vote, thread, review) }
   }
 
   claim every given in review.tags {
     if given.approval.kind == :nacked and given.approval.doubt is none {
-      any tag in result { tag.counts() and is_read_from(tag, thread, given) }
+      any vote in result { vote.counts() and is_read_from(vote, thread, given) }
     }
   }
 
@@ -162,10 +161,10 @@ fn given_in(thread: Thread, review: Review) -> List<Tag> {
     if is_cover and comment.text.any(line => may_limit(line)) { comment.post } else { none }
   }))
 
-  var tags = review.tags.map(given => {
+  var votes = review.tags.map(given => {
     (approval, reply) = (given.approval, thread.posts[given.post].mail)
     is_limited = is_cover and approval.doubt is none and is_partial(given, limiting)
-    Tag {
+    Vote {
       kind: approval.kind,
       approver: approval.approver,
       key: key_of(approval.kind, approval.approver),
@@ -176,103 +175,106 @@ fn given_in(thread: Thread, review: Review) -> List<Tag> {
     }
   })
 
-  tags.sort_by(tag => threads.date_order(tag.sent))
-  tags
+  votes.sort_by(vote => threads.date_order(vote.sent))
+  votes
 }
 
 // Drops each Nacked-by whose giver approves later among the same tags.
-fn without_lifted(tags: [Tag], sender: [SenderKey]) -> List<Tag> {
-  claim every tag in result { tags.has(tag) }
-  claim every tag in tags {
-    result.has(tag) == not (tag.is_nack() and approves_later(tags, sender, tag.giver, tag.sent))
+fn without_lifted(votes: [Vote], sender: [SenderKey]) -> List<Vote> {
+  claim every vote in result { votes.has(vote) }
+  claim every vote in votes {
+    result.has(vote)
+      == not (vote.is_nack() and approves_later(votes, sender, vote.giver, vote.sent))
   }
 
-  approvers = Approvers.of(tags, sender)
-  tags.filter(tag => not (tag.is_nack() and approvers.has_later(tag.giver, tag.sent)))
+  approvers = Approvers.of(votes, sender)
+  votes.filter(vote => not (vote.is_nack() and approvers.has_later(vote.giver, vote.sent)))
 }
 
 // Returns the tags of a cover letter that pass to a patch. `had` has the keys of the patch's own.
-fn passing(cover: [Tag], sent: Moment?, had: Set<Text>) -> List<Tag> {
-  claim every tag in result {
-    tag.is_passed
-      and cover.any(offer => tag == Tag { ..offer, is_passed: true })
-      and (tag.kind == :nacked or (is_before(sent, tag.sent) and not had.has(tag.key)))
+fn passing(cover: [Vote], sent: Moment?, had: Set<Text>) -> List<Vote> {
+  claim every vote in result {
+    vote.is_passed
+      and cover.any(offer => vote == Vote { ..offer, is_passed: true })
+      and (vote.kind == :nacked or (is_before(sent, vote.sent) and not had.has(vote.key)))
   }
 
-  claim if cover.any(tag => tag.is_nack()) { result.any(tag => tag.is_nack()) }
+  claim if cover.any(vote => vote.is_nack()) { result.any(vote => vote.is_nack()) }
 
   cover
     .filter(
-      tag => tag.is_nack() or (tag.counts() and is_before(sent, tag.sent) and not had.has(tag.key))
+      vote => vote.is_nack()
+        or (vote.counts() and is_before(sent, vote.sent) and not had.has(vote.key))
     )
-    .map(tag => Tag { ..tag, is_passed: true })
+    .map(vote => Vote { ..vote, is_passed: true })
 }
 
 // Sets aside the other tags of everyone whose Nacked-by stands.
-fn overrule(tags: [Tag]) -> List<Tag> {
-  claim every tag in result {
-    if tag.counts() { tags.has(tag) }
+fn overrule(votes: [Vote]) -> List<Vote> {
+  claim every vote in result {
+    if vote.counts() { votes.has(vote) }
   }
 
-  claim every tag in tags {
-    if tag.is_nack() { result.has(tag) }
+  claim every vote in votes {
+    if vote.is_nack() { result.has(vote) }
   }
 
-  claim every tag in result {
-    if tag.counts() and tag.kind != :nacked {
-      every nack in tags {
-        not (nack.is_nack() and mail.is_one_person(tag.giver, nack.giver))
+  claim every vote in result {
+    if vote.counts() and vote.kind != :nacked {
+      every nack in votes {
+        not (nack.is_nack() and mail.is_one_person(vote.giver, nack.giver))
       }
     }
   }
 
   var nackers = Set<SenderKey>()
-  for tag in tags {
-    if tag.is_nack() { nackers.extend(tag.giver) }
+  for vote in votes {
+    if vote.is_nack() { nackers.extend(vote.giver) }
   }
 
-  tags.map(tag => {
-    is_overruled = tag.counts() and tag.kind != :nacked and tag.giver.any(key => nackers.has(key))
-    Tag { ..tag, doubt: if is_overruled { :overruled } else { tag.doubt } }
+  votes.map(vote => {
+    is_overruled =
+      vote.counts() and vote.kind != :nacked and vote.giver.any(key => nackers.has(key))
+    Vote { ..vote, doubt: if is_overruled { :overruled } else { vote.doubt } }
   })
 }
 
 // Returns the tags of a patch's replies and then those passed to it, with repeats. A Nacked-by that
 // counts there stands. `cover` is what the series' cover letter has `offered`.
-pub fn settle(thread: Thread, review: Review, cover: [Tag]) -> List<Tag> {
-  claim every tag in result {
-    if tag.counts() and not tag.is_passed { is_sound(tag, thread, review) }
+pub fn settle(thread: Thread, review: Review, cover: [Vote]) -> List<Vote> {
+  claim every vote in result {
+    if vote.counts() and not vote.is_passed { is_sound(vote, thread, review) }
   }
 
-  claim every tag in result {
-    if tag.counts() and tag.is_passed {
-      cover.any(offer => tag == Tag { ..offer, is_passed: true })
-        and (tag.kind == :nacked or is_before(thread.patch_mail().sent, tag.sent))
+  claim every vote in result {
+    if vote.counts() and vote.is_passed {
+      cover.any(offer => vote == Vote { ..offer, is_passed: true })
+        and (vote.kind == :nacked or is_before(thread.patch_mail().sent, vote.sent))
     }
   }
 
-  claim if has_standing_nack(thread, review) or cover.any(tag => tag.is_nack()) {
-    result.any(tag => tag.is_nack())
+  claim if has_standing_nack(thread, review) or cover.any(vote => vote.is_nack()) {
+    result.any(vote => vote.is_nack())
   }
 
   patch = thread.patch_mail()
   own = without_lifted(given_in(thread, review), patch.author.own_keys())
   var had = Set.of(carried(thread, review).map(((kind, approver)) => key_of(kind, approver)))
-  had.extend(own.filter_map(tag => if tag.counts() { tag.key } else { none }))
+  had.extend(own.filter_map(vote => if vote.counts() { vote.key } else { none }))
   overrule(own + passing(cover, patch.sent, had))
 }
 
 // Returns the tags that may pass from the first thread of a series, if it's a cover letter's. Each
 // is tried on every patch, so a reply's repeats are left out.
-pub fn offered(thread: Thread, review: Review) -> List<Tag> {
-  claim every tag in result {
-    thread.patch_mail().is_cover_letter() and is_sound(tag, thread, review)
+pub fn offered(thread: Thread, review: Review) -> List<Vote> {
+  claim every vote in result {
+    thread.patch_mail().is_cover_letter() and is_sound(vote, thread, review)
   }
 
   claim if thread.patch_mail().is_cover_letter() and has_standing_nack(thread, review) {
-    result.any(tag => tag.is_nack())
+    result.any(vote => vote.is_nack())
   }
 
   if not thread.patch_mail().is_cover_letter() { return [] }
-  Set.of(settle(thread, review, []).filter(tag => tag.counts())).keys()
+  Set.of(settle(thread, review, []).filter(vote => vote.counts())).keys()
 }

@@ -3,25 +3,27 @@ import ./main { expect_status }
 import ./posting { ann, bo, cy, di, patch_by, posted }
 import ./samples { cover_letter_of, dated_thread_of }
 
-fn tags_of(thread: Thread, cover: [Tag] = []) -> List<Tag> {
+fn tags_of(thread: Thread, cover: [Vote] = []) -> List<Vote> {
   settle(thread, Review.of(thread), cover)
 }
 
 // Writes each tag as its kind and its doubt, with "^" if it's passed.
-fn outline(thread: Thread, cover: [Tag] = []) -> Text {
+fn outline(thread: Thread, cover: [Vote] = []) -> Text {
   tags_of(thread, cover)
-    .map(tag => "{if tag.is_passed { "^" } else { "" }}{tag.kind.name} {tag.doubt?.name else ""}")
+    .map(
+      vote => "{if vote.is_passed { "^" } else { "" }}{vote.kind.name} {vote.doubt?.name else ""}"
+    )
     .map(text => "{text.trim()}")
     .join(", ")
 }
 
-fn cover_tags(replies: [(Str, Size, Str)]) -> List<Tag> { tags_of(cover_letter_of(replies)) }
+fn cover_tags(replies: [(Str, Size, Str)]) -> List<Vote> { tags_of(cover_letter_of(replies)) }
 
 test "a cover letter's tag passes only to a patch that was sent before it" {
   cover = cover_tags([("Bo", 0, "Acked-by: Bo\nAcked-by: Cy")])
   var patch = dated_thread_of([])
   expect outline(patch, cover) == "^acked"
-  expect outline(patch, cover.map(tag => Tag { ..tag, sent: none })) == ""
+  expect outline(patch, cover.map(vote => Vote { ..vote, sent: none })) == ""
   patch.posts[0].mail.sent = each(Moment.from_seconds(1), Moment.from_seconds(2), none)
   expect outline(patch, cover) == ""
 }
@@ -38,7 +40,7 @@ test "a tag doesn't pass to a patch that has it already" {
     ("Bo", 0, "Acked-by: Bo"),
     ("Old Hand", 0, "reviewed-by: OLD HAND<old@example.org>"),
   ])
-  expect cover.all(tag => tag.counts())
+  expect cover.all(vote => vote.counts())
   expect outline(dated_thread_of([("Bo", 0, "Acked-by: Bo")]), cover) == "acked"
   expect outline(dated_thread_of([("Bo", 0, " Acked-by: Bo")]), cover) == "acked indented, ^acked"
 }

@@ -1,10 +1,10 @@
 // Decides where each patch of a series stands.
-import ./approvals { Kind }
+import ./tags { Kind }
 import ./linking { Discussion }
 import ./mail
 import ./review { Review }
 import ./series { Series }
-import ./standing { Tag }
+import ./standing { Vote }
 import ./threads { Thread }
 import ./unanswered
 
@@ -14,17 +14,17 @@ pub type State = cover | nacked | open | approved | carried | unreviewed
 pub data Entry {
   state: State,
   carried: List<(Kind, Text)>,
-  counted: List<Tag>,
-  not_counted: List<Tag>,
+  counted: List<Vote>,
+  not_counted: List<Vote>,
   open: List<Discussion>,
 }
 
-fn first_of_each(tags: [Tag]) -> List<Tag> {
-  claim every tag in result { tags.has(tag) }
+fn first_of_each(votes: [Vote]) -> List<Vote> {
+  claim every vote in result { votes.has(vote) }
 
-  var firsts = Map<Text, Tag>()
-  for tag in tags {
-    if not firsts.has(tag.key) { firsts[tag.key] = tag }
+  var firsts = Map<Text, Vote>()
+  for vote in votes {
+    if not firsts.has(vote.key) { firsts[vote.key] = vote }
   }
 
   firsts.values()
@@ -35,33 +35,33 @@ fn carried_once(carried: [(Kind, Text)]) -> List<(Kind, Text)> {
 }
 
 // A tag that's given several times is listed for the time that came closest to counting.
-fn not_counted(tags: [Tag]) -> List<Tag> {
-  counted = Set.of(tags.filter_map(tag => if tag.counts() { tag.key } else { none }))
-  set_aside = Set.of(tags.filter_map(tag => if tag.is_set_aside() { tag.key } else { none }))
-  var doubted = tags.filter(
-    tag => not counted.has(tag.key) and (tag.is_set_aside() or not set_aside.has(tag.key))
+fn not_counted(votes: [Vote]) -> List<Vote> {
+  counted = Set.of(votes.filter_map(vote => if vote.counts() { vote.key } else { none }))
+  set_aside = Set.of(votes.filter_map(vote => if vote.is_set_aside() { vote.key } else { none }))
+  var doubted = votes.filter(
+    vote => not counted.has(vote.key) and (vote.is_set_aside() or not set_aside.has(vote.key))
   )
-  doubted.sort_by(tag => threads.date_order(tag.sent))
+  doubted.sort_by(vote => threads.date_order(vote.sent))
   first_of_each(doubted)
 }
 
 // Whether a tag is an approval by someone other than the sender of this thread's patch.
-spec fn is_approval_for(tag: Tag, thread: Thread) -> Bool {
-  tag.kind is :reviewed | :acked | :reviewed_and_tested
-    and not mail.is_one_person(tag.giver, thread.patch_mail().author.own_keys())
+spec fn is_approval_for(vote: Vote, thread: Thread) -> Bool {
+  vote.kind is :reviewed | :acked | :reviewed_and_tested
+    and not mail.is_one_person(vote.giver, thread.patch_mail().author.own_keys())
 }
 
 // Whether a tag was sent after this thread's patch.
-spec fn is_later_than(tag: Tag, thread: Thread) -> Bool {
-  thread.patch_mail().sent is some(patch_sent) and tag.sent is some(sent) and patch_sent < sent
+spec fn is_later_than(vote: Vote, thread: Thread) -> Bool {
+  thread.patch_mail().sent is some(patch_sent) and vote.sent is some(sent) and patch_sent < sent
 }
 
 // `cover` has the tags of the series' cover letter.
-fn Entry.of(thread: Thread, review: Review, cover: [Tag]) -> Entry {
+fn Entry.of(thread: Thread, review: Review, cover: [Vote]) -> Entry {
   claim (result.state == :cover) == thread.patch_mail().is_cover_letter()
 
   // A standing Nacked-by always shows.
-  claim if standing.has_standing_nack(thread, review) or cover.any(tag => tag.is_nack()) {
+  claim if standing.has_standing_nack(thread, review) or cover.any(vote => vote.is_nack()) {
     result.state is :nacked | :cover
   }
 
@@ -82,32 +82,32 @@ fn Entry.of(thread: Thread, review: Review, cover: [Tag]) -> Entry {
 
   // And someone else has approved it, in a reply or on the cover letter after it was sent.
   claim if result.state == :approved {
-    any tag: Tag {
-      is_approval_for(tag, thread)
-        and (standing.is_sound(tag, thread, review)
-          or (cover.has(tag) and is_later_than(tag, thread)))
+    any vote: Vote {
+      is_approval_for(vote, thread)
+        and (standing.is_sound(vote, thread, review)
+          or (cover.has(vote) and is_later_than(vote, thread)))
     }
   }
 
-  claim every tag in result.counted {
-    if tag.is_passed {
-      cover.any(offer => tag == Tag { ..offer, is_passed: true })
-        and (tag.kind == :nacked or is_later_than(tag, thread))
+  claim every vote in result.counted {
+    if vote.is_passed {
+      cover.any(offer => vote == Vote { ..offer, is_passed: true })
+        and (vote.kind == :nacked or is_later_than(vote, thread))
     }
   }
 
   patch = thread.patch_mail()
   sender = patch.author.own_keys()
-  tags = standing.settle(thread, review, cover)
+  votes = standing.settle(thread, review, cover)
   carried = standing.carried(thread, review)
-  open = unanswered.discussions(thread, review, tags)
+  open = unanswered.discussions(thread, review, votes)
   state: State = if patch.is_cover_letter() {
     :cover
-  } else if tags.any(tag => tag.is_nack()) {
+  } else if votes.any(vote => vote.is_nack()) {
     :nacked
   } else if not open.is_empty() {
     :open
-  } else if tags.any(tag => tag.approves(sender)) {
+  } else if votes.any(vote => vote.approves(sender)) {
     :approved
   } else if carried.any(((kind, _)) => standing.is_approving(kind)) {
     :carried
@@ -120,8 +120,8 @@ fn Entry.of(thread: Thread, review: Review, cover: [Tag]) -> Entry {
   Entry {
     state,
     carried: carried_once(carried),
-    counted: first_of_each(tags.filter(tag => tag.counts() and not in_patch.has(tag.key))),
-    not_counted: not_counted(tags),
+    counted: first_of_each(votes.filter(vote => vote.counts() and not in_patch.has(vote.key))),
+    not_counted: not_counted(votes),
     open,
   }
 }
@@ -146,11 +146,11 @@ pub fn entries(series: Series, all: [Thread], reviews: [Review]) -> List<Entry> 
   // A tag passes only from the replies to this series' cover letter, and an approval only to a
   // patch that was sent before it.
   claim every number, entry in result {
-    every tag in entry.counted {
-      if tag.is_passed {
+    every vote in entry.counted {
+      if vote.is_passed {
         all[series.threads[0]].patch_mail().is_cover_letter()
-          and standing.is_sound(tag, all[series.threads[0]], reviews[series.threads[0]])
-          and (tag.kind == :nacked or is_later_than(tag, all[series.threads[number]]))
+          and standing.is_sound(vote, all[series.threads[0]], reviews[series.threads[0]])
+          and (vote.kind == :nacked or is_later_than(vote, all[series.threads[number]]))
       }
     }
   }
@@ -159,12 +159,12 @@ pub fn entries(series: Series, all: [Thread], reviews: [Review]) -> List<Entry> 
   claim every number, entry in result {
     (letter, at) = (series.threads[0], series.threads[number])
     if entry.state == :approved {
-      any tag: Tag {
-        is_approval_for(tag, all[at])
-          and (standing.is_sound(tag, all[at], reviews[at])
+      any vote: Vote {
+        is_approval_for(vote, all[at])
+          and (standing.is_sound(vote, all[at], reviews[at])
             or (all[letter].patch_mail().is_cover_letter()
-              and standing.is_sound(tag, all[letter], reviews[letter])
-              and is_later_than(tag, all[at])))
+              and standing.is_sound(vote, all[letter], reviews[letter])
+              and is_later_than(vote, all[at])))
       }
     }
   }

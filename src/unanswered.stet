@@ -2,7 +2,7 @@
 import ./linking { Comment, Discussion }
 import ./mail { SenderKey }
 import ./review { Review }
-import ./standing { Approvers, Tag }
+import ./standing { Approvers, Vote }
 import ./threads { Thread }
 
 fn is_on_diff(review: Review, discussion: Discussion) -> Bool {
@@ -70,7 +70,7 @@ fn reached_by_sender(comments: [Comment], is_senders: [Bool]) -> List<Bool> {
 data Closers { is_replied_to: Bool = false, has_tag: Bool = false, is_approved_later: Bool }
 
 // `writers` are the posts' senders, and `own` is the tags of the patch's own replies.
-fn find_closers(thread: Thread, writers: [List<SenderKey>], own: [Tag]) -> List<Closers> {
+fn find_closers(thread: Thread, writers: [List<SenderKey>], own: [Vote]) -> List<Closers> {
   require writers.size == thread.posts.size
   claim result.size == thread.posts.size
   claim every at, closers in result {
@@ -79,7 +79,8 @@ fn find_closers(thread: Thread, writers: [List<SenderKey>], own: [Tag]) -> List<
   }
 
   claim every at, closers in result {
-    closers.has_tag == any tag in own { tag.post == at and tag.counts() and tag.kind != :nacked }
+    closers.has_tag
+      == any vote in own { vote.post == at and vote.counts() and vote.kind != :nacked }
   }
 
   claim every at, closers in result {
@@ -101,8 +102,8 @@ fn find_closers(thread: Thread, writers: [List<SenderKey>], own: [Tag]) -> List<
     }
   }
 
-  for tag in own {
-    if tag.counts() and tag.kind != :nacked { closers[tag.post].has_tag = true }
+  for vote in own {
+    if vote.counts() and vote.kind != :nacked { closers[vote.post].has_tag = true }
   }
 
   closers
@@ -126,7 +127,7 @@ spec fn is_by_sender(thread: Thread, post: Int) -> Bool {
 pub spec fn is_closed(
   thread: Thread,
   review: Review,
-  tags: [Tag],
+  votes: [Vote],
   discussion: Discussion,
   at: Size,
 ) -> Bool {
@@ -138,19 +139,19 @@ pub spec fn is_closed(
     is_by_sender(thread, other.post) and is_within(review.comments, below, at)
   }
 
-  is_approved_later = any tag in tags {
-    not tag.is_passed
-      and tag.approves(thread.patch_mail().author.own_keys())
-      and mail.is_one_person(post.mail.author.own_keys(), tag.giver)
-      and standing.is_before(post.mail.sent, tag.sent)
+  is_approved_later = any vote in votes {
+    not vote.is_passed
+      and vote.approves(thread.patch_mail().author.own_keys())
+      and mail.is_one_person(post.mail.author.own_keys(), vote.giver)
+      and standing.is_before(post.mail.sent, vote.sent)
   }
 
   is_replied_to = any number, reply in thread.posts {
     reply.parent == comment.post and not reply.has_gap and is_by_sender(thread, number)
   }
 
-  has_tag = any tag in tags {
-    not tag.is_passed and tag.post == comment.post and tag.counts() and tag.kind != :nacked
+  has_tag = any vote in votes {
+    not vote.is_passed and vote.post == comment.post and vote.counts() and vote.kind != :nacked
   }
 
   is_answered
@@ -160,17 +161,17 @@ pub spec fn is_closed(
 }
 
 // `tags` are the patch's, from `standing.settle`.
-pub fn discussions(thread: Thread, review: Review, tags: [Tag]) -> List<Discussion> {
+pub fn discussions(thread: Thread, review: Review, votes: [Vote]) -> List<Discussion> {
   claim every discussion in review.discussions {
     result.has(discussion) or every turn in discussion.turns {
-      is_closed(thread, review, tags, discussion, turn.comment)
+      is_closed(thread, review, votes, discussion, turn.comment)
     }
   }
 
   writers = thread.posts.map(post => post.mail.author.own_keys())
   is_senders = writers.map(writer => mail.is_one_person(writer, writers[0]))
   reached = reached_by_sender(review.comments, is_senders)
-  closers = find_closers(thread, writers, tags.filter(tag => not tag.is_passed))
+  closers = find_closers(thread, writers, votes.filter(vote => not vote.is_passed))
   review.discussions.filter(discussion => discussion.turns.any(turn => {
     comment = review.comments[turn.comment]
     not reached[turn.comment]

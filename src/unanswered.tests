@@ -5,7 +5,7 @@ import ./posting { ann, bo, cy, di, patch_by, posted }
 import ./samples { cover_letter_of, dated_thread_of }
 
 // Returns the first line of each discussion that's open.
-fn open_in(thread: Thread, cover: [Tag] = []) -> List<Text> {
+fn open_in(thread: Thread, cover: [Vote] = []) -> List<Text> {
   review = Review.of(thread)
   discussions(thread, review, standing.settle(thread, review, cover))
     .map(discussion => review.comments[discussion.turns[0].comment].text[0])
