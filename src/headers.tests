@@ -191,9 +191,9 @@ fn doubt(sender: Str, text: Str, subject_prefix: Str = "Re", has_gap: Bool = fal
   thread.posts[2].mail.subject = "{subject_prefix}: {subject}"
   thread.posts[2].has_gap = has_gap
   review = Review.of(thread)
-  [given] = (review.approvals + review.doubted).filter(each => each.approval.kind == :tested)
+  [given] = (review.approvals + review.doubted).filter(each => each.kind == :tested)
     else panic("the tag isn't listed once")
-  given.approval.doubt
+  given.doubt
 }
 
 test "a tag counts below a header just if that's the answered mail's, above a quotation of it" {
@@ -224,7 +224,7 @@ test "the other doubts apply below the answered mail's header" {
     ann_reply,
     ("Bo", 1, "{text}  Acked-by: Bo\nAcked-by: Cy\n\nTested-by: Bo\nSigned-off-by: Di"),
   ]))
-  expect review.doubted.map(given => given.approval.doubt) == [:indented, :someone_else, :in_commit]
+  expect review.doubted.map(given => given.doubt) == [:indented, :someone_else, :in_commit]
 }
 
 test "an approval counts below the answered mail's header and a marked quotation" with scenarios {

@@ -1,33 +1,31 @@
 // Keeps the tags of a thread's replies, and what each reply means for the tags below it.
-import ./tags { Approval, Context }
 import ./incoming { Incoming }
 import ./mending { Mended }
 import ./patch { Patch }
+import ./tags { Context, Tag }
 import ./threads { Thread }
 import ./unmarked
 
-pub data Given { post: Size, approval: Approval }
-
 // Post 0 is the patch, whose own tags never count.
-pub spec fn is_fresh_in(thread: Thread, given: Given) -> Bool {
-  0 < given.post < thread.posts.size
-    and (tags.is_fresh(thread.posts[given.post].mail, given.approval, none)
-      or (mending.excusable_header(thread, given.post) is some(header)
-        and tags.is_fresh(thread.posts[given.post].mail, given.approval, header)))
+pub spec fn is_fresh_in(thread: Thread, tag: Tag) -> Bool {
+  0 < tag.post < thread.posts.size
+    and (tags.is_fresh(thread.posts[tag.post].mail, tag, none)
+      or (mending.excusable_header(thread, tag.post) is some(header)
+        and tags.is_fresh(thread.posts[tag.post].mail, tag, header)))
 }
 
 pub type Ledger {
   pub readonly thread: read Thread,
   pub readonly patch_message: Frozen<Set<Text>>,  // each line's `line_key`
-  pub readonly given: List<Given> = [],
+  pub readonly given: List<Tag> = [],
   posts_with_diffs: Set<Size> = Set(),  // replies only, with diffs of their own
   counted_in: Map<Text, Set<Size>> = Map(),  // for each tag's `copy_key`, the posts where it counts
   given_already: Map<Size, Frozen<Set<Text>>> = Map(),  // for the answers to each post
 }
-  claim every given in @given {
-    if given.approval.doubt is none {
-      is_fresh_in(@thread, given)
-        and not tags.is_carried(@thread.posts[given.post].mail, given.approval, @patch_message)
+  claim every tag in @given {
+    if tag.doubt is none {
+      is_fresh_in(@thread, tag)
+        and not tags.is_carried(@thread.posts[tag.post].mail, tag, @patch_message)
     }
   }
 
@@ -68,11 +66,11 @@ fn Ledger.context_for(self, incoming: Incoming, mended: Mended) -> Context {
 
 // Takes all the tags that a reply has unmarked, even those that it copied. An answer may copy them
 // in turn, under a header that can't be recognized, so those that have been given mustn't count.
-fn Ledger.note_given(edit self, incoming: Incoming, found: [Approval]) {
+fn Ledger.note_given(edit self, incoming: Incoming, found: [Tag]) {
   var keys = Set<Text>()
   for tag in found {
     key = tags.copy_key(incoming.mail().lines[tag.line])
-    if tag.doubt is none { @counted_in.get_or_insert(key, Set()).add(incoming.post) }
+    if tag.counts() { @counted_in.get_or_insert(key, Set()).add(incoming.post) }
     posts = @counted_in.get(key) else continue
     if posts.has(incoming.post) or incoming.ancestry.mails.any(above => posts.has(above)) {
       keys.add(key)
@@ -97,64 +95,62 @@ pub fn Ledger.add_tags(edit self, incoming: Incoming, mended: Mended) -> Set<Siz
     or mended.header.excused == mending.excusable_header(@thread, incoming.post)
 
   post = incoming.post
-  found = tags.find(@thread.posts[post].mail, @context_for(incoming, mended))
-  own = found.filter(approval => mended.lines[approval.line].depth == 0)
-  for approval in own { @given.push(Given { post, approval }) }
+  found = tags.find(@thread.posts[post].mail, post, @context_for(incoming, mended))
+  own = found.filter(tag => mended.lines[tag.line].depth == 0)
+  @given.extend(own)
   @note_given(incoming, found)
-  Set.of(own.filter(approval => approval.kind != :nacked).map(approval => approval.line))
+  Set.of(own.filter_map(tag => if tag.is_approval() { tag.line } else { none }))
 }
 
-spec fn lists(all: [Given], given: Given) -> Bool {
-  any listed in all { listed.approval.key() == given.approval.key() }
+spec fn lists(all: [Tag], tag: Tag) -> Bool {
+  any listed in all { listed.key() == tag.key() }
 }
 
 // Returns those that count and those that don't, oldest first, each listed once.
-pub fn tally(thread: Thread, take all: List<Given>) -> (List<Given>, List<Given>) {
-  claim every given in result.0 { given.approval.doubt is none and (old all).has(given) }
-  claim every given in old all {
-    if given.approval.doubt is none {
+pub fn tally(thread: Thread, take all: List<Tag>) -> (List<Tag>, List<Tag>) {
+  claim every tag in result.0 { tag.doubt is none and (old all).has(tag) }
+  claim every tag in old all {
+    if tag.doubt is none {
       any listed in result.0 {
-        listed.approval.kind == given.approval.kind
-          and listed.approval.approver.lower_ascii() == given.approval.approver.lower_ascii()
+        listed.kind == tag.kind and listed.name.lower_ascii() == tag.name.lower_ascii()
       }
     }
   }
 
   // A tag that's in doubt is listed with a reason, unless the same tag counts.
-  claim every given in result.1 { given.approval.doubt is not none }
-  claim every given in old all { lists(result.0, given) or lists(result.1, given) }
+  claim every tag in result.1 { tag.doubt is not none }
+  claim every tag in old all { lists(result.0, tag) or lists(result.1, tag) }
 
-  all.sort_by(given => threads.sending_order(thread.posts[given.post].mail))
+  all.sort_by(tag => threads.sending_order(thread.posts[tag.post].mail))
   var seen = Set<(tags.Kind, Text)>()
-  counted = first_of_each(all.filter(given => given.approval.doubt is none), edit seen)
+  counted = first_of_each(all.filter(tag => tag.counts()), edit seen)
   spec counted_keys = seen
-  prove every given in all {
-    if counted_keys.has(given.approval.key()) {
-      any listed in counted { listed.approval.key() == given.approval.key() }
+  prove every tag in all {
+    if counted_keys.has(tag.key()) {
+      any listed in counted { listed.key() == tag.key() }
     }
   }
 
   (counted, first_of_each(all, edit seen))
 }
 
-fn first_of_each(all: [Given], edit seen: Set<(tags.Kind, Text)>) -> List<Given> {
-  claim every given in result { all.has(given) and not (old seen).has(given.approval.key()) }
-  claim every given in all { seen.has(given.approval.key()) }
+fn first_of_each(all: [Tag], edit seen: Set<(tags.Kind, Text)>) -> List<Tag> {
+  claim every tag in result { all.has(tag) and not (old seen).has(tag.key()) }
+  claim every tag in all { seen.has(tag.key()) }
   claim every key in seen {
-    (old seen).has(key) or any first in result { first.approval.key() == key }
+    (old seen).has(key) or any first in result { first.key() == key }
   }
 
-  claim every given in all {
-    (old seen).has(given.approval.key())
-      or any first in result { first.approval.key() == given.approval.key() }
+  claim every tag in all {
+    (old seen).has(tag.key()) or any first in result { first.key() == tag.key() }
   }
 
-  var firsts = List<Given>()
-  for given in all {
+  var firsts = List<Tag>()
+  for tag in all {
     invariant every key in old seen { seen.has(key) }
 
-    if not seen.has(given.approval.key()) { firsts.push(given) }
-    seen.add(given.approval.key())
+    if not seen.has(tag.key()) { firsts.push(tag) }
+    seen.add(tag.key())
   }
 
   firsts

@@ -28,7 +28,7 @@ test "a bare approval isn't a comment because a cut is marked above it" {
 
 test "a Nacked-by has the doubts of an approval, and in the report is only a comment" {
   text = "> -\tput(page);\n> Nacked-by: Bo\nNacked-by: Bo\n  Nacked-by: Bo\nNacked-by: Cy"
-  expect Review.of(thread_of([("Bo", 0, text)])).tags.map(given => given.approval.doubt)
+  expect Review.of(thread_of([("Bo", 0, text)])).tags.map(given => given.doubt)
     == [none, :indented, :someone_else]
   expect approvers([("Bo", 0, text)]).is_empty()
   expect outline([("Bo", 0, "Nacked-by: Bo")]) == ["general = Bo: Nacked-by: Bo"]
@@ -123,7 +123,7 @@ test "no tag in the patch's message counts, however either is spelled, and any o
   var thread = thread_of([("Cy", 0, "Hm."), ("Zoë", each(0, 1), "No.\n\n{given}\nTested-by: Zoë")])
   thread.posts[0].mail.lines.insert(line, had)
   review = Review.of(thread)
-  expect review.approvals.map(each => each.approval.kind)
+  expect review.approvals.map(each => each.kind)
     == if is_in_message { [:tested] } else { [:acked, :tested] }
   expect review.approvals.size + review.doubted.size == 2
 }
@@ -245,7 +245,7 @@ test "a tag counts just if it's typed, and the answered mail doesn't have it unm
   for reply in replies {
     (post, parent) = (thread.posts.size, Size(Int(reply.parent) % thread.posts.size))
     (name, answered) = (if reply.is_by_bo { "Bo" } else { "Cy" }, thread.posts[parent].mail.lines)
-    tag = if reply.typed is some(kind) { "{kind.tag}: {name} <{name}@example.org>" } else { "" }
+    tag = if reply.typed is some(kind) { "{kind.label}: {name} <{name}@example.org>" } else { "" }
     start = tag.cut(' ').0 + " {name}"
     if reply.typed is not none and not answered.any(line => line.starts_with(start)) {
       fresh.push((post, 2))
@@ -257,8 +257,8 @@ test "a tag counts just if it's typed, and the answered mail doesn't have it unm
     thread.posts.push(Post { mail: mail_from(name, text), parent })
   }
 
-  counted = Review.of(thread).tags.filter(given => given.approval.doubt is none)
-  expect counted.map(given => (given.post, given.approval.line)) == fresh
+  counted = Review.of(thread).tags.filter(given => given.doubt is none)
+  expect counted.map(given => (given.post, given.line)) == fresh
 }
 
 test "a tag is taken for a copy only if it counted above, and the answered mail is there" {
@@ -271,7 +271,7 @@ test "a tag is taken for a copy only if it counted above, and the answered mail 
     ("Bo", 1, "Acked-by: Bo"),
   ])
   thread.posts[5].has_gap = true
-  expect Review.of(thread).tags.map(given => given.approval.doubt)
+  expect Review.of(thread).tags.map(given => given.doubt)
     == [none, :someone_else, none, :given_already, none]
 }
 
@@ -430,10 +430,9 @@ test "a tag counts just if no reply above it has a diff of its own" (replies: Re
   review = Review.of(thread)
   for post in 1..thread.posts.size {
     found = (review.approvals + review.doubted).filter(
-      given => given.post == post and given.approval.kind == :acked
+      given => given.post == post and given.kind == :acked
     )
-    expect found.map(given => given.approval.doubt)
-      == [if is_below_diff[post] { :other_diff } else { none }]
+    expect found.map(given => given.doubt) == [if is_below_diff[post] { :other_diff } else { none }]
   }
 }
 

@@ -296,5 +296,5 @@ test "each marked line that a reviewer types is a comment on its line, and can b
     expect answers[at].text == ["Will fix."] and answers[at].answers == at
   }
 
-  expect answers.size == typed.size and review.tags.all(given => given.approval.kind == :tested)
+  expect answers.size == typed.size and review.tags.all(given => given.kind == :tested)
 }

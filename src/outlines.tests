@@ -37,6 +37,6 @@ pub fn verdicts(patch_lines: [Text], text: Str) -> List<Verdict> {
 pub fn approvers(replies: [(Str, Size, Str)]) -> List<Text> {
   review = Review.of(thread_of(replies))
   (review.approvals + review.doubted).map(given => {
-    "{given.approval.doubt?.name else given.approval.kind.name} {given.approval.approver}"
+    "{given.doubt?.name else given.kind.name} {given.name}"
   })
 }

@@ -7,20 +7,18 @@ import ./threads { Thread }
 
 fn write_entry(thread: Thread, review: Review, entry: Entry) -> Text {
   var text = report.format_line("{entry.state.name.upper_ascii()} ", thread.patch_mail().subject)
-  for (kind, approver) in entry.carried {
-    text.add(report.format_line("  ", "{kind.tag}: {approver} (in the patch)"))
+  for tag in entry.carried {
+    text.add(report.format_line("  ", "{tag.text()} (in the patch)"))
   }
 
   for vote in entry.counted {
     source = if vote.is_passed { " (from the cover letter)" } else { "" }
-    text.add(report.format_line("  ", "{vote.kind.tag}: {vote.approver}{source}"))
+    text.add(report.format_line("  ", "{vote.tag.text()}{source}"))
   }
 
   for vote in entry.not_counted {
-    doubt = vote.doubt else panic("a tag with no doubt counts")
-    text.add(
-      report.format_line("  Not counted: ", "{vote.kind.tag}: {vote.approver} ({doubt.message})")
-    )
+    doubt = vote.tag.doubt else panic("a tag with no doubt counts")
+    text.add(report.format_line("  Not counted: ", "{vote.tag.text()} ({doubt.message})"))
   }
 
   text + report.write_discussions(thread, review, entry.open)

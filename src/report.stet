@@ -2,12 +2,12 @@
 import time
 import unicode
 import ./excerpt { Excerpt, Position }
-import ./ledger { Given }
 import ./linking { Discussion, Turn }
 import ./mail { Mail }
 import ./patch { Patch, Place }
 import ./quoting
 import ./review { Review }
+import ./tags { Tag }
 import ./threads { Thread }
 
 const tab_width = 8
@@ -146,19 +146,19 @@ fn Page.other_comments(edit self, excerpt: Excerpt) {
   for discussion in others { @discussion("  ", discussion) }
 }
 
-fn Page.approval(edit self, given: Given) {
-  @line("  ", "{given.approval.kind.tag}: {given.approval.approver}")
-  if given.approval.doubt is some(doubt) {
-    @line("    ", "from {byline(@thread.posts[given.post].mail)}: {doubt.message}")
+fn Page.approval(edit self, tag: Tag) {
+  @line("  ", tag.text())
+  if tag.doubt is some(doubt) {
+    @line("    ", "from {byline(@thread.posts[tag.post].mail)}: {doubt.message}")
   }
 }
 
 fn write_approvals(thread: Thread, review: Review) -> Text {
   var page = Page { thread, review }
   page.text.add(if review.approvals.is_empty() { "\nApprovals: none\n" } else { "\nApprovals:\n" })
-  for given in review.approvals { page.approval(given) }
+  for tag in review.approvals { page.approval(tag) }
   if not review.doubted.is_empty() { page.text.add("\nNot counted as approvals:\n") }
-  for given in review.doubted { page.approval(given) }
+  for tag in review.doubted { page.approval(tag) }
   page.text
 }
 

@@ -1,11 +1,11 @@
 // Turns a thread into discussions of its patch.
-import ./tags
 import ./drafting
 import ./incoming { Incoming }
-import ./ledger { Given, Ledger, is_fresh_in, tally }
+import ./ledger { Ledger, is_fresh_in, tally }
 import ./linking { Comment, Discussion, Linker }
 import ./mending { History }
 import ./patch { Patch }
+import ./tags { Tag }
 import ./threads { Thread }
 import ./tracing { Tracer }
 import ./wording { Wording }
@@ -14,35 +14,35 @@ pub data Review {
   patch: Patch,
   comments: List<Comment>,
   discussions: List<Discussion>,
-  approvals: List<Given>,
-  doubted: List<Given>,
-  tags: List<Given>,  // all that the replies have, with repeats and Nacked-by
+  approvals: List<Tag>,
+  doubted: List<Tag>,
+  tags: List<Tag>,  // all that the replies have, with repeats and Nacked-by
 }
 
-spec fn key_of(thread: Thread, given: Given) -> Text {
-  tags.line_key(thread.posts[given.post].mail.lines[given.approval.line])
+spec fn key_of(thread: Thread, tag: Tag) -> Text {
+  tags.line_key(thread.posts[tag.post].mail.lines[tag.line])
 }
 
 pub fn Review.of(thread: Thread) -> Review {
   claim result.patch == patch.parse(thread.patch_mail().lines)
-  claim every given in result.approvals { is_fresh_in(thread, given) }
-  claim every given in result.tags {
-    if given.approval.doubt is none { is_fresh_in(thread, given) }
+  claim every tag in result.approvals { is_fresh_in(thread, tag) }
+  claim every tag in result.tags {
+    if tag.doubt is none { is_fresh_in(thread, tag) }
   }
 
   // No line of the patch's message is counted as an approval.
-  claim every given in result.tags {
+  claim every tag in result.tags {
     every at, place in result.patch.places {
-      if given.approval.doubt is none and given.approval.kind != :nacked and place == :message {
-        tags.line_key(thread.patch_mail().lines[at]) != key_of(thread, given)
+      if tags.is_counted_approval(tag) and place == :message {
+        tags.line_key(thread.patch_mail().lines[at]) != key_of(thread, tag)
       }
     }
   }
 
-  claim every given in result.approvals {
+  claim every tag in result.approvals {
     every at, place in result.patch.places {
       if place == :message {
-        tags.line_key(thread.patch_mail().lines[at]) != key_of(thread, given)
+        tags.line_key(thread.patch_mail().lines[at]) != key_of(thread, tag)
       }
     }
   }
@@ -64,7 +64,7 @@ pub fn Review.of(thread: Thread) -> Review {
     linker.add_reply(tracer, post, drafted.drafts)
   }
 
-  (counted, doubted) = tally(thread, ledger.given.filter(given => given.approval.kind != :nacked))
+  (counted, doubted) = tally(thread, ledger.given.filter(tag => tag.is_approval()))
   comments = linker.into_comments()
   Review {
     approvals: counted,

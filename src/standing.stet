@@ -1,41 +1,32 @@
 // Decides which tags stand for a patch, from its own replies and from its cover letter's.
 import unicode
-import ./tags { Doubt, Kind }
-import ./ledger { Given }
 import ./mail { Mail, SenderKey }
 import ./review { Review }
+import ./tags { Doubt, Kind, Tag }
 import ./threads { Thread }
 
-// A tag as `--status` weighs it, with who gave it and when.
+// A tag as `--status` weighs it, with who gave it and when. Its doubt may be one of this module's.
 pub data Vote {
-  kind: Kind,
-  approver: Text,
-  key: Text,  // equal for tags that differ only in case and spacing
-  doubt: Doubt?,
+  tag: Tag,
+  key: Text,  // the tag's `line_key`, which is slow to make
   giver: List<SenderKey>,
   sent: Moment?,
-  post: Size,  // in the cover letter's thread, if it's passed from there
-  is_passed: Bool = false,
+  is_passed: Bool = false,  // if so, the tag's post is in the cover letter's thread
 }
-
-pub fn key_of(kind: Kind, approver: Str) -> Text { tags.line_key("{kind.tag}: {approver}") }
 
 pub fn is_before(first: Moment?, second: Moment?) -> Bool {
   first is some(earlier) and second is some(later) and earlier < later
 }
 
+// A Tested-by is listed with the approvals, but doesn't approve.
 pub fn is_approving(kind: Kind) -> Bool { kind is :reviewed | :acked | :reviewed_and_tested }
 
-pub fn Vote.counts(self) -> Bool { @doubt is none }
-
-pub fn Vote.is_nack(self) -> Bool { @counts() and @kind == :nacked }
-
 // Whether the tag would count, but for the rules of this module.
-pub fn Vote.is_set_aside(self) -> Bool { @doubt is some(:partial | :overruled) }
+pub fn Vote.is_set_aside(self) -> Bool { @tag.doubt is some(:partial | :overruled) }
 
 // `sender` sent the patch.
 pub fn Vote.approves(self, sender: [SenderKey]) -> Bool {
-  @counts() and is_approving(@kind) and not mail.is_one_person(@giver, sender)
+  @tag.counts() and is_approving(@tag.kind) and not mail.is_one_person(@giver, sender)
 }
 
 // Whether one of the tags is this person's approval, sent later than `sent`.
@@ -83,10 +74,12 @@ pub fn Approvers.has_later(self, person: [SenderKey], sent: Moment?) -> Bool {
 }
 
 // Returns the tags of the patch's own message, none of which count.
-pub fn carried(thread: Thread, review: Review) -> List<(Kind, Text)> {
-  var found = List<(Kind, Text)>()
-  for at, line in thread.patch_mail().lines {
-    if review.patch.places[at] == :message and tags.any_tag(line) is some(tag) { found.push(tag) }
+pub fn carried(thread: Thread, review: Review) -> List<Tag> {
+  var found = List<Tag>()
+  for at, place in review.patch.places {
+    if place == :message and tags.read_carried(thread.patch_mail(), at) is some(tag) {
+      found.push(tag)
+    }
   }
 
   found
@@ -97,46 +90,44 @@ const letters = ascii_set_where(c => c is 'a'..='z')
 // Whether a line of a comment may single out patches, as "For 1-3:" and "All except the last" do.
 fn may_limit(line: Str) -> Bool {
   words = line.lower_ascii().bytes.split_where(byte => not letters.has(byte))
-  tags.any_tag(line) is none
+  not tags.is_tag(line)
     and (line.chars.any(c => unicode.is_digit(c)) or words.any(word => word == "except".bytes))
 }
 
 // Takes a tag in a cover letter's replies. `limiting` has the posts whose comments may limit it.
-fn is_partial(given: Given, limiting: Set<Size>) -> Bool {
-  given.approval.kind != :nacked and (given.approval.approver.has('#') or limiting.has(given.post))
+fn is_partial(tag: Tag, limiting: Set<Size>) -> Bool {
+  tag.counts_in_favor() and (tag.name.has('#') or limiting.has(tag.post))
 }
 
 // Whether a tag is this one of a reply's, with that reply's sender and date.
-pub spec fn is_read_from(vote: Vote, thread: Thread, given: Given) -> Bool {
+pub spec fn is_read_from(vote: Vote, thread: Thread, given: Tag) -> Bool {
   given.post < thread.posts.size
-    and vote.post == given.post
-    and vote.kind == given.approval.kind
-    and vote.approver == given.approval.approver
+    and vote.tag.post == given.post
+    and vote.tag.kind == given.kind
+    and vote.tag.name == given.name
     and vote.giver == thread.posts[given.post].mail.author.own_keys()
     and vote.sent == thread.posts[given.post].mail.sent
 }
 
 // Whether a tag is in one of the thread's replies, and the report has no doubt of it.
 pub spec fn is_sound(vote: Vote, thread: Thread, review: Review) -> Bool {
-  any given in review.tags {
-    given.approval.doubt is none and is_read_from(vote, thread, given)
-  }
+  any given in review.tags { given.doubt is none and is_read_from(vote, thread, given) }
 }
 
 // Whether a reply has a Nacked-by that counts, and its sender doesn't approve in a later one.
 pub spec fn has_standing_nack(thread: Thread, review: Review) -> Bool {
   any nack in review.tags {
-    nack.approval.kind == :nacked
-      and nack.approval.doubt is none
+    nack.kind == :nacked
+      and nack.doubt is none
       and every given in review.tags { not may_lift(thread, given, nack) }
   }
 }
 
-spec fn may_lift(thread: Thread, given: Given, nack: Given) -> Bool {
+spec fn may_lift(thread: Thread, given: Tag, nack: Tag) -> Bool {
   given.post < thread.posts.size
     and nack.post < thread.posts.size
-    and given.approval.doubt is none
-    and given.approval.kind is :reviewed | :acked | :reviewed_and_tested
+    and given.doubt is none
+    and given.kind is :reviewed | :acked | :reviewed_and_tested
     and mail.is_one_person(
       thread.posts[nack.post].mail.author.own_keys(),
       thread.posts[given.post].mail.author.own_keys(),
@@ -147,12 +138,12 @@ spec fn may_lift(thread: Thread, given: Given, nack: Given) -> Bool {
 // Returns the tags of a thread's own replies, oldest first.
 fn given_in(thread: Thread, review: Review) -> List<Vote> {
   claim every vote in result {
-    not vote.is_passed and if vote.counts() { is_sound(vote, thread, review) }
+    not vote.is_passed and if vote.tag.counts() { is_sound(vote, thread, review) }
   }
 
   claim every given in review.tags {
-    if given.approval.kind == :nacked and given.approval.doubt is none {
-      any vote in result { vote.counts() and is_read_from(vote, thread, given) }
+    if given.kind == :nacked and given.doubt is none {
+      any vote in result { vote.tag.counts() and is_read_from(vote, thread, given) }
     }
   }
 
@@ -162,16 +153,13 @@ fn given_in(thread: Thread, review: Review) -> List<Vote> {
   }))
 
   var votes = review.tags.map(given => {
-    (approval, reply) = (given.approval, thread.posts[given.post].mail)
-    is_limited = is_cover and approval.doubt is none and is_partial(given, limiting)
+    reply = thread.posts[given.post].mail
+    doubt: Doubt? = if is_cover and is_partial(given, limiting) { :partial } else { given.doubt }
     Vote {
-      kind: approval.kind,
-      approver: approval.approver,
-      key: key_of(approval.kind, approval.approver),
-      doubt: if is_limited { :partial } else { approval.doubt },
+      tag: Tag { ..given, doubt },
+      key: given.line_key(),
       giver: reply.author.own_keys(),
       sent: reply.sent,
-      post: given.post,
     }
   })
 
@@ -184,11 +172,13 @@ fn without_lifted(votes: [Vote], sender: [SenderKey]) -> List<Vote> {
   claim every vote in result { votes.has(vote) }
   claim every vote in votes {
     result.has(vote)
-      == not (vote.is_nack() and approves_later(votes, sender, vote.giver, vote.sent))
+      == not (vote.tag.counts_against() and approves_later(votes, sender, vote.giver, vote.sent))
   }
 
   approvers = Approvers.of(votes, sender)
-  votes.filter(vote => not (vote.is_nack() and approvers.has_later(vote.giver, vote.sent)))
+  votes.filter(
+    vote => not (vote.tag.counts_against() and approvers.has_later(vote.giver, vote.sent))
+  )
 }
 
 // Returns the tags of a cover letter that pass to a patch. `had` has the keys of the patch's own.
@@ -196,15 +186,17 @@ fn passing(cover: [Vote], sent: Moment?, had: Set<Text>) -> List<Vote> {
   claim every vote in result {
     vote.is_passed
       and cover.any(offer => vote == Vote { ..offer, is_passed: true })
-      and (vote.kind == :nacked or (is_before(sent, vote.sent) and not had.has(vote.key)))
+      and (vote.tag.kind == :nacked or (is_before(sent, vote.sent) and not had.has(vote.key)))
   }
 
-  claim if cover.any(vote => vote.is_nack()) { result.any(vote => vote.is_nack()) }
+  claim if cover.any(vote => vote.tag.counts_against()) {
+    result.any(vote => vote.tag.counts_against())
+  }
 
   cover
     .filter(
-      vote => vote.is_nack()
-        or (vote.counts() and is_before(sent, vote.sent) and not had.has(vote.key))
+      vote => vote.tag.counts_against()
+        or (vote.tag.counts() and is_before(sent, vote.sent) and not had.has(vote.key))
     )
     .map(vote => Vote { ..vote, is_passed: true })
 }
@@ -212,30 +204,30 @@ fn passing(cover: [Vote], sent: Moment?, had: Set<Text>) -> List<Vote> {
 // Sets aside the other tags of everyone whose Nacked-by stands.
 fn overrule(votes: [Vote]) -> List<Vote> {
   claim every vote in result {
-    if vote.counts() { votes.has(vote) }
+    if vote.tag.counts() { votes.has(vote) }
   }
 
   claim every vote in votes {
-    if vote.is_nack() { result.has(vote) }
+    if vote.tag.counts_against() { result.has(vote) }
   }
 
   claim every vote in result {
-    if vote.counts() and vote.kind != :nacked {
+    if tags.is_counted_approval(vote.tag) {
       every nack in votes {
-        not (nack.is_nack() and mail.is_one_person(vote.giver, nack.giver))
+        not (nack.tag.counts_against() and mail.is_one_person(vote.giver, nack.giver))
       }
     }
   }
 
   var nackers = Set<SenderKey>()
   for vote in votes {
-    if vote.is_nack() { nackers.extend(vote.giver) }
+    if vote.tag.counts_against() { nackers.extend(vote.giver) }
   }
 
   votes.map(vote => {
-    is_overruled =
-      vote.counts() and vote.kind != :nacked and vote.giver.any(key => nackers.has(key))
-    Vote { ..vote, doubt: if is_overruled { :overruled } else { vote.doubt } }
+    is_overruled = vote.tag.counts_in_favor() and vote.giver.any(key => nackers.has(key))
+    doubt: Doubt? = if is_overruled { :overruled } else { vote.tag.doubt }
+    Vote { ..vote, tag: Tag { ..vote.tag, doubt } }
   })
 }
 
@@ -243,24 +235,24 @@ fn overrule(votes: [Vote]) -> List<Vote> {
 // counts there stands. `cover` is what the series' cover letter has `offered`.
 pub fn settle(thread: Thread, review: Review, cover: [Vote]) -> List<Vote> {
   claim every vote in result {
-    if vote.counts() and not vote.is_passed { is_sound(vote, thread, review) }
+    if vote.tag.counts() and not vote.is_passed { is_sound(vote, thread, review) }
   }
 
   claim every vote in result {
-    if vote.counts() and vote.is_passed {
+    if vote.tag.counts() and vote.is_passed {
       cover.any(offer => vote == Vote { ..offer, is_passed: true })
-        and (vote.kind == :nacked or is_before(thread.patch_mail().sent, vote.sent))
+        and (vote.tag.kind == :nacked or is_before(thread.patch_mail().sent, vote.sent))
     }
   }
 
-  claim if has_standing_nack(thread, review) or cover.any(vote => vote.is_nack()) {
-    result.any(vote => vote.is_nack())
+  claim if has_standing_nack(thread, review) or cover.any(vote => vote.tag.counts_against()) {
+    result.any(vote => vote.tag.counts_against())
   }
 
   patch = thread.patch_mail()
   own = without_lifted(given_in(thread, review), patch.author.own_keys())
-  var had = Set.of(carried(thread, review).map(((kind, approver)) => key_of(kind, approver)))
-  had.extend(own.filter_map(vote => if vote.counts() { vote.key } else { none }))
+  var had = Set.of(carried(thread, review).map(tag => tag.line_key()))
+  had.extend(own.filter_map(vote => if vote.tag.counts() { vote.key } else { none }))
   overrule(own + passing(cover, patch.sent, had))
 }
 
@@ -272,9 +264,10 @@ pub fn offered(thread: Thread, review: Review) -> List<Vote> {
   }
 
   claim if thread.patch_mail().is_cover_letter() and has_standing_nack(thread, review) {
-    result.any(vote => vote.is_nack())
+    result.any(vote => vote.tag.counts_against())
   }
 
   if not thread.patch_mail().is_cover_letter() { return [] }
-  Set.of(settle(thread, review, []).filter(vote => vote.counts())).keys()
+  counted = settle(thread, review, []).filter(vote => vote.tag.counts())
+  Set.of(counted.map(vote => Vote { ..vote, tag: Tag { ..vote.tag, line: 0 } })).keys()
 }

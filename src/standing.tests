@@ -11,7 +11,7 @@ fn tags_of(thread: Thread, cover: [Vote] = []) -> List<Vote> {
 fn outline(thread: Thread, cover: [Vote] = []) -> Text {
   tags_of(thread, cover)
     .map(
-      vote => "{if vote.is_passed { "^" } else { "" }}{vote.kind.name} {vote.doubt?.name else ""}"
+      vote => "{if vote.is_passed { "^" } else { "" }}{vote.tag.kind.name} {vote.tag.doubt?.name else ""}"
     )
     .map(text => "{text.trim()}")
     .join(", ")
@@ -40,7 +40,7 @@ test "a tag doesn't pass to a patch that has it already" {
     ("Bo", 0, "Acked-by: Bo"),
     ("Old Hand", 0, "reviewed-by: OLD HAND<old@example.org>"),
   ])
-  expect cover.all(vote => vote.counts())
+  expect cover.all(vote => vote.tag.counts())
   expect outline(dated_thread_of([("Bo", 0, "Acked-by: Bo")]), cover) == "acked"
   expect outline(dated_thread_of([("Bo", 0, " Acked-by: Bo")]), cover) == "acked indented, ^acked"
 }

@@ -1,10 +1,10 @@
 // Decides where each patch of a series stands.
-import ./tags { Kind }
 import ./linking { Discussion }
 import ./mail
 import ./review { Review }
 import ./series { Series }
 import ./standing { Vote }
+import ./tags { Tag }
 import ./threads { Thread }
 import ./unanswered
 
@@ -13,7 +13,7 @@ pub type State = cover | nacked | open | approved | carried | unreviewed
 // No list has a tag twice.
 pub data Entry {
   state: State,
-  carried: List<(Kind, Text)>,
+  carried: List<Tag>,
   counted: List<Vote>,
   not_counted: List<Vote>,
   open: List<Discussion>,
@@ -30,13 +30,13 @@ fn first_of_each(votes: [Vote]) -> List<Vote> {
   firsts.values()
 }
 
-fn carried_once(carried: [(Kind, Text)]) -> List<(Kind, Text)> {
-  carried.group_by(((kind, approver)) => standing.key_of(kind, approver)).map((_, same) => same[0])
+fn carried_once(carried: [Tag]) -> List<Tag> {
+  carried.group_by(tag => tag.line_key()).map((_, same) => same[0])
 }
 
 // A tag that's given several times is listed for the time that came closest to counting.
 fn not_counted(votes: [Vote]) -> List<Vote> {
-  counted = Set.of(votes.filter_map(vote => if vote.counts() { vote.key } else { none }))
+  counted = Set.of(votes.filter_map(vote => if vote.tag.counts() { vote.key } else { none }))
   set_aside = Set.of(votes.filter_map(vote => if vote.is_set_aside() { vote.key } else { none }))
   var doubted = votes.filter(
     vote => not counted.has(vote.key) and (vote.is_set_aside() or not set_aside.has(vote.key))
@@ -47,7 +47,7 @@ fn not_counted(votes: [Vote]) -> List<Vote> {
 
 // Whether a tag is an approval by someone other than the sender of this thread's patch.
 spec fn is_approval_for(vote: Vote, thread: Thread) -> Bool {
-  vote.kind is :reviewed | :acked | :reviewed_and_tested
+  vote.tag.kind is :reviewed | :acked | :reviewed_and_tested
     and not mail.is_one_person(vote.giver, thread.patch_mail().author.own_keys())
 }
 
@@ -61,7 +61,8 @@ fn Entry.of(thread: Thread, review: Review, cover: [Vote]) -> Entry {
   claim (result.state == :cover) == thread.patch_mail().is_cover_letter()
 
   // A standing Nacked-by always shows.
-  claim if standing.has_standing_nack(thread, review) or cover.any(vote => vote.is_nack()) {
+  claim if standing.has_standing_nack(thread, review)
+      or cover.any(vote => vote.tag.counts_against()) {
     result.state is :nacked | :cover
   }
 
@@ -92,7 +93,7 @@ fn Entry.of(thread: Thread, review: Review, cover: [Vote]) -> Entry {
   claim every vote in result.counted {
     if vote.is_passed {
       cover.any(offer => vote == Vote { ..offer, is_passed: true })
-        and (vote.kind == :nacked or is_later_than(vote, thread))
+        and (vote.tag.kind == :nacked or is_later_than(vote, thread))
     }
   }
 
@@ -103,24 +104,24 @@ fn Entry.of(thread: Thread, review: Review, cover: [Vote]) -> Entry {
   open = unanswered.discussions(thread, review, votes)
   state: State = if patch.is_cover_letter() {
     :cover
-  } else if votes.any(vote => vote.is_nack()) {
+  } else if votes.any(vote => vote.tag.counts_against()) {
     :nacked
   } else if not open.is_empty() {
     :open
   } else if votes.any(vote => vote.approves(sender)) {
     :approved
-  } else if carried.any(((kind, _)) => standing.is_approving(kind)) {
+  } else if carried.any(tag => standing.is_approving(tag.kind)) {
     :carried
   } else {
     :unreviewed
   }
 
   // A Nacked-by stands even if the patch has it already, but isn't listed again.
-  in_patch = Set.of(carried.map(((kind, approver)) => standing.key_of(kind, approver)))
+  in_patch = Set.of(carried.map(tag => tag.line_key()))
   Entry {
     state,
     carried: carried_once(carried),
-    counted: first_of_each(votes.filter(vote => vote.counts() and not in_patch.has(vote.key))),
+    counted: first_of_each(votes.filter(vote => vote.tag.counts() and not in_patch.has(vote.key))),
     not_counted: not_counted(votes),
     open,
   }
@@ -150,7 +151,7 @@ pub fn entries(series: Series, all: [Thread], reviews: [Review]) -> List<Entry> 
       if vote.is_passed {
         all[series.threads[0]].patch_mail().is_cover_letter()
           and standing.is_sound(vote, all[series.threads[0]], reviews[series.threads[0]])
-          and (vote.kind == :nacked or is_later_than(vote, all[series.threads[number]]))
+          and (vote.tag.kind == :nacked or is_later_than(vote, all[series.threads[number]]))
       }
     }
   }

@@ -1,4 +1,5 @@
 import ./samples { cover_letter_of, dated_thread_of }
+import ./tags { Kind }
 
 // The sample patch carries a Reviewed-by, which this replaces.
 fn patch_with(tags: Str, replies: [(Str, Size, Str)]) -> Thread {
@@ -14,6 +15,8 @@ fn entry_of(patch: Thread, cover_replies: [(Str, Size, Str)] = []) -> Entry {
   expect found[0].state == :cover
   found[1]
 }
+
+fn carried_in(entry: Entry) -> List<(Kind, Text)> { entry.carried.map(tag => (tag.kind, tag.name)) }
 
 test "the state is the first that fits" {
   nack: (Str, Size, Str) = ("Di", 0, "Nacked-by: Di")
@@ -45,7 +48,7 @@ test "a marked tag that isn't from the thread is a comment, and doesn't approve"
 test "a Nacked-by that the patch has too stands until it's lifted, and is listed once" {
   nack: (Str, Size, Str) = ("Bo", 0, each("Nacked-by: Bo", "Still no.\nNACKED-BY:  bo"))
   entry = entry_of(patch_with("Nacked-by: Bo", [nack]))
-  expect entry.state == :nacked and entry.carried == [(:nacked, "Bo")]
+  expect entry.state == :nacked and carried_in(entry) == [(:nacked, "Bo")]
   expect entry.counted.is_empty() and entry.not_counted.is_empty()
   expect entry_of(patch_with("Nacked-by: Bo", [nack, ("Bo", 0, "Acked-by: Bo")])).state == :approved
 }
@@ -72,9 +75,9 @@ test "each tag is listed once" {
     ]),
     [("Bo", 0, "Acked-by: Bo"), ("Bo", 0, "Acked-by: Bo"), ("Di", 0, "Nacked-by: Di")],
   )
-  expect entry.state == :nacked and entry.carried == [(:tested, "Bo"), (:nacked, "Di")]
-  expect entry.counted.map(tag => "{tag.approver} {tag.is_passed}") == ["Cy false", "Bo true"]
-  expect entry.not_counted.map(tag => tag.doubt) == [:in_patch]
+  expect entry.state == :nacked and carried_in(entry) == [(:tested, "Bo"), (:nacked, "Di")]
+  expect entry.counted.map(vote => "{vote.tag.name} {vote.is_passed}") == ["Cy false", "Bo true"]
+  expect entry.not_counted.map(vote => vote.tag.doubt) == [:in_patch]
 }
 
 test "tags that don't count are oldest first, each with the reason that mattered" {
@@ -84,6 +87,6 @@ test "tags that don't count are oldest first, each with the reason that mattered
     ("Bo", 0, "Nacked-by: Bo"),
   ]
   entry = entry_of(dated_thread_of(replies), [("Bo", 0, "Tested-by: Bo")])
-  expect entry.not_counted.map(tag => "{tag.kind.name} {tag.doubt?.name else ""}")
+  expect entry.not_counted.map(vote => "{vote.tag.kind.name} {vote.tag.doubt?.name else ""}")
     == ["tested overruled", "acked overruled", "acked someone_else"]
 }

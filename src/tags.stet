@@ -1,11 +1,11 @@
-// Finds the approvals in a reply, and decides which of them count. A Nacked-by is read like one.
+// Finds the tags in a reply, and decides which of them count. An approval is any tag but Nacked-by.
 import unicode
 import ./headers { AnsweredHeader, Span }
 import ./lists { positions }
 import ./mail { Mail }
 import ./quoting
 
-pub table Kind        | tag: Str {
+pub table Kind        | label: Str {
   reviewed            | "Reviewed-by"
   acked               | "Acked-by"
   tested              | "Tested-by"
@@ -27,8 +27,22 @@ pub table Doubt | message: Str {
   overruled     | "its giver has nacked it"
 }
 
-// `approver` is all that follows the colon, with any note such as "# for xfs".
-pub data Approval { line: Size, kind: Kind, approver: Text, doubt: Doubt? }
+// A line of one of a thread's posts. `name` is all that follows the colon, with any note such as
+// "# for xfs".
+pub data Tag { post: Size, line: Size, kind: Kind, name: Text, doubt: Doubt? }
+
+pub fn Tag.text(self) -> Text { "{@kind.label}: {@name}" }
+
+pub fn Tag.is_approval(self) -> Bool { @kind != :nacked }
+
+pub fn Tag.counts(self) -> Bool { @doubt is none }
+
+pub fn Tag.counts_in_favor(self) -> Bool { @counts() and @is_approval() }
+
+pub fn Tag.counts_against(self) -> Bool { @counts() and not @is_approval() }
+
+// What the claims mean by a tag that counts in favor.
+pub spec fn is_counted_approval(tag: Tag) -> Bool { tag.doubt is none and tag.kind != :nacked }
 
 // What the rest of the thread says about a reply.
 pub data Context {
@@ -42,38 +56,46 @@ pub data Context {
 }
 
 // Whether a line is this tag and nothing else, so that no quotation mark of any style is before it.
-pub spec fn spells(text: Str, kind: Kind, approver: Str) -> Bool {
-  colon = kind.tag.size
+pub spec fn spells(text: Str, kind: Kind, name: Str) -> Bool {
+  colon = kind.label.size
   colon < text.size
-    and text.bytes[..colon].equals_no_case_ascii(kind.tag)
+    and text.bytes[..colon].equals_no_case_ascii(kind.label)
     and text[colon] == ':'
-    and approver_in(text[colon + 1..]) == approver
+    and name_in(text[colon + 1..]) == name
 }
 
-fn approver_in(text: Str) -> Text? {
+fn name_in(text: Str) -> Text? {
   if text.is_blank() { none } else { quoting.loosen(text) }
 }
 
 fn parse_tag(text: Str) -> (Kind, Text)? {
-  claim if result is some((kind, approver)) { spells(text, kind, approver) }
+  claim if result is some((kind, name)) { spells(text, kind, name) }
   claim every kind: Kind {
-    every approver: Text {
-      if spells(text, kind, approver) { result == (kind, approver) }
+    every name: Text {
+      if spells(text, kind, name) { result == (kind, name) }
     }
   }
 
   claim if result is not none { text.size > 0 and text[0].is_letter() }
 
   if not (try text.get(0)).is_letter() { return none }
-  (tag, some(rest)) = text.cut(':') else return none
-  (try Kind.all.first_where(kind => tag.equals_no_case_ascii(kind.tag)), try approver_in(rest))
+  (label, some(rest)) = text.cut(':') else return none
+  (try Kind.all.first_where(kind => label.equals_no_case_ascii(kind.label)), try name_in(rest))
 }
 
-// Reads a line that's a tag, however it's indented and whether or not it counts.
-pub fn any_tag(text: Str) -> (Kind, Text)? { parse_tag(text.trim_start()) }
+// Whether a line is a tag, however it's indented and whether or not it counts.
+pub fn is_tag(text: Str) -> Bool { parse_tag(text.trim_start()) is not none }
+
+// Reads a line of the patch's message, whose tags never count.
+pub fn read_carried(patch: Mail, line: Size) -> Tag? {
+  (kind, name) = try parse_tag(patch.lines[line].trim_start())
+  Tag { post: 0, line, kind, name, doubt: :in_patch }
+}
 
 // Equal for lines that differ only in case and spacing.
 pub fn line_key(text: Str) -> Text { unicode.name_key(unicode.words(text).join("")) }
+
+pub fn Tag.line_key(self) -> Text { line_key(@text()) }
 
 // Equal for a tag and its copies, in which Outlook may have put a link after the address.
 pub fn copy_key(text: Str) -> Text {
@@ -126,15 +148,15 @@ data Layout {
   untagged: List<Size>,  // the other text that isn't a Nacked-by
 }
 
-fn read_line(mail: Mail, line: Size, layout: Layout, context: Context) -> Approval? {
+fn read_line(mail: Mail, post: Size, line: Size, layout: Layout, context: Context) -> Tag? {
   text = mail.lines[line]
   unindented = text.trim_start()
   if unindented.size < text.size {
-    (kind, approver) = try parse_tag(unindented)
-    return Approval { line, kind, approver, doubt: :indented }
+    (kind, name) = try parse_tag(unindented)
+    return Tag { post, line, kind, name, doubt: :indented }
   }
 
-  (kind, approver) = try parse_tag(text)
+  (kind, name) = try parse_tag(text)
   other_text = if kind == :nacked { layout.untagged[..] } else { layout.other_text[..] }
   doubt: Doubt? = if layout.other_mail is some(start) and start < line {
     :other_mail
@@ -142,7 +164,7 @@ fn read_line(mail: Mail, line: Size, layout: Layout, context: Context) -> Approv
     :copied
   } else if layout.trailers.has(line) {
     :in_commit
-  } else if not mail.author.is_named_by(approver) {
+  } else if not mail.author.is_named_by(name) {
     :someone_else
   } else if context.is_below_other_diff {
     :other_diff
@@ -154,7 +176,7 @@ fn read_line(mail: Mail, line: Size, layout: Layout, context: Context) -> Approv
     none
   }
 
-  Approval { line, kind, approver, doubt }
+  Tag { post, line, kind, name, doubt }
 }
 
 // Returns where another mail begins, below any header that's excused.
@@ -163,55 +185,55 @@ fn other_mail_in(mail: Mail, excused: Span?) -> Size? {
   start + try headers.find_other_mail(mail.lines[start..].map(raw => quoting.parse(raw)))
 }
 
-// Whether the approval is a whole line of this mail, names its sender, and is neither below another
+// Whether the tag is a whole line of this mail, names its sender, and is neither below another
 // mail's header nor among a commit's trailers. The `excused` header is let off.
-pub spec fn is_fresh(mail: Mail, approval: Approval, excused: Span?) -> Bool {
-  approval.line < mail.lines.size
-    and spells(mail.lines[approval.line], approval.kind, approval.approver)
-    and mail.author.is_named_by(approval.approver)
-    and not (other_mail_in(mail, excused) is some(start) and start < approval.line)
-    and not commit_trailers(mail).has(approval.line)
+pub spec fn is_fresh(mail: Mail, tag: Tag, excused: Span?) -> Bool {
+  tag.line < mail.lines.size
+    and spells(mail.lines[tag.line], tag.kind, tag.name)
+    and mail.author.is_named_by(tag.name)
+    and not (other_mail_in(mail, excused) is some(start) and start < tag.line)
+    and not commit_trailers(mail).has(tag.line)
 }
 
-// Whether the patch came with this approval. Its having a Nacked-by casts no doubt on a reply's.
-pub spec fn is_carried(mail: Mail, approval: Approval, patch_message: Set<Text>) -> Bool {
-  approval.kind != :nacked and patch_message.has(line_key(mail.lines[approval.line]))
+// Whether the patch came with this tag. Its having a Nacked-by casts no doubt on a reply's.
+pub spec fn is_carried(mail: Mail, tag: Tag, patch_message: Set<Text>) -> Bool {
+  tag.kind != :nacked and patch_message.has(line_key(mail.lines[tag.line]))
 }
 
-spec fn is_doubted_by(context: Context, mail: Mail, approval: Approval) -> Bool {
+spec fn is_doubted_by(context: Context, mail: Mail, tag: Tag) -> Bool {
   context.is_below_other_diff
-    or context.repeats.has(approval.line)
-    or is_carried(mail, approval, context.patch_message)
-    or context.given_already.has(copy_key(mail.lines[approval.line]))
+    or context.repeats.has(tag.line)
+    or is_carried(mail, tag, context.patch_message)
+    or context.given_already.has(copy_key(mail.lines[tag.line]))
 }
 
-pub fn find(mail: Mail, context: Context) -> List<Approval> {
-  claim every approval in result {
-    if approval.doubt is none {
-      is_fresh(mail, approval, context.header.excused)
-        and not is_carried(mail, approval, context.patch_message)
-        and not context.given_already.has(copy_key(mail.lines[approval.line]))
+// `mail` is that of reply number `post`.
+pub fn find(mail: Mail, post: Size, context: Context) -> List<Tag> {
+  claim every tag in result { tag.post == post }
+  claim every tag in result {
+    if tag.doubt is none {
+      is_fresh(mail, tag, context.header.excused)
+        and not is_carried(mail, tag, context.patch_message)
+        and not context.given_already.has(copy_key(mail.lines[tag.line]))
     }
   }
 
-  // A fresh approval counts, unless the rest of the thread casts doubt on it.
-  claim every approval: Approval {
-    if approval.doubt is none and is_fresh(mail, approval, context.header.excused) {
-      result.has(approval) or is_doubted_by(context, mail, approval)
+  // A fresh tag counts, unless the rest of the thread casts doubt on it.
+  claim every tag: Tag {
+    if tag.post == post and tag.doubt is none and is_fresh(mail, tag, context.header.excused) {
+      result.has(tag) or is_doubted_by(context, mail, tag)
     }
   }
 
   // A Nacked-by is never doubted for being one that the patch has already.
-  claim every approval in result {
-    not (approval.kind == :nacked and approval.doubt == :in_patch)
-  }
+  claim every tag in result { not (tag.kind == :nacked and tag.doubt == :in_patch) }
 
-  // An approval that counts has nothing before it on its line: no ">", "|" or indentation.
-  claim every approval in result {
-    if approval.doubt is none {
-      approval.line < mail.lines.size
-        and mail.lines[approval.line].size > 0
-        and mail.lines[approval.line][0].is_letter()
+  // A tag that counts has nothing before it on its line: no ">", "|" or indentation.
+  claim every tag in result {
+    if tag.doubt is none {
+      tag.line < mail.lines.size
+        and mail.lines[tag.line].size > 0
+        and mail.lines[tag.line][0].is_letter()
     }
   }
 
@@ -224,21 +246,22 @@ pub fn find(mail: Mail, context: Context) -> List<Approval> {
     other_text,
   }
 
-  var found = List<Approval>()
+  var found = List<Tag>()
   for line in 0..mail.lines.size {
-    invariant every approval: Approval {
-      if approval.line < line
-          and approval.doubt is none
-          and is_fresh(mail, approval, context.header.excused) {
-        found.has(approval) or is_doubted_by(context, mail, approval)
+    invariant every tag: Tag {
+      if tag.post == post
+          and tag.line < line
+          and tag.doubt is none
+          and is_fresh(mail, tag, context.header.excused) {
+        found.has(tag) or is_doubted_by(context, mail, tag)
       }
     }
 
-    if read_line(mail, line, layout, context) is some(approval) { found.push(approval) }
+    if read_line(mail, post, line, layout, context) is some(tag) { found.push(tag) }
   }
 
   found
 }
 
 // Equal for approvals that say the same thing.
-pub fn Approval.key(self) -> (Kind, Text) { (@kind, @approver.lower_ascii()) }
+pub fn Tag.key(self) -> (Kind, Text) { (@kind, @name.lower_ascii()) }

@@ -2,7 +2,7 @@ import ./mail { Person }
 import ./samples { mail_from }
 
 fn from_bo(text: Str) -> List<Doubt?> {
-  find(mail_from("Bo", text), Context {}).map(approval => approval.doubt)
+  find(mail_from("Bo", text), 1, Context {}).map(tag => tag.doubt)
 }
 
 test "a sender's own tag counts" {
@@ -28,7 +28,7 @@ test "a tag that may be copied doesn't count" {
   expect from_bo("    Acked-by: Bo <bo@example.org>") == [:indented]
   expect from_bo("Acked-by: Bob <bob@example.org>") == [:someone_else]
   expect from_bo("Acked-by: Jimbo <jimbo@example.org>") == [:someone_else]
-  expect find(Mail { lines: ["Acked-by: <>"] }, Context {})[0].doubt == :someone_else
+  expect find(Mail { lines: ["Acked-by: <>"] }, 1, Context {})[0].doubt == :someone_else
 }
 
 test "a list's rewriting of the sender doesn't hide an approval" {
@@ -38,19 +38,19 @@ test "a list's rewriting of the sender doesn't hide an approval" {
 
 test "each tag is listed as the kind that it spells" {
   tags = "Reviewed-by: Bo\nAcked-by: Bo\nTested-by: Bo\nReviewed-and-tested-by: Bo\nNAcked-by: Bo"
-  expect find(mail_from("Bo", tags), Context {}).map(approval => approval.kind)
+  expect find(mail_from("Bo", tags), 1, Context {}).map(tag => tag.kind)
     == [:reviewed, :acked, :tested, :reviewed_and_tested, :nacked]
 }
 
 test "a repeated tag is copied if the text on either side of it is repeated too" {
   mail = mail_from("Bo", "Above\n{each("Acked-by", "Nacked-by")}: Bo\nBelow")
-  expect find(mail, Context { repeats: Set.of([Size(1), each(0, 2)]) })[0].doubt == :copied
-  expect find(mail, Context { repeats: Set.of([Size(1)]) })[0].doubt is none
+  expect find(mail, 1, Context { repeats: Set.of([Size(1), each(0, 2)]) })[0].doubt == :copied
+  expect find(mail, 1, Context { repeats: Set.of([Size(1)]) })[0].doubt is none
 }
 
 test "a repeated Nacked-by shows that an approval beside it is copied, but not the reverse" {
   mail = mail_from("Bo", "Acked-by: Bo\nNacked-by: Bo")
-  expect find(mail, Context { repeats: Set.of([Size(0), 1]) }).map(approval => approval.doubt)
+  expect find(mail, 1, Context { repeats: Set.of([Size(0), 1]) }).map(tag => tag.doubt)
     == [:copied, none]
 }
 
@@ -62,7 +62,7 @@ test "only the tag that was typed counts, beside any commit's trailers" {
   trailers = each("{tag}\n{signed}", "{signed}\n{tag}", "{tag}\nCc: stable\n{signed}")
   commit = "{each("", "-- >8 --\nSubject: y\n\n")}Mend it.\n\n{trailers}\n{below}"
   mail = mail_from("Bo", each("Acked-by: Bo\n\n{commit}", "{commit}\n\nAcked-by: Bo"))
-  expect find(mail, Context {}).filter(each => each.doubt is none).map(each => each.kind)
+  expect find(mail, 1, Context {}).filter(each => each.doubt is none).map(each => each.kind)
     == [:acked]
 }
 

@@ -3,6 +3,7 @@ import ./linking { Comment, Discussion }
 import ./mail { SenderKey }
 import ./review { Review }
 import ./standing { Approvers, Vote }
+import ./tags
 import ./threads { Thread }
 
 fn is_on_diff(review: Review, discussion: Discussion) -> Bool {
@@ -80,7 +81,7 @@ fn find_closers(thread: Thread, writers: [List<SenderKey>], own: [Vote]) -> List
 
   claim every at, closers in result {
     closers.has_tag
-      == any vote in own { vote.post == at and vote.counts() and vote.kind != :nacked }
+      == any vote in own { vote.tag.post == at and tags.is_counted_approval(vote.tag) }
   }
 
   claim every at, closers in result {
@@ -103,7 +104,7 @@ fn find_closers(thread: Thread, writers: [List<SenderKey>], own: [Vote]) -> List
   }
 
   for vote in own {
-    if vote.counts() and vote.kind != :nacked { closers[vote.post].has_tag = true }
+    if vote.tag.counts_in_favor() { closers[vote.tag.post].has_tag = true }
   }
 
   closers
@@ -151,7 +152,7 @@ pub spec fn is_closed(
   }
 
   has_tag = any vote in votes {
-    not vote.is_passed and vote.post == comment.post and vote.counts() and vote.kind != :nacked
+    not vote.is_passed and vote.tag.post == comment.post and tags.is_counted_approval(vote.tag)
   }
 
   is_answered
