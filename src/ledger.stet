@@ -1,5 +1,6 @@
 // Keeps the tags of a thread's replies, and what each reply means for the tags below it.
 import ./incoming { Incoming }
+import ./lists { first_of_each }
 import ./mending { Mended }
 import ./patch { Patch }
 import ./tags { Context, Tag }
@@ -103,7 +104,7 @@ pub fn Ledger.add_tags(edit self, incoming: Incoming, mended: Mended) -> Set<Siz
 }
 
 spec fn lists(all: [Tag], tag: Tag) -> Bool {
-  any listed in all { listed.key() == tag.key() }
+  any listed in all { listed.report_key() == tag.report_key() }
 }
 
 // Returns those that count and those that don't, oldest first, each listed once.
@@ -122,36 +123,8 @@ pub fn tally(thread: Thread, take all: List<Tag>) -> (List<Tag>, List<Tag>) {
   claim every tag in old all { lists(result.0, tag) or lists(result.1, tag) }
 
   all.sort_by(tag => threads.sending_order(thread.posts[tag.post].mail))
-  var seen = Set<(tags.Kind, Text)>()
-  counted = first_of_each(all.filter(tag => tag.counts()), edit seen)
-  spec counted_keys = seen
-  prove every tag in all {
-    if counted_keys.has(tag.key()) {
-      any listed in counted { listed.key() == tag.key() }
-    }
-  }
-
-  (counted, first_of_each(all, edit seen))
-}
-
-fn first_of_each(all: [Tag], edit seen: Set<(tags.Kind, Text)>) -> List<Tag> {
-  claim every tag in result { all.has(tag) and not (old seen).has(tag.key()) }
-  claim every tag in all { seen.has(tag.key()) }
-  claim every key in seen {
-    (old seen).has(key) or any first in result { first.key() == key }
-  }
-
-  claim every tag in all {
-    (old seen).has(tag.key()) or any first in result { first.key() == tag.key() }
-  }
-
-  var firsts = List<Tag>()
-  for tag in all {
-    invariant every key in old seen { seen.has(key) }
-
-    if not seen.has(tag.key()) { firsts.push(tag) }
-    seen.add(tag.key())
-  }
-
-  firsts
+  counted = first_of_each(all.filter(tag => tag.counts()), tag => tag.report_key())
+  counted_keys = Set.of(counted.map(tag => tag.report_key()))
+  doubted = all.filter(tag => not tag.counts() and not counted_keys.has(tag.report_key()))
+  (counted, first_of_each(doubted, tag => tag.report_key()))
 }

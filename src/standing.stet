@@ -1,5 +1,6 @@
 // Decides which tags stand for a patch, from its own replies and from its cover letter's.
 import unicode
+import ./lists { first_of_each }
 import ./mail { Mail, SenderKey }
 import ./review { Review }
 import ./tags { Doubt, Kind, Tag }
@@ -269,5 +270,5 @@ pub fn offered(thread: Thread, review: Review) -> List<Vote> {
 
   if not thread.patch_mail().is_cover_letter() { return [] }
   counted = settle(thread, review, []).filter(vote => vote.tag.counts())
-  Set.of(counted.map(vote => Vote { ..vote, tag: Tag { ..vote.tag, line: 0 } })).keys()
+  first_of_each(counted, vote => (vote.tag.post, vote.tag.kind, vote.tag.name))
 }

@@ -1,5 +1,6 @@
 // Decides where each patch of a series stands.
 import ./linking { Discussion }
+import ./lists { first_of_each }
 import ./mail
 import ./review { Review }
 import ./series { Series }
@@ -19,21 +20,6 @@ pub data Entry {
   open: List<Discussion>,
 }
 
-fn first_of_each(votes: [Vote]) -> List<Vote> {
-  claim every vote in result { votes.has(vote) }
-
-  var firsts = Map<Text, Vote>()
-  for vote in votes {
-    if not firsts.has(vote.key) { firsts[vote.key] = vote }
-  }
-
-  firsts.values()
-}
-
-fn carried_once(carried: [Tag]) -> List<Tag> {
-  carried.group_by(tag => tag.line_key()).map((_, same) => same[0])
-}
-
 // A tag that's given several times is listed for the time that came closest to counting.
 fn not_counted(votes: [Vote]) -> List<Vote> {
   counted = Set.of(votes.filter_map(vote => if vote.tag.counts() { vote.key } else { none }))
@@ -42,7 +28,7 @@ fn not_counted(votes: [Vote]) -> List<Vote> {
     vote => not counted.has(vote.key) and (vote.is_set_aside() or not set_aside.has(vote.key))
   )
   doubted.sort_by(vote => threads.date_order(vote.sent))
-  first_of_each(doubted)
+  first_of_each(doubted, vote => vote.key)
 }
 
 // Whether a tag is an approval by someone other than the sender of this thread's patch.
@@ -118,10 +104,11 @@ fn Entry.of(thread: Thread, review: Review, cover: [Vote]) -> Entry {
 
   // A Nacked-by stands even if the patch has it already, but isn't listed again.
   in_patch = Set.of(carried.map(tag => tag.line_key()))
+  counted = votes.filter(vote => vote.tag.counts() and not in_patch.has(vote.key))
   Entry {
     state,
-    carried: carried_once(carried),
-    counted: first_of_each(votes.filter(vote => vote.tag.counts() and not in_patch.has(vote.key))),
+    carried: first_of_each(carried, tag => tag.line_key()),
+    counted: first_of_each(counted, vote => vote.key),
     not_counted: not_counted(votes),
     open,
   }

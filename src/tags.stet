@@ -92,6 +92,16 @@ pub fn read_carried(patch: Mail, line: Size) -> Tag? {
   Tag { post: 0, line, kind, name, doubt: :in_patch }
 }
 
+// Tags are compared in three ways, from the strictest to the loosest:
+// - `report_key` merges the repeats in a report. It ignores only ASCII case and the width of
+//   spaces, so the report lists "Bo<b@x>" and "Bo <b@x>" both, where `--status` lists one.
+// - `line_key` is for everything else that asks whether two tags are the same: whether the patch
+//   has one already, and all of `--status`.
+// - `copy_key` is only for asking whether a tag was copied from the answered mail, whose mail
+//   program may have changed it.
+
+pub fn Tag.report_key(self) -> (Kind, Text) { (@kind, @name.lower_ascii()) }
+
 // Equal for lines that differ only in case and spacing.
 pub fn line_key(text: Str) -> Text { unicode.name_key(unicode.words(text).join("")) }
 
@@ -262,6 +272,3 @@ pub fn find(mail: Mail, post: Size, context: Context) -> List<Tag> {
 
   found
 }
-
-// Equal for approvals that say the same thing.
-pub fn Tag.key(self) -> (Kind, Text) { (@kind, @name.lower_ascii()) }
