@@ -1,7 +1,7 @@
 // Recognizes what mail programs and lists put around a reply. These lines aren't printed, so
 // whatever might be a sentence of the author's mustn't be taken for one of them.
 import unicode
-import ./mail { Person }
+import ./people { Person }
 import ./quoting { Line }
 
 pub data Framing { attribution: List<Size> = [], header: Set<Size> = Set(), signature_start: Size }

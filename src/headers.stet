@@ -19,7 +19,8 @@
 import unicode
 import ./header_lines { Field, announces, field_of, is_rule, is_unmarked_field, mentions }
 import ./lists { positions }
-import ./mail { Mail, Person }
+import ./mail { Mail }
+import ./people { Person }
 import ./quoting { Line }
 
 pub data Span { start: Size, end: Size }
@@ -103,7 +104,7 @@ fn Header.names(self, person: Person) -> Bool {
   value = field.cut(':').1 else ""
   behalf = value.lower_ascii().cut_text("on behalf of ").1
   person.is_named_by(unicode.trim((behalf else value).trim_prefix("*")))
-    or (behalf is none and value.has('(') and mail.parse_sender(value).matches(person))
+    or (behalf is none and value.has('(') and people.parse_sender(value).may_be(person))
 }
 
 // Returns the nearest line above this one that isn't blank, if it has the same marks.
@@ -211,7 +212,7 @@ pub fn find_outlook(lines: [Line], subject: Str, parent_has: fn(Line) -> Bool) -
 // Returns the first header with no marks, if it's the answered mail's. One that names the reply's
 // sender may be of an old review of theirs.
 pub fn find_excused(mail: Mail, answered: Mail) -> Span? {
-  if mail.is_forwarded() or mail.author.matches(answered.author) { return none }
+  if mail.is_forwarded() or mail.author.may_be(answered.author) { return none }
   lines = mail.lines.map(raw => quoting.parse(raw))
   start = try find_other_mail(lines)
   sender = if is_unmarked_field(lines[start], [:sender]) {

@@ -3,8 +3,7 @@ import unicode
 import zone
 import extra/mbox
 import extra/mime
-
-pub data Person { name: Text = "", address: Text = "" }
+import ./people { Person }
 
 pub data Mail {
   id: Text? = none,
@@ -22,56 +21,6 @@ pub table Flaw | message: Str {
   no_text      | "it has only attachments, which aren't read"
   incomplete   | "it's malformed or cut short, so some of its text may be missing"
   runs_on      | "it has another mail inside it, which isn't read as a separate one"
-}
-
-pub fn Person.label(self) -> Text {
-  if @address.is_empty() {
-    return if @name.is_empty() { "an unknown sender" } else { @name }
-  }
-
-  if @name.is_empty() { @address } else { "{@name} <{@address}>" }
-}
-
-pub fn Person.short_label(self) -> Text {
-  if @name.is_empty() { @label() } else { @name }
-}
-
-// Drops an employer in parentheses, and the " via some-list" that a list adds to a sender's name.
-fn name_key(name: Str) -> Text {
-  unicode.name_key(name.cut('(').0.cut_text(" via ").0.replace("\"", "").trim())
-}
-
-// Takes what follows a tag's colon. Either the name or the address will do, since many people sign
-// with another address.
-pub fn Person.is_named_by(self, text: Str) -> Bool {
-  (name, bracketed) = text.cut('#').0.cut('<')
-  address = (bracketed else name).cut('>').0.trim()
-  (not address.is_empty() and address.equals_no_case_ascii(@address))
-    or (not name_key(name).is_empty() and name_key(name) == name_key(@name))
-}
-
-pub type SenderKey = name(Text) | address(Text) | unknown
-
-// Two senders are taken for one person if they share a key, which is the measure for tags too.
-pub fn Person.keys(self) -> List<SenderKey> {
-  var keys = List<SenderKey>()
-  if not name_key(@name).is_empty() { keys.push(:name(name_key(@name))) }
-  if not @address.is_empty() { keys.push(:address(@address.lower_ascii())) }
-  if keys.is_empty() { [:unknown] } else { keys }
-}
-
-pub fn Person.matches(self, other: Person) -> Bool { @keys().any(key => other.keys().has(key)) }
-
-// The keys that nobody else has. A list that adds " via" puts its address on everyone's mail.
-pub fn Person.own_keys(self) -> List<SenderKey> {
-  var keys = @keys()
-  if @name.contains(" via ") { keys.truncate(1) }
-  keys
-}
-
-// Whether two lists of `own_keys` are one person's.
-pub fn is_one_person(first: [SenderKey], second: [SenderKey]) -> Bool {
-  first.any(key => second.has(key))
 }
 
 // Lists put their own tags first, as in "[f2fs-dev] Re: [PATCH] …".
@@ -177,50 +126,6 @@ fn message_ids(headers: mime.Headers, field: Str) -> List<Text> {
   mime.parse_message_ids(headers.get(field) else [])
 }
 
-// Returns what's in the first parentheses of a From field's first mailbox.
-fn first_comment(field: [u8]) -> List<u8>? {
-  var comment = List<u8>(), depth = 0, is_quoted = false, is_escaped = false
-  for byte in field {
-    if is_escaped {
-      is_escaped = false
-    } else if byte == '\\' {
-      is_escaped = true
-      continue
-    } else if depth == 0 {
-      if byte == '"' { is_quoted = not is_quoted }
-      if byte == ',' and not is_quoted { return none }
-      if byte == '(' and not is_quoted { depth = 1 }
-      continue
-    } else if byte == '(' {
-      depth += 1
-    } else if byte == ')' {
-      depth -= 1
-      if depth == 0 { return comment }
-    }
-
-    if depth > 0 { comment.push(byte) }
-  }
-
-  none
-}
-
-// With no other name, the one in parentheses is taken, as in "bo at example.org (Bo Chen)".
-pub fn parse_sender(field: [u8]) -> Person {
-  var sender = Person {}
-  if mime.parse_mailboxes_lossy(field).first() is some(first) {
-    sender = Person { name: first.name, address: first.address }
-  }
-
-  // A name that comes alone, as in "Bo Chen (Acme)", is read as an address.
-  is_name =
-    sender.address.has(' ') and not (sender.address.has('@') or sender.address.contains(" at "))
-  if sender.name.is_empty() and not is_name and first_comment(field) is some(comment) {
-    sender.name = mime.decode_header_text(comment).trim().trim_chars("\"")
-  }
-
-  sender
-}
-
 // Returns none if a mail with no plain text really has nothing in it.
 fn why_blank(message: mime.Part) -> Flaw? {
   if message.body_parts("text/html").any(part => not part.text_lossy().is_blank()) {
@@ -259,7 +164,7 @@ fn parse_message(bytes: [u8]) -> Mail {
   var mail = Mail {
     id: message_ids(headers, "message-id").first(),
     references: message_ids(headers, "in-reply-to") + message_ids(headers, "references").reversed(),
-    author: parse_sender(headers.get("from") else []),
+    author: people.parse_sender(headers.get("from") else []),
     sent: zone.parse_email_date(headers.get_text("date") else "")?.moment(),
     subject: headers.get_text("subject") else "",
   }

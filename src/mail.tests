@@ -1,6 +1,5 @@
 import server/scenarios { CommandResult }
 import ./main { expect_run }
-import ./posting { one_call }
 
 test "an mbox file has several mails, and each knows what it answers" {
   mails = parse_file("""
@@ -124,12 +123,6 @@ test "a subject's number, total and version" {
   expect versions_of("PATCH v6.1 v2.1") == ["6.1", "2.1"]
 }
 
-test "a list's address doesn't make two people one" {
-  bo = Person { name: "Bo via fs", address: "fs@a.org" }.own_keys()
-  expect is_one_person(bo, Person { name: "Bo", address: "bo@a.org" }.own_keys())
-  expect not is_one_person(bo, Person { name: "Cy via fs", address: "fs@a.org" }.own_keys())
-}
-
 fn plain_and_html(kind: Str, plain: Str) -> Mail {
   parse_file(
     "Content-Type: multipart/{kind}; boundary=b\n\n--b\nContent-Type: text/plain\n\n{plain}\n"
@@ -173,31 +166,6 @@ test "however mails are joined, each is read by itself or the one that holds it 
     == if mails.size == 2 { [true, true] } else { [false] }
 }
 
-fn sender(field: Str) -> Person { parse_file("From: {field}\n\nHi")[0].author }
-
-test "a sender has the same name and address however From is written" {
-  address = each("bo@example.org", "bo at example.org")
-  (written, name) =
-    each(("Bo Chen", "Bo Chen"), ("\"Chen, Bo\"", "Chen, Bo"), ("=?utf-8?q?Zo=C3=AB?=", "Zoë"))
-  field = each(
-    "{written} <{address}>",
-    "{written} (Acme) <{address}>",
-    "{written} <{address}> (Acme)",
-    "{address} ({written})",
-    "{address}\n ( {written} ) (Acme)",
-    "<{address}> ({written})",
-    "({written}) <{address}>",
-  )
-  expect sender(field) == Person { name, address }
-}
-
-test "a name in parentheses may have more of them, and isn't taken from another name or address" {
-  expect sender("bo at example.org (Chen, Bo (Acme))").name == "Chen, Bo (Acme)"
-  expect sender(`bo@example.org (Bo :-\))`).name == "Bo :-)"
-  expect sender("(Bo)").label() == "Bo" and sender("Bo Chen (Acme)").label() == "Bo Chen"
-  expect sender(each("bo@example.org, cy@example.org (Cy)", "\"b(o)\"@example.org")).name == ""
-}
-
 table Opener | text: Str {
   subsystem  | "xfs: fix the flush"
   index      | "Index: x"
@@ -206,50 +174,6 @@ table Opener | text: Str {
   sentence   | "From now on it waits"
   indented   | "  Subject: x"
   marker     | "--- a/x"
-}
-
-test "a sender's name may be in parentheses" with scenarios {
-  mails = [
-    one_call.patch(),
-    one_call.reply(
-      "bo at example.org (Bo Chen)",
-      10,
-      "b",
-      """
-        > +\tflush_wait(inode);
-
-        Fine.
-
-        Reviewed-by: Bo Chen <bo@example.org>
-        """,
-    ),
-  ]
-  expected = """
-    Subject: [PATCH] fs: wait for the flush
-    From: Ann Lee <ann@example.org>, 2027-01-05 09:00 UTC
-
-           Wait for it.
-
-           Signed-off-by: Ann Lee <ann@example.org>
-           ---
-           --- a/f.c
-           +++ b/f.c
-           @@ -10,2 +10,2 @@
-    10     -       flush(inode);
-       10  +       flush_wait(inode);
-           ┏ f.c, new line 10 (added)
-           ┃ Bo Chen <bo at example.org>, 2027-01-05 09:10 UTC
-           ┃ │ Fine.
-           ┃ │
-           ┃ │ Reviewed-by: Bo Chen <bo@example.org>
-           ┗
-    11 11          return 0;
-
-    Approvals:
-      Reviewed-by: Bo Chen <bo@example.org>
-
-    """
-  expect_run("", mails, CommandResult { stdout: expected })
 }
 
 test "a first paragraph is text, in full, unless it has a field that mail has" (

@@ -1,4 +1,4 @@
-import ./mail { Person }
+import ./people { Person }
 import ./quoting
 
 fn read(text: Str) -> Reply {

@@ -1,5 +1,6 @@
 // A patch, and a short way to write a thread about it, for other tests.
-import ./mail { Mail, Person }
+import ./mail { Mail }
+import ./people { Person }
 import ./threads { Post, Thread }
 
 pub const patch_text = """

@@ -1,6 +1,7 @@
 // Groups patches and cover letters into series.
 import ./lists { positions }
-import ./mail { Edition, Mail, Numbering, SenderKey }
+import ./mail { Edition, Mail, Numbering }
+import ./people { SenderKey, is_one_person }
 import ./threads { Sorted }
 
 // `threads` are positions in `Sorted.threads`, by number and then by date.
@@ -26,7 +27,7 @@ fn Part.follows(self, earlier: Part) -> Bool {
     and earlier.numbering is some(other)
     and own.edition == other.edition
     and own.number > other.number
-    and mail.is_one_person(@sender, earlier.sender)
+    and is_one_person(@sender, earlier.sender)
 }
 
 // What patches have in common if they're a series below a mail that's missing or isn't part of it.

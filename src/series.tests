@@ -1,6 +1,6 @@
 import server/scenarios { CommandResult }
-import ./mail { Person }
 import ./main { expect_status }
+import ./people { Person }
 import ./posting { ann, bo, cy, patch_by, posted }
 
 const diff: List<Text> = ["--- a/x", "+++ b/x", "@@ -1 +1 @@", "-a", "+b"]

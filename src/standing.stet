@@ -1,7 +1,7 @@
 // Decides which tags stand for a patch, from its own replies and from its cover letter's.
 import unicode
 import ./lists { first_of_each }
-import ./mail { Mail, SenderKey }
+import ./people { SenderKey, is_one_person }
 import ./review { Review }
 import ./tags { Doubt, Kind, Tag }
 import ./threads { Thread }
@@ -27,7 +27,7 @@ pub fn Vote.is_set_aside(self) -> Bool { @tag.doubt is some(:partial | :overrule
 
 // `sender` sent the patch.
 pub fn Vote.approves(self, sender: [SenderKey]) -> Bool {
-  @tag.counts() and is_approving(@tag.kind) and not mail.is_one_person(@giver, sender)
+  @tag.counts() and is_approving(@tag.kind) and not is_one_person(@giver, sender)
 }
 
 // Whether one of the tags is this person's approval, sent later than `sent`.
@@ -38,7 +38,7 @@ pub spec fn approves_later(
   sent: Moment?,
 ) -> Bool {
   any vote in votes {
-    vote.approves(sender) and mail.is_one_person(person, vote.giver) and is_before(sent, vote.sent)
+    vote.approves(sender) and is_one_person(person, vote.giver) and is_before(sent, vote.sent)
   }
 }
 
@@ -129,7 +129,7 @@ spec fn may_lift(thread: Thread, given: Tag, nack: Tag) -> Bool {
     and nack.post < thread.posts.size
     and given.doubt is none
     and given.kind is :reviewed | :acked | :reviewed_and_tested
-    and mail.is_one_person(
+    and is_one_person(
       thread.posts[nack.post].mail.author.own_keys(),
       thread.posts[given.post].mail.author.own_keys(),
     )
@@ -215,7 +215,7 @@ fn overrule(votes: [Vote]) -> List<Vote> {
   claim every vote in result {
     if tags.is_counted_approval(vote.tag) {
       every nack in votes {
-        not (nack.tag.counts_against() and mail.is_one_person(vote.giver, nack.giver))
+        not (nack.tag.counts_against() and is_one_person(vote.giver, nack.giver))
       }
     }
   }

@@ -1,7 +1,7 @@
 // Decides where each patch of a series stands.
 import ./linking { Discussion }
 import ./lists { first_of_each }
-import ./mail
+import ./people { is_one_person }
 import ./review { Review }
 import ./series { Series }
 import ./standing { Vote }
@@ -34,7 +34,7 @@ fn not_counted(votes: [Vote]) -> List<Vote> {
 // Whether a tag is an approval by someone other than the sender of this thread's patch.
 spec fn is_approval_for(vote: Vote, thread: Thread) -> Bool {
   vote.tag.kind is :reviewed | :acked | :reviewed_and_tested
-    and not mail.is_one_person(vote.giver, thread.patch_mail().author.own_keys())
+    and not is_one_person(vote.giver, thread.patch_mail().author.own_keys())
 }
 
 // Whether a tag was sent after this thread's patch.

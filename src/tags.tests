@@ -1,4 +1,3 @@
-import ./mail { Person }
 import ./samples { mail_from }
 
 fn from_bo(text: Str) -> List<Doubt?> {
@@ -29,11 +28,6 @@ test "a tag that may be copied doesn't count" {
   expect from_bo("Acked-by: Bob <bob@example.org>") == [:someone_else]
   expect from_bo("Acked-by: Jimbo <jimbo@example.org>") == [:someone_else]
   expect find(Mail { lines: ["Acked-by: <>"] }, 1, Context {})[0].doubt == :someone_else
-}
-
-test "a list's rewriting of the sender doesn't hide an approval" {
-  sender = Person { name: "Bo Chen via fs", address: "fs@a.org" }
-  expect sender.is_named_by("Bo Chen <bo@example.org>")
 }
 
 test "each tag is listed as the kind that it spells" {

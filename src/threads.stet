@@ -1,6 +1,7 @@
 // Sorts mail into a thread for each patch.
-import ./mail { Mail, SenderKey }
+import ./mail { Mail }
 import ./patch
+import ./people { SenderKey }
 
 pub data Post {
   mail: Mail,
@@ -87,7 +88,7 @@ fn without_copies(take mails: List<Mail>, edit left_out: List<LeftOut>) -> List<
   for mail in take mails {
     if mail.id is some(id) {
       if by_id.get(id) is some(first) {
-        is_same_sender = mail.author.matches(kept[first].author)
+        is_same_sender = mail.author.may_be(kept[first].author)
         if is_same_sender and has_all_of(kept[first], mail) { continue }
         if is_same_sender and has_all_of(mail, kept[first]) {
           kept[first] = mail

@@ -1,6 +1,6 @@
 import server/scenarios { CommandResult }
-import ./mail { Person }
 import ./main { expect_run }
+import ./people { Person }
 import ./posting { bo, cy, di, one_call }
 
 const diff: List<Text> = ["--- a/x", "+++ b/x", "@@ -1 +1 @@", "-a", "+b"]

@@ -1,6 +1,6 @@
 // Finds the discussions that still have an open comment.
 import ./linking { Comment, Discussion }
-import ./mail { SenderKey }
+import ./people { SenderKey, is_one_person }
 import ./review { Review }
 import ./standing { Approvers, Vote }
 import ./tags
@@ -86,7 +86,7 @@ fn find_closers(thread: Thread, writers: [List<SenderKey>], own: [Vote]) -> List
 
   claim every at, closers in result {
     closers.is_replied_to == any reply, post in thread.posts {
-      post.parent == at and not post.has_gap and mail.is_one_person(writers[reply], writers[0])
+      post.parent == at and not post.has_gap and is_one_person(writers[reply], writers[0])
     }
   }
 
@@ -96,9 +96,7 @@ fn find_closers(thread: Thread, writers: [List<SenderKey>], own: [Vote]) -> List
   })
 
   for at, post in thread.posts {
-    if post.parent is some(parent)
-        and not post.has_gap
-        and mail.is_one_person(writers[at], writers[0]) {
+    if post.parent is some(parent) and not post.has_gap and is_one_person(writers[at], writers[0]) {
       closers[parent].is_replied_to = true
     }
   }
@@ -118,7 +116,7 @@ fn Closers.close(self, comment: Comment, on_diff: Bool) -> Bool {
 
 spec fn is_by_sender(thread: Thread, post: Int) -> Bool {
   0 <= post < thread.posts.size
-    and mail.is_one_person(
+    and is_one_person(
       thread.posts[post].mail.author.own_keys(),
       thread.patch_mail().author.own_keys(),
     )
@@ -143,7 +141,7 @@ pub spec fn is_closed(
   is_approved_later = any vote in votes {
     not vote.is_passed
       and vote.approves(thread.patch_mail().author.own_keys())
-      and mail.is_one_person(post.mail.author.own_keys(), vote.giver)
+      and is_one_person(post.mail.author.own_keys(), vote.giver)
       and standing.is_before(post.mail.sent, vote.sent)
   }
 
@@ -170,7 +168,7 @@ pub fn discussions(thread: Thread, review: Review, votes: [Vote]) -> List<Discus
   }
 
   writers = thread.posts.map(post => post.mail.author.own_keys())
-  is_senders = writers.map(writer => mail.is_one_person(writer, writers[0]))
+  is_senders = writers.map(writer => is_one_person(writer, writers[0]))
   reached = reached_by_sender(review.comments, is_senders)
   closers = find_closers(thread, writers, votes.filter(vote => not vote.is_passed))
   review.discussions.filter(discussion => discussion.turns.any(turn => {

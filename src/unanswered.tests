@@ -1,6 +1,6 @@
 import server/scenarios { CommandResult }
-import ./mail { Person }
 import ./main { expect_status }
+import ./people { Person }
 import ./posting { ann, bo, cy, di, patch_by, posted }
 import ./samples { cover_letter_of, dated_thread_of }
 
