@@ -103,7 +103,7 @@ pub fn Ledger.add_tags(edit self, incoming: Incoming, mended: Mended) -> Set<Siz
   Set.of(own.filter_map(tag => if tag.is_approval() { tag.line } else { none }))
 }
 
-spec fn lists(all: [Tag], tag: Tag) -> Bool {
+spec fn is_listed_in(all: [Tag], tag: Tag) -> Bool {
   any listed in all { listed.report_key() == tag.report_key() }
 }
 
@@ -120,11 +120,19 @@ pub fn tally(thread: Thread, take all: List<Tag>) -> (List<Tag>, List<Tag>) {
 
   // A tag that's in doubt is listed with a reason, unless the same tag counts.
   claim every tag in result.1 { tag.doubt is not none }
-  claim every tag in old all { lists(result.0, tag) or lists(result.1, tag) }
+  claim every tag in old all { is_listed_in(result.0, tag) or is_listed_in(result.1, tag) }
 
   all.sort_by(tag => threads.sending_order(thread.posts[tag.post].mail))
   counted = first_of_each(all.filter(tag => tag.counts()), tag => tag.report_key())
   counted_keys = Set.of(counted.map(tag => tag.report_key()))
+  prove every tag in all {
+    counted_keys.has(tag.report_key()) == is_listed_in(counted, tag)
+  }
+
+  prove every tag in all { is_listed_in(counted, tag) or not tag.counts() }
+
   doubted = all.filter(tag => not tag.counts() and not counted_keys.has(tag.report_key()))
+  prove every tag in all { is_listed_in(counted, tag) or doubted.has(tag) }
+
   (counted, first_of_each(doubted, tag => tag.report_key()))
 }
