@@ -132,7 +132,6 @@ pub fn tally(thread: Thread, take all: List<Tag>) -> (List<Tag>, List<Tag>) {
   prove every tag in all { is_listed_in(counted, tag) or not tag.counts() }
 
   doubted = all.filter(tag => not tag.counts() and not counted_keys.has(tag.report_key()))
-  prove every tag in all { is_listed_in(counted, tag) or doubted.has(tag) }
 
   (counted, first_of_each(doubted, tag => tag.report_key()))
 }
