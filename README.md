@@ -1,26 +1,43 @@
 # review-comments
 
-Reads an emailed patch and the replies to it, and prints the patch with each discussion beneath its
-line, followed by the approvals. It finds a comment's file and line even if the reviewer cut away
-everything but one quoted line.
+On a mailing list, people review a patch by replying to it and typing between the lines that they
+quote. They often cut away the file's name and most of the diff. This command reads those mails and
+prints the patch with each discussion beneath its line, followed by the approvals. It's meant for a
+maintainer who needs to see what was said about which line, and whether a patch is ready.
 
-    stet build                            # writes tmp/main
+## Running it
+Build the program, and give it the mail of a thread:
+
+    stet build
     tmp/main examples/thread.mbox
-    tmp/main < examples/thread.mbox
-    tmp/main --path fs/tinyfs/super.c examples/thread.mbox
-    tmp/main --status examples/thread.mbox
 
-Give it any number of mbox files or single mails, in any order. A series gets a report for each
-patch. Here is part of [the example's output](examples/thread.txt), whose two columns are the old
-and the new line numbers:
+That prints this report, whose two columns are the old and the new line numbers:
 
+    Subject: [PATCH] tinyfs: check for errors when flushing
+    From: Ann Lee <ann@example.org>, 2027-01-05 09:00 UTC
+
+           A failed flush was ignored, so fsync could report success.
+
+           Signed-off-by: Ann Lee <ann@example.org>
+           ---
+           diff --git a/fs/tinyfs/file.c b/fs/tinyfs/file.c
+           --- a/fs/tinyfs/file.c
+           +++ b/fs/tinyfs/file.c
+           @@ -41,4 +41,6 @@ int tinyfs_fsync(struct inode *inode)
+    41 41          inode_lock(inode);
+    42     -       flush_pages(inode);
+       42  +       err = flush_pages_wait(inode);
        43  +       if (err)
            ┏ UNCERTAIN: this could be on any of these
            ┃   - fs/tinyfs/file.c, new line 43 (added)
            ┃   - fs/tinyfs/super.c, new line 89 (added)
            ┃ Cy Diaz <cy@example.org>, 2027-01-06 08:15 UTC
            ┃ │ Maybe unlikely(err)?
-    …
+           ┃ │
+           ┃ │ Acked-by: Cy Diaz <cy@example.org>
+           ┃   Ann Lee <ann@example.org>, 2027-01-06 09:40 UTC, answering Cy Diaz
+           ┃   │ Will do, thanks.
+           ┗
        44  +               return err;
            ┏ fs/tinyfs/file.c, new line 44 (added)
            ┃ Bo Chen <bo@example.org>, 2027-01-05 11:30 UTC
@@ -28,62 +45,83 @@ and the new line numbers:
            ┃   Ann Lee <ann@example.org>, 2027-01-05 13:05 UTC, answering Bo Chen
            ┃   │ Ouch. I'll add a goto.
            ┗
-    …
+    43 45          inode_unlock(inode);
+    44 46          return 0;
+           diff --git a/fs/tinyfs/super.c b/fs/tinyfs/super.c
+           --- a/fs/tinyfs/super.c
+           +++ b/fs/tinyfs/super.c
+           @@ -88,2 +88,4 @@ int tinyfs_sync_fs(struct super_block *sb)
+    88     -       flush_journal(sb);
+           ┏ fs/tinyfs/super.c, old line 88 (removed)
+           ┃ Bo Chen <bo@example.org>, 2027-01-05 11:30 UTC
+           ┃ │ Was this the last caller that ignored the result?
+           ┗
+       88  +       err = flush_journal(sb);
+       89  +       if (err)
+           ? UNCERTAIN: Cy Diaz's comment under fs/tinyfs/file.c, new line 43 (added) could be here
+       90  +               return err;
+    89 91          return 0;
+           --
+           2.43.0
+
     Approvals:
       Acked-by: Cy Diaz <cy@example.org>
 
-Both reviewers quoted a single line that the patch has twice. Bo's next quotation settles which was
-meant, and nothing settles Cy's. Comments on the whole patch, and those whose quotation can't be
-found, come after the patch. A patch or diff file that's attached to a reply is read as if it were
-pasted at the end. Senders aren't authenticated: an approval is as good as its From line.
+Bo and Cy each quoted a single line that the patch has twice. Bo's next quotation settles which one
+was meant. Nothing settles Cy's, so that comment is UNCERTAIN. A comment on the whole patch would
+come after the patch, and so would one whose quotation is NOT FOUND.
+
+You can name any number of mbox files or single mails, in any order. If you name none, the command
+reads standard input. A series gets a report for each patch. A patch or diff file that's attached to
+a reply is read as if it were pasted at the end.
+
+The approvals are the Reviewed-by, Acked-by, Tested-by and Reviewed-and-tested-by tags that people
+give in their replies. A tag that may not be fresh is listed as not counted, with the reason. In the
+report, a condition, a withdrawal or a Nacked-by is only a comment, and cancels no approval.
 
 | Exit code | Meaning |
 |-|-|
 | 0 | All the mail was used. |
 | 1 | There's a report, but some mail was left out or damaged. Standard error says which. |
-| 2 | A wrong option, a file that can't be read, no patch in the input, or none that `--path` chooses. |
+| 2 | An option is wrong, a file can't be read, or the input has no patch that gets a report. |
 | 3 | The output couldn't be written. |
-| 141 | The output's reader went away, as with `head`. |
+| 141 | The output's reader went away, as `head` does. |
 
 ## Only the files that you maintain
 `--path PATH` chooses a file if its old or new name is PATH, or is in the folder PATH at any depth.
-Give it as many times as you like, but not with `--status`.
+You can give it as many times as you like, but not with `--status`.
 
-    tmp/main --path fs/xfs --path include/linux/iomap.h series.mbox
+    tmp/main --path fs/tinyfs/super.c examples/thread.mbox
 
-A final "/" makes no difference, and `fs/ext` doesn't choose `fs/ext4/inode.c`. Write PATH as the
-report's headings do: git's a/ and b/ are off, but a prefix such as linux.orig/ is part of the name.
+The other files' diffs and discussions are left out, and the report ends with a count of them, which
+here is "Not shown: 1 of 2 files". The message, git's signature, "Other comments" and the approvals
+are all kept. So is an UNCERTAIN discussion, unless it can only be on files that are left out.
 
-The other files' diffs and discussions are left out, and the report then ends with a count:
-
-    Approvals:
-      Acked-by: Cy Diaz <cy@example.org>
-
-    Not shown: 1 of 2 files
-
-The message, git's signature, "Other comments", the approvals and the warnings are all kept. So is
-an UNCERTAIN discussion, unless it can only be on files that are left out. A Nacked-by is a comment
-in the report, so one beneath another file's line is left out too. `--status` lists it.
+Write PATH as the report's headings do, so without "./" or git's a/ and b/, but with any other
+prefix, such as linux.orig/. A final "/" makes no difference, and `fs/ext` doesn't choose
+`fs/ext4/inode.c`.
 
 A patch with no chosen file gets no report, and a cover letter gets one if a patch of its series
-does. If nothing gets one, the command says "no patch changes that path" and exits with 2.
+does. If nothing gets one, the command says "no patch changes that path" and exits with 2. It prints
+every warning, even about a patch that gets no report.
 
 ## Where a series stands
-`--status` prints an overview instead, with the same warnings and exit codes. Each patch has its
-state, its tags, and the discussions that are still open.
+`--status` prints an overview instead, with the same warnings and exit codes.
+
+    tmp/main --status examples/thread.mbox
+
+Each patch has its state, its tags, and the discussions that are still open:
 
     From: Ann Lee <ann@example.org>, 2027-01-05 09:00 UTC
-    COVER [PATCH 0/3] fs: flushes
-      Reviewed-by: Bo Chen <bo@example.org>
-    APPROVED [PATCH 1/3] fs: one
-      Reviewed-by: Bo Chen <bo@example.org> (from the cover letter)
-    OPEN [PATCH 3/3] fs: three
-      Reviewed-by: Bo Chen <bo@example.org> (from the cover letter)
-      ┏ f.c, new line 10 (added)
-      ┃ Bo Chen <bo@example.org>, 2027-01-05 09:10 UTC
-      ┃ │ Why wait?
+    OPEN [PATCH] tinyfs: check for errors when flushing
+      Acked-by: Cy Diaz <cy@example.org>
+      ┏ fs/tinyfs/super.c, old line 88 (removed)
+      ┃ Bo Chen <bo@example.org>, 2027-01-05 11:30 UTC
+      ┃ │ Was this the last caller that ignored the result?
       ┗
-    MISSING 2 of 3
+
+The patches of a series are listed together, and a line such as "MISSING 2 of 3" names any that
+aren't in the input.
 
 The state is the first of these that fits. To approve is to give someone else's patch a Reviewed-by,
 Acked-by or Reviewed-and-tested-by that counts. A Tested-by is listed, but doesn't approve.
@@ -95,60 +133,97 @@ Acked-by or Reviewed-and-tested-by that counts. A Tested-by is listed, but doesn
 | OPEN | It has an open comment. |
 | APPROVED | Someone approves it, directly or through the cover letter. |
 | CARRIED | Its own message has one of the three approving tags, which nobody has checked. |
-| UNREVIEWED | None of these. |
+| UNREVIEWED | None of the others fits. |
 
-A reviewer's comment is open until the patch's sender writes beneath it, or the reviewer approves
-later in the patch's own replies. One that isn't on the diff is also closed by the sender's reply to
-its mail. A tag in the same mail that counts, other than Nacked-by, closes an answer or a comment
-that isn't on the diff.
+A reviewer's comment is open until the patch's sender writes beneath it at any depth, or the
+reviewer approves later in the patch's own replies. One that isn't on the diff is also closed by the
+sender's direct reply to its mail. A tag in the same mail that counts, other than Nacked-by, closes
+an answer or a comment that isn't on the diff.
 
 A cover letter's tag passes to the patches that were sent before it. It isn't counted if it has a
 "#" note, or the comments in its mail have a digit or the word "except", as it may be for part of
-the series. A "[PATCHSET]" letter with no 0/N isn't a cover letter: it's left out with its replies,
-though the patches below it are one series. NOTES.md has the rules in full.
-
-**Conditions, and limits such as "for the xfs parts", aren't understood.** "With that fixed:" above
-a tag still approves, and "For the xfs parts:" on a cover letter approves the whole series, as does
-"(1-3 only)" on the tag's own line. Any answer by the sender closes a comment, even "I'll fix that".
+the series. A "[PATCHSET]" letter with no 0/N isn't a cover letter. It's left out with its replies,
+though the patches below it are one series. NOTES.md has the finer rules.
 
 ## Limits
+### These can give a wrong APPROVED
+Read a patch's report before you rely on its state.
+
+A comment can be closed, or never open, when it shouldn't be:
+- Any answer by the sender closes a comment, even "I'll fix that".
+- A footer or an unknown attribution in the sender's reply can be taken for such an answer.
 - If the sender's mail program damages her quotation of a comment, that line is taken for her answer
-  and closes the comment. This can end in a wrong APPROVED.
+  too. This can end in a wrong APPROVED, though she wrote nothing.
+- Two points with only "[...]" between them are one comment, so one answer closes both.
+- A reviewer who has the sender's name is taken for the sender.
+- A review that suggests a diff and has no "Re:" is taken for another patch.
+
+A refusal can be missed:
 - If Bo nacks, approves, and nacks again in answer to his first mail, the second Nacked-by is taken
   for a copy. It's only an open comment, so an answer to it can end in a wrong APPROVED.
+- The same goes for any Nacked-by that's "Not counted", such as one below a reply that has a diff.
+- "NAK", "NAKed-by:" and a tag that's wrapped after its colon are only comments.
+- A Nacked-by is lifted by an earlier approval that's dated too late, or by a namesake's approval.
+- A list that writes From as "Bo (via fs)" makes its members one person, so one can lift another's
+  Nacked-by or close a comment. With "'Bo' via fs", Bo's tags don't count.
+- A cover letter's Nacked-by misses a patch that has another sender or no references.
+- A Nacked-by is lost if it answers a "[PATCHSET]" letter, or a cover letter with no "Re:".
+- There's no warning if a reply is missing, or if its review is in an attached text file or mail
+  beside some plain text, even a list's footer.
+
+A tag can count when it shouldn't:
+- Senders aren't authenticated, so an approval is as good as its From line.
+- Conditions aren't understood, so a tag below "With that fixed:" approves.
+- A sentence such as "Please don't add" approves if its next line begins with the writer's tag.
+- A cover letter's tag approves the whole series, even with "For the xfs parts:" above it, with
+  "(1-3 only)" on its line, or below a quotation of one patch's title.
+- A series that's sent below an old cover letter, with the same sender, version and total, gets that
+  letter's later approvals if its own is missing.
+- A tag that's copied with no ">" and no known header can count if the answered mail is missing, if
+  it didn't count above that reply, or if its wording has changed.
+- The commit message ends at the first diff, even one that it only quotes. A tag below that, or in a
+  second attached patch, counts if its giver's reply repeats it.
+
+### These can lose a comment
+If the comment was the only open one, they can give a wrong APPROVED too.
+- A line in a signature isn't printed if it looks like the rest, as "NAK" below the name does.
+- A line that's typed into an Outlook copy can be lost if the answered mail has it too.
+- A line is lost if it completes the quoted line above it into a line of the thread.
+- A line that begins with ">" can be lost if the answered mail is missing.
+- With no other comment next to it, such a line is also lost if an earlier mail has its words, or if
+  it looks like a cut mark, an attribution, a header, a signature or a footer.
+
+`--path` can hide more than it should:
+- It leaves out a Nacked-by that's beneath another file's line, though `--status` lists it.
+- It takes a diff that the commit message quotes for a file, and may drop the rest of the message.
+- It misses a file whose two names both begin with a/, a diff that's only in a "[PATCH 0/1]" mail,
+  and a rename with no hunks that's above a diff with no "diff --git" line.
+
+### These can misplace a comment
 - If a reviewer cuts between two lines without marking it, and the patch has those two together
-  somewhere else that fits the order, the comment goes there.
-- A marked line that isn't from the thread is printed as a comment, whether it's ">= here", words at
-  the end of a quoted line, or a quotation that a mail program damaged. So a damaged quotation, a
-  quotation of some other mail, or a footer that isn't Mailman's can make a patch OPEN. In the
-  sender's reply, one below a comment answers it and closes it.
-- Five kinds of a reviewer's own lines can go unprinted:
-  - one inside a signature that looks like the rest of it, such as "NAK" below the name
-  - one that the answered mail has too, in an Outlook copy with no ">" marks, if the copy is cut or
-    that's its next line. The rest of its comment is then put on that line.
-  - one that completes a quoted line into a line of the thread
-  - one that begins with ">", if the answered mail is missing
-  - one that begins with ">" and isn't next to another comment, if it looks like a cut mark,
-    attribution, header, signature or footer, or if an earlier mail of the thread has its words
-- A line that begins with ">" within a comment splits it. The words below that line are shown with
-  it as NOT FOUND.
-- In an Outlook copy, a line with no ">" that has been changed or refilled is the sender's own
-  words. So words at the end of such a line make a comment on the line above.
-- A copy under a header that isn't known, or under "Bo wrote:", is printed as its sender's words.
-  Its tags are refused by one rule: a tag doesn't count again if its giver gave it in a reply above
-  this one in the thread, and the answered mail has it with no ">".
-  - That refuses a tag that's typed afresh too, even a Nacked-by. To give it again, answer the patch
-    or a mail that doesn't have it unmarked.
-  - It doesn't catch a copy if the answered mail is missing, if the tag was first given on another
-    branch or didn't count, or if its wording has changed.
+  somewhere else, the comment can go there.
+- An added line that's quoted without its "+" can be taken for an unchanged line with the same text.
+- An answer is NOT FOUND if its comment is on another branch of the thread, if the mails have no
+  ids, or if it quotes the lines that a reviewer quoted with " > ".
+- A short quotation can be NOT FOUND below a wrapped "On …, Ann wrote:" that has ">" marks.
+- A line that begins with ">" splits the comment that it's in, and the rest is shown as NOT FOUND.
 - Only ">" and Outlook's way of quoting are read. A reply that quotes with "|" or "Ann>" is one
   comment on the whole patch.
+- So is a copy with no marks that's under "Bo wrote:", or under a header that isn't known, such as
+  a Spanish one or one with Date for Sent.
+- Anyone's Outlook header is left out, so the words below it can seem to be the sender's own.
 - "-Eric" straight after a hunk could be one removed line too many, so the hunk is reported as
-  damaged and gets no numbers.
-- If a git diff with no hunks, such as a rename, is followed by a diff with no "diff --git" line, the
-  two are read as one file with the second's names. `--path` can't choose the first.
+  damaged and its comments get no numbers.
+
+### These are printed as comments, and can make a patch OPEN
+- A company's "External email" banner is printed as a comment, and so is a quoted line whose link a
+  mail program has rewritten.
+- So is any other marked line that isn't from the thread, such as a quotation of some other mail or
+  a footer that isn't Mailman's.
+- In an Outlook copy, a line that has been changed or refilled is shown as the sender's own words.
 
 ## What's proved
+`stet prove` checks the statements below for every input, and `stet test --scripts` runs the tests.
 The proofs begin once the mail has been read and sorted. These jobs are only tested, and a mistake
 in one of them can give a wrong report, or a wrong APPROVED:
 - deciding which mails are patches, cover letters or replies, and which of them are one series
@@ -158,7 +233,7 @@ in one of them can give a wrong report, or a wrong APPROVED:
 - comparing people, and reading dates, patch numbers and versions
 - printing the results
 
-REVIEWS.md lists the mistakes that are known.
+The limits above are the mistakes that are known.
 
 **Files and lines**
 - A removed line's number is counted from the old start in its own hunk's header, and an added
@@ -226,8 +301,8 @@ That a patch which meets all these is APPROVED is only tested, as are CARRIED, M
 tags may be for part of a series.
 
 ## What's only tested
-Everything else: decoding mail, threading, mending wrapped quotations, putting an answer beneath
-what it answers, and all printing.
+Everything else is only tested. That includes decoding mail, threading, mending wrapped quotations,
+putting an answer beneath what it answers, and all printing.
 - src/rules.tests draws patches of several files, with up to seven replies that answer each other and
   are each trimmed differently, and reads the printed report back. Each comment has to be there once,
   in full and under its author's name, each answer beneath what it answers, and each discussion

@@ -126,7 +126,7 @@ fn Thread.add_reply(edit self, edit rng: Rng, parent: Size) {
   cut_quarters = rng.below(4)
   (packs_marks, loses_tabs) = (rng.below(2) == 0, rng.below(3) == 0)
 
-  // NOTES.md says why an unmarked cut between repeated lines can mislead.
+  // README.md says why an unmarked cut between repeated lines can mislead.
   marks_cuts = @has_repeats or rng.below(2) == 0
   var mail = Mail {
     author: pick(edit rng, ["Ann", "Bo", "Cy", "Di"]),
