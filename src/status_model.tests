@@ -1,5 +1,5 @@
-// Compares the overview of drawn mail with a slow, plain model of its rules in NOTES.md. The model
-// uses none of the program's code.
+// Compares the overview of drawn mail with a slow, plain model of its rules in README.md and
+// NOTES.md. The model uses none of the program's code.
 import random { Rng }
 import ./mail
 import ./overview
