@@ -12,8 +12,8 @@
 6. No comment is lost: each is printed once and in full, even if its quotation can't be found, and a
    mail that is left out is reported. Only `--status` leaves out closed discussions, and only
    `--path` those that can be nowhere but on other files, or are on a patch that gets no report.
-7. The answered mail's Outlook header, if it's marked, changes none of a reply's comments, places or
-   approvals. And nobody is shown as writing what they only copied under that mail's header.
+7. Nobody is shown as writing what they only copied under the answered mail's Outlook header. If
+   that header is marked, it changes none of a reply's comments, places or approvals.
 8. A patch is never APPROVED while it has a standing Nacked-by or an open comment, or by a quoted,
    copied or carried tag.
 9. A cover letter's approval never passes to another series or version, or to a patch sent after it.
